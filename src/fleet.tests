@@ -1,15 +1,5 @@
-// These tests run the real server on a simulated network, disk and clock. Each starts on Monday
-// 2027-03-01, just after 09:00.
-import server/scenarios { TestClient, anonymous, as_user }
-
-fn with_server(scene: fn()) {
-  scenarios.run(main, settings: ["OWNER_NAME=owner", "OWNER_PASSWORD=owner password"], scene)
-}
-
-fn log_in(name: Str) -> TestClient {
-  as_user(name)
-    .with_login(anonymous().post("/login", "name={name}&password={name}+password", :form))
-}
+import server/scenarios { anonymous }
+import ./scenes { log_in, with_server }
 
 const volvo = `{"capacity_liters":9000,"min_lane_cm":300,"yard":"yard"}`
 

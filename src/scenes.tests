@@ -1,0 +1,19 @@
+// Helpers for the tests that run the real server on a simulated network, disk and clock. Each of
+// those starts on Monday 2027-03-01, just after 09:00.
+import json
+import server/scenarios { Reply, TestClient, anonymous, as_user }
+import ./main
+
+pub fn with_server(scene: fn()) {
+  scenarios.run(main.main, settings: ["OWNER_NAME=owner", "OWNER_PASSWORD=owner password"], scene)
+}
+
+pub fn log_in(name: Str) -> TestClient {
+  as_user(name)
+    .with_login(anonymous().post("/login", "name={name}&password={name}+password", :form))
+}
+
+pub fn add_member(by: TestClient, name: Str, role: Str) -> Reply {
+  body = json.object().put("name", name).put("password", "{name} password").put("role", role)
+  by.post("/members", body.finish())
+}
