@@ -1,18 +1,57 @@
-// The routes by which the office describes its tankers.
+// The routes by which the office describes its tankers and the plants that they unload at.
+import error
 import json { Json }
 import server/http { Request, Response, Staff }
 import server/verbs { Verbs }
-import ./state { database, Tanker }
-import ./units { Centimeters, Name, SomeLiters }
+import ./state { database, Plant, Tanker }
+import ./units { Name }
 
-pub fn add_routes(edit router: http.Router<Text>) { router.write("PUT /tankers/:name", put_tanker) }
+pub fn add_routes(edit router: http.Router<Text>) {
+  router.read("GET /tankers", list_tankers)
 
-data TankerForm is Json { capacity_liters: SomeLiters, min_lane_cm: Centimeters, yard: Name }
+  // allow(mass-assignment): the office sets every field.
+  router.write("PUT /tankers/:name", put_tanker)
+  router.read("GET /plants", list_plants)
 
-fn put_tanker(office: Staff<Text>, request: Request, name: Name, form: TankerForm) -> Response {
+  // allow(mass-assignment): the office sets every field.
+  router.write("PUT /plants/:name", put_plant)
+  router.write("DELETE /plants/:name", remove_plant)
+}
+
+data TankerList is Json { tankers: Map<Text, Tanker> }
+
+fn list_tankers(_: Staff<Text>, request: Request) -> TankerList {
+  database.read(request, state => TankerList { tankers: state.tankers.all().to_map() })
+}
+
+fn put_tanker(office: Staff<Text>, request: Request, name: Name, tanker: Tanker) -> Response {
+  database.write(request, office, (state, tx) => {
+    if tanker.driver is some(id) {
+      _ = error.check_field("driver", tx.members.get(id), "isn't a member's id")
+    }
+
+    state.tankers.put(name, tanker)
+    http.json_of(200, tanker)
+  })
+}
+
+data PlantList is Json { plants: Map<Text, Plant> }
+
+fn list_plants(_: Staff<Text>, request: Request) -> PlantList {
+  database.read(request, state => PlantList { plants: state.plants.all().to_map() })
+}
+
+fn put_plant(office: Staff<Text>, request: Request, name: Name, plant: Plant) -> Response {
   database.write(request, office, (state, _) => {
-    TankerForm { capacity_liters, min_lane_cm, yard } = form
-    state.tankers.put(name, Tanker { capacity_liters, min_lane_cm, yard })
-    http.json_of(200, form)
+    state.plants.put(name, plant)
+    http.json_of(200, plant)
+  })
+}
+
+fn remove_plant(office: Staff<Text>, request: Request, name: Name) -> Response {
+  database.write(request, office, (state, _) => {
+    _ = error.found(state.plants.get(name))
+    state.plants.remove(name)
+    http.empty(204)
   })
 }

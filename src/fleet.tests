@@ -1,21 +1,34 @@
 import server/scenarios { anonymous }
-import ./scenes { log_in, with_server }
-
-const volvo = `{"capacity_liters":9000,"min_lane_cm":300,"yard":"yard"}`
+import ./scenes { and_field, ennis, log_in, volvo, with_server }
 
 test "the office enters a tanker, and a stranger can't" with scenarios {
   with_server(() => {
     office = log_in("owner")
-    expect office.put("/tankers/volvo", volvo).int_at("capacity_liters") == 9000
+    expect office.put("/tankers/volvo", volvo).status() == 200
+    expect office.get("/tankers").int_at("tankers.volvo.capacity_liters") == 9000
     expect office.put("/tankers/volvo", volvo.replace("9000", "0")).status() == 400
+    expect office.put("/tankers/volvo", volvo.replace("17:00", "07:00")).status() == 400
+    expect office.put("/tankers/volvo", and_field(volvo, `"driver":"nobody"`)).status() == 400
     expect anonymous().put("/tankers/volvo", volvo).status() == 401
   })
 }
 
-test "the fleet has a quota" with scenarios {
+test "the office enters and removes a plant" with scenarios {
+  with_server(() => {
+    office = log_in("owner")
+    expect office.put("/plants/ennis", ennis).status() == 200
+    expect office.get("/plants").text_at("plants.ennis.hours.0.until") == "16:00"
+    expect office.delete("/plants/ennis").status() == 204
+    expect office.delete("/plants/ennis").status() == 404
+  })
+}
+
+test "tankers and plants have quotas" with scenarios {
   with_server(() => {
     office = log_in("owner")
     for i in 0..50 { expect office.put("/tankers/t{i}", volvo).status() == 200 }
     expect office.put("/tankers/one-more", volvo).status() == 409
+    for i in 0..12 { expect office.put("/plants/p{i}", ennis).status() == 200 }
+    expect office.put("/plants/one-more", ennis).status() == 409
   })
 }

@@ -17,3 +17,16 @@ pub fn add_member(by: TestClient, name: Str, role: Str) -> Reply {
   body = json.object().put("name", name).put("password", "{name} password").put("role", role)
   by.post("/members", body.finish())
 }
+
+pub const volvo = """
+  \{"capacity_liters":9000,"min_lane_cm":300,"yard":"yard",
+  "shift":\{"days":["mon","tue","wed","thu","fri"],"from":"08:00","until":"17:00"}}
+  """
+
+pub const ennis = """
+  \{"place":"ennis","daily_liters":30000,"unload_minutes":20,
+  "hours":[\{"days":["mon","tue","wed","thu","fri"],"from":"08:00","until":"16:00"}]}
+  """
+
+// Adds a field to a JSON object.
+pub fn and_field(object: Str, field: Str) -> Text { "\{{field},{object[1..]}" }

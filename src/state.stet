@@ -1,14 +1,61 @@
 // The stored data, and the rules that every change to it has to pass.
+import json { Json }
+import time { Date }
 import server/saved_state { Tx }
 import server/store
-import ./units { Centimeters, Name, SomeLiters }
+import ./hours { Hours, Window }
+import ./units { Allowance, Centimeters, Minutes, Name, SomeLiters, max_plants }
 
 pub const max_tankers = 50
 
-// `min_lane_cm` is the narrowest lane that it can use. Each of its days starts and ends at `yard`.
-pub data Tanker { capacity_liters: SomeLiters, min_lane_cm: Centimeters, yard: Name }
+pub type Dates = List<Date> where it.size <= 400
 
-pub type State { pub tankers: store.Table<Text, Tanker> = store.Table() }
+pub data Tanker is Json {
+  capacity_liters: SomeLiters,
+  min_lane_cm: Centimeters,  // the narrowest lane that it can use
+  yard: Name,                // the place where its days start and end
+  shift: Hours,
+  days_off: Dates = [],
+  driver: Text? = none,  // a member's id
+}
+
+pub fn Tanker.works_on(self, date: Date) -> Bool {
+  @shift.applies_on(date) and not @days_off.has(date)
+}
+
+pub type OpeningHours = List<Hours> where it.size <= 14
+
+pub data Plant is Json {
+  place: Name,
+  hours: OpeningHours,
+  closed_on: Dates = [],
+  daily_liters: Allowance,  // shared by the whole fleet
+  unload_minutes: Minutes,
+}
+
+// The stretches in which the plant is open that day, in order. Those that touch or overlap are
+// joined, so that an unloading can run from one into the next.
+pub fn Plant.windows_on(self, date: Date) -> List<Window> {
+  var joined = List<Window>()
+  if @closed_on.has(date) { return joined }
+
+  windows = @hours.filter(each => each.applies_on(date)).map(each => each.window())
+  for window in windows.sorted_by(each => each.from) {
+    if edit joined.last() is some(last) and window.from <= last.until {
+      last.until = max(last.until, window.until)
+    } else {
+      joined.push(window)
+    }
+  }
+
+  joined
+}
+
+pub type State {
+  pub tankers: store.Table<Text, Tanker> = store.Table(),
+  pub plants: store.Table<Text, Plant> = store.Table(),
+}
+
 pub State is store.Tables
 
 pub const database = saved_state.Database<State>.new()
@@ -17,12 +64,18 @@ pub State is saved_state.Stored {
   keeps_members = true
 
   fn rules(_before: State, after: State, edit tx: Tx) {
-    State { tankers } = after  // A new table won't compile until it's listed here.
+    State { tankers, plants } = after  // A new table won't compile until it's listed here.
 
     tx.guard_rule(
       "the fleet is within its quota",
       tankers.size() <= max_tankers,
       message: "There are too many tankers.",
+    )
+
+    tx.guard_rule(
+      "the plants are within their quota",
+      plants.size() <= max_plants,
+      message: "There are too many plants.",
     )
   }
 }

@@ -1,7 +1,11 @@
 // The quantities and names that the other modules share, each with the range that's accepted.
 
+pub const max_plants = 12
+
 pub type Liters = Int where 0 <= it <= 100_000
 pub type SomeLiters = Int where 1 <= it <= 100_000
+pub type Allowance = Int where 0 <= it <= 100_000_000
+pub type Minutes = Int where 0 <= it <= 24 * 60
 pub type Centimeters = Int where 1 <= it <= 10_000
 
 // What the office calls a tanker, a plant or a place. It has just one spelling, so that "Ennis" and
