@@ -11,10 +11,12 @@ import server/saved_state
 import ./accounts { Role }
 import ./fleet
 import ./state { database }
+import ./travel
 
 fn add_routes(edit router: http.Router<Text>) {
   accounts.add_routes(edit router)
   fleet.add_routes(edit router)
+  travel.add_routes(edit router)
   router.health("/healthz", () => true)
 }
 

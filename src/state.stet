@@ -4,9 +4,11 @@ import time { Date }
 import server/saved_state { Tx }
 import server/store
 import ./hours { Hours, Window }
+import ./roads { Road, RoadMap }
 import ./units { Allowance, Centimeters, Minutes, Name, SomeLiters, max_plants }
 
 pub const max_tankers = 50
+pub const max_roads = 5_000
 
 pub type Dates = List<Date> where it.size <= 400
 
@@ -54,9 +56,14 @@ pub fn Plant.windows_on(self, date: Date) -> List<Window> {
 pub type State {
   pub tankers: store.Table<Text, Tanker> = store.Table(),
   pub plants: store.Table<Text, Plant> = store.Table(),
+  pub roads: store.Table<(Text, Text), Minutes> = store.Table(),  // by two places, in order
 }
 
 pub State is store.Tables
+
+pub fn State.road_map(self) -> RoadMap {
+  RoadMap(@roads.all().to_list().map((((from, to), minutes)) => Road { from, to, minutes }))
+}
 
 pub const database = saved_state.Database<State>.new()
 
@@ -64,7 +71,8 @@ pub State is saved_state.Stored {
   keeps_members = true
 
   fn rules(_before: State, after: State, edit tx: Tx) {
-    State { tankers, plants } = after  // A new table won't compile until it's listed here.
+    // A new table won't compile until it's listed here.
+    State { tankers, plants, roads: times } = after
 
     tx.guard_rule(
       "the fleet is within its quota",
@@ -76,6 +84,12 @@ pub State is saved_state.Stored {
       "the plants are within their quota",
       plants.size() <= max_plants,
       message: "There are too many plants.",
+    )
+
+    tx.guard_rule(
+      "the travel times are within their quota",
+      times.size() <= max_roads,
+      message: "There are too many travel times.",
     )
   }
 }
