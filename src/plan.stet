@@ -1,0 +1,156 @@
+// What makes a tanker's plan a safe one. Every plan comes from `drive`, which follows a proposed
+// list of tasks and refuses it if it breaks a rule.
+import ./hours { Minute, Window }
+import ./units { Allowance, Centimeters, Liters, Minutes, SomeLiters }
+
+// A `site` is a row or a column of `Problem.travel`.
+pub data Visit { site: Size, liters: SomeLiters, lane_cm: Centimeters, minutes: Minutes }
+
+// A plant on one day. `room` is the part of its allowance that's left for this tanker.
+pub data Outlet { site: Size, room: Allowance, windows: List<Window>, minutes: Minutes }
+
+// The rest of one tanker's day.
+pub data Problem {
+  capacity: SomeLiters,
+  min_lane_cm: Centimeters,
+  aboard: Liters,
+  origin: Size,
+  yard: Size,
+  start: Minute,
+  shift_end: Minute?,          // none on a day off
+  visits: Map<Text, Visit>,    // by the job's id
+  outlets: Map<Text, Outlet>,  // by the plant's name
+  travel: List<List<Minutes?>>,
+}
+
+pub type Task = collect(job: Text) | unload(plant: Text)
+
+// `begin` is later than `arrive` if the tanker waits for a plant to open.
+pub data Stop { task: Task, liters: SomeLiters, arrive: Minute, begin: Minute, leave: Minute }
+
+// `finish` is when the tanker is back in the yard, and `driving` is in minutes.
+pub data Plan { start: Minute, stops: List<Stop>, finish: Minute, driving: Int }
+
+pub fn Plan.tasks(self) -> List<Task> { @stops.map(stop => stop.task) }
+
+pub fn Stop.job(self) -> Text? {
+  if @task is :collect(job) { job } else { none }
+}
+
+pub fn Plan.jobs(self) -> List<Text> { @stops.filter_map(stop => stop.job()) }
+
+pub fn Stop.liters_for(self, plant: Str) -> Liters {
+  if @task is :unload(name) and name == plant { @liters } else { 0 }
+}
+
+// The first time from `arrive` on at which the whole unloading fits in the opening hours.
+pub fn Outlet.first_start(self, arrive: Int) -> Minute? {
+  claim if result is some(start) {
+    arrive <= start and any window in @windows { window.from <= start <= window.until - @minutes }
+  }
+
+  for window in @windows {
+    begin = max(arrive, window.from)
+    if begin <= window.until - @minutes { return begin }
+  }
+
+  none
+}
+
+// Each unloading is of as much as the plant will take. A plan that only gets rid of the load may
+// run past the end of the shift, since the load has to go somewhere.
+pub fn drive(problem: Problem, tasks: [Task]) -> Plan? {
+  claim if result is some(plan) { plan.stops.map(stop => stop.task) == tasks }
+  claim if result is some(plan) {
+    every done in 0..=plan.stops.size {
+      0 <= load_after(problem, plan.stops[..done]) <= problem.capacity
+    }
+  }
+
+  claim if result is some(plan) { load_after(problem, plan.stops) == 0 }
+  claim if result is some(plan) {
+    every stop in plan.stops { suits_its_site(problem, stop) }
+  }
+
+  claim if result is some(plan) {
+    every name, outlet in problem.outlets { unloaded_at(name, plan.stops) <= outlet.room }
+  }
+
+  claim if result is some(plan) and tasks.any(task => task is :collect(_)) {
+    problem.shift_end is some(end) and plan.finish <= end
+  }
+
+  if problem.aboard > problem.capacity { return none }
+  var stops = List<Stop>(), site = problem.origin, now: Minute = problem.start
+  var aboard: Int = problem.aboard, driving = 0
+  for task in tasks {
+    invariant aboard == load_after(problem, stops)
+    invariant every done in 0..=stops.size {
+      0 <= load_after(problem, stops[..done]) <= problem.capacity
+    }
+
+    invariant every earlier in stops { suits_its_site(problem, earlier) }
+
+    next = try problem.site_of(task)
+    leg = try problem.travel[site][next]
+    stop = try problem.stop_for(task, try Minute.of(now + leg), aboard, stops)
+    aboard += if task is :collect(_) { stop.liters } else { -stop.liters }
+    site = next
+    now = stop.leave
+    driving += leg
+    stops.push(stop)
+  }
+
+  if aboard != 0 { return none }
+  way_home = try problem.travel[site][problem.yard]
+  finish = try Minute.of(now + way_home)
+  if tasks.any(task => task is :collect(_)) and finish > try problem.shift_end { return none }
+  Plan { start: problem.start, stops, finish, driving: driving + way_home }
+}
+
+fn Problem.site_of(self, task: Task) -> Size? {
+  match task {
+    :collect(job) => @visits.get(job)?.site
+    :unload(plant) => @outlets.get(plant)?.site
+  }
+}
+
+fn Problem.stop_for(self, task: Task, arrive: Minute, aboard: Int, earlier: [Stop]) -> Stop? {
+  match task {
+    :collect(job) => {
+      visit = try @visits.get(job)
+      if visit.lane_cm < @min_lane_cm or aboard + visit.liters > @capacity { return none }
+      leave = try Minute.of(arrive + visit.minutes)
+      Stop { task, liters: visit.liters, arrive, begin: arrive, leave }
+    }
+    :unload(plant) => {
+      outlet = try @outlets.get(plant)
+      room = outlet.room - earlier.sum(stop => stop.liters_for(plant))
+      liters = try SomeLiters.of(min(aboard, room))
+      begin = try outlet.first_start(arrive)
+      Stop { task, liters, arrive, begin, leave: begin + outlet.minutes }
+    }
+  }
+}
+
+spec fn load_after(problem: Problem, stops: [Stop]) -> Int {
+  problem.aboard
+    + stops.sum(stop => if stop.task is :collect(_) { stop.liters } else { -stop.liters })
+}
+
+spec fn unloaded_at(plant: Text, stops: [Stop]) -> Int {
+  stops.sum(stop => if stop.task is :unload(name) and name == plant { stop.liters } else { 0 })
+}
+
+// A visit takes the whole tank, by a lane that's wide enough. An unloading is within opening hours.
+spec fn suits_its_site(problem: Problem, stop: Stop) -> Bool {
+  match stop.task {
+    :collect(job) => problem.visits.get(job) is some(visit)
+      and visit.lane_cm >= problem.min_lane_cm
+      and stop.liters == visit.liters
+    :unload(plant) => problem.outlets.get(plant) is some(outlet)
+      and stop.arrive <= stop.begin
+      and stop.leave == stop.begin + outlet.minutes
+      and any window in outlet.windows { window.from <= stop.begin and stop.leave <= window.until }
+  }
+}

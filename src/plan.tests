@@ -1,0 +1,53 @@
+import ./samples { plant, three_houses }
+
+const one_house: List<Task> = [:collect("a"), :unload("near")]
+
+test "a plan has each stop's times and liters" {
+  expect drive(three_houses(), one_house) == Plan {
+    start: 480,
+    stops: [
+      Stop { task: :collect("a"), liters: 4000, arrive: 500, begin: 500, leave: 530 },
+      Stop { task: :unload("near"), liters: 4000, arrive: 540, begin: 540, leave: 560 },
+    ],
+    finish: 570,
+    driving: 40,
+  }
+}
+
+test "a tanker can be filled to the brim, but no further, and has to end empty" {
+  tasks: List<Task> = [:collect("a"), :collect("b"), :unload("near")]
+  expect drive(Problem { ..three_houses(), aboard: 1000 }, tasks) is not none
+  expect drive(Problem { ..three_houses(), aboard: 1001 }, tasks) is none
+  expect drive(three_houses(), tasks[..2]) is none
+}
+
+test "a lane has to be as wide as the tanker needs" {
+  expect drive(Problem { ..three_houses(), min_lane_cm: 301 }, one_house) is none
+}
+
+test "a tanker waits for a plant to open, and has to be done before it closes" {
+  var problem = three_houses()
+  problem.outlets["near"].windows = [
+    Window { from: 480, until: 559 },
+    Window { from: 600, until: 620 },
+  ]
+  expect drive(problem, one_house)?.finish == 630
+  problem.outlets["near"].windows[1].until = 619
+  expect drive(problem, one_house) is none
+}
+
+test "a plant's allowance covers all of the day's trips" {
+  var problem = three_houses()
+  tasks = one_house + [:collect("b"), :unload("near")]
+  problem.outlets["near"] = plant(1, 8000)
+  expect drive(problem, tasks) is not none
+  problem.outlets["near"] = plant(1, 7999)
+  expect drive(problem, tasks) is none
+}
+
+test "only a trip to get rid of the load may run past the shift" {
+  expect drive(Problem { ..three_houses(), shift_end: 570 }, one_house) is not none
+  expect drive(Problem { ..three_houses(), shift_end: 569 }, one_house) is none
+  expect drive(Problem { ..three_houses(), shift_end: none }, one_house) is none
+  expect drive(Problem { ..three_houses(), shift_end: none, aboard: 1 }, one_house[1..]) is not none
+}
