@@ -1,0 +1,196 @@
+// Decides where to break a sequence of jobs for unloading, and at which plants.
+//
+// It goes through the jobs in order, and keeps each way of getting that far that no other way
+// beats.
+// It only proposes the tasks: `plan.drive` has the last word on them.
+import ./plan { drive, Outlet, Plan, Problem, Task, Visit }
+import ./units { max_plants }
+
+// How many ways are kept at each stage. Unless allowances are tight there are only a few, and the
+// answer is exact. Sharing out tight allowances is a packing problem, so the ways can multiply, and
+// then the earliest ones are kept.
+const usual_width = 32
+
+// The plan that's home soonest, and among those the one that drives least. A job that doesn't fit
+// after the ones before it is left out. Returns none if even a day with no jobs is impossible.
+pub fn best_plan(problem: Problem, jobs: [Text], width: Size = usual_width) -> Plan? {
+  var search = Search(problem, width)
+  var ways = search.set_out()
+  var best = try search.best_ending(ways, deadline: none)
+  if problem.shift_end is some(shift_end) {
+    for job in jobs {
+      further = search.collect(ways, job)
+      best = search.best_ending(further, deadline: shift_end) else continue
+      ways = further
+    }
+  }
+
+  search.plan_for(best)
+}
+
+// A position in `Problem.visits` or `Problem.outlets`.
+type Move = collect(Size) | unload(Size)
+
+// One way of getting part way through the day.
+data Way {
+  site: Size,
+  time: Int,
+  driving: Int,
+  aboard: Int,
+  room: [i32; max_plants],  // by outlet
+  last: (Size, Move)?,      // the way that this one extends, and how
+}
+
+// Whatever can follow `other` can follow this way too, and no later. A plant's room only matters up
+// to what's still to be unloaded.
+fn Way.beats(self, other: Way, uncollected: Int) -> Bool {
+  if @site != other.site or @aboard > other.aboard { return false }
+  if @time > other.time or @driving > other.driving { return false }
+  for outlet in 0..max_plants {
+    if @room[outlet] < other.room[outlet] and @room[outlet] < @aboard + uncollected { return false }
+  }
+
+  true
+}
+
+// The ways that are kept at one stage, as positions in `Search.trail`. `uncollected` is the liters
+// of the problem's visits that they haven't made.
+data Ways { kept: List<Size>, uncollected: Int }
+
+data Ending { way: Size, finish: Int, driving: Int }
+
+type Search {
+  problem: read Problem,
+  width: Size,
+  jobs: List<Text>,
+  outlets: List<Outlet>,
+  trail: List<Way> = [],
+}
+
+fn Search.new(problem: Problem, width: Size) -> Search {
+  require problem.outlets.size <= max_plants
+
+  Search { problem, width, jobs: problem.visits.keys(), outlets: problem.outlets.values() }
+}
+
+fn Search.set_out(edit self) -> Ways {
+  var room: [i32; max_plants] = [0; max_plants]
+  for at, outlet in @outlets { room[at] = i32(outlet.room) }
+  first = Way {
+    site: @problem.origin,
+    time: @problem.start,
+    driving: 0,
+    aboard: @problem.aboard,
+    room,
+    last: none,
+  }
+
+  @with_unloadings([first], @problem.visits.values().sum(visit => visit.liters))
+}
+
+fn Search.collect(edit self, ways: Ways, job: Str) -> Ways {
+  position = @jobs.find_where(id => id == job) else panic("each job has a visit")
+  visit = @problem.visits[job]
+  var visited = List<Way>()
+  for from in ways.kept {
+    if @after_visit(from, position, visit) is some(way) { visited.push(way) }
+  }
+
+  @with_unloadings(visited, ways.uncollected - visit.liters)
+}
+
+// Keeps these ways, and those that go on to a plant. A plant that can't take the whole load is full
+// afterward, so there are at most as many rounds as plants.
+fn Search.with_unloadings(edit self, take ways: List<Way>, uncollected: Int) -> Ways {
+  var round = @keep_best(ways, uncollected), kept = List<Size>()
+  while not round.is_empty() {
+    kept.extend(round)
+    var unloaded = List<Way>()
+    for from in round {
+      for outlet in 0..@outlets.size {
+        if @after_unloading(from, outlet) is some(way) { unloaded.push(way) }
+      }
+    }
+
+    round = @keep_best(unloaded, uncollected)
+  }
+
+  Ways { kept, uncollected }
+}
+
+fn Search.keep_best(edit self, take ways: List<Way>, uncollected: Int) -> List<Size> {
+  var order = List.filled_by(ways.size, at => at), kept = List<Size>()
+  order.sort_by(at => (ways[at].time, ways[at].driving, ways[at].aboard))
+  for at in order {
+    if kept.size == @width { break }
+    if kept.any(other => @trail[other].beats(ways[at], uncollected)) { continue }
+    kept.push(@trail.size)
+    @trail.push(ways[at])
+  }
+
+  kept
+}
+
+fn Search.after_visit(self, from: Size, position: Size, visit: Visit) -> Way? {
+  way = @trail[from]
+  if visit.lane_cm < @problem.min_lane_cm { return none }
+  if way.aboard + visit.liters > @problem.capacity { return none }
+  leg = try @problem.travel[way.site][visit.site]
+  time = way.time + leg + visit.minutes
+  if time > try @problem.shift_end { return none }
+  Way {
+    site: visit.site,
+    time,
+    driving: way.driving + leg,
+    aboard: way.aboard + visit.liters,
+    room: way.room,
+    last: (from, :collect(position)),
+  }
+}
+
+fn Search.after_unloading(self, from: Size, position: Size) -> Way? {
+  way = @trail[from]
+  outlet = @outlets[position]
+  liters = min(way.aboard, Int(way.room[position]))
+  if liters == 0 { return none }
+  leg = try @problem.travel[way.site][outlet.site]
+  begin = try outlet.first_start(way.time + leg)
+  var room = way.room
+  room[position] -= i32(liters)
+  Way {
+    site: outlet.site,
+    time: begin + outlet.minutes,
+    driving: way.driving + leg,
+    aboard: way.aboard - liters,
+    room,
+    last: (from, :unload(position)),
+  }
+}
+
+// The best of the ways that can go home empty from here.
+fn Search.best_ending(self, ways: Ways, deadline: Int?) -> Ending? {
+  endings = ways.kept.filter_map(at => {
+    way = @trail[at]
+    leg = try @problem.travel[way.site][@problem.yard]
+    if way.aboard > 0 or (deadline is some(end) and way.time + leg > end) { return none }
+    Ending { way: at, finish: way.time + leg, driving: way.driving + leg }
+  })
+
+  endings.min_by(ending => (ending.finish, ending.driving))
+}
+
+fn Search.plan_for(self, ending: Ending) -> Plan {
+  var tasks = List<Task>(), at = ending.way
+  plants = @problem.outlets.keys()
+  while @trail[at].last is some((previous, move)) {
+    tasks.push(match move {
+      :collect(position) => :collect(@jobs[position])
+      :unload(position) => :unload(plants[position])
+    })
+
+    at = previous
+  }
+
+  tasks.reverse()
+  drive(@problem, tasks) else panic("the search only proposes safe plans")
+}

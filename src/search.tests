@@ -1,0 +1,142 @@
+import random
+import ./hours { Window }
+import ./samples { along_a_road, house, plant, three_houses }
+
+const abc: List<Text> = ["a", "b", "c"]
+
+// As in "a near:4000 b".
+fn outline(found: Plan?) -> Text {
+  planned = found else return "impossible"
+  words: List<Text> = planned.stops.map(stop => match stop.task {
+    :collect(job) => job
+    :unload(name) => "{name}:{stop.liters}"
+  })
+
+  words.join(" ")
+}
+
+test "it unloads early when that's quicker than filling up first" {
+  expect outline(best_plan(three_houses(), abc)) == "a near:4000 b c near:8000"
+}
+
+test "it goes to a further plant when the near one is closed or has had its allowance" {
+  var problem = three_houses()
+  problem.travel = along_a_road([0, 10, 20, 30, 40, 90])
+  problem.outlets["far"] = plant(5, 30_000)
+  problem.outlets["near"] = plant(1, 4000)
+  expect outline(best_plan(problem, abc)) == "a b far:8000 c near:4000"
+  problem.outlets["near"] = plant(1, 30_000, until_hour: 9)
+  expect outline(best_plan(problem, ["a"])) == "a far:4000"
+}
+
+test "a load that no one plant can take is shared between two" {
+  var problem = Problem { ..three_houses(), aboard: 5000, origin: 4 }
+  problem.outlets = Map.of_pairs([("near", plant(1, 3000)), ("other", plant(2, 2000))])
+  expect outline(best_plan(problem, [])) == "other:2000 near:3000"
+  problem.aboard = 5001
+  expect outline(best_plan(problem, [])) == "impossible"
+}
+
+test "a job that doesn't fit is left out, and those after it are kept" {
+  var problem = three_houses()
+  problem.visits["b"].lane_cm = 299
+  expect outline(best_plan(problem, abc)) == "a c near:8000"
+  problem.visits["b"] = house(3, 9001)
+  expect outline(best_plan(problem, abc)) == "a c near:8000"
+  expect outline(best_plan(Problem { ..three_houses(), shift_end: 600 }, abc)) == "a near:4000"
+}
+
+// A small day in which every limit may bind. Volumes are in thousands of liters, and sites are on a
+// grid of streets.
+fn random_day(seed: u64) -> Problem {
+  var rng = random.new(seed)
+  corners = List.filled_by(9, _ => (rng.below(5) * 7, rng.below(5) * 7))
+  var problem = Problem {
+    ..three_houses(),
+    aboard: rng.below(3) * 4000,
+    origin: 8,
+    shift_end: 600 + rng.below(8) * 60,
+    visits: Map(),
+    outlets: Map(),
+    travel: corners.map(a => corners.map(b => some((a.0 - b.0).abs() + (a.1 - b.1).abs()))),
+  }
+
+  for at in 0..rng.below(5) {
+    problem.visits["job{at}"] = Visit {
+      ..house(1 + at, 1000 + rng.below(7) * 1000),
+      lane_cm: 299 + rng.below(12),
+    }
+  }
+
+  for at in 0..=rng.below(3) {
+    var outlet = plant(5 + at, rng.below(20) * 1000, 8 + rng.below(2), 10 + rng.below(3))
+    if rng.below(2) == 0 {
+      outlet.windows.push(Window { from: 13 * 60, until: 14 * 60 })
+    }
+
+    problem.outlets["plant{at}"] = outlet
+  }
+
+  problem
+}
+
+data Position { site: Size, time: Int, driving: Int, aboard: Int, room: Map<Text, Int> }
+
+// The model tries everything that a driver could do next, and returns each (finish, driving).
+fn every_ending(problem: Problem, jobs: [Text], here: Position) -> List<(Int, Int)> {
+  var endings = List<(Int, Int)>()
+  legs = problem.travel[here.site].map(leg => leg else panic("the streets are joined"))
+  if jobs.is_empty() and here.aboard == 0 {
+    endings.push((here.time + legs[problem.yard], here.driving + legs[problem.yard]))
+  }
+
+  if jobs.first() is some(job) {
+    Visit { site, liters, lane_cm, minutes } = problem.visits[job]
+    if lane_cm >= problem.min_lane_cm and here.aboard + liters <= problem.capacity {
+      (time, driving) = (here.time + legs[site] + minutes, here.driving + legs[site])
+      next = Position { ..here, site, time, driving, aboard: here.aboard + liters }
+      endings.append(every_ending(problem, jobs[1..], next))
+    }
+  }
+
+  for name, outlet in problem.outlets {
+    liters = min(here.aboard, here.room[name])
+    for window in outlet.windows {
+      time = max(here.time + legs[outlet.site], window.from) + outlet.minutes
+      if liters == 0 or time > window.until { continue }
+      var next = Position { ..here, site: outlet.site, time, aboard: here.aboard - liters }
+      next.driving += legs[outlet.site]
+      next.room[name] -= liters
+      endings.append(every_ending(problem, jobs, next))
+    }
+  }
+
+  endings
+}
+
+fn model_best(problem: Problem, jobs: [Text]) -> (Int, Int)? {
+  room = Map.of_pairs(problem.outlets.map((name, outlet) => (name, Int(outlet.room))))
+  start = Position {
+    site: problem.origin,
+    time: problem.start,
+    driving: 0,
+    aboard: problem.aboard,
+    room,
+  }
+
+  every_ending(problem, jobs, start)
+    .filter(ending => jobs.is_empty() or (problem.shift_end is some(end) and ending.0 <= end))
+    .min()
+}
+
+test "the search agrees with trying everything" (seed: u64) {
+  problem = random_day(seed)
+  var fitting = List<Text>()
+  for job in problem.visits.keys() {
+    if model_best(problem, fitting + [job]) is not none { fitting.push(job) }
+  }
+
+  found = best_plan(problem, problem.visits.keys())
+  expect found.map(best => (best.finish, best.driving)) == model_best(problem, fitting)
+  if found is some(best) { expect best.jobs() == fitting }
+}
