@@ -10,6 +10,7 @@ import server/members
 import server/saved_state
 import ./accounts { Role }
 import ./fleet
+import ./jobs
 import ./state { database }
 import ./travel
 
@@ -17,6 +18,7 @@ fn add_routes(edit router: http.Router<Text>) {
   accounts.add_routes(edit router)
   fleet.add_routes(edit router)
   travel.add_routes(edit router)
+  jobs.add_routes(edit router)
   router.health("/healthz", () => true)
 }
 

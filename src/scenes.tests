@@ -30,3 +30,18 @@ pub const ennis = """
 
 // Adds a field to a JSON object.
 pub fn and_field(object: Str, field: Str) -> Text { "\{{field},{object[1..]}" }
+
+pub fn job_form(place: Str, liters: Int, lane_cm: Int = 300) -> Text {
+  json.object()
+    .put("customer", "Mrs Daly")
+    .put("address", "The house at {place}")
+    .put("place", place)
+    .put("tank_liters", liters)
+    .put("lane_cm", lane_cm)
+    .finish()
+}
+
+// Returns the job's id.
+pub fn add_job(office: TestClient, place: Str, liters: Int, lane_cm: Int = 300) -> Text {
+  office.post("/jobs", job_form(place, liters, lane_cm)).text_at("id")
+}

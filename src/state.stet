@@ -53,10 +53,29 @@ pub fn Plant.windows_on(self, date: Date) -> List<Window> {
   joined
 }
 
+pub type Line = Text where not it.is_blank() and it.size <= 300
+pub type Notes = Text where it.size <= 2_000
+
+// What the office knows of a job.
+pub data Details {
+  customer: Line,
+  address: Line,
+  place: Name,
+  tank_liters: SomeLiters,
+  lane_cm: Centimeters,      // at its narrowest
+  minutes_on_site: Minutes,  // including the lane
+  notes: Notes,
+}
+
+pub type Status = waiting
+
+pub data Job { details: Details, status: Status }
+
 pub type State {
   pub tankers: store.Table<Text, Tanker> = store.Table(),
   pub plants: store.Table<Text, Plant> = store.Table(),
   pub roads: store.Table<(Text, Text), Minutes> = store.Table(),  // by two places, in order
+  pub jobs: store.Table<Text, Job> = store.Table(),
 }
 
 pub State is store.Tables
@@ -72,7 +91,7 @@ pub State is saved_state.Stored {
 
   fn rules(_before: State, after: State, edit tx: Tx) {
     // A new table won't compile until it's listed here.
-    State { tankers, plants, roads: times } = after
+    State { tankers, plants, roads: times, jobs: _ } = after
 
     tx.guard_rule(
       "the fleet is within its quota",
