@@ -1,6 +1,7 @@
 // Times of day and weekly hours. They're all as an Irish clock shows them.
 import json { Json }
 import time { Date }
+import tzdata
 
 pub const midnight = 24 * 60
 
@@ -42,6 +43,21 @@ pub data Hours is Json { days: Weekdays, from: ClockTime, until: ClockTime }
 pub fn Hours.window(self) -> Window { Window { from: @from.minute, until: @until.minute } }
 
 pub fn Hours.applies_on(self, date: Date) -> Bool { @days.has(Weekday.all[date.weekday() - 1]) }
+
+const ireland = tzdata.load("Europe/Dublin") else panic("the zone comes with tzdata")
+
+pub data Now { date: Date, minute: Minute }
+
+pub fn Now.at(moment: Moment) -> Now {
+  local = ireland.to_local(moment)
+  Now { date: local.date, minute: local.time.hour * 60 + local.time.minute }
+}
+
+test "Irish clocks are an hour ahead of UTC in summer" {
+  (winter, summer) = (Date { year: 2027, month: 1, day: 8 }, Date { year: 2027, month: 7, day: 8 })
+  expect Now.at(winter.start_of_day()) == Now { date: winter, minute: 0 }
+  expect Now.at(summer.start_of_day() - 30m) == Now { date: summer, minute: 30 }
+}
 
 test "a time reads back as it's printed" (time_of_day: ClockTime) {
   expect ClockTime.read("{time_of_day}") == time_of_day

@@ -3,7 +3,7 @@ import error
 import json { Json }
 import server/http { Created, Reply, Request, Response, Staff }
 import server/verbs { Verbs }
-import ./state { database, Details, Job, Line, Notes }
+import ./state { database, DayKey, Details, Job, Line, Notes }
 import ./travel { TravelTimes }
 import ./units { Centimeters, Minutes, Name, SomeLiters }
 
@@ -32,11 +32,16 @@ fn JobForm.details(self) -> Details {
   Details { customer, address, place, tank_liters, lane_cm, minutes_on_site, notes }
 }
 
-type Stage = waiting
+type Stage = waiting | booked
 
-data JobView is Json { id: Text, status: Stage, details: Details }
+data JobView is Json { id: Text, status: Stage, day: DayKey?, details: Details }
 
-fn view(id: Str, job: Job) -> JobView { JobView { id, status: :waiting, details: job.details } }
+fn view(id: Str, job: Job) -> JobView {
+  match job.status {
+    :waiting => JobView { id, status: :waiting, day: none, details: job.details }
+    :booked(day) => JobView { id, status: :booked, day, details: job.details }
+  }
+}
 
 fn add_job(office: Staff<Text>, request: Request, form: JobForm) -> Response {
   database.write(request, office, (state, tx) => {
@@ -66,6 +71,7 @@ fn show_job(_: Staff<Text>, request: Request, id: Str) -> JobView {
 fn correct_job(office: Staff<Text>, request: Request, id: Str, form: JobForm) -> Response {
   database.write(request, office, (state, _) => {
     job = Job { ..error.found(state.jobs.get(id)), details: form.details() }
+    if job.status is not :waiting { fail error.conflict("the job is booked") }
     state.jobs.put(id, job)
     travel.set_times(edit state, form.place, form.travel_minutes)
     http.json_of(200, view(id, job))
@@ -74,7 +80,8 @@ fn correct_job(office: Staff<Text>, request: Request, id: Str, form: JobForm) ->
 
 fn cancel_job(office: Staff<Text>, request: Request, id: Str) -> Response {
   database.write(request, office, (state, _) => {
-    _ = error.found(state.jobs.get(id))
+    job = error.found(state.jobs.get(id))
+    if job.status is not :waiting { fail error.conflict("the job is booked") }
     state.jobs.remove(id)
     http.empty(204)
   })

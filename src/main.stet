@@ -9,6 +9,7 @@ import server/http
 import server/members
 import server/saved_state
 import ./accounts { Role }
+import ./bookings
 import ./fleet
 import ./jobs
 import ./state { database }
@@ -19,6 +20,7 @@ fn add_routes(edit router: http.Router<Text>) {
   fleet.add_routes(edit router)
   travel.add_routes(edit router)
   jobs.add_routes(edit router)
+  bookings.add_routes(edit router)
   router.health("/healthz", () => true)
 }
 

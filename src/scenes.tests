@@ -45,3 +45,21 @@ pub fn job_form(place: Str, liters: Int, lane_cm: Int = 300) -> Text {
 pub fn add_job(office: TestClient, place: Str, liters: Int, lane_cm: Int = 300) -> Text {
   office.post("/jobs", job_form(place, liters, lane_cm)).text_at("id")
 }
+
+// Enters the tanker `volvo` and the plant `ennis`, and returns the office's client. The places lie
+// along one road, 10 minutes apart: yard, ennis, a, b and c.
+pub fn set_up() -> TestClient {
+  office = log_in("owner")
+  expect office.put("/tankers/volvo", volvo).status() == 200
+  expect office.put("/plants/ennis", ennis).status() == 200
+  expect office.patch("/travel/ennis", `{"travel_minutes":{"yard":10,"a":10}}`).status() == 204
+  expect office.patch("/travel/b", `{"travel_minutes":{"a":10,"c":10}}`).status() == 204
+  office
+}
+
+pub const monday = "2027-03-01"
+pub const tuesday = "2027-03-02"
+
+pub fn book(office: TestClient, id: Str, date: Str, tanker: Str? = none) -> Reply {
+  office.put("/jobs/{id}/booking", json.object().put("date", date).put("tanker", tanker).finish())
+}

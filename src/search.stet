@@ -28,6 +28,23 @@ pub fn best_plan(problem: Problem, jobs: [Text], width: Size = usual_width) -> P
   search.plan_for(best)
 }
 
+// The best plan that does `new` at any point among `jobs`, which stay in their order. Returns none
+// unless they all fit.
+pub fn best_plan_with(problem: Problem, jobs: [Text], new: Str) -> Plan? {
+  shift_end = try problem.shift_end
+  var search = Search(problem, usual_width), endings = List<Ending>()
+  var before = search.set_out()
+  for position in 0..=jobs.size {
+    var ways = search.collect(before, new)
+    for job in jobs[position..] { ways = search.collect(ways, job) }
+    if search.best_ending(ways, deadline: shift_end) is some(ending) { endings.push(ending) }
+    if jobs.get(position) is some(job) { before = search.collect(before, job) }
+  }
+
+  // In a tie the new job goes last, so that the others keep their times.
+  search.plan_for(try endings.reversed().min_by(ending => (ending.finish, ending.driving)))
+}
+
 // A position in `Problem.visits` or `Problem.outlets`.
 type Move = collect(Size) | unload(Size)
 

@@ -140,3 +140,19 @@ test "the search agrees with trying everything" (seed: u64) {
   expect found.map(best => (best.finish, best.driving)) == model_best(problem, fitting)
   if found is some(best) { expect best.jobs() == fitting }
 }
+
+test "a new job goes at the best of all its positions" (seed: u64) {
+  problem = random_day(seed)
+  var jobs = problem.visits.keys()
+  new = jobs.pop() else return
+  var endings = List<(Int, Int)>()
+  for at in 0..=jobs.size {
+    if model_best(problem, jobs[..at] + [new] + jobs[at..]) is some(ending) { endings.push(ending) }
+  }
+
+  found = best_plan_with(problem, jobs, new)
+  expect found.map(best => (best.finish, best.driving)) == endings.min()
+  if found is some(best) {
+    expect best.jobs().filter(job => job != new) == jobs and best.jobs().size == jobs.size + 1
+  }
+}

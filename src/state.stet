@@ -3,7 +3,8 @@ import json { Json }
 import time { Date }
 import server/saved_state { Tx }
 import server/store
-import ./hours { Hours, Window }
+import ./hours { Hours, Minute, Window }
+import ./plan { Plan }
 import ./roads { Road, RoadMap }
 import ./units { Allowance, Centimeters, Minutes, Name, SomeLiters, max_plants }
 
@@ -57,7 +58,7 @@ pub type Line = Text where not it.is_blank() and it.size <= 300
 pub type Notes = Text where it.size <= 2_000
 
 // What the office knows of a job.
-pub data Details {
+pub data Details is Json {
   customer: Line,
   address: Line,
   place: Name,
@@ -67,21 +68,56 @@ pub data Details {
   notes: Notes,
 }
 
-pub type Status = waiting
+// One tanker on one date.
+pub data DayKey is Ordered, Json { date: Date, tanker: Text }
+
+pub type Status = waiting | booked(DayKey)
 
 pub data Job { details: Details, status: Status }
+
+pub data Day {
+  jobs: List<Text> = [],   // those still to be visited, in order
+  plan: Plan? = none,      // for the rest of the day
+  not_before: Minute = 0,  // how far the day had got when it was last planned
+}
+
+pub data DayIndexes { date: store.Index<Date> }
+
+pub DayIndexes is store.Indexes<DayKey, Day> {
+  fn add_keys(edit self, key: DayKey, _day: Day) { @date.add(key.date) }
+}
 
 pub type State {
   pub tankers: store.Table<Text, Tanker> = store.Table(),
   pub plants: store.Table<Text, Plant> = store.Table(),
   pub roads: store.Table<(Text, Text), Minutes> = store.Table(),  // by two places, in order
   pub jobs: store.Table<Text, Job> = store.Table(),
+  pub days: store.Table<DayKey, Day, store.InMemory, DayIndexes> = store.Table(),
 }
 
 pub State is store.Tables
 
 pub fn State.road_map(self) -> RoadMap {
   RoadMap(@roads.all().to_list().map((((from, to), minutes)) => Road { from, to, minutes }))
+}
+
+// A day that has no row is a free one.
+pub fn State.day(self, key: DayKey) -> Day { @days.get(key) else Day {} }
+
+pub fn State.days_on(self, date: Date) -> List<(DayKey, Day)> {
+  @days.all_with_key(it => it.date, date).to_list()
+}
+
+pub fn State.tanker(self, key: DayKey) -> Tanker {
+  @tankers.get(key.tanker) else panic("tankers are never removed")
+}
+
+pub fn State.job(self, id: Str) -> Job {
+  @jobs.get(id) else panic("a job is taken off its day before it's removed")
+}
+
+pub fn State.set_status(edit self, id: Str, status: Status) {
+  @jobs.put(id, Job { ..@job(id), status })
 }
 
 pub const database = saved_state.Database<State>.new()
@@ -91,7 +127,7 @@ pub State is saved_state.Stored {
 
   fn rules(_before: State, after: State, edit tx: Tx) {
     // A new table won't compile until it's listed here.
-    State { tankers, plants, roads: times, jobs: _ } = after
+    State { tankers, plants, roads: times, jobs: _, days: _ } = after
 
     tx.guard_rule(
       "the fleet is within its quota",

@@ -1,0 +1,80 @@
+// Turns the stored facts into planning problems, and stores the plans that come back.
+import ./hours { Minute, Now }
+import ./plan { Outlet, Problem, Visit }
+import ./roads { RoadMap }
+import ./state { Day, DayKey, State }
+
+// It lasts for one request, so that its road map is never out of date.
+pub type Planner { pub readonly now: Now, map: RoadMap }
+
+pub fn Planner.new(state: State, now: Now) -> Planner { Planner { now, map: state.road_map() } }
+
+// The day with its start moved up to the present, so that nothing new is planned in the past.
+pub fn Planner.as_of_now(self, state: State, key: DayKey) -> Day {
+  day = state.day(key)
+  if key.date == @now.date {
+    Day { ..day, not_before: max(day.not_before, @now.minute) }
+  } else {
+    day
+  }
+}
+
+// What's left of `day`, with a visit for each of `jobs`.
+pub fn Planner.problem(edit self, state: State, key: DayKey, day: Day, jobs: [Text]) -> Problem {
+  tanker = state.tanker(key)
+  var places = List<Text>(), visits = Map<Text, Visit>(), outlets = Map<Text, Outlet>()
+  yard = site_for(edit places, tanker.yard)
+  for id in jobs {
+    job = state.job(id).details
+    visits[id] = Visit {
+      site: site_for(edit places, job.place),
+      liters: job.tank_liters,
+      lane_cm: job.lane_cm,
+      minutes: job.minutes_on_site,
+    }
+  }
+
+  spoken_for = liters_spoken_for(state, key)
+  for name, plant in state.plants.all().to_map() {
+    outlets[name] = Outlet {
+      site: site_for(edit places, plant.place),
+      room: max(plant.daily_liters - (spoken_for.get(name) else 0), 0),
+      windows: plant.windows_on(key.date),
+      minutes: plant.unload_minutes,
+    }
+  }
+
+  Problem {
+    capacity: tanker.capacity_liters,
+    min_lane_cm: tanker.min_lane_cm,
+    aboard: 0,
+    origin: yard,
+    yard,
+    start: max(tanker.shift.from.minute, day.not_before),
+    shift_end: if tanker.works_on(key.date) { tanker.shift.until.minute } else { none },
+    visits,
+    outlets,
+    travel: places.map(from => places.map(to => @map.minutes(from, to))),
+  }
+}
+
+fn site_for(edit places: List<Text>, place: Str) -> Size {
+  if places.find_where(known => known == place) is some(site) { return site }
+  places.push(place)
+  places.size - 1
+}
+
+// How much of each plant's allowance this day's plan can't use, since the other tankers' plans do.
+fn liters_spoken_for(state: State, key: DayKey) -> Map<Text, Int> {
+  var liters = Map<Text, Int>()
+  for (other, day) in state.days_on(key.date) {
+    if other == key { continue }
+    if day.plan is some(planned) {
+      for stop in planned.stops {
+        if stop.task is :unload(plant) { liters.get_or_insert(plant, 0) += stop.liters }
+      }
+    }
+  }
+
+  liters
+}
