@@ -12,6 +12,7 @@ import ./accounts { Role }
 import ./bookings
 import ./fleet
 import ./jobs
+import ./sheets
 import ./state { database }
 import ./travel
 
@@ -21,6 +22,7 @@ fn add_routes(edit router: http.Router<Text>) {
   travel.add_routes(edit router)
   jobs.add_routes(edit router)
   bookings.add_routes(edit router)
+  sheets.add_routes(edit router)
   router.health("/healthz", () => true)
 }
 

@@ -39,6 +39,11 @@ pub fn Stop.job(self) -> Text? {
 
 pub fn Plan.jobs(self) -> List<Text> { @stops.filter_map(stop => stop.job()) }
 
+// What the stop does to the load.
+pub fn Stop.change(self) -> Int {
+  if @task is :collect(_) { @liters } else { -@liters }
+}
+
 pub fn Stop.liters_for(self, plant: Str) -> Liters {
   if @task is :unload(name) and name == plant { @liters } else { 0 }
 }
@@ -94,7 +99,7 @@ pub fn drive(problem: Problem, tasks: [Task]) -> Plan? {
     next = try problem.site_of(task)
     leg = try problem.travel[site][next]
     stop = try problem.stop_for(task, try Minute.of(now + leg), aboard, stops)
-    aboard += if task is :collect(_) { stop.liters } else { -stop.liters }
+    aboard += stop.change()
     site = next
     now = stop.leave
     driving += leg

@@ -63,3 +63,29 @@ pub const tuesday = "2027-03-02"
 pub fn book(office: TestClient, id: Str, date: Str, tanker: Str? = none) -> Reply {
   office.put("/jobs/{id}/booking", json.object().put("date", date).put("tanker", tanker).finish())
 }
+
+// Adds a driver, and enters a tanker like `volvo` for them.
+pub fn add_driver(office: TestClient, name: Str, tanker: Str) -> TestClient {
+  id = add_member(office, name, "driver").text_at("id")
+  expect office.put("/tankers/{tanker}", and_field(volvo, "\"driver\":\"{id}\"")).status() == 200
+  log_in(name)
+}
+
+// Books a job of 4,000 liters on the volvo at each place, and returns their ids.
+pub fn book_at(office: TestClient, date: Str, places: [Str]) -> List<Text> {
+  places.map(place => {
+    id = add_job(office, place, 4000)
+    expect book(office, id, date, "volvo").status() == 200
+    id
+  })
+}
+
+// A sheet's stops, each as its place or plant and the liters aboard afterward: "a:4000 ennis:0".
+pub fn outline(sheet: Reply) -> Text {
+  words = List.filled_by(sheet.int_at("stops.size"), at => {
+    field = if sheet.text_at("stops.{at}.action") == "collect" { "details.place" } else { "plant" }
+    "{sheet.text_at("stops.{at}.{field}")}:{sheet.int_at("stops.{at}.aboard_after")}"
+  })
+
+  words.join(" ")
+}

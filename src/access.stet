@@ -1,0 +1,14 @@
+// Who may use a tanker's days. Every other route but the accounts' is for the office alone.
+import error
+import server/http { SignedIn }
+import ./accounts { Role }
+import ./state { State, Tanker }
+
+pub fn may_use(caller: SignedIn<Text>, tanker: Tanker) -> Bool {
+  caller.role >= Int(Role.office) or tanker.driver == caller.id
+}
+
+// Another driver's tanker gets 404, as if it didn't exist.
+pub fn permit(state: State, caller: SignedIn<Text>, tanker: Str) {
+  if not may_use(caller, error.found(state.tankers.get(tanker))) { fail error.not_found() }
+}
