@@ -5,6 +5,7 @@ import time { Date }
 import server/http { Request, Response, Staff }
 import server/verbs { Verbs }
 import ./hours { Now }
+import ./revisions
 import ./schedule { Planner }
 import ./search
 import ./state { database, Day, DayKey, State }
@@ -12,7 +13,10 @@ import ./units { Name }
 
 const max_jobs_in_a_day = 30
 
-pub fn add_routes(edit router: http.Router<Text>) { router.write("PUT /jobs/:id/booking", book) }
+pub fn add_routes(edit router: http.Router<Text>) {
+  router.write("PUT /jobs/:id/booking", book)
+  router.write("DELETE /jobs/:id/booking", unbook)
+}
 
 // What a job would cost on one tanker's day. `arrive` is at the job, and `unloadings` is for the
 // whole of what's left of the day.
@@ -57,11 +61,12 @@ fn cheapest_fit(edit planner: Planner, state: State, date: Date, tankers: [Text]
 // With no tanker named, the job goes to the cheapest.
 data Booking is Json { date: Date, tanker: Name? }
 
+// A job that's already booked is moved, or else stays where it is.
 fn book(office: Staff<Text>, request: Request, id: Str, booking: Booking) -> Response {
   database.write(request, office, (state, tx) => {
     var planner = Planner(state, Now.at(tx.now))
-    job = error.found(state.jobs.get(id))
-    if job.status is not :waiting { fail error.conflict("the job is booked") }
+    _ = error.found(state.jobs.get(id))
+    revisions.unbook(edit planner, edit state, id)
     if booking.date < planner.now.date { fail error.conflict("that day has passed", code: "past") }
     var tankers = state.tankers.all().keys()
     if booking.tanker is some(name) {
@@ -72,8 +77,17 @@ fn book(office: Staff<Text>, request: Request, id: Str, booking: Booking) -> Res
     Fit { offer, day } = cheapest_fit(edit planner, state, booking.date, tankers, id)
       else fail error.conflict("the job doesn't fit on that day", code: "no_fit")
     key = DayKey { date: offer.date, tanker: offer.tanker }
-    state.days.put(key, day)
+    state.put_day(key, day)
     state.set_status(id, :booked(key))
     http.json_of(200, offer)
+  })
+}
+
+fn unbook(office: Staff<Text>, request: Request, id: Str) -> Response {
+  database.write(request, office, (state, tx) => {
+    var planner = Planner(state, Now.at(tx.now))
+    _ = error.found(state.jobs.get(id))
+    revisions.unbook(edit planner, edit state, id)
+    http.empty(204)
   })
 }

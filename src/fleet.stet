@@ -3,6 +3,7 @@ import error
 import json { Json }
 import server/http { Request, Response, Staff }
 import server/verbs { Verbs }
+import ./revisions
 import ./state { database, Plant, Tanker }
 import ./units { Name }
 
@@ -31,7 +32,7 @@ fn put_tanker(office: Staff<Text>, request: Request, name: Name, tanker: Tanker)
     }
 
     state.tankers.put(name, tanker)
-    http.json_of(200, tanker)
+    revisions.mend_and_respond(edit state, tx.now)
   })
 }
 
@@ -42,16 +43,16 @@ fn list_plants(_: Staff<Text>, request: Request) -> PlantList {
 }
 
 fn put_plant(office: Staff<Text>, request: Request, name: Name, plant: Plant) -> Response {
-  database.write(request, office, (state, _) => {
+  database.write(request, office, (state, tx) => {
     state.plants.put(name, plant)
-    http.json_of(200, plant)
+    revisions.mend_and_respond(edit state, tx.now)
   })
 }
 
 fn remove_plant(office: Staff<Text>, request: Request, name: Name) -> Response {
-  database.write(request, office, (state, _) => {
+  database.write(request, office, (state, tx) => {
     _ = error.found(state.plants.get(name))
     state.plants.remove(name)
-    http.empty(204)
+    revisions.mend_and_respond(edit state, tx.now)
   })
 }

@@ -18,7 +18,7 @@ test "the office enters and removes a plant" with scenarios {
     office = log_in("owner")
     expect office.put("/plants/ennis", ennis).status() == 200
     expect office.get("/plants").text_at("plants.ennis.hours.0.until") == "16:00"
-    expect office.delete("/plants/ennis").status() == 204
+    expect office.delete("/plants/ennis").status() == 200
     expect office.delete("/plants/ennis").status() == 404
   })
 }

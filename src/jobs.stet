@@ -1,9 +1,13 @@
 // The routes by which the office enters, finds, corrects and cancels jobs.
 import error
+import format
 import json { Json }
 import server/http { Created, Reply, Request, Response, Staff }
 import server/verbs { Verbs }
-import ./state { database, DayKey, Details, Job, Line, Notes }
+import ./hours { Now }
+import ./revisions
+import ./schedule { Planner }
+import ./state { database, DayKey, Details, Job, Line, Notes, State, Status }
 import ./travel { TravelTimes }
 import ./units { Centimeters, Minutes, Name, SomeLiters }
 
@@ -32,7 +36,7 @@ fn JobForm.details(self) -> Details {
   Details { customer, address, place, tank_liters, lane_cm, minutes_on_site, notes }
 }
 
-type Stage = waiting | booked
+type Stage = waiting | booked | put_off
 
 data JobView is Json { id: Text, status: Stage, day: DayKey?, details: Details }
 
@@ -40,16 +44,26 @@ fn view(id: Str, job: Job) -> JobView {
   match job.status {
     :waiting => JobView { id, status: :waiting, day: none, details: job.details }
     :booked(day) => JobView { id, status: :booked, day, details: job.details }
+    :put_off(day) => JobView { id, status: :put_off, day, details: job.details }
   }
+}
+
+// `put_off` has the jobs that lost their day by this change, and may include the one that was
+// saved.
+data Saved is Json { job: format.Flat<JobView>, put_off: List<Text> }
+
+fn save(edit state: State, now: Now, id: Str, status: Status, form: JobForm) -> Saved {
+  state.jobs.put(id, Job { details: form.details(), status })
+  travel.set_times(edit state, form.place, form.travel_minutes)
+  may_change_plans = status is :booked(_) or not form.travel_minutes.is_empty()
+  put_off = if may_change_plans { revisions.mend_upcoming(edit state, now) } else { [] }
+  Saved { job: format.Flat(view(id, state.job(id))), put_off }
 }
 
 fn add_job(office: Staff<Text>, request: Request, form: JobForm) -> Response {
   database.write(request, office, (state, tx) => {
     id = tx.new_id()
-    job = Job { details: form.details(), status: :waiting }
-    state.jobs.insert(id, job)
-    travel.set_times(edit state, form.place, form.travel_minutes)
-    Created(view(id, job)).respond()
+    Created(save(edit state, Now.at(tx.now), id, :waiting, form)).respond()
   })
 }
 
@@ -69,19 +83,17 @@ fn show_job(_: Staff<Text>, request: Request, id: Str) -> JobView {
 }
 
 fn correct_job(office: Staff<Text>, request: Request, id: Str, form: JobForm) -> Response {
-  database.write(request, office, (state, _) => {
-    job = Job { ..error.found(state.jobs.get(id)), details: form.details() }
-    if job.status is not :waiting { fail error.conflict("the job is booked") }
-    state.jobs.put(id, job)
-    travel.set_times(edit state, form.place, form.travel_minutes)
-    http.json_of(200, view(id, job))
+  database.write(request, office, (state, tx) => {
+    job = error.found(state.jobs.get(id))
+    http.json_of(200, save(edit state, Now.at(tx.now), id, job.status, form))
   })
 }
 
 fn cancel_job(office: Staff<Text>, request: Request, id: Str) -> Response {
-  database.write(request, office, (state, _) => {
-    job = error.found(state.jobs.get(id))
-    if job.status is not :waiting { fail error.conflict("the job is booked") }
+  database.write(request, office, (state, tx) => {
+    var planner = Planner(state, Now.at(tx.now))
+    _ = error.found(state.jobs.get(id))
+    revisions.unbook(edit planner, edit state, id)
     state.jobs.remove(id)
     http.empty(204)
   })

@@ -52,8 +52,8 @@ pub fn set_up() -> TestClient {
   office = log_in("owner")
   expect office.put("/tankers/volvo", volvo).status() == 200
   expect office.put("/plants/ennis", ennis).status() == 200
-  expect office.patch("/travel/ennis", `{"travel_minutes":{"yard":10,"a":10}}`).status() == 204
-  expect office.patch("/travel/b", `{"travel_minutes":{"a":10,"c":10}}`).status() == 204
+  expect office.patch("/travel/ennis", `{"travel_minutes":{"yard":10,"a":10}}`).status() == 200
+  expect office.patch("/travel/b", `{"travel_minutes":{"a":10,"c":10}}`).status() == 200
   office
 }
 

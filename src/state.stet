@@ -71,7 +71,8 @@ pub data Details is Json {
 // One tanker on one date.
 pub data DayKey is Ordered, Json { date: Date, tanker: Text }
 
-pub type Status = waiting | booked(DayKey)
+// A job that was put off is waiting too, and remembers the day that it lost.
+pub type Status = waiting | booked(DayKey) | put_off(DayKey)
 
 pub data Job { details: Details, status: Status }
 
@@ -103,6 +104,14 @@ pub fn State.road_map(self) -> RoadMap {
 
 // A day that has no row is a free one.
 pub fn State.day(self, key: DayKey) -> Day { @days.get(key) else Day {} }
+
+pub fn State.put_day(edit self, key: DayKey, day: Day) {
+  if day.jobs.is_empty() { @days.remove(key) } else if @days.get(key) != day { @days.put(key, day) }
+}
+
+pub fn State.days_from(self, date: Date) -> List<DayKey> {
+  @days.all().from(DayKey { date, tanker: "" }).keys()
+}
 
 pub fn State.days_on(self, date: Date) -> List<(DayKey, Day)> {
   @days.all_with_key(it => it.date, date).to_list()

@@ -3,6 +3,7 @@ import error
 import json { Json }
 import server/http { Request, Response, Staff }
 import server/verbs { Verbs }
+import ./revisions
 import ./state { database, State }
 import ./units { Minutes, Name }
 
@@ -31,9 +32,9 @@ pub fn set_times(edit state: State, from: Str, times: TravelTimes) {
 data TravelForm is Json { travel_minutes: TravelTimes }
 
 fn change_times(office: Staff<Text>, request: Request, name: Name, form: TravelForm) -> Response {
-  database.write(request, office, (state, _) => {
+  database.write(request, office, (state, tx) => {
     set_times(edit state, name, form.travel_minutes)
-    http.empty(204)
+    revisions.mend_and_respond(edit state, tx.now)
   })
 }
 
