@@ -1,4 +1,4 @@
-// Fitting a job into a day.
+// Offering days for a job, and booking one.
 import error
 import json { Json }
 import time { Date }
@@ -8,12 +8,15 @@ import ./hours { Now }
 import ./revisions
 import ./schedule { Planner }
 import ./search
-import ./state { database, Day, DayKey, State }
+import ./state { database, Day, DayKey, Details, State, Tanker }
 import ./units { Name }
 
 const max_jobs_in_a_day = 30
+const usual_days_offered = 14
+const max_days_offered = 31
 
 pub fn add_routes(edit router: http.Router<Text>) {
+  router.read("GET /jobs/:id/offers", list_offers)
   router.write("PUT /jobs/:id/booking", book)
   router.write("DELETE /jobs/:id/booking", unbook)
 }
@@ -56,6 +59,58 @@ fn fit(edit planner: Planner, state: State, key: DayKey, id: Str) -> Fit? {
 fn cheapest_fit(edit planner: Planner, state: State, date: Date, tankers: [Text], id: Str) -> Fit? {
   fits = tankers.filter_map(tanker => fit(edit planner, state, DayKey { date, tanker }, id))
   fits.min_by(each => each.offer.cost())
+}
+
+type Obstacle = lane_too_narrow | tank_too_big | no_travel_time
+
+// Why a tanker can't do a job on any day.
+fn obstacle(edit planner: Planner, tanker: Tanker, job: Details) -> Obstacle? {
+  if job.lane_cm < tanker.min_lane_cm { return :lane_too_narrow }
+  if job.tank_liters > tanker.capacity_liters { return :tank_too_big }
+  if not planner.has_route(tanker.yard, job.place) { return :no_travel_time }
+  none
+}
+
+data Span is http.Query { from: Date?, to: Date? }
+
+// The dates that were asked for, apart from those that have passed.
+fn Span.dates(self, today: Date) -> List<Date> {
+  first = max(@from else today, today)
+  last = @to
+    else first.plus_days(usual_days_offered - 1)
+    else fail error.bad_request("`from` is too late")
+  if @from is some(from) and last < from { fail error.bad_request("`to` is before `from`") }
+  if time.days_between(first, last) >= max_days_offered {
+    fail error.bad_request("ask for at most {max_days_offered} days at once")
+  }
+
+  first.through(last)
+}
+
+data OfferList is Json { offers: List<Offer>, unsuitable: Map<Text, Obstacle> }
+
+// The cheapest fit on each day that has one, cheapest first and then soonest first.
+fn list_offers(_: Staff<Text>, request: Request, id: Str, span: Span) -> OfferList {
+  now = Now.at(Clock.now())
+  dates = span.dates(now.date)
+  database.read(request, saved => {
+    var state = copy saved, planner = Planner(saved, now)
+    job = error.found(state.jobs.get(id))
+
+    // allow(lost-edit): a booked job is priced as a move would be, but stays where it is.
+    revisions.unbook(edit planner, edit state, id)
+
+    var suitable = List<Text>(), unsuitable = Map<Text, Obstacle>()
+    for name, tanker in state.tankers.all().to_map() {
+      match obstacle(edit planner, tanker, job.details) {
+        some(reason) => unsuitable[name] = reason
+        none => suitable.push(name)
+      }
+    }
+
+    offers = dates.filter_map(date => cheapest_fit(edit planner, state, date, suitable, id)?.offer)
+    OfferList { offers: offers.sorted_by(offer => offer.cost()), unsuitable }
+  })
 }
 
 // With no tanker named, the job goes to the cheapest.

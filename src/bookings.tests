@@ -53,3 +53,50 @@ test "when two tankers want the last of an allowance at once, only one gets it" 
     expect statuses.sorted() == [200, 409]
   })
 }
+
+test "each possible day is offered, cheapest first, at the cost that booking it has"
+    with scenarios {
+  with_server(() => {
+    office = set_up()
+    _ = scenes.book_at(office, "2027-03-04", ["c"])
+    id = add_job(office, "b", 4000)
+    found = office.get("/jobs/{id}/offers")
+    expect found.int_at("offers.size") == 10  // two weeks, less the weekends
+    expect found.text_at("offers.0.date") == "2027-03-04"
+    expect found.int_at("offers.0.added_minutes") == 30
+    expect found.text_at("offers.1.date") == monday
+      and found.int_at("offers.1.added_minutes") == 110
+    expect scenes.book(office, id, "2027-03-04").body == found.json_at("offers.0")
+
+    // Being booked doesn't change what the job is offered, and looking doesn't unbook it.
+    expect office.get("/jobs/{id}/offers").body == found.body
+    expect office.get("/jobs/{id}").text_at("status") == "booked"
+  })
+}
+
+test "offers say why a tanker can't do the job at all" with scenarios {
+  with_server(() => {
+    office = set_up()
+    (id, reason) = match each(0..3) {
+      0 => (add_job(office, "a", 4000, lane_cm: 299), "lane_too_narrow")
+      1 => (add_job(office, "a", 9001), "tank_too_big")
+      else => (add_job(office, "inis-oirr", 4000), "no_travel_time")
+    }
+
+    found = office.get("/jobs/{id}/offers")
+    expect found.int_at("offers.size") == 0 and found.text_at("unsuitable.volvo") == reason
+  })
+}
+
+test "offers cover the dates that are asked for, up to 31 of them" with scenarios {
+  with_server(() => {
+    office = set_up()
+    path = "/jobs/{add_job(office, "a", 4000)}/offers"
+    expect office.get("{path}?from=2020-01-01&to={tuesday}").int_at("offers.size") == 2
+    expect office.get("{path}?to=2027-03-31").int_at("offers.size") == 23
+    expect office.get("{path}?from=2020-01-01&to=2020-01-02").int_at("offers.size") == 0
+    for bad in ["to=2027-04-01", "from={tuesday}&to={monday}", "from=9999-12-31"] {
+      expect office.get("{path}?{bad}").status() == 400
+    }
+  })
+}

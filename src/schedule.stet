@@ -9,6 +9,10 @@ pub type Planner { pub readonly now: Now, map: RoadMap }
 
 pub fn Planner.new(state: State, now: Now) -> Planner { Planner { now, map: state.road_map() } }
 
+pub fn Planner.has_route(edit self, from: Str, to: Str) -> Bool {
+  @map.minutes(from, to) is not none
+}
+
 // The day with its start moved up to the present, so that nothing new is planned in the past.
 pub fn Planner.as_of_now(self, state: State, key: DayKey) -> Day {
   day = state.day(key)
