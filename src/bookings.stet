@@ -95,7 +95,7 @@ fn list_offers(_: Staff<Text>, request: Request, id: Str, span: Span) -> OfferLi
   dates = span.dates(now.date)
   database.read(request, saved => {
     var state = copy saved, planner = Planner(saved, now)
-    job = error.found(state.jobs.get(id))
+    job = state.unfinished_job(id)
 
     // allow(lost-edit): a booked job is priced as a move would be, but stays where it is.
     revisions.unbook(edit planner, edit state, id)
@@ -120,7 +120,7 @@ data Booking is Json { date: Date, tanker: Name? }
 fn book(office: Staff<Text>, request: Request, id: Str, booking: Booking) -> Response {
   database.write(request, office, (state, tx) => {
     var planner = Planner(state, Now.at(tx.now))
-    _ = error.found(state.jobs.get(id))
+    _ = state.unfinished_job(id)
     revisions.unbook(edit planner, edit state, id)
     if booking.date < planner.now.date { fail error.conflict("that day has passed", code: "past") }
     var tankers = state.tankers.all().keys()
@@ -141,7 +141,7 @@ fn book(office: Staff<Text>, request: Request, id: Str, booking: Booking) -> Res
 fn unbook(office: Staff<Text>, request: Request, id: Str) -> Response {
   database.write(request, office, (state, tx) => {
     var planner = Planner(state, Now.at(tx.now))
-    _ = error.found(state.jobs.get(id))
+    _ = state.unfinished_job(id)
     revisions.unbook(edit planner, edit state, id)
     http.empty(204)
   })

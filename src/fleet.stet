@@ -31,6 +31,10 @@ fn put_tanker(office: Staff<Text>, request: Request, name: Name, tanker: Tanker)
       _ = error.check_field("driver", tx.members.get(id), "isn't a member's id")
     }
 
+    if state.ledger(name).aboard > tanker.capacity_liters {
+      fail error.conflict("the tanker has more than that aboard", code: "impossible_load")
+    }
+
     state.tankers.put(name, tanker)
     revisions.mend_and_respond(edit state, tx.now)
   })

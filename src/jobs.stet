@@ -36,7 +36,7 @@ fn JobForm.details(self) -> Details {
   Details { customer, address, place, tank_liters, lane_cm, minutes_on_site, notes }
 }
 
-type Stage = waiting | booked | put_off
+type Stage = waiting | booked | put_off | done
 
 data JobView is Json { id: Text, status: Stage, day: DayKey?, details: Details }
 
@@ -44,6 +44,7 @@ fn view(id: Str, job: Job) -> JobView {
   match job.status {
     :waiting => JobView { id, status: :waiting, day: none, details: job.details }
     :booked(day) => JobView { id, status: :booked, day, details: job.details }
+    :done(day) => JobView { id, status: :done, day, details: job.details }
     :put_off(day) => JobView { id, status: :put_off, day, details: job.details }
   }
 }
@@ -84,7 +85,7 @@ fn show_job(_: Staff<Text>, request: Request, id: Str) -> JobView {
 
 fn correct_job(office: Staff<Text>, request: Request, id: Str, form: JobForm) -> Response {
   database.write(request, office, (state, tx) => {
-    job = error.found(state.jobs.get(id))
+    job = state.unfinished_job(id)
     http.json_of(200, save(edit state, Now.at(tx.now), id, job.status, form))
   })
 }
@@ -92,7 +93,7 @@ fn correct_job(office: Staff<Text>, request: Request, id: Str, form: JobForm) ->
 fn cancel_job(office: Staff<Text>, request: Request, id: Str) -> Response {
   database.write(request, office, (state, tx) => {
     var planner = Planner(state, Now.at(tx.now))
-    _ = error.found(state.jobs.get(id))
+    _ = state.unfinished_job(id)
     revisions.unbook(edit planner, edit state, id)
     state.jobs.remove(id)
     http.empty(204)

@@ -12,6 +12,7 @@ import ./accounts { Role }
 import ./bookings
 import ./fleet
 import ./jobs
+import ./reports
 import ./sheets
 import ./state { database }
 import ./travel
@@ -23,6 +24,7 @@ fn add_routes(edit router: http.Router<Text>) {
   jobs.add_routes(edit router)
   bookings.add_routes(edit router)
   sheets.add_routes(edit router)
+  reports.add_routes(edit router)
   router.health("/healthz", () => true)
 }
 

@@ -19,8 +19,7 @@ pub fn mend_upcoming(edit state: State, now: Now) -> List<Text> {
 // it.
 pub fn mend(edit planner: Planner, edit state: State, key: DayKey) -> List<Text> {
   day = state.day(key)
-  if key.date >= planner.now.date
-      and day.plan is some(old_plan)
+  if day.plan is some(old_plan)
       and drive(planner.problem(state, key, day, day.jobs), old_plan.tasks()) is some(kept) {
     return settle(edit state, key, day, kept)
   }

@@ -89,3 +89,25 @@ pub fn outline(sheet: Reply) -> Text {
 
   words.join(" ")
 }
+
+// These report on the volvo's Monday, unless they're given another day.
+pub fn collect(
+  by: TestClient,
+  job: Str,
+  liters: Int,
+  day: Str = "2027-03-01/volvo",
+  at: Str? = none,
+) -> Reply {
+  body = json.object().put("job", job).put("liters", liters).put("at", at)
+  by.post("/days/{day}/collections", body.finish())
+}
+
+pub fn deliver(
+  by: TestClient,
+  liters: Int,
+  day: Str = "2027-03-01/volvo",
+  at: Str? = none,
+) -> Reply {
+  body = json.object().put("plant", "ennis").put("liters", liters).put("at", at)
+  by.post("/days/{day}/deliveries", body.finish())
+}

@@ -28,6 +28,8 @@ pub fn Planner.problem(edit self, state: State, key: DayKey, day: Day, jobs: [Te
   tanker = state.tanker(key)
   var places = List<Text>(), visits = Map<Text, Visit>(), outlets = Map<Text, Outlet>()
   yard = site_for(edit places, tanker.yard)
+  last_report = day.reports.last()
+  origin = site_for(edit places, last_report?.place else tanker.yard)
   for id in jobs {
     job = state.job(id).details
     visits[id] = Visit {
@@ -51,10 +53,14 @@ pub fn Planner.problem(edit self, state: State, key: DayKey, day: Day, jobs: [Te
   Problem {
     capacity: tanker.capacity_liters,
     min_lane_cm: tanker.min_lane_cm,
-    aboard: 0,
-    origin: yard,
+    aboard: day.load,
+    origin,
     yard,
-    start: max(tanker.shift.from.minute, day.not_before),
+    start: if last_report is none {
+      max(tanker.shift.from.minute, day.not_before)
+    } else {
+      day.not_before
+    },
     shift_end: if tanker.works_on(key.date) { tanker.shift.until.minute } else { none },
     visits,
     outlets,
@@ -68,10 +74,17 @@ fn site_for(edit places: List<Text>, place: Str) -> Size {
   places.size - 1
 }
 
-// How much of each plant's allowance this day's plan can't use, since the other tankers' plans do.
+// How much of each plant's allowance this day's plan can't use: all that has been delivered, and
+// what the other tankers plan to.
 fn liters_spoken_for(state: State, key: DayKey) -> Map<Text, Int> {
   var liters = Map<Text, Int>()
   for (other, day) in state.days_on(key.date) {
+    for report in day.reports {
+      if report.event is :delivered(plant, delivered) {
+        liters.get_or_insert(plant, 0) += delivered
+      }
+    }
+
     if other == key { continue }
     if day.plan is some(planned) {
       for stop in planned.stops {

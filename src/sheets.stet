@@ -4,9 +4,9 @@ import time { Date }
 import server/http { Request, SignedIn }
 import server/verbs { Verbs }
 import ./access
-import ./hours { clock_text }
+import ./hours { clock_text, Now }
 import ./plan { Stop }
-import ./state { database, DayKey, Details, State }
+import ./state { database, Day, DayKey, Details, Report, State, Tanker }
 import ./units { Name }
 
 pub fn add_routes(edit router: http.Router<Text>) {
@@ -29,27 +29,54 @@ data StopView {
   details: Details? = none,
 }
 
-type Outlook = free | planned
+data ReportView { event: Text, job: Text?, plant: Text?, liters: Int, at: Text }
+
+fn report_view(report: Report) -> ReportView {
+  at = clock_text(report.at)
+  match report.event {
+    :collected(job, liters) => ReportView { event: "collected", job, plant: none, liters, at }
+    :delivered(plant, liters) => ReportView { event: "delivered", job: none, plant, liters, at }
+    :skipped(job) => ReportView { event: "skipped", job, plant: none, liters: 0, at }
+  }
+}
+
+// `stuck` means that no plant can take the load today.
+type Outlook = free | planned | overtime | stuck | finished | past
+
+fn outlook(day: Day, tanker: Tanker, date: Date, now: Now) -> Outlook {
+  if date < now.date { return :past }
+  if day.plan is some(plan) and not plan.stops.is_empty() {
+    is_in_shift = tanker.works_on(date) and plan.finish <= tanker.shift.until.minute
+    return if is_in_shift { :planned } else { :overtime }
+  }
+
+  if day.load > 0 { :stuck } else if day.reports.is_empty() { :free } else { :finished }
+}
 
 // `start`, `finish` and `stops` are for what's left of the day.
 pub data Sheet is Json {
   date: Date,
   tanker: Text,
   status: Outlook,
+  aboard_liters: Int,
   start: Text?,
   finish: Text?,
   stops: List<StopView>,
+  reports: List<ReportView>,
 }
 
-pub fn sheet(state: State, key: DayKey) -> Sheet {
-  planned = state.day(key).plan
+pub fn sheet(state: State, now: Now, key: DayKey) -> Sheet {
+  day = state.day(key)
+  remainder = if key.date < now.date { none } else { day.plan }
   Sheet {
     date: key.date,
     tanker: key.tanker,
-    status: if planned is none { :free } else { :planned },
-    start: planned.map(plan => clock_text(plan.start)),
-    finish: planned.map(plan => clock_text(plan.finish)),
-    stops: planned.map(plan => stop_views(state, 0, plan.stops)) else [],
+    status: outlook(day, state.tanker(key), key.date, now),
+    aboard_liters: day.load,
+    start: remainder.map(plan => clock_text(plan.start)),
+    finish: remainder.map(plan => clock_text(plan.finish)),
+    stops: remainder.map(plan => stop_views(state, day.load, plan.stops)) else [],
+    reports: day.reports.map(report_view),
   }
 }
 
@@ -77,15 +104,17 @@ data SheetList is Json { days: List<Sheet> }
 
 // A driver is shown only their own tankers.
 fn list_sheets(caller: SignedIn<Text>, request: Request, date: Date) -> SheetList {
+  now = Now.at(Clock.now())
   database.read(request, state => {
     tankers = state.tankers.all().to_list().filter(((_, tanker)) => access.may_use(caller, tanker))
-    SheetList { days: tankers.map(((tanker, _)) => sheet(state, DayKey { date, tanker })) }
+    SheetList { days: tankers.map(((tanker, _)) => sheet(state, now, DayKey { date, tanker })) }
   })
 }
 
 fn show_sheet(caller: SignedIn<Text>, request: Request, date: Date, name: Name) -> Sheet {
+  now = Now.at(Clock.now())
   database.read(request, state => {
     access.permit(state, caller, name)
-    sheet(state, DayKey { date, tanker: name })
+    sheet(state, now, DayKey { date, tanker: name })
   })
 }

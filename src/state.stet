@@ -1,12 +1,14 @@
 // The stored data, and the rules that every change to it has to pass.
+import error
 import json { Json }
 import time { Date }
 import server/saved_state { Tx }
 import server/store
 import ./hours { Hours, Minute, Window }
+import ./ledger { Ledger }
 import ./plan { Plan }
 import ./roads { Road, RoadMap }
-import ./units { Allowance, Centimeters, Minutes, Name, SomeLiters, max_plants }
+import ./units { Allowance, Centimeters, Liters, Minutes, Name, SomeLiters, max_plants }
 
 pub const max_tankers = 50
 pub const max_roads = 5_000
@@ -72,7 +74,31 @@ pub data Details is Json {
 pub data DayKey is Ordered, Json { date: Date, tanker: Text }
 
 // A job that was put off is waiting too, and remembers the day that it lost.
-pub type Status = waiting | booked(DayKey) | put_off(DayKey)
+pub type Status = waiting | booked(DayKey) | put_off(DayKey) | done(DayKey)
+
+// `skipped` means that the driver got there and couldn't empty the tank.
+pub type Event =
+  | collected(job: Text, liters: Liters)
+  | delivered(plant: Text, liters: SomeLiters)
+  | skipped(job: Text)
+
+pub fn Event.job(self) -> Text? {
+  match self {
+    :collected(job, _) | :skipped(job) => job
+    :delivered(_, _) => none
+  }
+}
+
+pub fn Event.liters_collected(self) -> Liters {
+  if self is :collected(_, liters) { liters } else { 0 }
+}
+
+pub fn Event.liters_delivered(self) -> Liters {
+  if self is :delivered(_, liters) { liters } else { 0 }
+}
+
+// The tanker left `place` at the time `at`.
+pub data Report { event: Event, place: Text, at: Minute }
 
 pub data Job { details: Details, status: Status }
 
@@ -80,12 +106,17 @@ pub data Day {
   jobs: List<Text> = [],   // those still to be visited, in order
   plan: Plan? = none,      // for the rest of the day
   not_before: Minute = 0,  // how far the day had got when it was last planned
+  load: Liters = 0,        // aboard at that point
+  reports: List<Report> = [],
 }
 
-pub data DayIndexes { date: store.Index<Date> }
+pub data DayIndexes { date: store.Index<Date>, reported: store.Index<(Text, Date)> }
 
 pub DayIndexes is store.Indexes<DayKey, Day> {
-  fn add_keys(edit self, key: DayKey, _day: Day) { @date.add(key.date) }
+  fn add_keys(edit self, key: DayKey, day: Day) {
+    @date.add(key.date)
+    if not day.reports.is_empty() { @reported.add((key.tanker, key.date)) }
+  }
 }
 
 pub type State {
@@ -94,6 +125,7 @@ pub type State {
   pub roads: store.Table<(Text, Text), Minutes> = store.Table(),  // by two places, in order
   pub jobs: store.Table<Text, Job> = store.Table(),
   pub days: store.Table<DayKey, Day, store.InMemory, DayIndexes> = store.Table(),
+  pub ledgers: store.Table<Text, Ledger> = store.Table(),  // by tanker
 }
 
 pub State is store.Tables
@@ -106,7 +138,11 @@ pub fn State.road_map(self) -> RoadMap {
 pub fn State.day(self, key: DayKey) -> Day { @days.get(key) else Day {} }
 
 pub fn State.put_day(edit self, key: DayKey, day: Day) {
-  if day.jobs.is_empty() { @days.remove(key) } else if @days.get(key) != day { @days.put(key, day) }
+  if day.jobs.is_empty() and day.reports.is_empty() and day.load == 0 {
+    @days.remove(key)
+  } else if @days.get(key) != day {
+    @days.put(key, day)
+  }
 }
 
 pub fn State.days_from(self, date: Date) -> List<DayKey> {
@@ -117,12 +153,25 @@ pub fn State.days_on(self, date: Date) -> List<(DayKey, Day)> {
   @days.all_with_key(it => it.date, date).to_list()
 }
 
+pub fn State.last_reported_date(self, tanker: Str) -> Date? {
+  @days.all_by(it => it.reported).under(tanker).reversed().limit(1).keys().first()?.date
+}
+
+pub fn State.ledger(self, tanker: Str) -> Ledger { @ledgers.get(tanker) else Ledger() }
+
 pub fn State.tanker(self, key: DayKey) -> Tanker {
   @tankers.get(key.tanker) else panic("tankers are never removed")
 }
 
 pub fn State.job(self, id: Str) -> Job {
   @jobs.get(id) else panic("a job is taken off its day before it's removed")
+}
+
+// A job that's done is part of the record, so it can't be changed, booked or canceled.
+pub fn State.unfinished_job(self, id: Str) -> Job {
+  job = error.found(@jobs.get(id))
+  if job.status is :done(_) { fail error.conflict("the job is already done", code: "done") }
+  job
 }
 
 pub fn State.set_status(edit self, id: Str, status: Status) {
@@ -136,7 +185,7 @@ pub State is saved_state.Stored {
 
   fn rules(_before: State, after: State, edit tx: Tx) {
     // A new table won't compile until it's listed here.
-    State { tankers, plants, roads: times, jobs: _, days: _ } = after
+    State { tankers, plants, roads: times, jobs: _, days: _, ledgers: _ } = after
 
     tx.guard_rule(
       "the fleet is within its quota",

@@ -1,0 +1,176 @@
+// Drivers report what they did, and are sent the revised remainder of the day. A report is a fact,
+// so it's recorded even if it wasn't planned, and only refused if it can't be true.
+import error
+import json { Json }
+import time { Date }
+import server/http { Request, Response, SignedIn, Staff }
+import server/verbs { Verbs }
+import ./access
+import ./hours { ClockTime, Minute, Now }
+import ./revisions
+import ./schedule { Planner }
+import ./sheets
+import ./state { database, Day, DayKey, Event, Report, State, Status }
+import ./units { Liters, Name, SomeLiters }
+
+const max_reports_in_a_day = 200
+
+pub fn add_routes(edit router: http.Router<Text>) {
+  router.write("POST /days/:date/:name/collections", report_collection)
+  router.write("POST /days/:date/:name/deliveries", report_delivery)
+  router.write("POST /days/:date/:name/skips", report_skip)
+  router.read("GET /ledgers", list_ledgers)
+}
+
+// `at` is when the driver left the stop, and is the present unless it's given.
+data Collection is Json { job: Text, liters: Liters, at: ClockTime? }
+data Delivery is Json { plant: Name, liters: SomeLiters, at: ClockTime? }
+data Skip is Json { job: Text, at: ClockTime? }
+
+type Caller = SignedIn<Text>
+
+fn report_collection(
+  caller: Caller,
+  request: Request,
+  date: Date,
+  name: Name,
+  sent: Collection,
+) -> Response {
+  report(caller, request, DayKey { date, tanker: name }, :collected(sent.job, sent.liters), sent.at)
+}
+
+fn report_delivery(
+  caller: Caller,
+  request: Request,
+  date: Date,
+  name: Name,
+  sent: Delivery,
+) -> Response {
+  report(
+    caller,
+    request,
+    DayKey { date, tanker: name },
+    :delivered(sent.plant, sent.liters),
+    sent.at,
+  )
+}
+
+fn report_skip(caller: Caller, request: Request, date: Date, name: Name, sent: Skip) -> Response {
+  report(caller, request, DayKey { date, tanker: name }, :skipped(sent.job), sent.at)
+}
+
+fn report(caller: Caller, request: Request, key: DayKey, event: Event, at: ClockTime?) -> Response {
+  database.write(request, caller, (state, tx) => {
+    access.permit(state, caller, key.tanker)
+    now = Now.at(tx.now)
+    record(edit state, now, key, event, at)
+    http.json_of(200, sheets.sheet(state, now, key))
+  })
+}
+
+fn record(edit state: State, now: Now, key: DayKey, event: Event, at: ClockTime?) {
+  check_is_latest_day(state, now, key)
+  var day = state.day(key)
+  if day.reports.size >= max_reports_in_a_day {
+    fail error.conflict("the day has too many reports")
+  }
+
+  left_at = time_of_report(day, now, key.date, at)
+  place = match event {
+    :collected(job, _) => leave_job(edit state, key, job, :done(key))
+    :skipped(job) => leave_job(edit state, key, job, :put_off(key))
+    :delivered(plant, _) =>
+      error.check_field("plant", state.plants.get(plant), "isn't a plant").place
+  }
+
+  day.load = post(edit state, key, event.liters_collected(), event.liters_delivered())
+  day.reports.push(Report { event, place, at: left_at })
+  day.jobs.retain(id => event.job() != id)
+  day.not_before = left_at
+  revise(edit state, now, key, day)
+}
+
+// A ledger is one running account, so a tanker's reports have to come in the order of their days.
+fn check_is_latest_day(state: State, now: Now, key: DayKey) {
+  if key.date > now.date {
+    fail error.conflict("that day hasn't come yet", code: "future")
+  }
+
+  if state.last_reported_date(key.tanker) is some(latest) and latest > key.date {
+    fail error.conflict("the tanker has reports for a later day", code: "out_of_order")
+  }
+}
+
+fn time_of_report(day: Day, now: Now, date: Date, at: ClockTime?) -> Minute {
+  is_today = date == now.date
+  previous = day.reports.last()?.at else 0
+  if is_today and at is none { return max(now.minute, previous) }
+  minute = error.check_field("at", at, "is needed for a day that has passed").minute
+  if is_today and minute > now.minute {
+    fail error.conflict("that time hasn't come yet", code: "future")
+  }
+
+  if minute < previous {
+    fail error.conflict("that's before the last report", code: "out_of_order")
+  }
+
+  minute
+}
+
+// Gives the job its new status, and returns its place. A job that was put off from this day counts
+// too, since a driver with no signal may have done it before hearing of that.
+fn leave_job(edit state: State, key: DayKey, id: Str, status: Status) -> Text {
+  job = state.jobs.get(id) else fail not_on_day()
+  if job.status == :done(key) { fail error.conflict("the job is already done", code: "done") }
+  if job.status != :booked(key) and job.status != :put_off(key) { fail not_on_day() }
+  state.set_status(id, status)
+  job.details.place
+}
+
+fn not_on_day() -> error.Error {
+  error.conflict("the job isn't on this day", code: "not_on_day")
+}
+
+// Adds to the tanker's ledger, and returns the liters that are then aboard.
+fn post(edit state: State, key: DayKey, collected: Int, delivered: Int) -> Liters {
+  var account = state.ledger(key.tanker)
+  if not account.record(collected, delivered, state.tanker(key).capacity_liters) {
+    fail error.conflict(
+      "that can't be, with {account.aboard} liters aboard",
+      code: "impossible_load",
+    )
+  }
+
+  state.ledgers.put(key.tanker, account)
+  account.aboard
+}
+
+// The other tankers' plans may have counted on an allowance that's now used.
+fn revise(edit state: State, now: Now, key: DayKey, day: Day) {
+  var planner = Planner(state, now)
+  state.put_day(key, day)
+  _ = revisions.replan(edit planner, edit state, key, day)
+  if key.date < now.date { return }
+  for (other, _) in state.days_on(key.date) {
+    if other != key { _ = revisions.mend(edit planner, edit state, other) }
+  }
+}
+
+data LedgerView { collected_liters: Int, delivered_liters: Int, aboard_liters: Int }
+data LedgerList is Json { ledgers: Map<Text, LedgerView> }
+
+fn list_ledgers(_: Staff<Text>, request: Request) -> LedgerList {
+  database.read(request, state => {
+    var ledgers = Map<Text, LedgerView>()
+    for name in state.tankers.all().keys() {
+      account = state.ledger(name)
+      ledgers[name] = LedgerView {
+        collected_liters: account.collected,
+        delivered_liters: account.delivered,
+        aboard_liters: account.aboard,
+      }
+    }
+
+    LedgerList { ledgers }
+  })
+}

@@ -1,0 +1,93 @@
+import server/scenarios { wait }
+import ./scenes {
+  add_driver, book_at, collect, deliver, ennis, monday, outline, set_up, tuesday, volvo,
+  with_server,
+}
+
+test "a fuller tank than expected brings an unloading forward" with scenarios {
+  with_server(() => {
+    office = set_up()
+    pat = add_driver(office, "pat", "volvo")
+    ids = book_at(office, monday, ["a", "b"])
+    wait(50m)
+    revised = collect(pat, ids[0], 5001)
+    expect outline(revised) == "ennis:0 b:4000 ennis:0"
+    expect revised.text_at("stops.0.arrive") == "10:00" and revised.int_at("aboard_liters") == 5001
+
+    expect outline(deliver(pat, 5000)) == "b:4001 ennis:0"
+    expect outline(collect(pat, ids[1], 3000)) == "ennis:0"
+    expect office.get("/ledgers").json_at("ledgers.volvo")
+      == `{"collected_liters":8001,"delivered_liters":5000,"aboard_liters":3001}`
+    expect deliver(pat, 3001).text_at("status") == "finished"
+    expect office.delete("/jobs/{ids[0]}").text_at("error") == "done"
+  })
+}
+
+test "an emptier tank saves a trip, and a skipped one goes back to the office" with scenarios {
+  with_server(() => {
+    office = set_up()
+    ids = book_at(office, monday, ["a", "b", "c"])
+    expect outline(collect(office, ids[0], 1000)) == "b:5000 c:9000 ennis:0"
+    skipped = office.post("/days/{monday}/volvo/skips", json.object().put("job", ids[1]).finish())
+    expect outline(skipped) == "c:5000 ennis:0"
+    expect office.get("/jobs/{ids[1]}").text_at("status") == "put_off"
+  })
+}
+
+test "a late driver loses a job, but can still report having done it" with scenarios {
+  with_server(() => {
+    office = set_up()
+    ids = book_at(office, monday, ["a", "b"])
+    wait(6h)
+    expect outline(collect(office, ids[0], 4000)) == "ennis:0"
+    expect office.get("/jobs/{ids[1]}").text_at("status") == "put_off"
+    expect collect(office, ids[1], 4000).int_at("aboard_liters") == 8000
+  })
+}
+
+test "a load is unloaded in overtime if a plant is open, and is otherwise stuck" with scenarios {
+  with_server(() => {
+    office = set_up()
+    ids = book_at(office, monday, ["a"])
+    wait(8h)
+    stuck = collect(office, ids[0], 4000)
+    expect stuck.text_at("status") == "stuck" and outline(stuck) == ""
+    _ = office.put("/plants/ennis", ennis.replace("16:00", "18:00"))
+    late = office.get("/days/{monday}/volvo")
+    expect late.text_at("status") == "overtime" and outline(late) == "ennis:0"
+  })
+}
+
+test "a delivery that uses another tanker's share of an allowance revises its day" with scenarios {
+  with_server(() => {
+    office = set_up()
+    _ = office.put("/plants/ennis", ennis.replace("30000", "8000"))
+    sean = add_driver(office, "sean", "wee")
+    ids = book_at(office, monday, ["a"])
+    expect scenes.book(office, scenes.add_job(office, "b", 4000), monday, "wee").status() == 200
+    _ = collect(office, ids[0], 4001)
+    _ = deliver(office, 4001)
+    expect outline(sean.get("/days/{monday}/wee")) == ""
+  })
+}
+
+test "a report that can't be true is refused, and changes nothing" with scenarios {
+  with_server(() => {
+    office = set_up()
+    sean = add_driver(office, "sean", "wee")
+    ids = book_at(office, monday, ["a", "b"]) + book_at(office, tuesday, ["c"])
+    before = collect(office, ids[0], 4000, at: "08:50")
+    expect collect(office, ids[0], 4000).text_at("error") == "done"
+    expect collect(office, ids[1], 5001).text_at("error") == "impossible_load"
+    expect deliver(office, 4001).text_at("error") == "impossible_load"
+    expect office.put("/tankers/volvo", volvo.replace("9000", "3999")).status() == 409
+    expect collect(office, ids[2], 1).text_at("error") == "not_on_day"
+    expect collect(office, ids[2], 1, "{tuesday}/volvo").text_at("error") == "future"
+    expect deliver(office, 1, at: "09:30").text_at("error") == "future"
+    expect deliver(office, 1, at: "08:49").text_at("error") == "out_of_order"
+    expect deliver(office, 1, "2027-02-26/volvo", "12:00").text_at("error") == "out_of_order"
+    expect deliver(sean, 1).status() == 404
+    expect collect(sean, ids[1], 1, "{monday}/wee").text_at("error") == "not_on_day"
+    expect office.get("/days/{monday}/volvo").body == before.body
+  })
+}
