@@ -4,11 +4,12 @@ import json { Json }
 import time { Date }
 import server/http { Request, Response, Staff }
 import server/verbs { Verbs }
+import ./current
 import ./hours { Now }
 import ./revisions
 import ./schedule { Planner }
 import ./search
-import ./state { database, Day, DayKey, Details, State, Tanker }
+import ./state { Day, DayKey, Details, State, Tanker }
 import ./units { Name }
 
 const max_jobs_in_a_day = 30
@@ -91,9 +92,8 @@ data OfferList is Json { offers: List<Offer>, unsuitable: Map<Text, Obstacle> }
 
 // The cheapest fit on each day that has one, cheapest first and then soonest first.
 fn list_offers(_: Staff<Text>, request: Request, id: Str, span: Span) -> OfferList {
-  now = Now.at(Clock.now())
-  dates = span.dates(now.date)
-  database.read(request, saved => {
+  current.read(request, (saved, now) => {
+    dates = span.dates(now.date)
     var state = copy saved, planner = Planner(saved, now)
     job = state.unfinished_job(id)
 
@@ -118,8 +118,8 @@ data Booking is Json { date: Date, tanker: Name? }
 
 // A job that's already booked is moved, or else stays where it is.
 fn book(office: Staff<Text>, request: Request, id: Str, booking: Booking) -> Response {
-  database.write(request, office, (state, tx) => {
-    var planner = Planner(state, Now.at(tx.now))
+  current.write(request, office, (state, _, now) => {
+    var planner = Planner(state, now)
     _ = state.unfinished_job(id)
     revisions.unbook(edit planner, edit state, id)
     if booking.date < planner.now.date { fail error.conflict("that day has passed", code: "past") }
@@ -139,8 +139,8 @@ fn book(office: Staff<Text>, request: Request, id: Str, booking: Booking) -> Res
 }
 
 fn unbook(office: Staff<Text>, request: Request, id: Str) -> Response {
-  database.write(request, office, (state, tx) => {
-    var planner = Planner(state, Now.at(tx.now))
+  current.write(request, office, (state, _, now) => {
+    var planner = Planner(state, now)
     _ = state.unfinished_job(id)
     revisions.unbook(edit planner, edit state, id)
     http.empty(204)

@@ -3,6 +3,7 @@ import error
 import json { Json }
 import server/http { Request, Response, Staff }
 import server/verbs { Verbs }
+import ./current
 import ./revisions
 import ./state { database, Plant, Tanker }
 import ./units { Name }
@@ -26,7 +27,7 @@ fn list_tankers(_: Staff<Text>, request: Request) -> TankerList {
 }
 
 fn put_tanker(office: Staff<Text>, request: Request, name: Name, tanker: Tanker) -> Response {
-  database.write(request, office, (state, tx) => {
+  current.write(request, office, (state, tx, now) => {
     if tanker.driver is some(id) {
       _ = error.check_field("driver", tx.members.get(id), "isn't a member's id")
     }
@@ -36,7 +37,7 @@ fn put_tanker(office: Staff<Text>, request: Request, name: Name, tanker: Tanker)
     }
 
     state.tankers.put(name, tanker)
-    revisions.mend_and_respond(edit state, tx.now)
+    revisions.mend_and_respond(edit state, now)
   })
 }
 
@@ -47,16 +48,16 @@ fn list_plants(_: Staff<Text>, request: Request) -> PlantList {
 }
 
 fn put_plant(office: Staff<Text>, request: Request, name: Name, plant: Plant) -> Response {
-  database.write(request, office, (state, tx) => {
+  current.write(request, office, (state, _, now) => {
     state.plants.put(name, plant)
-    revisions.mend_and_respond(edit state, tx.now)
+    revisions.mend_and_respond(edit state, now)
   })
 }
 
 fn remove_plant(office: Staff<Text>, request: Request, name: Name) -> Response {
-  database.write(request, office, (state, tx) => {
+  current.write(request, office, (state, _, now) => {
     _ = error.found(state.plants.get(name))
     state.plants.remove(name)
-    revisions.mend_and_respond(edit state, tx.now)
+    revisions.mend_and_respond(edit state, now)
   })
 }

@@ -4,10 +4,11 @@ import format
 import json { Json }
 import server/http { Created, Reply, Request, Response, Staff }
 import server/verbs { Verbs }
+import ./current
 import ./hours { Now }
 import ./revisions
 import ./schedule { Planner }
-import ./state { database, DayKey, Details, Job, Line, Notes, State, Status }
+import ./state { DayKey, Details, Job, Line, Notes, State, Status }
 import ./travel { TravelTimes }
 import ./units { Centimeters, Minutes, Name, SomeLiters }
 
@@ -62,9 +63,9 @@ fn save(edit state: State, now: Now, id: Str, status: Status, form: JobForm) -> 
 }
 
 fn add_job(office: Staff<Text>, request: Request, form: JobForm) -> Response {
-  database.write(request, office, (state, tx) => {
+  current.write(request, office, (state, tx, now) => {
     id = tx.new_id()
-    Created(save(edit state, Now.at(tx.now), id, :waiting, form)).respond()
+    Created(save(edit state, now, id, :waiting, form)).respond()
   })
 }
 
@@ -73,26 +74,26 @@ data Wanted is http.Query { from: Text = "", limit: PageSize = 50 }
 data JobList is Json { jobs: List<JobView>, next: Text? }
 
 fn list_jobs(_: Staff<Text>, request: Request, wanted: Wanted) -> JobList {
-  database.read(request, state => {
+  current.read(request, (state, _) => {
     page = state.jobs.all().page(wanted.from, wanted.limit, (id, job) => view(id, job))
     JobList { jobs: page.items, next: page.next }
   })
 }
 
 fn show_job(_: Staff<Text>, request: Request, id: Str) -> JobView {
-  database.read(request, state => view(id, error.found(state.jobs.get(id))))
+  current.read(request, (state, _) => view(id, error.found(state.jobs.get(id))))
 }
 
 fn correct_job(office: Staff<Text>, request: Request, id: Str, form: JobForm) -> Response {
-  database.write(request, office, (state, tx) => {
+  current.write(request, office, (state, _, now) => {
     job = state.unfinished_job(id)
-    http.json_of(200, save(edit state, Now.at(tx.now), id, job.status, form))
+    http.json_of(200, save(edit state, now, id, job.status, form))
   })
 }
 
 fn cancel_job(office: Staff<Text>, request: Request, id: Str) -> Response {
-  database.write(request, office, (state, tx) => {
-    var planner = Planner(state, Now.at(tx.now))
+  current.write(request, office, (state, _, now) => {
+    var planner = Planner(state, now)
     _ = state.unfinished_job(id)
     revisions.unbook(edit planner, edit state, id)
     state.jobs.remove(id)

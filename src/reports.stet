@@ -6,6 +6,7 @@ import time { Date }
 import server/http { Request, Response, SignedIn, Staff }
 import server/verbs { Verbs }
 import ./access
+import ./current
 import ./hours { ClockTime, Minute, Now }
 import ./revisions
 import ./schedule { Planner }
@@ -60,9 +61,8 @@ fn report_skip(caller: Caller, request: Request, date: Date, name: Name, sent: S
 }
 
 fn report(caller: Caller, request: Request, key: DayKey, event: Event, at: ClockTime?) -> Response {
-  database.write(request, caller, (state, tx) => {
+  current.write(request, caller, (state, _, now) => {
     access.permit(state, caller, key.tanker)
-    now = Now.at(tx.now)
     record(edit state, now, key, event, at)
     http.json_of(200, sheets.sheet(state, now, key))
   })

@@ -1,6 +1,7 @@
 // Mends the plans when the facts under them change. A job that no longer fits is put off, which
 // gives it back to the office. These functions return the ids of the jobs that they put off.
 import json { Json }
+import time { Date }
 import server/http
 import ./hours { Now }
 import ./plan { drive, Plan }
@@ -13,6 +14,20 @@ pub fn mend_upcoming(edit state: State, now: Now) -> List<Text> {
   var planner = Planner(state, now), put_off = List<Text>()
   for key in state.days_from(now.date) { put_off.append(mend(edit planner, edit state, key)) }
   put_off
+}
+
+// Plans today from what each tanker really has aboard, where it was planned from another load. This
+// doesn't look at the time of day, so a read shows just what the next write will save.
+pub fn carry_over(edit state: State, today: Date) {
+  keys = state.tankers.all().keys().map(tanker => DayKey { date: today, tanker })
+  stale = keys.filter(key => state.day(key).load != state.ledger(key.tanker).aboard)
+  if stale.is_empty() { return }
+
+  var planner = Planner(state, Now { date: today, minute: 0 })
+  for key in stale {
+    day = Day { ..state.day(key), load: state.ledger(key.tanker).aboard }
+    _ = replan(edit planner, edit state, key, day)
+  }
 }
 
 // A plan whose tasks can still be done keeps them, with new times, since its driver may have seen
@@ -58,6 +73,6 @@ pub fn unbook(edit planner: Planner, edit state: State, id: Str) {
 // The reply to a change of the facts.
 data Outcome is Json { put_off: List<Text> }
 
-pub fn mend_and_respond(edit state: State, at: Moment) -> http.Response {
-  http.json_of(200, Outcome { put_off: mend_upcoming(edit state, Now.at(at)) })
+pub fn mend_and_respond(edit state: State, now: Now) -> http.Response {
+  http.json_of(200, Outcome { put_off: mend_upcoming(edit state, now) })
 }

@@ -4,9 +4,10 @@ import time { Date }
 import server/http { Request, SignedIn }
 import server/verbs { Verbs }
 import ./access
+import ./current
 import ./hours { clock_text, Now }
 import ./plan { Stop }
-import ./state { database, Day, DayKey, Details, Report, State, Tanker }
+import ./state { Day, DayKey, Details, Report, State, Tanker }
 import ./units { Name }
 
 pub fn add_routes(edit router: http.Router<Text>) {
@@ -104,16 +105,14 @@ data SheetList is Json { days: List<Sheet> }
 
 // A driver is shown only their own tankers.
 fn list_sheets(caller: SignedIn<Text>, request: Request, date: Date) -> SheetList {
-  now = Now.at(Clock.now())
-  database.read(request, state => {
+  current.read(request, (state, now) => {
     tankers = state.tankers.all().to_list().filter(((_, tanker)) => access.may_use(caller, tanker))
     SheetList { days: tankers.map(((tanker, _)) => sheet(state, now, DayKey { date, tanker })) }
   })
 }
 
 fn show_sheet(caller: SignedIn<Text>, request: Request, date: Date, name: Name) -> Sheet {
-  now = Now.at(Clock.now())
-  database.read(request, state => {
+  current.read(request, (state, now) => {
     access.permit(state, caller, name)
     sheet(state, now, DayKey { date, tanker: name })
   })

@@ -3,6 +3,7 @@ import error
 import json { Json }
 import server/http { Request, Response, Staff }
 import server/verbs { Verbs }
+import ./current
 import ./revisions
 import ./state { database, State }
 import ./units { Minutes, Name }
@@ -32,9 +33,9 @@ pub fn set_times(edit state: State, from: Str, times: TravelTimes) {
 data TravelForm is Json { travel_minutes: TravelTimes }
 
 fn change_times(office: Staff<Text>, request: Request, name: Name, form: TravelForm) -> Response {
-  database.write(request, office, (state, tx) => {
+  current.write(request, office, (state, _, now) => {
     set_times(edit state, name, form.travel_minutes)
-    revisions.mend_and_respond(edit state, tx.now)
+    revisions.mend_and_respond(edit state, now)
   })
 }
 

@@ -1,0 +1,48 @@
+import server/scenarios { TestClient, day, wait }
+import ./scenes { book_at, collect, deliver, monday, outline, set_up, tuesday, with_server }
+
+// Monday ends with 8,000 liters aboard, and Tuesday has one job.
+fn leave_a_load(office: TestClient) -> Text {
+  for id in book_at(office, monday, ["a", "b"]) { expect collect(office, id, 4000).status() == 200 }
+  ids = book_at(office, tuesday, ["c"])
+  wait(day)
+  ids[0]
+}
+
+test "a load left overnight is unloaded before it could overfill the tanker" with scenarios {
+  with_server(() => {
+    office = set_up()
+    id = leave_a_load(office)
+    morning = office.get("/days/{tuesday}/volvo")
+    expect outline(morning) == "ennis:0 c:4000 ennis:0"
+
+    // A write saves the plan that the read showed.
+    wait(2h)
+    _ = scenes.add_job(office, "a", 1)
+    expect office.get("/days/{tuesday}/volvo").body == morning.body
+
+    expect outline(deliver(office, 8000, "{tuesday}/volvo")) == "c:4000 ennis:0"
+    expect collect(office, id, 4000, "{tuesday}/volvo").int_at("aboard_liters") == 4000
+  })
+}
+
+test "a delivery that's reported the next morning takes the load out of that day" with scenarios {
+  with_server(() => {
+    office = set_up()
+    _ = leave_a_load(office)
+    expect deliver(office, 8000).text_at("field") == "at"
+    expect deliver(office, 8000, at: "15:00").text_at("status") == "past"
+    expect outline(office.get("/days/{tuesday}/volvo")) == "c:4000 ennis:0"
+  })
+}
+
+test "a load waits out a weekend when the plants are shut" with scenarios {
+  with_server(() => {
+    office = set_up()
+    _ = leave_a_load(office)
+    wait(day * 4)
+    expect office.get("/days/2027-03-06/volvo").text_at("status") == "stuck"
+    wait(day * 2)
+    expect outline(office.get("/days/2027-03-08/volvo")) == "ennis:0"
+  })
+}
