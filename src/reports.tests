@@ -1,4 +1,4 @@
-import server/scenarios { wait }
+import server/scenarios { TestClient, wait }
 import ./scenes {
   add_driver, book_at, collect, deliver, ennis, monday, outline, set_up, tuesday, volvo,
   with_server,
@@ -58,16 +58,47 @@ test "a load is unloaded in overtime if a plant is open, and is otherwise stuck"
   })
 }
 
+// The volvo and the wee tanker each have 4,000 liters to collect on Monday, which is all that the
+// plant will take. Returns their jobs.
+fn share_an_allowance(office: TestClient) -> List<Text> {
+  _ = office.put("/plants/ennis", ennis.replace("30000", "8000"))
+  _ = office.put("/tankers/wee", volvo)
+  ids = book_at(office, monday, ["a"]) + [scenes.add_job(office, "b", 4000)]
+  expect scenes.book(office, ids[1], monday, "wee").status() == 200
+  ids
+}
+
+test "a load that's aboard takes an allowance from another tanker's visit" with scenarios {
+  with_server(() => {
+    office = set_up()
+    ids = share_an_allowance(office)
+    expect outline(collect(office, ids[0], 4001)) == "ennis:0"
+    expect office.get("/jobs/{ids[1]}").text_at("status") == "put_off"
+  })
+}
+
+test "it doesn't when that wouldn't help, or from a load that's aboard too" with scenarios {
+  with_server(() => {
+    office = set_up()
+    ids = share_an_allowance(office)
+    if each(true, false) {
+      expect collect(office, ids[0], 8001).text_at("status") == "stuck"
+      expect outline(office.get("/days/{monday}/wee")) == "b:4000 ennis:0"
+    } else {
+      _ = collect(office, ids[1], 4000, "{monday}/wee")
+      expect collect(office, ids[0], 4001).text_at("status") == "stuck"
+      expect outline(office.get("/days/{monday}/wee")) == "ennis:0"
+    }
+  })
+}
+
 test "a delivery that uses another tanker's share of an allowance revises its day" with scenarios {
   with_server(() => {
     office = set_up()
-    _ = office.put("/plants/ennis", ennis.replace("30000", "8000"))
-    sean = add_driver(office, "sean", "wee")
-    ids = book_at(office, monday, ["a"])
-    expect scenes.book(office, scenes.add_job(office, "b", 4000), monday, "wee").status() == 200
-    _ = collect(office, ids[0], 4001)
+    ids = share_an_allowance(office)
+    _ = collect(office, ids[0], 8001)
     _ = deliver(office, 4001)
-    expect outline(sean.get("/days/{monday}/wee")) == ""
+    expect outline(office.get("/days/{monday}/wee")) == ""
   })
 }
 

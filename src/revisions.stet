@@ -6,7 +6,6 @@ import server/http
 import ./hours { Now }
 import ./plan { drive, Plan }
 import ./schedule { Planner }
-import ./search
 import ./state { Day, DayKey, State }
 
 // For after a change to a tanker, a plant or a travel time.
@@ -30,16 +29,19 @@ pub fn carry_over(edit state: State, today: Date) {
   }
 }
 
-// A plan whose tasks can still be done keeps them, with new times, since its driver may have seen
-// it.
+// A plan whose tasks can still be done keeps them, since its driver may have seen it.
 pub fn mend(edit planner: Planner, edit state: State, key: DayKey) -> List<Text> {
-  day = state.day(key)
-  if day.plan is some(old_plan)
-      and drive(planner.problem(state, key, day, day.jobs), old_plan.tasks()) is some(kept) {
-    return settle(edit state, key, day, kept)
-  }
-
+  if keep_tasks(edit planner, edit state, key) { return [] }
   replan(edit planner, edit state, key, planner.as_of_now(state, key))
+}
+
+// Brings the plan's times and liters up to date. Returns false if its tasks can't be done.
+fn keep_tasks(edit planner: Planner, edit state: State, key: DayKey) -> Bool {
+  day = state.day(key)
+  tasks = day.plan?.tasks() else return false
+  kept = drive(planner.problem(state, key, day, day.jobs), tasks) else return false
+  state.put_day(key, Day { ..day, plan: kept })
+  true
 }
 
 // Stores `day` with a new plan. A day that has passed needs none, and keeps the jobs that it
@@ -50,8 +52,40 @@ pub fn replan(edit planner: Planner, edit state: State, key: DayKey, day: Day) -
     return []
   }
 
-  found = search.best_plan(planner.problem(state, key, day, day.jobs), day.jobs)
-  settle(edit state, key, day, found)
+  var found = planner.best_plan(state, key, day, day.jobs), put_off = List<Text>()
+  if found is none and day.load > 0 {
+    put_off = make_room(edit planner, edit state, key, day)
+    found = planner.best_plan(state, key, day, day.jobs)
+  }
+
+  put_off + settle(edit state, key, day, found)
+}
+
+// A load that's already aboard has more right to an allowance than a tank that's still in the
+// ground. So the other tankers give way, if that lets this one get rid of its load.
+fn make_room(edit planner: Planner, edit state: State, key: DayKey, day: Day) -> List<Text> {
+  others =
+    state.days_on(key.date).filter(((other, was)) => other != key and not was.jobs.is_empty())
+  var trial = copy state, put_off = List<Text>()
+  trial.put_day(key, Day { ..day, plan: none })
+  for (other, _) in others {
+    if planner.best_plan(trial, other, planner.as_of_now(trial, other), []) is some(bare) {
+      trial.put_day(other, Day { ..trial.day(other), plan: bare })
+    }
+  }
+
+  emptying = planner.best_plan(trial, key, day, []) else return []
+  trial.put_day(key, Day { ..day, plan: emptying })
+  for (other, was) in others {
+    trial.put_day(other, was)
+    if keep_tasks(edit planner, edit trial, other) { continue }
+    from_now = planner.as_of_now(trial, other)
+    found = planner.best_plan(trial, other, from_now, was.jobs)
+    put_off.append(settle(edit trial, other, from_now, found))
+  }
+
+  state = trial
+  put_off
 }
 
 fn settle(edit state: State, key: DayKey, day: Day, found: Plan?) -> List<Text> {

@@ -1,7 +1,8 @@
 // Turns the stored facts into planning problems, and stores the plans that come back.
 import ./hours { Minute, Now }
-import ./plan { Outlet, Problem, Visit }
+import ./plan { Outlet, Plan, Problem, Visit }
 import ./roads { RoadMap }
+import ./search
 import ./state { Day, DayKey, State }
 
 // It lasts for one request, so that its road map is never out of date.
@@ -66,6 +67,10 @@ pub fn Planner.problem(edit self, state: State, key: DayKey, day: Day, jobs: [Te
     outlets,
     travel: places.map(from => places.map(to => @map.minutes(from, to))),
   }
+}
+
+pub fn Planner.best_plan(edit self, state: State, key: DayKey, day: Day, jobs: [Text]) -> Plan? {
+  search.best_plan(@problem(state, key, day, jobs), jobs)
 }
 
 fn site_for(edit places: List<Text>, place: Str) -> Size {
