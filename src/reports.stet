@@ -20,6 +20,7 @@ pub fn add_routes(edit router: http.Router<Text>) {
   router.write("POST /days/:date/:name/collections", report_collection)
   router.write("POST /days/:date/:name/deliveries", report_delivery)
   router.write("POST /days/:date/:name/skips", report_skip)
+  router.write("DELETE /days/:date/:name/reports/:number", withdraw_report)
   router.read("GET /ledgers", list_ledgers)
 }
 
@@ -84,9 +85,47 @@ fn record(edit state: State, now: Now, key: DayKey, event: Event, at: ClockTime?
   }
 
   day.load = post(edit state, key, event.liters_collected(), event.liters_delivered())
-  day.reports.push(Report { event, place, at: left_at })
+  day.reports.push(Report { event, place, at: left_at, jobs: day.jobs, not_before: day.not_before })
   day.jobs.retain(id => event.job() != id)
   day.not_before = left_at
+  revise(edit state, now, key, day)
+}
+
+// The path has the report's number, so that sending this twice can't withdraw two.
+fn withdraw_report(
+  caller: Caller,
+  request: Request,
+  date: Date,
+  name: Name,
+  number: Int,
+) -> Response {
+  current.write(request, caller, (state, _, now) => {
+    access.permit(state, caller, name)
+    key = DayKey { date, tanker: name }
+    withdraw(edit state, now, key, number)
+    http.json_of(200, sheets.sheet(state, now, key))
+  })
+}
+
+// Takes back a mistaken report, along with what it did to the day's jobs.
+fn withdraw(edit state: State, now: Now, key: DayKey, number: Int) {
+  var day = state.day(key)
+  if number < 1 or number > day.reports.size { fail error.not_found() }
+  check_is_latest_day(state, now, key)
+  if number < day.reports.size {
+    fail error.conflict("only the last report can be withdrawn", code: "out_of_order")
+  }
+
+  mistake = day.reports.remove(number - 1)
+  day.load =
+    post(edit state, key, -mistake.event.liters_collected(), -mistake.event.liters_delivered())
+  if mistake.event is :collected(job, _) { state.set_status(job, :put_off(key)) }
+
+  // The office may have canceled or moved some of them since, or booked others.
+  restored = mistake.jobs.filter(id => state.jobs.get(id) is some(job) and job.is_open_on(key))
+  for id in restored { state.set_status(id, :booked(key)) }
+  day.jobs = restored + day.jobs.filter(id => not restored.has(id))
+  day.not_before = mistake.not_before
   revise(edit state, now, key, day)
 }
 
@@ -122,7 +161,7 @@ fn time_of_report(day: Day, now: Now, date: Date, at: ClockTime?) -> Minute {
 fn leave_job(edit state: State, key: DayKey, id: Str, status: Status) -> Text {
   job = state.jobs.get(id) else fail not_on_day()
   if job.status == :done(key) { fail error.conflict("the job is already done", code: "done") }
-  if job.status != :booked(key) and job.status != :put_off(key) { fail not_on_day() }
+  if not job.is_open_on(key) { fail not_on_day() }
   state.set_status(id, status)
   job.details.place
 }

@@ -122,3 +122,36 @@ test "a report that can't be true is refused, and changes nothing" with scenario
     expect office.get("/days/{monday}/volvo").body == before.body
   })
 }
+
+test "withdrawing a mistaken report puts back the day, the jobs and the ledger" with scenarios {
+  with_server(() => {
+    office = set_up()
+    _ = office.put("/plants/ennis", ennis.replace("30000", "8000"))
+    ids = book_at(office, monday, ["a", "b"])
+    (day, ledgers) = (office.get("/days/{monday}/volvo"), office.get("/ledgers"))
+    expect outline(collect(office, ids[0], 8000)) == "ennis:0"
+    expect deliver(office, 8000).int_at("reports.1.number") == 2
+
+    path = "/days/{monday}/volvo/reports"
+    expect office.delete("{path}/1").text_at("error") == "out_of_order"
+    expect office.delete("{path}/2").int_at("aboard_liters") == 8000
+    expect office.delete("{path}/2").status() == 404
+    expect office.delete("{path}/1").body == day.body
+    expect office.get("/ledgers").body == ledgers.body
+    for id in ids {
+      expect office.get("/jobs/{id}").text_at("status") == "booked"
+    }
+  })
+}
+
+test "withdrawing a report doesn't take back a job that has moved since" with scenarios {
+  with_server(() => {
+    office = set_up()
+    ids = book_at(office, monday, ["a", "b", "c"])
+    _ = collect(office, ids[0], 400)
+    _ = scenes.book(office, ids[1], tuesday)
+    _ = office.delete("/jobs/{ids[2]}")
+    expect outline(office.delete("/days/{monday}/volvo/reports/1")) == "a:4000 ennis:0"
+    expect outline(office.get("/days/{tuesday}/volvo")) == "b:4000 ennis:0"
+  })
+}

@@ -30,15 +30,17 @@ data StopView {
   details: Details? = none,
 }
 
-data ReportView { event: Text, job: Text?, plant: Text?, liters: Int, at: Text }
+data ReportView { number: Int, event: Text, job: Text?, plant: Text?, liters: Int, at: Text }
 
-fn report_view(report: Report) -> ReportView {
-  at = clock_text(report.at)
-  match report.event {
-    :collected(job, liters) => ReportView { event: "collected", job, plant: none, liters, at }
-    :delivered(plant, liters) => ReportView { event: "delivered", job: none, plant, liters, at }
-    :skipped(job) => ReportView { event: "skipped", job, plant: none, liters: 0, at }
+fn report_view(number: Int, report: Report) -> ReportView {
+  (event, liters): (Text, Int) = match report.event {
+    :collected(_, amount) => ("collected", amount)
+    :delivered(_, amount) => ("delivered", amount)
+    :skipped(_) => ("skipped", 0)
   }
+
+  plant = if report.event is :delivered(name, _) { some(name) } else { none }
+  ReportView { number, event, job: report.event.job(), plant, liters, at: clock_text(report.at) }
 }
 
 // `stuck` means that no plant can take the load today.
@@ -77,7 +79,7 @@ pub fn sheet(state: State, now: Now, key: DayKey) -> Sheet {
     start: remainder.map(plan => clock_text(plan.start)),
     finish: remainder.map(plan => clock_text(plan.finish)),
     stops: remainder.map(plan => stop_views(state, day.load, plan.stops)) else [],
-    reports: day.reports.map(report_view),
+    reports: List.filled_by(day.reports.size, at => report_view(at + 1, day.reports[at])),
   }
 }
 

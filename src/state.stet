@@ -97,10 +97,15 @@ pub fn Event.liters_delivered(self) -> Liters {
   if self is :delivered(_, liters) { liters } else { 0 }
 }
 
-// The tanker left `place` at the time `at`.
-pub data Report { event: Event, place: Text, at: Minute }
+// The tanker left `place` at the time `at`. The other fields are the day's as they were just
+// before, for withdrawing the report.
+pub data Report { event: Event, place: Text, at: Minute, jobs: List<Text>, not_before: Minute }
 
 pub data Job { details: Details, status: Status }
+
+pub fn Job.is_open_on(self, key: DayKey) -> Bool {
+  @status == :booked(key) or @status == :put_off(key)
+}
 
 pub data Day {
   jobs: List<Text> = [],   // those still to be visited, in order
