@@ -8,7 +8,7 @@ import ./current
 import ./hours { Now }
 import ./revisions
 import ./schedule { Planner }
-import ./state { DayKey, Details, Job, Line, Notes, State, Status }
+import ./state { DayKey, Details, Job, Line, Notes, Stage, State, Status }
 import ./travel { TravelTimes }
 import ./units { Centimeters, Minutes, Name, SomeLiters }
 
@@ -37,17 +37,10 @@ fn JobForm.details(self) -> Details {
   Details { customer, address, place, tank_liters, lane_cm, minutes_on_site, notes }
 }
 
-type Stage = waiting | booked | put_off | done
-
 data JobView is Json { id: Text, status: Stage, day: DayKey?, details: Details }
 
-fn view(id: Str, job: Job) -> JobView {
-  match job.status {
-    :waiting => JobView { id, status: :waiting, day: none, details: job.details }
-    :booked(day) => JobView { id, status: :booked, day, details: job.details }
-    :done(day) => JobView { id, status: :done, day, details: job.details }
-    :put_off(day) => JobView { id, status: :put_off, day, details: job.details }
-  }
+fn view(id: Str, job: Job, now: Now) -> JobView {
+  JobView { id, status: job.stage(now.date), day: job.day(), details: job.details }
 }
 
 // `put_off` has the jobs that lost their day by this change, and may include the one that was
@@ -59,7 +52,7 @@ fn save(edit state: State, now: Now, id: Str, status: Status, form: JobForm) -> 
   travel.set_times(edit state, form.place, form.travel_minutes)
   may_change_plans = status is :booked(_) or not form.travel_minutes.is_empty()
   put_off = if may_change_plans { revisions.mend_upcoming(edit state, now) } else { [] }
-  Saved { job: format.Flat(view(id, state.job(id))), put_off }
+  Saved { job: format.Flat(view(id, state.job(id), now)), put_off }
 }
 
 fn add_job(office: Staff<Text>, request: Request, form: JobForm) -> Response {
@@ -70,18 +63,27 @@ fn add_job(office: Staff<Text>, request: Request, form: JobForm) -> Response {
 }
 
 type PageSize = Int where 1 <= it <= 200
-data Wanted is http.Query { from: Text = "", limit: PageSize = 50 }
+data Wanted is http.Query { status: Stage?, from: Text = "", limit: PageSize = 50 }
 data JobList is Json { jobs: List<JobView>, next: Text? }
 
 fn list_jobs(_: Staff<Text>, request: Request, wanted: Wanted) -> JobList {
-  current.read(request, (state, _) => {
-    page = state.jobs.all().page(wanted.from, wanted.limit, (id, job) => view(id, job))
+  current.read(request, (state, now) => {
+    page = if wanted.status is some(stage) {
+      stored_as = if stage is :missed { Stage.booked } else { stage }
+      rows = state.jobs.all_with_key(it => it.status, stored_as.name)
+      rows.page(wanted.from, wanted.limit, (id, job) => {
+        if job.stage(now.date) == stage { view(id, job, now) } else { none }
+      })
+    } else {
+      state.jobs.all().page(wanted.from, wanted.limit, (id, job) => view(id, job, now))
+    }
+
     JobList { jobs: page.items, next: page.next }
   })
 }
 
 fn show_job(_: Staff<Text>, request: Request, id: Str) -> JobView {
-  current.read(request, (state, _) => view(id, error.found(state.jobs.get(id))))
+  current.read(request, (state, now) => view(id, error.found(state.jobs.get(id)), now))
 }
 
 fn correct_job(office: Staff<Text>, request: Request, id: Str, form: JobForm) -> Response {

@@ -26,3 +26,27 @@ test "jobs are listed in pages, oldest first" with scenarios {
     expect office.get("/jobs?from={first.text_at("next")}").text_at("jobs.0.id") == ids[2]
   })
 }
+
+test "every job can be found by its status, even one that nobody reported" with scenarios {
+  with_server(() => {
+    office = scenes.set_up()
+    ids = scenes.book_at(office, scenes.monday, ["a", "b", "c"])
+      + scenes.book_at(office, scenes.tuesday, ["a"])
+    waiting = scenes.add_job(office, "a", 4000)
+    _ = scenes.collect(office, ids[0], 0)
+    _ = office.put("/jobs/{ids[1]}", job_form("b", 4000, lane_cm: 200))
+    scenarios.wait(scenarios.day)
+
+    statuses = ["done", "put_off", "missed", "booked", "waiting"]
+    for at, id in ids + [waiting] {
+      found = office.get("/jobs?status={statuses[at]}")
+      expect found.int_at("jobs.size") == 1 and found.text_at("jobs.0.id") == id
+    }
+
+    path = "/days/{scenes.monday}/volvo"
+    expect office.get(path).text_at("not_visited.0.status") == "put_off"
+    expect office.get(path).text_at("not_visited.1.status") == "missed"
+    expect scenes.book(office, ids[2], scenes.tuesday).status() == 200
+    expect office.get(path).int_at("not_visited.size") == 1
+  })
+}

@@ -7,7 +7,7 @@ import ./access
 import ./current
 import ./hours { clock_text, Now }
 import ./plan { Stop }
-import ./state { Day, DayKey, Details, Report, State, Tanker }
+import ./state { Day, DayKey, Details, Report, Stage, State, Tanker }
 import ./units { Name }
 
 pub fn add_routes(edit router: http.Router<Text>) {
@@ -56,6 +56,16 @@ fn outlook(day: Day, tanker: Tanker, date: Date, now: Now) -> Outlook {
   if day.load > 0 { :stuck } else if day.reports.is_empty() { :free } else { :finished }
 }
 
+// A job that was on this day, and was put off or missed.
+data LeftOut { job: Text, status: Stage, details: Details }
+
+fn left_out(state: State, now: Now, key: DayKey) -> List<LeftOut> {
+  rows = state.jobs.all_with_key(it => it.day, key).to_list()
+  views =
+    rows.map(((id, job)) => LeftOut { job: id, status: job.stage(now.date), details: job.details })
+  views.filter(view => view.status is :put_off | :missed)
+}
+
 // `start`, `finish` and `stops` are for what's left of the day.
 pub data Sheet is Json {
   date: Date,
@@ -66,6 +76,7 @@ pub data Sheet is Json {
   finish: Text?,
   stops: List<StopView>,
   reports: List<ReportView>,
+  not_visited: List<LeftOut>,
 }
 
 pub fn sheet(state: State, now: Now, key: DayKey) -> Sheet {
@@ -80,6 +91,7 @@ pub fn sheet(state: State, now: Now, key: DayKey) -> Sheet {
     finish: remainder.map(plan => clock_text(plan.finish)),
     stops: remainder.map(plan => stop_views(state, day.load, plan.stops)) else [],
     reports: List.filled_by(day.reports.size, at => report_view(at + 1, day.reports[at])),
+    not_visited: left_out(state, now, key),
   }
 }
 

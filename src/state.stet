@@ -107,6 +107,39 @@ pub fn Job.is_open_on(self, key: DayKey) -> Bool {
   @status == :booked(key) or @status == :put_off(key)
 }
 
+// A job that was booked for a day that has passed, and never reported, is `missed`.
+pub type Stage = waiting | booked | missed | put_off | done
+
+pub fn Job.stage(self, today: Date) -> Stage {
+  match @status {
+    :waiting => :waiting
+    :booked(key) => if key.date < today { :missed } else { :booked }
+    :put_off(_) => :put_off
+    :done(_) => :done
+  }
+}
+
+pub fn Job.day(self) -> DayKey? {
+  match @status {
+    :waiting => none
+    :booked(key) | :put_off(key) | :done(key) => key
+  }
+}
+
+pub data JobIndexes { day: store.Index<DayKey>, status: store.Index<Text> }
+
+pub JobIndexes is store.Indexes<Text, Job> {
+  fn add_keys(edit self, _id: Text, job: Job) {
+    if job.day() is some(key) { @day.add(key) }
+    @status.add(match job.status {
+      :waiting => "waiting"
+      :booked(_) => "booked"
+      :put_off(_) => "put_off"
+      :done(_) => "done"
+    })
+  }
+}
+
 pub data Day {
   jobs: List<Text> = [],   // those still to be visited, in order
   plan: Plan? = none,      // for the rest of the day
@@ -128,7 +161,7 @@ pub type State {
   pub tankers: store.Table<Text, Tanker> = store.Table(),
   pub plants: store.Table<Text, Plant> = store.Table(),
   pub roads: store.Table<(Text, Text), Minutes> = store.Table(),  // by two places, in order
-  pub jobs: store.Table<Text, Job> = store.Table(),
+  pub jobs: store.Table<Text, Job, store.InMemory, JobIndexes> = store.Table(),
   pub days: store.Table<DayKey, Day, store.InMemory, DayIndexes> = store.Table(),
   pub ledgers: store.Table<Text, Ledger> = store.Table(),  // by tanker
 }
