@@ -1,4 +1,4 @@
-// The state as it stands today. Every route that shows or changes a plan goes through these, so a
+// The state as it stands today. Routes that show or change a plan go through these, so a
 // load that was left aboard overnight is in today's plan before anyone looks at it.
 import error
 import server/http { Request, Response }

@@ -29,7 +29,11 @@ test "a load left overnight is unloaded before it could overfill the tanker" wit
 test "a delivery that's reported the next morning takes the load out of that day" with scenarios {
   with_server(() => {
     office = set_up()
+
+    // With the load aboard, the plant couldn't take Tuesday's job as well.
+    _ = office.put("/plants/ennis", scenes.ennis.replace("30000", "8000"))
     _ = leave_a_load(office)
+    expect outline(office.get("/days/{tuesday}/volvo")) == "ennis:0"
     expect deliver(office, 8000).text_at("field") == "at"
     expect deliver(office, 8000, at: "15:00").text_at("status") == "past"
     expect outline(office.get("/days/{tuesday}/volvo")) == "c:4000 ennis:0"

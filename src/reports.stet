@@ -6,7 +6,6 @@ import time { Date }
 import server/http { Request, Response, SignedIn, Staff }
 import server/verbs { Verbs }
 import ./access
-import ./current
 import ./hours { ClockTime, Minute, Now }
 import ./revisions
 import ./schedule { Planner }
@@ -62,9 +61,22 @@ fn report_skip(caller: Caller, request: Request, date: Date, name: Name, sent: S
 }
 
 fn report(caller: Caller, request: Request, key: DayKey, event: Event, at: ClockTime?) -> Response {
-  current.write(request, caller, (state, _, now) => {
+  change_day(caller, request, key, (state, now) => record(edit state, now, key, event, at))
+}
+
+// A late report is about to correct the load that was left overnight. So today isn't planned from
+// that load first, as `current.write` would do, which could put off its jobs for nothing.
+fn change_day(
+  caller: Caller,
+  request: Request,
+  key: DayKey,
+  change: pure fn(edit State, Now) fails error.Error,
+) -> Response {
+  database.write(request, caller, (state, tx) => {
     access.permit(state, caller, key.tanker)
-    record(edit state, now, key, event, at)
+    now = Now.at(tx.now)
+    if key.date == now.date { revisions.carry_over(edit state, now.date) }
+    change(edit state, now)
     http.json_of(200, sheets.sheet(state, now, key))
   })
 }
@@ -99,12 +111,8 @@ fn withdraw_report(
   name: Name,
   number: Int,
 ) -> Response {
-  current.write(request, caller, (state, _, now) => {
-    access.permit(state, caller, name)
-    key = DayKey { date, tanker: name }
-    withdraw(edit state, now, key, number)
-    http.json_of(200, sheets.sheet(state, now, key))
-  })
+  key = DayKey { date, tanker: name }
+  change_day(caller, request, key, (state, now) => withdraw(edit state, now, key, number))
 }
 
 // Takes back a mistaken report, along with what it did to the day's jobs.

@@ -8,10 +8,12 @@ import ./hours { Hours, Minute, Window }
 import ./ledger { Ledger }
 import ./plan { Plan }
 import ./roads { Road, RoadMap }
+import ./rules as safety
 import ./units { Allowance, Centimeters, Liters, Minutes, Name, SomeLiters, max_plants }
 
 pub const max_tankers = 50
 pub const max_roads = 5_000
+pub const max_bookings = 2_000
 
 pub type Dates = List<Date> where it.size <= 400
 
@@ -221,9 +223,9 @@ pub const database = saved_state.Database<State>.new()
 pub State is saved_state.Stored {
   keeps_members = true
 
-  fn rules(_before: State, after: State, edit tx: Tx) {
+  fn rules(before: State, after: State, edit tx: Tx) {
     // A new table won't compile until it's listed here.
-    State { tankers, plants, roads: times, jobs: _, days: _, ledgers: _ } = after
+    State { tankers, plants, roads: times, jobs, days: _, ledgers: _ } = after
 
     tx.guard_rule(
       "the fleet is within its quota",
@@ -242,5 +244,13 @@ pub State is saved_state.Stored {
       times.size() <= max_roads,
       message: "There are too many travel times.",
     )
+
+    tx.guard_rule(
+      "the bookings are within their quota",
+      jobs.count_by(it => it.status, "booked") <= max_bookings,
+      message: "There are too many booked or missed jobs.",
+    )
+
+    safety.guard(before, after, edit tx)
   }
 }

@@ -1,0 +1,159 @@
+// What every change has to leave true, whichever route made it. These read the stored rows afresh
+// and share nothing with the planner, so they also catch a plan that was made from the wrong facts,
+// or one that nobody revised. A day that has passed is only a record, and needs no safe plan.
+import time { Date }
+import server/saved_state { Tx }
+import ./hours { Now }
+import ./plan { Stop }
+import ./state { Day, DayKey, Plant, State }
+
+pub fn guard(before: State, after: State, edit tx: Tx) {
+  today = Now.at(tx.now).date
+  touched = touched_days(before, after, today)
+  upcoming = touched.filter(key => key.date >= today)
+  tx.guard_rule(
+    "a tanker is never overfull, and ends empty",
+    upcoming.all(key => loads_fit(after, key)),
+  )
+  tx.guard_rule("each lane is wide enough", upcoming.all(key => lanes_fit(after, key)))
+  tx.guard_rule("a plant is open for each unloading", upcoming.all(key => hours_fit(after, key)))
+  dates = Set.of(upcoming.map(key => key.date))
+  tx.guard_rule("plans keep within each allowance", dates.all(date => allowances_fit(after, date)))
+
+  starts_true = after.days.all_changes(before.days, (key, _, day) => {
+    key.date != today or (day?.load else 0) == after.ledger(key.tanker).aboard
+  })
+
+  tx.guard_rule("today is planned from the load that's aboard", starts_true)
+  tx.guard_rule("each ledger follows its tanker's reports", ledgers_follow_reports(before, after))
+  tx.guard_rule(
+    "a day has just the jobs that are booked on it",
+    touched.all(key => jobs_match(after, key)),
+  )
+}
+
+// The days that changed, and those whose jobs, tanker or plants did.
+fn touched_days(before: State, after: State, today: Date) -> List<DayKey> {
+  var keys = Set<DayKey>()
+  _ = after.days.all_changes(before.days, (key, _, _) => {
+    keys.add(key)
+    true
+  })
+
+  _ = after.jobs.all_changes(before.jobs, (_, was, job) => {
+    for version in [was, job] {
+      if version?.day() is some(key) { keys.add(key) }
+    }
+
+    true
+  })
+
+  is_same_fleet = after.tankers.all_changes(before.tankers, (_, _, _) => false)
+    and after.plants.all_changes(before.plants, (_, _, _) => false)
+  if not is_same_fleet { keys.extend(after.days_from(today)) }
+  keys.keys()
+}
+
+fn planned_stops(day: Day) -> List<Stop> { day.plan?.stops else [] }
+
+// A day with no plan is stuck with its load, and mustn't have visits.
+fn loads_fit(state: State, key: DayKey) -> Bool {
+  day = state.day(key)
+  if day.plan is none { return day.jobs.is_empty() }
+  capacity = state.tanker(key).capacity_liters
+  var aboard: Int = day.load, visited = List<Text>()
+  for stop in planned_stops(day) {
+    match stop.task {
+      :collect(id) => {
+        aboard += (state.jobs.get(id) else return false).details.tank_liters
+        visited.push(id)
+      }
+      :unload(_) => aboard -= stop.liters
+    }
+
+    if aboard < 0 or aboard > capacity { return false }
+  }
+
+  aboard == 0 and visited == day.jobs
+}
+
+fn lanes_fit(state: State, key: DayKey) -> Bool {
+  needed = state.tanker(key).min_lane_cm
+  state.day(key).jobs.all(id => state.jobs.get(id) is some(job) and job.details.lane_cm >= needed)
+}
+
+fn hours_fit(state: State, key: DayKey) -> Bool {
+  planned_stops(state.day(key)).all(stop => {
+    :unload(name) = stop.task else return true
+    state.plants.get(name) is some(plant) and is_open(plant, key.date, stop.begin, stop.leave)
+  })
+}
+
+// Whether each minute from `begin` to `leave` is in some of the plant's hours.
+fn is_open(plant: Plant, date: Date, begin: Int, leave: Int) -> Bool {
+  if plant.closed_on.has(date) { return false }
+  that_day = plant.hours.filter(hours => hours.days.any(day => Int(day) + 1 == date.weekday()))
+  for minute in begin..leave {
+    if not that_day.any(hours => hours.from.minute <= minute < hours.until.minute) { return false }
+  }
+
+  true
+}
+
+// Deliveries alone may be over an allowance, since they're facts. Then nothing more may be planned.
+fn allowances_fit(state: State, date: Date) -> Bool {
+  var planned = Map<Text, Int>(), delivered = Map<Text, Int>()
+  for (_, day) in state.days_on(date) {
+    for stop in planned_stops(day) {
+      if stop.task is :unload(name) { planned.get_or_insert(name, 0) += stop.liters }
+    }
+
+    for report in day.reports {
+      if report.event is :delivered(name, liters) { delivered.get_or_insert(name, 0) += liters }
+    }
+  }
+
+  planned.all((name, liters) => {
+    state.plants.get(name) is some(plant)
+      and liters + (delivered.get(name) else 0) <= plant.daily_liters
+  })
+}
+
+data Totals { collected: Int = 0, delivered: Int = 0 }
+
+fn Totals.add(edit self, day: Day?, sign: Int) {
+  reported = day else return
+  @collected += sign * reported.reports.sum(report => report.event.liters_collected())
+  @delivered += sign * reported.reports.sum(report => report.event.liters_delivered())
+}
+
+fn ledgers_follow_reports(before: State, after: State) -> Bool {
+  var changes = Map<Text, Totals>()
+  _ = after.days.all_changes(before.days, (key, was, day) => {
+    edit change = changes.get_or_insert(key.tanker, Totals {})
+    change.add(day, 1)
+    change.add(was, -1)
+    true
+  })
+
+  after.tankers.all().keys().all(tanker => {
+    (was, now, change) =
+      (before.ledger(tanker), after.ledger(tanker), changes.get(tanker) else Totals {})
+    now.collected == was.collected + change.collected
+      and now.delivered == was.delivered + change.delivered
+  })
+}
+
+// It also checks that a job is done just if the day has one report of its collection.
+fn jobs_match(state: State, key: DayKey) -> Bool {
+  day = state.day(key)
+  var booked = List<Text>(), done = List<Text>()
+  for (id, job) in state.jobs.all_with_key(it => it.day, key).to_list() {
+    if job.status is :booked(_) { booked.push(id) }
+    if job.status is :done(_) { done.push(id) }
+  }
+
+  collected = day.reports.filter(report => report.event is :collected(_, _))
+  day.jobs.sorted() == booked
+    and collected.filter_map(report => report.event.job()).sorted() == done
+}

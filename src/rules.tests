@@ -1,0 +1,98 @@
+// These break each rule on purpose. The routes never do, so nothing else would notice if one were
+// weakened.
+import ./hours { ClockTime, Hours }
+import ./plan { Plan }
+import ./state { Details, Job, Report, Tanker }
+
+const monday = DayKey { date: Date { year: 2027, month: 3, day: 1 }, tanker: "volvo" }
+
+const eight_to_five = Hours {
+  days: [:mon],
+  from: ClockTime { minute: 480 },
+  until: ClockTime { minute: 1020 },
+}
+
+// One job is booked for today, and it just meets every limit.
+fn one_booking() -> State {
+  var state = State {}
+  state.tankers.put("volvo", Tanker {
+    capacity_liters: 4000,
+    min_lane_cm: 300,
+    yard: "yard",
+    shift: eight_to_five,
+  })
+
+  state.plants.put("ennis", Plant {
+    place: "yard",
+    hours: [eight_to_five],
+    daily_liters: 4000,
+    unload_minutes: 20,
+  })
+
+  details = Details {
+    customer: "Mrs Daly",
+    address: "Inagh",
+    place: "yard",
+    tank_liters: 4000,
+    lane_cm: 300,
+    minutes_on_site: 30,
+    notes: "",
+  }
+
+  state.jobs.put("job", Job { details, status: :booked(monday) })
+  stops = [
+    Stop { task: :collect("job"), liters: 4000, arrive: 970, begin: 970, leave: 1000 },
+    Stop { task: :unload("ennis"), liters: 4000, arrive: 1000, begin: 1000, leave: 1020 },
+  ]
+  state.days.put(monday, Day {
+    jobs: ["job"],
+    plan: Plan { start: 970, stops, finish: 1020, driving: 0 },
+  })
+
+  state
+}
+
+fn broken_rule(before: State, after: State) -> Text {
+  var tx = saved_state.fake_tx("owner", monday.date.start_of_day())
+  saved_state.run_rules(before, after, edit tx)
+  tx.broken_rule.map(rule => "{rule}") else ""
+}
+
+fn breaks(words: Str, make_edit: fn(edit State) -> Bool) -> Bool {
+  var after = one_booking()
+  before = copy after
+  expect make_edit(edit after)
+  broken_rule(before, after).contains(words)
+}
+
+test "a sound booking breaks no rule" { expect broken_rule(State {}, one_booking()) == "" }
+
+test "the facts can't change under a plan" {
+  expect breaks("overfull", state => state.tankers.update("volvo", it => it.capacity_liters -= 1))
+  expect breaks("ends empty", state => state.jobs.update("job", it => it.details.tank_liters -= 1))
+  expect breaks("lane", state => state.tankers.update("volvo", it => it.min_lane_cm += 1))
+  expect breaks("lane", state => state.jobs.update("job", it => it.details.lane_cm -= 1))
+  expect breaks("open", state => state.plants.update("ennis", it => it.closed_on = [monday.date]))
+  expect breaks("open", state => state.plants.update("ennis", it => {
+    it.hours = [Hours { ..eight_to_five, until: ClockTime { minute: 1019 } }]
+  }))
+
+  expect breaks("allowance", state => state.plants.update("ennis", it => it.daily_liters -= 1))
+}
+
+test "a day and its jobs can't disagree" {
+  expect breaks("booked on it", state => state.jobs.update("job", it => it.status = :waiting))
+  expect breaks("booked on it", state => state.days.update(monday, it => it = Day {}))
+}
+
+test "liters can't appear or vanish" {
+  expect breaks("aboard", state => state.days.update(monday, it => it = Day { load: 1 }))
+  report = Report { event: :collected("job", 1), place: "yard", at: 0, jobs: [], not_before: 0 }
+  expect breaks("ledger", state => state.days.update(monday, it => it.reports.push(report)))
+  expect breaks("ledger", state => {
+    var account = state.ledger("volvo")
+    is_recorded = account.record(5, 5, 4000)
+    state.ledgers.put("volvo", account)
+    is_recorded
+  })
+}
