@@ -19,12 +19,17 @@ import ./travel
 
 fn add_routes(edit router: http.Router<Text>) {
   accounts.add_routes(edit router)
-  fleet.add_routes(edit router)
-  travel.add_routes(edit router)
-  jobs.add_routes(edit router)
-  bookings.add_routes(edit router)
-  sheets.add_routes(edit router)
-  reports.add_routes(edit router)
+
+  // With every quota full, revising all of the plans takes most of the usual limit of a second.
+  router.with(http.Options { cpu: 10s }, group => {
+    fleet.add_routes(edit group)
+    travel.add_routes(edit group)
+    jobs.add_routes(edit group)
+    bookings.add_routes(edit group)
+    sheets.add_routes(edit group)
+    reports.add_routes(edit group)
+  })
+
   router.health("/healthz", () => true)
 }
 

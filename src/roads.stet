@@ -33,6 +33,7 @@ pub fn RoadMap.minutes(edit self, from: Str, to: Str) -> Minutes? {
   start = try @nodes.get(from)
   end = try @nodes.get(to)
   if not @known.has(start) {
+    // allow(slow-guard): it loops over the starts, and there is only one.
     paths = @network.shortest_paths([start], @costs)
     @known[start] = List.filled_by(@nodes.size, node => u16.of(try paths.cost(node)))
   }

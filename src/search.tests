@@ -156,3 +156,13 @@ test "a new job goes at the best of all its positions" (seed: u64) {
     expect best.jobs().filter(job => job != new) == jobs and best.jobs().size == jobs.size + 1
   }
 }
+
+test "a search that has to drop ways still gives a safe plan, and never beats the model" (
+  seed: u64,
+) {
+  problem = random_day(seed)
+  narrow = best_plan(problem, problem.visits.keys(), width: 1) else return
+  expect drive(problem, narrow.tasks()) == narrow
+  expect model_best(problem, narrow.jobs()) is some(best)
+    and best <= (narrow.finish, narrow.driving)
+}
