@@ -8,13 +8,14 @@ import ./units { max_plants }
 
 // How many ways are kept at each stage. Unless allowances are tight there are only a few, and the
 // answer is exact. Sharing out tight allowances is a packing problem, so the ways can multiply, and
-// then the earliest ones are kept.
-const usual_width = 32
+// then the earliest ones are kept. An offer's work grows with the square of the day's jobs, so a
+// short day can afford more.
+fn usual_width(job_count: Size) -> Size { (20_000 / max(job_count * job_count, 1)).clamp(32, 256) }
 
 // The plan that's home soonest, and among those the one that drives least. A job that doesn't fit
 // after the ones before it is left out. Returns none if even a day with no jobs is impossible.
-pub fn best_plan(problem: Problem, jobs: [Text], width: Size = usual_width) -> Plan? {
-  var search = Search(problem, width)
+pub fn best_plan(problem: Problem, jobs: [Text], width: Size? = none) -> Plan? {
+  var search = Search(problem, width else usual_width(jobs.size))
   var ways = search.set_out()
   var best = try search.best_ending(ways, deadline: none)
   if problem.shift_end is some(shift_end) {
@@ -32,7 +33,7 @@ pub fn best_plan(problem: Problem, jobs: [Text], width: Size = usual_width) -> P
 // unless they all fit.
 pub fn best_plan_with(problem: Problem, jobs: [Text], new: Str) -> Plan? {
   shift_end = try problem.shift_end
-  var search = Search(problem, usual_width), endings = List<Ending>()
+  var search = Search(problem, usual_width(jobs.size + 1)), endings = List<Ending>()
   var before = search.set_out()
   for position in 0..=jobs.size {
     var ways = search.collect(before, new)
