@@ -1,11 +1,14 @@
 #!/usr/bin/env python3
 """Fills the built server up to its quotas, tries each costly route, and then kills and restarts it.
 
-The allowances are tight, which is what makes the search work hardest.
+The allowances are tight, which is what makes the search work hardest. Filling the quota of
+bookings takes over a minute, so that is only done for slow/all_bookings.sh.
 """
 import datetime, http.client, json, os, random, subprocess, time
 
-TANKERS, PLANTS, PLACES, ROADS, BOOKINGS, JOBS_IN_A_DAY = 50, 12, 2000, 5000, 2000, 30
+ALL_BOOKINGS = "ALL_BOOKINGS" in os.environ
+BOOKINGS, DATES = (2000, 31) if ALL_BOOKINGS else (290, 4)
+TANKERS, PLANTS, PLACES, ROADS, JOBS_IN_A_DAY = 50, 12, 2000, 5000, 30
 EVERY_DAY = ["mon", "tue", "wed", "thu", "fri", "sat", "sun"]
 ALL_HOURS = {"days": EVERY_DAY, "from": "00:00", "until": "24:00"}
 FIRST_DATE = datetime.date.today() + datetime.timedelta(days=2)
@@ -72,7 +75,7 @@ def fill_days():
     """Leaves room for one more job in each day, so that an offer has to try every position."""
     for number in range(BOOKINGS):
         day = number // (JOBS_IN_A_DAY - 1)
-        booking = {"date": date(day % 31), "tanker": f"t{day // 31}"}
+        booking = {"date": date(day % DATES), "tanker": f"t{day // DATES}"}
         call("PUT", f"/jobs/{add_job(number)}/booking", booking, label="book")
 
 
@@ -80,8 +83,12 @@ def try_costly_routes():
     job = add_job(7)
     offers = call("GET", f"/jobs/{job}/offers?from={date(0)}&to={date(30)}", label="offers")
     assert len(offers["offers"]) == 31
-    refusal = call("PUT", f"/jobs/{job}/booking", {"date": date(0)}, 409, "book on any tanker")
-    assert "too many booked" in refusal["message"], refusal
+    if ALL_BOOKINGS:
+        refusal = call("PUT", f"/jobs/{job}/booking", {"date": date(0)}, 409)
+        assert "too many booked" in refusal["message"], refusal
+    else:
+        call("PUT", f"/jobs/{job}/booking", {"date": date(0), "tanker": "t0"}, label="book")
+        call("PUT", f"/jobs/{add_job(7)}/booking", {"date": date(0), "tanker": "t0"}, 409)
     call("PATCH", "/travel/p1", {"travel_minutes": {"p0": 6}}, label="change a road")
     put_off = [job for number in range(PLANTS) for job in put_plant(number, 13000)["put_off"]]
     assert put_off
