@@ -19,3 +19,36 @@
    plant past its daily allowance.
 6. A job is never lost or booked twice: it's on exactly one day, or done, or back with the office.
 7. Only the office changes the bookings, and a driver only sees and reports their own tanker's days.
+
+## Other rules that a user would notice
+- A travel time is the same both ways, and is for roads that every tanker can use. A trip takes the
+  quickest chain of entered times, and takes no time within one place. Only a job has a lane.
+- A lane that's exactly a tanker's `min_lane_cm` is wide enough.
+- A job is expected to yield its whole `tank_liters`.
+- A new job may go anywhere in a day, and the others stay in their order. Times aren't promises, and
+  move as jobs are added.
+- An unloading has to begin and end while the plant is open, and the tanker waits if it's early. It
+  unloads as much as the plant will take, so one load may go to two plants.
+- A day with visits has to be home by the end of the shift. A trip that only gets rid of a load may
+  be in overtime, or on a day off.
+- A change to a tanker, a plant, a travel time or a job keeps each plan whose stops can still be
+  made. Otherwise the day is planned again, and a job that doesn't fit after the ones before it is
+  put off. It isn't booked again until the office does so.
+- A booking for today is planned from the present time, and from where the tanker last reported.
+  After a report, the day is planned from the report's time.
+- A load that's aboard takes a plant's allowance from other tankers' visits, if it has nowhere else
+  to go.
+- Later days are planned from an empty tanker. If one begins with a load, it's planned again that
+  morning, which may put off jobs.
+- A driver may report stops in any order, and a job that was put off from the day. A delivery is
+  recorded even if it's outside the plant's hours or over its allowance.
+- A report is refused if it would leave less than nothing or more than the capacity aboard, or if
+  it's earlier than the tanker's last one. So yesterday's reports go in before today's.
+- Withdrawing a report gives the day back the jobs that it lost by it. Those that other tankers lost
+  stay put off.
+- A job that's done can't be changed or removed. A tanker can't be removed: give it a shift with no
+  days.
+- Names of tankers, plants and places are lower-case letters, digits and hyphens.
+- The owner adds and removes office staff, and either of them adds and removes drivers.
+- The quotas are 50 tankers, 12 plants, 5,000 travel times, 2,000 booked or missed jobs, and for one
+  tanker's day, 30 jobs to visit and 200 reports.

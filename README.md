@@ -1,3 +1,92 @@
 # Septic Tanker Day Planner
 
-An HTTP service that books septic tank emptying, and plans the trips to treatment plants in between.
+An HTTP service that books septic tank emptying for one contractor. It works out where each
+tanker's day has to break for a trip to a treatment plant, within the plant's hours and daily
+allowance, and offers the cheapest fit on each day. Drivers report what they really collected, and
+get the rest of their day revised. NOTES.md has the rules and the open questions.
+
+## Running it
+
+    stet build
+    OWNER_NAME=owner OWNER_PASSWORD='a long password' tmp/main
+
+It listens on `HOST` and `PORT` (127.0.0.1:8080), and keeps its data in `DATA` (data/). Dates and
+times are Irish local time. In another shell:
+
+    field() { python3 -c "import json, sys; print(json.load(sys.stdin)['$1'])"; }
+    token=$(curl -s 127.0.0.1:8080/login -d 'name=owner&password=a+long+password' | field token)
+    api() { curl -s -X "$1" "127.0.0.1:8080$2" -H "Authorization: Bearer $token" ${3:+--json "$3"}; echo; }
+    week='["mon", "tue", "wed", "thu", "fri", "sat", "sun"]'
+    today=$(TZ=Europe/Dublin date +%F)
+
+    api PUT /tankers/volvo '{"capacity_liters": 9000, "min_lane_cm": 300, "yard": "yard",
+      "shift": {"days": '"$week"', "from": "08:00", "until": "22:00"}}'
+    api PUT /plants/ennis '{"place": "ennis", "daily_liters": 30000, "unload_minutes": 20,
+      "hours": [{"days": '"$week"', "from": "08:00", "until": "21:00"}]}'
+    api PATCH /travel/yard '{"travel_minutes": {"ennis": 10}}'
+    job=$(api POST /jobs '{"customer": "Mrs Daly", "address": "Inagh, Co. Clare", "place": "inagh",
+      "tank_liters": 4000, "lane_cm": 320, "travel_minutes": {"ennis": 20}}' | field id)
+
+    api GET /jobs/$job/offers
+    api PUT /jobs/$job/booking '{"date": "'$today'"}'    # fits until about 19:00
+    api GET /days/$today/volvo
+    api POST /days/$today/volvo/collections '{"job": "'$job'", "liters": 4600}'
+    api POST /days/$today/volvo/deliveries '{"plant": "ennis", "liters": 4600}'
+    api GET /ledgers
+
+## Routes
+
+Bodies are JSON, and a field in brackets is optional. An error is `{"error", "message"}`. Send an
+`idempotency-key` header with a write that may be retried, such as a delivery.
+
+| For the office | |
+|-|-|
+| `PUT /tankers/:name`, `GET /tankers` | `capacity_liters`, `min_lane_cm`, `yard`, `shift`, [`days_off`], [`driver`, a member's id] |
+| `PUT`, `DELETE /plants/:name`, `GET /plants` | `place`, `hours`, `daily_liters`, `unload_minutes`, [`closed_on`] |
+| `PATCH /travel/:place`, `GET /travel` | `travel_minutes`, by the other place. A null removes one |
+| `POST /jobs`, `GET`, `PUT`, `DELETE /jobs/:id` | `customer`, `address`, `place`, `tank_liters`, `lane_cm`, [`minutes_on_site`, 30], [`notes`], [`travel_minutes`] |
+| `GET /jobs?status=&from=&limit=` | `waiting`, `booked`, `put_off`, `missed` or `done`. `from` is the last page's `next` |
+| `GET /jobs/:id/offers?from=&to=` | Each day's cheapest fit, cheapest first. It's two weeks unless you ask, and 31 days at most |
+| `PUT`, `DELETE /jobs/:id/booking` | `date`, [`tanker`]. It moves a job that's already booked |
+| `GET /ledgers` | Each tanker's liters collected, delivered and aboard |
+| `POST`, `GET /members`, `DELETE /members/:id` | `name`, `password`, `role` (`driver` or `office`) |
+
+A change to a tanker, a plant, a travel time or a job replies with `put_off`, the jobs that no longer
+fit their day.
+
+| For the office, or the tanker's driver | |
+|-|-|
+| `GET /days/:date`, `GET /days/:date/:tanker` | The day's sheet. Its `status` is `free`, `planned`, `overtime`, `stuck`, `finished` or `past` |
+| `POST /days/:date/:tanker/collections` | `job`, `liters`, [`at`, when the driver left] |
+| `POST /days/:date/:tanker/deliveries` | `plant`, `liters`, [`at`] |
+| `POST /days/:date/:tanker/skips` | `job`, [`at`], for a tank that the driver reached and couldn't empty |
+| `DELETE /days/:date/:tanker/reports/:number` | Withdraws the last report |
+
+Each of those writes replies with the revised sheet. Everyone also has `POST /login` (`name`,
+`password`), `POST /logout` and `PUT /password` (`old_password`, `password`), and there's a
+`GET /healthz`.
+
+## What's proved, and what isn't
+
+**Proved** (src/ledger.stet): in each tanker's ledger, liters collected equal liters delivered plus
+liters aboard. An entry is accepted just when it leaves the load between empty and the capacity that
+it's given.
+
+**Checked on every plan, by a check that's proved** (`drive` in src/plan.stet): for the facts that
+it's given, a plan never has more aboard than the tanker holds, ends empty, uses no lane that's too
+narrow, unloads only within opening hours and the allowance that's left, and has no visits unless
+it's home by the end of the shift. Gathering those facts from the stored data isn't proved, and nor
+are the arrival times.
+
+**Checked on every change, before it's saved** (src/rules.stet): the load, lane, hours and allowance
+rules again, from the stored rows and for the whole fleet. A `stuck` day has no plan, and has to have
+no visits. It's also checked that each ledger follows its reports, and that a day has just the jobs
+that are booked on it.
+
+**Only tested:** that a fit is found when there is one and is the cheapest (against trying every
+way, on small random days), travel times, revisions, loads left overnight, who may call what, and
+what survives a crash. When several plants' allowances are all nearly used up, the search keeps only
+the most promising plans, so it can miss a fit or the very cheapest one.
+
+With every quota full and tight allowances, a booking took 0.1 s, revising every plan under 1 s, and
+a month of offers 3 to 10 s (slow/all_bookings.sh; the longer time is with its days cut to 13 jobs).
