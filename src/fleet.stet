@@ -6,7 +6,7 @@ import server/verbs { Verbs }
 import ./current
 import ./revisions
 import ./state { database, Plant, Tanker }
-import ./units { Name }
+import ./units { Name, max_plants }
 
 pub fn add_routes(edit router: http.Router<Text>) {
   router.read("GET /tankers", list_tankers)
@@ -50,6 +50,9 @@ fn list_plants(_: Staff<Text>, request: Request) -> PlantList {
 fn put_plant(office: Staff<Text>, request: Request, name: Name, plant: Plant) -> Response {
   current.write(request, office, (state, _, now) => {
     state.plants.put(name, plant)
+
+    // The store's rules would refuse this too, but only after a search that has no room for it.
+    if state.plants.size() > max_plants { fail error.conflict("there are too many plants") }
     revisions.mend_and_respond(edit state, now)
   })
 }

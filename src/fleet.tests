@@ -32,3 +32,14 @@ test "tankers and plants have quotas" with scenarios {
     expect office.put("/plants/one-more", ennis).status() == 409
   })
 }
+
+test "one plant too many is refused before any day is planned with it" with scenarios {
+  with_server(() => {
+    office = scenes.set_up()
+    _ = scenes.collect(office, scenes.book_at(office, scenes.monday, ["a"])[0], 4000)
+    closed = and_field(ennis, `"closed_on":["2027-03-01"]`)
+    expect office.put("/plants/ennis", closed).status() == 200
+    for i in 0..11 { expect office.put("/plants/p{i}", closed).status() == 200 }
+    expect office.put("/plants/one-more", closed).status() == 409
+  })
+}
