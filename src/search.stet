@@ -92,6 +92,8 @@ fn Search.new(problem: Problem, width: Size) -> Search {
 }
 
 fn Search.set_out(edit self) -> Ways {
+  if @problem.aboard > @problem.capacity { return Ways { kept: [], uncollected: 0 } }
+
   var room: [i32; max_plants] = [0; max_plants]
   for at, outlet in @outlets { room[at] = i32(outlet.room) }
   first = Way {

@@ -37,6 +37,11 @@ test "a load that no one plant can take is shared between two" {
   expect outline(best_plan(problem, [])) == "impossible"
 }
 
+test "a tanker that starts overfull has no plan" {
+  problem = Problem { ..three_houses(), aboard: 9001 }
+  expect best_plan(problem, abc) is none and best_plan_with(problem, ["a"], "b") is none
+}
+
 test "a job that doesn't fit is left out, and those after it are kept" {
   var problem = three_houses()
   problem.visits["b"].lane_cm = 299
