@@ -85,6 +85,21 @@ pub fn drive(problem: Problem, tasks: [Task]) -> Plan? {
     problem.shift_end is some(end) and plan.finish <= end
   }
 
+  // Each arrival is one trip after the last departure, and so is the return to the yard.
+  claim if result is some(plan) {
+    plan.start == problem.start and every at, stop in plan.stops {
+      spare_minutes(problem, plan.stops[..at], place_of(problem, stop.task), stop.arrive) == 0
+    }
+  }
+
+  claim if result is some(plan) {
+    spare_minutes(problem, plan.stops, problem.yard, plan.finish) == 0
+  }
+
+  claim if result is some(plan) {
+    plan.driving == plan.finish - plan.start - minutes_stopped(plan.stops)
+  }
+
   if problem.aboard > problem.capacity { return none }
   var stops = List<Stop>(), site = problem.origin, now: Minute = problem.start
   var aboard: Int = problem.aboard, driving = 0
@@ -95,6 +110,12 @@ pub fn drive(problem: Problem, tasks: [Task]) -> Plan? {
     }
 
     invariant every earlier in stops { suits_its_site(problem, earlier) }
+
+    invariant place_after(problem, stops) == site and time_after(problem, stops) == now
+    invariant driving == now - problem.start - minutes_stopped(stops)
+    invariant every at, earlier in stops {
+      spare_minutes(problem, stops[..at], place_of(problem, earlier.task), earlier.arrive) == 0
+    }
 
     next = try problem.site_of(task)
     leg = try problem.travel[site][next]
@@ -147,12 +168,40 @@ spec fn unloaded_at(plant: Text, stops: [Stop]) -> Int {
   stops.sum(stop => if stop.task is :unload(name) and name == plant { stop.liters } else { 0 })
 }
 
+spec fn minutes_stopped(stops: [Stop]) -> Int { stops.sum(stop => stop.leave - stop.arrive) }
+
+spec fn place_of(problem: Problem, task: Task) -> Size? {
+  match task {
+    :collect(job) => problem.visits.get(job)?.site
+    :unload(plant) => problem.outlets.get(plant)?.site
+  }
+}
+
+spec fn place_after(problem: Problem, stops: [Stop]) -> Size? {
+  if stops.last() is some(stop) { place_of(problem, stop.task) } else { problem.origin }
+}
+
+spec fn time_after(problem: Problem, stops: [Stop]) -> Int {
+  if stops.last() is some(stop) { stop.leave } else { problem.start }
+}
+
+// How long before `time` the tanker could be at `place`, if it drove there straight after `stops`.
+// It's none if no road leads there.
+spec fn spare_minutes(problem: Problem, stops: [Stop], place: Size?, time: Int) -> Int? {
+  trips = try problem.travel.get(try place_after(problem, stops))
+  trip = try trips.get(try place)
+  time - time_after(problem, stops) - try trip
+}
+
 // A visit takes the whole tank, by a lane that's wide enough. An unloading is within opening hours.
+// Each lasts for its time on site.
 spec fn suits_its_site(problem: Problem, stop: Stop) -> Bool {
   match stop.task {
     :collect(job) => problem.visits.get(job) is some(visit)
       and visit.lane_cm >= problem.min_lane_cm
       and stop.liters == visit.liters
+      and stop.begin == stop.arrive
+      and stop.leave == stop.begin + visit.minutes
     :unload(plant) => problem.outlets.get(plant) is some(outlet)
       and stop.arrive <= stop.begin
       and stop.leave == stop.begin + outlet.minutes
