@@ -54,12 +54,19 @@ pub fn Outlet.first_start(self, arrive: Int) -> Minute? {
     arrive <= start and any window in @windows { window.from <= start <= window.until - @minutes }
   }
 
-  for window in @windows {
-    begin = max(arrive, window.from)
-    if begin <= window.until - @minutes { return begin }
+  claim every window in @windows {
+    if max(arrive, window.from) + @minutes <= window.until {
+      result is some(start) and start <= max(arrive, window.from)
+    }
   }
 
-  none
+  var first: Minute? = none
+  for window in @windows {
+    begin = max(arrive, window.from)
+    if begin <= window.until - @minutes { first = min(begin, first else begin) }
+  }
+
+  first
 }
 
 // Each unloading is of as much as the plant will take. A plan that only gets rid of the load may
@@ -100,16 +107,22 @@ pub fn drive(problem: Problem, tasks: [Task]) -> Plan? {
     plan.driving == plan.finish - plan.start - minutes_stopped(plan.stops)
   }
 
+  // It only refuses tasks that can't be done, and no way of doing them is home sooner.
+  claim if result is some(plan) { is_a_way(problem, tasks, plan) }
+  claim every other: Plan {
+    if is_a_way(problem, tasks, other) { result is some(plan) and plan.finish <= other.finish }
+  }
+
   if problem.aboard > problem.capacity { return none }
   var stops = List<Stop>(), site = problem.origin, now: Minute = problem.start
   var aboard: Int = problem.aboard, driving = 0
-  for task in tasks {
+  for count, task in tasks {
     invariant aboard == load_after(problem, stops)
     invariant every done in 0..=stops.size {
       0 <= load_after(problem, stops[..done]) <= problem.capacity
     }
 
-    invariant every earlier in stops { suits_its_site(problem, earlier) }
+    invariant every at, earlier in stops { can_follow(problem, stops[..at], earlier) }
 
     invariant place_after(problem, stops) == site and time_after(problem, stops) == now
     invariant driving == now - problem.start - minutes_stopped(stops)
@@ -117,9 +130,32 @@ pub fn drive(problem: Problem, tasks: [Task]) -> Plan? {
       spare_minutes(problem, stops[..at], place_of(problem, earlier.task), earlier.arrive) == 0
     }
 
+    invariant stops.size == count
+    invariant every other: Plan {
+      if is_a_way(problem, tasks, other) { keeps_up(problem, stops, other.stops[..count]) }
+    }
+
+    prove every other: Plan {
+      if is_a_way(problem, tasks, other) {
+        other.stops[count].task == task and can_follow(problem, stops, other.stops[count])
+      }
+    }
+
     next = try problem.site_of(task)
     leg = try problem.travel[site][next]
+    prove every other: Plan {
+      if is_a_way(problem, tasks, other) { now + leg <= other.stops[count].arrive }
+    }
+
     stop = try problem.stop_for(task, try Minute.of(now + leg), aboard, stops)
+    prove every other: Plan {
+      if is_a_way(problem, tasks, other) {
+        keeps_up(problem, stops + [stop], other.stops[..count + 1])
+      }
+    } by {
+      still_keeps_up(problem, stops, stop, other.stops, count)
+    }
+
     aboard += stop.change()
     site = next
     now = stop.leave
@@ -142,6 +178,13 @@ fn Problem.site_of(self, task: Task) -> Size? {
 }
 
 fn Problem.stop_for(self, task: Task, arrive: Minute, aboard: Int, earlier: [Stop]) -> Stop? {
+  proved require aboard == load_after(self, earlier)
+  claim every other: Stop {
+    if other.task == task and arrive <= other.arrive and can_follow(self, earlier, other) {
+      result is some(stop) and stop.liters == other.liters and stop.leave <= other.leave
+    }
+  }
+
   match task {
     :collect(job) => {
       visit = try @visits.get(job)
@@ -207,4 +250,46 @@ spec fn suits_its_site(problem: Problem, stop: Stop) -> Bool {
       and stop.leave == stop.begin + outlet.minutes
       and any window in outlet.windows { window.from <= stop.begin and stop.leave <= window.until }
   }
+}
+
+// Whether `plan` does `tasks` within every limit. Unlike `drive`, it may dawdle between stops.
+spec fn is_a_way(problem: Problem, tasks: [Task], plan: Plan) -> Bool {
+  plan.stops.size == tasks.size
+    and problem.aboard <= problem.capacity
+    and every at, stop in plan.stops {
+      stop.task == tasks[at] and can_follow(problem, plan.stops[..at], stop)
+    }
+    and load_after(problem, plan.stops) == 0
+    and spare_minutes(problem, plan.stops, problem.yard, plan.finish) is some(spare)
+    and spare >= 0
+    and if tasks.any(task => task is :collect(_)) {
+      problem.shift_end is some(end) and plan.finish <= end
+    }
+}
+
+spec fn can_follow(problem: Problem, earlier: [Stop], stop: Stop) -> Bool {
+  aboard = load_after(problem, earlier)
+  suits_its_site(problem, stop)
+    and spare_minutes(problem, earlier, place_of(problem, stop.task), stop.arrive) is some(spare)
+    and spare >= 0
+    and match stop.task {
+      :collect(_) => aboard + stop.liters <= problem.capacity
+      :unload(plant) => problem.outlets.get(plant) is some(outlet)
+        and stop.liters == min(aboard, outlet.room - unloaded_at(plant, earlier))
+    }
+}
+
+// `stops` have done just what `others` have, and no later.
+spec fn keeps_up(problem: Problem, stops: [Stop], others: [Stop]) -> Bool {
+  place_after(problem, stops) == place_after(problem, others)
+    and time_after(problem, stops) <= time_after(problem, others)
+    and load_after(problem, stops) == load_after(problem, others)
+    and every plant: Text { unloaded_at(plant, stops) == unloaded_at(plant, others) }
+}
+
+proof fn still_keeps_up(problem: Problem, stops: [Stop], stop: Stop, others: [Stop], at: Int) {
+  require 0 <= at < others.size and keeps_up(problem, stops, others[..at])
+  require stop.task == others[at].task, stop.liters == others[at].liters
+  require stop.leave <= others[at].leave
+  claim keeps_up(problem, stops + [stop], others[..at + 1])
 }

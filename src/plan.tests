@@ -36,6 +36,12 @@ test "a tanker waits for a plant to open, and has to be done before it closes" {
   expect drive(problem, one_house) is none
 }
 
+test "the order of a plant's hours makes no difference" {
+  var problem = three_houses()
+  problem.outlets["near"].windows.insert(0, Window { from: 970, until: 1000 })
+  expect drive(problem, one_house)?.finish == 570
+}
+
 test "a plant's allowance covers all of the day's trips" {
   var problem = three_houses()
   tasks = one_house + [:collect("b"), :unload("near")]
