@@ -1,8 +1,9 @@
 // These break each rule on purpose. The routes never do, so nothing else would notice if one were
 // weakened.
-import ./hours { ClockTime, Hours }
+import ./hours { ClockTime, Hours, Minute }
 import ./plan { Plan }
 import ./state { Details, Job, Report, Tanker }
+import ./units { Allowance, SomeLiters }
 
 const monday = DayKey { date: Date { year: 2027, month: 3, day: 1 }, tanker: "volvo" }
 
@@ -95,4 +96,70 @@ test "liters can't appear or vanish" {
     state.ledgers.put("volvo", account)
     is_recorded
   })
+}
+
+const wee = DayKey { ..monday, tanker: "wee" }
+
+// A day that only takes the load that's aboard to the plant.
+fn emptying(liters: SomeLiters, begin: Minute = 1000, leave: Minute = 1020) -> Day {
+  stop = Stop { task: :unload("ennis"), liters, arrive: begin, begin, leave }
+  Day { load: liters, plan: Plan { start: begin, stops: [stop], finish: leave, driving: 0 } }
+}
+
+fn delivery(plant: Str, liters: SomeLiters) -> Report {
+  Report { event: :delivered(plant, liters), place: "yard", at: 0, jobs: [], not_before: 0 }
+}
+
+// Adds a tanker like the volvo, with this day and a ledger that agrees with it.
+fn add_tanker(edit state: State, key: DayKey, day: Day) {
+  state.tankers.put(key.tanker, state.tanker(monday))
+  var account = state.ledger(key.tanker)
+  delivered = day.reports.sum(report => report.event.liters_delivered())
+  expect account.record(day.load + delivered, delivered, day.load)
+  state.ledgers.put(key.tanker, account)
+  state.days.put(key, day)
+}
+
+// Whether the rules let the plant's allowance be cut to `liters`, and not a liter further.
+fn needs_allowance_of(take state: State, liters: Allowance) -> Bool {
+  expect state.plants.update("ennis", it => it.daily_liters = 30_000)
+  var after = copy state
+  expect after.plants.update("ennis", it => it.daily_liters = liters)
+  if broken_rule(state, after) != "" { return false }
+  expect after.plants.update("ennis", it => it.daily_liters -= 1)
+  broken_rule(state, after).contains("allowance")
+}
+
+test "an allowance covers the whole fleet's plans, and what has been delivered" {
+  var state = one_booking()
+  (day, needed): (Day, Allowance) = each(
+    (emptying(300), 4300),
+    (Day { reports: [delivery("ennis", 20), delivery("ennis", 1)] }, 4021),
+    (Day { ..emptying(300), reports: [delivery("ennis", 20)] }, 4320),
+    (Day { reports: [delivery("another", 20)] }, 4000),
+  )
+
+  add_tanker(edit state, wee, day)
+  expect needs_allowance_of(state, needed)
+}
+
+test "each date has an allowance of its own" {
+  var state = one_booking()
+  add_tanker(edit state, DayKey { ..wee, date: Date { ..wee.date, day: 8 } }, emptying(300))
+  expect needs_allowance_of(state, 4000)
+}
+
+test "a delivery may go over an allowance, but only if nobody still plans to unload there" {
+  var before = one_booking()
+  add_tanker(edit before, wee, Day { load: 4001 })
+  expect before.tankers.update("wee", it => it.capacity_liters = 4001)
+  var after = copy before, account = before.ledger("wee")
+  expect account.record(0, 4001, 4001)
+  after.ledgers.put("wee", account)
+  after.days.put(wee, Day { reports: [delivery("ennis", 4001)] })
+  expect broken_rule(before, after).contains("allowance")
+
+  after.set_status("job", :put_off(monday))
+  after.days.remove(monday)
+  expect broken_rule(before, after) == ""
 }
