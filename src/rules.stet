@@ -59,8 +59,9 @@ fn planned_stops(day: Day) -> List<Stop> { day.plan?.stops else [] }
 // A day with no plan is stuck with its load, and mustn't have visits.
 fn loads_fit(state: State, key: DayKey) -> Bool {
   day = state.day(key)
-  if day.plan is none { return day.jobs.is_empty() }
   capacity = state.tanker(key).capacity_liters
+  if day.load > capacity { return false }
+  if day.plan is none { return day.jobs.is_empty() }
   var aboard: Int = day.load, visited = List<Text>()
   for stop in planned_stops(day) {
     match stop.task {
@@ -97,7 +98,8 @@ fn is_open(plant: Plant, date: Date, begin: Int, leave: Int) -> Bool {
     if not that_day.any(hours => hours.from.minute <= minute < hours.until.minute) { return false }
   }
 
-  true
+  // An unloading may take no time.
+  that_day.any(hours => hours.from.minute <= begin <= hours.until.minute)
 }
 
 // Deliveries alone may be over an allowance, since they're facts. Then nothing more may be planned.

@@ -163,3 +163,23 @@ test "a delivery may go over an allowance, but only if nobody still plans to unl
   after.days.remove(monday)
   expect broken_rule(before, after) == ""
 }
+
+test "a tanker can't set out with more than it holds" {
+  var before = one_booking()
+  expect before.plants.update("ennis", it => it.daily_liters = 8000)
+  add_tanker(edit before, wee, emptying(4000))
+  var after = copy before
+  expect after.tankers.update("wee", it => it.capacity_liters -= 1)
+  expect broken_rule(before, after).contains("overfull")
+}
+
+test "a plant has to be open even for an unloading that takes no time" {
+  var before = one_booking()
+  expect before.plants.update("ennis", it => it.daily_liters = 8000)
+  (minute, is_allowed) = each((479, false), (480, true), (1020, true), (1021, false))
+  add_tanker(edit before, wee, emptying(1))
+  var after = copy before
+  after.days.put(wee, emptying(1, minute, minute))
+  broken = broken_rule(before, after)
+  if is_allowed { expect broken == "" } else { expect broken.contains("open") }
+}
