@@ -129,13 +129,20 @@ fn book(office: Staff<Text>, request: Request, id: Str, booking: Booking) -> Res
       tankers = [name]
     }
 
-    Fit { offer, day } = cheapest_fit(edit planner, state, booking.date, tankers, id)
-      else fail error.conflict("the job doesn't fit on that day", code: "no_fit")
+    Fit { offer, day } =
+      cheapest_fit(edit planner, state, booking.date, tankers, id) else fail no_fit()
     key = DayKey { date: offer.date, tanker: offer.tanker }
     state.put_day(key, day)
     state.set_status(id, :booked(key))
+
+    // A load that's aboard comes before this job too.
+    if revisions.retry_stuck(edit planner, edit state).has(id) { fail no_fit() }
     http.json_of(200, offer)
   })
+}
+
+fn no_fit() -> error.Error {
+  error.conflict("the job doesn't fit on that day", code: "no_fit")
 }
 
 fn unbook(office: Staff<Text>, request: Request, id: Str) -> Response {

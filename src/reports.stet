@@ -198,9 +198,8 @@ fn revise(edit state: State, now: Now, key: DayKey, day: Day) {
   state.put_day(key, day)
   _ = revisions.replan(edit planner, edit state, key, day)
   if key.date < now.date { return }
-  for (other, _) in state.days_on(key.date) {
-    if other != key { _ = revisions.mend(edit planner, edit state, other) }
-  }
+  others = state.days_on(key.date).map(((other, _)) => other).filter(other => other != key)
+  _ = revisions.mend(edit planner, edit state, others)
 }
 
 data LedgerView { collected_liters: Int, delivered_liters: Int, aboard_liters: Int }

@@ -10,9 +10,8 @@ import ./state { Day, DayKey, State }
 
 // For after a change to a tanker, a plant or a travel time.
 pub fn mend_upcoming(edit state: State, now: Now) -> List<Text> {
-  var planner = Planner(state, now), put_off = List<Text>()
-  for key in state.days_from(now.date) { put_off.append(mend(edit planner, edit state, key)) }
-  put_off
+  var planner = Planner(state, now)
+  mend(edit planner, edit state, state.days_from(now.date))
 }
 
 // Plans today from what each tanker really has aboard, where it was planned from another load. This
@@ -27,12 +26,33 @@ pub fn carry_over(edit state: State, today: Date) {
     day = Day { ..state.day(key), load: state.ledger(key.tanker).aboard }
     _ = replan(edit planner, edit state, key, day)
   }
+
+  _ = retry_stuck(edit planner, edit state)
 }
 
 // A plan whose tasks can still be done keeps them, since its driver may have seen it.
-pub fn mend(edit planner: Planner, edit state: State, key: DayKey) -> List<Text> {
-  if keep_tasks(edit planner, edit state, key) { return [] }
-  replan(edit planner, edit state, key, planner.as_of_now(state, key))
+pub fn mend(edit planner: Planner, edit state: State, keys: [DayKey]) -> List<Text> {
+  var put_off = List<Text>()
+  for key in keys {
+    if keep_tasks(edit planner, edit state, key) { continue }
+    put_off.append(replan(edit planner, edit state, key, planner.as_of_now(state, key)))
+  }
+
+  put_off + retry_stuck(edit planner, edit state)
+}
+
+// Any change to today's plans may free the allowance that a stuck load needs, so each ends with
+// this. So may freeing one of those loads, since the other tankers give way to it.
+pub fn retry_stuck(edit planner: Planner, edit state: State) -> List<Text> {
+  var put_off = List<Text>()
+  loop {
+    stuck = state.stuck_on(planner.now.date)
+    for key in stuck {
+      put_off.append(replan(edit planner, edit state, key, planner.as_of_now(state, key)))
+    }
+
+    if state.stuck_on(planner.now.date).size >= stuck.size { return put_off }
+  }
 }
 
 // Brings the plan's times and liters up to date. Returns false if its tasks can't be done.
@@ -102,6 +122,7 @@ pub fn unbook(edit planner: Planner, edit state: State, id: Str) {
   day = state.day(key)
   state.set_status(id, :waiting)
   _ = replan(edit planner, edit state, key, Day { ..day, jobs: day.jobs.filter(job => job != id) })
+  _ = retry_stuck(edit planner, edit state)
 }
 
 // The reply to a change of the facts.

@@ -193,6 +193,10 @@ pub fn State.days_on(self, date: Date) -> List<(DayKey, Day)> {
   @days.all_with_key(it => it.date, date).to_list()
 }
 
+pub fn State.stuck_on(self, date: Date) -> List<DayKey> {
+  @days_on(date).filter(((_, day)) => day.load > 0 and day.plan is none).map(((key, _)) => key)
+}
+
 pub fn State.last_reported_date(self, tanker: Str) -> Date? {
   @days.all_by(it => it.reported).under(tanker).reversed().limit(1).keys().first()?.date
 }

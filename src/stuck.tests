@@ -1,0 +1,67 @@
+// A day is only stuck while no plant can take its load.
+import server/scenarios { TestClient, wait }
+import ./scenes { add_job, collect, ennis, monday, outline, set_up, tuesday, volvo, with_server }
+
+fn set_allowance(office: TestClient, liters: Int) -> scenarios.Reply {
+  office.put("/plants/ennis", ennis.replace("30000", "{liters}"))
+}
+
+// Enters a tanker if it's new, and books it a job for Monday.
+fn book_on(office: TestClient, tanker: Str, place: Str, liters: Int) -> Text {
+  expect office.put("/tankers/{tanker}", volvo).status() == 200
+  id = add_job(office, place, liters)
+  expect scenes.book(office, id, monday, tanker).status() == 200
+  id
+}
+
+fn load_up(office: TestClient, tanker: Str, place: Str, liters: Int) {
+  id = book_on(office, tanker, place, liters)
+  expect collect(office, id, liters, "{monday}/{tanker}").status() == 200
+}
+
+// The tanker's stops, or "stuck".
+fn rest_of(office: TestClient, tanker: Str, date: Str = "2027-03-01") -> Text {
+  sheet = office.get("/days/{date}/{tanker}")
+  if sheet.text_at("status") == "stuck" { "stuck" } else { outline(sheet) }
+}
+
+test "a plan that has to be dropped doesn't keep another load from the plant" with scenarios {
+  with_server(() => {
+    office = set_up()
+    (light, heavy) = each(("volvo", "wee"), ("wee", "volvo"))
+    load_up(office, light, "a", 2000)
+    load_up(office, heavy, "a", 6000)
+    expect set_allowance(office, 5000).status() == 200
+    expect rest_of(office, light) == "ennis:0" and rest_of(office, heavy) == "stuck"
+  })
+}
+
+test "a late report of yesterday's delivery frees the allowance for a stuck load" with scenarios {
+  with_server(() => {
+    office = set_up()
+    for tanker in ["volvo", "wee"] { load_up(office, tanker, "a", 4000) }
+    _ = set_allowance(office, 5000)
+    wait(scenarios.day)
+    _ = add_job(office, "a", 1)  // Any write saves Tuesday's plans.
+    expect rest_of(office, "wee", tuesday) == "stuck"
+    expect scenes.deliver(office, 4000, at: "15:00").status() == 200
+    expect rest_of(office, "wee", tuesday) == "ennis:0"
+  })
+}
+
+test "a tanker that moves to another plant frees the allowance for a stuck load" with scenarios {
+  with_server(() => {
+    office = set_up()
+    load_up(office, "volvo", "c", 4000)
+    late = book_on(office, "wee", "yard", 1)
+    _ = set_allowance(office, 5000)
+    expect collect(office, late, 5000, "{monday}/wee").text_at("status") == "stuck"
+
+    // Only the volvo is near enough to get to the new plant before it closes.
+    far = ennis.replace("ennis", "c").replace("16:00", "09:45").replace(":20,", ":10,")
+    expect office.put("/plants/far", far).status() == 200
+    expect rest_of(office, "wee") == "stuck"
+    _ = book_on(office, "volvo", "c", 1)
+    expect rest_of(office, "volvo") == "c:4001 far:0" and rest_of(office, "wee") == "ennis:0"
+  })
+}
