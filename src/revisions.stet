@@ -89,9 +89,8 @@ fn make_room(edit planner: Planner, edit state: State, key: DayKey, day: Day) ->
   var trial = copy state, put_off = List<Text>()
   trial.put_day(key, Day { ..day, plan: none })
   for (other, _) in others {
-    if planner.best_plan(trial, other, planner.as_of_now(trial, other), []) is some(bare) {
-      trial.put_day(other, Day { ..trial.day(other), plan: bare })
-    }
+    (_, bare) = give_way(edit planner, trial, other, [])
+    trial.put_day(other, Day { ..trial.day(other), plan: bare })
   }
 
   emptying = planner.best_plan(trial, key, day, []) else return []
@@ -99,13 +98,21 @@ fn make_room(edit planner: Planner, edit state: State, key: DayKey, day: Day) ->
   for (other, was) in others {
     trial.put_day(other, was)
     if keep_tasks(edit planner, edit trial, other) { continue }
-    from_now = planner.as_of_now(trial, other)
-    found = planner.best_plan(trial, other, from_now, was.jobs)
-    put_off.append(settle(edit trial, other, from_now, found))
+    (revised, found) = give_way(edit planner, trial, other, was.jobs)
+    put_off.append(settle(edit trial, other, revised, found))
   }
 
   state = trial
   put_off
+}
+
+// Plans the day from the present. If that's too late for its own load, the driver may well be on
+// the way to a plant already, so it only loses its visits.
+fn give_way(edit planner: Planner, state: State, key: DayKey, jobs: [Text]) -> (Day, Plan?) {
+  from_now = planner.as_of_now(state, key)
+  if planner.best_plan(state, key, from_now, jobs) is some(found) { return (from_now, found) }
+  day = state.day(key)
+  (day, planner.best_plan(state, key, day, []))
 }
 
 fn settle(edit state: State, key: DayKey, day: Day, found: Plan?) -> List<Text> {

@@ -65,3 +65,18 @@ test "a tanker that moves to another plant frees the allowance for a stuck load"
     expect rest_of(office, "volvo") == "c:4001 far:0" and rest_of(office, "wee") == "ennis:0"
   })
 }
+
+test "a load takes the allowance from the visits of a driver who hasn't reported for hours"
+    with scenarios {
+  with_server(() => {
+    office = set_up()
+    _ = set_allowance(office, 6000)
+    load_up(office, "volvo", "c", 1000)
+    visit = book_on(office, "volvo", "b", 4000)
+    late = book_on(office, "wee", "ennis", 1000)
+    wait(6h + 30m)
+    expect outline(collect(office, late, 5000, "{monday}/wee")) == "ennis:0"
+    expect rest_of(office, "volvo") == "ennis:0"
+    expect office.get("/jobs/{visit}").text_at("status") == "put_off"
+  })
+}
