@@ -32,9 +32,17 @@ pub fn carry_over(edit state: State, today: Date) {
 
 // A plan whose tasks can still be done keeps them, since its driver may have seen it.
 pub fn mend(edit planner: Planner, edit state: State, keys: [DayKey]) -> List<Text> {
-  var put_off = List<Text>()
+  // The plans that fail are all set aside first, so that none holds an allowance that it can't use.
+  var set_aside = List<(DayKey, Plan?)>(), put_off = List<Text>()
   for key in keys {
-    if keep_tasks(edit planner, edit state, key) { continue }
+    day = state.day(key)
+    if keep_tasks(edit planner, edit state, key, day.plan) { continue }
+    set_aside.push((key, day.plan))
+    state.put_day(key, Day { ..day, plan: none })
+  }
+
+  for (key, earlier) in set_aside {
+    if keep_tasks(edit planner, edit state, key, earlier) { continue }
     put_off.append(replan(edit planner, edit state, key, planner.as_of_now(state, key)))
   }
 
@@ -55,10 +63,11 @@ pub fn retry_stuck(edit planner: Planner, edit state: State) -> List<Text> {
   }
 }
 
-// Brings the plan's times and liters up to date. Returns false if its tasks can't be done.
-fn keep_tasks(edit planner: Planner, edit state: State, key: DayKey) -> Bool {
+// Gives the day the tasks of an earlier plan, with their times and liters brought up to date.
+// Returns false if they can't be done.
+fn keep_tasks(edit planner: Planner, edit state: State, key: DayKey, earlier: Plan?) -> Bool {
   day = state.day(key)
-  tasks = day.plan?.tasks() else return false
+  tasks = earlier?.tasks() else return false
   kept = drive(planner.problem(state, key, day, day.jobs), tasks) else return false
   state.put_day(key, Day { ..day, plan: kept })
   true
@@ -96,8 +105,7 @@ fn make_room(edit planner: Planner, edit state: State, key: DayKey, day: Day) ->
   emptying = planner.best_plan(trial, key, day, []) else return []
   trial.put_day(key, Day { ..day, plan: emptying })
   for (other, was) in others {
-    trial.put_day(other, was)
-    if keep_tasks(edit planner, edit trial, other) { continue }
+    if keep_tasks(edit planner, edit trial, other, was.plan) { continue }
     (revised, found) = give_way(edit planner, trial, other, was.jobs)
     put_off.append(settle(edit trial, other, revised, found))
   }

@@ -1,4 +1,4 @@
-// A day is only stuck while no plant can take its load.
+// Tankers that compete for an allowance. A day is only stuck while no plant can take its load.
 import server/scenarios { TestClient, wait }
 import ./scenes { add_job, collect, ennis, monday, outline, set_up, tuesday, volvo, with_server }
 
@@ -78,5 +78,16 @@ test "a load takes the allowance from the visits of a driver who hasn't reported
     expect outline(collect(office, late, 5000, "{monday}/wee")) == "ennis:0"
     expect rest_of(office, "volvo") == "ennis:0"
     expect office.get("/jobs/{visit}").text_at("status") == "put_off"
+  })
+}
+
+test "a plan that has to be dropped doesn't put off another tanker's job" with scenarios {
+  with_server(() => {
+    office = set_up()
+    (light, heavy) = each(("volvo", "wee"), ("wee", "volvo"))
+    _ = book_on(office, light, "a", 2000)
+    too_big = book_on(office, heavy, "a", 6000)
+    expect set_allowance(office, 5000).json_at("put_off") == "[\"{too_big}\"]"
+    expect rest_of(office, light) == "a:2000 ennis:0"
   })
 }
