@@ -1,6 +1,7 @@
 // What every change has to leave true, whichever route made it. These read the stored rows afresh
-// and share nothing with the planner, so they also catch a plan that was made from the wrong facts,
-// or one that nobody revised. A day that has passed is only a record, and needs no safe plan.
+// and share only the road map with the planner, so they also catch a plan that was made from the
+// wrong facts, or one that nobody revised. A day that has passed is only a record, and needs no
+// safe plan.
 import time { Date }
 import server/saved_state { Tx }
 import ./hours { Now }
@@ -8,7 +9,8 @@ import ./plan { Stop }
 import ./state { Day, DayKey, Plant, State }
 
 pub fn guard(before: State, after: State, edit tx: Tx) {
-  today = Now.at(tx.now).date
+  now = Now.at(tx.now)
+  today = now.date
   touched = touched_days(before, after, today)
   upcoming = touched.filter(key => key.date >= today)
   tx.guard_rule(
@@ -25,6 +27,11 @@ pub fn guard(before: State, after: State, edit tx: Tx) {
   })
 
   tx.guard_rule("today is planned from the load that's aboard", starts_true)
+  tx.guard_rule(
+    "a day is only stuck if no plant can take its load",
+    is_same_today(before, after, today) or stuck_days_are_so(after, now),
+  )
+
   tx.guard_rule("each ledger follows its tanker's reports", ledgers_follow_reports(before, after))
   tx.guard_rule(
     "a day has just the jobs that are booked on it",
@@ -48,10 +55,19 @@ fn touched_days(before: State, after: State, today: Date) -> List<DayKey> {
     true
   })
 
-  is_same_fleet = after.tankers.all_changes(before.tankers, (_, _, _) => false)
-    and after.plants.all_changes(before.plants, (_, _, _) => false)
-  if not is_same_fleet { keys.extend(after.days_from(today)) }
+  if not is_same_fleet(before, after) { keys.extend(after.days_from(today)) }
   keys.keys()
+}
+
+fn is_same_fleet(before: State, after: State) -> Bool {
+  after.tankers.all_changes(before.tankers, (_, _, _) => false)
+    and after.plants.all_changes(before.plants, (_, _, _) => false)
+}
+
+fn is_same_today(before: State, after: State, today: Date) -> Bool {
+  is_same_fleet(before, after)
+    and after.roads.all_changes(before.roads, (_, _, _) => false)
+    and after.days.all_changes(before.days, (key, _, _) => key.date != today)
 }
 
 fn planned_stops(day: Day) -> List<Stop> { day.plan?.stops else [] }
@@ -119,6 +135,49 @@ fn allowances_fit(state: State, date: Date) -> Bool {
     state.plants.get(name) is some(plant)
       and liters + (delivered.get(name) else 0) <= plant.daily_liters
   })
+}
+
+// This only looks for one plant that could take a whole load. The search can miss a way of sharing
+// a load among many, and that mustn't stop a driver's report from being saved.
+fn stuck_days_are_so(state: State, now: Now) -> Bool {
+  days = state.days_on(now.date)
+  stuck = days.filter(((_, day)) => day.load > 0 and planned_stops(day).is_empty())
+  if stuck.is_empty() { return true }
+
+  var roads = state.road_map()
+  for (key, day) in stuck {
+    tanker = state.tanker(key)
+    place = day.reports.last()?.place else tanker.yard
+    ready = max(day.reports.last()?.at else tanker.shift.from.minute, day.not_before)
+    for (name, plant) in state.plants.all().to_list() {
+      if plant.daily_liters - liters_ahead_of_a_load(days, name) < day.load { continue }
+      if roads.minutes(plant.place, tanker.yard) is none { continue }
+      arrive = max(ready, now.minute) + (roads.minutes(place, plant.place) else continue)
+      for hours in plant.hours {
+        begin = max(arrive, hours.from.minute)
+        if is_open(plant, now.date, begin, begin + plant.unload_minutes) { return false }
+      }
+    }
+  }
+
+  true
+}
+
+// How much of a plant's allowance a stuck load can't count on. If the tankers that have visits gave
+// those up, each would need at most what it has aboard.
+fn liters_ahead_of_a_load(days: [(DayKey, Day)], plant: Str) -> Int {
+  var delivered = 0, as_planned = 0, without_visits = 0
+  for (_, day) in days {
+    for report in day.reports {
+      if report.event is :delivered(name, liters) and name == plant { delivered += liters }
+    }
+
+    planned = planned_stops(day).sum(stop => stop.liters_for(plant))
+    as_planned += planned
+    without_visits += if day.jobs.is_empty() { planned } else { day.load }
+  }
+
+  delivered + min(as_planned, without_visits)
 }
 
 data Totals { collected: Int = 0, delivered: Int = 0 }

@@ -3,7 +3,7 @@
 import ./hours { ClockTime, Hours, Minute }
 import ./plan { Plan }
 import ./state { Details, Job, Report, Tanker }
-import ./units { Allowance, SomeLiters }
+import ./units { Allowance, Liters, SomeLiters }
 
 const monday = DayKey { date: Date { year: 2027, month: 3, day: 1 }, tanker: "volvo" }
 
@@ -53,8 +53,8 @@ fn one_booking() -> State {
   state
 }
 
-fn broken_rule(before: State, after: State) -> Text {
-  var tx = saved_state.fake_tx("owner", monday.date.start_of_day())
+fn broken_rule(before: State, after: State, hour: Int = 0) -> Text {
+  var tx = saved_state.fake_tx("owner", monday.date.start_of_day() + 1h * hour)
   saved_state.run_rules(before, after, edit tx)
   tx.broken_rule.map(rule => "{rule}") else ""
 }
@@ -182,4 +182,43 @@ test "a plant has to be open even for an unloading that takes no time" {
   after.days.put(wee, emptying(1, minute, minute))
   broken = broken_rule(before, after)
   if is_allowed { expect broken == "" } else { expect broken.contains("open") }
+}
+
+// Whether the rules let the wee tanker be stuck with this load at `hour`, while the volvo has the
+// plant's whole allowance booked for a visit.
+fn may_be_stuck(liters: Liters, hour: Int, prepare: fn(edit State)) -> Bool {
+  var before = one_booking()
+  add_tanker(edit before, wee, Day { load: liters, not_before: 1 })
+  expect before.tankers.update("wee", it => it.capacity_liters = liters)
+  prepare(edit before)
+  var after = copy before
+  after.days.put(wee, Day { load: liters })
+  broken = broken_rule(before, after, hour)
+  expect broken == "" or broken.contains("stuck")
+  broken == ""
+}
+
+test "a day can't be stuck while a plant could take its load" {
+  expect not may_be_stuck(4000, 9, _ => {}) and may_be_stuck(4001, 9, _ => {})
+  expect not may_be_stuck(4000, 16, _ => {}) and may_be_stuck(4000, 17, _ => {})
+
+  for day in [Day { reports: [delivery("ennis", 1)] }, emptying(1)] {
+    for liters in [4000, 4001] {
+      is_allowed = may_be_stuck(liters, 9, state => {
+        expect state.plants.update("ennis", it => it.daily_liters = 4001)
+        add_tanker(edit state, DayKey { ..wee, tanker: "third" }, day)
+      })
+
+      expect is_allowed == (liters == 4001)
+    }
+  }
+
+  for minutes in [40, 41] {
+    is_allowed = may_be_stuck(4000, 16, state => {
+      expect state.tankers.update("wee", it => it.yard = "quarry")
+      state.roads.put(("quarry", "yard"), minutes)
+    })
+
+    expect is_allowed == (minutes == 41)
+  }
 }

@@ -91,3 +91,13 @@ test "a plan that has to be dropped doesn't put off another tanker's job" with s
     expect rest_of(office, light) == "a:2000 ennis:0"
   })
 }
+
+test "a delivery is recorded even at a plant that has no road home" with scenarios {
+  with_server(() => {
+    office = set_up()
+    load_up(office, "volvo", "a", 4000)
+    _ = office.put("/plants/ennis", ennis.replace("ennis", "inis-oirr"))
+    expect scenes.deliver(office, 1000).text_at("status") == "stuck"
+    expect scenes.deliver(office, 3000).text_at("status") == "finished"
+  })
+}
