@@ -5,6 +5,7 @@ import tasks
 import server/access_test { Customer }
 import server/request_search
 import server/scenarios { Reply, TestClient, kill, start, wait }
+import ./audit
 import ./scenes {
   add_driver, book_at, collect, deliver, ennis, monday, outline, set_up, tuesday, volvo,
   with_server,
@@ -182,7 +183,7 @@ test "over three busy days, every sheet is safe and no liter is lost" with scena
     var jobs = List<Text>(), tallies = [Tally {}, Tally {}]
     for number in 1..=3 {
       today = "2027-03-0{number}"
-      for _ in 0..48 {
+      for step in 0..48 {
         (at, date) = (rng.below(2), "2027-03-0{number + rng.below(3) / 2}")
         reply = if rng.below(2) == 0 {
           act_as_office(office, edit rng, date, edit jobs)
@@ -192,6 +193,8 @@ test "over three busy days, every sheet is safe and no liter is lost" with scena
 
         expect reply.status() is 200 | 204 | 409
         for which, tanker in tankers { expect_safe(office, today, tanker, tallies[which]) }
+        _ = audit.check_date(office, today, 9 * 60 + step * 10)
+        if date != today { expect audit.check_date(office, date, 0) == 0 }
         scenarios.move_clock(10m)
       }
 

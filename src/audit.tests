@@ -1,0 +1,159 @@
+// Judges a date's sheets from what the office can read, with none of the program's own code. The
+// tankers and the plants have to be working on that date.
+import json { Json }
+import server/scenarios { TestClient }
+
+data Hours { from: Text, until: Text }
+data Tanker { capacity_liters: Int, min_lane_cm: Int, yard: Text, shift: Hours }
+data Plant { place: Text, hours: List<Hours>, daily_liters: Int, unload_minutes: Int }
+data Road { from: Text, to: Text, minutes: Int }
+data Details { place: Text, tank_liters: Int, lane_cm: Int, minutes_on_site: Int }
+data Stop { plant: Text?, details: Details?, arrive: Text, begin: Text, leave: Text, liters: Int }
+data Report { job: Text?, plant: Text?, liters: Int, at: Text }
+
+data Sheet {
+  tanker: Text,
+  status: Text,
+  aboard_liters: Int,
+  start: Text?,
+  finish: Text?,
+  stops: List<Stop>,
+  reports: List<Report>,
+}
+
+data Facts is Json {
+  tankers: Map<Text, Tanker>,
+  plants: Map<Text, Plant>,
+  roads: List<Road>,
+  days: List<Sheet>,
+}
+
+// Returns how many of the days are stuck. `now` is the time of day, in minutes.
+pub fn check_date(office: TestClient, date: Str, now: Int) -> Int {
+  bodies = ["/tankers", "/plants", "/travel", "/days/{date}"].map(path => office.get(path).body)
+  facts = json.decode<Facts>("\{{bodies.map(body => Text(body[1..body.size - 1])).join(",")}}")
+  for name, _ in facts.plants {
+    expect facts.days.sum(sheet => sheet.planned_for(name)) <= facts.room_at(name)
+  }
+
+  for sheet in facts.days {
+    var place = facts.tankers[sheet.tanker].yard
+    if sheet.reports.last()?.plant is some(name) { place = facts.plants[name].place }
+    if sheet.reports.last()?.job is some(id) {
+      place = office.get("/jobs/{id}").text_at("details.place")
+    }
+
+    if sheet.status == "stuck" {
+      facts.check_stuck(sheet, place, now)
+    } else {
+      facts.check_loads(sheet)
+      facts.check_times(sheet, place)
+    }
+  }
+
+  facts.days.count(sheet => sheet.status == "stuck")
+}
+
+fn Facts.check_loads(self, sheet: Sheet) {
+  tanker = @tankers[sheet.tanker]
+  var aboard = sheet.aboard_liters
+  for stop in sheet.stops {
+    if stop.details is some(job) {
+      expect stop.liters == job.tank_liters and job.lane_cm >= tanker.min_lane_cm
+    }
+
+    aboard += if stop.plant is none { stop.liters } else { -stop.liters }
+    expect 0 <= aboard <= tanker.capacity_liters
+  }
+
+  expect aboard == 0
+}
+
+fn Facts.check_times(self, sheet: Sheet, origin: Str) {
+  tanker = @tankers[sheet.tanker]
+  (some(start), some(finish)) = (sheet.start, sheet.finish) else {
+    expect sheet.stops.is_empty()
+    return
+  }
+
+  var place = Text(origin), time = minute(start)
+  expect time >= minute(sheet.reports.last()?.at else tanker.shift.from)
+  for stop in sheet.stops {
+    plant = stop.plant.map(name => @plants[name])
+    next = plant?.place else stop.details?.place else panic("a stop is at a plant or a job")
+    time += @trip(place, next)
+    expect minute(stop.arrive) == time
+    if plant is some(outlet) {
+      time = outlet.first_slot(time) else panic("the plant is shut")
+    }
+
+    expect minute(stop.begin) == time
+    time += plant?.unload_minutes else stop.details?.minutes_on_site else 0
+    expect minute(stop.leave) == time
+    place = next
+  }
+
+  expect minute(finish) == time + @trip(place, tanker.yard)
+  if sheet.has_visits() { expect minute(finish) <= minute(tanker.shift.until) }
+}
+
+// No round of the plants could take the load, even if the other tankers gave up their visits.
+fn Facts.check_stuck(self, sheet: Sheet, place: Str, now: Int) {
+  expect sheet.stops.is_empty() and sheet.aboard_liters > 0
+  for gives_way in [false, true] {
+    var room = Map<Text, Int>()
+    for name, _ in @plants {
+      room[name] = @room_at(name) - @days.sum(other => {
+        if gives_way and other.has_visits() { other.aboard_liters } else { other.planned_for(name) }
+      })
+    }
+
+    expect not @can_empty(sheet.aboard_liters, place, now, room)
+  }
+}
+
+fn Facts.can_empty(self, liters: Int, place: Str, time: Int, room: Map<Text, Int>) -> Bool {
+  liters <= 0 or @plants.any((name, plant) => {
+    if room[name] <= 0 { return false }
+    begin = plant.first_slot(time + @trip(place, plant.place)) else return false
+    var left = copy room
+    left[name] = 0
+    @can_empty(liters - room[name], plant.place, begin + plant.unload_minutes, left)
+  })
+}
+
+// What the day's deliveries have left of an allowance.
+fn Facts.room_at(self, plant: Str) -> Int {
+  deliveries = @days.flat_map(sheet => sheet.reports).filter(report => report.plant == plant)
+  max(@plants[plant].daily_liters - deliveries.sum(report => report.liters), 0)
+}
+
+fn Facts.trip(self, from: Str, to: Str) -> Int {
+  var best = Map.of_pairs([(Text(from), 0)])
+  for _ in @roads {
+    for road in @roads {
+      for (near, far) in [(road.from, road.to), (road.to, road.from)] {
+        minutes = (best.get(near) else continue) + road.minutes
+        best[far] = min(best.get(far) else minutes, minutes)
+      }
+    }
+  }
+
+  best[to]
+}
+
+fn Plant.first_slot(self, arrive: Int) -> Int? {
+  slots = @hours.map(hours => (max(arrive, minute(hours.from)), minute(hours.until)))
+  slots.filter(((begin, close)) => begin + @unload_minutes <= close).map(slot => slot.0).min()
+}
+
+fn Sheet.planned_for(self, plant: Str) -> Int {
+  @stops.filter(stop => stop.plant == plant).sum(stop => stop.liters)
+}
+
+fn Sheet.has_visits(self) -> Bool { @stops.any(stop => stop.plant is none) }
+
+fn minute(clock: Str) -> Int {
+  digits = clock.replace(":", "").to_int() else panic("a time is like 08:30")
+  digits / 100 * 60 + digits % 100
+}
