@@ -1,8 +1,11 @@
 // Tankers that compete for an allowance. A day is only stuck while no plant can take its load.
-import server/scenarios { TestClient, wait }
+import json
+import random
+import server/scenarios { Reply, TestClient, wait }
+import ./audit
 import ./scenes { add_job, collect, ennis, monday, outline, set_up, tuesday, volvo, with_server }
 
-fn set_allowance(office: TestClient, liters: Int) -> scenarios.Reply {
+fn set_allowance(office: TestClient, liters: Int) -> Reply {
   office.put("/plants/ennis", ennis.replace("30000", "{liters}"))
 }
 
@@ -100,4 +103,58 @@ test "a delivery is recorded even at a plant that has no road home" with scenari
     expect scenes.deliver(office, 1000).text_at("status") == "stuck"
     expect scenes.deliver(office, 3000).text_at("status") == "finished"
   })
+}
+
+const tankers = ["scania", "volvo", "wee"]
+const plants = ["b", "c", "ennis"]  // Each is at the place of that name.
+
+fn change_plant(office: TestClient, edit rng: random.Rng, name: Str) -> Reply {
+  form = ennis
+    .replace("ennis", name)
+    .replace("16:00", "{11 + rng.below(6)}:00")
+    .replace("08:00", ["08:00", "10:30"][rng.below(2)])
+    .replace("30000", "{rng.below(9) * 1000}")
+  office.put("/plants/{name}", form)
+}
+
+// Tanks often hold far more than was expected, and drivers deliver wherever they like.
+fn act(office: TestClient, edit rng: random.Rng, date: Str) -> Reply {
+  (tanker, plant) = (tankers[rng.below(3)], plants[rng.below(3)])
+  path = "/days/{date}/{tanker}"
+  sheet = office.get(path)
+  jobs = json.parse(sheet.body).at("stops").items().filter_map(stop => stop.at("job").opt_text())
+  delivery = json.object().put("plant", plant).put("liters", 1000 + rng.below(3) * 1000)
+  match (rng.below(12), jobs.first()) {
+    (0 | 1, _) => change_plant(office, edit rng, plant)
+    (2, _) => office.post("{path}/deliveries", delivery.finish())
+    (3, _) =>
+      office.post("/days/{monday}/{tanker}/deliveries", delivery.put("at", "18:00").finish())
+    (4, _) => office.delete("{path}/reports/{sheet.int_at("reports.size")}")
+    (5, _) => office.patch("/travel/b", "\{\"travel_minutes\":\{\"a\":{rng.below(120)}}}")
+    (6, some(job)) => office.delete("/jobs/{job}/booking")
+    (7..=10, some(job)) => collect(office, job, rng.below(8) * 1000, "{date}/{tanker}")
+    else => scenes.book(office, add_job(office, plant, 1000 + rng.below(2) * 1000), date, tanker)
+  }
+}
+
+test "when three tankers share tight allowances, a day is only stuck if it has to be"
+    with scenarios {
+  set_time_limit(120s)
+  var rng = random.new(u64(each(0..32))), stuck_sheets = 0
+  with_server(() => {
+    office = set_up()
+    for tanker in tankers { _ = office.put("/tankers/{tanker}", volvo) }
+    for plant in plants { _ = change_plant(office, edit rng, plant) }
+    for date in [monday, tuesday] {
+      for step in 0..48 {
+        expect act(office, edit rng, date).status() is 200 | 204 | 404 | 409
+        stuck_sheets += audit.check_date(office, date, 9 * 60 + step * 5)
+        scenarios.move_clock(5m)
+      }
+
+      scenarios.move_clock(20h)
+    }
+  })
+
+  expect stuck_sheets > 0
 }
