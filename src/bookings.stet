@@ -6,6 +6,7 @@ import server/http { Request, Response, Staff }
 import server/verbs { Verbs }
 import ./current
 import ./hours { Now }
+import ./invariants { is_stored }
 import ./revisions
 import ./schedule { Planner }
 import ./search
@@ -38,7 +39,13 @@ fn Offer.cost(self) -> (Int, Int) { (@added_minutes, @added_driving_minutes) }
 // `day` is how the day would be with the job in it.
 data Fit { offer: Offer, day: Day }
 
+spec fn Fit.suits(self, state: State) -> Bool {
+  is_stored(state, DayKey { date: @offer.date, tanker: @offer.tanker }, @day)
+}
+
 fn fit(edit planner: Planner, state: State, key: DayKey, id: Str) -> Fit? {
+  claim if result is some(found) { found.suits(state) }
+
   day = planner.as_of_now(state, key)
   if day.jobs.size >= max_jobs_in_a_day or not state.tanker(key).works_on(key.date) { return none }
   problem = planner.problem(state, key, day, day.jobs + [Text(id)])
@@ -58,7 +65,15 @@ fn fit(edit planner: Planner, state: State, key: DayKey, id: Str) -> Fit? {
 }
 
 fn cheapest_fit(edit planner: Planner, state: State, date: Date, tankers: [Text], id: Str) -> Fit? {
-  fits = tankers.filter_map(tanker => fit(edit planner, state, DayKey { date, tanker }, id))
+  claim if result is some(found) { found.suits(state) }
+
+  var fits = List<Fit>()
+  for tanker in tankers {
+    invariant every each in fits { each.suits(state) }
+
+    if fit(edit planner, state, DayKey { date, tanker }, id) is some(found) { fits.push(found) }
+  }
+
   fits.min_by(each => each.offer.cost())
 }
 

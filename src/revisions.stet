@@ -4,12 +4,15 @@ import json { Json }
 import time { Date }
 import server/http
 import ./hours { Now }
+import ./invariants { is_revision, is_stored }
 import ./plan { drive, Plan }
 import ./schedule { Planner }
 import ./state { Day, DayKey, State }
 
 // For after a change to a tanker, a plant or a travel time.
 pub fn mend_upcoming(edit state: State, now: Now) -> List<Text> {
+  claim is_revision(old state, state)
+
   var planner = Planner(state, now)
   mend(edit planner, edit state, state.days_from(now.date))
 }
@@ -17,6 +20,8 @@ pub fn mend_upcoming(edit state: State, now: Now) -> List<Text> {
 // Plans today from what each tanker really has aboard, where it was planned from another load. This
 // doesn't look at the time of day, so a read shows just what the next write will save.
 pub fn carry_over(edit state: State, today: Date) {
+  claim is_revision(old state, state)
+
   keys = state.tankers.all().keys().map(tanker => DayKey { date: today, tanker })
   stale = keys.filter(key => state.day(key).load != state.ledger(key.tanker).aboard)
   if stale.is_empty() { return }
@@ -32,9 +37,13 @@ pub fn carry_over(edit state: State, today: Date) {
 
 // A plan whose tasks can still be done keeps them, since its driver may have seen it.
 pub fn mend(edit planner: Planner, edit state: State, keys: [DayKey]) -> List<Text> {
+  claim is_revision(old state, state)
+
   // The plans that fail are all set aside first, so that none holds an allowance that it can't use.
   var set_aside = List<(DayKey, Plan?)>(), put_off = List<Text>()
   for key in keys {
+    invariant is_revision(old state, state)
+
     day = state.day(key)
     if keep_tasks(edit planner, edit state, key, day.plan) { continue }
     set_aside.push((key, day.plan))
@@ -42,6 +51,8 @@ pub fn mend(edit planner: Planner, edit state: State, keys: [DayKey]) -> List<Te
   }
 
   for (key, earlier) in set_aside {
+    invariant is_revision(old state, state)
+
     if keep_tasks(edit planner, edit state, key, earlier) { continue }
     put_off.append(replan(edit planner, edit state, key, planner.as_of_now(state, key)))
   }
@@ -52,6 +63,8 @@ pub fn mend(edit planner: Planner, edit state: State, keys: [DayKey]) -> List<Te
 // Any change to today's plans may free the allowance that a stuck load needs, so each ends with
 // this. So may freeing one of those loads, since the other tankers give way to it.
 pub fn retry_stuck(edit planner: Planner, edit state: State) -> List<Text> {
+  claim is_revision(old state, state)
+
   var put_off = List<Text>()
   loop {
     stuck = state.stuck_on(planner.now.date)
@@ -66,6 +79,8 @@ pub fn retry_stuck(edit planner: Planner, edit state: State) -> List<Text> {
 // Gives the day the tasks of an earlier plan, with their times and liters brought up to date.
 // Returns false if they can't be done.
 fn keep_tasks(edit planner: Planner, edit state: State, key: DayKey, earlier: Plan?) -> Bool {
+  claim is_revision(old state, state)
+
   day = state.day(key)
   tasks = earlier?.tasks() else return false
   kept = drive(planner.problem(state, key, day, day.jobs), tasks) else return false
@@ -76,6 +91,9 @@ fn keep_tasks(edit planner: Planner, edit state: State, key: DayKey, earlier: Pl
 // Stores `day` with a new plan. A day that has passed needs none, and keeps the jobs that it
 // missed.
 pub fn replan(edit planner: Planner, edit state: State, key: DayKey, day: Day) -> List<Text> {
+  proved require is_stored(state, key, day)
+  claim is_revision(old state, state)
+
   if key.date < planner.now.date {
     state.put_day(key, Day { ..day, plan: none })
     return []
@@ -93,6 +111,9 @@ pub fn replan(edit planner: Planner, edit state: State, key: DayKey, day: Day) -
 // A load that's already aboard has more right to an allowance than a tank that's still in the
 // ground. So the other tankers give way, if that lets this one get rid of its load.
 fn make_room(edit planner: Planner, edit state: State, key: DayKey, day: Day) -> List<Text> {
+  proved require is_stored(state, key, day)
+  claim is_revision(old state, state)
+
   others =
     state.days_on(key.date).filter(((other, was)) => other != key and not was.jobs.is_empty())
   var trial = copy state, put_off = List<Text>()
@@ -124,6 +145,9 @@ fn give_way(edit planner: Planner, state: State, key: DayKey, jobs: [Text]) -> (
 }
 
 fn settle(edit state: State, key: DayKey, day: Day, found: Plan?) -> List<Text> {
+  proved require is_stored(state, key, day)
+  claim is_revision(old state, state)
+
   jobs = found?.jobs() else []
   put_off = day.jobs.filter(id => not jobs.has(id))
   for id in put_off { state.set_status(id, :put_off(key)) }
@@ -133,6 +157,8 @@ fn settle(edit state: State, key: DayKey, day: Day, found: Plan?) -> List<Text> 
 
 // Takes a job off its day, if it's on one.
 pub fn unbook(edit planner: Planner, edit state: State, id: Str) {
+  claim is_revision(old state, state)
+
   :booked(key) = state.job(id).status else return
   day = state.day(key)
   state.set_status(id, :waiting)
@@ -144,5 +170,7 @@ pub fn unbook(edit planner: Planner, edit state: State, id: Str) {
 data Outcome is Json { put_off: List<Text> }
 
 pub fn mend_and_respond(edit state: State, now: Now) -> http.Response {
+  claim is_revision(old state, state)
+
   http.json_of(200, Outcome { put_off: mend_upcoming(edit state, now) })
 }

@@ -5,10 +5,12 @@ import time { Date }
 import server/saved_state { Tx }
 import server/store
 import ./hours { Hours, Minute, Window }
+import ./invariants { day_of, is_valid, total_of }
 import ./ledger { Ledger }
 import ./plan { Plan }
 import ./roads { Road, RoadMap }
 import ./rules as safety
+import ./totals { Measure, share }
 import ./units { Allowance, Centimeters, Liters, Minutes, Name, SomeLiters, max_plants }
 
 pub const max_tankers = 50
@@ -178,6 +180,18 @@ pub fn State.road_map(self) -> RoadMap {
 pub fn State.day(self, key: DayKey) -> Day { @days.get(key) else Day {} }
 
 pub fn State.put_day(edit self, key: DayKey, day: Day) {
+  claim every other: DayKey {
+    other == key or identical(day_of(self, other), day_of(old self, other))
+  }
+
+  claim invariants.is_stored(self, key, day)
+  claim every measure: Measure {
+    total_of(self, measure) - total_of(old self, measure)
+      == share(key, day_of(self, key), measure) - share(key, day_of(old self, key), measure)
+  } by {
+    totals.after_edit((old @days).contents(), @days.contents(), key, measure)
+  }
+
   if day.jobs.is_empty() and day.reports.is_empty() and day.load == 0 {
     @days.remove(key)
   } else if @days.get(key) != day {
@@ -256,5 +270,8 @@ pub State is saved_state.Stored {
     )
 
     safety.guard(before, after, edit tx)
+    if not tx.skips_proof {
+      proved require if is_valid(before) { is_valid(after) }
+    }
   }
 }
