@@ -6,7 +6,7 @@ import server/http { Request, Response, Staff }
 import server/verbs { Verbs }
 import ./current
 import ./hours { Now }
-import ./invariants { is_stored }
+import ./invariants { day_of, is_valid, may_adopt }
 import ./revisions
 import ./schedule { Planner }
 import ./search
@@ -39,12 +39,18 @@ fn Offer.cost(self) -> (Int, Int) { (@added_minutes, @added_driving_minutes) }
 // `day` is how the day would be with the job in it.
 data Fit { offer: Offer, day: Day }
 
-spec fn Fit.suits(self, state: State) -> Bool {
-  is_stored(state, DayKey { date: @offer.date, tanker: @offer.tanker }, @day)
+spec fn Fit.suits(self, state: State, id: Str) -> Bool {
+  key = DayKey { date: @offer.date, tanker: @offer.tanker }
+  stored = day_of(state, key)
+  identical(@day.reports, stored.reports)
+    and @day.load == stored.load
+    and every job in @day.jobs { job == id or stored.jobs.has(job) }
+    and @day.plan is some(plan)
+    and may_adopt(state, key, @day.load, @day.jobs, plan)
 }
 
 fn fit(edit planner: Planner, state: State, key: DayKey, id: Str) -> Fit? {
-  claim if result is some(found) { found.suits(state) }
+  claim if result is some(found) { found.suits(state, id) }
 
   day = planner.as_of_now(state, key)
   if day.jobs.size >= max_jobs_in_a_day or not state.tanker(key).works_on(key.date) { return none }
@@ -65,11 +71,11 @@ fn fit(edit planner: Planner, state: State, key: DayKey, id: Str) -> Fit? {
 }
 
 fn cheapest_fit(edit planner: Planner, state: State, date: Date, tankers: [Text], id: Str) -> Fit? {
-  claim if result is some(found) { found.suits(state) }
+  claim if result is some(found) { found.suits(state, id) }
 
   var fits = List<Fit>()
   for tanker in tankers {
-    invariant every each in fits { each.suits(state) }
+    invariant every each in fits { each.suits(state, id) }
 
     if fit(edit planner, state, DayKey { date, tanker }, id) is some(found) { fits.push(found) }
   }
@@ -144,16 +150,26 @@ fn book(office: Staff<Text>, request: Request, id: Str, booking: Booking) -> Res
       tankers = [name]
     }
 
-    Fit { offer, day } =
-      cheapest_fit(edit planner, state, booking.date, tankers, id) else fail no_fit()
-    key = DayKey { date: offer.date, tanker: offer.tanker }
-    state.put_day(key, day)
-    state.set_status(id, :booked(key))
+    found = cheapest_fit(edit planner, state, booking.date, tankers, id) else fail no_fit()
+    accept(edit state, id, found)
 
     // A load that's aboard comes before this job too.
     if revisions.retry_stuck(edit planner, edit state).has(id) { fail no_fit() }
-    http.json_of(200, offer)
+    http.json_of(200, found.offer)
   })
+}
+
+fn accept(edit state: State, id: Str, found: Fit) {
+  proved require found.suits(state, id)
+  claim every today: Date {
+    if is_valid(old state, today) and invariants.is_on_no_day(old state, id) {
+      is_valid(state, today)
+    }
+  }
+
+  key = DayKey { date: found.offer.date, tanker: found.offer.tanker }
+  state.set_status(id, :booked(key))
+  state.put_day(key, found.day)
 }
 
 fn no_fit() -> error.Error {

@@ -1,11 +1,83 @@
 // What's proved of the saved data. A new server's state is valid, and `State.rules` has every
 // change prove that it stays so. None of this runs.
+import time { Date }
+import ./plan { gain, Plan, Stop }
 import ./state { Day, DayKey, State }
 import ./totals { Measure }
 
-pub spec fn is_valid(state: State) -> Bool { ledgers_agree(state) }
+// A day that has passed is only a record, so the facts may change under its plan.
+pub spec fn is_valid(state: State, today: Date) -> Bool {
+  ledgers_agree(state)
+    and bookings_agree(state)
+    and every key: DayKey { key.date < today or is_safe(state, key) }
+}
 
-pub proof fn new_state_is_valid() { claim is_valid(State {}) }
+pub proof fn new_state_is_valid(today: Date) { claim is_valid(State {}, today) }
+
+pub proof fn stays_valid_as_days_pass(state: State, today: Date, later: Date) {
+  claim if is_valid(state, today) and today <= later { is_valid(state, later) }
+}
+
+// A day with no plan sends its tanker nowhere. Whether it may have none is left to rules.stet.
+pub spec fn is_safe(state: State, key: DayKey) -> Bool {
+  opaque
+
+  day = day_of(state, key)
+  if day.plan is some(plan) { suits_tanker(state, key, day.load, plan) }
+}
+
+// The tanker is never overfull, ends empty, and takes each whole tank by a lane that's wide enough.
+spec fn suits_tanker(state: State, key: DayKey, load: Int, plan: Plan) -> Bool {
+  tanker = state.tankers.row(key.tanker) else return false
+  loads_fit(load, plan.stops, tanker.capacity_liters) and every stop in plan.stops {
+    if stop.task is :collect(id) {
+      state.jobs.row(id) is some(job)
+        and stop.liters == job.details.tank_liters
+        and job.details.lane_cm >= tanker.min_lane_cm
+    }
+  }
+}
+
+spec fn loads_fit(load: Int, stops: [Stop], capacity: Int) -> Bool {
+  opaque
+
+  load + gain(stops) == 0
+    and every done in 0..=stops.size { 0 <= load + gain(stops[..done]) <= capacity }
+}
+
+// A day only lists and visits the jobs that are booked on it, so no job is on two days.
+pub spec fn bookings_agree(state: State) -> Bool {
+  opaque
+
+  every key: DayKey { has_own_jobs(state, key, day_of(state, key)) }
+}
+
+pub spec fn has_own_jobs(state: State, key: DayKey, day: Day) -> Bool {
+  every id in day.jobs {
+    state.jobs.row(id) is some(job) and job.status == :booked(key)
+  } and if day.plan is some(plan) { visits_only(plan, day.jobs) }
+}
+
+pub spec fn visits_only(plan: Plan, jobs: [Text]) -> Bool {
+  every stop in plan.stops {
+    if stop.task is :collect(id) { jobs.has(id) }
+  }
+}
+
+pub spec fn is_on_no_day(state: State, id: Str) -> Bool {
+  every key: DayKey { not day_of(state, key).jobs.has(id) }
+}
+
+// The day would be safe with this plan in place of its own.
+pub spec fn may_adopt(state: State, key: DayKey, load: Int, jobs: [Text], plan: Plan) -> Bool {
+  suits_tanker(state, key, load, plan) and visits_only(plan, jobs)
+}
+
+pub spec fn stays_safe(before: State, after: State) -> Bool {
+  every key: DayKey {
+    if is_safe(before, key) { is_safe(after, key) }
+  }
+}
 
 // Each tanker's ledger has the totals of all of its reports.
 pub spec fn ledgers_agree(state: State) -> Bool {
@@ -23,14 +95,21 @@ pub spec fn day_of(state: State, key: DayKey) -> Day { state.days.row(key) else 
 
 // `day` is the stored one, apart from its plan and the time that it's planned from.
 pub spec fn is_stored(state: State, key: DayKey, day: Day) -> Bool {
-  identical(day.reports, day_of(state, key).reports)
+  stored = day_of(state, key)
+  identical(day.reports, stored.reports)
+    and identical(day.jobs, stored.jobs)
+    and day.load == stored.load
 }
 
-// What planning some days again may do. It leaves the facts alone, and breaks nothing.
+pub spec fn breaks_nothing(before: State, after: State) -> Bool {
+  stays_safe(before, after)
+    and (if ledgers_agree(before) { ledgers_agree(after) })
+    and (if bookings_agree(before) { bookings_agree(after) })
+}
+
+// Planning some days again breaks nothing, and books no job.
 pub spec fn is_revision(before: State, after: State) -> Bool {
-  identical(after.ledgers, before.ledgers)
-    and every key: DayKey {
-      identical(day_of(after, key).reports, day_of(before, key).reports)
-    }
-    and if ledgers_agree(before) { ledgers_agree(after) }
+  breaks_nothing(before, after) and every id: Text {
+    if is_on_no_day(before, id) { is_on_no_day(after, id) }
+  }
 }

@@ -6,6 +6,7 @@ import server/http { Created, Reply, Request, Response, Staff }
 import server/verbs { Verbs }
 import ./current
 import ./hours { Now }
+import ./invariants { is_valid }
 import ./revisions
 import ./schedule { Planner }
 import ./state { DayKey, Details, Job, Line, Notes, Stage, State, Status }
@@ -47,7 +48,10 @@ fn view(id: Str, job: Job, now: Now) -> JobView {
 // saved.
 data Saved is Json { job: format.Flat<JobView>, put_off: List<Text> }
 
-fn save(edit state: State, now: Now, id: Str, status: Status, form: JobForm) -> Saved {
+fn save(edit state: State, now: Now, id: Str, form: JobForm) -> Saved {
+  claim if succeeds and is_valid(old state, now.date) { is_valid(state, now.date) }
+
+  status = state.jobs.get(id)?.status else Status.waiting
   state.jobs.put(id, Job { details: form.details(), status })
   travel.set_times(edit state, form.place, form.travel_minutes)
   may_change_plans = status is :booked(_) or not form.travel_minutes.is_empty()
@@ -58,7 +62,7 @@ fn save(edit state: State, now: Now, id: Str, status: Status, form: JobForm) -> 
 fn add_job(office: Staff<Text>, request: Request, form: JobForm) -> Response {
   current.write(request, office, (state, tx, now) => {
     id = tx.new_id()
-    Created(save(edit state, now, id, :waiting, form)).respond()
+    Created(save(edit state, now, id, form)).respond()
   })
 }
 
@@ -88,8 +92,8 @@ fn show_job(_: Staff<Text>, request: Request, id: Str) -> JobView {
 
 fn correct_job(office: Staff<Text>, request: Request, id: Str, form: JobForm) -> Response {
   current.write(request, office, (state, _, now) => {
-    job = state.unfinished_job(id)
-    http.json_of(200, save(edit state, now, id, job.status, form))
+    _ = state.unfinished_job(id)
+    http.json_of(200, save(edit state, now, id, form))
   })
 }
 

@@ -37,7 +37,17 @@ pub fn Stop.job(self) -> Text? {
   if @task is :collect(job) { job } else { none }
 }
 
-pub fn Plan.jobs(self) -> List<Text> { @stops.filter_map(stop => stop.job()) }
+pub fn Plan.jobs(self) -> List<Text> {
+  claim every stop in @stops {
+    if stop.task is :collect(id) { result.has(id) }
+  }
+
+  claim every id in result {
+    any stop in @stops { stop.task == :collect(id) }
+  }
+
+  @stops.filter_map(stop => stop.job())
+}
 
 // What the stop does to the load.
 pub fn Stop.change(self) -> Int {
@@ -73,21 +83,7 @@ pub fn Outlet.first_start(self, arrive: Int) -> Minute? {
 // run past the end of the shift, since the load has to go somewhere.
 pub fn drive(problem: Problem, tasks: [Task]) -> Plan? {
   claim if result is some(plan) { plan.stops.map(stop => stop.task) == tasks }
-  claim if result is some(plan) {
-    every done in 0..=plan.stops.size {
-      0 <= load_after(problem, plan.stops[..done]) <= problem.capacity
-    }
-  }
-
-  claim if result is some(plan) { load_after(problem, plan.stops) == 0 }
-  claim if result is some(plan) {
-    every stop in plan.stops { suits_its_site(problem, stop) }
-  }
-
-  claim if result is some(plan) {
-    every name, outlet in problem.outlets { unloaded_at(name, plan.stops) <= outlet.room }
-  }
-
+  claim if result is some(plan) { keeps_limits(problem, plan) }
   claim if result is some(plan) and tasks.any(task => task is :collect(_)) {
     problem.shift_end is some(end) and plan.finish <= end
   }
@@ -124,6 +120,7 @@ pub fn drive(problem: Problem, tasks: [Task]) -> Plan? {
 
     invariant every at, earlier in stops { can_follow(problem, stops[..at], earlier) }
 
+    invariant every name, outlet in problem.outlets { unloaded_at(name, stops) <= outlet.room }
     invariant place_after(problem, stops) == site and time_after(problem, stops) == now
     invariant driving == now - problem.start - minutes_stopped(stops)
     invariant every at, earlier in stops {
@@ -167,6 +164,7 @@ pub fn drive(problem: Problem, tasks: [Task]) -> Plan? {
   way_home = try problem.travel[site][problem.yard]
   finish = try Minute.of(now + way_home)
   if tasks.any(task => task is :collect(_)) and finish > try problem.shift_end { return none }
+  prove every stop in stops { suits_its_site(problem, stop) }
   Plan { start: problem.start, stops, finish, driving: driving + way_home }
 }
 
@@ -202,9 +200,20 @@ fn Problem.stop_for(self, task: Task, arrive: Minute, aboard: Int, earlier: [Sto
   }
 }
 
-spec fn load_after(problem: Problem, stops: [Stop]) -> Int {
-  problem.aboard
-    + stops.sum(stop => if stop.task is :collect(_) { stop.liters } else { -stop.liters })
+// The tanker is never overfull and ends empty, and no plant is sent more than it has room for.
+pub spec fn keeps_limits(problem: Problem, plan: Plan) -> Bool {
+  every done in 0..=plan.stops.size {
+    0 <= load_after(problem, plan.stops[..done]) <= problem.capacity
+  }
+    and load_after(problem, plan.stops) == 0
+    and every stop in plan.stops { suits_its_site(problem, stop) }
+    and every name, outlet in problem.outlets { unloaded_at(name, plan.stops) <= outlet.room }
+}
+
+spec fn load_after(problem: Problem, stops: [Stop]) -> Int { problem.aboard + gain(stops) }
+
+pub spec fn gain(stops: [Stop]) -> Int {
+  stops.sum(stop => if stop.task is :collect(_) { stop.liters } else { -stop.liters })
 }
 
 spec fn unloaded_at(plant: Text, stops: [Stop]) -> Int {

@@ -7,6 +7,7 @@ import server/http { Request, Response, SignedIn, Staff }
 import server/verbs { Verbs }
 import ./access
 import ./hours { ClockTime, Minute, Now }
+import ./invariants { breaks_nothing, is_revision }
 import ./revisions
 import ./schedule { Planner }
 import ./sheets
@@ -82,6 +83,8 @@ fn change_day(
 }
 
 fn record(edit state: State, now: Now, key: DayKey, event: Event, at: ClockTime?) {
+  claim if succeeds { breaks_nothing(old state, state) }
+
   check_is_latest_day(state, now, key)
   var day = state.day(key)
   if day.reports.size >= max_reports_in_a_day {
@@ -90,8 +93,7 @@ fn record(edit state: State, now: Now, key: DayKey, event: Event, at: ClockTime?
 
   left_at = time_of_report(day, now, key.date, at)
   place = match event {
-    :collected(job, _) => leave_job(edit state, key, job, :done(key))
-    :skipped(job) => leave_job(edit state, key, job, :put_off(key))
+    :collected(job, _) | :skipped(job) => place_of_open_job(state, key, job)
     :delivered(plant, _) =>
       error.check_field("plant", state.plants.get(plant), "isn't a plant").place
   }
@@ -100,7 +102,13 @@ fn record(edit state: State, now: Now, key: DayKey, event: Event, at: ClockTime?
   day.reports.push(Report { event, place, at: left_at, jobs: day.jobs, not_before: day.not_before })
   day.jobs.retain(id => event.job() != id)
   day.not_before = left_at
-  revise(edit state, now, key, day)
+  day.plan = none
+  state.put_day(key, day)
+  if event.job() is some(id) {
+    state.set_status(id, if event is :skipped(_) { :put_off(key) } else { :done(key) })
+  }
+
+  revise(edit state, now, key)
 }
 
 // The path has the report's number, so that sending this twice can't withdraw two.
@@ -117,6 +125,8 @@ fn withdraw_report(
 
 // Takes back a mistaken report, along with what it did to the day's jobs.
 fn withdraw(edit state: State, now: Now, key: DayKey, number: Int) {
+  claim if succeeds { breaks_nothing(old state, state) }
+
   var day = state.day(key)
   if number < 1 or number > day.reports.size { fail error.not_found() }
   check_is_latest_day(state, now, key)
@@ -127,14 +137,34 @@ fn withdraw(edit state: State, now: Now, key: DayKey, number: Int) {
   mistake = day.reports.remove(number - 1)
   day.load =
     post(edit state, key, -mistake.event.liters_collected(), -mistake.event.liters_delivered())
-  if mistake.event is :collected(job, _) { state.set_status(job, :put_off(key)) }
+  day.plan = none
+  state.put_day(key, day)
+  restore_day(edit state, key, mistake)
+  revise(edit state, now, key)
+}
+
+// Gives the day back the jobs and the starting time that it had before the report.
+fn restore_day(edit state: State, key: DayKey, mistake: Report) {
+  claim breaks_nothing(old state, state)
+
+  if mistake.event is :collected(id, _) {
+    if state.job(id).status != :done(key) { panic("a job that was collected stays done") }
+    state.set_status(id, :put_off(key))
+  }
 
   // The office may have canceled or moved some of them since, or booked others.
   restored = mistake.jobs.filter(id => state.jobs.get(id) is some(job) and job.is_open_on(key))
-  for id in restored { state.set_status(id, :booked(key)) }
-  day.jobs = restored + day.jobs.filter(id => not restored.has(id))
-  day.not_before = mistake.not_before
-  revise(edit state, now, key, day)
+  for done, id in restored {
+    invariant breaks_nothing(old state, state)
+    invariant every other in restored { state.jobs.row(other) is some(job) and job.is_open_on(key) }
+    invariant every other in restored[..done] { state.jobs.row(other)?.status == :booked(key) }
+
+    state.set_status(id, :booked(key))
+  }
+
+  day = state.day(key)
+  jobs = restored + day.jobs.filter(id => not restored.has(id))
+  state.put_day(key, Day { ..day, jobs, plan: none, not_before: mistake.not_before })
 }
 
 // A ledger is one running account, so a tanker's reports have to come in the order of their days.
@@ -164,13 +194,12 @@ fn time_of_report(day: Day, now: Now, date: Date, at: ClockTime?) -> Minute {
   minute
 }
 
-// Gives the job its new status, and returns its place. A job that was put off from this day counts
-// too, since a driver with no signal may have done it before hearing of that.
-fn leave_job(edit state: State, key: DayKey, id: Str, status: Status) -> Text {
+// A job that was put off from this day counts too, since a driver with no signal may have done it
+// before hearing of that.
+fn place_of_open_job(state: State, key: DayKey, id: Str) -> Text {
   job = state.jobs.get(id) else fail not_on_day()
   if job.status == :done(key) { fail error.conflict("the job is already done", code: "done") }
   if not job.is_open_on(key) { fail not_on_day() }
-  state.set_status(id, status)
   job.details.place
 }
 
@@ -193,10 +222,11 @@ fn post(edit state: State, key: DayKey, collected: Int, delivered: Int) -> Liter
 }
 
 // The other tankers' plans may have counted on an allowance that's now used.
-fn revise(edit state: State, now: Now, key: DayKey, day: Day) {
+fn revise(edit state: State, now: Now, key: DayKey) {
+  claim is_revision(old state, state)
+
   var planner = Planner(state, now)
-  state.put_day(key, day)
-  _ = revisions.replan(edit planner, edit state, key, day)
+  _ = revisions.replan(edit planner, edit state, key, state.day(key))
   if key.date < now.date { return }
   others = state.days_on(key.date).map(((other, _)) => other).filter(other => other != key)
   _ = revisions.mend(edit planner, edit state, others)

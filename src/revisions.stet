@@ -4,7 +4,9 @@ import json { Json }
 import time { Date }
 import server/http
 import ./hours { Now }
-import ./invariants { is_revision, is_stored }
+import ./invariants {
+  bookings_agree, day_of, is_on_no_day, is_revision, is_safe, is_stored, may_adopt,
+}
 import ./plan { drive, Plan }
 import ./schedule { Planner }
 import ./state { Day, DayKey, State }
@@ -12,6 +14,7 @@ import ./state { Day, DayKey, State }
 // For after a change to a tanker, a plant or a travel time.
 pub fn mend_upcoming(edit state: State, now: Now) -> List<Text> {
   claim is_revision(old state, state)
+  claim every key: DayKey { key.date < now.date or is_safe(state, key) }
 
   var planner = Planner(state, now)
   mend(edit planner, edit state, state.days_from(now.date))
@@ -28,7 +31,10 @@ pub fn carry_over(edit state: State, today: Date) {
 
   var planner = Planner(state, Now { date: today, minute: 0 })
   for key in stale {
-    day = Day { ..state.day(key), load: state.ledger(key.tanker).aboard }
+    invariant is_revision(old state, state)
+
+    day = Day { ..state.day(key), load: state.ledger(key.tanker).aboard, plan: none }
+    state.put_day(key, day)
     _ = replan(edit planner, edit state, key, day)
   }
 
@@ -38,20 +44,23 @@ pub fn carry_over(edit state: State, today: Date) {
 // A plan whose tasks can still be done keeps them, since its driver may have seen it.
 pub fn mend(edit planner: Planner, edit state: State, keys: [DayKey]) -> List<Text> {
   claim is_revision(old state, state)
+  claim every key in keys { is_safe(state, key) }
 
   // The plans that fail are all set aside first, so that none holds an allowance that it can't use.
   var set_aside = List<(DayKey, Plan?)>(), put_off = List<Text>()
-  for key in keys {
+  for done, key in keys {
     invariant is_revision(old state, state)
+    invariant every mended in keys[..done] { is_safe(state, mended) }
 
     day = state.day(key)
     if keep_tasks(edit planner, edit state, key, day.plan) { continue }
     set_aside.push((key, day.plan))
-    state.put_day(key, Day { ..day, plan: none })
+    state.set_plan(key, none)
   }
 
   for (key, earlier) in set_aside {
     invariant is_revision(old state, state)
+    invariant every mended in keys { is_safe(state, mended) }
 
     if keep_tasks(edit planner, edit state, key, earlier) { continue }
     put_off.append(replan(edit planner, edit state, key, planner.as_of_now(state, key)))
@@ -67,8 +76,12 @@ pub fn retry_stuck(edit planner: Planner, edit state: State) -> List<Text> {
 
   var put_off = List<Text>()
   loop {
+    invariant is_revision(old state, state)
+
     stuck = state.stuck_on(planner.now.date)
     for key in stuck {
+      invariant is_revision(old state, state)
+
       put_off.append(replan(edit planner, edit state, key, planner.as_of_now(state, key)))
     }
 
@@ -80,11 +93,13 @@ pub fn retry_stuck(edit planner: Planner, edit state: State) -> List<Text> {
 // Returns false if they can't be done.
 fn keep_tasks(edit planner: Planner, edit state: State, key: DayKey, earlier: Plan?) -> Bool {
   claim is_revision(old state, state)
+  claim if result { is_safe(state, key) }
+  claim every other: DayKey { is_stored(state, other, day_of(old state, other)) }
 
   day = state.day(key)
   tasks = earlier?.tasks() else return false
   kept = drive(planner.problem(state, key, day, day.jobs), tasks) else return false
-  state.put_day(key, Day { ..day, plan: kept })
+  state.set_plan(key, kept)
   true
 }
 
@@ -95,7 +110,7 @@ pub fn replan(edit planner: Planner, edit state: State, key: DayKey, day: Day) -
   claim is_revision(old state, state)
 
   if key.date < planner.now.date {
-    state.put_day(key, Day { ..day, plan: none })
+    state.set_plan(key, none)
     return []
   }
 
@@ -113,21 +128,26 @@ pub fn replan(edit planner: Planner, edit state: State, key: DayKey, day: Day) -
 fn make_room(edit planner: Planner, edit state: State, key: DayKey, day: Day) -> List<Text> {
   proved require is_stored(state, key, day)
   claim is_revision(old state, state)
+  claim is_stored(state, key, day)
 
   others =
     state.days_on(key.date).filter(((other, was)) => other != key and not was.jobs.is_empty())
   var trial = copy state, put_off = List<Text>()
-  trial.put_day(key, Day { ..day, plan: none })
+  trial.set_plan(key, none)
   for (other, _) in others {
+    invariant is_revision(state, trial) and is_stored(trial, key, day)
+
     (_, bare) = give_way(edit planner, trial, other, [])
-    trial.put_day(other, Day { ..trial.day(other), plan: bare })
+    trial.set_plan(other, bare)
   }
 
   emptying = planner.best_plan(trial, key, day, []) else return []
-  trial.put_day(key, Day { ..day, plan: emptying })
+  trial.set_plan(key, emptying)
   for (other, was) in others {
+    invariant is_revision(state, trial) and is_stored(trial, key, day)
+
     if keep_tasks(edit planner, edit trial, other, was.plan) { continue }
-    (revised, found) = give_way(edit planner, trial, other, was.jobs)
+    (revised, found) = give_way(edit planner, trial, other, trial.day(other).jobs)
     put_off.append(settle(edit trial, other, revised, found))
   }
 
@@ -138,6 +158,9 @@ fn make_room(edit planner: Planner, edit state: State, key: DayKey, day: Day) ->
 // Plans the day from the present. If that's too late for its own load, the driver may well be on
 // the way to a plant already, so it only loses its visits.
 fn give_way(edit planner: Planner, state: State, key: DayKey, jobs: [Text]) -> (Day, Plan?) {
+  claim is_stored(state, key, result.0)
+  claim if result.1 is some(found) { may_adopt(state, key, result.0.load, jobs, found) }
+
   from_now = planner.as_of_now(state, key)
   if planner.best_plan(state, key, from_now, jobs) is some(found) { return (from_now, found) }
   day = state.day(key)
@@ -146,23 +169,40 @@ fn give_way(edit planner: Planner, state: State, key: DayKey, jobs: [Text]) -> (
 
 fn settle(edit state: State, key: DayKey, day: Day, found: Plan?) -> List<Text> {
   proved require is_stored(state, key, day)
+  proved require if found is some(plan) { may_adopt(state, key, day.load, day.jobs, plan) }
   claim is_revision(old state, state)
+  claim every other: DayKey {
+    other == key or is_stored(state, other, day_of(old state, other))
+  }
 
   jobs = found?.jobs() else []
   put_off = day.jobs.filter(id => not jobs.has(id))
-  for id in put_off { state.set_status(id, :put_off(key)) }
   state.put_day(key, Day { ..day, jobs, plan: found })
+  spec days = state.days
+  for id in put_off {
+    invariant is_revision(old state, state) and identical(state.days, days)
+    invariant if bookings_agree(old state) {
+      every job in put_off { is_on_no_day(state, job) }
+    }
+
+    state.set_status(id, :put_off(key))
+  }
+
   put_off
 }
 
 // Takes a job off its day, if it's on one.
 pub fn unbook(edit planner: Planner, edit state: State, id: Str) {
   claim is_revision(old state, state)
+  claim if bookings_agree(old state) { is_on_no_day(state, id) }
 
   :booked(key) = state.job(id).status else return
-  day = state.day(key)
+  var day = state.day(key)
+  day.jobs.retain(job => job != id)
+  day.plan = none
+  state.put_day(key, day)
   state.set_status(id, :waiting)
-  _ = replan(edit planner, edit state, key, Day { ..day, jobs: day.jobs.filter(job => job != id) })
+  _ = replan(edit planner, edit state, key, day)
   _ = retry_stuck(edit planner, edit state)
 }
 
@@ -171,6 +211,7 @@ data Outcome is Json { put_off: List<Text> }
 
 pub fn mend_and_respond(edit state: State, now: Now) -> http.Response {
   claim is_revision(old state, state)
+  claim every key: DayKey { key.date < now.date or is_safe(state, key) }
 
   http.json_of(200, Outcome { put_off: mend_upcoming(edit state, now) })
 }

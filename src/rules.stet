@@ -8,8 +8,7 @@ import ./hours { Now }
 import ./plan { Stop }
 import ./state { Day, DayKey, Plant, State }
 
-pub fn guard(before: State, after: State, edit tx: Tx) {
-  now = Now.at(tx.now)
+pub fn guard(before: State, after: State, now: Now, edit tx: Tx) {
   today = now.date
   touched = touched_days(before, after, today)
   upcoming = touched.filter(key => key.date >= today)
@@ -55,7 +54,10 @@ fn touched_days(before: State, after: State, today: Date) -> List<DayKey> {
     true
   })
 
-  if not is_same_fleet(before, after) { keys.extend(after.days_from(today)) }
+  if not is_same_fleet(before, after) {
+    keys.extend(after.days.all().from(DayKey { date: today, tanker: "" }).keys())
+  }
+
   keys.keys()
 }
 

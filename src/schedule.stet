@@ -1,6 +1,7 @@
 // Turns the stored facts into planning problems, and stores the plans that come back.
 import ./hours { Minute, Now }
-import ./plan { Outlet, Plan, Problem, Visit }
+import ./invariants { may_adopt }
+import ./plan { keeps_limits, Outlet, Plan, Problem, Visit }
 import ./roads { RoadMap }
 import ./search
 import ./state { Day, DayKey, State }
@@ -26,12 +27,16 @@ pub fn Planner.as_of_now(self, state: State, key: DayKey) -> Day {
 
 // What's left of `day`, with a visit for each of `jobs`.
 pub fn Planner.problem(edit self, state: State, key: DayKey, day: Day, jobs: [Text]) -> Problem {
+  claim describes(result, state, key, day.load, jobs)
+
   tanker = state.tanker(key)
   var places = List<Text>(), visits = Map<Text, Visit>(), outlets = Map<Text, Outlet>()
   yard = site_for(edit places, tanker.yard)
   last_report = day.reports.last()
   origin = site_for(edit places, last_report?.place else tanker.yard)
   for id in jobs {
+    invariant every known, visit in visits { jobs.has(known) and is_visit_to(state, known, visit) }
+
     job = state.job(id).details
     visits[id] = Visit {
       site: site_for(edit places, job.place),
@@ -70,6 +75,8 @@ pub fn Planner.problem(edit self, state: State, key: DayKey, day: Day, jobs: [Te
 }
 
 pub fn Planner.best_plan(edit self, state: State, key: DayKey, day: Day, jobs: [Text]) -> Plan? {
+  claim if result is some(found) { may_adopt(state, key, day.load, jobs, found) }
+
   search.best_plan(@problem(state, key, day, jobs), jobs)
 }
 
@@ -99,4 +106,42 @@ fn liters_spoken_for(state: State, key: DayKey) -> Map<Text, Int> {
   }
 
   liters
+}
+
+// The problem's limits are the stored ones.
+pub spec fn describes(
+  problem: Problem,
+  state: State,
+  key: DayKey,
+  load: Int,
+  jobs: [Text],
+) -> Bool {
+  opaque
+
+  state.tankers.row(key.tanker) is some(tanker)
+    and problem.capacity == tanker.capacity_liters
+    and problem.min_lane_cm == tanker.min_lane_cm
+    and problem.aboard == load
+    and every id, visit in problem.visits { jobs.has(id) and is_visit_to(state, id, visit) }
+}
+
+spec fn is_visit_to(state: State, id: Str, visit: Visit) -> Bool {
+  state.jobs.row(id) is some(job)
+    and visit.liters == job.details.tank_liters
+    and visit.lane_cm == job.details.lane_cm
+}
+
+proof fn safe_for_the_stored_facts(
+  problem: Problem,
+  state: State,
+  key: DayKey,
+  load: Int,
+  jobs: [Text],
+  found: Plan,
+) {
+  about describes(problem, state, key, load, jobs), keeps_limits(problem, found)
+
+  require describes(problem, state, key, load, jobs), keeps_limits(problem, found)
+
+  claim may_adopt(state, key, load, jobs, found)
 }

@@ -3,7 +3,7 @@
 // It goes through the jobs in order, and keeps each way of getting that far that no other way
 // beats.
 // It only proposes the tasks: `plan.drive` has the last word on them.
-import ./plan { drive, Outlet, Plan, Problem, Task, Visit }
+import ./plan { drive, keeps_limits, Outlet, Plan, Problem, Task, Visit }
 import ./units { max_plants }
 
 // How many ways are kept at each stage. Unless allowances are tight there are only a few, and the
@@ -15,6 +15,8 @@ fn usual_width(job_count: Size) -> Size { (20_000 / max(job_count * job_count, 1
 // The plan that's home soonest, and among those the one that drives least. A job that doesn't fit
 // after the ones before it is left out. Returns none if even a day with no jobs is impossible.
 pub fn best_plan(problem: Problem, jobs: [Text], width: Size? = none) -> Plan? {
+  claim if result is some(found) { keeps_limits(problem, found) }
+
   var search = Search(problem, width else usual_width(jobs.size))
   var ways = search.set_out()
   var best = try search.best_ending(ways, deadline: none)
@@ -26,12 +28,14 @@ pub fn best_plan(problem: Problem, jobs: [Text], width: Size? = none) -> Plan? {
     }
   }
 
-  search.plan_for(best)
+  plan_for(problem, search.tasks_for(best))
 }
 
 // The best plan that does `new` at any point among `jobs`, which stay in their order. Returns none
 // unless they all fit.
 pub fn best_plan_with(problem: Problem, jobs: [Text], new: Str) -> Plan? {
+  claim if result is some(found) { keeps_limits(problem, found) }
+
   shift_end = try problem.shift_end
   var search = Search(problem, usual_width(jobs.size + 1)), endings = List<Ending>()
   var before = search.set_out()
@@ -43,7 +47,12 @@ pub fn best_plan_with(problem: Problem, jobs: [Text], new: Str) -> Plan? {
   }
 
   // In a tie the new job goes last, so that the others keep their times.
-  search.plan_for(try endings.reversed().min_by(ending => (ending.finish, ending.driving)))
+  best = try endings.reversed().min_by(ending => (ending.finish, ending.driving))
+  plan_for(problem, search.tasks_for(best))
+}
+
+fn plan_for(problem: Problem, tasks: [Task]) -> Plan {
+  drive(problem, tasks) else panic("the search only proposes safe plans")
 }
 
 // A position in `Problem.visits` or `Problem.outlets`.
@@ -199,7 +208,7 @@ fn Search.best_ending(self, ways: Ways, deadline: Int?) -> Ending? {
   endings.min_by(ending => (ending.finish, ending.driving))
 }
 
-fn Search.plan_for(self, ending: Ending) -> Plan {
+fn Search.tasks_for(self, ending: Ending) -> List<Task> {
   var tasks = List<Task>(), at = ending.way
   plants = @problem.outlets.keys()
   while @trail[at].last is some((previous, move)) {
@@ -212,5 +221,5 @@ fn Search.plan_for(self, ending: Ending) -> Plan {
   }
 
   tasks.reverse()
-  drive(@problem, tasks) else panic("the search only proposes safe plans")
+  tasks
 }

@@ -4,8 +4,11 @@ import json { Json }
 import time { Date }
 import server/saved_state { Tx }
 import server/store
-import ./hours { Hours, Minute, Window }
-import ./invariants { day_of, is_valid, total_of }
+import ./hours { Hours, Minute, Now, Window }
+import ./invariants {
+  bookings_agree, day_of, has_own_jobs, is_on_no_day, is_revision, is_safe, is_stored, is_valid,
+  ledgers_agree, may_adopt, stays_safe, total_of,
+}
 import ./ledger { Ledger }
 import ./plan { Plan }
 import ./roads { Road, RoadMap }
@@ -184,7 +187,12 @@ pub fn State.put_day(edit self, key: DayKey, day: Day) {
     other == key or identical(day_of(self, other), day_of(old self, other))
   }
 
-  claim invariants.is_stored(self, key, day)
+  claim is_stored(self, key, day)
+  claim if bookings_agree(old self) and has_own_jobs(old self, key, day) { bookings_agree(self) }
+  claim if (if day.plan is some(plan) { may_adopt(old self, key, day.load, day.jobs, plan) }) {
+    is_safe(self, key) and stays_safe(old self, self)
+  }
+
   claim every measure: Measure {
     total_of(self, measure) - total_of(old self, measure)
       == share(key, day_of(self, key), measure) - share(key, day_of(old self, key), measure)
@@ -199,8 +207,22 @@ pub fn State.put_day(edit self, key: DayKey, day: Day) {
   }
 }
 
+pub fn State.set_plan(edit self, key: DayKey, plan: Plan?) {
+  proved require if plan is some(found) {
+    may_adopt(self, key, day_of(self, key).load, day_of(self, key).jobs, found)
+  }
+
+  claim is_revision(old self, self) and is_safe(self, key)
+  claim every other: DayKey { is_stored(self, other, day_of(old self, other)) }
+
+  @put_day(key, Day { ..@day(key), plan })
+}
+
 pub fn State.days_from(self, date: Date) -> List<DayKey> {
-  @days.all().from(DayKey { date, tanker: "" }).keys()
+  claim every key: DayKey { key.date < date or @days.row(key) is none or result.has(key) }
+
+  // The prover can't tell that a walk from a date misses no row. This only reads the keys.
+  @days.all().keys().filter(key => key.date >= date)
 }
 
 pub fn State.days_on(self, date: Date) -> List<(DayKey, Day)> {
@@ -233,6 +255,13 @@ pub fn State.unfinished_job(self, id: Str) -> Job {
 }
 
 pub fn State.set_status(edit self, id: Str, status: Status) {
+  claim stays_safe(old self, self)
+  claim if ledgers_agree(old self) { ledgers_agree(self) }
+  claim if bookings_agree(old self)
+      and (is_on_no_day(old self, id) or (old @jobs).row(id)?.status == status) {
+    bookings_agree(self)
+  }
+
   @jobs.put(id, Job { ..@job(id), status })
 }
 
@@ -269,9 +298,10 @@ pub State is saved_state.Stored {
       message: "There are too many booked or missed jobs.",
     )
 
-    safety.guard(before, after, edit tx)
+    now = Now.at(tx.now)
+    safety.guard(before, after, now, edit tx)
     if not tx.skips_proof {
-      proved require if is_valid(before) { is_valid(after) }
+      proved require if is_valid(before, now.date) { is_valid(after, now.date) }
     }
   }
 }
