@@ -1,9 +1,9 @@
 // What's proved of the saved data. A new server's state is valid, and `State.rules` has every
 // change prove that it stays so. None of this runs.
 import time { Date }
-import ./plan { gain, Plan, Stop }
+import ./plan { gain, Plan, Stop, unloaded_at }
 import ./state { Day, DayKey, State }
-import ./totals { Measure }
+import ./totals { Measure, planned_for }
 
 // A day that has passed is only a record, so the facts may change under its plan.
 pub spec fn is_valid(state: State, today: Date) -> Bool {
@@ -18,12 +18,45 @@ pub proof fn stays_valid_as_days_pass(state: State, today: Date, later: Date) {
   claim if is_valid(state, today) and today <= later { is_valid(state, later) }
 }
 
+// Wherever a tanker is still sent to unload, all that the plant gets that day is within its
+// allowance.
+pub proof fn no_plant_is_overbooked(state: State, today: Date, key: DayKey, name: Text) {
+  require is_valid(state, today), key.date >= today, planned_for(name, day_of(state, key)) > 0
+  claim state.plants.row(name) is some(plant)
+    and total_of(state, :intake(name, key.date)) <= plant.daily_liters
+}
+
+pub proof fn no_liter_is_lost(state: State, today: Date, tanker: Text) {
+  require is_valid(state, today)
+  claim total_of(state, :collected_by(tanker))
+    == total_of(state, :delivered_by(tanker)) + (state.ledgers.row(tanker)?.aboard else 0)
+}
+
+pub proof fn no_job_is_on_two_days(state: State, today: Date, one: DayKey, other: DayKey) {
+  require is_valid(state, today), one != other
+  claim every id in day_of(state, one).jobs { not day_of(state, other).jobs.has(id) }
+}
+
 // A day with no plan sends its tanker nowhere. Whether it may have none is left to rules.stet.
 pub spec fn is_safe(state: State, key: DayKey) -> Bool {
   opaque
 
   day = day_of(state, key)
-  if day.plan is some(plan) { suits_tanker(state, key, day.load, plan) }
+  if day.plan is some(plan) {
+    suits_tanker(state, key, day.load, plan) and keeps_allowances(state, key, plan)
+  }
+}
+
+// With this as the day's plan, each plant that it unloads at is within its allowance for the date,
+// counting the whole fleet's plans and deliveries.
+pub spec fn keeps_allowances(state: State, key: DayKey, plan: Plan) -> Bool {
+  every name: Text { unloaded_at(name, plan.stops) <= room_for(state, key, name) }
+}
+
+pub spec fn room_for(state: State, key: DayKey, name: Text) -> Int {
+  plant = state.plants.row(name) else return 0
+  others = total_of(state, :intake(name, key.date)) - planned_for(name, day_of(state, key))
+  max(plant.daily_liters - others, 0)
 }
 
 // The tanker is never overfull, ends empty, and takes each whole tank by a lane that's wide enough.
@@ -70,7 +103,9 @@ pub spec fn is_on_no_day(state: State, id: Str) -> Bool {
 
 // The day would be safe with this plan in place of its own.
 pub spec fn may_adopt(state: State, key: DayKey, load: Int, jobs: [Text], plan: Plan) -> Bool {
-  suits_tanker(state, key, load, plan) and visits_only(plan, jobs)
+  suits_tanker(state, key, load, plan)
+    and keeps_allowances(state, key, plan)
+    and visits_only(plan, jobs)
 }
 
 pub spec fn stays_safe(before: State, after: State) -> Bool {
@@ -101,6 +136,13 @@ pub spec fn is_stored(state: State, key: DayKey, day: Day) -> Bool {
     and day.load == stored.load
 }
 
+// A delivery may use up what the other plans of its date counted on.
+pub spec fn only_upsets(date: Date, before: State, after: State) -> Bool {
+  every key: DayKey {
+    if is_safe(before, key) and key.date != date { is_safe(after, key) }
+  }
+}
+
 pub spec fn breaks_nothing(before: State, after: State) -> Bool {
   stays_safe(before, after)
     and (if ledgers_agree(before) { ledgers_agree(after) })
@@ -111,5 +153,28 @@ pub spec fn breaks_nothing(before: State, after: State) -> Bool {
 pub spec fn is_revision(before: State, after: State) -> Bool {
   breaks_nothing(before, after) and every id: Text {
     if is_on_no_day(before, id) { is_on_no_day(after, id) }
+  }
+}
+
+pub proof fn after_changing_a_day(before: State, after: State, key: DayKey) {
+  require identical(after.tankers, before.tankers), identical(after.plants, before.plants)
+  require identical(after.jobs, before.jobs)
+  require every other: DayKey {
+    other == key or identical(after.days.row(other), before.days.row(other))
+  }
+
+  spec was = day_of(before, key)
+  spec day = day_of(after, key)
+  claim every measure: Measure {
+    total_of(after, measure) - total_of(before, measure)
+      == totals.share(key, day, measure) - totals.share(key, was, measure)
+  } by {
+    totals.after_edit(before.days.contents(), after.days.contents(), key, measure)
+  }
+
+  claim only_upsets(key.date, before, after)
+  claim if identical(day.reports, was.reports)
+      and (if day.plan is some(plan) { may_adopt(before, key, day.load, day.jobs, plan) }) {
+    is_safe(after, key) and stays_safe(before, after)
   }
 }

@@ -102,7 +102,7 @@ fn cancel_job(office: Staff<Text>, request: Request, id: Str) -> Response {
     var planner = Planner(state, now)
     _ = state.unfinished_job(id)
     revisions.unbook(edit planner, edit state, id)
-    state.jobs.remove(id)
+    state.remove_job(id)
     http.empty(204)
   })
 }

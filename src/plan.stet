@@ -216,7 +216,9 @@ pub spec fn gain(stops: [Stop]) -> Int {
   stops.sum(stop => if stop.task is :collect(_) { stop.liters } else { -stop.liters })
 }
 
-spec fn unloaded_at(plant: Text, stops: [Stop]) -> Int {
+pub spec fn unloaded_at(plant: Text, stops: [Stop]) -> Int {
+  claim result >= 0
+
   stops.sum(stop => if stop.task is :unload(name) and name == plant { stop.liters } else { 0 })
 }
 

@@ -7,7 +7,9 @@ import server/http { Request, Response, SignedIn, Staff }
 import server/verbs { Verbs }
 import ./access
 import ./hours { ClockTime, Minute, Now }
-import ./invariants { breaks_nothing, is_revision }
+import ./invariants {
+  bookings_agree, breaks_nothing, is_revision, is_safe, is_valid, ledgers_agree, only_upsets,
+}
 import ./revisions
 import ./schedule { Planner }
 import ./sheets
@@ -83,7 +85,7 @@ fn change_day(
 }
 
 fn record(edit state: State, now: Now, key: DayKey, event: Event, at: ClockTime?) {
-  claim if succeeds { breaks_nothing(old state, state) }
+  claim if succeeds and is_valid(old state, now.date) { is_valid(state, now.date) }
 
   check_is_latest_day(state, now, key)
   var day = state.day(key)
@@ -108,6 +110,9 @@ fn record(edit state: State, now: Now, key: DayKey, event: Event, at: ClockTime?
     state.set_status(id, if event is :skipped(_) { :put_off(key) } else { :done(key) })
   }
 
+  // These steps keep the proof quick.
+  prove is_safe(state, key) and only_upsets(key.date, old state, state)
+  prove if is_valid(old state, now.date) { ledgers_agree(state) and bookings_agree(state) }
   revise(edit state, now, key)
 }
 
@@ -125,7 +130,7 @@ fn withdraw_report(
 
 // Takes back a mistaken report, along with what it did to the day's jobs.
 fn withdraw(edit state: State, now: Now, key: DayKey, number: Int) {
-  claim if succeeds { breaks_nothing(old state, state) }
+  claim if succeeds and is_valid(old state, now.date) { is_valid(state, now.date) }
 
   var day = state.day(key)
   if number < 1 or number > day.reports.size { fail error.not_found() }
@@ -224,6 +229,9 @@ fn post(edit state: State, key: DayKey, collected: Int, delivered: Int) -> Liter
 // The other tankers' plans may have counted on an allowance that's now used.
 fn revise(edit state: State, now: Now, key: DayKey) {
   claim is_revision(old state, state)
+  claim every other: DayKey {
+    if other.date == key.date and other != key and key.date >= now.date { is_safe(state, other) }
+  }
 
   var planner = Planner(state, now)
   _ = revisions.replan(edit planner, edit state, key, state.day(key))

@@ -1,10 +1,11 @@
 // Turns the stored facts into planning problems, and stores the plans that come back.
 import ./hours { Minute, Now }
-import ./invariants { may_adopt }
-import ./plan { keeps_limits, Outlet, Plan, Problem, Visit }
+import ./invariants { day_of, may_adopt, room_for, total_of }
+import ./plan { Stop, keeps_limits, Outlet, Plan, Problem, unloaded_at, Visit }
 import ./roads { RoadMap }
 import ./search
-import ./state { Day, DayKey, State }
+import ./state { Day, DayKey, Report, State }
+import ./totals { delivered_to, planned_for }
 
 // It lasts for one request, so that its road map is never out of date.
 pub type Planner { pub readonly now: Now, map: RoadMap }
@@ -48,6 +49,8 @@ pub fn Planner.problem(edit self, state: State, key: DayKey, day: Day, jobs: [Te
 
   spoken_for = liters_spoken_for(state, key)
   for name, plant in state.plants.all().to_map() {
+    invariant every known, outlet in outlets { outlet.room <= room_for(state, key, known) }
+
     outlets[name] = Outlet {
       site: site_for(edit places, plant.place),
       room: max(plant.daily_liters - (spoken_for.get(name) else 0), 0),
@@ -89,23 +92,50 @@ fn site_for(edit places: List<Text>, place: Str) -> Size {
 // How much of each plant's allowance this day's plan can't use: all that has been delivered, and
 // what the other tankers plan to.
 fn liters_spoken_for(state: State, key: DayKey) -> Map<Text, Int> {
+  claim every name: Text {
+    (result.get(name) else 0)
+      >= total_of(state, :intake(name, key.date)) - planned_for(name, day_of(state, key))
+  }
+
   var liters = Map<Text, Int>()
-  for (other, day) in state.days_on(key.date) {
-    for report in day.reports {
-      if report.event is :delivered(plant, delivered) {
-        liters.get_or_insert(plant, 0) += delivered
-      }
+  rows = state.days_on(key.date)
+  for done, (other, day) in rows {
+    invariant every name: Text {
+      (liters.get(name) else 0) == totals.spoken_for(rows[..done], key, name)
     }
 
-    if other == key { continue }
-    if day.plan is some(planned) {
-      for stop in planned.stops {
-        if stop.task is :unload(plant) { liters.get_or_insert(plant, 0) += stop.liters }
-      }
-    }
+    add_deliveries(edit liters, day.reports)
+    if other != key and day.plan is some(planned) { add_unloadings(edit liters, planned.stops) }
+  }
+
+  prove every name: Text {
+    total_of(state, :intake(name, key.date))
+      <= totals.spoken_for(rows, key, name) + planned_for(name, day_of(state, key))
+  } by {
+    totals.nothing_is_missed(state.days.contents(), rows, key, name)
   }
 
   liters
+}
+
+fn add_deliveries(edit liters: Map<Text, Int>, reports: [Report]) {
+  claim every name: Text {
+    (liters.get(name) else 0) == ((old liters).get(name) else 0) + delivered_to(name, reports)
+  }
+
+  for report in reports {
+    if report.event is :delivered(plant, delivered) { liters.get_or_insert(plant, 0) += delivered }
+  }
+}
+
+fn add_unloadings(edit liters: Map<Text, Int>, stops: [Stop]) {
+  claim every name: Text {
+    (liters.get(name) else 0) == ((old liters).get(name) else 0) + unloaded_at(name, stops)
+  }
+
+  for stop in stops {
+    if stop.task is :unload(plant) { liters.get_or_insert(plant, 0) += stop.liters }
+  }
 }
 
 // The problem's limits are the stored ones.
@@ -123,6 +153,7 @@ pub spec fn describes(
     and problem.min_lane_cm == tanker.min_lane_cm
     and problem.aboard == load
     and every id, visit in problem.visits { jobs.has(id) and is_visit_to(state, id, visit) }
+    and every name, outlet in problem.outlets { outlet.room <= room_for(state, key, name) }
 }
 
 spec fn is_visit_to(state: State, id: Str, visit: Visit) -> Bool {

@@ -189,15 +189,15 @@ pub fn State.put_day(edit self, key: DayKey, day: Day) {
 
   claim is_stored(self, key, day)
   claim if bookings_agree(old self) and has_own_jobs(old self, key, day) { bookings_agree(self) }
-  claim if (if day.plan is some(plan) { may_adopt(old self, key, day.load, day.jobs, plan) }) {
+  claim invariants.only_upsets(key.date, old self, self)
+  claim if identical(day.reports, day_of(old self, key).reports)
+      and (if day.plan is some(plan) { may_adopt(old self, key, day.load, day.jobs, plan) }) {
     is_safe(self, key) and stays_safe(old self, self)
   }
 
   claim every measure: Measure {
     total_of(self, measure) - total_of(old self, measure)
       == share(key, day_of(self, key), measure) - share(key, day_of(old self, key), measure)
-  } by {
-    totals.after_edit((old @days).contents(), @days.contents(), key, measure)
   }
 
   if day.jobs.is_empty() and day.reports.is_empty() and day.load == 0 {
@@ -205,6 +205,8 @@ pub fn State.put_day(edit self, key: DayKey, day: Day) {
   } else if @days.get(key) != day {
     @days.put(key, day)
   }
+
+  proof invariants.after_changing_a_day(old self, self, key)
 }
 
 pub fn State.set_plan(edit self, key: DayKey, plan: Plan?) {
@@ -226,6 +228,11 @@ pub fn State.days_from(self, date: Date) -> List<DayKey> {
 }
 
 pub fn State.days_on(self, date: Date) -> List<(DayKey, Day)> {
+  claim every row in result { identical(@days.row(row.0), some(row.1)) }
+  claim every key: DayKey {
+    if key.date == date and @days.row(key) is not none { result.map(row => row.0).has(key) }
+  }
+
   @days.all_with_key(it => it.date, date).to_list()
 }
 
@@ -263,6 +270,12 @@ pub fn State.set_status(edit self, id: Str, status: Status) {
   }
 
   @jobs.put(id, Job { ..@job(id), status })
+}
+
+pub fn State.remove_job(edit self, id: Str) {
+  claim if bookings_agree(old self) and is_on_no_day(old self, id) { is_revision(old self, self) }
+
+  @jobs.remove(id)
 }
 
 pub const database = saved_state.Database<State>.new()

@@ -1,7 +1,13 @@
 // Liters added up over all of the saved days, for the proofs. None of this runs.
+import time { Date }
+import ./plan { unloaded_at }
 import ./state { Day, DayKey, Report }
 
-pub type Measure = collected_by(tanker: Text) | delivered_by(tanker: Text)
+// A plant's `intake` is what has been delivered there that date, and what's still planned to be.
+pub type Measure =
+  | collected_by(tanker: Text)
+  | delivered_by(tanker: Text)
+  | intake(plant: Text, date: Date)
 
 pub spec fn total(days: SpecMap<DayKey, Day>, measure: Measure) -> Int {
   opaque
@@ -11,9 +17,16 @@ pub spec fn total(days: SpecMap<DayKey, Day>, measure: Measure) -> Int {
 
 // What one day adds to a total.
 pub spec fn share(key: DayKey, day: Day, measure: Measure) -> Int {
+  claim result >= 0
+
   match measure {
     :collected_by(tanker) => if key.tanker == tanker { collected(day.reports) } else { 0 }
     :delivered_by(tanker) => if key.tanker == tanker { delivered(day.reports) } else { 0 }
+    :intake(plant, date) => if key.date == date {
+      delivered_to(plant, day.reports) + planned_for(plant, day)
+    } else {
+      0
+    }
   }
 }
 
@@ -27,6 +40,55 @@ pub spec fn collected(reports: [Report]) -> Int {
 
 pub spec fn delivered(reports: [Report]) -> Int {
   reports.sum(report => if report.event is :delivered(_, liters) { liters } else { 0 })
+}
+
+pub spec fn delivered_to(plant: Text, reports: [Report]) -> Int {
+  reports.sum(report => if report.event is :delivered(name, liters) and name == plant {
+    liters
+  } else {
+    0
+  })
+}
+
+pub spec fn planned_for(plant: Text, day: Day) -> Int {
+  if day.plan is some(found) { unloaded_at(plant, found.stops) } else { 0 }
+}
+
+// What `rows` add to a plant's intake, apart from the plan of the day `own`.
+pub spec fn spoken_for(rows: [(DayKey, Day)], own: DayKey, plant: Text) -> Int {
+  rows.sum(
+    row => delivered_to(plant, row.1.reports)
+      + if row.0 == own { 0 } else { planned_for(plant, row.1) }
+  )
+}
+
+// A list that has all of a date's days misses nothing of a plant's intake.
+pub proof fn nothing_is_missed(
+  days: SpecMap<DayKey, Day>,
+  rows: [(DayKey, Day)],
+  own: DayKey,
+  plant: Text,
+) {
+  require every key: DayKey {
+    if key.date == own.date and days.has(key) {
+      any row in rows { row.0 == key }
+    }
+  }
+
+  require every row in rows {
+    if days.get(row.0) is some(day) { identical(day, row.1) }
+  }
+
+  claim total(days, :intake(plant, own.date))
+    <= spoken_for(rows, own, plant) + planned_for(plant, days.get(own) else Day {})
+  decreases rows.size
+
+  if rows.last() is some(row) {
+    without_one(days, row.0, :intake(plant, own.date))
+    nothing_is_missed(days.without(row.0), rows[..rows.size - 1], own, plant)
+  } else {
+    prove every row in days.entry_list() { days.has(row.key) and row.key.date != own.date }
+  }
 }
 
 // Changing one day moves a total by that day's share.
