@@ -2,7 +2,7 @@
 // change prove that it stays so. None of this runs.
 import time { Date }
 import ./plan { gain, Plan, Stop, unloaded_at }
-import ./state { Day, DayKey, State }
+import ./state { Day, DayKey, Jobs, State }
 import ./totals { Measure, planned_for }
 
 // A day that has passed is only a record, so the facts may change under its plan.
@@ -80,15 +80,14 @@ spec fn loads_fit(load: Int, stops: [Stop], capacity: Int) -> Bool {
 
 // A day only lists and visits the jobs that are booked on it, so no job is on two days.
 pub spec fn bookings_agree(state: State) -> Bool {
-  opaque
-
-  every key: DayKey { has_own_jobs(state, key, day_of(state, key)) }
+  every key: DayKey { has_own_jobs(state.jobs, key, day_of(state, key)) }
 }
 
-pub spec fn has_own_jobs(state: State, key: DayKey, day: Day) -> Bool {
-  every id in day.jobs {
-    state.jobs.row(id) is some(job) and job.status == :booked(key)
-  } and if day.plan is some(plan) { visits_only(plan, day.jobs) }
+pub spec fn has_own_jobs(jobs: Jobs, key: DayKey, day: Day) -> Bool {
+  opaque
+
+  every id in day.jobs { jobs.row(id) is some(job) and job.status == :booked(key) }
+    and (if day.plan is some(plan) { visits_only(plan, day.jobs) })
 }
 
 pub spec fn visits_only(plan: Plan, jobs: [Text]) -> Bool {
@@ -122,6 +121,10 @@ pub spec fn ledgers_agree(state: State) -> Bool {
   }
 }
 
+pub spec fn starts_from_ledger(state: State, key: DayKey) -> Bool {
+  day_of(state, key).load == (state.ledgers.row(key.tanker)?.aboard else 0)
+}
+
 pub spec fn total_of(state: State, measure: Measure) -> Int {
   totals.total(state.days.contents(), measure)
 }
@@ -149,11 +152,15 @@ pub spec fn breaks_nothing(before: State, after: State) -> Bool {
     and (if bookings_agree(before) { bookings_agree(after) })
 }
 
-// Planning some days again breaks nothing, and books no job.
+// Planning some days again breaks nothing, moves no liters and books no job.
 pub spec fn is_revision(before: State, after: State) -> Bool {
-  breaks_nothing(before, after) and every id: Text {
-    if is_on_no_day(before, id) { is_on_no_day(after, id) }
-  }
+  breaks_nothing(before, after)
+    and identical(after.ledgers, before.ledgers)
+    and identical(after.tankers, before.tankers)
+    and every key: DayKey { day_of(after, key).load == day_of(before, key).load }
+    and every id: Text {
+      if is_on_no_day(before, id) { is_on_no_day(after, id) }
+    }
 }
 
 pub proof fn after_changing_a_day(before: State, after: State, key: DayKey) {

@@ -144,6 +144,10 @@ fn withdraw(edit state: State, now: Now, key: DayKey, number: Int) {
     post(edit state, key, -mistake.event.liters_collected(), -mistake.event.liters_delivered())
   day.plan = none
   state.put_day(key, day)
+
+  // These steps keep the proof quick.
+  prove is_safe(state, key) and only_upsets(key.date, old state, state)
+  prove if is_valid(old state, now.date) { ledgers_agree(state) and bookings_agree(state) }
   restore_day(edit state, key, mistake)
   revise(edit state, now, key)
 }

@@ -5,7 +5,8 @@ import time { Date }
 import server/http
 import ./hours { Now }
 import ./invariants {
-  bookings_agree, day_of, is_on_no_day, is_revision, is_safe, is_stored, may_adopt,
+  bookings_agree, breaks_nothing, starts_from_ledger, day_of, is_on_no_day, is_revision, is_safe,
+  is_stored, may_adopt,
 }
 import ./plan { drive, Plan }
 import ./schedule { Planner }
@@ -23,15 +24,19 @@ pub fn mend_upcoming(edit state: State, now: Now) -> List<Text> {
 // Plans today from what each tanker really has aboard, where it was planned from another load. This
 // doesn't look at the time of day, so a read shows just what the next write will save.
 pub fn carry_over(edit state: State, today: Date) {
-  claim is_revision(old state, state)
+  claim breaks_nothing(old state, state)
+  claim every tanker: Text {
+    state.tankers.row(tanker) is none or starts_from_ledger(state, DayKey { date: today, tanker })
+  }
 
   keys = state.tankers.all().keys().map(tanker => DayKey { date: today, tanker })
   stale = keys.filter(key => state.day(key).load != state.ledger(key.tanker).aboard)
   if stale.is_empty() { return }
 
   var planner = Planner(state, Now { date: today, minute: 0 })
-  for key in stale {
-    invariant is_revision(old state, state)
+  for done, key in stale {
+    invariant breaks_nothing(old state, state) and identical(state.tankers, old state.tankers)
+    invariant every other in keys { stale[done..].has(other) or starts_from_ledger(state, other) }
 
     day = Day { ..state.day(key), load: state.ledger(key.tanker).aboard, plan: none }
     state.put_day(key, day)

@@ -147,6 +147,8 @@ pub JobIndexes is store.Indexes<Text, Job> {
   }
 }
 
+pub type Jobs = store.Table<Text, Job, store.InMemory, JobIndexes>
+
 pub data Day {
   jobs: List<Text> = [],   // those still to be visited, in order
   plan: Plan? = none,      // for the rest of the day
@@ -168,7 +170,7 @@ pub type State {
   pub tankers: store.Table<Text, Tanker> = store.Table(),
   pub plants: store.Table<Text, Plant> = store.Table(),
   pub roads: store.Table<(Text, Text), Minutes> = store.Table(),  // by two places, in order
-  pub jobs: store.Table<Text, Job, store.InMemory, JobIndexes> = store.Table(),
+  pub jobs: Jobs = store.Table(),
   pub days: store.Table<DayKey, Day, store.InMemory, DayIndexes> = store.Table(),
   pub ledgers: store.Table<Text, Ledger> = store.Table(),  // by tanker
 }
@@ -188,7 +190,7 @@ pub fn State.put_day(edit self, key: DayKey, day: Day) {
   }
 
   claim is_stored(self, key, day)
-  claim if bookings_agree(old self) and has_own_jobs(old self, key, day) { bookings_agree(self) }
+  claim if bookings_agree(old self) and has_own_jobs(@jobs, key, day) { bookings_agree(self) }
   claim invariants.only_upsets(key.date, old self, self)
   claim if identical(day.reports, day_of(old self, key).reports)
       and (if day.plan is some(plan) { may_adopt(old self, key, day.load, day.jobs, plan) }) {
