@@ -1,8 +1,9 @@
 // What's proved of the saved data. A new server's state is valid, and `State.rules` has every
 // change prove that it stays so. None of this runs.
 import time { Date }
+import ./hours { Window }
 import ./plan { gain, Plan, Stop, unloaded_at }
-import ./state { Day, DayKey, Jobs, State }
+import ./state { Day, DayKey, Jobs, Plant, State }
 import ./totals { Measure, planned_for }
 
 // A day that has passed is only a record, so the facts may change under its plan.
@@ -43,8 +44,39 @@ pub spec fn is_safe(state: State, key: DayKey) -> Bool {
 
   day = day_of(state, key)
   if day.plan is some(plan) {
-    suits_tanker(state, key, day.load, plan) and keeps_allowances(state, key, plan)
+    suits_tanker(state, key, day.load, plan)
+      and keeps_hours(state, key.date, plan)
+      and keeps_allowances(state, key, plan)
   }
+}
+
+spec fn keeps_hours(state: State, date: Date, plan: Plan) -> Bool {
+  every stop in plan.stops {
+    if stop.task is :unload(name) {
+      state.plants.row(name) is some(plant)
+        and stop.leave == stop.begin + plant.unload_minutes
+        and is_open(plant, date, stop.begin, stop.leave)
+    }
+  }
+}
+
+// The last line is for an unloading that takes no time.
+pub spec fn is_open(plant: Plant, date: Date, from: Int, until: Int) -> Bool {
+  opaque
+
+  every minute in from..until { is_open_in(plant, date, minute) }
+    and (is_open_in(plant, date, from) or is_open_in(plant, date, from - 1))
+}
+
+pub spec fn is_open_in(plant: Plant, date: Date, minute: Int) -> Bool {
+  not plant.closed_on.has(date) and any hours in plant.hours {
+    hours.applies_on(date) and hours.from.minute <= minute < hours.until.minute
+  }
+}
+
+pub spec fn is_open_for(plant: Plant, date: Date, window: Window) -> Bool {
+  window.from < window.until
+    and every minute in window.from..window.until { is_open_in(plant, date, minute) }
 }
 
 // With this as the day's plan, each plant that it unloads at is within its allowance for the date,
@@ -103,6 +135,7 @@ pub spec fn is_on_no_day(state: State, id: Str) -> Bool {
 // The day would be safe with this plan in place of its own.
 pub spec fn may_adopt(state: State, key: DayKey, load: Int, jobs: [Text], plan: Plan) -> Bool {
   suits_tanker(state, key, load, plan)
+    and keeps_hours(state, key.date, plan)
     and keeps_allowances(state, key, plan)
     and visits_only(plan, jobs)
 }

@@ -1,6 +1,6 @@
 // Turns the stored facts into planning problems, and stores the plans that come back.
 import ./hours { Minute, Now }
-import ./invariants { day_of, may_adopt, room_for, total_of }
+import ./invariants { day_of, is_open_for, may_adopt, room_for, total_of }
 import ./plan { Stop, keeps_limits, Outlet, Plan, Problem, unloaded_at, Visit }
 import ./roads { RoadMap }
 import ./search
@@ -49,7 +49,7 @@ pub fn Planner.problem(edit self, state: State, key: DayKey, day: Day, jobs: [Te
 
   spoken_for = liters_spoken_for(state, key)
   for name, plant in state.plants.all().to_map() {
-    invariant every known, outlet in outlets { outlet.room <= room_for(state, key, known) }
+    invariant every known, outlet in outlets { is_outlet_of(state, key, known, outlet) }
 
     outlets[name] = Outlet {
       site: site_for(edit places, plant.place),
@@ -153,13 +153,20 @@ pub spec fn describes(
     and problem.min_lane_cm == tanker.min_lane_cm
     and problem.aboard == load
     and every id, visit in problem.visits { jobs.has(id) and is_visit_to(state, id, visit) }
-    and every name, outlet in problem.outlets { outlet.room <= room_for(state, key, name) }
+    and every name, outlet in problem.outlets { is_outlet_of(state, key, name, outlet) }
 }
 
 spec fn is_visit_to(state: State, id: Str, visit: Visit) -> Bool {
   state.jobs.row(id) is some(job)
     and visit.liters == job.details.tank_liters
     and visit.lane_cm == job.details.lane_cm
+}
+
+spec fn is_outlet_of(state: State, key: DayKey, name: Text, outlet: Outlet) -> Bool {
+  state.plants.row(name) is some(plant)
+    and outlet.room <= room_for(state, key, name)
+    and outlet.minutes == plant.unload_minutes
+    and every window in outlet.windows { is_open_for(plant, key.date, window) }
 }
 
 proof fn safe_for_the_stored_facts(

@@ -6,8 +6,8 @@ import server/saved_state { Tx }
 import server/store
 import ./hours { Hours, Minute, Now, Window }
 import ./invariants {
-  bookings_agree, day_of, has_own_jobs, is_on_no_day, is_revision, is_safe, is_stored, is_valid,
-  ledgers_agree, may_adopt, stays_safe, total_of,
+  bookings_agree, day_of, has_own_jobs, is_on_no_day, is_open_for, is_revision, is_safe, is_stored,
+  is_valid, ledgers_agree, may_adopt, stays_safe, total_of,
 }
 import ./ledger { Ledger }
 import ./plan { Plan }
@@ -48,11 +48,16 @@ pub data Plant is Json {
 // The stretches in which the plant is open that day, in order. Those that touch or overlap are
 // joined, so that an unloading can run from one into the next.
 pub fn Plant.windows_on(self, date: Date) -> List<Window> {
+  claim every window in result { is_open_for(self, date, window) }
+
   var joined = List<Window>()
   if @closed_on.has(date) { return joined }
 
   windows = @hours.filter(each => each.applies_on(date)).map(each => each.window())
+  prove every window in windows { is_open_for(self, date, window) }
   for window in windows.sorted_by(each => each.from) {
+    invariant every stretch in joined { is_open_for(self, date, stretch) }
+
     if edit joined.last() is some(last) and window.from <= last.until {
       last.until = max(last.until, window.until)
     } else {
