@@ -1,9 +1,10 @@
 // What's proved of the saved data. A new server's state is valid, and `State.rules` has every
 // change prove that it stays so. None of this runs.
 import time { Date }
+import server/store
 import ./hours { Window }
 import ./plan { gain, Plan, Stop, unloaded_at }
-import ./state { Day, DayKey, Jobs, Plant, State }
+import ./state { Day, DayKey, Job, JobIndexes, Plant, State }
 import ./totals { Measure, planned_for }
 
 // A day that has passed is only a record, so the facts may change under its plan.
@@ -114,6 +115,8 @@ spec fn loads_fit(load: Int, stops: [Stop], capacity: Int) -> Bool {
 pub spec fn bookings_agree(state: State) -> Bool {
   every key: DayKey { has_own_jobs(state.jobs, key, day_of(state, key)) }
 }
+
+pub type Jobs = store.Table<Text, Job, store.InMemory, JobIndexes>
 
 pub spec fn has_own_jobs(jobs: Jobs, key: DayKey, day: Day) -> Bool {
   opaque

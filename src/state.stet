@@ -152,8 +152,6 @@ pub JobIndexes is store.Indexes<Text, Job> {
   }
 }
 
-pub type Jobs = store.Table<Text, Job, store.InMemory, JobIndexes>
-
 pub data Day {
   jobs: List<Text> = [],   // those still to be visited, in order
   plan: Plan? = none,      // for the rest of the day
@@ -175,7 +173,7 @@ pub type State {
   pub tankers: store.Table<Text, Tanker> = store.Table(),
   pub plants: store.Table<Text, Plant> = store.Table(),
   pub roads: store.Table<(Text, Text), Minutes> = store.Table(),  // by two places, in order
-  pub jobs: Jobs = store.Table(),
+  pub jobs: store.Table<Text, Job, store.InMemory, JobIndexes> = store.Table(),
   pub days: store.Table<DayKey, Day, store.InMemory, DayIndexes> = store.Table(),
   pub ledgers: store.Table<Text, Ledger> = store.Table(),  // by tanker
 }
