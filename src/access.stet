@@ -10,5 +10,12 @@ pub fn may_use(caller: SignedIn<Text>, tanker: Tanker) -> Bool {
 
 // Another driver's tanker gets 404, as if it didn't exist.
 pub fn permit(state: State, caller: SignedIn<Text>, tanker: Str) {
+  claim succeeds == has_use_of(state, caller, tanker)
+
   if not may_use(caller, error.found(state.tankers.get(tanker))) { fail error.not_found() }
+}
+
+pub spec fn has_use_of(state: State, caller: SignedIn<Text>, tanker: Str) -> Bool {
+  state.tankers.row(tanker) is some(row)
+    and (caller.role > Int(Role.driver) or row.driver == caller.id)
 }

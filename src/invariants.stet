@@ -184,6 +184,7 @@ pub spec fn only_upsets(date: Date, before: State, after: State) -> Bool {
 
 pub spec fn breaks_nothing(before: State, after: State) -> Bool {
   stays_safe(before, after)
+    and identical(after.tankers, before.tankers)
     and (if ledgers_agree(before) { ledgers_agree(after) })
     and (if bookings_agree(before) { bookings_agree(after) })
 }
@@ -192,7 +193,6 @@ pub spec fn breaks_nothing(before: State, after: State) -> Bool {
 pub spec fn is_revision(before: State, after: State) -> Bool {
   breaks_nothing(before, after)
     and identical(after.ledgers, before.ledgers)
-    and identical(after.tankers, before.tankers)
     and every key: DayKey { day_of(after, key).load == day_of(before, key).load }
     and every id: Text {
       if is_on_no_day(before, id) { is_on_no_day(after, id) }

@@ -5,6 +5,7 @@ import tasks
 import server/access_test { Customer }
 import server/request_search
 import server/scenarios { Reply, TestClient, kill, start, wait }
+import server/two_worlds
 import ./audit
 import ./scenes {
   add_driver, book_at, collect, deliver, ennis, monday, outline, set_up, tuesday, volvo,
@@ -87,6 +88,43 @@ test "a driver can't use the office's routes, or another driver's days" with sce
 test "no sequence of requests breaks a rule" (seed: request_search.Seed) with scenarios {
   set_time_limit(5m)
   request_search.run(with_server, seed, set_up_driver)
+}
+
+// The two days take the same liters to the plant, since a shared allowance is bound to show.
+test "nothing that a driver is sent depends on another tanker's customers" with scenarios {
+  set_time_limit(120s)
+  two_worlds.run(with_server, worlds => {
+    office = set_up()
+    sean = add_driver(office, "sean", "wee")
+    own = scenes.add_job(office, "a", 4000)
+    _ = scenes.book(office, own, monday, "wee")
+    hidden = book_at(office, monday, ["a"])[0]
+    _ = worlds.secretly_either(
+      owner: office,
+      outsiders: [sean],
+      () => office.put("/jobs/{hidden}", scenes.job_form("b", 4000).replace("Daly", "Hehir")),
+      () => office.put("/jobs/{hidden}", scenes.job_form("c", 4000).replace("Daly", "Considine")),
+    )
+
+    expect collect(sean, hidden, 1, "{monday}/volvo").status() == 404
+    expect collect(sean, hidden, 1, "{monday}/wee").status() == 409
+    expect sean.post("/days/{monday}/wee/skips", "\{\"job\":\"{own}\"}").status() == 200
+    expect collect(sean, own, 4000, "{monday}/wee").status() == 200
+    worlds.also_get(["/days/{monday}", "/days/{monday}/volvo", "/days/{monday}/wee"])
+  })
+}
+
+test "a driver who's taken off a tanker loses its days at once" with scenarios {
+  with_server(() => {
+    office = set_up()
+    pat = add_driver(office, "pat", "volvo")
+    expect collect(pat, book_at(office, monday, ["a"])[0], 4000).status() == 200
+    expect office.put("/tankers/volvo", volvo).status() == 200
+    expect pat.get("/days/{monday}").int_at("days.size") == 0
+    expect pat.get("/days/{monday}/volvo").status() == 404
+    expect deliver(pat, 1).status() == 404
+    expect pat.delete("/days/{monday}/volvo/reports/1").status() == 404
+  })
 }
 
 const tankers = ["volvo", "wee"]

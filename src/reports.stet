@@ -80,12 +80,13 @@ fn change_day(
     now = Now.at(tx.now)
     if key.date == now.date { revisions.carry_over(edit state, now.date) }
     change(edit state, now)
-    http.json_of(200, sheets.sheet(state, now, key))
+    http.json_of(200, sheets.sheet(state, now, key, caller))
   })
 }
 
 fn record(edit state: State, now: Now, key: DayKey, event: Event, at: ClockTime?) {
   claim if succeeds and is_valid(old state, now.date) { is_valid(state, now.date) }
+  claim identical(state.tankers, old state.tankers)
 
   check_is_latest_day(state, now, key)
   var day = state.day(key)
@@ -131,6 +132,7 @@ fn withdraw_report(
 // Takes back a mistaken report, along with what it did to the day's jobs.
 fn withdraw(edit state: State, now: Now, key: DayKey, number: Int) {
   claim if succeeds and is_valid(old state, now.date) { is_valid(state, now.date) }
+  claim identical(state.tankers, old state.tankers)
 
   var day = state.day(key)
   if number < 1 or number > day.reports.size { fail error.not_found() }

@@ -35,7 +35,7 @@ pub fn carry_over(edit state: State, today: Date) {
 
   var planner = Planner(state, Now { date: today, minute: 0 })
   for done, key in stale {
-    invariant breaks_nothing(old state, state) and identical(state.tankers, old state.tankers)
+    invariant breaks_nothing(old state, state)
     invariant every other in keys { stale[done..].has(other) or starts_from_ledger(state, other) }
 
     day = Day { ..state.day(key), load: state.ledger(key.tanker).aboard, plan: none }

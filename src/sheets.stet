@@ -79,7 +79,9 @@ pub data Sheet is Json {
   not_visited: List<LeftOut>,
 }
 
-pub fn sheet(state: State, now: Now, key: DayKey) -> Sheet {
+pub fn sheet(state: State, now: Now, key: DayKey, reader: SignedIn<Text>) -> Sheet {
+  proved require access.has_use_of(state, reader, key.tanker)
+
   day = state.day(key)
   remainder = if key.date < now.date { none } else { day.plan }
   Sheet {
@@ -121,13 +123,15 @@ data SheetList is Json { days: List<Sheet> }
 fn list_sheets(caller: SignedIn<Text>, request: Request, date: Date) -> SheetList {
   current.read(request, (state, now) => {
     tankers = state.tankers.all().to_list().filter(((_, tanker)) => access.may_use(caller, tanker))
-    SheetList { days: tankers.map(((tanker, _)) => sheet(state, now, DayKey { date, tanker })) }
+    SheetList {
+      days: tankers.map(((tanker, _)) => sheet(state, now, DayKey { date, tanker }, caller)),
+    }
   })
 }
 
 fn show_sheet(caller: SignedIn<Text>, request: Request, date: Date, name: Name) -> Sheet {
   current.read(request, (state, now) => {
     access.permit(state, caller, name)
-    sheet(state, now, DayKey { date, tanker: name })
+    sheet(state, now, DayKey { date, tanker: name }, caller)
   })
 }
