@@ -155,3 +155,13 @@ test "withdrawing a report doesn't take back a job that has moved since" with sc
     expect outline(office.get("/days/{tuesday}/volvo")) == "b:4000 ennis:0"
   })
 }
+
+test "a day takes 200 reports, and no more" with scenarios {
+  with_server(() => {
+    office = set_up()
+    _ = collect(office, book_at(office, monday, ["a"])[0], 4000)
+    for _ in 1..200 { expect deliver(office, 1).status() == 200 }
+    expect deliver(office, 1).status() == 409
+    expect office.get("/ledgers").int_at("ledgers.volvo.delivered_liters") == 199
+  })
+}

@@ -2,7 +2,7 @@
 // weakened.
 import ./hours { ClockTime, Hours, Minute }
 import ./plan { Plan }
-import ./state { Details, Job, Report, Tanker }
+import ./state { Details, Job, Report, Status, Tanker }
 import ./units { Allowance, Liters, SomeLiters }
 
 const monday = DayKey { date: Date { year: 2027, month: 3, day: 1 }, tanker: "volvo" }
@@ -84,6 +84,19 @@ test "the facts can't change under a plan" {
 test "a day and its jobs can't disagree" {
   expect breaks("booked on it", state => state.jobs.update("job", it => it.status = :waiting))
   expect breaks("booked on it", state => state.days.update(monday, it => it = Day {}))
+
+  // A job can't be lost on a day that doesn't list it, or be done without a report.
+  for status in [Status.booked(monday), :done(monday)] {
+    expect breaks("booked on it", state => {
+      state.jobs.put("another", Job { ..state.job("job"), status })
+      true
+    })
+  }
+
+  // Nor can a day list a job that its plan doesn't visit.
+  for plan in [none, some(Plan { start: 970, stops: [], finish: 970, driving: 0 })] {
+    expect breaks("ends empty", state => state.days.update(monday, it => it.plan = plan))
+  }
 }
 
 test "liters can't appear or vanish" {
