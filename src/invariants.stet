@@ -1,5 +1,7 @@
 // What's proved of the saved data. A new server's state is valid, and `State.rules` has every
 // change prove that it stays so. None of this runs.
+part preserving
+
 import time { Date }
 import server/store
 import ./hours { Window }
@@ -51,6 +53,25 @@ pub spec fn is_safe(state: State, key: DayKey) -> Bool {
   }
 }
 
+// The tanker is never overfull, ends empty, and takes each whole tank by a lane that's wide enough.
+spec fn suits_tanker(state: State, key: DayKey, load: Int, plan: Plan) -> Bool {
+  tanker = state.tankers.row(key.tanker) else return false
+  loads_fit(load, plan.stops, tanker.capacity_liters) and every stop in plan.stops {
+    if stop.task is :collect(id) {
+      state.jobs.row(id) is some(job)
+        and stop.liters == job.details.tank_liters
+        and job.details.lane_cm >= tanker.min_lane_cm
+    }
+  }
+}
+
+spec fn loads_fit(load: Int, stops: [Stop], capacity: Int) -> Bool {
+  opaque
+
+  load + gain(stops) == 0
+    and every done in 0..=stops.size { 0 <= load + gain(stops[..done]) <= capacity }
+}
+
 spec fn keeps_hours(state: State, date: Date, plan: Plan) -> Bool {
   every stop in plan.stops {
     if stop.task is :unload(name) {
@@ -75,11 +96,6 @@ pub spec fn is_open_in(plant: Plant, date: Date, minute: Int) -> Bool {
   }
 }
 
-pub spec fn is_open_for(plant: Plant, date: Date, window: Window) -> Bool {
-  window.from < window.until
-    and every minute in window.from..window.until { is_open_in(plant, date, minute) }
-}
-
 // With this as the day's plan, each plant that it unloads at is within its allowance for the date,
 // counting the whole fleet's plans and deliveries.
 pub spec fn keeps_allowances(state: State, key: DayKey, plan: Plan) -> Bool {
@@ -90,25 +106,6 @@ pub spec fn room_for(state: State, key: DayKey, name: Text) -> Int {
   plant = state.plants.row(name) else return 0
   others = total_of(state, :intake(name, key.date)) - planned_for(name, day_of(state, key))
   max(plant.daily_liters - others, 0)
-}
-
-// The tanker is never overfull, ends empty, and takes each whole tank by a lane that's wide enough.
-spec fn suits_tanker(state: State, key: DayKey, load: Int, plan: Plan) -> Bool {
-  tanker = state.tankers.row(key.tanker) else return false
-  loads_fit(load, plan.stops, tanker.capacity_liters) and every stop in plan.stops {
-    if stop.task is :collect(id) {
-      state.jobs.row(id) is some(job)
-        and stop.liters == job.details.tank_liters
-        and job.details.lane_cm >= tanker.min_lane_cm
-    }
-  }
-}
-
-spec fn loads_fit(load: Int, stops: [Stop], capacity: Int) -> Bool {
-  opaque
-
-  load + gain(stops) == 0
-    and every done in 0..=stops.size { 0 <= load + gain(stops[..done]) <= capacity }
 }
 
 // A day only lists and visits the jobs that are booked on it, so no job is on two days.
@@ -131,24 +128,6 @@ pub spec fn visits_only(plan: Plan, jobs: [Text]) -> Bool {
   }
 }
 
-pub spec fn is_on_no_day(state: State, id: Str) -> Bool {
-  every key: DayKey { not day_of(state, key).jobs.has(id) }
-}
-
-// The day would be safe with this plan in place of its own.
-pub spec fn may_adopt(state: State, key: DayKey, load: Int, jobs: [Text], plan: Plan) -> Bool {
-  suits_tanker(state, key, load, plan)
-    and keeps_hours(state, key.date, plan)
-    and keeps_allowances(state, key, plan)
-    and visits_only(plan, jobs)
-}
-
-pub spec fn stays_safe(before: State, after: State) -> Bool {
-  every key: DayKey {
-    if is_safe(before, key) { is_safe(after, key) }
-  }
-}
-
 // Each tanker's ledger has the totals of all of its reports.
 pub spec fn ledgers_agree(state: State) -> Bool {
   every tanker: Text {
@@ -166,58 +145,3 @@ pub spec fn total_of(state: State, measure: Measure) -> Int {
 }
 
 pub spec fn day_of(state: State, key: DayKey) -> Day { state.days.row(key) else Day {} }
-
-// `day` is the stored one, apart from its plan and the time that it's planned from.
-pub spec fn is_stored(state: State, key: DayKey, day: Day) -> Bool {
-  stored = day_of(state, key)
-  identical(day.reports, stored.reports)
-    and identical(day.jobs, stored.jobs)
-    and day.load == stored.load
-}
-
-// A delivery may use up what the other plans of its date counted on.
-pub spec fn only_upsets(date: Date, before: State, after: State) -> Bool {
-  every key: DayKey {
-    if is_safe(before, key) and key.date != date { is_safe(after, key) }
-  }
-}
-
-pub spec fn breaks_nothing(before: State, after: State) -> Bool {
-  stays_safe(before, after)
-    and identical(after.tankers, before.tankers)
-    and (if ledgers_agree(before) { ledgers_agree(after) })
-    and (if bookings_agree(before) { bookings_agree(after) })
-}
-
-// Planning some days again breaks nothing, moves no liters and books no job.
-pub spec fn is_revision(before: State, after: State) -> Bool {
-  breaks_nothing(before, after)
-    and identical(after.ledgers, before.ledgers)
-    and every key: DayKey { day_of(after, key).load == day_of(before, key).load }
-    and every id: Text {
-      if is_on_no_day(before, id) { is_on_no_day(after, id) }
-    }
-}
-
-pub proof fn after_changing_a_day(before: State, after: State, key: DayKey) {
-  require identical(after.tankers, before.tankers), identical(after.plants, before.plants)
-  require identical(after.jobs, before.jobs)
-  require every other: DayKey {
-    other == key or identical(after.days.row(other), before.days.row(other))
-  }
-
-  spec was = day_of(before, key)
-  spec day = day_of(after, key)
-  claim every measure: Measure {
-    total_of(after, measure) - total_of(before, measure)
-      == totals.share(key, day, measure) - totals.share(key, was, measure)
-  } by {
-    totals.after_edit(before.days.contents(), after.days.contents(), key, measure)
-  }
-
-  claim only_upsets(key.date, before, after)
-  claim if identical(day.reports, was.reports)
-      and (if day.plan is some(plan) { may_adopt(before, key, day.load, day.jobs, plan) }) {
-    is_safe(after, key) and stays_safe(before, after)
-  }
-}

@@ -91,6 +91,7 @@ test "no sequence of requests breaks a rule" (seed: request_search.Seed) with sc
 }
 
 // The two days take the same liters to the plant, since a shared allowance is bound to show.
+// One more report would take this scene past the size that two_worlds can compare.
 test "nothing that a driver is sent depends on another tanker's customers" with scenarios {
   set_time_limit(120s)
   two_worlds.run(with_server, worlds => {

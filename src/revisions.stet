@@ -5,8 +5,8 @@ import time { Date }
 import server/http
 import ./hours { Now }
 import ./invariants {
-  bookings_agree, breaks_nothing, starts_from_ledger, day_of, is_on_no_day, is_revision, is_safe,
-  is_stored, may_adopt,
+  bookings_agree, breaks_nothing, day_of, is_on_no_day, is_revision, is_safe, is_stored, may_adopt,
+  starts_from_ledger,
 }
 import ./plan { drive, Plan }
 import ./schedule { Planner }
