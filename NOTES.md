@@ -7,12 +7,16 @@
   so it's recorded. The day is then shown as `stuck`, with no more visits, and the next day is
   planned from the load that's still aboard. This is the one way that a day can end with a load,
   apart from a driver who doesn't report a delivery.
+- **Should a loaded tanker be sent to another plant, to free an allowance for a stuck one?** Here it
+  isn't. Other tankers give up visits, but each takes what it has aboard to the plant that suits it.
+  Nor does a tanker set out before its shift to reach a plant that closes early.
 - **Can one tank be emptied in two visits?** Here it can't, so a tank that's bigger than a tanker
   gets no offer from that tanker. The office can enter it as two jobs.
 
 ## Rules that must always hold
 1. A tanker is never planned to carry more than it holds.
-2. Every planned day ends with the tanker empty.
+2. Every planned day ends with the tanker empty. A day is only `stuck` while no plant can take its
+   load.
 3. A tanker is never sent down a lane that's too narrow for it.
 4. Liters collected always equal liters delivered plus liters still aboard.
 5. A tanker is only sent to unload while the plant is open, and the whole fleet's plans never take a
@@ -37,7 +41,10 @@
 - A booking for today is planned from the present time, and from where the tanker last reported.
   After a report, the day is planned from the report's time.
 - A load that's aboard takes a plant's allowance from other tankers' visits, if it has nowhere else
-  to go.
+  to go. Those tankers are planned again from the present. If that's too late for one's own load, it
+  keeps its earlier start and loses all of its visits.
+- A stuck load is tried again whenever today's plans change, and comes before a new booking. A plant
+  with no road back to the yard can't take it.
 - Later days are planned from an empty tanker. If one begins with a load, it's planned again that
   morning, which may put off jobs.
 - A driver may report stops in any order, and a job that was put off from the day. A delivery is

@@ -68,25 +68,56 @@ Each of those writes replies with the revised sheet. Everyone also has `POST /lo
 
 ## What's proved, and what isn't
 
-**Proved** (src/ledger.stet): in each tanker's ledger, liters collected equal liters delivered plus
-liters aboard. An entry is accepted just when it leaves the load between empty and the capacity that
-it's given.
+**Proved of the saved data, for every route** (src/invariants.stet). These hold on a new server, and
+no request can make them false:
 
-**Checked on every plan, by a check that's proved** (`drive` in src/plan.stet): for the facts that
-it's given, a plan never has more aboard than the tanker holds, ends empty, uses no lane that's too
-narrow, unloads only within opening hours and the allowance that's left, and has no visits unless
-it's home by the end of the shift. Gathering those facts from the stored data isn't proved, and nor
-are the arrival times.
+- Each plan from today on never has more aboard than its tanker holds, ends empty, and uses no lane
+  that's too narrow. That's by the tanker and the jobs as they're stored now.
+- It only unloads while the plant is open. Wherever a tanker is still sent to unload, the whole
+  fleet's plans and deliveries for that date are within the plant's allowance.
+- Each ledger has the totals of its tanker's reports, and liters collected equal liters delivered
+  plus liters aboard.
+- A day only has jobs that are booked on it, so no job is on two days.
 
-**Checked on every change, before it's saved** (src/rules.stet): the load, lane, hours and allowance
-rules again, from the stored rows and for the whole fleet. A `stuck` day has no plan, and has to have
-no visits. It's also checked that each ledger follows its reports, and that a day has just the jobs
-that are booked on it.
+A `stuck` day has no plan, so the first two say nothing of it. The proofs trust the store's library,
+and the code that finds today's date and a date's weekday. They suppose that the date never goes
+back. Turning a saved plan into a sheet is only tested.
 
-**Only tested:** that a fit is found when there is one and is the cheapest (against trying every
-way, on small random days), travel times, revisions, loads left overnight, who may call what, and
-what survives a crash. When several plants' allowances are all nearly used up, the search keeps only
-the most promising plans, so it can miss a fit or the very cheapest one.
+**Proved of the check that every plan comes from** (`drive` in src/plan.stet), for the facts that
+it's given:
+
+- Each arrival is one trip after the last departure, each stop takes its time on site, and `finish`
+  is one trip after the last stop. A plan with visits is home by the end of the shift.
+- It accepts a list of stops just when they can be made within every limit, with each unloading
+  being as much as the plant will take. No other timing of those stops is home sooner.
+
+That it's given the right travel times, start, shift and minutes at each job is only tested.
+
+**Also proved:** a ledger accepts an entry just when that leaves the load between empty and the
+capacity that it's given. Carrying loads over to today leaves each tanker's day starting from its
+ledger's load. A sheet, including the reply to a report, is only made for the office or the tanker's
+driver.
+
+**Checked on every change, before it's saved** (src/rules.stet):
+
+- A day is only `stuck` if no one plant could still take its whole load, even with the other tankers
+  giving up their visits. It has no visits.
+- A booked job is on its day and in its plan, and a job is done just if it has one report of its
+  collection.
+- A day that's saved for today starts from its ledger's load.
+- The load, lane, hours, allowance and ledger rules again, by separate code.
+
+**Only tested:**
+
+- That a fit is found when there is one and is the cheapest, against trying every way on small
+  random days. When several plants' allowances are all nearly used up, the search keeps only the
+  most promising plans, so it can miss a fit or the very cheapest one.
+- That a `stuck` load couldn't be shared among several plants either, and that the sheets' times
+  agree with the stored roads. src/audit.tests works both out afresh after each step of random busy
+  days.
+- Who may call what, and that nothing a driver is sent depends on the names or addresses of another
+  tanker's customers. A driver's plan can show how much of a shared allowance is left.
+- Which jobs a revision puts off, and what survives a crash.
 
 With every quota full and tight allowances, a booking took 0.1 s, revising every plan under 1 s, and
 a month of offers 3 to 10 s (slow/all_bookings.sh; the longer time is with its days cut to 13 jobs).
