@@ -127,7 +127,7 @@ pub fn drive(problem: Problem, tasks: [Task]) -> Plan? {
       spare_minutes(problem, stops[..at], place_of(problem, earlier.task), earlier.arrive) == 0
     }
 
-    invariant stops.size == count
+    invariant stops.size == count and stops.map(earlier => earlier.task) == tasks[..count]
     invariant every other: Plan {
       if is_a_way(problem, tasks, other) { keeps_up(problem, stops, other.stops[..count]) }
     }

@@ -54,7 +54,6 @@ pub fn mend(edit planner: Planner, edit state: State, keys: [DayKey]) -> List<Te
   // The plans that fail are all set aside first, so that none holds an allowance that it can't use.
   var set_aside = List<(DayKey, Plan?)>(), put_off = List<Text>()
   for done, key in keys {
-    invariant is_revision(old state, state)
     invariant every mended in keys[..done] { is_safe(state, mended) }
 
     day = state.day(key)
@@ -85,8 +84,6 @@ pub fn retry_stuck(edit planner: Planner, edit state: State) -> List<Text> {
 
     stuck = state.stuck_on(planner.now.date)
     for key in stuck {
-      invariant is_revision(old state, state)
-
       put_off.append(replan(edit planner, edit state, key, planner.as_of_now(state, key)))
     }
 
@@ -149,8 +146,6 @@ fn make_room(edit planner: Planner, edit state: State, key: DayKey, day: Day) ->
   emptying = planner.best_plan(trial, key, day, []) else return []
   trial.set_plan(key, emptying)
   for (other, was) in others {
-    invariant is_revision(state, trial) and is_stored(trial, key, day)
-
     if keep_tasks(edit planner, edit trial, other, was.plan) { continue }
     (revised, found) = give_way(edit planner, trial, other, trial.day(other).jobs)
     put_off.append(settle(edit trial, other, revised, found))

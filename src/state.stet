@@ -54,10 +54,7 @@ pub fn Plant.windows_on(self, date: Date) -> List<Window> {
   if @closed_on.has(date) { return joined }
 
   windows = @hours.filter(each => each.applies_on(date)).map(each => each.window())
-  prove every window in windows { is_open_for(self, date, window) }
   for window in windows.sorted_by(each => each.from) {
-    invariant every stretch in joined { is_open_for(self, date, stretch) }
-
     if edit joined.last() is some(last) and window.from <= last.until {
       last.until = max(last.until, window.until)
     } else {

@@ -84,10 +84,7 @@ pub proof fn nothing_is_missed(
   decreases rows.size
 
   if rows.last() is some(row) {
-    without_one(days, row.0, :intake(plant, own.date))
     nothing_is_missed(days.without(row.0), rows[..rows.size - 1], own, plant)
-  } else {
-    prove every row in days.entry_list() { days.has(row.key) and row.key.date != own.date }
   }
 }
 
@@ -105,15 +102,7 @@ pub proof fn after_edit(
   claim total(after, measure) - total(before, measure)
     == share_at(after, key, measure) - share_at(before, key, measure)
 
-  without_one(before, key, measure)
-  without_one(after, key, measure)
   in_any_order(before.without(key), after.without(key), measure)
-}
-
-proof fn without_one(days: SpecMap<DayKey, Day>, key: DayKey, measure: Measure) {
-  claim total(days.without(key), measure) == total(days, measure) - share_at(days, key, measure)
-
-  map_sum_without(days.entry_list(), key, row => share(row.key, row.value, measure))
 }
 
 proof fn in_any_order(days: SpecMap<DayKey, Day>, same: SpecMap<DayKey, Day>, measure: Measure) {
@@ -122,11 +111,9 @@ proof fn in_any_order(days: SpecMap<DayKey, Day>, same: SpecMap<DayKey, Day>, me
   decreases days.size()
 
   if days.entry_list().first() is some(row) {
-    prove days.has(row.key)
-    without_one(days, row.key, measure)
-    without_one(same, row.key, measure)
     in_any_order(days.without(row.key), same.without(row.key), measure)
   } else if same.entry_list().first() is some(row) {
+    // `days` is empty, so `same` can have no row either.
     prove same.has(row.key)
   }
 }
