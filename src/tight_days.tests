@@ -1,8 +1,9 @@
 // Days that nearly use up several plants' allowances, so that the search has to drop some ways. It
 // may then miss a fit, but that mustn't cost a customer the booking that they have.
 import json
+import random
 import server/scenarios { Reply, TestClient }
-import ./hours { clock_text, Minute }
+import ./hours { clock_text, ClockTime, Minute }
 import ./scenes { ennis, monday, volvo, with_server }
 
 // A place on a grid of streets that are a minute apart.
@@ -83,5 +84,51 @@ test "canceling a job on a tight day doesn't put off another" with scenarios {
     ids = book_day(office, plants, tanks)
     expect office.delete("/jobs/{ids[1]}").status() == 204
     expect count_put_off(office) == 0
+  })
+}
+
+fn any_corner(edit rng: random.Rng) -> Corner { (rng.below(8), rng.below(8)) }
+
+// Between them they take about what 14 tanks hold.
+fn any_plants(edit rng: random.Rng) -> List<Plant> {
+  count = 4 + rng.below(9)
+  List.filled_by(count, _ => Plant {
+    corner: any_corner(edit rng),
+    daily_liters: (35_000 + rng.below(30_000)) / count,
+    closes: 10 * 60 + rng.below(5 * 60),
+  })
+}
+
+// Reports the sheet's next stop, with just the liters that were planned.
+fn report_next_stop(office: TestClient, sheet: Reply) -> Reply {
+  is_visit = sheet.text_at("stops.0.action") == "collect"
+  (route, field) = if is_visit { ("collections", "job") } else { ("deliveries", "plant") }
+  body = json.object()
+    .put(field, sheet.text_at("stops.0.{field}"))
+    .put("liters", sheet.int_at("stops.0.liters"))
+  office.post("/days/{monday}/volvo/{route}", body.finish())
+}
+
+test "a driver who keeps to the sheet does every job that isn't canceled, and ends empty"
+    with scenarios {
+  set_time_limit(120s)
+  var rng = random.new(u64(each(0..24)))
+  with_server(() => {
+    office = scenes.log_in("owner")
+    plants = any_plants(edit rng)
+    tanks = List.filled_by(14, _ => (any_corner(edit rng), 2000 + rng.below(30) * 100))
+    ids = book_day(office, plants, tanks)
+    var sheet = office.get("/days/{monday}/volvo"), now: Int = 9 * 60
+    while sheet.int_at("stops.size") > 0 {
+      leave = ClockTime.read(sheet.text_at("stops.0.leave")) else panic("it's before midnight")
+      scenarios.move_clock(1m * (leave.minute - now))
+      now = leave.minute
+      expect report_next_stop(office, sheet).status() == 200
+      if rng.below(8) == 0 { _ = office.delete("/jobs/{ids[rng.below(ids.size)]}") }
+      expect count_put_off(office) == 0
+      sheet = office.get("/days/{monday}/volvo")
+    }
+
+    expect sheet.text_at("status") == "finished"
   })
 }
