@@ -56,7 +56,7 @@ fn fit(edit planner: Planner, state: State, key: DayKey, id: Str) -> Fit? {
   if day.jobs.size >= max_jobs_in_a_day or not state.tanker(key).works_on(key.date) { return none }
   problem = planner.problem(state, key, day, day.jobs + [Text(id)])
   with_job = try search.best_plan_with(problem, day.jobs, id)
-  without = try search.best_plan(problem, day.jobs)
+  without = try search.best_revision(problem, day.jobs, with_job)
   visit = with_job.stops.first_where(stop => stop.job() == id) else panic("the plan has the job")
   offer = Offer {
     date: key.date,

@@ -15,6 +15,7 @@ import ./schedule { Planner }
 import ./sheets
 import ./state { database, Day, DayKey, Event, Report, State, Status }
 import ./units { Liters, Name, SomeLiters }
+import ./plan { Plan }
 
 const max_reports_in_a_day = 200
 
@@ -105,8 +106,7 @@ fn record(edit state: State, now: Now, key: DayKey, event: Event, at: ClockTime?
   day.reports.push(Report { event, place, at: left_at, jobs: day.jobs, not_before: day.not_before })
   day.jobs.retain(id => event.job() != id)
   day.not_before = left_at
-  day.plan = none
-  state.put_day(key, day)
+  state.put_day(key, Day { ..day, plan: none })
   if event.job() is some(id) {
     state.set_status(id, if event is :skipped(_) { :put_off(key) } else { :done(key) })
   }
@@ -114,7 +114,7 @@ fn record(edit state: State, now: Now, key: DayKey, event: Event, at: ClockTime?
   // These steps keep the proof quick.
   prove is_safe(state, key) and only_upsets(key.date, old state, state)
   prove if is_valid(old state, now.date) { ledgers_agree(state) and bookings_agree(state) }
-  revise(edit state, now, key)
+  revise(edit state, now, key, day.plan)
 }
 
 // The path has the report's number, so that sending this twice can't withdraw two.
@@ -144,14 +144,13 @@ fn withdraw(edit state: State, now: Now, key: DayKey, number: Int) {
   mistake = day.reports.remove(number - 1)
   day.load =
     post(edit state, key, -mistake.event.liters_collected(), -mistake.event.liters_delivered())
-  day.plan = none
-  state.put_day(key, day)
+  state.put_day(key, Day { ..day, plan: none })
 
   // These steps keep the proof quick.
   prove is_safe(state, key) and only_upsets(key.date, old state, state)
   prove if is_valid(old state, now.date) { ledgers_agree(state) and bookings_agree(state) }
   restore_day(edit state, key, mistake)
-  revise(edit state, now, key)
+  revise(edit state, now, key, day.plan)
 }
 
 // Gives the day back the jobs and the starting time that it had before the report.
@@ -233,14 +232,14 @@ fn post(edit state: State, key: DayKey, collected: Int, delivered: Int) -> Liter
 }
 
 // The other tankers' plans may have counted on an allowance that's now used.
-fn revise(edit state: State, now: Now, key: DayKey) {
+fn revise(edit state: State, now: Now, key: DayKey, earlier: Plan?) {
   claim is_revision(old state, state)
   claim every other: DayKey {
     if other.date == key.date and other != key and key.date >= now.date { is_safe(state, other) }
   }
 
   var planner = Planner(state, now)
-  _ = revisions.replan(edit planner, edit state, key, state.day(key))
+  _ = revisions.replan(edit planner, edit state, key, Day { ..state.day(key), plan: earlier })
   if key.date < now.date { return }
   others = state.days_on(key.date).map(((other, _)) => other).filter(other => other != key)
   _ = revisions.mend(edit planner, edit state, others)

@@ -38,8 +38,8 @@ pub fn carry_over(edit state: State, today: Date) {
     invariant breaks_nothing(old state, state)
     invariant every other in keys { stale[done..].has(other) or starts_from_ledger(state, other) }
 
-    day = Day { ..state.day(key), load: state.ledger(key.tanker).aboard, plan: none }
-    state.put_day(key, day)
+    day = Day { ..state.day(key), load: state.ledger(key.tanker).aboard }
+    state.put_day(key, Day { ..day, plan: none })
     _ = replan(edit planner, edit state, key, day)
   }
 
@@ -67,7 +67,8 @@ pub fn mend(edit planner: Planner, edit state: State, keys: [DayKey]) -> List<Te
     invariant every mended in keys { is_safe(state, mended) }
 
     if keep_tasks(edit planner, edit state, key, earlier) { continue }
-    put_off.append(replan(edit planner, edit state, key, planner.as_of_now(state, key)))
+    day = Day { ..planner.as_of_now(state, key), plan: earlier }
+    put_off.append(replan(edit planner, edit state, key, day))
   }
 
   put_off + retry_stuck(edit planner, edit state)
@@ -105,8 +106,8 @@ fn keep_tasks(edit planner: Planner, edit state: State, key: DayKey, earlier: Pl
   true
 }
 
-// Stores `day` with a new plan. A day that has passed needs none, and keeps the jobs that it
-// missed.
+// Stores `day` with a revision of its plan. A day that has passed needs none, and keeps the jobs
+// that it missed.
 pub fn replan(edit planner: Planner, edit state: State, key: DayKey, day: Day) -> List<Text> {
   proved require is_stored(state, key, day)
   claim is_revision(old state, state)
@@ -199,8 +200,7 @@ pub fn unbook(edit planner: Planner, edit state: State, id: Str) {
   :booked(key) = state.job(id).status else return
   var day = state.day(key)
   day.jobs.retain(job => job != id)
-  day.plan = none
-  state.put_day(key, day)
+  state.put_day(key, Day { ..day, plan: none })
   state.set_status(id, :waiting)
   _ = replan(edit planner, edit state, key, day)
   _ = retry_stuck(edit planner, edit state)

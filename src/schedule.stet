@@ -77,10 +77,11 @@ pub fn Planner.problem(edit self, state: State, key: DayKey, day: Day, jobs: [Te
   }
 }
 
+// It falls back on `day.plan`, which may be out of date.
 pub fn Planner.best_plan(edit self, state: State, key: DayKey, day: Day, jobs: [Text]) -> Plan? {
   claim if result is some(found) { may_adopt(state, key, day.load, jobs, found) }
 
-  search.best_plan(@problem(state, key, day, jobs), jobs)
+  search.best_revision(@problem(state, key, day, jobs), jobs, day.plan)
 }
 
 fn site_for(edit places: List<Text>, place: Str) -> Size {

@@ -31,6 +31,45 @@ pub fn best_plan(problem: Problem, jobs: [Text], width: Size? = none) -> Plan? {
   plan_for(problem, search.tasks_for(best))
 }
 
+// Like `best_plan`, for a day that had the plan `earlier`. The search can miss a fit, so what's
+// left of that plan stands, unless the search keeps all of its jobs and does at least as well.
+pub fn best_revision(problem: Problem, jobs: [Text], earlier: Plan?) -> Plan? {
+  claim if result is some(found) { keeps_limits(problem, found) }
+
+  searched = best_plan(problem, jobs)
+  kept = remainder(problem, jobs, earlier) else return searched
+  fresh = searched else return kept
+  if not Set.of(fresh.jobs()).has_all(Set.of(kept.jobs())) { return kept }
+  [fresh, kept].min_by(each => (-each.jobs().size, each.finish, each.driving))
+}
+
+// The stops of `earlier` that are still needed for `jobs`, with their times and liters brought up
+// to date. Returns none if they can't be made.
+fn remainder(problem: Problem, jobs: [Text], earlier: Plan?) -> Plan? {
+  claim if result is some(found) { keeps_limits(problem, found) }
+
+  var tasks = List<Task>(), aboard: Int = problem.aboard, room = Map<Text, Int>()
+  for task in try earlier?.tasks() {
+    match task {
+      :collect(job) => {
+        if not jobs.has(job) { continue }
+        aboard += problem.visits[job].liters
+      }
+      :unload(plant) => {
+        edit left = room.get_or_insert(plant, try problem.outlets.get(plant)?.room)
+        liters = min(aboard, left)
+        if liters == 0 { continue }
+        aboard -= liters
+        left -= liters
+      }
+    }
+
+    tasks.push(task)
+  }
+
+  drive(problem, tasks)
+}
+
 // The best plan that does `new` at any point among `jobs`, which stay in their order. Returns none
 // unless they all fit.
 pub fn best_plan_with(problem: Problem, jobs: [Text], new: Str) -> Plan? {
