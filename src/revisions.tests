@@ -1,5 +1,5 @@
-import server/scenarios { TestClient }
-import ./scenes { and_field, book_at, ennis, job_form, set_up, tuesday, volvo, with_server }
+import server/scenarios { TestClient, wait }
+import ./scenes { and_field, book_at, ennis, job_form, monday, set_up, tuesday, volvo, with_server }
 
 fn tuesday_outline(office: TestClient) -> Text {
   scenes.outline(office.get("/days/{tuesday}/volvo"))
@@ -67,5 +67,18 @@ test "a slower road moves the times, and a smaller tanker adds a trip" with scen
     expect office.get("/days/{tuesday}/volvo").text_at("stops.0.arrive") == "08:35"
     _ = office.put("/tankers/volvo", volvo.replace("9000", "7999"))
     expect tuesday_outline(office) == "a:4000 ennis:0 b:4000 ennis:0"
+  })
+}
+
+test "a bigger allowance doesn't put off the job that the driver is at" with scenarios {
+  with_server(() => {
+    office = set_up()
+    _ = office.put("/plants/ennis", ennis.replace("30000", "3000"))
+    _ = office.put("/plants/town", ennis.replace("30000", "1000").replace("ennis", "yard"))
+    id = office.post("/jobs", and_field(job_form("a", 4000), `"minutes_on_site":300`)).text_at("id")
+    expect scenes.book(office, id, monday).int_at("unloadings") == 2
+    wait(3h)
+    expect office.put("/plants/ennis", ennis).int_at("put_off.size") == 0
+    expect scenes.outline(office.get("/days/{monday}/volvo")) == "a:4000 ennis:0"
   })
 }
