@@ -109,13 +109,24 @@ fn report_next_stop(office: TestClient, sheet: Reply) -> Reply {
   office.post("/days/{monday}/volvo/{route}", body.finish())
 }
 
+// Makes a change that can only help.
+fn ease_the_day(office: TestClient, edit rng: random.Rng, edit plants: List<Plant>) {
+  number = rng.below(plants.size)
+  match rng.below(2) {
+    0 => plants[number].daily_liters += rng.below(4000)
+    else => plants[number].closes += rng.below(30)
+  }
+
+  expect put_plant(office, number, plants[number]).status() == 200
+}
+
 test "a driver who keeps to the sheet does every job that isn't canceled, and ends empty"
     with scenarios {
   set_time_limit(120s)
   var rng = random.new(u64(each(0..24)))
   with_server(() => {
     office = scenes.log_in("owner")
-    plants = any_plants(edit rng)
+    var plants = any_plants(edit rng)
     tanks = List.filled_by(14, _ => (any_corner(edit rng), 2000 + rng.below(30) * 100))
     ids = book_day(office, plants, tanks)
     var sheet = office.get("/days/{monday}/volvo"), now: Int = 9 * 60
@@ -123,6 +134,13 @@ test "a driver who keeps to the sheet does every job that isn't canceled, and en
       leave = ClockTime.read(sheet.text_at("stops.0.leave")) else panic("it's before midnight")
       scenarios.move_clock(1m * (leave.minute - now))
       now = leave.minute
+      if rng.below(6) == 0 {
+        ease_the_day(office, edit rng, edit plants)
+        eased = office.get("/days/{monday}/volvo")
+        expect count_put_off(office) == 0 and eased.text_at("finish") <= sheet.text_at("finish")
+        sheet = eased
+      }
+
       expect report_next_stop(office, sheet).status() == 200
       if rng.below(8) == 0 { _ = office.delete("/jobs/{ids[rng.below(ids.size)]}") }
       expect count_put_off(office) == 0
