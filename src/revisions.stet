@@ -8,8 +8,9 @@ import ./invariants {
   bookings_agree, breaks_nothing, day_of, is_on_no_day, is_revision, is_safe, is_stored, may_adopt,
   starts_from_ledger,
 }
-import ./plan { drive, Plan }
+import ./plan { Plan }
 import ./schedule { Planner }
+import ./search
 import ./state { Day, DayKey, State }
 
 // For after a change to a tanker, a plant or a travel time.
@@ -92,16 +93,16 @@ pub fn retry_stuck(edit planner: Planner, edit state: State) -> List<Text> {
   }
 }
 
-// Gives the day the tasks of an earlier plan, with their times and liters brought up to date.
-// Returns false if they can't be done.
+// Gives the day the tasks that it still needs from an earlier plan, which has to have all of its
+// jobs. Returns false if they can't be done.
 fn keep_tasks(edit planner: Planner, edit state: State, key: DayKey, earlier: Plan?) -> Bool {
   claim is_revision(old state, state)
   claim if result { is_safe(state, key) }
   claim every other: DayKey { is_stored(state, other, day_of(old state, other)) }
 
   day = state.day(key)
-  tasks = earlier?.tasks() else return false
-  kept = drive(planner.problem(state, key, day, day.jobs), tasks) else return false
+  problem = planner.problem(state, key, day, day.jobs)
+  kept = search.remainder(problem, day.jobs, earlier) else return false
   state.set_plan(key, kept)
   true
 }

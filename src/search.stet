@@ -45,7 +45,7 @@ pub fn best_revision(problem: Problem, jobs: [Text], earlier: Plan?) -> Plan? {
 
 // The stops of `earlier` that are still needed for `jobs`, with their times and liters brought up
 // to date. Returns none if they can't be made.
-fn remainder(problem: Problem, jobs: [Text], earlier: Plan?) -> Plan? {
+pub fn remainder(problem: Problem, jobs: [Text], earlier: Plan?) -> Plan? {
   claim if result is some(found) { keeps_limits(problem, found) }
 
   var tasks = List<Task>(), aboard: Int = problem.aboard, room = Map<Text, Int>()
