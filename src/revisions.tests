@@ -82,3 +82,18 @@ test "a bigger allowance doesn't put off the job that the driver is at" with sce
     expect scenes.outline(office.get("/days/{monday}/volvo")) == "a:4000 ennis:0"
   })
 }
+
+test "canceling a job doesn't send a load to a plant that has closed since" with scenarios {
+  with_server(() => {
+    office = set_up()
+    _ = office.put("/plants/ennis", ennis.replace("08:00", "13:00"))
+    _ = office.put("/plants/town", ennis.replace("16:00", "12:00").replace("ennis", "yard"))
+    _ = scenes.collect(office, book_at(office, monday, ["c"])[0], 4000)
+    id = office.post("/jobs", and_field(job_form("b", 4000), `"minutes_on_site":240`)).text_at("id")
+    _ = scenes.book(office, id, monday)
+    expect scenes.outline(office.get("/days/{monday}/volvo")) == "b:8000 ennis:0"
+    wait(3h + 30m)
+    expect office.delete("/jobs/{id}").status() == 204
+    expect scenes.outline(office.get("/days/{monday}/volvo")) == "ennis:0"
+  })
+}
