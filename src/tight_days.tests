@@ -109,8 +109,21 @@ fn report_next_stop(office: TestClient, sheet: Reply) -> Reply {
   office.post("/days/{monday}/volvo/{route}", body.finish())
 }
 
+// Each stop's job or plant.
+fn stops_of(sheet: Reply) -> List<Text> {
+  json.parse(sheet.body)
+    .at("stops")
+    .items()
+    .map(stop => { Text(stop.at("job").opt_text() else stop.at("plant").text()) })
+}
+
 // Makes a change that can only help.
-fn ease_the_day(office: TestClient, edit rng: random.Rng, edit plants: List<Plant>) {
+fn ease_the_day(office: TestClient, edit rng: random.Rng, edit plants: List<Plant>, jobs: [Text]) {
+  if rng.below(3) == 0 and not jobs.is_empty() {
+    expect office.delete("/jobs/{jobs[rng.below(jobs.size)]}/booking").status() == 204
+    return
+  }
+
   number = rng.below(plants.size)
   match rng.below(2) {
     0 => plants[number].daily_liters += rng.below(4000)
@@ -134,10 +147,14 @@ test "a driver who keeps to the sheet does every job that isn't canceled, and en
       leave = ClockTime.read(sheet.text_at("stops.0.leave")) else panic("it's before midnight")
       scenarios.move_clock(1m * (leave.minute - now))
       now = leave.minute
-      if rng.below(6) == 0 {
-        ease_the_day(office, edit rng, edit plants)
+      if rng.below(4) == 0 {
+        stops = stops_of(sheet)
+        ease_the_day(office, edit rng, edit plants, stops[1..].filter(stop => ids.has(stop)))
         eased = office.get("/days/{monday}/volvo")
         expect count_put_off(office) == 0 and eased.text_at("finish") <= sheet.text_at("finish")
+
+        // The driver can't go back, and have made a different stop.
+        expect stops_of(eased)[0] == stops[0] or eased.text_at("start") >= clock_text(now)
         sheet = eased
       }
 
