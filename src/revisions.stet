@@ -203,7 +203,13 @@ pub fn unbook(edit planner: Planner, edit state: State, id: Str) {
   day.jobs.retain(job => job != id)
   state.put_day(key, Day { ..day, plan: none })
   state.set_status(id, :waiting)
-  _ = replan(edit planner, edit state, key, day)
+
+  // Today's driver may be well along the sheet, so it keeps its other stops until they next report.
+  if key.date != planner.now.date or not keep_tasks(edit planner, edit state, key, day.plan) {
+    from_now = Day { ..planner.as_of_now(state, key), plan: day.plan }
+    _ = replan(edit planner, edit state, key, from_now)
+  }
+
   _ = retry_stuck(edit planner, edit state)
 }
 

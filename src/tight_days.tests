@@ -4,7 +4,7 @@ import json
 import random
 import server/scenarios { Reply, TestClient }
 import ./hours { clock_text, ClockTime, Minute }
-import ./scenes { ennis, monday, volvo, with_server }
+import ./scenes { ennis, monday, tuesday, volvo, with_server }
 
 // A place on a grid of streets that are a minute apart.
 type Corner = (Int, Int)
@@ -20,8 +20,8 @@ fn put_plant(office: TestClient, number: Int, plant: Plant) -> Reply {
   office.put("/plants/plant{number}", form)
 }
 
-// Books each tank that fits on the volvo's Monday, and returns those jobs.
-fn book_day(office: TestClient, plants: [Plant], tanks: [(Corner, Int)]) -> List<Text> {
+// Books each tank that fits on the volvo's day, which starts at 09:00. Returns those jobs.
+fn book_day(office: TestClient, date: Str, plants: [Plant], tanks: [(Corner, Int)]) -> List<Text> {
   var corners = Map<Text, Corner>()
   corners["yard"] = (3, 2)
   for number, plant in plants { corners["plant{number}"] = plant.corner }
@@ -38,14 +38,14 @@ fn book_day(office: TestClient, plants: [Plant], tanks: [(Corner, Int)]) -> List
     expect office.patch("/travel/{place}", body).status() == 200
   }
 
-  expect office.put("/tankers/volvo", volvo).status() == 200
+  expect office.put("/tankers/volvo", volvo.replace("08:00", "09:00")).status() == 200
   for number, plant in plants { expect put_plant(office, number, plant).status() == 200 }
 
   var booked = List<Text>()
   for number, (_, liters) in tanks {
     form = scenes.and_field(scenes.job_form("house{number}", liters), `"minutes_on_site":10`)
     id = office.post("/jobs", form).text_at("id")
-    if scenes.book(office, id, monday).status() == 200 { booked.push(id) }
+    if scenes.book(office, id, date).status() == 200 { booked.push(id) }
   }
 
   booked
@@ -56,6 +56,7 @@ fn count_put_off(office: TestClient) -> Int {
 }
 
 test "canceling a job on a tight day doesn't put off another" with scenarios {
+  date = each(monday, tuesday)
   plants = [
     Plant { corner: (5, 7), daily_liters: 10_339, closes: 13 * 60 + 36 },
     Plant { corner: (1, 0), daily_liters: 9_267, closes: 14 * 60 + 26 },
@@ -81,7 +82,7 @@ test "canceling a job on a tight day doesn't put off another" with scenarios {
   ]
   with_server(() => {
     office = scenes.log_in("owner")
-    ids = book_day(office, plants, tanks)
+    ids = book_day(office, date, plants, tanks)
     expect office.delete("/jobs/{ids[1]}").status() == 204
     expect count_put_off(office) == 0
   })
@@ -141,7 +142,7 @@ test "a driver who keeps to the sheet does every job that isn't canceled, and en
     office = scenes.log_in("owner")
     var plants = any_plants(edit rng)
     tanks = List.filled_by(14, _ => (any_corner(edit rng), 2000 + rng.below(30) * 100))
-    ids = book_day(office, plants, tanks)
+    ids = book_day(office, monday, plants, tanks)
     var sheet = office.get("/days/{monday}/volvo"), now: Int = 9 * 60
     while sheet.int_at("stops.size") > 0 {
       leave = ClockTime.read(sheet.text_at("stops.0.leave")) else panic("it's before midnight")
