@@ -1,5 +1,6 @@
 // Withdrawing a report undoes that report, and nothing that the office has done since.
 import json
+import random
 import server/scenarios { Reply, TestClient }
 import ./scenes { book_at, collect, deliver, ennis, monday, outline, set_up, with_server }
 
@@ -44,5 +45,67 @@ test "a withdrawal leaves a newer booking in its place in the day" with scenario
     _ = scenes.book(office, scenes.add_job(office, "b", 200), monday)
     expect outline(office.get("/days/{monday}/volvo")) == "b:4200 c:8200 ennis:0"
     expect outline(withdraw(office, 1)) == "a:4000 b:4200 c:8200 ennis:0"
+  })
+}
+
+fn jobs_ahead(office: TestClient) -> List<Text> {
+  sheet = json.parse(office.get("/days/{monday}/volvo").body)
+  sheet.at("stops").items().filter_map(stop => stop.at("job").opt_text())
+}
+
+// Books a job, takes any of `ids` off the day, or has the lane of one put it off for a moment.
+// Returns the job that it dealt with.
+fn act_as_office(office: TestClient, edit rng: random.Rng, ids: [Text]) -> Text? {
+  id = ids[rng.below(ids.size)]
+  match rng.below(4) {
+    0 => if office.delete("/jobs/{id}/booking").status() == 204 { id } else { none }
+    1 => {
+      place = office.get("/jobs/{id}").text_at("details.place")
+      narrowed = office.put("/jobs/{id}", scenes.job_form(place, 500, lane_cm: 200))
+      _ = office.put("/jobs/{id}", scenes.job_form(place, 500))
+      if narrowed.status() == 200 and narrowed.int_at("put_off.size") == 1 { id } else { none }
+    }
+    else => if scenes.book(office, id, monday).status() == 200 { id } else { none }
+  }
+}
+
+// All of the jobs fit together, until a report of a full tanker uses up the allowance.
+test "a withdrawal gives back just the jobs that its report took, and keeps the rest in order"
+    with scenarios {
+  var rng = random.new(u64(each(0..12)))
+  with_server(() => {
+    office = set_up()
+    _ = office.put("/plants/ennis", ennis.replace("30000", "9000"))
+    _ = office.patch("/travel/c", `{"travel_minutes":{"ennis":10}}`)
+    ids = List.filled_by(6, at => scenes.add_job(office, ["a", "b", "c"][at % 3], 500))
+    var taken_by_report = List<List<Text>>()
+    for _ in 0..60 {
+      (before, id) = (jobs_ahead(office), ids[rng.below(ids.size)])
+      match rng.below(6) {
+        0 | 1 => {
+          reply = if rng.below(2) == 0 {
+            skip(office, id)
+          } else {
+            collect(office, id, rng.below(2) * 9000)
+          }
+
+          after = jobs_ahead(office)
+          if reply.status() == 200 {
+            taken_by_report.push(before.filter(job => not after.has(job)))
+          }
+        }
+        2 => {
+          taken = taken_by_report.pop() else continue
+          expect withdraw(office, taken_by_report.size + 1).status() == 200
+          after = jobs_ahead(office)
+          expect after.filter(job => not taken.has(job)) == before
+          expect after.filter(job => taken.has(job)).sorted() == taken.sorted()
+        }
+        else => {
+          handled = act_as_office(office, edit rng, ids)
+          for edit taken in taken_by_report { taken.retain(job => handled != job) }
+        }
+      }
+    }
   })
 }
