@@ -51,10 +51,11 @@ data Saved is Json { job: format.Flat<JobView>, put_off: List<Text> }
 fn save(edit state: State, now: Now, id: Str, form: JobForm) -> Saved {
   claim if succeeds and is_valid(old state, now.date) { is_valid(state, now.date) }
 
-  status = state.jobs.get(id)?.status else Status.waiting
-  state.jobs.put(id, Job { details: form.details(), status })
+  details = form.details()
+  job = state.jobs.get(id) else Job { details, status: :waiting }
+  state.jobs.put(id, Job { ..job, details })
   travel.set_times(edit state, form.place, form.travel_minutes)
-  may_change_plans = status is :booked(_) or not form.travel_minutes.is_empty()
+  may_change_plans = job.status is :booked(_) or not form.travel_minutes.is_empty()
   put_off = if may_change_plans { revisions.mend_upcoming(edit state, now) } else { [] }
   Saved { job: format.Flat(view(id, state.job(id), now)), put_off }
 }

@@ -104,6 +104,7 @@ fn record(edit state: State, now: Now, key: DayKey, event: Event, at: ClockTime?
 
   day.load = post(edit state, key, event.liters_collected(), event.liters_delivered())
   day.reports.push(Report { event, place, at: left_at, jobs: day.jobs, not_before: day.not_before })
+  jobs_before = day.jobs
   day.jobs.retain(id => event.job() != id)
   day.not_before = left_at
   state.put_day(key, Day { ..day, plan: none })
@@ -115,6 +116,19 @@ fn record(edit state: State, now: Now, key: DayKey, event: Event, at: ClockTime?
   prove is_safe(state, key) and only_upsets(key.date, old state, state)
   prove if is_valid(old state, now.date) { ledgers_agree(state) and bookings_agree(state) }
   revise(edit state, now, key, day.plan)
+  mark_taken_jobs(edit state, key, jobs_before, day.reports.size)
+}
+
+// Marks those of `jobs` that the report took out of the plan, for withdrawing it.
+fn mark_taken_jobs(edit state: State, key: DayKey, jobs: [Text], number: Int) {
+  claim breaks_nothing(old state, state)
+
+  for id in jobs {
+    invariant breaks_nothing(old state, state)
+
+    status = state.job(id).status
+    if status != :booked(key) { state.set_status(id, status, by_report: number) }
+  }
 }
 
 // The path has the report's number, so that sending this twice can't withdraw two.
@@ -149,12 +163,12 @@ fn withdraw(edit state: State, now: Now, key: DayKey, number: Int) {
   // These steps keep the proof quick.
   prove is_safe(state, key) and only_upsets(key.date, old state, state)
   prove if is_valid(old state, now.date) { ledgers_agree(state) and bookings_agree(state) }
-  restore_day(edit state, key, mistake)
+  restore_day(edit state, key, mistake, number)
   revise(edit state, now, key, day.plan)
 }
 
-// Gives the day back the jobs and the starting time that it had before the report.
-fn restore_day(edit state: State, key: DayKey, mistake: Report) {
+// Gives the day back the jobs that the report took, and the starting time that it had before.
+fn restore_day(edit state: State, key: DayKey, mistake: Report, number: Int) {
   claim breaks_nothing(old state, state)
 
   if mistake.event is :collected(id, _) {
@@ -162,8 +176,11 @@ fn restore_day(edit state: State, key: DayKey, mistake: Report) {
     state.set_status(id, :put_off(key))
   }
 
-  // The office may have canceled or moved some of them since, or booked others.
-  restored = mistake.jobs.filter(id => state.jobs.get(id) is some(job) and job.is_open_on(key))
+  // What the office has done with any of them since then stands.
+  restored = mistake.jobs.filter(id => {
+    state.jobs.get(id) is some(job) and job.is_open_on(key) and job.taken_by_report == number
+  })
+
   for done, id in restored {
     invariant breaks_nothing(old state, state)
     invariant every other in restored { state.jobs.row(other) is some(job) and job.is_open_on(key) }
@@ -173,8 +190,21 @@ fn restore_day(edit state: State, key: DayKey, mistake: Report) {
   }
 
   day = state.day(key)
-  jobs = restored + day.jobs.filter(id => not restored.has(id))
+  jobs = put_back(day.jobs, restored, mistake.jobs)
   state.put_day(key, Day { ..day, jobs, plan: none, not_before: mistake.not_before })
+}
+
+// Adds each of `restored` to `jobs`, after the job that it followed in the order `earlier`.
+fn put_back(jobs: [Text], restored: [Text], earlier: [Text]) -> List<Text> {
+  claim every id in result { jobs.has(id) or restored.has(id) }
+
+  var merged = copy jobs, next = 0
+  for id in earlier {
+    if restored.has(id) { merged.insert(next, id) }
+    if merged.find(id) is some(at) { next = at + 1 }
+  }
+
+  merged
 }
 
 // A ledger is one running account, so a tanker's reports have to come in the order of their days.

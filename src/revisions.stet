@@ -193,11 +193,12 @@ fn settle(edit state: State, key: DayKey, day: Day, found: Plan?) -> List<Text> 
   put_off
 }
 
-// Takes a job off its day, if it's on one.
+// Takes a job off the day that it's booked on or was put off from, if there is one.
 pub fn unbook(edit planner: Planner, edit state: State, id: Str) {
   claim is_revision(old state, state)
   claim if bookings_agree(old state) { is_on_no_day(state, id) }
 
+  if state.job(id).status is :put_off(_) { return state.set_status(id, :waiting) }
   :booked(key) = state.job(id).status else return
   var day = state.day(key)
   day.jobs.retain(job => job != id)

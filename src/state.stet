@@ -110,7 +110,11 @@ pub fn Event.liters_delivered(self) -> Liters {
 // before, for withdrawing the report.
 pub data Report { event: Event, place: Text, at: Minute, jobs: List<Text>, not_before: Minute }
 
-pub data Job { details: Details, status: Status }
+pub data Job {
+  details: Details,
+  status: Status,
+  taken_by_report: Int? = none,  // the number of the day's report that took it out of the plan
+}
 
 pub fn Job.is_open_on(self, key: DayKey) -> Bool {
   @status == :booked(key) or @status == :put_off(key)
@@ -263,7 +267,9 @@ pub fn State.unfinished_job(self, id: Str) -> Job {
   job
 }
 
-pub fn State.set_status(edit self, id: Str, status: Status) {
+// A job that was done or put off remembers the report that caused it, until it's booked or
+// unbooked.
+pub fn State.set_status(edit self, id: Str, status: Status, by_report: Int? = none) {
   claim stays_safe(old self, self)
   claim if ledgers_agree(old self) { ledgers_agree(self) }
   claim if bookings_agree(old self)
@@ -271,7 +277,13 @@ pub fn State.set_status(edit self, id: Str, status: Status) {
     bookings_agree(self)
   }
 
-  @jobs.put(id, Job { ..@job(id), status })
+  job = @job(id)
+  taken_by_report = match status {
+    :waiting | :booked(_) => none
+    :put_off(_) | :done(_) => by_report else job.taken_by_report
+  }
+
+  @jobs.put(id, Job { ..job, status, taken_by_report })
 }
 
 pub fn State.remove_job(edit self, id: Str) {
