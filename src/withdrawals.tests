@@ -48,6 +48,20 @@ test "a withdrawal leaves a newer booking in its place in the day" with scenario
   })
 }
 
+test "a withdrawal doesn't take a day past 30 jobs" with scenarios {
+  with_server(() => {
+    office = set_up()
+    form = scenes.and_field(scenes.job_form("a", 100), `"minutes_on_site":1`)
+    ids = List.filled_by(31, _ => office.post("/jobs", form).text_at("id"))
+    for id in ids[..30] { expect scenes.book(office, id, monday).status() == 200 }
+    _ = collect(office, ids[0], 10)
+    expect scenes.book(office, ids[30], monday).status() == 200
+    expect withdraw(office, 1).status() == 200
+    expect jobs_ahead(office) == ids[1..]
+    expect collect(office, ids[0], 100).status() == 200
+  })
+}
+
 fn jobs_ahead(office: TestClient) -> List<Text> {
   sheet = json.parse(office.get("/days/{monday}/volvo").body)
   sheet.at("stops").items().filter_map(stop => stop.at("job").opt_text())
