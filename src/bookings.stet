@@ -10,10 +10,9 @@ import ./invariants { day_of, is_valid, may_adopt }
 import ./revisions
 import ./schedule { Planner }
 import ./search
-import ./state { Day, DayKey, Details, State, Tanker }
+import ./state { Day, DayKey, Details, State, Tanker, max_jobs_in_a_day }
 import ./units { Name }
 
-const max_jobs_in_a_day = 30
 const usual_days_offered = 14
 const max_days_offered = 31
 

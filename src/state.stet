@@ -19,6 +19,7 @@ import ./units { Allowance, Centimeters, Liters, Minutes, Name, SomeLiters, max_
 pub const max_tankers = 50
 pub const max_roads = 5_000
 pub const max_bookings = 2_000
+pub const max_jobs_in_a_day = 30
 
 pub type Dates = List<Date> where it.size <= 400
 
@@ -299,7 +300,7 @@ pub State is saved_state.Stored {
 
   fn rules(before: State, after: State, edit tx: Tx) {
     // A new table won't compile until it's listed here.
-    State { tankers, plants, roads: times, jobs, days: _, ledgers: _ } = after
+    State { tankers, plants, roads: times, jobs, days, ledgers: _ } = after
 
     tx.guard_rule(
       "the fleet is within its quota",
@@ -324,6 +325,13 @@ pub State is saved_state.Stored {
       jobs.count_by(it => it.status, "booked") <= max_bookings,
       message: "There are too many booked or missed jobs.",
     )
+
+    // An earlier release could save a longer day, which still has to be worked through.
+    days_fit = days.all_changes(before.days, (_, was, day) => {
+      (day?.jobs.size else 0) <= max(max_jobs_in_a_day, was?.jobs.size else 0)
+    })
+
+    tx.guard_rule("no day grows past its quota of jobs", days_fit)
 
     now = Now.at(tx.now)
     safety.guard(before, after, now, edit tx)
