@@ -13,7 +13,7 @@ import ./invariants {
 import ./revisions
 import ./schedule { Planner }
 import ./sheets
-import ./state { database, Day, DayKey, Event, Report, State, Status }
+import ./state { database, Day, DayKey, Event, Report, State, Status, max_jobs_in_a_day }
 import ./units { Liters, Name, SomeLiters }
 import ./plan { Plan }
 
@@ -177,10 +177,11 @@ fn restore_day(edit state: State, key: DayKey, mistake: Report, number: Int) {
   }
 
   // What the office has done with any of them since then stands.
-  restored = mistake.jobs.filter(id => {
+  taken = mistake.jobs.filter(id => {
     state.jobs.get(id) is some(job) and job.is_open_on(key) and job.taken_by_report == number
   })
 
+  restored = taken.first_items(max(max_jobs_in_a_day - state.day(key).jobs.size, 0))
   for done, id in restored {
     invariant breaks_nothing(old state, state)
     invariant every other in restored { state.jobs.row(other) is some(job) and job.is_open_on(key) }
