@@ -50,3 +50,16 @@ test "a load waits out a weekend when the plants are shut" with scenarios {
     expect outline(office.get("/days/2027-03-08/volvo")) == "ennis:0"
   })
 }
+
+test "a day that has passed shows the load that its tanker's reports left aboard" with scenarios {
+  with_server(() => {
+    office = set_up()
+    _ = leave_a_load(office)
+    _ = scenes.add_job(office, "a", 1)  // Tuesday is saved with the load, and Wednesday never is.
+    wait(day * 2)
+    paths = ["/days/{tuesday}/volvo", "/days/2027-03-03/volvo"]
+    expect paths.map(path => office.get(path).int_at("aboard_liters")) == [8000, 8000]
+    expect deliver(office, 5000, at: "15:00").status() == 200
+    expect paths.map(path => office.get(path).int_at("aboard_liters")) == [3000, 3000]
+  })
+}
