@@ -54,6 +54,25 @@ pub fn check_date(office: TestClient, date: Str, now: Int) -> Int {
   facts.days.count(sheet => sheet.status == "stuck")
 }
 
+data Sheets is Json { days: List<Sheet> }
+
+// On every sheet, the liters collected so far equal those delivered plus those aboard. `dates` are
+// in order, from the first that has a report.
+pub fn check_history(office: TestClient, dates: [Str]) {
+  var aboard = Map<Text, Int>()
+  for date in dates {
+    for sheet in json.decode<Sheets>(office.get("/days/{date}").body).days {
+      aboard.get_or_insert(sheet.tanker, 0) += sheet.reports.sum(report => if report.plant is none {
+        report.liters
+      } else {
+        -report.liters
+      })
+
+      expect sheet.aboard_liters == aboard[sheet.tanker]
+    }
+  }
+}
+
 fn Facts.check_loads(self, sheet: Sheet) {
   tanker = @tankers[sheet.tanker]
   var aboard = sheet.aboard_liters

@@ -154,6 +154,9 @@ test "when three tankers share tight allowances, a day is only stuck if it has t
 
       scenarios.move_clock(20h)
     }
+
+    scenarios.move_clock(24h)
+    audit.check_history(office, [monday, tuesday, "2027-03-03", "2027-03-04"])
   })
 
   expect stuck_sheets > 0
