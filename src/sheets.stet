@@ -88,7 +88,7 @@ pub fn sheet(state: State, now: Now, key: DayKey, reader: SignedIn<Text>) -> She
     date: key.date,
     tanker: key.tanker,
     status: outlook(day, state.tanker(key), key.date, now),
-    aboard_liters: day.load,
+    aboard_liters: if key.date < now.date { state.reported_load(key) } else { day.load },
     start: remainder.map(plan => clock_text(plan.start)),
     finish: remainder.map(plan => clock_text(plan.finish)),
     stops: remainder.map(plan => stop_views(state, day.load, plan.stops)) else [],

@@ -251,6 +251,13 @@ pub fn State.last_reported_date(self, tanker: Str) -> Date? {
   @days.all_by(it => it.reported).under(tanker).reversed().limit(1).keys().first()?.date
 }
 
+// What the tanker's reports up to that date left aboard. A day that has none of its own only knows
+// the load that it was last planned from.
+pub fn State.reported_load(self, key: DayKey) -> Liters {
+  reported = @days.all_by(it => it.reported).under(key.tanker).through((key.tanker, key.date))
+  reported.reversed().limit(1).values().first()?.load else 0
+}
+
 pub fn State.ledger(self, tanker: Str) -> Ledger { @ledgers.get(tanker) else Ledger() }
 
 pub fn State.tanker(self, key: DayKey) -> Tanker {
