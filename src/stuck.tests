@@ -95,6 +95,35 @@ test "a plan that has to be dropped doesn't put off another tanker's job" with s
   })
 }
 
+test "a day that's planned again doesn't take the allowance of a plan that could be kept"
+    with scenarios {
+  with_server(() => {
+    office = set_up()
+    (busy, light) = each(("scania", "volvo"), ("volvo", "scania"))
+    for _ in 0..2 { _ = book_on(office, busy, "a", 3000) }
+    _ = book_on(office, light, "a", 4000)
+    _ = book_on(office, "wee", "a", 6000)
+    _ = set_allowance(office, 5000)
+    expect rest_of(office, light) == "a:4000 ennis:0"
+  })
+}
+
+test "a load that was delivered yesterday doesn't put off another tanker's job" with scenarios {
+  with_server(() => {
+    office = set_up()
+    (emptied, loaded) = each(("volvo", "wee"), ("wee", "volvo"))
+    _ = set_allowance(office, 8000)
+    load_up(office, emptied, "a", 4000)
+    unreported = book_on(office, loaded, "a", 4000)
+    _ = scenes.book(office, add_job(office, "b", 4000), tuesday, loaded)
+    wait(scenarios.day)
+    _ = add_job(office, "a", 1)  // Any write saves Tuesday's plans.
+    _ = scenes.deliver(office, 4000, "{monday}/{emptied}", "15:00")
+    _ = collect(office, unreported, 4000, "{monday}/{loaded}", "15:00")
+    expect rest_of(office, loaded, tuesday) == "b:8000 ennis:0"
+  })
+}
+
 test "a delivery is recorded even at a plant that has no road home" with scenarios {
   with_server(() => {
     office = set_up()
