@@ -190,3 +190,69 @@ test "when three tankers share tight allowances, a day is only stuck if it has t
 
   expect stuck_sheets > 0
 }
+
+// Books each tanker some jobs of 1,000 liters for Tuesday.
+fn fill_tuesday(office: TestClient, edit rng: random.Rng) {
+  for tanker in tankers {
+    _ = office.put("/tankers/{tanker}", volvo)
+    for _ in 0..=rng.below(8) {
+      _ = scenes.book(office, add_job(office, "a", 1000), tuesday, tanker)
+    }
+  }
+}
+
+// The liters that a tanker is to unload on Tuesday, and those of the jobs that it lost.
+data Share { planned: Int, lost: Int }
+
+fn tuesday_shares(office: TestClient) -> List<Share> {
+  tankers.map(tanker => {
+    sheet = json.parse(office.get("/days/{tuesday}/{tanker}").body)
+    unloadings = sheet.at("stops").items().filter(stop => stop.at("action").text() == "unload")
+    Share {
+      planned: unloadings.sum(stop => stop.at("liters").int()),
+      lost: 1000 * sheet.at("not_visited").items().count(),
+    }
+  })
+}
+
+test "a cut only costs a tanker jobs if they can't all stay beside the plans that were kept"
+    with scenarios {
+  var rng = random.new(u64(each(0..40)))
+  with_server(() => {
+    office = set_up()
+    fill_tuesday(office, edit rng)
+    allowance = 1000 * (2 + rng.below(6))
+    _ = set_allowance(office, allowance)
+    shares = tuesday_shares(office)
+    kept = shares.filter(share => share.lost == 0).sum(share => share.planned)
+    expect shares.all(share => share.lost == 0 or kept + share.planned + share.lost > allowance)
+  })
+}
+
+test "late reports only cost a tanker jobs if it's stuck or the allowance is all used"
+    with scenarios {
+  var rng = random.new(u64(each(0..40)))
+  with_server(() => {
+    office = set_up()
+    _ = set_allowance(office, 15_000)
+    unreported = tankers.map(tanker => book_on(office, tanker, "a", 1))
+    for tanker in tankers { load_up(office, tanker, "a", 2000) }
+    scenarios.move_clock(24h)
+    fill_tuesday(office, edit rng)
+    for at, tanker in tankers {
+      reply = match rng.below(2) {
+        0 => scenes.deliver(office, 2000, "{monday}/{tanker}", "15:00")
+        else => collect(office, unreported[at], rng.below(8) * 1000, "{monday}/{tanker}", "15:00")
+      }
+
+      expect reply.status() == 200
+    }
+
+    shares = tuesday_shares(office)
+    for at, tanker in tankers {
+      if shares[at].lost > 0 and rest_of(office, tanker, tuesday) != "stuck" {
+        expect shares.sum(share => share.planned) == 15_000
+      }
+    }
+  })
+}
