@@ -34,14 +34,22 @@ pub fn carry_over(edit state: State, today: Date) {
   stale = keys.filter(key => state.day(key).load != state.ledger(key.tanker).aboard)
   if stale.is_empty() { return }
 
-  var planner = Planner(state, Now { date: today, minute: 0 })
+  // Each day holds just the allowance that its real load needs, before any is planned again.
+  set_aside = stale.map(key => (key, state.day(key).plan))
   for done, key in stale {
     invariant breaks_nothing(old state, state)
     invariant every other in keys { stale[done..].has(other) or starts_from_ledger(state, other) }
 
-    day = Day { ..state.day(key), load: state.ledger(key.tanker).aboard }
-    state.put_day(key, Day { ..day, plan: none })
-    _ = replan(edit planner, edit state, key, day)
+    state.put_day(key, Day { ..state.day(key), load: state.ledger(key.tanker).aboard, plan: none })
+  }
+
+  spec loaded = state
+  var planner = Planner(state, Now { date: today, minute: 0 })
+  _ = keep_each(edit planner, edit state, set_aside)
+  for key in stale {
+    invariant is_revision(loaded, state)
+
+    _ = replan(edit planner, edit state, key, state.day(key))
   }
 
   _ = retry_stuck(edit planner, edit state)
@@ -63,11 +71,11 @@ pub fn mend(edit planner: Planner, edit state: State, keys: [DayKey]) -> List<Te
     state.set_plan(key, none)
   }
 
-  for (key, earlier) in set_aside {
+  failed = keep_each(edit planner, edit state, set_aside)
+  for (key, earlier) in failed {
     invariant is_revision(old state, state)
     invariant every mended in keys { is_safe(state, mended) }
 
-    if keep_tasks(edit planner, edit state, key, earlier) { continue }
     day = Day { ..planner.as_of_now(state, key), plan: earlier }
     put_off.append(replan(edit planner, edit state, key, day))
   }
@@ -91,6 +99,24 @@ pub fn retry_stuck(edit planner: Planner, edit state: State) -> List<Text> {
 
     if state.stuck_on(planner.now.date).size >= stuck.size { return put_off }
   }
+}
+
+// Gives back the plans that were set aside, and returns those whose tasks can't be done.
+fn keep_each(
+  edit planner: Planner,
+  edit state: State,
+  set_aside: [(DayKey, Plan?)],
+) -> List<(DayKey, Plan?)> {
+  claim is_revision(old state, state)
+
+  var failed = List<(DayKey, Plan?)>()
+  for (key, earlier) in set_aside {
+    invariant is_revision(old state, state)
+
+    if not keep_tasks(edit planner, edit state, key, earlier) { failed.push((key, earlier)) }
+  }
+
+  failed
 }
 
 // Gives the day the tasks that it still needs from an earlier plan, which has to have all of its
