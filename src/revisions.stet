@@ -67,8 +67,10 @@ pub fn mend(edit planner: Planner, edit state: State, keys: [DayKey]) -> List<Te
 
     day = state.day(key)
     if keep_tasks(edit planner, edit state, key, day.plan) { continue }
-    set_aside.push((key, day.plan))
     state.set_plan(key, none)
+
+    // A day that's stuck already is left to `retry_stuck`.
+    if not day.is_stuck() { set_aside.push((key, day.plan)) }
   }
 
   failed = keep_each(edit planner, edit state, set_aside)
@@ -93,8 +95,22 @@ pub fn retry_stuck(edit planner: Planner, edit state: State) -> List<Text> {
     invariant is_revision(old state, state)
 
     stuck = state.stuck_on(planner.now.date)
+    if stuck.is_empty() { return put_off }
+
+    // Making room plans the whole fleet, so it's only tried for a load that it could help.
+    var bare = without_visits(edit planner, state, planner.now.date, except: none)
     for key in stuck {
-      put_off.append(replan(edit planner, edit state, key, planner.as_of_now(state, key)))
+      invariant is_revision(old state, state)
+
+      day = planner.as_of_now(state, key)
+      if planner.best_plan(state, key, day, []) is none
+          and planner.best_plan(bare, key, day, []) is none {
+        _ = settle(edit state, key, day, none)
+        continue
+      }
+
+      put_off.append(replan(edit planner, edit state, key, day))
+      bare = without_visits(edit planner, state, planner.now.date, except: none)
     }
 
     if state.stuck_on(planner.now.date).size >= stuck.size { return put_off }
@@ -164,13 +180,7 @@ fn make_room(edit planner: Planner, edit state: State, key: DayKey, day: Day) ->
     state.days_on(key.date).filter(((other, was)) => other != key and not was.jobs.is_empty())
   var trial = copy state, put_off = List<Text>()
   trial.set_plan(key, none)
-  for (other, _) in others {
-    invariant is_revision(state, trial) and is_stored(trial, key, day)
-
-    (_, bare) = give_way(edit planner, trial, other, [])
-    trial.set_plan(other, bare)
-  }
-
+  trial = without_visits(edit planner, trial, key.date, except: key)
   emptying = planner.best_plan(trial, key, day, []) else return []
   trial.set_plan(key, emptying)
   for (other, was) in others {
@@ -181,6 +191,24 @@ fn make_room(edit planner: Planner, edit state: State, key: DayKey, day: Day) ->
 
   state = trial
   put_off
+}
+
+// The state as it would be if the date's tankers only got rid of what they have aboard.
+fn without_visits(edit planner: Planner, state: State, date: Date, except: DayKey?) -> State {
+  claim is_revision(state, result)
+  claim every key: DayKey { is_stored(result, key, day_of(state, key)) }
+
+  var trial = copy state
+  for (key, day) in state.days_on(date) {
+    invariant is_revision(state, trial)
+    invariant every other: DayKey { is_stored(trial, other, day_of(state, other)) }
+
+    if key == except or day.jobs.is_empty() { continue }
+    (_, bare) = give_way(edit planner, trial, key, [])
+    trial.set_plan(key, bare)
+  }
+
+  trial
 }
 
 // Plans the day from the present. If that's too late for its own load, the driver may well be on

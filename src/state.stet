@@ -162,6 +162,8 @@ pub data Day {
   reports: List<Report> = [],
 }
 
+pub fn Day.is_stuck(self) -> Bool { @load > 0 and @plan is none }
+
 pub data DayIndexes { date: store.Index<Date>, reported: store.Index<(Text, Date)> }
 
 pub DayIndexes is store.Indexes<DayKey, Day> {
@@ -244,7 +246,7 @@ pub fn State.days_on(self, date: Date) -> List<(DayKey, Day)> {
 }
 
 pub fn State.stuck_on(self, date: Date) -> List<DayKey> {
-  @days_on(date).filter(((_, day)) => day.load > 0 and day.plan is none).map(((key, _)) => key)
+  @days_on(date).filter(((_, day)) => day.is_stuck()).map(((key, _)) => key)
 }
 
 pub fn State.last_reported_date(self, tanker: Str) -> Date? {
