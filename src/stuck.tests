@@ -69,6 +69,29 @@ test "a tanker that moves to another plant frees the allowance for a stuck load"
   })
 }
 
+// The volvo's load holds the allowance that the wee tanker needs. Only the volvo could get to the
+// far plant before it closes.
+fn leave_wee_stuck(office: TestClient, far_liters: Int) {
+  load_up(office, "volvo", "c", 4000)
+  late = book_on(office, "wee", "yard", 1)
+  _ = set_allowance(office, 6000)
+  expect collect(office, late, 5000, "{monday}/wee").text_at("status") == "stuck"
+  far = ennis.replace("ennis", "c").replace("16:00", "09:15").replace(":20,", ":10,")
+  _ = office.put("/plants/far", far.replace("30000", "{far_liters}"))
+}
+
+test "a day isn't offered or booked if a stuck load would then take the job's allowance"
+    with scenarios {
+  with_server(() => {
+    office = set_up()
+    leave_wee_stuck(office, 4000)
+    id = add_job(office, "a", 6000)
+    expect scenes.book(office, id, monday).text_at("error") == "no_fit"
+    expect office.get("/jobs/{id}").text_at("status") == "waiting"
+    expect office.get("/jobs/{id}/offers?to={monday}").int_at("offers.size") == 0
+  })
+}
+
 test "a load takes the allowance from the visits of a driver who hasn't reported for hours"
     with scenarios {
   with_server(() => {
