@@ -92,6 +92,17 @@ test "a day isn't offered or booked if a stuck load would then take the job's al
   })
 }
 
+test "beside a stuck load, a job is offered just what booking it gives" with scenarios {
+  with_server(() => {
+    office = set_up()
+    leave_wee_stuck(office, each(2000, 4000, 9000))
+    id = add_job(office, each("a", "c"), each(1000, 2000, 4000, 6000))
+    offered = office.get("/jobs/{id}/offers?to={monday}").json_at("offers")
+    booked = scenes.book(office, id, monday)
+    expect offered == if booked.status() == 200 { "[{booked.body}]" } else { "[]" }
+  })
+}
+
 test "a load takes the allowance from the visits of a driver who hasn't reported for hours"
     with scenarios {
   with_server(() => {
