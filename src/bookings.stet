@@ -128,7 +128,16 @@ fn list_offers(_: Staff<Text>, request: Request, id: Str, span: Span) -> OfferLi
       }
     }
 
-    offers = dates.filter_map(date => cheapest_fit(edit planner, state, date, suitable, id)?.offer)
+    var offers = List<Offer>()
+    for date in dates {
+      var trial = copy state
+
+      // allow(lost-edit): an offer is what booking the job would give.
+      if book_cheapest(edit planner, edit trial, date, suitable, id) is some(offer) {
+        offers.push(offer)
+      }
+    }
+
     OfferList { offers: offers.sorted_by(offer => offer.cost()), unsuitable }
   })
 }
@@ -149,13 +158,35 @@ fn book(office: Staff<Text>, request: Request, id: Str, booking: Booking) -> Res
       tankers = [name]
     }
 
-    found = cheapest_fit(edit planner, state, booking.date, tankers, id) else fail no_fit()
-    accept(edit state, id, found)
-
-    // A load that's aboard comes before this job too.
-    if revisions.retry_stuck(edit planner, edit state).has(id) { fail no_fit() }
-    http.json_of(200, found.offer)
+    offer = book_cheapest(edit planner, edit state, booking.date, tankers, id)
+      else fail error.conflict("the job doesn't fit on that day", code: "no_fit")
+    http.json_of(200, offer)
   })
+}
+
+// Returns none if the job doesn't fit, and then `state` has to be thrown away.
+fn book_cheapest(
+  edit planner: Planner,
+  edit state: State,
+  date: Date,
+  tankers: [Text],
+  id: Str,
+) -> Offer? {
+  claim every today: Date {
+    if is_valid(old state, today) and invariants.is_on_no_day(old state, id) {
+      is_valid(state, today)
+    }
+  }
+
+  found = try cheapest_fit(edit planner, state, date, tankers, id)
+  accept(edit state, id, found)
+
+  // A load that's aboard comes before this job too.
+  if date == planner.now.date and revisions.retry_stuck(edit planner, edit state).has(id) {
+    return none
+  }
+
+  found.offer
 }
 
 fn accept(edit state: State, id: Str, found: Fit) {
@@ -169,10 +200,6 @@ fn accept(edit state: State, id: Str, found: Fit) {
   key = DayKey { date: found.offer.date, tanker: found.offer.tanker }
   state.set_status(id, :booked(key))
   state.put_day(key, found.day)
-}
-
-fn no_fit() -> error.Error {
-  error.conflict("the job doesn't fit on that day", code: "no_fit")
 }
 
 fn unbook(office: Staff<Text>, request: Request, id: Str) -> Response {
