@@ -115,6 +115,24 @@ test "nothing that a driver is sent depends on another tanker's customers" with 
   })
 }
 
+// Even the smallest scene with a withdrawal is too much for two_worlds.
+test "the reply to a withdrawal doesn't depend on another tanker's customer" with scenarios {
+  with_server(() => {
+    office = set_up()
+    sean = add_driver(office, "sean", "wee")
+    own = scenes.add_job(office, "a", 4000)
+    _ = scenes.book(office, own, monday, "wee")
+    hidden = book_at(office, monday, ["a"])[0]
+    replies = [("b", "Hehir"), ("c", "Considine")].map(((place, name)) => {
+      _ = office.put("/jobs/{hidden}", scenes.job_form(place, 4000).replace("Daly", name))
+      _ = collect(sean, own, 4000, "{monday}/wee")
+      sean.delete("/days/{monday}/wee/reports/1")
+    })
+
+    expect replies[0].status() == 200 and replies[0].body == replies[1].body
+  })
+}
+
 test "a driver who's taken off a tanker loses its days at once" with scenarios {
   with_server(() => {
     office = set_up()

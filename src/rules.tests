@@ -99,6 +99,12 @@ test "a day and its jobs can't disagree" {
   }
 }
 
+test "a day can't be given more than its quota of jobs" {
+  count = each(30, 31)
+  jobs = List.filled(count, Text("job"))
+  expect breaks("quota", state => state.days.update(monday, it => it.jobs = jobs)) == (count == 31)
+}
+
 test "liters can't appear or vanish" {
   expect breaks("aboard", state => state.days.update(monday, it => it = Day { load: 1 }))
   report = Report { event: :collected("job", 1), place: "yard", at: 0, jobs: [], not_before: 0 }
