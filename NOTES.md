@@ -10,6 +10,21 @@
 - **Should a loaded tanker be sent to another plant, to free an allowance for a stuck one?** Here it
   isn't. Other tankers give up visits, but each takes what it has aboard to the plant that suits it.
   Nor does a tanker set out before its shift to reach a plant that closes early.
+- **Should a stuck tanker unload the part that the plants will take?** Here it's only sent to unload
+  if it can end empty. So a load that's more than all of a day's allowances stays stuck, and loses
+  its tanker's jobs each morning, until the driver reports a part delivery of their own accord.
+- **Should tomorrow allow for a load that's stuck today?** Here its sheet and its offers suppose an
+  empty tanker until midnight, so a sheet that's printed the evening before could overfill it. The
+  other way is to put off tomorrow's jobs at once, for a load that may still find a plant.
+- **Should a plan move on when its driver hasn't reported?** Here the clock alone never moves one,
+  since a driver with no signal may be on time. So a sheet can show an unloading whose time has
+  passed, at a plant that has closed since. Nor does a withdrawal, or a late report of an earlier
+  day, bring today's start up to the present.
+- **What if a driver empties a tank that the office has just moved or canceled?** Here the report is
+  refused, so the ledger and the plan don't know of those liters until the office books the job on
+  that day again, which it can only do that day, and if it fits. It could be let record any job.
+- **How far back may a driver withdraw reports?** Here there's no limit: one at a time, last first,
+  whoever made them. It could be left to the office after a day or so.
 - **Can one tank be emptied in two visits?** Here it can't, so a tank that's bigger than a tanker
   gets no offer from that tanker. The office can enter it as two jobs.
 
@@ -38,6 +53,9 @@
 - A change to a tanker, a plant, a travel time or a job keeps each plan whose stops can still be
   made. Otherwise the day is planned again, and a job that doesn't fit after the ones before it is
   put off. It isn't booked again until the office does so.
+- A job is never put off while what's left of its day's plan can still be done. Taking a job off
+  today keeps the other stops until the driver next reports, and a later day is planned afresh.
+- Unbooking a job that was put off makes it `waiting`, and its driver can no longer report it.
 - A booking for today is planned from the present time, and from where the tanker last reported.
   After a report, the day is planned from the report's time.
 - A load that's aboard takes a plant's allowance from other tankers' visits, if it has nowhere else
@@ -51,8 +69,10 @@
   recorded even if it's outside the plant's hours or over its allowance.
 - A report is refused if it would leave less than nothing or more than the capacity aboard, or if
   it's earlier than the tanker's last one. So yesterday's reports go in before today's.
-- Withdrawing a report gives the day back the jobs that it lost by it. Those that other tankers lost
-  stay put off.
+- Withdrawing a report gives the day back the jobs that it lost by it, in their old places, unless
+  the office has dealt with them since. They stay put off if they'd displace another job or go over
+  the day's quota, and so do those that other tankers lost.
+- A past day's sheet shows the load that the reports up to that date left aboard.
 - A job that's done can't be changed or removed. A tanker can't be removed: give it a shift with no
   days.
 - Names of tankers, plants and places are lower-case letters, digits and hyphens.

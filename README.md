@@ -47,7 +47,7 @@ Bodies are JSON, and a field in brackets is optional. An error is `{"error", "me
 | `POST /jobs`, `GET`, `PUT`, `DELETE /jobs/:id` | `customer`, `address`, `place`, `tank_liters`, `lane_cm`, [`minutes_on_site`, 30], [`notes`], [`travel_minutes`] |
 | `GET /jobs?status=&from=&limit=` | `waiting`, `booked`, `put_off`, `missed` or `done`. `from` is the last page's `next` |
 | `GET /jobs/:id/offers?from=&to=` | Each day's cheapest fit, cheapest first. It's two weeks unless you ask, and 31 days at most |
-| `PUT`, `DELETE /jobs/:id/booking` | `date`, [`tanker`]. It moves a job that's already booked |
+| `PUT`, `DELETE /jobs/:id/booking` | `date`, [`tanker`]. It moves a job that's already booked. `DELETE` also clears `put_off` |
 | `GET /ledgers` | Each tanker's liters collected, delivered and aboard |
 | `POST`, `GET /members`, `DELETE /members/:id` | `name`, `password`, `role` (`driver` or `office`) |
 
@@ -79,9 +79,10 @@ no request can make them false:
   plus liters aboard.
 - A day only has jobs that are booked on it, so no job is on two days.
 
-A `stuck` day has no plan, so the first two say nothing of it. The proofs trust the store's library,
-and the code that finds today's date and a date's weekday. They suppose that the date never goes
-back. Turning a saved plan into a sheet is only tested.
+A `stuck` day has no plan, so the first two say nothing of it. They judge a plan by the load that it
+starts from, which for a later day is none, and by its own times, which may have passed. The proofs
+trust the store's library, and the code that finds today's date and a date's weekday. They suppose
+that the date never goes back. Turning a saved plan into a sheet is only tested.
 
 **Proved of the check that every plan comes from** (`drive` in src/plan.stet), for the facts that
 it's given:
@@ -105,6 +106,7 @@ driver.
 - A booked job is on its day and in its plan, and a job is done just if it has one report of its
   collection.
 - A day that's saved for today starts from its ledger's load.
+- No day grows past 30 jobs.
 - The load, lane, hours, allowance and ledger rules again, by separate code.
 
 **Only tested:**
@@ -117,7 +119,10 @@ driver.
   days.
 - Who may call what, and that nothing a driver is sent depends on the names or addresses of another
   tanker's customers. A driver's plan can show how much of a shared allowance is left.
-- Which jobs a revision puts off, and what survives a crash.
+- Which jobs a revision puts off. On random tight days, none is lost to a report that keeps to the
+  sheet, a cancellation or a bigger allowance. A withdrawal gives back just what its report took.
+- That an offer is what booking gives, the load on a past day's sheet, and what survives a crash.
 
 With every quota full and tight allowances, a booking took 0.1 s, revising every plan under 1 s, and
 a month of offers 3 to 10 s (slow/all_bookings.sh; the longer time is with its days cut to 13 jobs).
+A report with 25 tankers stuck took under 0.1 s (test/many_stuck.py).

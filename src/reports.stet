@@ -10,12 +10,12 @@ import ./hours { ClockTime, Minute, Now }
 import ./invariants {
   bookings_agree, breaks_nothing, is_revision, is_safe, is_valid, ledgers_agree, only_upsets,
 }
+import ./plan { Plan }
 import ./revisions
 import ./schedule { Planner }
 import ./sheets
 import ./state { database, Day, DayKey, Event, Report, State, Status, max_jobs_in_a_day }
 import ./units { Liters, Name, SomeLiters }
-import ./plan { Plan }
 
 const max_reports_in_a_day = 200
 
