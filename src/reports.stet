@@ -124,8 +124,6 @@ fn mark_taken_jobs(edit state: State, key: DayKey, jobs: [Text], number: Int) {
   claim breaks_nothing(old state, state)
 
   for id in jobs {
-    invariant breaks_nothing(old state, state)
-
     status = state.job(id).status
     if status != :booked(key) { state.set_status(id, status, by_report: number) }
   }

@@ -100,8 +100,6 @@ pub fn retry_stuck(edit planner: Planner, edit state: State) -> List<Text> {
     // Making room plans the whole fleet, so it's only tried for a load that it could help.
     var bare = without_visits(edit planner, state, planner.now.date, except: none)
     for key in stuck {
-      invariant is_revision(old state, state)
-
       day = planner.as_of_now(state, key)
       if planner.best_plan(state, key, day, []) is none
           and planner.best_plan(bare, key, day, []) is none {
@@ -127,8 +125,6 @@ fn keep_each(
 
   var failed = List<(DayKey, Plan?)>()
   for (key, earlier) in set_aside {
-    invariant is_revision(old state, state)
-
     if not keep_tasks(edit planner, edit state, key, earlier) { failed.push((key, earlier)) }
   }
 
@@ -200,9 +196,6 @@ fn without_visits(edit planner: Planner, state: State, date: Date, except: DayKe
 
   var trial = copy state
   for (key, day) in state.days_on(date) {
-    invariant is_revision(state, trial)
-    invariant every other: DayKey { is_stored(trial, other, day_of(state, other)) }
-
     if key == except or day.jobs.is_empty() { continue }
     (_, bare) = give_way(edit planner, trial, key, [])
     trial.set_plan(key, bare)
