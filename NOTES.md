@@ -22,7 +22,8 @@
   day, bring today's start up to the present.
 - **What if a driver empties a tank that the office has just moved or canceled?** Here the report is
   refused, so the ledger and the plan don't know of those liters until the office books the job on
-  that day again, which it can only do that day, and if it fits. It could be let record any job.
+  that day again, which it can only do that day, and if it fits. The other way is to accept a
+  report of any job.
 - **How far back may a driver withdraw reports?** Here there's no limit: one at a time, last first,
   whoever made them. It could be left to the office after a day or so.
 - **Can one tank be emptied in two visits?** Here it can't, so a tank that's bigger than a tanker
