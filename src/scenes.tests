@@ -57,8 +57,13 @@ pub fn set_up() -> TestClient {
   office
 }
 
+pub fn set_allowance(office: TestClient, liters: Int) -> Reply {
+  office.put("/plants/ennis", ennis.replace("30000", "{liters}"))
+}
+
 pub const monday = "2027-03-01"
 pub const tuesday = "2027-03-02"
+pub const wednesday = "2027-03-03"
 
 pub fn book(office: TestClient, id: Str, date: Str, tanker: Str? = none) -> Reply {
   office.put("/jobs/{id}/booking", json.object().put("date", date).put("tanker", tanker).finish())
@@ -110,4 +115,18 @@ pub fn deliver(
 ) -> Reply {
   body = json.object().put("plant", "ennis").put("liters", liters).put("at", at)
   by.post("/days/{day}/deliveries", body.finish())
+}
+
+pub fn skip(by: TestClient, job: Str, day: Str = "2027-03-01/volvo", at: Str? = none) -> Reply {
+  by.post("/days/{day}/skips", json.object().put("job", job).put("at", at).finish())
+}
+
+pub fn withdraw(by: TestClient, number: Int, day: Str = "2027-03-01/volvo") -> Reply {
+  by.delete("/days/{day}/reports/{number}")
+}
+
+// The volvo's liters collected, delivered and aboard.
+pub fn ledger(office: TestClient) -> List<Int> {
+  reply = office.get("/ledgers")
+  ["collected", "delivered", "aboard"].map(total => reply.int_at("ledgers.volvo.{total}_liters"))
 }

@@ -3,10 +3,8 @@ import json
 import random
 import server/scenarios { Reply, TestClient, wait }
 import ./audit
-import ./scenes { add_job, collect, ennis, monday, outline, set_up, tuesday, volvo, with_server }
-
-fn set_allowance(office: TestClient, liters: Int) -> Reply {
-  office.put("/plants/ennis", ennis.replace("30000", "{liters}"))
+import ./scenes {
+  add_job, collect, ennis, monday, outline, set_allowance, set_up, tuesday, volvo, with_server,
 }
 
 // Enters a tanker if it's new, and books it a job for Monday.

@@ -1,15 +1,9 @@
 // Withdrawing a report undoes that report, and nothing that the office has done since.
 import json
 import random
-import server/scenarios { Reply, TestClient }
-import ./scenes { book_at, collect, deliver, ennis, monday, outline, set_up, with_server }
-
-fn skip(by: TestClient, job: Str) -> Reply {
-  by.post("/days/{monday}/volvo/skips", json.object().put("job", job).finish())
-}
-
-fn withdraw(by: TestClient, number: Int) -> Reply {
-  by.delete("/days/{monday}/volvo/reports/{number}")
+import server/scenarios { TestClient }
+import ./scenes {
+  book_at, collect, deliver, ennis, monday, outline, set_up, skip, with_server, withdraw,
 }
 
 test "a withdrawal doesn't book a job that the office's change put off" with scenarios {
