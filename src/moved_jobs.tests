@@ -1,8 +1,10 @@
 // A tank that was emptied can be recorded, whatever the office has done with its booking.
+import random
 import server/scenarios { TestClient }
+import ./audit
 import ./scenes {
   add_driver, add_job, book, book_at, collect, ledger, monday, outline, set_allowance, set_up, skip,
-  tuesday, with_server, withdraw,
+  tuesday, wednesday, with_server, withdraw,
 }
 
 fn status_of(office: TestClient, job: Str) -> Text { office.get("/jobs/{job}").text_at("status") }
@@ -51,5 +53,69 @@ test "the office may report any job, and a driver only one that was theirs on th
     expect office.delete("/jobs/{ids[0]}/booking").status() == 204
     expect skip(pat, ids[0], day).text_at("error") == "not_on_day"
     expect collect(pat, ids[0], 4000, day).status() == 200
+  })
+}
+
+// As in "2027-03-01/volvo".
+fn day_of(office: TestClient, job: Str) -> Text? {
+  reply = office.get("/jobs/{job}")
+  if reply.text_at("status") == "waiting" { return none }
+  "{reply.text_at("day.date")}/{reply.text_at("day.tanker")}"
+}
+
+const dates = [monday, tuesday, wednesday]
+const tankers = ["volvo", "wee"]
+
+// How many times the sheets have the job as a stop, and as a report.
+fn count_mentions(office: TestClient, job: Str) -> List<Int> {
+  replies = dates.map(date => office.get("/days/{date}"))
+  ["stops", "reports"].map(part => {
+    replies.sum(reply => [0, 1].sum(at => reply.json_at("days.{at}.{part}").count(job)))
+  })
+}
+
+test "a collection is recorded once, for the office or a driver who had the job on the day"
+    with scenarios {
+  set_time_limit(120s)
+  var rng = random.new(u64(each(0..16)))
+  with_server(() => {
+    office = set_up()
+    drivers = [add_driver(office, "pat", "volvo"), add_driver(office, "sean", "wee")]
+    ids = List.filled_by(6, _ => add_job(office, "a", 500))
+
+    // Each job, with each day that still had it once that day had begun.
+    var had = Set<(Text, Text)>()
+    for step in 0..80 {
+      if step == 40 { scenarios.move_clock(24h) }
+      (today, id, which) = (step / 40, ids[rng.below(ids.size)], rng.below(2))
+      if day_of(office, id) is some(own) and own < dates[today + 1] { had.add((id, own)) }
+      (tanker, date) = (tankers[which], rng.below(today + 1))
+      day = "{dates[date]}/{tanker}"
+      match rng.below(8) {
+        0..=2 => expect book(office, id, dates[rng.below(3)], tanker).status() is 200 | 409
+        3 => expect office.delete("/jobs/{id}/booking").status() is 204 | 409
+        4 | 5 => {
+          count = office.get("/days/{day}").int_at("reports.size")
+          if count > 0 { expect withdraw(office, count, day).status() is 200 | 409 }
+        }
+        else => {
+          todays = office.get("/days/{dates[today]}/{tanker}")
+          (is_office, was_done) = (rng.below(4) == 0, status_of(office, id) == "done")
+          reply = collect(if is_office { office } else { drivers[which] }, id, 500, day, "09:00")
+          if date < today and todays.int_at("reports.size") > 0 {
+            expect reply.text_at("error") == "out_of_order"
+          } else if not is_office and not had.has((id, day)) {
+            expect reply.text_at("error") == "not_on_day"
+          } else if was_done {
+            expect reply.text_at("error") == "done"
+          } else {
+            expect reply.status() == 200 and status_of(office, id) == "done"
+            expect day_of(office, id) == day and count_mentions(office, id) == [0, 1]
+          }
+        }
+      }
+    }
+
+    audit.check_history(office, [monday, tuesday])
   })
 }
