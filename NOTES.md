@@ -20,10 +20,6 @@
   since a driver with no signal may be on time. So a sheet can show an unloading whose time has
   passed, at a plant that has closed since. Nor does a withdrawal, or a late report of an earlier
   day, bring today's start up to the present.
-- **What if a driver empties a tank that the office has just moved or canceled?** Here the report is
-  refused, so the ledger and the plan don't know of those liters until the office books the job on
-  that day again, which it can only do that day, and if it fits. The other way is to accept a
-  report of any job.
 - **How far back may a driver withdraw reports?** Here there's no limit: one at a time, last first,
   whoever made them. It could be left to the office after a day or so.
 - **Can one tank be emptied in two visits?** Here it can't, so a tank that's bigger than a tanker
@@ -38,7 +34,9 @@
 5. A tanker is only sent to unload while the plant is open, and the whole fleet's plans never take a
    plant past its daily allowance.
 6. A job is never lost or booked twice: it's on exactly one day, or done, or back with the office.
-7. Only the office changes the bookings, and a driver only sees and reports their own tanker's days.
+   It's collected once at most, and once it's done it's among no day's stops.
+7. Only the office books and moves jobs, and a driver only sees and reports their own tanker's days.
+   A driver can't report a job that was never on that day of their tanker.
 
 ## Other rules that a user would notice
 - A travel time is the same both ways, and is for roads that every tanker can use. A trip takes the
@@ -56,7 +54,10 @@
   put off. It isn't booked again until the office does so.
 - A job is never put off while what's left of its day's plan can still be done. Taking a job off
   today keeps the other stops until the driver next reports, and a later day is planned afresh.
-- Unbooking a job that was put off makes it `waiting`, and its driver can no longer report it.
+- Unbooking a job that was put off makes it `waiting`.
+- For its driver's report, a job also counts as moved from a day if it had been put off from there
+  first, or if a report on another day took it away.
+- Reporting a job that's done gets `done`, or `not_on_day` if the caller couldn't report it anyway.
 - A booking for today is planned from the present time, and from where the tanker last reported.
   After a report, the day is planned from the report's time.
 - A load that's aboard takes a plant's allowance from other tankers' visits, if it has nowhere else
@@ -65,7 +66,8 @@
 - A stuck load is tried again whenever today's plans change, and comes before a new booking. A plant
   with no road back to the yard can't take it.
 - Later days are planned from an empty tanker. If one begins with a load, it's planned again that
-  morning, which may put off jobs.
+  morning, which may put off jobs. Late reports can still correct that load and keep the jobs, until
+  something else is saved for today, or one of them takes a job off today while a tanker is stuck.
 - A driver may report stops in any order, and a job that was put off from the day. A delivery is
   recorded even if it's outside the plant's hours or over its allowance.
 - A report is refused if it would leave less than nothing or more than the capacity aboard, or if

@@ -66,6 +66,12 @@ Each of those writes replies with the revised sheet. Everyone also has `POST /lo
 `password`), `POST /logout` and `PUT /password` (`old_password`, `password`), and there's a
 `GET /healthz`.
 
+A driver may also report the collection of a job that the office moved or unbooked from that
+tanker's day, if it did so on that date or later. The office may report the collection of any job
+that isn't done, on any tanker's day. The job is then done there, and is taken off any other day.
+Withdrawing the report leaves it `put_off` from the reported day. **A job that was removed can't be
+reported:** the office should enter it again, and report that one.
+
 ## What's proved, and what isn't
 
 **Proved of the saved data, for every route** (src/invariants.stet). These hold on a new server, and
@@ -77,7 +83,8 @@ no request can make them false:
   fleet's plans and deliveries for that date are within the plant's allowance.
 - Each ledger has the totals of its tanker's reports, and liters collected equal liters delivered
   plus liters aboard.
-- A day only has jobs that are booked on it, so no job is on two days.
+- A day only has jobs that are booked on it, so no job is on two days, and one that's done is among
+  no day's stops.
 
 A `stuck` day has no plan, so the first two say nothing of it. They judge a plan by the load that it
 starts from, which for a later day is none, and by its own times, which may have passed. The proofs
@@ -97,7 +104,8 @@ That it's given the right travel times, start, shift and minutes at each job is 
 **Also proved:** a ledger accepts an entry just when that leaves the load between empty and the
 capacity that it's given. Carrying loads over to today leaves each tanker's day starting from its
 ledger's load. A sheet, including the reply to a report, is only made for the office or the tanker's
-driver.
+driver. A report is refused if its job is done. A driver's is also refused unless the job is booked on
+that day, put off from it, or noted as taken off it. Which days are noted is only tested.
 
 **Checked on every change, before it's saved** (src/rules.stet):
 
@@ -105,7 +113,8 @@ driver.
   giving up their visits. It has no visits.
 - A booked job is on its day and in its plan, and a job is done just if it has one report of its
   collection.
-- A day that's saved for today starts from its ledger's load.
+- A day that's saved for today starts from its ledger's load. If a late report takes a job off it,
+  it may keep the load that it had, until the next request plans it again.
 - No day grows past 30 jobs.
 - The load, lane, hours, allowance and ledger rules again, by separate code.
 

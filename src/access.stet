@@ -4,8 +4,10 @@ import server/http { SignedIn }
 import ./accounts { Role }
 import ./state { State, Tanker }
 
+pub fn is_office(caller: SignedIn<Text>) -> Bool { caller.role >= Int(Role.office) }
+
 pub fn may_use(caller: SignedIn<Text>, tanker: Tanker) -> Bool {
-  caller.role >= Int(Role.office) or tanker.driver == caller.id
+  is_office(caller) or tanker.driver == caller.id
 }
 
 // Another driver's tanker gets 404, as if it didn't exist.

@@ -41,6 +41,13 @@ pub proof fn no_job_is_on_two_days(state: State, today: Date, one: DayKey, other
   claim every id in day_of(state, one).jobs { not day_of(state, other).jobs.has(id) }
 }
 
+pub proof fn no_done_job_is_visited(state: State, today: Date, key: DayKey, id: Text) {
+  require is_valid(state, today), state.jobs.row(id) is some(job) and job.status is :done(_)
+  claim if day_of(state, key).plan is some(plan) {
+    every stop in plan.stops { stop.task != :collect(id) }
+  }
+}
+
 // A day with no plan sends its tanker nowhere. Whether it may have none is left to rules.stet.
 pub spec fn is_safe(state: State, key: DayKey) -> Bool {
   opaque

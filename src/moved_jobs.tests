@@ -1,5 +1,6 @@
 // A tank that was emptied can be recorded, whatever the office has done with its booking.
 import random
+import tasks
 import server/scenarios { TestClient }
 import ./audit
 import ./scenes {
@@ -53,6 +54,62 @@ test "the office may report any job, and a driver only one that was theirs on th
     expect office.delete("/jobs/{ids[0]}/booking").status() == 204
     expect skip(pat, ids[0], day).text_at("error") == "not_on_day"
     expect collect(pat, ids[0], 4000, day).status() == 200
+  })
+}
+
+test "late reports of a job that was moved to today don't put off today's other jobs"
+    with scenarios {
+  with_server(() => {
+    office = set_up()
+    _ = set_allowance(office, 8000)
+    pat = add_driver(office, "pat", "volvo")
+    ids = book_at(office, monday, ["a", "b"]) + book_at(office, tuesday, ["c"])
+    scenarios.move_clock(24h)
+    expect book(office, ids[1], tuesday).status() == 200
+    for id in ids[..2] { expect collect(pat, id, 4000, at: "12:00").status() == 200 }
+    expect scenes.deliver(pat, 8000, at: "15:00").status() == 200
+    expect outline(office.get("/days/{tuesday}/volvo")) == "c:4000 ennis:0"
+  })
+}
+
+test "a late report of a job that was moved to today is recorded while another tanker is stuck"
+    with scenarios {
+  with_server(() => {
+    office = set_up()
+    _ = office.put("/tankers/wee", scenes.volvo)
+    _ = set_allowance(office, 8000)
+    id = book_at(office, monday, ["a"])[0]
+    scenarios.move_clock(24h)
+    _ = book(office, id, tuesday, "volvo")
+    expect collect(office, add_job(office, "a", 1), 8300, "{tuesday}/wee").text_at("status")
+      == "stuck"
+    expect collect(office, id, 1000, at: "12:00").status() == 200
+    expect outline(office.get("/days/{tuesday}/volvo")) == "ennis:0"
+    expect audit.check_date(office, tuesday, 9 * 60) == 1
+  })
+}
+
+test "when both drivers of a job that was moved report it at once, it counts once" with scenarios {
+  with_server(() => {
+    office = set_up()
+    drivers = [add_driver(office, "pat", "volvo"), add_driver(office, "sean", "wee")]
+    id = book_at(office, monday, ["a"])[0]
+    expect book(office, id, monday, "wee").status() == 200
+    statuses = simulate(only: [], () => {
+      tasks.map_index(2, i => collect(drivers[i], id, 4000, "{monday}/{tankers[i]}").status())
+    })
+
+    expect statuses.sorted() == [200, 409] and count_mentions(office, id) == [0, 1]
+  })
+}
+
+test "a job that was removed can't be reported, but one that's entered again can" with scenarios {
+  with_server(() => {
+    office = set_up()
+    id = book_at(office, monday, ["a"])[0]
+    _ = office.delete("/jobs/{id}")
+    expect collect(office, id, 4000).text_at("error") == "not_on_day"
+    expect outline(collect(office, add_job(office, "a", 4000), 4000)) == "ennis:0"
   })
 }
 

@@ -10,6 +10,10 @@ pub spec fn is_on_no_day(state: State, id: Str) -> Bool {
   every key: DayKey { not day_of(state, key).jobs.has(id) }
 }
 
+pub spec fn is_on_no_other_day(state: State, key: DayKey, id: Str) -> Bool {
+  every other: DayKey { other == key or not day_of(state, other).jobs.has(id) }
+}
+
 // The day would be safe with this plan in place of its own.
 pub spec fn may_adopt(state: State, key: DayKey, load: Int, jobs: [Text], plan: Plan) -> Bool {
   suits_tanker(state, key, load, plan)

@@ -6,15 +6,17 @@ import time { Date }
 import server/http { Request, Response, SignedIn, Staff }
 import server/verbs { Verbs }
 import ./access
+import ./accounts { Role }
 import ./hours { ClockTime, Minute, Now }
 import ./invariants {
-  bookings_agree, breaks_nothing, is_revision, is_safe, is_valid, ledgers_agree, only_upsets,
+  bookings_agree, breaks_nothing, is_on_no_other_day, is_revision, is_safe, is_valid, ledgers_agree,
+  only_upsets,
 }
 import ./plan { Plan }
 import ./revisions
 import ./schedule { Planner }
 import ./sheets
-import ./state { database, Day, DayKey, Event, Report, State, Status, max_jobs_in_a_day }
+import ./state { database, Day, DayKey, Event, Job, Report, State, Status, max_jobs_in_a_day }
 import ./units { Liters, Name, SomeLiters }
 
 const max_reports_in_a_day = 200
@@ -65,7 +67,7 @@ fn report_skip(caller: Caller, request: Request, date: Date, name: Name, sent: S
 }
 
 fn report(caller: Caller, request: Request, key: DayKey, event: Event, at: ClockTime?) -> Response {
-  change_day(caller, request, key, (state, now) => record(edit state, now, key, event, at))
+  change_day(caller, request, key, (state, now) => record(edit state, now, key, caller, event, at))
 }
 
 // A late report is about to correct the load that was left overnight. So today isn't planned from
@@ -85,23 +87,55 @@ fn change_day(
   })
 }
 
-fn record(edit state: State, now: Now, key: DayKey, event: Event, at: ClockTime?) {
+fn record(edit state: State, now: Now, key: DayKey, caller: Caller, event: Event, at: ClockTime?) {
   claim if succeeds and is_valid(old state, now.date) { is_valid(state, now.date) }
   claim identical(state.tankers, old state.tankers)
+  claim if succeeds and event.job() is some(id) {
+    (old state).jobs.row(id) is some(job)
+      and job.status is not :done(_)
+      and (caller.role > Int(Role.driver) or job.is_open_on(key) or job.taken_off.has(key))
+  }
 
   check_is_latest_day(state, now, key)
-  var day = state.day(key)
+  day = state.day(key)
   if day.reports.size >= max_reports_in_a_day {
     fail error.conflict("the day has too many reports")
   }
 
   left_at = time_of_report(day, now, key.date, at)
   place = match event {
-    :collected(job, _) | :skipped(job) => place_of_open_job(state, key, job)
+    :collected(id, _) | :skipped(id) => reportable_job(state, key, caller, event, id).details.place
     :delivered(plant, _) =>
       error.check_field("plant", state.plants.get(plant), "isn't a plant").place
   }
 
+  var was_booked_today = false
+  if event.job() is some(id) and not state.job(id).is_open_on(key) {
+    var planner = Planner(state, now)
+    was_booked_today = state.job(id).status is :booked(other) and other.date == now.date
+    revisions.take_off_day(edit planner, edit state, id)
+  }
+
+  add_report(edit state, now, key, event, place, left_at)
+
+  // A late report leaves today's loads to the next request, unless a stuck one may gain by it.
+  if key.date < now.date and was_booked_today and not state.stuck_on(now.date).is_empty() {
+    var planner = Planner(state, now)
+    revisions.carry_over(edit state, now.date)
+    _ = revisions.retry_stuck(edit planner, edit state)
+  }
+}
+
+fn add_report(edit state: State, now: Now, key: DayKey, event: Event, place: Str, left_at: Minute) {
+  claim if succeeds
+      and is_valid(old state, now.date)
+      and (if event.job() is some(id) { is_on_no_other_day(old state, key, id) }) {
+    is_valid(state, now.date)
+  }
+
+  claim identical(state.tankers, old state.tankers)
+
+  var day = state.day(key)
   day.load = post(edit state, key, event.liters_collected(), event.liters_delivered())
   day.reports.push(Report { event, place, at: left_at, jobs: day.jobs, not_before: day.not_before })
   jobs_before = day.jobs
@@ -233,13 +267,15 @@ fn time_of_report(day: Day, now: Now, date: Date, at: ClockTime?) -> Minute {
   minute
 }
 
-// A job that was put off from this day counts too, since a driver with no signal may have done it
-// before hearing of that.
-fn place_of_open_job(state: State, key: DayKey, id: Str) -> Text {
+// A driver may have emptied a tank before hearing that its job was put off, moved or unbooked.
+fn reportable_job(state: State, key: DayKey, caller: Caller, event: Event, id: Str) -> Job {
   job = state.jobs.get(id) else fail not_on_day()
-  if job.status == :done(key) { fail error.conflict("the job is already done", code: "done") }
-  if not job.is_open_on(key) { fail not_on_day() }
-  job.details.place
+  if job.day() != key {
+    may_collect = access.is_office(caller) or job.taken_off.has(key)
+    if event is :skipped(_) or not may_collect { fail not_on_day() }
+  }
+
+  state.unfinished_job(id)
 }
 
 fn not_on_day() -> error.Error {

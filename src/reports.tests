@@ -105,14 +105,15 @@ test "a delivery that uses another tanker's share of an allowance revises its da
 test "a report that can't be true is refused, and changes nothing" with scenarios {
   with_server(() => {
     office = set_up()
-    sean = add_driver(office, "sean", "wee")
+    (pat, sean) = (add_driver(office, "pat", "volvo"), add_driver(office, "sean", "wee"))
     ids = book_at(office, monday, ["a", "b"]) + book_at(office, tuesday, ["c"])
     before = collect(office, ids[0], 4000, at: "08:50")
     expect collect(office, ids[0], 4000).text_at("error") == "done"
     expect collect(office, ids[1], 5001).text_at("error") == "impossible_load"
     expect deliver(office, 4001).text_at("error") == "impossible_load"
     expect office.put("/tankers/volvo", volvo.replace("9000", "3999")).status() == 409
-    expect collect(office, ids[2], 1).text_at("error") == "not_on_day"
+    expect collect(pat, ids[2], 1).text_at("error") == "not_on_day"
+    expect scenes.skip(office, ids[2]).text_at("error") == "not_on_day"
     expect collect(office, ids[2], 1, "{tuesday}/volvo").text_at("error") == "future"
     expect deliver(office, 1, at: "09:30").text_at("error") == "future"
     expect deliver(office, 1, at: "08:49").text_at("error") == "out_of_order"

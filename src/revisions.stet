@@ -240,11 +240,22 @@ fn settle(edit state: State, key: DayKey, day: Day, found: Plan?) -> List<Text> 
   put_off
 }
 
-// Takes a job off the day that it's booked on or was put off from, if there is one.
 pub fn unbook(edit planner: Planner, edit state: State, id: Str) {
   claim is_revision(old state, state)
   claim if bookings_agree(old state) { is_on_no_day(state, id) }
 
+  was_booked = state.job(id).status is :booked(_)
+  take_off_day(edit planner, edit state, id)
+  if was_booked { _ = retry_stuck(edit planner, edit state) }
+}
+
+// Takes a job off the day that it's booked on or was put off from, if there is one. The allowance
+// that this frees isn't offered to the stuck loads yet.
+pub fn take_off_day(edit planner: Planner, edit state: State, id: Str) {
+  claim is_revision(old state, state)
+  claim if bookings_agree(old state) { is_on_no_day(state, id) }
+
+  state.remember_day(id, planner.now.date)
   if state.job(id).status is :put_off(_) { return state.set_status(id, :waiting) }
   :booked(key) = state.job(id).status else return
   var day = state.day(key)
@@ -257,8 +268,6 @@ pub fn unbook(edit planner: Planner, edit state: State, id: Str) {
     from_now = Day { ..planner.as_of_now(state, key), plan: day.plan }
     _ = replan(edit planner, edit state, key, from_now)
   }
-
-  _ = retry_stuck(edit planner, edit state)
 }
 
 // The reply to a change of the facts.

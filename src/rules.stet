@@ -21,8 +21,13 @@ pub fn guard(before: State, after: State, now: Now, edit tx: Tx) {
   dates = Set.of(upcoming.map(key => key.date))
   tx.guard_rule("plans keep within each allowance", dates.all(date => allowances_fit(after, date)))
 
-  starts_true = after.days.all_changes(before.days, (key, _, day) => {
-    key.date != today or (day?.load else 0) == after.ledger(key.tanker).aboard
+  starts_true = after.days.all_changes(before.days, (key, was, day) => {
+    load = day?.load else 0
+    key.date != today
+      or load == after.ledger(key.tanker).aboard
+      or (was is some(earlier)
+        and earlier.load == load
+        and has_job_done_before(after, earlier, today))
   })
 
   tx.guard_rule("today is planned from the load that's aboard", starts_true)
@@ -36,6 +41,11 @@ pub fn guard(before: State, after: State, now: Now, edit tx: Tx) {
     "a day has just the jobs that are booked on it",
     touched.all(key => jobs_match(after, key)),
   )
+}
+
+// Such a day loses its job to a late report. It keeps its load, since more of those may follow.
+fn has_job_done_before(state: State, day: Day, today: Date) -> Bool {
+  day.jobs.any(id => state.jobs.get(id)?.status is some(:done(key)) and key.date < today)
 }
 
 // The days that changed, and those whose jobs, tanker or plants did.

@@ -117,6 +117,23 @@ test "liters can't appear or vanish" {
   })
 }
 
+test "a late report may take its job off today, but can't make up today's load" {
+  (sunday, load) =
+    (DayKey { ..monday, date: Date { year: 2027, month: 2, day: 28 } }, each(0, 1, 2))
+  report = Report { event: :collected("job", 2), place: "yard", at: 0, jobs: [], not_before: 0 }
+  is_refused = breaks("aboard", state => {
+    var account = state.ledger("volvo")
+    is_recorded = account.record(2, 0, 4000)
+    state.ledgers.put("volvo", account)
+    state.days.put(sunday, Day { load: 2, reports: [report] })
+    state.days.put(monday, Day { load })
+    state.set_status("job", :done(sunday))
+    is_recorded
+  })
+
+  expect is_refused == (load == 1)
+}
+
 const wee = DayKey { ..monday, tanker: "wee" }
 
 // A day that only takes the load that's aboard to the plant.

@@ -115,6 +115,7 @@ pub data Job {
   details: Details,
   status: Status,
   taken_by_report: Int? = none,  // the number of the day's report that took it out of the plan
+  taken_off: List<DayKey> = [],  // the days that it was moved or unbooked from after they had begun
 }
 
 pub fn Job.is_open_on(self, key: DayKey) -> Bool {
@@ -294,6 +295,16 @@ pub fn State.set_status(edit self, id: Str, status: Status, by_report: Int? = no
   }
 
   @jobs.put(id, Job { ..job, status, taken_by_report })
+}
+
+// For a job that's about to be taken off its day. If that has begun, the tank may be empty already.
+pub fn State.remember_day(edit self, id: Str, today: Date) {
+  claim is_revision(old self, self)
+
+  job = @job(id)
+  if job.day() is some(key) and key.date <= today and not job.taken_off.has(key) {
+    @jobs.put(id, Job { ..job, taken_off: job.taken_off + [key] })
+  }
 }
 
 pub fn State.remove_job(edit self, id: Str) {
