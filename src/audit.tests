@@ -43,12 +43,9 @@ pub fn check_date(office: TestClient, date: Str, now: Int) -> Int {
       place = office.get("/jobs/{id}").text_at("details.place")
     }
 
-    if sheet.status == "stuck" {
-      facts.check_stuck(sheet, place, now)
-    } else {
-      facts.check_loads(sheet)
-      facts.check_times(sheet, place)
-    }
+    facts.check_loads(sheet)
+    facts.check_times(sheet, place)
+    if sheet.status == "stuck" { facts.check_stuck(sheet, place, now) }
   }
 
   facts.days.count(sheet => sheet.status == "stuck")
@@ -85,7 +82,7 @@ fn Facts.check_loads(self, sheet: Sheet) {
     expect 0 <= aboard <= tanker.capacity_liters
   }
 
-  expect aboard == 0
+  expect (aboard > 0) == (sheet.status == "stuck")
 }
 
 fn Facts.check_times(self, sheet: Sheet, origin: Str) {
@@ -116,29 +113,42 @@ fn Facts.check_times(self, sheet: Sheet, origin: Str) {
   if sheet.has_visits() { expect minute(finish) <= minute(tanker.shift.until) }
 }
 
-// No round of the plants could take the load, even if the other tankers gave up their visits.
+// No round of the plants could take more with the allowance that's free. Nor could one take the whole
+// load, even if the other stuck tankers gave up their shares, and the rest their visits.
 fn Facts.check_stuck(self, sheet: Sheet, place: Str, now: Int) {
-  expect sheet.stops.is_empty() and sheet.aboard_liters > 0
+  expect not sheet.has_visits()
+  free = @room_beside(sheet, (other, plant) => other.planned_for(plant))
+  expect sheet.stops.sum(stop => stop.liters) >= @most_liters(place, now, free)
   for gives_way in [false, true] {
-    var room = Map<Text, Int>()
-    for name, _ in @plants {
-      room[name] = @room_at(name) - @days.sum(other => {
-        if gives_way and other.has_visits() { other.aboard_liters } else { other.planned_for(name) }
-      })
-    }
+    room = @room_beside(sheet, (other, plant) => {
+      if other.status == "stuck" { return 0 }
+      if gives_way and other.has_visits() { other.aboard_liters } else { other.planned_for(plant) }
+    })
 
-    expect not @can_empty(sheet.aboard_liters, place, now, room)
+    expect @most_liters(place, now, room) < sheet.aboard_liters
   }
 }
 
-fn Facts.can_empty(self, liters: Int, place: Str, time: Int, room: Map<Text, Int>) -> Bool {
-  liters <= 0 or @plants.any((name, plant) => {
-    if room[name] <= 0 { return false }
-    begin = plant.first_slot(time + @trip(place, plant.place)) else return false
+// What each plant has left for the sheet's tanker, if each of the others takes its `share`.
+fn Facts.room_beside(self, sheet: Sheet, share: fn(Sheet, Str) -> Int) -> Map<Text, Int> {
+  others = @days.filter(other => other.tanker != sheet.tanker)
+  var room = Map<Text, Int>()
+  for name, _ in @plants { room[name] = @room_at(name) - others.sum(other => share(other, name)) }
+  room
+}
+
+// The most that any round of the plants could take.
+fn Facts.most_liters(self, place: Str, time: Int, room: Map<Text, Int>) -> Int {
+  var most = 0
+  for name, plant in @plants {
+    if room[name] <= 0 { continue }
+    begin = plant.first_slot(time + @trip(place, plant.place)) else continue
     var left = copy room
     left[name] = 0
-    @can_empty(liters - room[name], plant.place, begin + plant.unload_minutes, left)
-  })
+    most = max(most, room[name] + @most_liters(plant.place, begin + plant.unload_minutes, left))
+  }
+
+  most
 }
 
 // What the day's deliveries have left of an allowance.

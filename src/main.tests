@@ -8,7 +8,7 @@ import server/scenarios { Reply, TestClient, kill, start, wait }
 import server/two_worlds
 import ./audit
 import ./scenes {
-  add_driver, book_at, collect, deliver, ennis, monday, outline, set_up, tuesday, volvo,
+  add_driver, book_at, collect, deliver, ennis, monday, set_up, tuesday, volvo,
   with_server,
 }
 
@@ -227,7 +227,8 @@ fn expect_safe(office: TestClient, date: Str, tanker: Str, tally: Tally) {
     expect 0 <= aboard <= fleet.int_at("tankers.{tanker}.capacity_liters")
   }
 
-  expect aboard == 0 or (sheet.text_at("status") == "stuck" and outline(sheet) == "")
+  expect aboard == 0
+    or (sheet.text_at("status") == "stuck" and not sheet.json_at("stops").contains("collect"))
 }
 
 // A request that broke one of the store's rules would get 500.
