@@ -23,6 +23,35 @@ pub data Problem {
   travel: List<List<Minutes?>>,
 }
 
+// The problem of unloading just `liters`, while the rest of the load stays aboard. Returns none if
+// that's nothing, or if the rest would fill the tanker.
+pub fn Problem.unloading_only(self, liters: Int) -> Problem? {
+  require liters <= @aboard
+  claim if result is some(part) { is_stricter(part, self) }
+
+  capacity = try SomeLiters.of(@capacity - (@aboard - liters))
+  Problem { ..self, capacity, aboard: try SomeLiters.of(liters) }
+}
+
+// The problem in which no plant takes more than `earlier` sent it.
+pub fn Problem.within_shares_of(self, earlier: Plan) -> Problem {
+  claim is_stricter(result, self)
+
+  var outlets = Map<Text, Outlet>()
+  for name, outlet in @outlets {
+    invariant every known, kept in outlets {
+      @outlets.get(known) is some(whole)
+        and kept.room <= whole.room
+        and identical(kept, Outlet { ..whole, room: kept.room })
+    }
+
+    share = earlier.stops.sum(stop => stop.liters_for(name))
+    outlets[name] = Outlet { ..outlet, room: min(outlet.room, share) }
+  }
+
+  Problem { ..self, outlets }
+}
+
 pub type Task = collect(job: Text) | unload(plant: Text)
 
 // `begin` is later than `arrive` if the tanker waits for a plant to open.
@@ -200,12 +229,22 @@ fn Problem.stop_for(self, task: Task, arrive: Minute, aboard: Int, earlier: [Sto
   }
 }
 
-// The tanker is never overfull and ends empty, and no plant is sent more than it has room for.
+// The plan breaks no limit, and ends with the tanker empty.
 pub spec fn keeps_limits(problem: Problem, plan: Plan) -> Bool {
+  breaks_no_limit(problem, plan) and load_after(problem, plan.stops) == 0
+}
+
+pub spec fn is_stricter(problem: Problem, than: Problem) -> Bool {
+  every plan: Plan {
+    if breaks_no_limit(problem, plan) { breaks_no_limit(than, plan) }
+  }
+}
+
+// The tanker is never overfull, and no plant is sent more than it has room for.
+pub spec fn breaks_no_limit(problem: Problem, plan: Plan) -> Bool {
   every done in 0..=plan.stops.size {
     0 <= load_after(problem, plan.stops[..done]) <= problem.capacity
   }
-    and load_after(problem, plan.stops) == 0
     and every stop in plan.stops { suits_its_site(problem, stop) }
     and every name, outlet in problem.outlets { unloaded_at(name, plan.stops) <= outlet.room }
 }

@@ -3,7 +3,7 @@
 // It goes through the jobs in order, and keeps each way of getting that far that no other way
 // beats.
 // It only proposes the tasks: `plan.drive` has the last word on them.
-import ./plan { drive, keeps_limits, Outlet, Plan, Problem, Task, Visit }
+import ./plan { breaks_no_limit, drive, keeps_limits, Outlet, Plan, Problem, Task, Visit }
 import ./units { max_plants }
 
 // How many ways are kept at each stage. Unless allowances are tight there are only a few, and the
@@ -88,6 +88,29 @@ pub fn best_plan_with(problem: Problem, jobs: [Text], new: Str) -> Plan? {
   // In a tie the new job goes last, so that the others keep their times.
   best = try endings.reversed().min_by(ending => (ending.finish, ending.driving))
   plan_for(problem, search.tasks_for(best))
+}
+
+// For a load that can't all be unloaded: the round of the plants that takes the most of it, and
+// then is home soonest and drives least. Returns none if no plant can take any.
+pub fn best_round(problem: Problem) -> Plan? {
+  claim if result is some(found) { breaks_no_limit(problem, found) }
+
+  var search = Search(problem, usual_width(0))
+  ways = search.set_out()
+  endings = ways.kept.filter_map(at => search.ending(at))
+  best = try endings.min_by(each => (search.trail[each.way].aboard, each.finish, each.driving))
+  part = try problem.unloading_only(problem.aboard - search.trail[best.way].aboard)
+  plan_for(part, search.tasks_for(best))
+}
+
+// A round of the plants that `earlier` went to, which unloads as much as they'll now take.
+pub fn same_round(problem: Problem, earlier: Plan?) -> Plan? {
+  claim if result is some(found) { breaks_no_limit(problem, found) }
+
+  tasks = try earlier?.tasks()
+  room =
+    problem.outlets.map((name, outlet) => if tasks.has(:unload(name)) { outlet.room } else { 0 })
+  remainder(try problem.unloading_only(min(problem.aboard, room.sum())), [], earlier)
 }
 
 fn plan_for(problem: Problem, tasks: [Task]) -> Plan {
@@ -238,13 +261,18 @@ fn Search.after_unloading(self, from: Size, position: Size) -> Way? {
 // The best of the ways that can go home empty from here.
 fn Search.best_ending(self, ways: Ways, deadline: Int?) -> Ending? {
   endings = ways.kept.filter_map(at => {
-    way = @trail[at]
-    leg = try @problem.travel[way.site][@problem.yard]
-    if way.aboard > 0 or (deadline is some(end) and way.time + leg > end) { return none }
-    Ending { way: at, finish: way.time + leg, driving: way.driving + leg }
+    ending = try @ending(at)
+    if @trail[at].aboard > 0 or (deadline is some(end) and ending.finish > end) { return none }
+    ending
   })
 
   endings.min_by(ending => (ending.finish, ending.driving))
+}
+
+fn Search.ending(self, at: Size) -> Ending? {
+  way = @trail[at]
+  leg = try @problem.travel[way.site][@problem.yard]
+  Ending { way: at, finish: way.time + leg, driving: way.driving + leg }
 }
 
 fn Search.tasks_for(self, ending: Ending) -> List<Task> {

@@ -119,17 +119,13 @@ fn every_ending(problem: Problem, jobs: [Text], here: Position) -> List<(Int, In
   endings
 }
 
-fn model_best(problem: Problem, jobs: [Text]) -> (Int, Int)? {
+fn setting_out(problem: Problem) -> Position {
   room = Map.of_pairs(problem.outlets.map((name, outlet) => (name, Int(outlet.room))))
-  start = Position {
-    site: problem.origin,
-    time: problem.start,
-    driving: 0,
-    aboard: problem.aboard,
-    room,
-  }
+  Position { site: problem.origin, time: problem.start, driving: 0, aboard: problem.aboard, room }
+}
 
-  every_ending(problem, jobs, start)
+fn model_best(problem: Problem, jobs: [Text]) -> (Int, Int)? {
+  every_ending(problem, jobs, setting_out(problem))
     .filter(ending => jobs.is_empty() or (problem.shift_end is some(end) and ending.0 <= end))
     .min()
 }
@@ -170,4 +166,51 @@ test "a search that has to drop ways still gives a safe plan, and never beats th
   expect drive(problem, narrow.tasks()) == narrow
   expect model_best(problem, narrow.jobs()) is some(best)
     and best <= (narrow.finish, narrow.driving)
+}
+
+// The model tries every order of every choice of plants, and returns each (liters left, finish,
+// driving).
+fn every_round(problem: Problem, here: Position) -> List<(Int, Int, Int)> {
+  legs = problem.travel[here.site].map(leg => leg else panic("the streets are joined"))
+  home = legs[problem.yard]
+  var rounds: List<(Int, Int, Int)> = [(here.aboard, here.time + home, here.driving + home)]
+  for name, outlet in problem.outlets {
+    liters = min(here.aboard, here.room[name])
+    for window in outlet.windows {
+      time = max(here.time + legs[outlet.site], window.from) + outlet.minutes
+      if liters == 0 or time > window.until { continue }
+      var next = Position { ..here, site: outlet.site, time, aboard: here.aboard - liters }
+      next.driving += legs[outlet.site]
+      next.room[name] = 0
+      rounds.append(every_round(problem, next))
+    }
+  }
+
+  rounds
+}
+
+test "the round of up to five plants agrees with trying everything" (seed: u64) {
+  var rng = random.new(seed)
+  var problem = Problem { ..random_day(seed), aboard: 9000, visits: Map(), outlets: Map() }
+  for at in 0..=rng.below(5) {
+    opens = 8 + rng.below(2)
+    problem.outlets["plant{at}"] = plant(1 + at, rng.below(4) * 1000, opens, opens + rng.below(4))
+  }
+
+  best = every_round(problem, setting_out(problem)).filter(round => round.0 < 9000).min()
+  found = best_round(problem)
+  expect found.map(it => (9000 - it.stops.sum(stop => stop.liters), it.finish, it.driving)) == best
+  expect same_round(problem, found) == found
+}
+
+test "a round takes what its plants now have room for, unless it's held to its earlier shares" {
+  var problem = Problem { ..three_houses(), aboard: 6000, origin: 4 }
+  problem.outlets = Map.of_pairs([("near", plant(1, 3000)), ("other", plant(2, 2000))])
+  earlier = best_round(problem) else panic("the plants have room")
+  problem.outlets["near"].room = 3500
+  expect outline(same_round(problem, earlier)) == "other:2000 near:3500"
+  problem.outlets["other"].room = 0
+  expect outline(same_round(problem.within_shares_of(earlier), earlier)) == "near:3000"
+  problem.travel[1][problem.yard] = none
+  expect best_round(problem) is none
 }
