@@ -3,16 +3,12 @@
 ## Open questions
 - **What does "cheapest" count?** The spec gives no prices. Here it's the minutes that a job adds to
   the tanker's working day, waiting included, and then the minutes of driving. Gate fees don't count.
-- **What if the actual volumes leave a load that no plant can take that day?** A report is a fact,
-  so it's recorded. The day is then shown as `stuck`, with no more visits, and the next day is
-  planned from the load that's still aboard. This is the one way that a day can end with a load,
-  apart from a driver who doesn't report a delivery.
+- **Does a stuck tanker's share give way to a job that's already booked?** The share is kept
+  against new bookings, and nobody's job may be put off for it. So here it also shrinks when a cut, a
+  fuller tank or a withdrawal would otherwise cost another tanker a job.
 - **Should a loaded tanker be sent to another plant, to free an allowance for a stuck one?** Here it
   isn't. Other tankers give up visits, but each takes what it has aboard to the plant that suits it.
   Nor does a tanker set out before its shift to reach a plant that closes early.
-- **Should a stuck tanker unload the part that the plants will take?** Here it's only sent to unload
-  if it can end empty. So a load that's more than all of a day's allowances stays stuck, and loses
-  its tanker's jobs each morning, until the driver reports a part delivery of their own accord.
 - **Should tomorrow allow for a load that's stuck today?** Here its sheet and its offers suppose an
   empty tanker until midnight, so a sheet that's printed the evening before could overfill it. The
   other way is to put off tomorrow's jobs at once, for a load that may still find a plant.
@@ -27,8 +23,8 @@
 
 ## Rules that must always hold
 1. A tanker is never planned to carry more than it holds.
-2. Every planned day ends with the tanker empty. A day is only `stuck` while no plant can take its
-   load.
+2. Only a `stuck` day is planned to end with a load, and it has no visits. A day is only `stuck`
+   while the plants can't take its whole load.
 3. A tanker is never sent down a lane that's too narrow for it.
 4. Liters collected always equal liters delivered plus liters still aboard.
 5. A tanker is only sent to unload while the plant is open, and the whole fleet's plans never take a
@@ -65,6 +61,10 @@
   keeps its earlier start and loses all of its visits.
 - A stuck load is tried again whenever today's plans change, and comes before a new booking. A plant
   with no road back to the yard can't take it.
+- A stuck tanker keeps its plants and times while it can, and unloads more or less as their room
+  changes. It's sent another way, from the present, only if that's better.
+- Allowance that comes free goes to the stuck tanker that has just reported, and then to the others
+  in the order of their names. A job that's moved within today gets its allowance before they do.
 - Later days are planned from an empty tanker. If one begins with a load, it's planned again that
   morning, which may put off jobs. Late reports can still correct that load and keep the jobs, until
   something else is saved for today, or one of them takes a job off today while a tanker is stuck.

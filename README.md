@@ -66,6 +66,12 @@ Each of those writes replies with the revised sheet. Everyone also has `POST /lo
 `password`), `POST /logout` and `PUT /password` (`old_password`, `password`), and there's a
 `GET /healthz`.
 
+A day is `stuck` if the plants can't take its whole load. It then has no visits. The tanker unloads
+as many liters as they can still take and goes home, by the way that's home soonest and then drives
+least, and has no stops if they can take nothing. It uses only allowance that no other plan or
+delivery has. It keeps that against new bookings, but gives it up to a load that could then go whole,
+or to a job that would otherwise be put off. What's left aboard is planned next morning.
+
 A driver may also report the collection of a job that the office moved or unbooked from that
 tanker's day, if it did so on that date or later. The office may report the collection of any job
 that isn't done, on any tanker's day. The job is then done there, and is taken off any other day.
@@ -77,8 +83,9 @@ reported:** the office should enter it again, and report that one.
 **Proved of the saved data, for every route** (src/invariants.stet). These hold on a new server, and
 no request can make them false:
 
-- Each plan from today on never has more aboard than its tanker holds, ends empty, and uses no lane
-  that's too narrow. That's by the tanker and the jobs as they're stored now.
+- Each plan from today on never has more aboard than its tanker holds, and uses no lane that's too
+  narrow. That's by the tanker and the jobs as they're stored now. It ends empty, or else it has no
+  visits and its day's status is `stuck`.
 - It only unloads while the plant is open. Wherever a tanker is still sent to unload, the whole
   fleet's plans and deliveries for that date are within the plant's allowance.
 - Each ledger has the totals of its tanker's reports, and liters collected equal liters delivered
@@ -86,10 +93,10 @@ no request can make them false:
 - A day only has jobs that are booked on it, so no job is on two days, and one that's done is among
   no day's stops.
 
-A `stuck` day has no plan, so the first two say nothing of it. They judge a plan by the load that it
+The first two cover a `stuck` day's unloadings like any others. They judge a plan by the load that it
 starts from, which for a later day is none, and by its own times, which may have passed. The proofs
 trust the store's library, and the code that finds today's date and a date's weekday. They suppose
-that the date never goes back. Turning a saved plan into a sheet is only tested.
+that the date never goes back. The rest of turning a saved plan into a sheet is only tested.
 
 **Proved of the check that every plan comes from** (`drive` in src/plan.stet), for the facts that
 it's given:
@@ -110,7 +117,7 @@ that day, put off from it, or noted as taken off it. Which days are noted is onl
 **Checked on every change, before it's saved** (src/rules.stet):
 
 - A day is only `stuck` if no one plant could still take its whole load, even with the other tankers
-  giving up their visits. It has no visits.
+  giving up their visits, and the stuck ones their shares. It has no visits.
 - A booked job is on its day and in its plan, and a job is done just if it has one report of its
   collection.
 - A day that's saved for today starts from its ledger's load. If a late report takes a job off it,
@@ -123,13 +130,17 @@ that day, put off from it, or noted as taken off it. Which days are noted is onl
 - That a fit is found when there is one and is the cheapest, against trying every way on small
   random days. When several plants' allowances are all nearly used up, the search keeps only the
   most promising plans, so it can miss a fit or the very cheapest one.
-- That a `stuck` load couldn't be shared among several plants either, and that the sheets' times
-  agree with the stored roads. src/audit.tests works both out afresh after each step of random busy
-  days.
+- That a stuck tanker unloads the most liters, and then is home soonest, against trying every round
+  of up to five plants. **If more than five plants have room, the search can miss the most liters,**
+  or the quickest order, since it keeps only the 256 earliest ways at each stop.
+- That a `stuck` load couldn't be shared among several plants either, that no more of it could go,
+  and that the sheets' times agree with the stored roads. src/audit.tests works those out afresh
+  after each step of random busy days.
 - Who may call what, and that nothing a driver is sent depends on the names or addresses of another
   tanker's customers. A driver's plan can show how much of a shared allowance is left.
 - Which jobs a revision puts off. On random tight days, none is lost to a report that keeps to the
-  sheet, a cancellation or a bigger allowance. A withdrawal gives back just what its report took.
+  sheet, a cancellation, a bigger allowance or a stuck tanker's share. A withdrawal gives back just
+  what its report took.
 - That an offer is what booking gives, the load on a past day's sheet, and what survives a crash.
 
 With every quota full and tight allowances, a booking took 0.1 s, revising every plan under 1 s, and

@@ -113,8 +113,8 @@ fn Facts.check_times(self, sheet: Sheet, origin: Str) {
   if sheet.has_visits() { expect minute(finish) <= minute(tanker.shift.until) }
 }
 
-// No round of the plants could take more with the allowance that's free. Nor could one take the whole
-// load, even if the other stuck tankers gave up their shares, and the rest their visits.
+// No round of the plants could take more with the allowance that's free. Nor could one take the
+// whole load, even if the other stuck tankers gave up their shares, and the rest their visits.
 fn Facts.check_stuck(self, sheet: Sheet, place: Str, now: Int) {
   expect not sheet.has_visits()
   free = @room_beside(sheet, (other, plant) => other.planned_for(plant))
@@ -133,7 +133,10 @@ fn Facts.check_stuck(self, sheet: Sheet, place: Str, now: Int) {
 fn Facts.room_beside(self, sheet: Sheet, share: fn(Sheet, Str) -> Int) -> Map<Text, Int> {
   others = @days.filter(other => other.tanker != sheet.tanker)
   var room = Map<Text, Int>()
-  for name, _ in @plants { room[name] = @room_at(name) - others.sum(other => share(other, name)) }
+  for name, _ in @plants {
+    room[name] = @room_at(name) - others.sum(other => share(other, name))
+  }
+
   room
 }
 

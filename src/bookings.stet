@@ -8,6 +8,7 @@ import ./current
 import ./hours { Now }
 import ./invariants { day_of, is_valid, may_adopt }
 import ./revisions
+import ./rounds
 import ./schedule { Planner }
 import ./search
 import ./state { Day, DayKey, Details, State, Tanker, max_jobs_in_a_day }
@@ -118,7 +119,7 @@ fn list_offers(_: Staff<Text>, request: Request, id: Str, span: Span) -> OfferLi
     job = state.unfinished_job(id)
 
     // allow(lost-edit): a booked job is priced as a move would be, but stays where it is.
-    revisions.unbook(edit planner, edit state, id)
+    revisions.begin_move(edit planner, edit state, id)
 
     var suitable = List<Text>(), unsuitable = Map<Text, Obstacle>()
     for name, tanker in state.tankers.all().to_map() {
@@ -150,7 +151,7 @@ fn book(office: Staff<Text>, request: Request, id: Str, booking: Booking) -> Res
   current.write(request, office, (state, _, now) => {
     var planner = Planner(state, now)
     _ = state.unfinished_job(id)
-    revisions.unbook(edit planner, edit state, id)
+    revisions.begin_move(edit planner, edit state, id)
     if booking.date < planner.now.date { fail error.conflict("that day has passed", code: "past") }
     var tankers = state.tankers.all().keys()
     if booking.tanker is some(name) {
@@ -160,6 +161,7 @@ fn book(office: Staff<Text>, request: Request, id: Str, booking: Booking) -> Res
 
     offer = book_cheapest(edit planner, edit state, booking.date, tankers, id)
       else fail error.conflict("the job doesn't fit on that day", code: "no_fit")
+    rounds.share_out(edit planner, edit state)
     http.json_of(200, offer)
   })
 }
@@ -182,7 +184,7 @@ fn book_cheapest(
   accept(edit state, id, found)
 
   // A load that's aboard comes before this job too.
-  if date == planner.now.date and revisions.retry_stuck(edit planner, edit state).has(id) {
+  if date == planner.now.date and revisions.empty_stuck(edit planner, edit state).has(id) {
     return none
   }
 

@@ -48,7 +48,7 @@ pub proof fn no_done_job_is_visited(state: State, today: Date, key: DayKey, id: 
   }
 }
 
-// A day with no plan sends its tanker nowhere. Whether it may have none is left to rules.stet.
+// A day with no plan sends its tanker nowhere. Whether it may end loaded is left to rules.stet.
 pub spec fn is_safe(state: State, key: DayKey) -> Bool {
   opaque
 
@@ -60,7 +60,8 @@ pub spec fn is_safe(state: State, key: DayKey) -> Bool {
   }
 }
 
-// The tanker is never overfull, ends empty, and takes each whole tank by a lane that's wide enough.
+// The tanker is never overfull, takes each whole tank by a lane that's wide enough, and ends empty
+// if it visits any.
 spec fn suits_tanker(state: State, key: DayKey, load: Int, plan: Plan) -> Bool {
   tanker = state.tankers.row(key.tanker) else return false
   loads_fit(load, plan.stops, tanker.capacity_liters) and every stop in plan.stops {
@@ -75,7 +76,7 @@ spec fn suits_tanker(state: State, key: DayKey, load: Int, plan: Plan) -> Bool {
 spec fn loads_fit(load: Int, stops: [Stop], capacity: Int) -> Bool {
   opaque
 
-  load + gain(stops) == 0
+  (load + gain(stops) == 0 or every stop in stops { stop.task is :unload(_) })
     and every done in 0..=stops.size { 0 <= load + gain(stops[..done]) <= capacity }
 }
 

@@ -8,8 +8,7 @@ import server/scenarios { Reply, TestClient, kill, start, wait }
 import server/two_worlds
 import ./audit
 import ./scenes {
-  add_driver, book_at, collect, deliver, ennis, monday, set_up, tuesday, volvo,
-  with_server,
+  add_driver, book_at, collect, deliver, ennis, monday, set_up, tuesday, volvo, with_server,
 }
 
 test "a day's plan and its ledger survive a crash" with scenarios {

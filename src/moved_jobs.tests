@@ -72,7 +72,7 @@ test "late reports of a job that was moved to today don't put off today's other 
   })
 }
 
-test "a late report of a job that was moved to today is recorded while another tanker is stuck"
+test "a late report of a job that was moved to today frees its allowance for a stuck tanker"
     with scenarios {
   with_server(() => {
     office = set_up()
@@ -85,6 +85,7 @@ test "a late report of a job that was moved to today is recorded while another t
       == "stuck"
     expect collect(office, id, 1000, at: "12:00").status() == 200
     expect outline(office.get("/days/{tuesday}/volvo")) == "ennis:0"
+    expect outline(office.get("/days/{tuesday}/wee")) == "ennis:1300"
     expect audit.check_date(office, tuesday, 9 * 60) == 1
   })
 }

@@ -83,6 +83,8 @@ pub fn Stop.change(self) -> Int {
   if @task is :collect(_) { @liters } else { -@liters }
 }
 
+pub fn Plan.change(self) -> Int { @stops.sum(stop => stop.change()) }
+
 pub fn Stop.liters_for(self, plant: Str) -> Liters {
   if @task is :unload(name) and name == plant { @liters } else { 0 }
 }

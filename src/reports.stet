@@ -14,6 +14,7 @@ import ./invariants {
 }
 import ./plan { Plan }
 import ./revisions
+import ./rounds
 import ./schedule { Planner }
 import ./sheets
 import ./state { database, Day, DayKey, Event, Job, Report, State, Status, max_jobs_in_a_day }
@@ -306,6 +307,10 @@ fn revise(edit state: State, now: Now, key: DayKey, earlier: Plan?) {
   var planner = Planner(state, now)
   _ = revisions.replan(edit planner, edit state, key, Day { ..state.day(key), plan: earlier })
   if key.date < now.date { return }
+  if state.day(key).is_stuck() {
+    _ = rounds.improve(edit planner, edit state, key, Day { ..state.day(key), plan: earlier })
+  }
+
   others = state.days_on(key.date).map(((other, _)) => other).filter(other => other != key)
   _ = revisions.mend(edit planner, edit state, others)
 }

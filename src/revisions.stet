@@ -9,6 +9,7 @@ import ./invariants {
   starts_from_ledger,
 }
 import ./plan { Plan }
+import ./rounds
 import ./schedule { Planner }
 import ./search
 import ./state { Day, DayKey, State }
@@ -35,6 +36,7 @@ pub fn carry_over(edit state: State, today: Date) {
   if stale.is_empty() { return }
 
   // Each day holds just the allowance that its real load needs, before any is planned again.
+  before = copy state
   set_aside = stale.map(key => (key, state.day(key).plan))
   for done, key in stale {
     invariant breaks_nothing(old state, state)
@@ -52,6 +54,7 @@ pub fn carry_over(edit state: State, today: Date) {
     _ = replan(edit planner, edit state, key, state.day(key))
   }
 
+  rounds.give_back(edit planner, edit state, before, today)
   _ = retry_stuck(edit planner, edit state)
 }
 
@@ -61,19 +64,24 @@ pub fn mend(edit planner: Planner, edit state: State, keys: [DayKey]) -> List<Te
   claim every key in keys { is_safe(state, key) }
 
   // The plans that fail are all set aside first, so that none holds an allowance that it can't use.
+  before = copy state
   var set_aside = List<(DayKey, Plan?)>(), put_off = List<Text>()
   for done, key in keys {
     invariant every mended in keys[..done] { is_safe(state, mended) }
 
     day = state.day(key)
-    if keep_tasks(edit planner, edit state, key, day.plan) { continue }
-    state.set_plan(key, none)
-
-    // A day that's stuck already is left to `retry_stuck`.
-    if not day.is_stuck() { set_aside.push((key, day.plan)) }
+    if day.is_stuck() {
+      rounds.keep_share(edit planner, edit state, key, day.plan)
+    } else if not keep_tasks(edit planner, edit state, key, day.plan) {
+      state.set_plan(key, none)
+      set_aside.push((key, day.plan))
+    }
   }
 
+  // A cut falls on the stuck tankers' shares first.
+  state = rounds.left_out(state, planner.now.date)
   failed = keep_each(edit planner, edit state, set_aside)
+  rounds.give_back(edit planner, edit state, before, planner.now.date)
   for (key, earlier) in failed {
     invariant is_revision(old state, state)
     invariant every mended in keys { is_safe(state, mended) }
@@ -86,32 +94,50 @@ pub fn mend(edit planner: Planner, edit state: State, keys: [DayKey]) -> List<Te
 }
 
 // Any change to today's plans may free the allowance that a stuck load needs, so each ends with
-// this. So may freeing one of those loads, since the other tankers give way to it.
+// this.
 pub fn retry_stuck(edit planner: Planner, edit state: State) -> List<Text> {
   claim is_revision(old state, state)
 
+  put_off = empty_stuck(edit planner, edit state)
+  rounds.share_out(edit planner, edit state)
+  put_off
+}
+
+// Plans each stuck load that can now be unloaded whole. Freeing one may free another, since the
+// other tankers give way to it.
+pub fn empty_stuck(edit planner: Planner, edit state: State) -> List<Text> {
+  claim is_revision(old state, state)
+
+  today = planner.now.date
   var put_off = List<Text>()
   loop {
     invariant is_revision(old state, state)
 
-    stuck = state.stuck_on(planner.now.date)
+    // A round that can now take the whole load keeps its times.
+    _ = keep_each(
+      edit planner,
+      edit state,
+      state.stuck_on(today).map(key => (key, state.day(key).plan)),
+    )
+    stuck = state.stuck_on(today)
     if stuck.is_empty() { return put_off }
 
     // Making room plans the whole fleet, so it's only tried for a load that it could help.
-    var bare = without_visits(edit planner, state, planner.now.date, except: none)
+    var unshared = rounds.left_out(state, today)
+    var bare = without_visits(edit planner, unshared, today, except: none)
     for key in stuck {
       day = planner.as_of_now(state, key)
-      if planner.best_plan(state, key, day, []) is none
+      if planner.best_plan(unshared, key, day, []) is none
           and planner.best_plan(bare, key, day, []) is none {
-        _ = settle(edit state, key, day, none)
         continue
       }
 
       put_off.append(replan(edit planner, edit state, key, day))
-      bare = without_visits(edit planner, state, planner.now.date, except: none)
+      unshared = rounds.left_out(state, today)
+      bare = without_visits(edit planner, unshared, today, except: none)
     }
 
-    if state.stuck_on(planner.now.date).size >= stuck.size { return put_off }
+    if state.stuck_on(today).size >= stuck.size { return put_off }
   }
 }
 
@@ -157,13 +183,30 @@ pub fn replan(edit planner: Planner, edit state: State, key: DayKey, day: Day) -
   }
 
   var found = planner.best_plan(state, key, day, day.jobs), put_off = List<Text>()
+  if found?.jobs() == day.jobs { return settle(edit state, key, day, found) }
+
+  // No load is stuck, and no job is put off, for the sake of a stuck tanker's share.
+  before = copy state
+  if rounds.has_any(state, key.date) {
+    unshared = rounds.left_out(state, key.date)
+    roomier = planner.best_plan(unshared, key, day, day.jobs)
+    if found is none or not Set.of(jobs_of(found)).has_all(Set.of(jobs_of(roomier))) {
+      state = unshared
+      found = roomier
+    }
+  }
+
   if found is none and day.load > 0 {
     put_off = make_room(edit planner, edit state, key, day)
     found = planner.best_plan(state, key, day, day.jobs)
   }
 
-  put_off + settle(edit state, key, day, found)
+  put_off.append(settle(edit state, key, day, found))
+  rounds.give_back(edit planner, edit state, before, key.date)
+  put_off
 }
+
+fn jobs_of(found: Plan?) -> List<Text> { found?.jobs() else [] }
 
 // A load that's already aboard has more right to an allowance than a tank that's still in the
 // ground. So the other tankers give way, if that lets this one get rid of its load.
@@ -224,7 +267,7 @@ fn settle(edit state: State, key: DayKey, day: Day, found: Plan?) -> List<Text> 
     other == key or is_stored(state, other, day_of(old state, other))
   }
 
-  jobs = found?.jobs() else []
+  jobs = jobs_of(found)
   put_off = day.jobs.filter(id => not jobs.has(id))
   state.put_day(key, Day { ..day, jobs, plan: found })
   spec days = state.days
@@ -244,9 +287,19 @@ pub fn unbook(edit planner: Planner, edit state: State, id: Str) {
   claim is_revision(old state, state)
   claim if bookings_agree(old state) { is_on_no_day(state, id) }
 
+  begin_move(edit planner, edit state, id)
+  rounds.share_out(edit planner, edit state)
+}
+
+// Unbooks a job, but keeps its allowance from the stuck tankers' rounds, since it may need it
+// again.
+pub fn begin_move(edit planner: Planner, edit state: State, id: Str) {
+  claim is_revision(old state, state)
+  claim if bookings_agree(old state) { is_on_no_day(state, id) }
+
   was_booked = state.job(id).status is :booked(_)
   take_off_day(edit planner, edit state, id)
-  if was_booked { _ = retry_stuck(edit planner, edit state) }
+  if was_booked { _ = empty_stuck(edit planner, edit state) }
 }
 
 // Takes a job off the day that it's booked on or was put off from, if there is one. The allowance

@@ -13,7 +13,7 @@ pub fn guard(before: State, after: State, now: Now, edit tx: Tx) {
   touched = touched_days(before, after, today)
   upcoming = touched.filter(key => key.date >= today)
   tx.guard_rule(
-    "a tanker is never overfull, and ends empty",
+    "a tanker is never overfull, and ends empty if it has visits",
     upcoming.all(key => loads_fit(after, key)),
   )
   tx.guard_rule("each lane is wide enough", upcoming.all(key => lanes_fit(after, key)))
@@ -84,7 +84,9 @@ fn is_same_today(before: State, after: State, today: Date) -> Bool {
 
 fn planned_stops(day: Day) -> List<Stop> { day.plan?.stops else [] }
 
-// A day with no plan is stuck with its load, and mustn't have visits.
+fn ends_loaded(day: Day) -> Bool { day.load + planned_stops(day).sum(stop => stop.change()) > 0 }
+
+// A day that ends with a load is stuck, and mustn't have visits.
 fn loads_fit(state: State, key: DayKey) -> Bool {
   day = state.day(key)
   capacity = state.tanker(key).capacity_liters
@@ -103,7 +105,7 @@ fn loads_fit(state: State, key: DayKey) -> Bool {
     if aboard < 0 or aboard > capacity { return false }
   }
 
-  aboard == 0 and visited == day.jobs
+  (aboard == 0 or visited.is_empty()) and visited == day.jobs
 }
 
 fn lanes_fit(state: State, key: DayKey) -> Bool {
@@ -153,7 +155,7 @@ fn allowances_fit(state: State, date: Date) -> Bool {
 // a load among many, and that mustn't stop a driver's report from being saved.
 fn stuck_days_are_so(state: State, now: Now) -> Bool {
   days = state.days_on(now.date)
-  stuck = days.filter(((_, day)) => day.load > 0 and planned_stops(day).is_empty())
+  stuck = days.filter(((_, day)) => ends_loaded(day))
   if stuck.is_empty() { return true }
 
   var roads = state.road_map()
@@ -176,7 +178,7 @@ fn stuck_days_are_so(state: State, now: Now) -> Bool {
 }
 
 // How much of a plant's allowance a stuck load can't count on. If the tankers that have visits gave
-// those up, each would need at most what it has aboard.
+// those up, each would need at most what it has aboard. Another stuck one would give up its share.
 fn liters_ahead_of_a_load(days: [(DayKey, Day)], plant: Str) -> Int {
   var delivered = 0, as_planned = 0, without_visits = 0
   for (_, day) in days {
@@ -184,6 +186,7 @@ fn liters_ahead_of_a_load(days: [(DayKey, Day)], plant: Str) -> Int {
       if report.event is :delivered(name, liters) and name == plant { delivered += liters }
     }
 
+    if ends_loaded(day) { continue }
     planned = planned_stops(day).sum(stop => stop.liters_for(plant))
     as_planned += planned
     without_visits += if day.jobs.is_empty() { planned } else { day.load }

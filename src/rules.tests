@@ -258,3 +258,28 @@ test "a day can't be stuck while a plant could take its load" {
     expect is_allowed == (minutes == 41)
   }
 }
+
+test "a stuck day's round keeps to the plant's hours and allowance" {
+  var state = one_booking()
+  add_tanker(edit state, wee, Day { ..emptying(300), load: 90_000 })
+  expect state.tankers.update("wee", it => it.capacity_liters = 90_000)
+  expect needs_allowance_of(copy state, 4300)
+  var after = copy state
+  after.days.put(wee, Day { ..emptying(300, 1001, 1021), load: 90_000 })
+  expect broken_rule(state, after).contains("open")
+}
+
+test "a round can't stand in the way of a whole load, even its own" {
+  expect not may_be_stuck(4000, 9, state => {
+    state.days.remove(monday)
+    state.set_status("job", :waiting)
+    add_tanker(edit state, DayKey { ..wee, tanker: "third" }, Day { ..emptying(4000), load: 5000 })
+  })
+
+  var before = one_booking()
+  expect before.plants.update("ennis", it => it.daily_liters = 8000)
+  add_tanker(edit before, wee, emptying(4000))
+  var after = copy before
+  after.days.put(wee, Day { ..emptying(3999), load: 4000 })
+  expect broken_rule(before, after).contains("stuck")
+}

@@ -1,7 +1,7 @@
 // Turns the stored facts into planning problems, and stores the plans that come back.
 import ./hours { Minute, Now }
 import ./invariants { day_of, is_open_for, may_adopt, room_for, total_of }
-import ./plan { Stop, keeps_limits, Outlet, Plan, Problem, unloaded_at, Visit }
+import ./plan { breaks_no_limit, Stop, keeps_limits, Outlet, Plan, Problem, unloaded_at, Visit }
 import ./roads { RoadMap }
 import ./search
 import ./state { Day, DayKey, Report, State }
@@ -183,4 +183,20 @@ proof fn safe_for_the_stored_facts(
   require describes(problem, state, key, load, jobs), keeps_limits(problem, found)
 
   claim may_adopt(state, key, load, jobs, found)
+}
+
+proof fn round_is_safe(
+  problem: Problem,
+  state: State,
+  key: DayKey,
+  load: Int,
+  jobs: [Text],
+  round: Plan,
+) {
+  about describes(problem, state, key, load, jobs), breaks_no_limit(problem, round)
+
+  require describes(problem, state, key, load, jobs), breaks_no_limit(problem, round)
+  require jobs.is_empty()
+
+  claim may_adopt(state, key, load, jobs, round)
 }

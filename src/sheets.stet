@@ -6,7 +6,7 @@ import server/verbs { Verbs }
 import ./access
 import ./current
 import ./hours { clock_text, Now }
-import ./plan { Stop }
+import ./plan { gain, Stop }
 import ./state { Day, DayKey, Details, Report, Stage, State, Tanker }
 import ./units { Name }
 
@@ -43,17 +43,23 @@ fn report_view(number: Int, report: Report) -> ReportView {
   ReportView { number, event, job: report.event.job(), plant, liters, at: clock_text(report.at) }
 }
 
-// `stuck` means that no plant can take the load today.
+// `stuck` means that the plants can't take all of the load today.
 type Outlook = free | planned | overtime | stuck | finished | past
 
 fn outlook(day: Day, tanker: Tanker, date: Date, now: Now) -> Outlook {
+  claim if date >= now.date {
+    (result == :stuck)
+      == (day.load + (if day.plan is some(plan) { gain(plan.stops) } else { 0 }) > 0)
+  }
+
   if date < now.date { return :past }
+  if day.is_stuck() { return :stuck }
   if day.plan is some(plan) and not plan.stops.is_empty() {
     is_in_shift = tanker.works_on(date) and plan.finish <= tanker.shift.until.minute
     return if is_in_shift { :planned } else { :overtime }
   }
 
-  if day.load > 0 { :stuck } else if day.reports.is_empty() { :free } else { :finished }
+  if day.reports.is_empty() { :free } else { :finished }
 }
 
 // A job that was on this day, and was put off or missed.

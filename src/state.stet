@@ -163,7 +163,9 @@ pub data Day {
   reports: List<Report> = [],
 }
 
-pub fn Day.is_stuck(self) -> Bool { @load > 0 and @plan is none }
+pub fn Day.final_load(self) -> Int { @load + (@plan?.change() else 0) }
+
+pub fn Day.is_stuck(self) -> Bool { @final_load() > 0 }
 
 pub data DayIndexes { date: store.Index<Date>, reported: store.Index<(Text, Date)> }
 

@@ -1,0 +1,82 @@
+// A stuck tanker makes a round of the plants, and unloads what they can take. Its share of their
+// allowances is whatever the other plans and the deliveries leave.
+import time { Date }
+import ./invariants { day_of, is_revision, is_safe, is_stored }
+import ./plan { Plan }
+import ./schedule { Planner }
+import ./search
+import ./state { Day, DayKey, State }
+
+// Gives today's stuck tankers the allowance that's free. One that changes its round may leave a
+// share that another can use.
+pub fn share_out(edit planner: Planner, edit state: State) {
+  claim is_revision(old state, state)
+
+  var may_be_more = true
+  while may_be_more {
+    invariant is_revision(old state, state)
+
+    may_be_more = false
+    for key in state.stuck_on(planner.now.date) {
+      invariant is_revision(old state, state)
+
+      day = planner.as_of_now(state, key)
+      if improve(edit planner, edit state, key, day) { may_be_more = true }
+    }
+  }
+}
+
+// The driver may be on the way to the plants of `day.plan`, so that round stands unless a new one,
+// from the time of `day`, is better. Returns true if one is.
+pub fn improve(edit planner: Planner, edit state: State, key: DayKey, day: Day) -> Bool {
+  proved require is_stored(state, key, day)
+  claim is_revision(old state, state)
+
+  fresh = search.best_round(planner.problem(state, key, day, []))
+  if search.same_round(planner.problem(state, key, state.day(key), []), day.plan) is some(kept)
+      and not (fresh is some(round) and cost(round) < cost(kept)) {
+    state.set_plan(key, kept)
+    return false
+  }
+
+  state.put_day(key, Day { ..day, plan: fresh })
+  fresh is not none
+}
+
+fn cost(round: Plan) -> (Int, Int, Int) { (round.change(), round.finish, round.driving) }
+
+pub fn has_any(state: State, date: Date) -> Bool {
+  state.stuck_on(date).any(key => state.day(key).plan is not none)
+}
+
+// The state as it would be if the date's stuck tankers unloaded nothing.
+pub fn left_out(state: State, date: Date) -> State {
+  claim is_revision(state, result)
+  claim every key: DayKey { is_stored(result, key, day_of(state, key)) }
+
+  var trial = copy state
+  for key in state.stuck_on(date) { trial.set_plan(key, none) }
+  trial
+}
+
+// Gives each tanker that's still stuck what's left of the share that it had in `earlier`.
+pub fn give_back(edit planner: Planner, edit state: State, earlier: State, date: Date) {
+  claim is_revision(old state, state)
+  claim every key: DayKey { is_stored(state, key, day_of(old state, key)) }
+
+  for key in earlier.stuck_on(date) {
+    if state.day(key).is_stuck() {
+      keep_share(edit planner, edit state, key, earlier.day(key).plan)
+    }
+  }
+}
+
+// Gives the day as much of the round `earlier` as the plants still have room for.
+pub fn keep_share(edit planner: Planner, edit state: State, key: DayKey, earlier: Plan?) {
+  claim is_revision(old state, state) and is_safe(state, key)
+  claim every other: DayKey { is_stored(state, other, day_of(old state, other)) }
+
+  round = earlier else return state.set_plan(key, none)
+  problem = planner.problem(state, key, state.day(key), [])
+  state.set_plan(key, search.same_round(problem.within_shares_of(round), round))
+}
