@@ -3,8 +3,8 @@ import json
 import random
 import server/scenarios { Reply, TestClient }
 import ./scenes {
-  add_driver, add_job, book, book_at, collect, deliver, ennis, monday, outline, set_allowance,
-  set_up, tuesday, volvo, with_server,
+  add_job, book, book_at, collect, deliver, ennis, monday, outline, overload, set_allowance, set_up,
+  tuesday, volvo, with_server,
 }
 
 // As in "stuck: ennis 8000 09:50-10:10, home 10:20".
@@ -15,16 +15,6 @@ fn timetable(sheet: Reply) -> Text {
   })
 
   "{sheet.text_at("status")}: {stops.join(", ")}, home {sheet.text_at("finish")}"
-}
-
-// Leaves the volvo at b at 09:30 with 8,300 liters, when ennis allows 8,000. Returns its sheet.
-fn overload(office: TestClient) -> Reply {
-  _ = set_allowance(office, 8000)
-  pat = add_driver(office, "pat", "volvo")
-  ids = book_at(office, monday, ["b", "b"])
-  _ = collect(pat, ids[0], 4000)
-  scenarios.move_clock(30m)
-  collect(pat, ids[1], 4300)
 }
 
 fn add_gort(office: TestClient, liters: Int) {

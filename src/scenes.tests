@@ -130,3 +130,13 @@ pub fn ledger(office: TestClient) -> List<Int> {
   reply = office.get("/ledgers")
   ["collected", "delivered", "aboard"].map(total => reply.int_at("ledgers.volvo.{total}_liters"))
 }
+
+// Leaves the volvo at b at 09:30 with 8,300 liters, when ennis allows 8,000. Returns its sheet.
+pub fn overload(office: TestClient) -> Reply {
+  _ = set_allowance(office, 8000)
+  pat = add_driver(office, "pat", "volvo")
+  ids = book_at(office, monday, ["b", "b"])
+  _ = collect(pat, ids[0], 4000)
+  scenarios.move_clock(30m)
+  collect(pat, ids[1], 4300)
+}

@@ -1,5 +1,5 @@
 import server/scenarios
-import ./scenes { outline, set_up, tuesday, with_server }
+import ./scenes { monday, outline, set_allowance, set_up, tuesday, wednesday, with_server }
 
 test "a sheet has the stops in order, with their times and loads" with scenarios {
   with_server(() => {
@@ -22,5 +22,25 @@ test "a driver sees only their own tanker" with scenarios {
     expect not sean.get("/days/{tuesday}").contains("Mrs Daly")
     expect sean.get("/days/{tuesday}/volvo").status() == 404
     expect office.get("/days/{tuesday}").int_at("days.size") == 2
+  })
+}
+
+test "tomorrow's sheet warns of today's stuck load, and keeps its stops" with scenarios {
+  with_server(() => {
+    office = set_up()
+    _ = scenes.book_at(office, tuesday, ["b", "b"])
+    before = office.get("/days/{tuesday}/volvo")
+    _ = scenes.overload(office)
+    after = office.get("/days/{tuesday}/volvo")
+    expect after.json_at("stops") == before.json_at("stops") and after.int_at("aboard_liters") == 0
+    expect after.int_at("carried_liters") == 300
+    for date in [monday, wednesday] {
+      expect office.get("/days/{date}/volvo").int_at("carried_liters") == 0
+    }
+
+    _ = set_allowance(office, 8300)
+    today = office.get("/days/{monday}/volvo")
+    expect today.text_at("status") == "planned" and today.int_at("stops.0.liters") == 8300
+    expect office.get("/days/{tuesday}/volvo").int_at("carried_liters") == 0
   })
 }
