@@ -8,13 +8,24 @@ data Tanker { capacity_liters: Int, min_lane_cm: Int, yard: Text, shift: Hours }
 data Plant { place: Text, hours: List<Hours>, daily_liters: Int, unload_minutes: Int }
 data Road { from: Text, to: Text, minutes: Int }
 data Details { place: Text, tank_liters: Int, lane_cm: Int, minutes_on_site: Int }
-data Stop { plant: Text?, details: Details?, arrive: Text, begin: Text, leave: Text, liters: Int }
+
+data Stop {
+  plant: Text?,
+  details: Details?,
+  arrive: Text,
+  begin: Text,
+  leave: Text,
+  liters: Int,
+  aboard_after: Int,
+}
+
 data Report { job: Text?, plant: Text?, liters: Int, at: Text }
 
 data Sheet {
   tanker: Text,
   status: Text,
   aboard_liters: Int,
+  carried_liters: Int,
   start: Text?,
   finish: Text?,
   stops: List<Stop>,
@@ -66,6 +77,18 @@ pub fn check_history(office: TestClient, dates: [Str]) {
       })
 
       expect sheet.aboard_liters == aboard[sheet.tanker]
+    }
+  }
+}
+
+// Tomorrow's sheets carry what today's end with, and the other days' carry nothing.
+pub fn check_carried(office: TestClient, dates: [Str], today: Str) {
+  var left = Map<Text, Int>()
+  for date in dates {
+    for sheet in json.decode<Sheets>(office.get("/days/{date}").body).days {
+      expect sheet.carried_liters == (left.get(sheet.tanker) else 0)
+      final_load = sheet.stops.last()?.aboard_after else sheet.aboard_liters
+      left[sheet.tanker] = if date == today { final_load } else { 0 }
     }
   }
 }

@@ -166,6 +166,7 @@ test "a delivery is recorded even at a plant that has no road home" with scenari
   })
 }
 
+const dates = [monday, tuesday, "2027-03-03", "2027-03-04"]
 const tankers = ["scania", "volvo", "wee"]
 const plants = ["b", "c", "ennis"]  // Each is at the place of that name.
 
@@ -210,6 +211,7 @@ test "when three tankers share tight allowances, a day is only stuck if it has t
       for step in 0..48 {
         expect act(office, edit rng, date).status() is 200 | 204 | 404 | 409
         stuck_sheets += audit.check_date(office, date, 9 * 60 + step * 5)
+        audit.check_carried(office, dates, date)
         scenarios.move_clock(5m)
       }
 
@@ -217,7 +219,7 @@ test "when three tankers share tight allowances, a day is only stuck if it has t
     }
 
     scenarios.move_clock(24h)
-    audit.check_history(office, [monday, tuesday, "2027-03-03", "2027-03-04"])
+    audit.check_history(office, dates)
   })
 
   expect stuck_sheets > 0
