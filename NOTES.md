@@ -9,9 +9,6 @@
 - **Should a loaded tanker be sent to another plant, to free an allowance for a stuck one?** Here it
   isn't. Other tankers give up visits, but each takes what it has aboard to the plant that suits it.
   Nor does a tanker set out before its shift to reach a plant that closes early.
-- **Should tomorrow allow for a load that's stuck today?** Here its sheet and its offers suppose an
-  empty tanker until midnight, so a sheet that's printed the evening before could overfill it. The
-  other way is to put off tomorrow's jobs at once, for a load that may still find a plant.
 - **Should a plan move on when its driver hasn't reported?** Here the clock alone never moves one,
   since a driver with no signal may be on time. So a sheet can show an unloading whose time has
   passed, at a plant that has closed since. Nor does a withdrawal, or a late report of an earlier

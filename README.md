@@ -72,6 +72,10 @@ least, and has no stops if they can take nothing. It uses only allowance that no
 delivery has. It keeps that against new bookings, but gives it up to a load that could then go whole,
 or to a job that would otherwise be put off. What's left aboard is planned next morning.
 
+On tomorrow's sheet, `carried_liters` is what today's sheet will leave aboard, and on every other
+it's 0. It only warns that the sheet will change: tomorrow's stops, offers and bookings are for an
+empty tanker until that day begins.
+
 A driver may also report the collection of a job that the office moved or unbooked from that
 tanker's day, if it did so on that date or later. The office may report the collection of any job
 that isn't done, on any tanker's day. The job is then done there, and is taken off any other day.
@@ -141,7 +145,8 @@ that day, put off from it, or noted as taken off it. Which days are noted is onl
 - Which jobs a revision puts off. On random tight days, none is lost to a report that keeps to the
   sheet, a cancellation, a bigger allowance or a stuck tanker's share. A withdrawal gives back just
   what its report took.
-- That an offer is what booking gives, the load on a past day's sheet, and what survives a crash.
+- That an offer is what booking gives, the load on a past day's sheet, `carried_liters`, and what
+  survives a crash.
 
 With every quota full and tight allowances, a booking took 0.1 s, revising every plan under 1 s, and
 a month of offers 3 to 10 s (slow/all_bookings.sh; the longer time is with its days cut to 13 jobs).

@@ -78,6 +78,7 @@ pub data Sheet is Json {
   tanker: Text,
   status: Outlook,
   aboard_liters: Int,
+  carried_liters: Int,
   start: Text?,
   finish: Text?,
   stops: List<StopView>,
@@ -95,12 +96,20 @@ pub fn sheet(state: State, now: Now, key: DayKey, reader: SignedIn<Text>) -> She
     tanker: key.tanker,
     status: outlook(day, state.tanker(key), key.date, now),
     aboard_liters: if key.date < now.date { state.reported_load(key) } else { day.load },
+    carried_liters: carried_liters(state, now, key),
     start: remainder.map(plan => clock_text(plan.start)),
     finish: remainder.map(plan => clock_text(plan.finish)),
     stops: remainder.map(plan => stop_views(state, day.load, plan.stops)) else [],
     reports: List.filled_by(day.reports.size, at => report_view(at + 1, day.reports[at])),
     not_visited: left_out(state, now, key),
   }
+}
+
+// Tomorrow is planned from an empty tanker until it begins, so this warns that its sheet will
+// change.
+fn carried_liters(state: State, now: Now, key: DayKey) -> Int {
+  if now.date.plus_days(1) != key.date { return 0 }
+  state.day(DayKey { ..key, date: now.date }).final_load()
 }
 
 fn stop_views(state: State, load: Int, stops: [Stop]) -> List<StopView> {
