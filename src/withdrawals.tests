@@ -56,6 +56,38 @@ test "a withdrawal doesn't take a day past 30 jobs" with scenarios {
   })
 }
 
+test "a driver can withdraw yesterday's report, but only the office can go further back"
+    with scenarios {
+  with_server(() => {
+    office = set_up()
+    pat = scenes.add_driver(office, "pat", "volvo")
+    for date in [monday, scenes.tuesday] {
+      expect collect(pat, book_at(office, date, ["b"])[0], 1000, "{date}/volvo").status() == 200
+      scenarios.move_clock(24h)
+    }
+
+    expect withdraw(pat, 1, "{scenes.tuesday}/volvo").status() == 200
+    expect withdraw(pat, 1).status() == 403 and scenes.ledger(office) == [1000, 0, 1000]
+    expect withdraw(office, 1).status() == 200 and scenes.ledger(office) == [0, 0, 0]
+  })
+}
+
+test "a driver's time to withdraw ends at midnight, and a stranger still gets 404" with scenarios {
+  with_server(() => {
+    office = set_up()
+    (pat, sean) =
+      (scenes.add_driver(office, "pat", "volvo"), scenes.add_driver(office, "sean", "wee"))
+    _ = scenes.add_member(office, "una", "office")
+    for id in book_at(office, monday, ["a", "b", "c"]) { _ = collect(pat, id, 1000) }
+    scenarios.move_clock(38h + 59m)
+    expect withdraw(pat, 3).status() == 200
+    scenarios.move_clock(1m)
+    for number in 1..=3 { expect withdraw(pat, number).status() == 403 }
+    expect withdraw(sean, 2).status() == 404
+    expect withdraw(scenes.log_in("una"), 2).status() == 200
+  })
+}
+
 fn jobs_ahead(office: TestClient) -> List<Text> {
   sheet = json.parse(office.get("/days/{monday}/volvo").body)
   sheet.at("stops").items().filter_map(stop => stop.at("job").opt_text())
