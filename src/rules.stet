@@ -4,6 +4,7 @@
 // safe plan.
 import time { Date }
 import server/saved_state { Tx }
+import ./accounts { Role }
 import ./hours { Now }
 import ./plan { Stop }
 import ./state { Day, DayKey, Plant, State }
@@ -37,6 +38,11 @@ pub fn guard(before: State, after: State, now: Now, edit tx: Tx) {
   )
 
   tx.guard_rule("each ledger follows its tanker's reports", ledgers_follow_reports(before, after))
+  tx.guard_rule(
+    "only the office takes back a report from before yesterday",
+    tx.role >= Int(Role.office) or old_reports_stand(before, after, today),
+  )
+
   tx.guard_rule(
     "a day has just the jobs that are booked on it",
     touched.all(key => jobs_match(after, key)),
@@ -193,6 +199,14 @@ fn liters_ahead_of_a_load(days: [(DayKey, Day)], plant: Str) -> Int {
   }
 
   delivered + min(as_planned, without_visits)
+}
+
+fn old_reports_stand(before: State, after: State, today: Date) -> Bool {
+  after.days.all_changes(before.days, (key, was, _) => {
+    earlier = was?.reports else return true
+    time.days_between(key.date, today) <= 1
+      or after.day(key).reports.first_items(earlier.size) == earlier
+  })
 }
 
 data Totals { collected: Int = 0, delivered: Int = 0 }

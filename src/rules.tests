@@ -283,3 +283,17 @@ test "a round can't stand in the way of a whole load, even its own" {
   after.days.put(wee, Day { ..emptying(3999), load: 4000 })
   expect broken_rule(before, after).contains("stuck")
 }
+
+test "a driver may add to a day before yesterday, but can't remove or alter its reports" {
+  var before = one_booking()
+  skip = Report { event: :skipped("job"), place: "yard", at: 0, jobs: [], not_before: 0 }
+  add_tanker(edit before, wee, Day { reports: [skip] })
+  (reports, is_added_to): (List<Report>, Bool) =
+    each(([], false), ([Report { ..skip, at: 1 }], false), ([skip, skip], true))
+  var after = copy before
+  after.put_day(wee, Day { reports })
+  (role, age) = (each(Role.all), each(1, 2))
+  var tx = saved_state.fake_tx("someone", monday.date.start_of_day() + 24h * age, Int(role))
+  saved_state.run_rules(before, after, edit tx)
+  expect (tx.broken_rule is none) == (is_added_to or age == 1 or role != :driver)
+}
