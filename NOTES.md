@@ -1,22 +1,9 @@
 # Notes
 
 ## Open questions
-- **What does "cheapest" count?** The spec gives no prices. Here it's the minutes that a job adds to
-  the tanker's working day, waiting included, and then the minutes of driving. Gate fees don't count.
 - **Does a stuck tanker's share give way to a job that's already booked?** The share is kept
   against new bookings, and nobody's job may be put off for it. So here it also shrinks when a cut, a
   fuller tank or a withdrawal would otherwise cost another tanker a job.
-- **Should a loaded tanker be sent to another plant, to free an allowance for a stuck one?** Here it
-  isn't. Other tankers give up visits, but each takes what it has aboard to the plant that suits it.
-  Nor does a tanker set out before its shift to reach a plant that closes early.
-- **Should a plan move on when its driver hasn't reported?** Here the clock alone never moves one,
-  since a driver with no signal may be on time. So a sheet can show an unloading whose time has
-  passed, at a plant that has closed since. Nor does a withdrawal, or a late report of an earlier
-  day, bring today's start up to the present.
-- **How far back may a driver withdraw reports?** Here there's no limit: one at a time, last first,
-  whoever made them. It could be left to the office after a day or so.
-- **Can one tank be emptied in two visits?** Here it can't, so a tank that's bigger than a tanker
-  gets no offer from that tanker. The office can enter it as two jobs.
 
 ## Rules that must always hold
 1. A tanker is never planned to carry more than it holds.
@@ -29,13 +16,17 @@
 6. A job is never lost or booked twice: it's on exactly one day, or done, or back with the office.
    It's collected once at most, and once it's done it's among no day's stops.
 7. Only the office books and moves jobs, and a driver only sees and reports their own tanker's days.
-   A driver can't report a job that was never on that day of their tanker.
+   A driver can't report a job that was never on that day of their tanker, or withdraw a report from
+   before yesterday.
 
 ## Other rules that a user would notice
 - A travel time is the same both ways, and is for roads that every tanker can use. A trip takes the
   quickest chain of entered times, and takes no time within one place. Only a job has a lane.
 - A lane that's exactly a tanker's `min_lane_cm` is wide enough.
-- A job is expected to yield its whole `tank_liters`.
+- A job is expected to yield its whole `tank_liters`, in one visit. So a tank that's bigger than a
+  tanker gets no offer from that tanker, and the office can enter it as two jobs.
+- The cheapest fit adds the fewest minutes to the tanker's day, waiting included, and then the
+  fewest minutes of driving.
 - A new job may go anywhere in a day, and the others stay in their order. Times aren't promises, and
   move as jobs are added.
 - An unloading has to begin and end while the plant is open, and the tanker waits if it's early. It
@@ -53,6 +44,10 @@
 - Reporting a job that's done gets `done`, or `not_on_day` if the caller couldn't report it anyway.
 - A booking for today is planned from the present time, and from where the tanker last reported.
   After a report, the day is planned from the report's time.
+- The clock alone never moves a plan, so a sheet can show a stop whose time has passed. Nor does a
+  withdrawal, or a late report of an earlier day, bring today's start up to the present.
+- A loaded tanker that can end empty isn't sent to another plant to free an allowance, and no tanker
+  sets out before its shift.
 - A load that's aboard takes a plant's allowance from other tankers' visits, if it has nowhere else
   to go. Those tankers are planned again from the present. If that's too late for one's own load, it
   keeps its earlier start and loses all of its visits.

@@ -11,7 +11,7 @@ get the rest of their day revised. NOTES.md has the rules and the open questions
     OWNER_NAME=owner OWNER_PASSWORD='a long password' tmp/main
 
 It listens on `HOST` and `PORT` (127.0.0.1:8080), and keeps its data in `DATA` (data/). Dates and
-times are Irish local time. In another shell:
+times are Irish local time, and **the server's date mustn't go back.** In another shell:
 
     field() { python3 -c "import json, sys; print(json.load(sys.stdin)['$1'])"; }
     token=$(curl -s 127.0.0.1:8080/login -d 'name=owner&password=a+long+password' | field token)
@@ -60,7 +60,7 @@ fit their day.
 | `POST /days/:date/:tanker/collections` | `job`, `liters`, [`at`, when the driver left] |
 | `POST /days/:date/:tanker/deliveries` | `plant`, `liters`, [`at`] |
 | `POST /days/:date/:tanker/skips` | `job`, [`at`], for a tank that the driver reached and couldn't empty |
-| `DELETE /days/:date/:tanker/reports/:number` | Withdraws the last report |
+| `DELETE /days/:date/:tanker/reports/:number` | Withdraws the last report. A driver gets 403 for a day before yesterday |
 
 Each of those writes replies with the revised sheet. Everyone also has `POST /login` (`name`,
 `password`), `POST /logout` and `PUT /password` (`old_password`, `password`), and there's a
@@ -127,6 +127,7 @@ that day, put off from it, or noted as taken off it. Which days are noted is onl
 - A day that's saved for today starts from its ledger's load. If a late report takes a job off it,
   it may keep the load that it had, until the next request plans it again.
 - No day grows past 30 jobs.
+- Only the office removes or alters a report of a day before yesterday.
 - The load, lane, hours, allowance and ledger rules again, by separate code.
 
 **Only tested:**

@@ -173,13 +173,17 @@ fn withdraw_report(
   number: Int,
 ) -> Response {
   key = DayKey { date, tanker: name }
-  change_day(caller, request, key, (state, now) => withdraw(edit state, now, key, number))
+  change_day(caller, request, key, (state, now) => withdraw(edit state, now, key, caller, number))
 }
 
 // Takes back a mistaken report, along with what it did to the day's jobs.
-fn withdraw(edit state: State, now: Now, key: DayKey, number: Int) {
+fn withdraw(edit state: State, now: Now, key: DayKey, caller: Caller, number: Int) {
   claim if succeeds and is_valid(old state, now.date) { is_valid(state, now.date) }
   claim identical(state.tankers, old state.tankers)
+
+  if not access.is_office(caller) and time.days_between(key.date, now.date) > 1 {
+    fail error.forbidden("only the office can withdraw a report from before yesterday")
+  }
 
   var day = state.day(key)
   if number < 1 or number > day.reports.size { fail error.not_found() }
