@@ -128,12 +128,9 @@ fn record(edit state: State, now: Now, key: DayKey, caller: Caller, event: Event
 }
 
 fn add_report(edit state: State, now: Now, key: DayKey, event: Event, place: Str, left_at: Minute) {
-  claim if succeeds
-      and is_valid(old state, now.date)
-      and (if event.job() is some(id) { is_on_no_other_day(old state, key, id) }) {
-    is_valid(state, now.date)
-  }
-
+  spec is_ready = is_valid(old state, now.date)
+    and (if event.job() is some(id) { is_on_no_other_day(old state, key, id) })
+  claim if succeeds and is_ready { is_valid(state, now.date) }
   claim identical(state.tankers, old state.tankers)
 
   var day = state.day(key)
@@ -144,12 +141,14 @@ fn add_report(edit state: State, now: Now, key: DayKey, event: Event, place: Str
   day.not_before = left_at
   state.put_day(key, Day { ..day, plan: none })
   if event.job() is some(id) {
+    prove if is_ready { bookings_agree(state) and invariants.is_on_no_day(state, id) }
+
     state.set_status(id, if event is :skipped(_) { :put_off(key) } else { :done(key) })
   }
 
   // These steps keep the proof quick.
   prove is_safe(state, key) and only_upsets(key.date, old state, state)
-  prove if is_valid(old state, now.date) { ledgers_agree(state) and bookings_agree(state) }
+  prove if is_ready { ledgers_agree(state) and bookings_agree(state) }
   revise(edit state, now, key, day.plan)
   mark_taken_jobs(edit state, key, jobs_before, day.reports.size)
 }

@@ -313,8 +313,16 @@ pub fn take_off_day(edit planner: Planner, edit state: State, id: Str) {
   :booked(key) = state.job(id).status else return
   var day = state.day(key)
   day.jobs.retain(job => job != id)
+  prove if bookings_agree(old state) { bookings_agree(state) }
+  prove if bookings_agree(state) {
+    invariants.has_own_jobs(state.jobs, key, Day { ..day, plan: none })
+  }
+
+  prove if bookings_agree(state) { invariants.is_on_no_other_day(state, key, id) }
   state.put_day(key, Day { ..day, plan: none })
+  prove if bookings_agree(old state) { is_on_no_day(state, id) }
   state.set_status(id, :waiting)
+  prove if bookings_agree(old state) { is_on_no_day(state, id) }
 
   // Today's driver may be well along the sheet, so it keeps its other stops until they next report.
   if key.date != planner.now.date or not keep_tasks(edit planner, edit state, key, day.plan) {
