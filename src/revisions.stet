@@ -114,11 +114,8 @@ pub fn empty_stuck(edit planner: Planner, edit state: State) -> List<Text> {
     invariant is_revision(old state, state)
 
     // A round that can now take the whole load keeps its times.
-    _ = keep_each(
-      edit planner,
-      edit state,
-      state.stuck_on(today).map(key => (key, state.day(key).plan)),
-    )
+    planned = state.stuck_on(today).map(key => (key, state.day(key).plan))
+    _ = keep_each(edit planner, edit state, planned)
     stuck = state.stuck_on(today)
     if stuck.is_empty() { return put_off }
 
