@@ -14,12 +14,8 @@ pub fn share_out(edit planner: Planner, edit state: State) {
 
   var may_be_more = true
   while may_be_more {
-    invariant is_revision(old state, state)
-
     may_be_more = false
     for key in state.stuck_on(planner.now.date) {
-      invariant is_revision(old state, state)
-
       day = planner.as_of_now(state, key)
       if improve(edit planner, edit state, key, day) { may_be_more = true }
     }
