@@ -69,8 +69,8 @@ Each of those writes replies with the revised sheet. Everyone also has `POST /lo
 A day is `stuck` if the plants can't take its whole load. It then has no visits. The tanker unloads
 as many liters as they can still take and goes home, by the way that's home soonest and then drives
 least, and has no stops if they can take nothing. It uses only allowance that no other plan or
-delivery has. It keeps that against new bookings, but gives it up to a load that could then go whole,
-or to a job that would otherwise be put off. What's left aboard is planned next morning.
+delivery has. It keeps that against new bookings, but gives it up to a load that could then go
+whole, or to a job that would otherwise be put off. What's left aboard is planned next morning.
 
 On tomorrow's sheet, `carried_liters` is what today's sheet will leave aboard, and on every other
 it's 0. It only warns that the sheet will change: tomorrow's stops, offers and bookings are for an
@@ -97,10 +97,10 @@ no request can make them false:
 - A day only has jobs that are booked on it, so no job is on two days, and one that's done is among
   no day's stops.
 
-The first two cover a `stuck` day's unloadings like any others. They judge a plan by the load that it
-starts from, which for a later day is none, and by its own times, which may have passed. The proofs
-trust the store's library, and the code that finds today's date and a date's weekday. They suppose
-that the date never goes back. The rest of turning a saved plan into a sheet is only tested.
+The first two cover a `stuck` day's unloadings like any others. They judge a plan by the load that
+it starts from, which for a later day is none, and by its own times, which may have passed. The
+proofs trust the store's library, and the code that finds today's date and a date's weekday. They
+suppose that the date never goes back. The rest of turning a saved plan into a sheet is only tested.
 
 **Proved of the check that every plan comes from** (`drive` in src/plan.stet), for the facts that
 it's given:
@@ -110,13 +110,14 @@ it's given:
 - It accepts a list of stops just when they can be made within every limit, with each unloading
   being as much as the plant will take. No other timing of those stops is home sooner.
 
-That it's given the right travel times, start, shift and minutes at each job is only tested.
+For a `stuck` day, it's given just the part of the load that's to be unloaded. That it's given the
+right travel times, start, shift and minutes at each job is only tested.
 
 **Also proved:** a ledger accepts an entry just when that leaves the load between empty and the
 capacity that it's given. Carrying loads over to today leaves each tanker's day starting from its
 ledger's load. A sheet, including the reply to a report, is only made for the office or the tanker's
-driver. A report is refused if its job is done. A driver's is also refused unless the job is booked on
-that day, put off from it, or noted as taken off it. Which days are noted is only tested.
+driver. A report is refused if its job is done. A driver's is also refused unless the job is booked
+on that day, put off from it, or noted as taken off it. Which days are noted is only tested.
 
 **Checked on every change, before it's saved** (src/rules.stet):
 
@@ -151,4 +152,5 @@ that day, put off from it, or noted as taken off it. Which days are noted is onl
 
 With every quota full and tight allowances, a booking took 0.1 s, revising every plan under 1 s, and
 a month of offers 3 to 10 s (slow/all_bookings.sh; the longer time is with its days cut to 13 jobs).
-A report with 25 tankers stuck took under 0.1 s (test/many_stuck.py).
+A report with 25 tankers stuck took under 0.1 s (test/many_stuck.py), and one with all 50 stuck
+and sharing 12 plants took 0.3 s.
