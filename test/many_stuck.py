@@ -29,23 +29,26 @@ def put_plant(number, liters):
     call("PUT", f"/plants/p{number}", plant)
 
 
-def book(tanker):
+def add_job():
     form = {"customer": "Mrs Daly", "address": "Inagh", "place": "yard", "lane_cm": 300,
             "tank_liters": 10, "minutes_on_site": 0}
-    job = call("POST", "/jobs", form)["id"]
+    return call("POST", "/jobs", form)["id"]
+
+
+def book(job, tanker):
     call("PUT", f"/jobs/{job}/booking", {"date": today, "tanker": tanker})
-    return job
 
 
 def load_up(tanker, liters):
     call("PUT", f"/tankers/{tanker}", {"capacity_liters": 30000, "min_lane_cm": 300, "yard": "yard", "shift": ALL_HOURS})
-    return call("POST", f"/days/{today}/{tanker}/collections", {"job": book(tanker), "liters": liters})["status"]
+    return call("POST", f"/days/{today}/{tanker}/collections", {"job": add_job(), "liters": liters})["status"]
 
 
 def time_changes():
     changes = {
         "a report": lambda: call("POST", f"/days/{today}/working0/deliveries", {"plant": "p0", "liters": 1}),
-        "a booking": lambda: book("working0"),
+        # A stuck tanker has all of the spare allowance, so only a job that's booked already can fit.
+        "a booking": lambda: book(jobs[0], "working0"),
         "a change to a plant": lambda: put_plant(0, 33000),
     }
     return {label: min(timeit.repeat(change, number=1, repeat=3)) for label, change in changes.items()}
@@ -64,9 +67,10 @@ try:
     call("PATCH", "/travel/yard", {"travel_minutes": {f"p{number}": 0 for number in range(PLANTS)}})
     for number in range(PLANTS):
         put_plant(number, 31500)
+    jobs = [add_job() for _ in range(WORKING)]
     for number in range(WORKING):
         assert load_up(f"working{number}", 15000) == "planned"
-        book(f"working{number}")
+        book(jobs[number], f"working{number}")
     for number in range(PLANTS):
         put_plant(number, 33000)
 
