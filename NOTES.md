@@ -1,9 +1,10 @@
 # Notes
 
 ## Open questions
-- **Does a stuck tanker's share give way to a job that's already booked?** The share is kept
-  against new bookings, and nobody's job may be put off for it. So here it also shrinks when a cut, a
-  fuller tank or a withdrawal would otherwise cost another tanker a job.
+- **Should a driver who hasn't reported lately hold up bookings for today?** A booking plans the day
+  from the present, and from where the tanker last reported. If that alone would add to a visit's
+  `late_minutes`, the booking gets `no_fit` on that tanker, even if the driver is really at that
+  visit on time. It can be tried again once the driver has reported.
 
 ## Rules that must always hold
 1. A tanker is never planned to carry more than it holds.
@@ -18,6 +19,12 @@
 7. Only the office books and moves jobs, and a driver only sees and reports their own tanker's days.
    A driver can't report a job that was never on that day of their tanker, or withdraw a report from
    before yesterday.
+8. No visit is planned to begin before its window, and one that's planned after it always shows its
+   true `late_minutes`.
+9. A booking never adds to any visit's `late_minutes` on the tanker's day that it joins, and its own
+   visit isn't late.
+10. No job is put off just for being late, and no promise bends a rule on loads, lanes, shifts, plant
+    hours or allowances.
 
 ## Other rules that a user would notice
 - A travel time is the same both ways, and is for roads that every tanker can use. A trip takes the
@@ -27,8 +34,19 @@
   tanker gets no offer from that tanker, and the office can enter it as two jobs.
 - The cheapest fit adds the fewest minutes to the tanker's day, waiting included, and then the
   fewest minutes of driving.
-- A new job may go anywhere in a day, and the others stay in their order. Times aren't promises, and
-  move as jobs are added.
+- What a job adds is measured against the shortest day without it in which no visit's `late_minutes`
+  grows.
+- A new job may go anywhere in a day, and the others stay in their order. Only a window is a
+  promise. Times move as jobs are added.
+- A window is for when the visit begins, both ends included. A tanker that's early waits at the job.
+- A job keeps its window while its `day` has that date, even if it's reported on another tanker. A
+  window that was lost doesn't come back with the job, by a booking or by a withdrawal.
+- A job that's booked again for its date with no window, or a null one, has to be on time for the
+  window that it has. To drop a window, unbook the job.
+- A day that's planned again, other than to book a job on it, gets the plan with the fewest late
+  minutes in all, then the soonest home, then the least driving. To be less late, it only uses
+  allowance that no other plan has, a stuck tanker's included.
+- `GET /jobs?late=false` lists every job, and `late=true` can be given with a `status`.
 - An unloading has to begin and end while the plant is open, and the tanker waits if it's early. It
   unloads as much as the plant will take, so one load may go to two plants.
 - A day with visits has to be home by the end of the shift. A trip that only gets rid of a load may
@@ -36,6 +54,9 @@
 - A change to a tanker, a plant, a travel time or a job keeps each plan whose stops can still be
   made. Otherwise the day is planned again, and a job that doesn't fit after the ones before it is
   put off. It isn't booked again until the office does so.
+- If such a change would add to a visit's `late_minutes` in a plan that's kept, the day's unloadings
+  are chosen afresh, for the same jobs and from the same start. The days whose stops can't be made
+  get their allowance first.
 - A job is never put off while what's left of its day's plan can still be done. Taking a job off
   today keeps the other stops until the driver next reports, and a later day is planned afresh.
 - Unbooking a job that was put off makes it `waiting`.
@@ -53,13 +74,15 @@
   keeps its earlier start and loses all of its visits.
 - A stuck load is tried again whenever today's plans change, and comes before a new booking. A plant
   with no road back to the yard can't take it.
+- A stuck tanker's share gives way to a job that's already booked.
 - A stuck tanker keeps its plants and times while it can, and unloads more or less as their room
   changes. It's sent another way, from the present, only if that's better.
 - Allowance that comes free goes to the stuck tanker that has just reported, and then to the others
   in the order of their names. A job that's moved within today gets its allowance before they do.
 - Later days are planned from an empty tanker. If one begins with a load, it's planned again that
-  morning, which may put off jobs. Late reports can still correct that load and keep the jobs, until
-  something else is saved for today, or one of them takes a job off today while a tanker is stuck.
+  morning, which may put off jobs or make them late. Late reports can still correct that load and
+  keep the jobs, until something else is saved for today, or one of them takes a job off today while
+  a tanker is stuck.
 - A driver may report stops in any order, and a job that was put off from the day. A delivery is
   recorded even if it's outside the plant's hours or over its allowance.
 - A report is refused if it would leave less than nothing or more than the capacity aboard, or if
