@@ -3,8 +3,16 @@
 import ./hours { Minute, Window }
 import ./units { Allowance, Centimeters, Liters, Minutes, SomeLiters }
 
-// A `site` is a row or a column of `Problem.travel`.
-pub data Visit { site: Size, liters: SomeLiters, lane_cm: Centimeters, minutes: Minutes }
+pub data Visit {
+  site: Size,  // a row or a column of `Problem.travel`
+  liters: SomeLiters,
+  lane_cm: Centimeters,
+  minutes: Minutes,
+  window: Window? = none,  // when it was promised to begin
+}
+
+// A tanker that's early waits at the job.
+pub fn Visit.first_start(self, arrive: Int) -> Int { max(arrive, @window?.from else 0) }
 
 // A plant on one day. `room` is the part of its allowance that's left for this tanker.
 pub data Outlet { site: Size, room: Allowance, windows: List<Window>, minutes: Minutes }
@@ -54,7 +62,7 @@ pub fn Problem.within_shares_of(self, earlier: Plan) -> Problem {
 
 pub type Task = collect(job: Text) | unload(plant: Text)
 
-// `begin` is later than `arrive` if the tanker waits for a plant to open.
+// `begin` is later than `arrive` if the tanker waits for a plant or a visit's window to open.
 pub data Stop { task: Task, liters: SomeLiters, arrive: Minute, begin: Minute, leave: Minute }
 
 // `finish` is when the tanker is back in the yard, and `driving` is in minutes.
@@ -218,8 +226,9 @@ fn Problem.stop_for(self, task: Task, arrive: Minute, aboard: Int, earlier: [Sto
     :collect(job) => {
       visit = try @visits.get(job)
       if visit.lane_cm < @min_lane_cm or aboard + visit.liters > @capacity { return none }
-      leave = try Minute.of(arrive + visit.minutes)
-      Stop { task, liters: visit.liters, arrive, begin: arrive, leave }
+      begin = visit.first_start(arrive)
+      leave = try Minute.of(begin + visit.minutes)
+      Stop { task, liters: visit.liters, arrive, begin, leave }
     }
     :unload(plant) => {
       outlet = try @outlets.get(plant)
@@ -288,14 +297,14 @@ spec fn spare_minutes(problem: Problem, stops: [Stop], place: Size?, time: Int) 
   time - time_after(problem, stops) - try trip
 }
 
-// A visit takes the whole tank, by a lane that's wide enough. An unloading is within opening hours.
-// Each lasts for its time on site.
+// A visit takes the whole tank, by a lane that's wide enough, and waits just until its window. An
+// unloading is within opening hours. Each lasts for its time on site.
 spec fn suits_its_site(problem: Problem, stop: Stop) -> Bool {
   match stop.task {
     :collect(job) => problem.visits.get(job) is some(visit)
       and visit.lane_cm >= problem.min_lane_cm
       and stop.liters == visit.liters
-      and stop.begin == stop.arrive
+      and stop.begin == max(stop.arrive, visit.window?.from else 0)
       and stop.leave == stop.begin + visit.minutes
     :unload(plant) => problem.outlets.get(plant) is some(outlet)
       and stop.arrive <= stop.begin

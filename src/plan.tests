@@ -36,6 +36,22 @@ test "a tanker waits for a plant to open, and has to be done before it closes" {
   expect drive(problem, one_house) is none
 }
 
+test "a tanker waits for a visit's window, which counts against the shift" {
+  var problem = three_houses()
+  problem.visits["a"].window = Window { from: 600, until: 660 }
+  found = drive(problem, one_house) else panic("the day is long enough")
+  expect found.stops[0]
+    == Stop { task: :collect("a"), liters: 4000, arrive: 500, begin: 600, leave: 630 }
+  expect (found.start, found.finish, found.driving) == (480, 670, 40)
+  expect drive(Problem { ..problem, shift_end: 669 }, one_house) is none
+}
+
+test "a visit is still made after its window" {
+  var problem = three_houses()
+  problem.visits["a"].window = Window { from: 0, until: 1 }
+  expect drive(problem, one_house) == drive(three_houses(), one_house)
+}
+
 test "the order of a plant's hours makes no difference" {
   var problem = three_houses()
   problem.outlets["near"].windows.insert(0, Window { from: 970, until: 1000 })

@@ -227,7 +227,7 @@ fn Search.after_visit(self, from: Size, position: Size, visit: Visit) -> Way? {
   if visit.lane_cm < @problem.min_lane_cm { return none }
   if way.aboard + visit.liters > @problem.capacity { return none }
   leg = try @problem.travel[way.site][visit.site]
-  time = way.time + leg + visit.minutes
+  time = visit.first_start(way.time + leg) + visit.minutes
   if time > try @problem.shift_end { return none }
   Way {
     site: visit.site,

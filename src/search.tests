@@ -85,6 +85,19 @@ fn random_day(seed: u64) -> Problem {
   problem
 }
 
+// The same day, with windows for most of its jobs. They tend to be in the jobs' order.
+fn promised_day(seed: u64) -> Problem {
+  var problem = random_day(seed), rng = random.new(~seed), from = 8 * 60
+  for job in problem.visits.keys() {
+    from += rng.below(80) - 10
+    if rng.below(4) > 0 {
+      problem.visits[job].window = Window { from, until: from + 1 + rng.below(60) }
+    }
+  }
+
+  problem
+}
+
 data Position { site: Size, time: Int, driving: Int, aboard: Int, room: Map<Text, Int> }
 
 // The model tries everything that a driver could do next, and returns each (finish, driving).
@@ -96,9 +109,11 @@ fn every_ending(problem: Problem, jobs: [Text], here: Position) -> List<(Int, In
   }
 
   if jobs.first() is some(job) {
-    Visit { site, liters, lane_cm, minutes } = problem.visits[job]
+    Visit { site, liters, lane_cm, minutes, window } = problem.visits[job]
     if lane_cm >= problem.min_lane_cm and here.aboard + liters <= problem.capacity {
-      (time, driving) = (here.time + legs[site] + minutes, here.driving + legs[site])
+      var begin = here.time + legs[site]
+      if window is some(promised) and begin < promised.from { begin = promised.from }
+      (time, driving) = (begin + minutes, here.driving + legs[site])
       next = Position { ..here, site, time, driving, aboard: here.aboard + liters }
       endings.append(every_ending(problem, jobs[1..], next))
     }
@@ -131,7 +146,7 @@ fn model_best(problem: Problem, jobs: [Text]) -> (Int, Int)? {
 }
 
 test "the search agrees with trying everything" (seed: u64) {
-  problem = random_day(seed)
+  problem = each(random_day(seed), promised_day(seed))
   var fitting = List<Text>()
   for job in problem.visits.keys() {
     if model_best(problem, fitting + [job]) is not none { fitting.push(job) }
@@ -161,7 +176,7 @@ test "a new job goes at the best of all its positions" (seed: u64) {
 test "a search that has to drop ways still gives a safe plan, and never beats the model" (
   seed: u64,
 ) {
-  problem = random_day(seed)
+  problem = each(random_day(seed), promised_day(seed))
   narrow = best_plan(problem, problem.visits.keys(), width: 1) else return
   expect drive(problem, narrow.tasks()) == narrow
   expect model_best(problem, narrow.jobs()) is some(best)
