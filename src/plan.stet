@@ -29,6 +29,19 @@ pub data Problem {
   visits: Map<Text, Visit>,    // by the job's id
   outlets: Map<Text, Outlet>,  // by the plant's name
   travel: List<List<Minutes?>>,
+  excused: Map<Text, Int> = Map(),  // the late minutes that don't count, by the job's id
+}
+
+// The time after which the job's visit counts as late.
+pub fn Problem.due(self, job: Str) -> Int? {
+  window = try @visits[job].window
+  window.until + (@excused.get(job) else 0)
+}
+
+pub fn Problem.late_minutes(self, plan: Plan) -> Int {
+  plan.stops.sum(stop => {
+    if stop.task is :collect(job) and @due(job) is some(due) { max(stop.begin - due, 0) } else { 0 }
+  })
 }
 
 // The problem of unloading just `liters`, while the rest of the load stays aboard. Returns none if

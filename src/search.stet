@@ -6,18 +6,36 @@
 import ./plan { breaks_no_limit, drive, keeps_limits, Outlet, Plan, Problem, Task, Visit }
 import ./units { max_plants }
 
-// How many ways are kept at each stage. Unless allowances are tight there are only a few, and the
-// answer is exact. Sharing out tight allowances is a packing problem, so the ways can multiply, and
-// then the earliest ones are kept. An offer's work grows with the square of the day's jobs, so a
-// short day can afford more.
+// How many ways are kept at each stage. Usually there are only a few, and the answer is exact.
+// Sharing out tight allowances is a packing problem, and windows trade time against driving and
+// lateness, so the ways can multiply. Then the least late are kept, and of those the earliest. An
+// offer's work grows with the square of the day's jobs, so a short day can afford more.
 fn usual_width(job_count: Size) -> Size { (20_000 / max(job_count * job_count, 1)).clamp(32, 256) }
 
-// The plan that's home soonest, and among those the one that drives least. A job that doesn't fit
-// after the ones before it is left out. Returns none if even a day with no jobs is impossible.
+// The plan with the fewest late minutes, then the soonest home, then the least driving. A job that
+// doesn't fit after the ones before it is left out. Returns none if even a day with no jobs is
+// impossible.
 pub fn best_plan(problem: Problem, jobs: [Text], width: Size? = none) -> Plan? {
   claim if result is some(found) { keeps_limits(problem, found) }
 
-  var search = Search(problem, width else usual_width(jobs.size))
+  // The jobs are settled first, so that punctual ways can't crowd out the only one that fits a job.
+  ways_kept = width else usual_width(jobs.size)
+  quickest = try quickest_plan(problem, jobs, ways_kept)
+  late = problem.late_minutes(quickest)
+  if late == 0 { return quickest }
+
+  var search = Search(problem, ways_kept, max_late: late - 1)
+  var ways = search.set_out()
+  for job in quickest.jobs() { ways = search.collect(ways, job) }
+  best = search.best_ending(ways, deadline: problem.shift_end) else return quickest
+  plan_for(problem, search.tasks_for(best))
+}
+
+// Like `best_plan`, but it doesn't mind being late.
+fn quickest_plan(problem: Problem, jobs: [Text], width: Size) -> Plan? {
+  claim if result is some(found) { keeps_limits(problem, found) }
+
+  var search = Search(problem, width)
   var ways = search.set_out()
   var best = try search.best_ending(ways, deadline: none)
   if problem.shift_end is some(shift_end) {
@@ -36,11 +54,24 @@ pub fn best_plan(problem: Problem, jobs: [Text], width: Size? = none) -> Plan? {
 pub fn best_revision(problem: Problem, jobs: [Text], earlier: Plan?) -> Plan? {
   claim if result is some(found) { keeps_limits(problem, found) }
 
-  searched = best_plan(problem, jobs)
+  var searched = best_plan(problem, jobs)
   kept = remainder(problem, jobs, earlier) else return searched
+
+  // If a job that `earlier` didn't have would displace one that it had, just its jobs stay. Their
+  // windows may still call for other unloadings.
+  if not has_jobs_of(searched, kept) and kept.jobs().any(job => problem.due(job) is not none) {
+    searched = best_plan(problem, kept.jobs())
+  }
+
   fresh = searched else return kept
-  if not Set.of(fresh.jobs()).has_all(Set.of(kept.jobs())) { return kept }
-  [fresh, kept].min_by(each => (-each.jobs().size, each.finish, each.driving))
+  if not has_jobs_of(fresh, kept) { return kept }
+  [fresh, kept].min_by(each => {
+    (-each.jobs().size, problem.late_minutes(each), each.finish, each.driving)
+  })
+}
+
+fn has_jobs_of(found: Plan?, other: Plan) -> Bool {
+  found is some(plan) and Set.of(plan.jobs()).has_all(Set.of(other.jobs()))
 }
 
 // The stops of `earlier` that are still needed for `jobs`, with their times and liters brought up
@@ -71,13 +102,13 @@ pub fn remainder(problem: Problem, jobs: [Text], earlier: Plan?) -> Plan? {
 }
 
 // The best plan that does `new` at any point among `jobs`, which stay in their order. Returns none
-// unless they all fit.
+// unless they all fit, and none is late by more than it's excused.
 pub fn best_plan_with(problem: Problem, jobs: [Text], new: Str) -> Plan? {
   claim if result is some(found) { keeps_limits(problem, found) }
 
   shift_end = try problem.shift_end
-  var search = Search(problem, usual_width(jobs.size + 1)), endings = List<Ending>()
-  var before = search.set_out()
+  var search = Search(problem, usual_width(jobs.size + 1), max_late: 0)
+  var before = search.set_out(), endings = List<Ending>()
   for position in 0..=jobs.size {
     var ways = search.collect(before, new)
     for job in jobs[position..] { ways = search.collect(ways, job) }
@@ -123,6 +154,7 @@ type Move = collect(Size) | unload(Size)
 // One way of getting part way through the day.
 data Way {
   site: Size,
+  late: Int,
   time: Int,
   driving: Int,
   aboard: Int,
@@ -134,7 +166,7 @@ data Way {
 // to what's still to be unloaded.
 fn Way.beats(self, other: Way, uncollected: Int) -> Bool {
   if @site != other.site or @aboard > other.aboard { return false }
-  if @time > other.time or @driving > other.driving { return false }
+  if @late > other.late or @time > other.time or @driving > other.driving { return false }
   for outlet in 0..max_plants {
     if @room[outlet] < other.room[outlet] and @room[outlet] < @aboard + uncollected { return false }
   }
@@ -146,20 +178,27 @@ fn Way.beats(self, other: Way, uncollected: Int) -> Bool {
 // of the problem's visits that they haven't made.
 data Ways { kept: List<Size>, uncollected: Int }
 
-data Ending { way: Size, finish: Int, driving: Int }
+data Ending { way: Size, late: Int, finish: Int, driving: Int }
 
 type Search {
   problem: read Problem,
   width: Size,
+  max_late: Int?,  // the most late minutes that a way may have, or none if they aren't counted
   jobs: List<Text>,
   outlets: List<Outlet>,
   trail: List<Way> = [],
 }
 
-fn Search.new(problem: Problem, width: Size) -> Search {
+fn Search.new(problem: Problem, width: Size, max_late: Int? = none) -> Search {
   require problem.outlets.size <= max_plants
 
-  Search { problem, width, jobs: problem.visits.keys(), outlets: problem.outlets.values() }
+  Search {
+    problem,
+    width,
+    max_late,
+    jobs: problem.visits.keys(),
+    outlets: problem.outlets.values(),
+  }
 }
 
 fn Search.set_out(edit self) -> Ways {
@@ -169,6 +208,7 @@ fn Search.set_out(edit self) -> Ways {
   for at, outlet in @outlets { room[at] = i32(outlet.room) }
   first = Way {
     site: @problem.origin,
+    late: 0,
     time: @problem.start,
     driving: 0,
     aboard: @problem.aboard,
@@ -181,10 +221,10 @@ fn Search.set_out(edit self) -> Ways {
 
 fn Search.collect(edit self, ways: Ways, job: Str) -> Ways {
   position = @jobs.find_where(id => id == job) else panic("each job has a visit")
-  visit = @problem.visits[job]
+  (visit, due) = (@problem.visits[job], @problem.due(job))
   var visited = List<Way>()
   for from in ways.kept {
-    if @after_visit(from, position, visit) is some(way) { visited.push(way) }
+    if @after_visit(from, position, visit, due) is some(way) { visited.push(way) }
   }
 
   @with_unloadings(visited, ways.uncollected - visit.liters)
@@ -211,7 +251,7 @@ fn Search.with_unloadings(edit self, take ways: List<Way>, uncollected: Int) -> 
 
 fn Search.keep_best(edit self, take ways: List<Way>, uncollected: Int) -> List<Size> {
   var order = List.filled_by(ways.size, at => at), kept = List<Size>()
-  order.sort_by(at => (ways[at].time, ways[at].driving, ways[at].aboard))
+  order.sort_by(at => (ways[at].late, ways[at].time, ways[at].driving, ways[at].aboard))
   for at in order {
     if kept.size == @width { break }
     if kept.any(other => @trail[other].beats(ways[at], uncollected)) { continue }
@@ -222,15 +262,23 @@ fn Search.keep_best(edit self, take ways: List<Way>, uncollected: Int) -> List<S
   kept
 }
 
-fn Search.after_visit(self, from: Size, position: Size, visit: Visit) -> Way? {
+fn Search.after_visit(self, from: Size, position: Size, visit: Visit, due: Int?) -> Way? {
   way = @trail[from]
   if visit.lane_cm < @problem.min_lane_cm { return none }
   if way.aboard + visit.liters > @problem.capacity { return none }
   leg = try @problem.travel[way.site][visit.site]
-  time = visit.first_start(way.time + leg) + visit.minutes
+  begin = visit.first_start(way.time + leg)
+  time = begin + visit.minutes
   if time > try @problem.shift_end { return none }
+  var late = way.late
+  if due is some(latest) and @max_late is some(most) {
+    late += max(begin - latest, 0)
+    if late > most { return none }
+  }
+
   Way {
     site: visit.site,
+    late,
     time,
     driving: way.driving + leg,
     aboard: way.aboard + visit.liters,
@@ -250,6 +298,7 @@ fn Search.after_unloading(self, from: Size, position: Size) -> Way? {
   room[position] -= i32(liters)
   Way {
     site: outlet.site,
+    late: way.late,
     time: begin + outlet.minutes,
     driving: way.driving + leg,
     aboard: way.aboard - liters,
@@ -266,13 +315,13 @@ fn Search.best_ending(self, ways: Ways, deadline: Int?) -> Ending? {
     ending
   })
 
-  endings.min_by(ending => (ending.finish, ending.driving))
+  endings.min_by(ending => (ending.late, ending.finish, ending.driving))
 }
 
 fn Search.ending(self, at: Size) -> Ending? {
   way = @trail[at]
   leg = try @problem.travel[way.site][@problem.yard]
-  Ending { way: at, finish: way.time + leg, driving: way.driving + leg }
+  Ending { way: at, late: way.late, finish: way.time + leg, driving: way.driving + leg }
 }
 
 fn Search.tasks_for(self, ending: Ending) -> List<Task> {

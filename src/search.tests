@@ -51,6 +51,27 @@ test "a job that doesn't fit is left out, and those after it are kept" {
   expect outline(best_plan(Problem { ..three_houses(), shift_end: 600 }, abc)) == "a near:4000"
 }
 
+// The quickest plan gets to b at 09:40 and c at 10:20. The other gets there at 09:00 and 10:40.
+fn due_at(b: Int, c: Int) -> Problem {
+  var problem = three_houses()
+  problem.visits["b"].window = Window { from: 0, until: b }
+  problem.visits["c"].window = Window { from: 0, until: c }
+  problem
+}
+
+test "a longer day is chosen just if it has fewer late minutes in all" {
+  expect outline(best_plan(due_at(b: 570, c: 631), abc)) == "a b near:8000 c near:4000"
+  expect outline(best_plan(due_at(b: 570, c: 630), abc)) == "a near:4000 b c near:8000"
+}
+
+test "a revision is the least late, even if a job that would displace another is left out" {
+  var problem = due_at(b: 570, c: 700)
+  problem.visits["long"] = Visit { ..house(2, 4000), minutes: 400 }
+  jobs = each(abc, [Text("long")] + abc)
+  earlier = each(best_plan(three_houses(), abc), best_plan(problem, abc))
+  expect outline(best_revision(problem, jobs, earlier)) == "a b near:8000 c near:4000"
+}
+
 // A small day in which every limit may bind. Volumes are in thousands of liters, and sites are on a
 // grid of streets.
 fn random_day(seed: u64) -> Problem {
@@ -98,14 +119,24 @@ fn promised_day(seed: u64) -> Problem {
   problem
 }
 
-data Position { site: Size, time: Int, driving: Int, aboard: Int, room: Map<Text, Int> }
+data Position {
+  site: Size,
+  time: Int,
+  driving: Int,
+  aboard: Int,
+  room: Map<Text, Int>,
+  late: Map<Text, Int> = Map(),  // by job
+}
 
-// The model tries everything that a driver could do next, and returns each (finish, driving).
-fn every_ending(problem: Problem, jobs: [Text], here: Position) -> List<(Int, Int)> {
-  var endings = List<(Int, Int)>()
+data Outcome { late: Map<Text, Int>, finish: Int, driving: Int }
+
+// The model tries everything that a driver could do next.
+fn every_ending(problem: Problem, jobs: [Text], here: Position) -> List<Outcome> {
+  var endings = List<Outcome>()
   legs = problem.travel[here.site].map(leg => leg else panic("the streets are joined"))
   if jobs.is_empty() and here.aboard == 0 {
-    endings.push((here.time + legs[problem.yard], here.driving + legs[problem.yard]))
+    (finish, driving) = (here.time + legs[problem.yard], here.driving + legs[problem.yard])
+    endings.push(Outcome { late: here.late, finish, driving })
   }
 
   if jobs.first() is some(job) {
@@ -114,7 +145,8 @@ fn every_ending(problem: Problem, jobs: [Text], here: Position) -> List<(Int, In
       var begin = here.time + legs[site]
       if window is some(promised) and begin < promised.from { begin = promised.from }
       (time, driving) = (begin + minutes, here.driving + legs[site])
-      next = Position { ..here, site, time, driving, aboard: here.aboard + liters }
+      var next = Position { ..here, site, time, driving, aboard: here.aboard + liters }
+      if window?.until is some(until) and begin > until { next.late[job] = begin - until }
       endings.append(every_ending(problem, jobs[1..], next))
     }
   }
@@ -139,10 +171,17 @@ fn setting_out(problem: Problem) -> Position {
   Position { site: problem.origin, time: problem.start, driving: 0, aboard: problem.aboard, room }
 }
 
-fn model_best(problem: Problem, jobs: [Text]) -> (Int, Int)? {
+fn every_day(problem: Problem, jobs: [Text]) -> List<Outcome> {
   every_ending(problem, jobs, setting_out(problem))
-    .filter(ending => jobs.is_empty() or (problem.shift_end is some(end) and ending.0 <= end))
-    .min()
+    .filter(ending => jobs.is_empty() or (problem.shift_end is some(end) and ending.finish <= end))
+}
+
+fn model_best(problem: Problem, jobs: [Text]) -> (Int, Int, Int)? {
+  every_day(problem, jobs).map(day => (day.late.values().sum(), day.finish, day.driving)).min()
+}
+
+fn cost(problem: Problem, found: Plan) -> (Int, Int, Int) {
+  (problem.late_minutes(found), found.finish, found.driving)
 }
 
 test "the search agrees with trying everything" (seed: u64) {
@@ -153,17 +192,22 @@ test "the search agrees with trying everything" (seed: u64) {
   }
 
   found = best_plan(problem, problem.visits.keys())
-  expect found.map(best => (best.finish, best.driving)) == model_best(problem, fitting)
+  expect found.map(best => cost(problem, best)) == model_best(problem, fitting)
   if found is some(best) { expect best.jobs() == fitting }
 }
 
-test "a new job goes at the best of all its positions" (seed: u64) {
-  problem = random_day(seed)
-  var jobs = problem.visits.keys()
+test "a new job goes at the best of all its positions that make nobody later" (seed: u64) {
+  var problem = each(random_day(seed), promised_day(seed))
+  var jobs = problem.visits.keys(), rng = random.new(seed)
   new = jobs.pop() else return
+  for job in jobs { problem.excused[job] = rng.below(3) * 40 }
   var endings = List<(Int, Int)>()
   for at in 0..=jobs.size {
-    if model_best(problem, jobs[..at] + [new] + jobs[at..]) is some(ending) { endings.push(ending) }
+    for day in every_day(problem, jobs[..at] + [new] + jobs[at..]) {
+      if day.late.all((job, minutes) => job != new and minutes <= problem.excused[job]) {
+        endings.push((day.finish, day.driving))
+      }
+    }
   }
 
   found = best_plan_with(problem, jobs, new)
@@ -179,8 +223,20 @@ test "a search that has to drop ways still gives a safe plan, and never beats th
   problem = each(random_day(seed), promised_day(seed))
   narrow = best_plan(problem, problem.visits.keys(), width: 1) else return
   expect drive(problem, narrow.tasks()) == narrow
-  expect model_best(problem, narrow.jobs()) is some(best)
-    and best <= (narrow.finish, narrow.driving)
+  expect model_best(problem, narrow.jobs()) is some(best) and best <= cost(problem, narrow)
+}
+
+test "even in a narrow search, which jobs stay doesn't depend on when their windows end" (
+  seed: u64,
+) {
+  (problem, width) = (promised_day(seed), each(1, 2))
+  var relaxed = copy problem
+  jobs = problem.visits.keys()
+  for job in jobs {
+    if edit relaxed.visits[job].window is some(window) { window.until = 24 * 60 }
+  }
+
+  expect best_plan(problem, jobs, width)?.jobs() == best_plan(relaxed, jobs, width)?.jobs()
 }
 
 // The model tries every order of every choice of plants, and returns each (liters left, finish,
