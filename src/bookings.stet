@@ -5,13 +5,13 @@ import time { Date }
 import server/http { Request, Response, Staff }
 import server/verbs { Verbs }
 import ./current
-import ./hours { Now }
+import ./hours { ClockTime, ClockWindow, Now }
 import ./invariants { day_of, is_valid, may_adopt }
 import ./revisions
 import ./rounds
 import ./schedule { Planner }
 import ./search
-import ./state { Day, DayKey, Details, State, Tanker, max_jobs_in_a_day }
+import ./state { Day, DayKey, Details, Promise, State, Tanker, max_jobs_in_a_day }
 import ./units { Name }
 
 const usual_days_offered = 14
@@ -23,14 +23,15 @@ pub fn add_routes(edit router: http.Router<Text>) {
   router.write("DELETE /jobs/:id/booking", unbook)
 }
 
-// What a job would cost on one tanker's day. `arrive` is at the job, and `unloadings` is for the
-// whole of what's left of the day.
+// What a job would cost on one tanker's day. `arrive` and `begin` are at the job, and `unloadings`
+// is for the whole of what's left of the day.
 data Offer is Json {
   date: Date,
   tanker: Text,
   added_minutes: Int,
   added_driving_minutes: Int,
   arrive: Text,
+  begin: Text,
   unloadings: Int,
 }
 
@@ -64,6 +65,7 @@ fn fit(edit planner: Planner, state: State, key: DayKey, id: Str) -> Fit? {
     added_minutes: with_job.finish - without.finish,
     added_driving_minutes: with_job.driving - without.driving,
     arrive: hours.clock_text(visit.arrive),
+    begin: hours.clock_text(visit.begin),
     unloadings: with_job.stops.count(stop => stop.task is :unload(_)),
   }
 
@@ -93,7 +95,12 @@ fn obstacle(edit planner: Planner, tanker: Tanker, job: Details) -> Obstacle? {
   none
 }
 
-data Span is http.Query { from: Date?, to: Date? }
+data Span is http.Query {
+  from: Date?,
+  to: Date?,
+  window_from: ClockTime?,
+  window_until: ClockTime?,
+}
 
 // The dates that were asked for, apart from those that have passed.
 fn Span.dates(self, today: Date) -> List<Date> {
@@ -109,12 +116,20 @@ fn Span.dates(self, today: Date) -> List<Date> {
   first.through(last)
 }
 
+fn Span.window(self) -> ClockWindow? {
+  if @window_from is none and @window_until is none { return none }
+  from = error.check_field("window_from", @window_from, "is needed with `window_until`")
+  until = error.check_field("window_until", @window_until, "is needed with `window_from`")
+  if until.minute <= from.minute { fail error.bad_request("a window must end after it starts") }
+  ClockWindow { from, until }
+}
+
 data OfferList is Json { offers: List<Offer>, unsuitable: Map<Text, Obstacle> }
 
 // The cheapest fit on each day that has one, cheapest first and then soonest first.
 fn list_offers(_: Staff<Text>, request: Request, id: Str, span: Span) -> OfferList {
   current.read(request, (saved, now) => {
-    dates = span.dates(now.date)
+    (dates, window) = (span.dates(now.date), span.window())
     var state = copy saved, planner = Planner(saved, now)
     job = state.unfinished_job(id)
 
@@ -134,7 +149,7 @@ fn list_offers(_: Staff<Text>, request: Request, id: Str, span: Span) -> OfferLi
       var trial = copy state
 
       // allow(lost-edit): an offer is what booking the job would give.
-      if book_cheapest(edit planner, edit trial, date, suitable, id) is some(offer) {
+      if book_cheapest(edit planner, edit trial, date, suitable, id, window) is some(offer) {
         offers.push(offer)
       }
     }
@@ -143,8 +158,9 @@ fn list_offers(_: Staff<Text>, request: Request, id: Str, span: Span) -> OfferLi
   })
 }
 
-// With no tanker named, the job goes to the cheapest.
-data Booking is Json { date: Date, tanker: Name? }
+// With no tanker named, the job goes to the cheapest. With no window, it keeps any that it has for
+// that date.
+data Booking is Json { date: Date, tanker: Name?, window: ClockWindow? }
 
 // A job that's already booked is moved, or else stays where it is.
 fn book(office: Staff<Text>, request: Request, id: Str, booking: Booking) -> Response {
@@ -159,7 +175,7 @@ fn book(office: Staff<Text>, request: Request, id: Str, booking: Booking) -> Res
       tankers = [name]
     }
 
-    offer = book_cheapest(edit planner, edit state, booking.date, tankers, id)
+    offer = book_cheapest(edit planner, edit state, booking.date, tankers, id, booking.window)
       else fail error.conflict("the job doesn't fit on that day", code: "no_fit")
     rounds.share_out(edit planner, edit state)
     http.json_of(200, offer)
@@ -173,6 +189,7 @@ fn book_cheapest(
   date: Date,
   tankers: [Text],
   id: Str,
+  new_window: ClockWindow?,
 ) -> Offer? {
   claim every today: Date {
     if is_valid(old state, today) and invariants.is_on_no_day(old state, id) {
@@ -180,6 +197,7 @@ fn book_cheapest(
     }
   }
 
+  if new_window is some(window) { state.set_promise(id, Promise { date, window }) }
   found = try cheapest_fit(edit planner, state, date, tankers, id)
   accept(edit state, id, found)
 

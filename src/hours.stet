@@ -36,6 +36,12 @@ pub type Weekdays = List<Weekday> where it.size <= 7
 // One stretch of a day.
 pub data Window { from: Minute, until: Minute }
 
+// A stretch that people type.
+pub data ClockWindow is Json { from: ClockTime, until: ClockTime }
+  where from.minute < until.minute, "must end after it starts"
+
+pub fn ClockWindow.minutes(self) -> Window { Window { from: @from.minute, until: @until.minute } }
+
 // The same stretch on some days of every week.
 pub data Hours is Json { days: Weekdays, from: ClockTime, until: ClockTime }
   where from.minute < until.minute, "must end after it starts"

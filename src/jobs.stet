@@ -5,7 +5,7 @@ import json { Json }
 import server/http { Created, Reply, Request, Response, Staff }
 import server/verbs { Verbs }
 import ./current
-import ./hours { Now }
+import ./hours { ClockWindow, Now }
 import ./invariants { is_valid }
 import ./revisions
 import ./schedule { Planner }
@@ -38,10 +38,22 @@ fn JobForm.details(self) -> Details {
   Details { customer, address, place, tank_liters, lane_cm, minutes_on_site, notes }
 }
 
-data JobView is Json { id: Text, status: Stage, day: DayKey?, details: Details }
+data JobView is Json {
+  id: Text,
+  status: Stage,
+  day: DayKey?,
+  window: ClockWindow??,  // so that it's null, and not left out, if there's none
+  details: Details,
+}
 
 fn view(id: Str, job: Job, now: Now) -> JobView {
-  JobView { id, status: job.stage(now.date), day: job.day(), details: job.details }
+  JobView {
+    id,
+    status: job.stage(now.date),
+    day: job.day(),
+    window: some(job.promise?.window),
+    details: job.details,
+  }
 }
 
 // `put_off` has the jobs that lost their day by this change, and may include the one that was

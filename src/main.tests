@@ -66,6 +66,8 @@ fn set_up_driver(name: Str) -> Customer {
   })
 
   for id in ids { _ = scenes.book(office, id, monday, name) }
+  _ = scenes.promise(office, ids[2], "10:00-11:00", monday, name)
+  _ = office.get("/jobs/{ids[3]}/offers?window_from=10:00&window_until=12:00")
   _ = office.get("/jobs/{ids[3]}/offers")
   _ = collect(driver, ids[0], 3500, day)
   _ = deliver(driver, 1000, day)
@@ -90,9 +92,10 @@ test "no sequence of requests breaks a rule" (seed: request_search.Seed) with sc
 }
 
 // The two days take the same liters to the plant, since a shared allowance is bound to show.
-// One more report would take this scene past the size that two_worlds can compare.
+// All of the reports together would take the scene past the size that two_worlds can compare.
 test "nothing that a driver is sent depends on another tanker's customers" with scenarios {
   set_time_limit(120s)
+  is_about_own_job = each(false, true)
   two_worlds.run(with_server, worlds => {
     office = set_up()
     sean = add_driver(office, "sean", "wee")
@@ -106,10 +109,14 @@ test "nothing that a driver is sent depends on another tanker's customers" with 
       () => office.put("/jobs/{hidden}", scenes.job_form("c", 4000).replace("Daly", "Considine")),
     )
 
-    expect collect(sean, hidden, 1, "{monday}/volvo").status() == 404
-    expect collect(sean, hidden, 1, "{monday}/wee").status() == 409
-    expect sean.post("/days/{monday}/wee/skips", "\{\"job\":\"{own}\"}").status() == 200
-    expect collect(sean, own, 4000, "{monday}/wee").status() == 200
+    if is_about_own_job {
+      expect sean.post("/days/{monday}/wee/skips", "\{\"job\":\"{own}\"}").status() == 200
+      expect collect(sean, own, 4000, "{monday}/wee").status() == 200
+    } else {
+      expect collect(sean, hidden, 1, "{monday}/volvo").status() == 404
+      expect collect(sean, hidden, 1, "{monday}/wee").status() == 409
+    }
+
     worlds.also_get(["/days/{monday}", "/days/{monday}/volvo", "/days/{monday}/wee"])
   })
 }

@@ -284,11 +284,12 @@ pub fn unbook(edit planner: Planner, edit state: State, id: Str) {
   claim if bookings_agree(old state) { is_on_no_day(state, id) }
 
   begin_move(edit planner, edit state, id)
+  state.set_promise(id, none)
   rounds.share_out(edit planner, edit state)
 }
 
-// Unbooks a job, but keeps its allowance from the stuck tankers' rounds, since it may need it
-// again.
+// Unbooks a job, but keeps its promise, and keeps its allowance from the stuck tankers' rounds,
+// since it may need them again.
 pub fn begin_move(edit planner: Planner, edit state: State, id: Str) {
   claim is_revision(old state, state)
   claim if bookings_agree(old state) { is_on_no_day(state, id) }

@@ -69,6 +69,16 @@ pub fn book(office: TestClient, id: Str, date: Str, tanker: Str? = none) -> Repl
   office.put("/jobs/{id}/booking", json.object().put("date", date).put("tanker", tanker).finish())
 }
 
+// `window` is like "10:00-12:00".
+pub fn window_json(window: Str) -> Text {
+  json.object().put("from", window[..5]).put("until", window[6..]).finish()
+}
+
+pub fn promise(office: TestClient, id: Str, window: Str, date: Str, tanker: Str? = none) -> Reply {
+  body = json.object().put("date", date).put("tanker", tanker).finish()
+  office.put("/jobs/{id}/booking", and_field(body, "\"window\":{window_json(window)}"))
+}
+
 // Adds a driver, and enters a tanker like `volvo` for them.
 pub fn add_driver(office: TestClient, name: Str, tanker: Str) -> TestClient {
   id = add_member(office, name, "driver").text_at("id")

@@ -38,12 +38,13 @@ pub fn Planner.problem(edit self, state: State, key: DayKey, day: Day, jobs: [Te
   for id in jobs {
     invariant every known, visit in visits { jobs.has(known) and is_visit_to(state, known, visit) }
 
-    job = state.job(id).details
+    job = state.job(id)
     visits[id] = Visit {
-      site: site_for(edit places, job.place),
-      liters: job.tank_liters,
-      lane_cm: job.lane_cm,
-      minutes: job.minutes_on_site,
+      site: site_for(edit places, job.details.place),
+      liters: job.details.tank_liters,
+      lane_cm: job.details.lane_cm,
+      minutes: job.details.minutes_on_site,
+      window: job.window_on(key.date).map(window => window.minutes()),
     }
   }
 

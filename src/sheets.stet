@@ -5,7 +5,7 @@ import server/http { Request, SignedIn }
 import server/verbs { Verbs }
 import ./access
 import ./current
-import ./hours { clock_text, Now }
+import ./hours { clock_text, ClockWindow, Now }
 import ./plan { gain, Stop }
 import ./state { Day, DayKey, Details, Report, Stage, State, Tanker }
 import ./units { Name }
@@ -17,7 +17,7 @@ pub fn add_routes(edit router: http.Router<Text>) {
 
 type Action = collect | unload
 
-// A visit has `job` and `details`, and an unloading has `plant`.
+// A visit has `job`, `details` and a `window` that may be null, and an unloading has `plant`.
 data StopView {
   action: Action,
   job: Text? = none,
@@ -27,6 +27,7 @@ data StopView {
   leave: Text,
   liters: Int,
   aboard_after: Int,
+  window: ClockWindow?? = none,
   details: Details? = none,
 }
 
@@ -63,12 +64,17 @@ fn outlook(day: Day, tanker: Tanker, date: Date, now: Now) -> Outlook {
 }
 
 // A job that was on this day, and was put off or missed.
-data LeftOut { job: Text, status: Stage, details: Details }
+data LeftOut { job: Text, status: Stage, window: ClockWindow??, details: Details }
 
 fn left_out(state: State, now: Now, key: DayKey) -> List<LeftOut> {
   rows = state.jobs.all_with_key(it => it.day, key).to_list()
-  views =
-    rows.map(((id, job)) => LeftOut { job: id, status: job.stage(now.date), details: job.details })
+  views = rows.map(((id, job)) => LeftOut {
+    job: id,
+    status: job.stage(now.date),
+    window: some(job.promise?.window),
+    details: job.details,
+  })
+
   views.filter(view => view.status is :put_off | :missed)
 }
 
@@ -116,6 +122,7 @@ fn stop_views(state: State, load: Int, stops: [Stop]) -> List<StopView> {
   var aboard = load, views = List<StopView>()
   for stop in stops {
     aboard += stop.change()
+    job = stop.job().map(id => state.job(id))
     views.push(StopView {
       action: if stop.task is :collect(_) { :collect } else { :unload },
       job: stop.job(),
@@ -125,7 +132,8 @@ fn stop_views(state: State, load: Int, stops: [Stop]) -> List<StopView> {
       leave: clock_text(stop.leave),
       liters: stop.liters,
       aboard_after: aboard,
-      details: stop.job().map(id => state.job(id).details),
+      window: if job is some(visited) { some(visited.promise?.window) } else { none },
+      details: job?.details,
     })
   }
 

@@ -4,7 +4,7 @@ import json { Json }
 import time { Date }
 import server/saved_state { Tx }
 import server/store
-import ./hours { Hours, Minute, Now, Window }
+import ./hours { ClockWindow, Hours, Minute, Now, Window }
 import ./invariants {
   bookings_agree, day_of, has_own_jobs, is_on_no_day, is_open_for, is_revision, is_safe, is_stored,
   is_valid, ledgers_agree, may_adopt, stays_safe, total_of,
@@ -111,11 +111,19 @@ pub fn Event.liters_delivered(self) -> Liters {
 // before, for withdrawing the report.
 pub data Report { event: Event, place: Text, at: Minute, jobs: List<Text>, not_before: Minute }
 
+// The customer was told that the visit would begin within `window` on that date.
+pub data Promise { date: Date, window: ClockWindow }
+
 pub data Job {
   details: Details,
   status: Status,
   taken_by_report: Int? = none,  // the number of the day's report that took it out of the plan
   taken_off: List<DayKey> = [],  // the days that it was moved or unbooked from after they had begun
+  promise: Promise? = none,
+}
+
+pub fn Job.window_on(self, date: Date) -> ClockWindow? {
+  if @promise is some(promise) and promise.date == date { promise.window } else { none }
 }
 
 pub fn Job.is_open_on(self, key: DayKey) -> Bool {
@@ -281,7 +289,8 @@ pub fn State.unfinished_job(self, id: Str) -> Job {
 }
 
 // A job that was done or put off remembers the report that caused it, until it's booked or
-// unbooked.
+// unbooked. One that goes to another date loses its promise. A job is `waiting` part way through a
+// move, so that alone doesn't end a promise.
 pub fn State.set_status(edit self, id: Str, status: Status, by_report: Int? = none) {
   claim stays_safe(old self, self)
   claim if ledgers_agree(old self) { ledgers_agree(self) }
@@ -296,7 +305,18 @@ pub fn State.set_status(edit self, id: Str, status: Status, by_report: Int? = no
     :put_off(_) | :done(_) => by_report else job.taken_by_report
   }
 
-  @jobs.put(id, Job { ..job, status, taken_by_report })
+  var changed = Job { ..job, status, taken_by_report }
+  if changed.day() is some(key) and job.promise?.date != key.date { changed.promise = none }
+  @jobs.put(id, changed)
+}
+
+pub fn State.set_promise(edit self, id: Str, promise: Promise?) {
+  claim if promise is none or (bookings_agree(old self) and is_on_no_day(old self, id)) {
+    is_revision(old self, self)
+  }
+
+  job = @job(id)
+  if job.promise != promise { @jobs.put(id, Job { ..job, promise }) }
 }
 
 // For a job that's about to be taken off its day. If that has begun, the tank may be empty already.
