@@ -5,8 +5,10 @@ import time { Date }
 import server/http { Request, Response, Staff }
 import server/verbs { Verbs }
 import ./current
-import ./hours { ClockTime, ClockWindow, Now }
+import ./hours { clock_text, ClockTime, ClockWindow, Now }
 import ./invariants { day_of, is_valid, may_adopt }
+import ./lateness
+import ./plan { Plan, Problem, Stop }
 import ./revisions
 import ./rounds
 import ./schedule { Planner }
@@ -50,36 +52,58 @@ spec fn Fit.suits(self, state: State, id: Str) -> Bool {
     and may_adopt(state, key, @day.load, @day.jobs, plan)
 }
 
-fn fit(edit planner: Planner, state: State, key: DayKey, id: Str) -> Fit? {
+// Booking a job may leave the day's other visits as late as they were `before` the request.
+fn excused_minutes(before: State, key: DayKey, id: Str) -> Map<Text, Int> {
+  var excused = lateness.on_day(before, key)
+  excused[id] = 0
+  excused
+}
+
+fn fit(edit planner: Planner, before: State, state: State, key: DayKey, id: Str) -> Fit? {
   claim if result is some(found) { found.suits(state, id) }
 
   day = planner.as_of_now(state, key)
   if day.jobs.size >= max_jobs_in_a_day or not state.tanker(key).works_on(key.date) { return none }
-  problem = planner.problem(state, key, day, day.jobs + [Text(id)])
+  facts = planner.problem(state, key, day, day.jobs + [Text(id)])
+  problem = Problem { ..facts, excused: excused_minutes(before, key, id) }
   with_job = try search.best_plan_with(problem, day.jobs, id)
   without = try search.best_revision(problem, day.jobs, with_job)
-  visit = with_job.stops.first_where(stop => stop.job() == id) else panic("the plan has the job")
+  visit = visit_to(with_job, id)
   offer = Offer {
     date: key.date,
     tanker: key.tanker,
     added_minutes: with_job.finish - without.finish,
     added_driving_minutes: with_job.driving - without.driving,
-    arrive: hours.clock_text(visit.arrive),
-    begin: hours.clock_text(visit.begin),
+    arrive: clock_text(visit.arrive),
+    begin: clock_text(visit.begin),
     unloadings: with_job.stops.count(stop => stop.task is :unload(_)),
   }
 
   Fit { offer, day: Day { ..day, jobs: with_job.jobs(), plan: with_job } }
 }
 
-fn cheapest_fit(edit planner: Planner, state: State, date: Date, tankers: [Text], id: Str) -> Fit? {
+fn visit_to(plan: Plan?, id: Str) -> Stop {
+  stops = plan?.stops else []
+  stops.first_where(stop => stop.job() == id) else panic("the plan has the job")
+}
+
+fn cheapest_fit(
+  edit planner: Planner,
+  before: State,
+  state: State,
+  date: Date,
+  tankers: [Text],
+  id: Str,
+) -> Fit? {
   claim if result is some(found) { found.suits(state, id) }
 
   var fits = List<Fit>()
   for tanker in tankers {
     invariant every each in fits { each.suits(state, id) }
 
-    if fit(edit planner, state, DayKey { date, tanker }, id) is some(found) { fits.push(found) }
+    if fit(edit planner, before, state, DayKey { date, tanker }, id) is some(found) {
+      fits.push(found)
+    }
   }
 
   fits.min_by(each => each.offer.cost())
@@ -149,7 +173,7 @@ fn list_offers(_: Staff<Text>, request: Request, id: Str, span: Span) -> OfferLi
       var trial = copy state
 
       // allow(lost-edit): an offer is what booking the job would give.
-      if book_cheapest(edit planner, edit trial, date, suitable, id, window) is some(offer) {
+      if book_cheapest(edit planner, saved, edit trial, date, suitable, id, window) is some(offer) {
         offers.push(offer)
       }
     }
@@ -167,6 +191,7 @@ fn book(office: Staff<Text>, request: Request, id: Str, booking: Booking) -> Res
   current.write(request, office, (state, _, now) => {
     var planner = Planner(state, now)
     _ = state.unfinished_job(id)
+    before = copy state
     revisions.begin_move(edit planner, edit state, id)
     if booking.date < planner.now.date { fail error.conflict("that day has passed", code: "past") }
     var tankers = state.tankers.all().keys()
@@ -175,8 +200,15 @@ fn book(office: Staff<Text>, request: Request, id: Str, booking: Booking) -> Res
       tankers = [name]
     }
 
-    offer = book_cheapest(edit planner, edit state, booking.date, tankers, id, booking.window)
-      else fail error.conflict("the job doesn't fit on that day", code: "no_fit")
+    offer = book_cheapest(
+      edit planner,
+      before,
+      edit state,
+      booking.date,
+      tankers,
+      id,
+      booking.window,
+    ) else fail error.conflict("the job doesn't fit on that day", code: "no_fit")
     rounds.share_out(edit planner, edit state)
     http.json_of(200, offer)
   })
@@ -185,6 +217,7 @@ fn book(office: Staff<Text>, request: Request, id: Str, booking: Booking) -> Res
 // Returns none if the job doesn't fit, and then `state` has to be thrown away.
 fn book_cheapest(
   edit planner: Planner,
+  before: State,
   edit state: State,
   date: Date,
   tankers: [Text],
@@ -198,7 +231,7 @@ fn book_cheapest(
   }
 
   if new_window is some(window) { state.set_promise(id, Promise { date, window }) }
-  found = try cheapest_fit(edit planner, state, date, tankers, id)
+  found = try cheapest_fit(edit planner, before, state, date, tankers, id)
   accept(edit state, id, found)
 
   // A load that's aboard comes before this job too.
@@ -206,7 +239,15 @@ fn book_cheapest(
     return none
   }
 
-  found.offer
+  // Giving way to that load may have changed the day's plan.
+  key = DayKey { date, tanker: found.offer.tanker }
+  excused = excused_minutes(before, key, id)
+  if lateness.on_day(state, key).any((job, minutes) => minutes > (excused.get(job) else 0)) {
+    return none
+  }
+
+  visit = visit_to(state.day(key).plan, id)
+  Offer { ..found.offer, arrive: clock_text(visit.arrive), begin: clock_text(visit.begin) }
 }
 
 fn accept(edit state: State, id: Str, found: Fit) {

@@ -7,6 +7,7 @@ import server/verbs { Verbs }
 import ./current
 import ./hours { ClockWindow, Now }
 import ./invariants { is_valid }
+import ./lateness
 import ./revisions
 import ./schedule { Planner }
 import ./state { DayKey, Details, Job, Line, Notes, Stage, State, Status }
@@ -43,15 +44,17 @@ data JobView is Json {
   status: Stage,
   day: DayKey?,
   window: ClockWindow??,  // so that it's null, and not left out, if there's none
+  late_minutes: Int,
   details: Details,
 }
 
-fn view(id: Str, job: Job, now: Now) -> JobView {
+fn view(state: State, id: Str, job: Job, now: Now) -> JobView {
   JobView {
     id,
     status: job.stage(now.date),
     day: job.day(),
     window: some(job.promise?.window),
+    late_minutes: lateness.of_job(state, id, now.date),
     details: job.details,
   }
 }
@@ -69,7 +72,7 @@ fn save(edit state: State, now: Now, id: Str, form: JobForm) -> Saved {
   travel.set_times(edit state, form.place, form.travel_minutes)
   may_change_plans = job.status is :booked(_) or not form.travel_minutes.is_empty()
   put_off = if may_change_plans { revisions.mend_upcoming(edit state, now) } else { [] }
-  Saved { job: format.Flat(view(id, state.job(id), now)), put_off }
+  Saved { job: format.Flat(view(state, id, state.job(id), now)), put_off }
 }
 
 fn add_job(office: Staff<Text>, request: Request, form: JobForm) -> Response {
@@ -80,19 +83,29 @@ fn add_job(office: Staff<Text>, request: Request, form: JobForm) -> Response {
 }
 
 type PageSize = Int where 1 <= it <= 200
-data Wanted is http.Query { status: Stage?, from: Text = "", limit: PageSize = 50 }
+
+data Wanted is http.Query {
+  status: Stage?,
+  late: Bool = false,
+  from: Text = "",
+  limit: PageSize = 50,
+}
+
 data JobList is Json { jobs: List<JobView>, next: Text? }
 
 fn list_jobs(_: Staff<Text>, request: Request, wanted: Wanted) -> JobList {
   current.read(request, (state, now) => {
-    page = if wanted.status is some(stage) {
+    // Only a job that's booked can be late.
+    status = if wanted.late { some(wanted.status else Stage.booked) } else { wanted.status }
+    page = if status is some(stage) {
       stored_as = if stage is :missed { Stage.booked } else { stage }
       rows = state.jobs.all_with_key(it => it.status, stored_as.name)
       rows.page(wanted.from, wanted.limit, (id, job) => {
-        if job.stage(now.date) == stage { view(id, job, now) } else { none }
+        if wanted.late and lateness.of_job(state, id, now.date) == 0 { return none }
+        if job.stage(now.date) == stage { view(state, id, job, now) } else { none }
       })
     } else {
-      state.jobs.all().page(wanted.from, wanted.limit, (id, job) => view(id, job, now))
+      state.jobs.all().page(wanted.from, wanted.limit, (id, job) => view(state, id, job, now))
     }
 
     JobList { jobs: page.items, next: page.next }
@@ -100,7 +113,7 @@ fn list_jobs(_: Staff<Text>, request: Request, wanted: Wanted) -> JobList {
 }
 
 fn show_job(_: Staff<Text>, request: Request, id: Str) -> JobView {
-  current.read(request, (state, now) => view(id, error.found(state.jobs.get(id)), now))
+  current.read(request, (state, now) => view(state, id, error.found(state.jobs.get(id)), now))
 }
 
 fn correct_job(office: Staff<Text>, request: Request, id: Str, form: JobForm) -> Response {

@@ -6,6 +6,7 @@ import server/verbs { Verbs }
 import ./access
 import ./current
 import ./hours { clock_text, ClockWindow, Now }
+import ./lateness
 import ./plan { gain, Stop }
 import ./state { Day, DayKey, Details, Report, Stage, State, Tanker }
 import ./units { Name }
@@ -17,7 +18,8 @@ pub fn add_routes(edit router: http.Router<Text>) {
 
 type Action = collect | unload
 
-// A visit has `job`, `details` and a `window` that may be null, and an unloading has `plant`.
+// A visit has `job`, `details`, `late_minutes` and a `window` that may be null. An unloading has
+// `plant`.
 data StopView {
   action: Action,
   job: Text? = none,
@@ -28,6 +30,7 @@ data StopView {
   liters: Int,
   aboard_after: Int,
   window: ClockWindow?? = none,
+  late_minutes: Int? = none,
   details: Details? = none,
 }
 
@@ -64,7 +67,13 @@ fn outlook(day: Day, tanker: Tanker, date: Date, now: Now) -> Outlook {
 }
 
 // A job that was on this day, and was put off or missed.
-data LeftOut { job: Text, status: Stage, window: ClockWindow??, details: Details }
+data LeftOut {
+  job: Text,
+  status: Stage,
+  window: ClockWindow??,
+  late_minutes: Int,
+  details: Details,
+}
 
 fn left_out(state: State, now: Now, key: DayKey) -> List<LeftOut> {
   rows = state.jobs.all_with_key(it => it.day, key).to_list()
@@ -72,6 +81,7 @@ fn left_out(state: State, now: Now, key: DayKey) -> List<LeftOut> {
     job: id,
     status: job.stage(now.date),
     window: some(job.promise?.window),
+    late_minutes: 0,
     details: job.details,
   })
 
@@ -133,6 +143,7 @@ fn stop_views(state: State, load: Int, stops: [Stop]) -> List<StopView> {
       liters: stop.liters,
       aboard_after: aboard,
       window: if job is some(visited) { some(visited.promise?.window) } else { none },
+      late_minutes: job.map(_ => lateness.of_stop(state, stop)),
       details: job?.details,
     })
   }

@@ -90,6 +90,25 @@ test "a day isn't offered or booked if a stuck load would then take the job's al
   })
 }
 
+test "a job isn't offered or booked if giving way to a stuck load would make it late"
+    with scenarios {
+  with_server(() => {
+    office = set_up()
+    leave_wee_stuck(office, 4000)
+    small = ennis.replace("ennis", "c").replace("16:00", "09:40").replace(":20,", ":5,")
+    _ = office.put("/plants/small", small.replace("30000", "1000"))
+
+    // The visit could be at 09:00, but to free ennis the volvo has to go to the far plant first.
+    id = add_job(office, "c", 1000)
+    query = "to={monday}&window_from=09:00&window_until=09:09"
+    expect office.get("/jobs/{id}/offers?{query}").int_at("offers.size") == 0
+    expect scenes.promise(office, id, "09:00-09:09", monday).text_at("error") == "no_fit"
+    expect scenes.promise(office, id, "09:00-09:10", monday).text_at("begin") == "09:10"
+    expect rest_of(office, "volvo") == "far:0 c:1000 ennis:0"
+      and rest_of(office, "wee") == "ennis:0"
+  })
+}
+
 test "beside a stuck load, a job is offered just what booking it gives" with scenarios {
   with_server(() => {
     office = set_up()

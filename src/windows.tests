@@ -26,11 +26,22 @@ fn promised(office: TestClient, window: Str, date: Str = today, on: Str? = none)
 
 fn window_of(office: TestClient, id: Str) -> Text { office.get("/jobs/{id}").json_at("window") }
 
-// When each stop begins, as in "A 08:30, ennis 09:20, home 09:50". `ids` are those of A, B and C.
+fn late_minutes(office: TestClient, id: Str) -> Int {
+  office.get("/jobs/{id}").int_at("late_minutes")
+}
+
+fn listed(page: Reply) -> List<Text> {
+  json.parse(page.body).at("jobs").items().map(job => Text(job.at("id").text()))
+}
+
+// When each stop begins, and any late minutes, as in "A 08:30+5, ennis 09:20, home 09:50". `ids`
+// are those of A, B and C.
 fn timetable(sheet: Reply, ids: [Text]) -> Text {
   stops = json.parse(sheet.body).at("stops").items().map(stop => {
     letter = ids.find_where(id => stop.at("job").as_text() == id).map(at => ["A", "B", "C"][at])
-    "{letter else stop.at("plant").text()} {stop.at("begin").text()}"
+    words = "{letter else stop.at("plant").text()} {stop.at("begin").text()}"
+    late = if letter is none { 0 } else { stop.at("late_minutes").int() }
+    if late == 0 { words } else { "{words}+{late}" }
   })
 
   "{stops.join(", ")}, home {sheet.text_at("finish")}"
@@ -146,5 +157,119 @@ test "a job that's reported on another date loses its window for good" with scen
     expect window_of(office, a) == "null"
     expect scenes.withdraw(office, 1, volvo_today).json_at("not_visited.0.window") == "null"
     expect scenes.book(office, a, tomorrow).text_at("begin") == "08:30"
+  })
+}
+
+test "after a slow visit, the day has the fewest late minutes, even if it's longer" with scenarios {
+  (window, revised) = each(
+    ("10:30-11:00", "ennis 09:40, B 10:20+5, C 10:50, ennis 11:40, home 12:10"),
+    ("10:30-12:00", "B 10:00, ennis 10:50, C 11:30, ennis 12:20, home 12:50"),
+  )
+
+  with_server(() => {
+    office = set_up()
+    ids = [promised(office, "08:00-08:30"), promised(office, "10:00-10:15"), new_job(office)]
+    third = promise(office, ids[2], window, today)
+    expect third.int_at("added_minutes") == 30 and third.int_at("added_driving_minutes") == 40
+    expect timetable(office.get("/days/{volvo_today}"), ids)
+      == "A 08:30, ennis 09:20, B 10:00, C 10:30, ennis 11:20, home 11:50"
+    move_clock(2h + 20m)
+    sheet = collect(office, ids[0], 4000, volvo_today)
+    expect timetable(sheet, ids) == revised
+    if revised.starts_with("B") { expect sheet.text_at("stops.0.arrive") == "09:20" }
+  })
+}
+
+// Returns the ids of A, B and C. At 09:00, A's fuller tank leaves B 30 minutes late, and C isn't
+// booked.
+fn run_late(office: TestClient) -> List<Text> {
+  ids = [promised(office, "08:00-08:30"), promised(office, "09:00-09:30"), new_job(office)]
+  move_clock(2h)
+  sheet = collect(office, ids[0], 5500, volvo_today)
+  expect sheet.text_at("status") == "planned"
+  expect timetable(sheet, ids) == "ennis 09:20, B 10:00+30, ennis 10:50, home 11:20"
+  ids
+}
+
+test "a day that's running late can take a job, and a late job a new window" with scenarios {
+  with_server(() => {
+    office = set_up()
+    ids = run_late(office)
+    (b, c) = (ids[1], ids[2])
+    expect listed(office.get("/jobs?late=true")) == [b]
+    expect promise(office, c, "10:00-10:15", today).text_at("error") == "no_fit"
+    booked = scenes.book(office, c, today)
+    expect booked.text_at("begin") == "10:30" and booked.int_at("added_minutes") == 30
+    expect late_minutes(office, b) == 30
+
+    expect scenes.book(office, b, today).text_at("error") == "no_fit"
+    expect promise(office, b, "10:30-12:00", today).status() == 200
+    expect timetable(office.get("/days/{volvo_today}"), ids)
+      == "ennis 09:20, C 10:00, B 10:30, ennis 11:20, home 11:50"
+    expect listed(office.get("/jobs?late=true")).is_empty()
+  })
+}
+
+test "the clock makes nobody later, and nor may a booking that's planned from it" with scenarios {
+  with_server(() => {
+    office = set_up()
+    ids = run_late(office)
+    move_clock(1m)
+    expect office.get("/jobs/{ids[2]}/offers?to={today}").int_at("offers.size") == 0
+    expect scenes.book(office, ids[2], today).text_at("error") == "no_fit"
+    move_clock(14h)
+    expect late_minutes(office, ids[1]) == 30
+
+    move_clock(1h)
+    expect office.get("/jobs/{ids[1]}").text_at("status") == "missed"
+    expect late_minutes(office, ids[1]) == 0 and listed(office.get("/jobs?late=true")).is_empty()
+  })
+}
+
+test "a job can be booked again in its old place, though that keeps another late" with scenarios {
+  with_server(() => {
+    office = set_up()
+    date = each(today, tomorrow)
+    (a, b) = (promised(office, "08:00-08:30", date), promised(office, "09:00-09:10", date))
+    _ = office.patch("/travel/yard", `{"travel_minutes":{"ennis":25}}`)
+    expect promise(office, a, "08:00-08:45", date).text_at("begin") == "08:45"
+    expect late_minutes(office, b) == 5
+  })
+}
+
+test "a late job stays on its day, until its load would miss the plant" with scenarios {
+  with_server(() => {
+    office = set_up()
+    (a, b) = (promised(office, "08:00-08:30"), promised(office, "09:00-09:30"))
+    move_clock(7h + 51m)
+    expect collect(office, a, 4000, volvo_today).text_at("not_visited.0.status") == "put_off"
+    expect window_of(office, b) == window_json("09:00-09:30") and late_minutes(office, b) == 0
+
+    restored = scenes.withdraw(office, 1, volvo_today)
+    expect timetable(restored, [a, b]) == "A 08:30, B 09:00, ennis 09:50, home 10:20"
+    expect restored.json_at("stops.0.window") == window_json("08:00-08:30")
+    expect restored.json_at("stops.1.window") == window_json("09:00-09:30")
+    expect timetable(collect(office, a, 4000, volvo_today, at: "14:50"), [a, b])
+      == "B 14:50+320, ennis 15:40, home 16:10"
+  })
+}
+
+test "late jobs are listed in pages" with scenarios {
+  with_server(() => {
+    office = set_up()
+    ids = List.filled_by(4, _ => new_job(office))
+    for at, date in [today, tomorrow, day_after] {
+      expect promise(office, ids[at], if at == 1 { "08:00-08:45" } else { "08:00-08:30" }, date)
+          .status()
+        == 200
+    }
+
+    _ = office.patch("/travel/yard", `{"travel_minutes":{"ennis":25}}`)
+    first = office.get("/jobs?late=true&limit=1")
+    second = office.get("/jobs?late=true&limit=1&from={first.text_at("next")}")
+    expect listed(first) == [ids[0]] and listed(second) == [ids[2]] and not second.contains("next")
+    expect listed(office.get("/jobs?late=true&status=booked")) == [ids[0], ids[2]]
+    expect listed(office.get("/jobs?late=true&status=waiting")).is_empty()
+    expect listed(office.get("/jobs?late=false")) == ids
   })
 }
