@@ -8,7 +8,7 @@ import ./current
 import ./hours { ClockWindow, Now }
 import ./invariants { is_valid }
 import ./lateness
-import ./revisions
+import ./revisions { Outcome }
 import ./schedule { Planner }
 import ./state { DayKey, Details, Job, Line, Notes, Stage, State, Status }
 import ./travel { TravelTimes }
@@ -59,9 +59,8 @@ fn view(state: State, id: Str, job: Job, now: Now) -> JobView {
   }
 }
 
-// `put_off` has the jobs that lost their day by this change, and may include the one that was
-// saved.
-data Saved is Json { job: format.Flat<JobView>, put_off: List<Text> }
+// The jobs that this change put off or made later may include the one that was saved.
+data Saved is Json { job: format.Flat<JobView>, outcome: format.Flat<Outcome> }
 
 fn save(edit state: State, now: Now, id: Str, form: JobForm) -> Saved {
   claim if succeeds and is_valid(old state, now.date) { is_valid(state, now.date) }
@@ -71,8 +70,13 @@ fn save(edit state: State, now: Now, id: Str, form: JobForm) -> Saved {
   state.jobs.put(id, Job { ..job, details })
   travel.set_times(edit state, form.place, form.travel_minutes)
   may_change_plans = job.status is :booked(_) or not form.travel_minutes.is_empty()
-  put_off = if may_change_plans { revisions.mend_upcoming(edit state, now) } else { [] }
-  Saved { job: format.Flat(view(state, id, state.job(id), now)), put_off }
+  outcome = if may_change_plans {
+    revisions.mend_upcoming(edit state, now)
+  } else {
+    Outcome { put_off: [], late: [] }
+  }
+
+  Saved { job: format.Flat(view(state, id, state.job(id), now)), outcome: format.Flat(outcome) }
 }
 
 fn add_job(office: Staff<Text>, request: Request, form: JobForm) -> Response {

@@ -8,19 +8,27 @@ import ./invariants {
   bookings_agree, breaks_nothing, day_of, is_on_no_day, is_revision, is_safe, is_stored, may_adopt,
   starts_from_ledger,
 }
+import ./lateness
 import ./plan { Plan }
 import ./rounds
 import ./schedule { Planner }
 import ./search
 import ./state { Day, DayKey, State }
 
+// The reply to a change of the facts. `late` has the jobs whose late minutes grew, by date, tanker
+// and order of visit.
+pub data Outcome is Json { put_off: List<Text>, late: List<Text> }
+
 // For after a change to a tanker, a plant or a travel time.
-pub fn mend_upcoming(edit state: State, now: Now) -> List<Text> {
+pub fn mend_upcoming(edit state: State, now: Now) -> Outcome {
   claim is_revision(old state, state)
   claim every key: DayKey { key.date < now.date or is_safe(state, key) }
 
   var planner = Planner(state, now)
-  mend(edit planner, edit state, state.days_from(now.date))
+  before = copy state
+  keys = state.days_from(now.date)
+  put_off = mend(edit planner, edit state, keys)
+  Outcome { put_off, late: keys.flat_map(key => lateness.grown(before, state, key)) }
 }
 
 // Plans today from what each tanker really has aboard, where it was planned from another load. This
@@ -58,7 +66,8 @@ pub fn carry_over(edit state: State, today: Date) {
   _ = retry_stuck(edit planner, edit state)
 }
 
-// A plan whose tasks can still be done keeps them, since its driver may have seen it.
+// A plan whose tasks can still be done keeps them, since its driver may have seen it, unless that
+// would make a visit later for its window.
 pub fn mend(edit planner: Planner, edit state: State, keys: [DayKey]) -> List<Text> {
   claim is_revision(old state, state)
   claim every key in keys { is_safe(state, key) }
@@ -87,6 +96,16 @@ pub fn mend(edit planner: Planner, edit state: State, keys: [DayKey]) -> List<Te
 
     day = Day { ..planner.as_of_now(state, key), plan: earlier }
     put_off.append(replan(edit planner, edit state, key, day))
+  }
+
+  // These go last, so that being less late takes no allowance that a job needs to stay on its day.
+  for key in keys {
+    invariant every mended in keys { is_safe(state, mended) }
+
+    was_kept = not failed.any(((other, _)) => other == key)
+    if was_kept and not lateness.grown(before, state, key).is_empty() {
+      put_off.append(replan(edit planner, edit state, key, state.day(key)))
+    }
   }
 
   put_off + retry_stuck(edit planner, edit state)
@@ -328,12 +347,9 @@ pub fn take_off_day(edit planner: Planner, edit state: State, id: Str) {
   }
 }
 
-// The reply to a change of the facts.
-data Outcome is Json { put_off: List<Text> }
-
 pub fn mend_and_respond(edit state: State, now: Now) -> http.Response {
   claim is_revision(old state, state)
   claim every key: DayKey { key.date < now.date or is_safe(state, key) }
 
-  http.json_of(200, Outcome { put_off: mend_upcoming(edit state, now) })
+  http.json_of(200, mend_upcoming(edit state, now))
 }

@@ -2,7 +2,7 @@
 // 20 minutes from the plant and 30 from the yard.
 import json
 import server/scenarios { Reply, TestClient, move_clock }
-import ./scenes { collect, job_form, promise, volvo, window_json, with_server }
+import ./scenes { and_field, collect, ennis, job_form, promise, volvo, window_json, with_server }
 
 const today = "2027-03-02"
 const tomorrow = "2027-03-03"
@@ -28,6 +28,10 @@ fn window_of(office: TestClient, id: Str) -> Text { office.get("/jobs/{id}").jso
 
 fn late_minutes(office: TestClient, id: Str) -> Int {
   office.get("/jobs/{id}").int_at("late_minutes")
+}
+
+fn set_yard_road(office: TestClient, minutes: Int) -> Reply {
+  office.patch("/travel/yard", "\{\"travel_minutes\":\{\"ennis\":{minutes}}}")
 }
 
 fn listed(page: Reply) -> List<Text> {
@@ -111,7 +115,7 @@ test "a window lasts until its job is unbooked or goes to another date" with sce
     office = set_up()
     _ = office.put("/tankers/daf", volvo)
     a = promised(office, "10:00-12:00", tomorrow, on: "volvo")
-    corrected = office.put("/jobs/{a}", scenes.and_field(job_form("b", 4000), `"notes":"A dog"`))
+    corrected = office.put("/jobs/{a}", and_field(job_form("b", 4000), `"notes":"A dog"`))
     expect corrected.json_at("window") == window_json("10:00-12:00")
     expect scenes.book(office, a, tomorrow, "daf").text_at("begin") == "10:00"
     expect window_of(office, a) == window_json("10:00-12:00")
@@ -231,7 +235,7 @@ test "a job can be booked again in its old place, though that keeps another late
     office = set_up()
     date = each(today, tomorrow)
     (a, b) = (promised(office, "08:00-08:30", date), promised(office, "09:00-09:10", date))
-    _ = office.patch("/travel/yard", `{"travel_minutes":{"ennis":25}}`)
+    _ = set_yard_road(office, 25)
     expect promise(office, a, "08:00-08:45", date).text_at("begin") == "08:45"
     expect late_minutes(office, b) == 5
   })
@@ -264,12 +268,95 @@ test "late jobs are listed in pages" with scenarios {
         == 200
     }
 
-    _ = office.patch("/travel/yard", `{"travel_minutes":{"ennis":25}}`)
+    _ = set_yard_road(office, 25)
     first = office.get("/jobs?late=true&limit=1")
     second = office.get("/jobs?late=true&limit=1&from={first.text_at("next")}")
     expect listed(first) == [ids[0]] and listed(second) == [ids[2]] and not second.contains("next")
     expect listed(office.get("/jobs?late=true&status=booked")) == [ids[0], ids[2]]
     expect listed(office.get("/jobs?late=true&status=waiting")).is_empty()
     expect listed(office.get("/jobs?late=false")) == ids
+  })
+}
+
+test "a change says which jobs it made later" with scenarios {
+  with_server(() => {
+    office = set_up()
+    a = promised(office, "08:00-08:30", tomorrow)
+    expect set_yard_road(office, 25).body == "\{\"put_off\":[],\"late\":[\"{a}\"]}"
+    expect timetable(office.get("/days/{tomorrow}/volvo"), [a]).starts_with("A 08:45+15,")
+    for (minutes, late) in [(25, 15), (20, 10), (10, 0)] {
+      expect set_yard_road(office, minutes).json_at("late") == "[]"
+      expect late_minutes(office, a) == late
+    }
+  })
+}
+
+test "each kind of change lists the jobs that it made later" with scenarios {
+  with_server(() => {
+    office = set_up()
+    _ = office.put("/tankers/volvo", volvo.replace("9000", "4000"))
+    (a, b) = (promised(office, "08:00-09:00"), promised(office, "08:00-10:00"))
+    reply = match each(0..5) {
+      0 => office.put("/tankers/volvo", volvo.replace("9000", "4000").replace("08:00", "08:01"))
+      1 => office.put("/plants/ennis", ennis.replace(":20,", ":21,"))
+      2 => office.put("/jobs/{a}", and_field(job_form("b", 4000), `"minutes_on_site":31`))
+      3 => office.post("/jobs", and_field(job_form("a", 1), `"travel_minutes":{"ennis":11}`))
+      else => {
+        _ = office.put("/plants/town", ennis.replace("ennis", "yard"))
+        office.delete("/plants/ennis")
+      }
+    }
+
+    expect reply.json_at("put_off") == "[]" and reply.json_at("late") == json.encode([b])
+  })
+}
+
+test "the jobs that a change made later are by date, tanker and order of visit" with scenarios {
+  with_server(() => {
+    office = set_up()
+    for name in ["wee", "daf"] { _ = office.put("/tankers/{name}", volvo) }
+    var ids = List<Text>()
+    for date in ["2027-04-01", tomorrow] {
+      for tanker in ["wee", "volvo", "daf"] {
+        for window in ["08:59-09:00", "08:00-08:30"] {
+          ids.push(promised(office, window, date, tanker))
+        }
+      }
+    }
+
+    expect set_yard_road(office, 11).json_at("late") == json.encode(ids.reversed())
+  })
+}
+
+test "a change chooses the unloadings afresh just if a visit would be later, and keeps the start"
+    with scenarios {
+  with_server(() => {
+    office = set_up()
+    ids = ["08:00-09:00", "10:00-10:15", "10:30-12:00"].map(window => promised(office, window))
+    move_clock(9h)
+    for (minutes, revised) in [
+      (25, "A 08:45, ennis 09:35, B 10:15, C 10:45, ennis 11:35, home 12:20"),
+      (26, "A 08:46, B 10:00, ennis 10:50, C 11:30, ennis 12:20, home 13:06"),
+      (10, "A 08:30, B 10:00, ennis 10:50, C 11:30, ennis 12:20, home 12:50"),
+    ] {
+      expect set_yard_road(office, minutes).body == `{"put_off":[],"late":[]}`
+      expect timetable(office.get("/days/{volvo_today}"), ids) == revised
+    }
+  })
+}
+
+test "keeping a promise takes no allowance that another tanker's job needs" with scenarios {
+  with_server(() => {
+    office = set_up()
+    (promising, other) = each(("volvo", "wee"), ("wee", "volvo"))
+    _ = office.put("/tankers/{promising}", volvo.replace("9000", "4000"))
+    _ = office.put("/tankers/{other}", volvo)
+    ids = ["08:00-09:00", "08:00-10:00"].map(window => promised(office, window, on: promising))
+    _ = promised(office, "14:50-15:00", on: other)
+
+    // A slower unloading at ennis makes B late, and the other tanker's load too late for it.
+    _ = office.put("/plants/near", ennis.replace("ennis", "b").replace("30000", "4000"))
+    reply = office.put("/plants/ennis", ennis.replace(":20,", ":21,"))
+    expect reply.json_at("put_off") == "[]" and reply.json_at("late") == json.encode([ids[1]])
   })
 }
