@@ -12,6 +12,8 @@ data Details { place: Text, tank_liters: Int, lane_cm: Int, minutes_on_site: Int
 data Stop {
   plant: Text?,
   details: Details?,
+  window: Hours?,
+  late_minutes: Int?,
   arrive: Text,
   begin: Text,
   leave: Text,
@@ -126,7 +128,10 @@ fn Facts.check_times(self, sheet: Sheet, origin: Str) {
       time = outlet.first_slot(time) else panic("the plant is shut")
     }
 
+    if stop.window is some(window) { time = max(time, minute(window.from)) }
     expect minute(stop.begin) == time
+    late = stop.window.map(window => max(time - minute(window.until), 0)) else 0
+    if plant is none { expect stop.late_minutes == late }
     time += plant?.unload_minutes else stop.details?.minutes_on_site else 0
     expect minute(stop.leave) == time
     place = next

@@ -21,6 +21,13 @@ pub fn guard(before: State, after: State, now: Now, edit tx: Tx) {
   tx.guard_rule("a plant is open for each unloading", upcoming.all(key => hours_fit(after, key)))
   dates = Set.of(upcoming.map(key => key.date))
   tx.guard_rule("plans keep within each allowance", dates.all(date => allowances_fit(after, date)))
+  tx.guard_rule("no visit begins before its window", upcoming.all(key => windows_fit(after, key)))
+  tx.guard_rule(
+    "a promise is for the date of its job's day",
+    after.jobs.all_changes(before.jobs, (_, _, job) => {
+      job?.promise is none or job?.promise?.date == job?.day()?.date
+    }),
+  )
 
   starts_true = after.days.all_changes(before.days, (key, was, day) => {
     load = day?.load else 0
@@ -117,6 +124,14 @@ fn loads_fit(state: State, key: DayKey) -> Bool {
 fn lanes_fit(state: State, key: DayKey) -> Bool {
   needed = state.tanker(key).min_lane_cm
   state.day(key).jobs.all(id => state.jobs.get(id) is some(job) and job.details.lane_cm >= needed)
+}
+
+fn windows_fit(state: State, key: DayKey) -> Bool {
+  planned_stops(state.day(key)).all(stop => {
+    :collect(id) = stop.task else return true
+    promise = state.jobs.get(id)?.promise else return true
+    promise.window.from.minute <= stop.begin
+  })
 }
 
 fn hours_fit(state: State, key: DayKey) -> Bool {

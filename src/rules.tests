@@ -1,8 +1,8 @@
 // These break each rule on purpose. The routes never do, so nothing else would notice if one were
 // weakened.
-import ./hours { ClockTime, Hours, Minute }
+import ./hours { ClockTime, ClockWindow, Hours, Minute }
 import ./plan { Plan }
-import ./state { Details, Job, Report, Status, Tanker }
+import ./state { Details, Job, Promise, Report, Status, Tanker }
 import ./units { Allowance, Liters, SomeLiters }
 
 const monday = DayKey { date: Date { year: 2027, month: 3, day: 1 }, tanker: "volvo" }
@@ -79,6 +79,28 @@ test "the facts can't change under a plan" {
   }))
 
   expect breaks("allowance", state => state.plants.update("ennis", it => it.daily_liters -= 1))
+}
+
+fn promise_from(minute: Minute) -> Promise {
+  window = ClockWindow { from: ClockTime { minute }, until: ClockTime { minute: minute + 1 } }
+  Promise { date: monday.date, window }
+}
+
+test "a visit may begin after its window, but not before" {
+  from = each(0, 970, 971)
+  promise = promise_from(from)
+  expect breaks("window", state => state.jobs.update("job", it => it.promise = promise))
+    == (from == 971)
+}
+
+test "a promise can't be for another date, or outlast its booking" {
+  (day, status) = (each(1, 2), each(Status.booked(monday), Status.waiting))
+  promise = Promise { ..promise_from(0), date: Date { ..monday.date, day } }
+  expect breaks("promise", state => state.jobs.update("job", it => it = Job {
+    ..it,
+    status,
+    promise,
+  })) == (day == 2 or status == :waiting)
 }
 
 test "a day and its jobs can't disagree" {
