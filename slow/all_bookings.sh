@@ -1,5 +1,6 @@
 #!/bin/sh
 # Runs test/largest.py with the whole quota of bookings. Its argument is the built program.
+# Set WINDOWS to give every job a window.
 set -e
 script=$(realpath "$(dirname "$0")/../test/largest.py")
 program=$(realpath "$1")

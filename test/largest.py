@@ -2,11 +2,13 @@
 """Fills the built server up to its quotas, tries each costly route, and then kills and restarts it.
 
 The allowances are tight, which is what makes the search work hardest. Filling the quota of
-bookings takes over a minute, so that is only done for slow/all_bookings.sh.
+bookings takes over a minute, so that is only done for slow/all_bookings.sh. If WINDOWS is set, every
+job is promised a window, and then slower roads make every day late.
 """
 import datetime, http.client, json, os, random, subprocess, time
 
 ALL_BOOKINGS = "ALL_BOOKINGS" in os.environ
+WINDOWS = "WINDOWS" in os.environ
 BOOKINGS, DATES = (2000, 31) if ALL_BOOKINGS else (290, 4)
 TANKERS, PLANTS, PLACES, ROADS, JOBS_IN_A_DAY = 50, 12, 2000, 5000, 30
 EVERY_DAY = ["mon", "tue", "wed", "thu", "fri", "sat", "sun"]
@@ -53,6 +55,10 @@ def date(number):
     return str(FIRST_DATE + datetime.timedelta(days=number))
 
 
+def clock(minute):
+    return f"{minute // 60:02}:{minute % 60:02}"
+
+
 def enter_fleet():
     for number in range(TANKERS):
         tanker = {"capacity_liters": 12000, "min_lane_cm": 300, "yard": "p0", "shift": ALL_HOURS}
@@ -74,9 +80,20 @@ def enter_fleet():
 def fill_days():
     """Leaves room for one more job in each day, so that an offer has to try every position."""
     for number in range(BOOKINGS):
-        day = number // (JOBS_IN_A_DAY - 1)
+        day, position = divmod(number, JOBS_IN_A_DAY - 1)
         booking = {"date": date(day % DATES), "tanker": f"t{day // DATES}"}
+        if WINDOWS:
+            booking["window"] = {"from": clock(position * 20), "until": clock(position * 35 + 35)}
         call("PUT", f"/jobs/{add_job(number)}/booking", booking, label="book")
+
+
+def make_every_day_late():
+    near_yard = [road["to"] for road in call("GET", "/travel")["roads"] if road["from"] == "p0"]
+    slower = {"travel_minutes": {place: 180 for place in near_yard}}
+    outcome = call("PATCH", "/travel/p0", slower, label="make every day late")
+    assert not outcome["put_off"] and len(outcome["late"]) >= BOOKINGS / JOBS_IN_A_DAY
+    late = call("GET", "/jobs?late=true&limit=200", label="list the late jobs")["jobs"]
+    assert [job["id"] for job in late] == sorted(outcome["late"])[:200]
 
 
 def try_costly_routes():
@@ -106,6 +123,8 @@ try:
     headers["authorization"] = f"Bearer {token}"
     enter_fleet()
     fill_days()
+    if WINDOWS:
+        make_every_day_late()
     days = try_costly_routes()
     server.kill()
     server.wait()
