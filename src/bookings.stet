@@ -8,7 +8,7 @@ import ./current
 import ./hours { clock_text, ClockTime, ClockWindow, Now }
 import ./invariants { day_of, is_valid, may_adopt }
 import ./lateness
-import ./plan { Plan, Problem, Stop }
+import ./plan { Plan, Stop }
 import ./revisions
 import ./rounds
 import ./schedule { Planner }
@@ -64,8 +64,8 @@ fn fit(edit planner: Planner, before: State, state: State, key: DayKey, id: Str)
 
   day = planner.as_of_now(state, key)
   if day.jobs.size >= max_jobs_in_a_day or not state.tanker(key).works_on(key.date) { return none }
-  facts = planner.problem(state, key, day, day.jobs + [Text(id)])
-  problem = Problem { ..facts, excused: excused_minutes(before, key, id) }
+  excused = excused_minutes(before, key, id)
+  problem = planner.problem(state, key, day, day.jobs + [Text(id)], excused)
   with_job = try search.best_plan_with(problem, day.jobs, id)
   without = try search.best_revision(problem, day.jobs, with_job)
   visit = visit_to(with_job, id)

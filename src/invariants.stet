@@ -60,8 +60,8 @@ pub spec fn is_safe(state: State, key: DayKey) -> Bool {
   }
 }
 
-// The tanker is never overfull, takes each whole tank by a lane that's wide enough, and ends empty
-// if it visits any.
+// The tanker is never overfull, takes each whole tank by a lane that's wide enough and no sooner
+// than was promised, and ends empty if it visits any.
 spec fn suits_tanker(state: State, key: DayKey, load: Int, plan: Plan) -> Bool {
   tanker = state.tankers.row(key.tanker) else return false
   loads_fit(load, plan.stops, tanker.capacity_liters) and every stop in plan.stops {
@@ -69,6 +69,9 @@ spec fn suits_tanker(state: State, key: DayKey, load: Int, plan: Plan) -> Bool {
       state.jobs.row(id) is some(job)
         and stop.liters == job.details.tank_liters
         and job.details.lane_cm >= tanker.min_lane_cm
+        and (if job.promise is some(promise) and promise.date == key.date {
+          promise.window.from.minute <= stop.begin
+        })
     }
   }
 }

@@ -27,7 +27,14 @@ pub fn Planner.as_of_now(self, state: State, key: DayKey) -> Day {
 }
 
 // What's left of `day`, with a visit for each of `jobs`.
-pub fn Planner.problem(edit self, state: State, key: DayKey, day: Day, jobs: [Text]) -> Problem {
+pub fn Planner.problem(
+  edit self,
+  state: State,
+  key: DayKey,
+  day: Day,
+  jobs: [Text],
+  excused: Map<Text, Int> = Map(),
+) -> Problem {
   claim describes(result, state, key, day.load, jobs)
 
   tanker = state.tanker(key)
@@ -36,7 +43,9 @@ pub fn Planner.problem(edit self, state: State, key: DayKey, day: Day, jobs: [Te
   last_report = day.reports.last()
   origin = site_for(edit places, last_report?.place else tanker.yard)
   for id in jobs {
-    invariant every known, visit in visits { jobs.has(known) and is_visit_to(state, known, visit) }
+    invariant every known, visit in visits {
+      jobs.has(known) and is_visit_to(state, key, known, visit)
+    }
 
     job = state.job(id)
     visits[id] = Visit {
@@ -75,6 +84,7 @@ pub fn Planner.problem(edit self, state: State, key: DayKey, day: Day, jobs: [Te
     visits,
     outlets,
     travel: places.map(from => places.map(to => @map.minutes(from, to))),
+    excused,
   }
 }
 
@@ -154,14 +164,15 @@ pub spec fn describes(
     and problem.capacity == tanker.capacity_liters
     and problem.min_lane_cm == tanker.min_lane_cm
     and problem.aboard == load
-    and every id, visit in problem.visits { jobs.has(id) and is_visit_to(state, id, visit) }
+    and every id, visit in problem.visits { jobs.has(id) and is_visit_to(state, key, id, visit) }
     and every name, outlet in problem.outlets { is_outlet_of(state, key, name, outlet) }
 }
 
-spec fn is_visit_to(state: State, id: Str, visit: Visit) -> Bool {
+spec fn is_visit_to(state: State, key: DayKey, id: Str, visit: Visit) -> Bool {
   state.jobs.row(id) is some(job)
     and visit.liters == job.details.tank_liters
     and visit.lane_cm == job.details.lane_cm
+    and visit.window?.from == job.window_on(key.date)?.from.minute
 }
 
 spec fn is_outlet_of(state: State, key: DayKey, name: Text, outlet: Outlet) -> Bool {
