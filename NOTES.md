@@ -56,7 +56,7 @@
   put off. It isn't booked again until the office does so.
 - If such a change would add to a visit's `late_minutes` in a plan that's kept, the day's unloadings
   are chosen afresh, for the same jobs and from the same start. The days whose stops can't be made
-  get their allowance first.
+  get their allowance first, and so does a stuck load that can now go whole.
 - A job is never put off while what's left of its day's plan can still be done. Taking a job off
   today keeps the other stops until the driver next reports, and a later day is planned afresh.
 - Unbooking a job that was put off makes it `waiting`.

@@ -98,14 +98,17 @@ pub fn mend(edit planner: Planner, edit state: State, keys: [DayKey]) -> List<Te
     put_off.append(replan(edit planner, edit state, key, day))
   }
 
-  // These go last, so that being less late takes no allowance that a job needs to stay on its day.
-  for key in keys {
+  slipped = keys.filter(key => {
+    not failed.any(((other, _)) => other == key)
+      and not lateness.grown(before, state, key).is_empty()
+  })
+
+  // These go last, so that being less late takes no allowance that a job or a whole load needs.
+  if not slipped.is_empty() { put_off.append(empty_stuck(edit planner, edit state)) }
+  for key in slipped {
     invariant every mended in keys { is_safe(state, mended) }
 
-    was_kept = not failed.any(((other, _)) => other == key)
-    if was_kept and not lateness.grown(before, state, key).is_empty() {
-      put_off.append(replan(edit planner, edit state, key, state.day(key)))
-    }
+    put_off.append(replan(edit planner, edit state, key, state.day(key)))
   }
 
   put_off + retry_stuck(edit planner, edit state)

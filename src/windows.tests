@@ -360,3 +360,23 @@ test "keeping a promise takes no allowance that another tanker's job needs" with
     expect reply.json_at("put_off") == "[]" and reply.json_at("late") == json.encode([ids[1]])
   })
 }
+
+test "keeping a promise takes no allowance that a stuck load would take back" with scenarios {
+  with_server(() => {
+    office = set_up()
+    for name in ["volvo", "wee"] {
+      _ = office.put("/tankers/{name}", volvo.replace("9000", "4000"))
+    }
+
+    ids = ["08:00-09:00", "08:00-10:00"].map(window => promised(office, window, on: "volvo"))
+    quarry = ennis.replace("ennis", "quarry").replace("30000", "4000").replace("16:00", "18:00")
+    _ = office.put("/plants/quarry", quarry)
+    move_clock(9h)
+    expect collect(office, new_job(office), 4000, "{today}/wee").text_at("status") == "stuck"
+
+    // This makes B late, and opens a road to the only plant that isn't closed by now.
+    reply = office.patch("/travel/b", `{"travel_minutes":{"a":11,"quarry":1}}`)
+    expect reply.json_at("put_off") == "[]" and reply.json_at("late") == json.encode([ids[1]])
+    expect scenes.outline(office.get("/days/{today}/wee")) == "quarry:0"
+  })
+}
