@@ -2,8 +2,9 @@
 
 An HTTP service that books septic tank emptying for one contractor. It works out where each
 tanker's day has to break for a trip to a treatment plant, within the plant's hours and daily
-allowance, and offers the cheapest fit on each day. Drivers report what they really collected, and
-get the rest of their day revised. NOTES.md has the rules and the open questions.
+allowance, and offers the cheapest fit on each day. The office can promise a customer a time window.
+Drivers report what they really collected, and get the rest of their day revised. NOTES.md has the
+rules and the open questions.
 
 ## Running it
 
@@ -45,14 +46,24 @@ Bodies are JSON, and a field in brackets is optional. An error is `{"error", "me
 | `PUT`, `DELETE /plants/:name`, `GET /plants` | `place`, `hours`, `daily_liters`, `unload_minutes`, [`closed_on`] |
 | `PATCH /travel/:place`, `GET /travel` | `travel_minutes`, by the other place. A null removes one |
 | `POST /jobs`, `GET`, `PUT`, `DELETE /jobs/:id` | `customer`, `address`, `place`, `tank_liters`, `lane_cm`, [`minutes_on_site`, 30], [`notes`], [`travel_minutes`] |
-| `GET /jobs?status=&from=&limit=` | `waiting`, `booked`, `put_off`, `missed` or `done`. `from` is the last page's `next` |
-| `GET /jobs/:id/offers?from=&to=` | Each day's cheapest fit, cheapest first. It's two weeks unless you ask, and 31 days at most |
-| `PUT`, `DELETE /jobs/:id/booking` | `date`, [`tanker`]. It moves a job that's already booked. `DELETE` also clears `put_off` |
+| `GET /jobs?status=&late=&from=&limit=` | `waiting`, `booked`, `put_off`, `missed` or `done`. `late=true` lists only the late jobs. `from` is the last page's `next` |
+| `GET /jobs/:id/offers?from=&to=&window_from=&window_until=` | Each day's cheapest fit, cheapest first. It's two weeks unless you ask, and 31 days at most |
+| `PUT`, `DELETE /jobs/:id/booking` | `date`, [`tanker`], [`window`]. It moves a job that's already booked. `DELETE` also clears `put_off` |
 | `GET /ledgers` | Each tanker's liters collected, delivered and aboard |
 | `POST`, `GET /members`, `DELETE /members/:id` | `name`, `password`, `role` (`driver` or `office`) |
 
 A change to a tanker, a plant, a travel time or a job replies with `put_off`, the jobs that no longer
-fit their day.
+fit their day, and `late`, those whose `late_minutes` grew, by date, tanker and order of visit.
+
+A `window` such as `{"from": "10:00", "until": "12:00"}` promises when the visit will begin. A tanker
+that's early waits, so `begin` may be after `arrive` in an offer, a booking's reply or a sheet. A job
+only fits where its own visit isn't late, and no other on that tanker's day gets more late minutes.
+It keeps its window until it's unbooked or goes to another date, or is booked again with a new one.
+
+Every job and every visit shows its `window`, which may be null, and `late_minutes`: how long after
+`until` it's planned to begin. When a day slips, a late job stays on it, and the unloadings are
+chosen for the fewest late minutes in all. A driver's report can make jobs late too, so look at
+`GET /jobs?late=true` to see whom to phone.
 
 | For the office, or the tanker's driver | |
 |-|-|
@@ -87,9 +98,9 @@ reported:** the office should enter it again, and report that one.
 **Proved of the saved data, for every route** (src/invariants.stet). These hold on a new server, and
 no request can make them false:
 
-- Each plan from today on never has more aboard than its tanker holds, and uses no lane that's too
-  narrow. That's by the tanker and the jobs as they're stored now. It ends empty, or else it has no
-  visits and its day's status is `stuck`.
+- Each plan from today on never has more aboard than its tanker holds, uses no lane that's too
+  narrow, and begins no visit before the job's window for that date. That's by the tanker and the
+  jobs as they're stored now. It ends empty, or else it has no visits and its day's status is `stuck`.
 - It only unloads while the plant is open. Wherever a tanker is still sent to unload, the whole
   fleet's plans and deliveries for that date are within the plant's allowance.
 - Each ledger has the totals of its tanker's reports, and liters collected equal liters delivered
@@ -106,9 +117,11 @@ suppose that the date never goes back. The rest of turning a saved plan into a s
 it's given:
 
 - Each arrival is one trip after the last departure, each stop takes its time on site, and `finish`
-  is one trip after the last stop. A plan with visits is home by the end of the shift.
+  is one trip after the last stop. A visit begins on arrival, or when its window opens if that's
+  later. A plan with visits is home by the end of the shift.
 - It accepts a list of stops just when they can be made within every limit, with each unloading
-  being as much as the plant will take. No other timing of those stops is home sooner.
+  being as much as the plant will take. No other timing of those stops is home sooner. The end of a
+  window isn't one of those limits.
 
 For a `stuck` day, it's given just the part of the load that's to be unloaded. That it's given the
 right travel times, start, shift and minutes at each job is only tested.
@@ -129,13 +142,26 @@ on that day, put off from it, or noted as taken off it. Which days are noted is 
   it may keep the load that it had, until the next request plans it again.
 - No day grows past 30 jobs.
 - Only the office removes or alters a report of a day before yesterday.
-- The load, lane, hours, allowance and ledger rules again, by separate code.
+- A job only has a window for the date of its `day`.
+- The load, lane, hours, allowance and ledger rules again, by separate code, and that no visit
+  begins before its window.
+
+**Checked on every booking and offer** (src/bookings.stet): in the plan that would be saved, the job
+isn't late, and no visit on its tanker's day has more late minutes than before the request.
 
 **Only tested:**
 
 - That a fit is found when there is one and is the cheapest, against trying every way on small
   random days. When several plants' allowances are all nearly used up, the search keeps only the
   most promising plans, so it can miss a fit or the very cheapest one.
+- That a revised day has the fewest late minutes, in the same way, and that the search leaves out the
+  same jobs whenever their windows end. **With windows, the search can miss the best plan, or a
+  booking's fit, even when allowances are ample.** At each stop it keeps at most 256 ways, the least
+  late and then the earliest. That falls with more than 8 jobs, to 32 with 25 or more. In a trial
+  of random late days with 12 plants, it missed the best plan on 2 of 200 days of 30 jobs, and on
+  none of 8 or 15.
+- That `late_minutes`, `late` and the list of late jobs are true, and how long a window lasts, after
+  each step of random days (src/lateness.tests).
 - That a stuck tanker unloads the most liters, and then is home soonest, against trying every round
   of up to five plants. **If more than five plants have room, the search can miss the most liters,**
   or the quickest order, since it keeps only the 256 earliest ways at each stop.
@@ -152,5 +178,6 @@ on that day, put off from it, or noted as taken off it. Which days are noted is 
 
 With every quota full and tight allowances, a booking took 0.1 s, revising every plan under 1 s, and
 a month of offers 3 to 10 s (slow/all_bookings.sh; the longer time is with its days cut to 13 jobs).
+With a window for every job, a change that made every day late took under 1 s.
 A report with 25 tankers stuck took under 0.1 s (test/many_stuck.py), and one with all 50 stuck
 and sharing 12 plants took 0.3 s.
