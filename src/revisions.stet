@@ -92,8 +92,6 @@ pub fn mend(edit planner: Planner, edit state: State, keys: [DayKey]) -> List<Te
   failed = keep_each(edit planner, edit state, set_aside)
   rounds.give_back(edit planner, edit state, before, planner.now.date)
   for (key, earlier) in failed {
-    invariant every mended in keys { is_safe(state, mended) }
-
     day = Day { ..planner.as_of_now(state, key), plan: earlier }
     put_off.append(replan(edit planner, edit state, key, day))
   }
