@@ -178,6 +178,6 @@ isn't late, and no visit on its tanker's day has more late minutes than before t
 
 With every quota full and tight allowances, a booking took 0.1 s, revising every plan under 1 s, and
 a month of offers 3 to 10 s (slow/all_bookings.sh; the longer time is with its days cut to 13 jobs).
-With a window for every job, a change that made every day late took under 1 s.
+With a window for every job, a change that made every day late took about 1 s.
 A report with 25 tankers stuck took under 0.1 s (test/many_stuck.py), and one with all 50 stuck
 and sharing 12 plants took 0.3 s.
