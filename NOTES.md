@@ -1,10 +1,7 @@
 # Notes
 
 ## Open questions
-- **Should a driver who hasn't reported lately hold up bookings for today?** A booking plans the day
-  from the present, and from where the tanker last reported. If that alone would add to a visit's
-  `late_minutes`, the booking gets `no_fit` on that tanker, even if the driver is really at that
-  visit on time. It can be tried again once the driver has reported.
+None.
 
 ## Rules that must always hold
 1. A tanker is never planned to carry more than it holds.
@@ -25,6 +22,9 @@
    visit isn't late.
 10. No job is put off just for being late, and no promise bends a rule on loads, lanes, shifts, plant
     hours or allowances.
+11. Only the office hands a day over.
+12. After a handover, each job that was still to be visited is on the spare's day or in `put_off`,
+    and has the window that it had.
 
 ## Other rules that a user would notice
 - A travel time is the same both ways, and is for roads that every tanker can use. A trip takes the
@@ -59,6 +59,13 @@
   get their allowance first, and so does a stuck load that can now go whole.
 - A job is never put off while what's left of its day's plan can still be done. Taking a job off
   today keeps the other stops until the driver next reports, and a later day is planned afresh.
+- A handover moves no liters. The first tanker keeps the unloadings that its own load needs, as when
+  its jobs are taken off one by one, and that load gets its allowance before the spare's visits do.
+- A spare starts with its own load, and leaves out an unloading at which it would have nothing to
+  unload. Its day is also planned again if the stops would overfill it, take it down too narrow a
+  lane, go over an allowance or leave it loaded.
+- A spare that can't get rid of its own load from the present, such as a stuck one, keeps its own
+  stops, and every job is put off from its day. Jobs past a day's quota are put off too.
 - Unbooking a job that was put off makes it `waiting`.
 - For its driver's report, a job also counts as moved from a day if it had been put off from there
   first, or if a report on another day took it away.

@@ -60,6 +60,10 @@ that's early waits, so `begin` may be after `arrive` in an offer, a booking's re
 only fits where its own visit isn't late, and no other on that tanker's day gets more late minutes.
 It keeps its window until it's unbooked or goes to another date, or is booked again with a new one.
 
+A booking for today is planned from the present, and from where the tanker last reported. If that
+alone would make a visit later for its window, **the booking gets `no_fit` on that tanker until the
+driver reports,** even if they're really on time.
+
 Every job and every visit shows its `window`, which may be null, and `late_minutes`: how long after
 `until` it's planned to begin. When a day slips, a late job stays on it, and the unloadings are
 chosen for the fewest late minutes in all. A driver's report can make jobs late too, so look at
