@@ -30,7 +30,11 @@ pub fn on_day(state: State, key: DayKey) -> Map<Text, Int> {
 
 // The day's jobs that are later than they were `before`, in order of visit.
 pub fn grown(before: State, state: State, key: DayKey) -> List<Text> {
-  was = on_day(before, key)
+  beyond(on_day(before, key), state, key)
+}
+
+// The day's jobs that have more late minutes than `was` gives them, in order of visit.
+pub fn beyond(was: Map<Text, Int>, state: State, key: DayKey) -> List<Text> {
   var late = on_day(state, key)
   late.retain((id, minutes) => minutes > (was.get(id) else 0))
   late.keys()

@@ -11,6 +11,7 @@ import server/saved_state
 import ./accounts { Role }
 import ./bookings
 import ./fleet
+import ./handover
 import ./jobs
 import ./reports
 import ./sheets
@@ -26,6 +27,7 @@ fn add_routes(edit router: http.Router<Text>) {
     travel.add_routes(edit group)
     jobs.add_routes(edit group)
     bookings.add_routes(edit group)
+    handover.add_routes(edit group)
     sheets.add_routes(edit group)
     reports.add_routes(edit group)
   })

@@ -69,6 +69,8 @@ fn set_up_driver(name: Str) -> Customer {
   _ = scenes.promise(office, ids[2], "10:00-11:00", monday, name)
   _ = office.get("/jobs/{ids[3]}/offers?window_from=10:00&window_until=12:00")
   _ = office.get("/jobs/{ids[3]}/offers")
+  _ = scenes.hand_over(office, monday, name, "volvo")
+  _ = scenes.hand_over(office, monday, "volvo", name)
   _ = collect(driver, ids[0], 3500, day)
   _ = deliver(driver, 1000, day)
   _ = driver.delete("/days/{day}/reports/2")
@@ -77,7 +79,10 @@ fn set_up_driver(name: Str) -> Customer {
   Customer {
     people: [driver],
     staff: [office],
-    staff_only: ["/jobs/*", "/tankers/*", "/plants/*", "/travel/*", "/members/*", "/ledgers"],
+    staff_only: [
+      "/jobs/*", "/tankers/*", "/plants/*", "/travel/*", "/members/*", "/ledgers",
+      "/days/:date/:name/handover",
+    ],
   }
 }
 

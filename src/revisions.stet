@@ -175,7 +175,7 @@ fn keep_each(
 
 // Gives the day the tasks that it still needs from an earlier plan, which has to have all of its
 // jobs. Returns false if they can't be done.
-fn keep_tasks(edit planner: Planner, edit state: State, key: DayKey, earlier: Plan?) -> Bool {
+pub fn keep_tasks(edit planner: Planner, edit state: State, key: DayKey, earlier: Plan?) -> Bool {
   claim is_revision(old state, state)
   claim if result { is_safe(state, key) }
   claim every other: DayKey { is_stored(state, other, day_of(old state, other)) }
@@ -340,10 +340,16 @@ pub fn take_off_day(edit planner: Planner, edit state: State, id: Str) {
   prove if bookings_agree(old state) { is_on_no_day(state, id) }
   state.set_status(id, :waiting)
   prove if bookings_agree(old state) { is_on_no_day(state, id) }
+  plan_the_rest(edit planner, edit state, key, day.plan)
+}
+
+// For a day that has lost some of the jobs in its plan `earlier`.
+pub fn plan_the_rest(edit planner: Planner, edit state: State, key: DayKey, earlier: Plan?) {
+  claim is_revision(old state, state)
 
   // Today's driver may be well along the sheet, so it keeps its other stops until they next report.
-  if key.date != planner.now.date or not keep_tasks(edit planner, edit state, key, day.plan) {
-    from_now = Day { ..planner.as_of_now(state, key), plan: day.plan }
+  if key.date != planner.now.date or not keep_tasks(edit planner, edit state, key, earlier) {
+    from_now = Day { ..planner.as_of_now(state, key), plan: earlier }
     _ = replan(edit planner, edit state, key, from_now)
   }
 }

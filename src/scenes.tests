@@ -105,6 +105,23 @@ pub fn outline(sheet: Reply) -> Text {
   words.join(" ")
 }
 
+// When each stop begins, and any late minutes, as in "A 08:30+5, ennis 09:20, home 09:50". `ids`
+// are those of A, B and C.
+pub fn timetable(sheet: Reply, ids: [Text]) -> Text {
+  stops = json.parse(sheet.body).at("stops").items().map(stop => {
+    letter = ids.find_where(id => stop.at("job").as_text() == id).map(at => ["A", "B", "C"][at])
+    words = "{letter else stop.at("plant").text()} {stop.at("begin").text()}"
+    late = if letter is none { 0 } else { stop.at("late_minutes").int() }
+    if late == 0 { words } else { "{words}+{late}" }
+  })
+
+  "{stops.join(", ")}, home {sheet.text_at("finish")}"
+}
+
+pub fn hand_over(by: TestClient, date: Str, from: Str = "volvo", to: Str = "daf") -> Reply {
+  by.post("/days/{date}/{from}/handover", json.object().put("to", to).finish())
+}
+
 // These report on the volvo's Monday, unless they're given another day.
 pub fn collect(
   by: TestClient,

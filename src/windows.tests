@@ -2,7 +2,9 @@
 // 20 minutes from the plant and 30 from the yard.
 import json
 import server/scenarios { Reply, TestClient, move_clock }
-import ./scenes { and_field, collect, ennis, job_form, promise, volvo, window_json, with_server }
+import ./scenes {
+  and_field, collect, ennis, job_form, promise, timetable, volvo, window_json, with_server,
+}
 
 const today = "2027-03-02"
 const tomorrow = "2027-03-03"
@@ -36,19 +38,6 @@ fn set_yard_road(office: TestClient, minutes: Int) -> Reply {
 
 fn listed(page: Reply) -> List<Text> {
   json.parse(page.body).at("jobs").items().map(job => Text(job.at("id").text()))
-}
-
-// When each stop begins, and any late minutes, as in "A 08:30+5, ennis 09:20, home 09:50". `ids`
-// are those of A, B and C.
-fn timetable(sheet: Reply, ids: [Text]) -> Text {
-  stops = json.parse(sheet.body).at("stops").items().map(stop => {
-    letter = ids.find_where(id => stop.at("job").as_text() == id).map(at => ["A", "B", "C"][at])
-    words = "{letter else stop.at("plant").text()} {stop.at("begin").text()}"
-    late = if letter is none { 0 } else { stop.at("late_minutes").int() }
-    if late == 0 { words } else { "{words}+{late}" }
-  })
-
-  "{stops.join(", ")}, home {sheet.text_at("finish")}"
 }
 
 test "a tanker waits for a window, and another visit can fill the gap" with scenarios {

@@ -1,0 +1,98 @@
+// Handing the rest of a tanker's day over to a spare.
+import error
+import json { Json }
+import time { Date }
+import server/http { Request, Response, Staff }
+import server/verbs { Verbs }
+import ./current
+import ./hours { Now }
+import ./lateness
+import ./plan { Plan }
+import ./revisions { Outcome }
+import ./schedule { Planner }
+import ./state { Day, DayKey, State }
+import ./units { Name }
+
+pub fn add_routes(edit router: http.Router<Text>) {
+  router.write("POST /days/:date/:name/handover", post_handover)
+}
+
+data Handover is Json { to: Name }
+
+fn post_handover(
+  office: Staff<Text>,
+  request: Request,
+  date: Date,
+  name: Name,
+  body: http.Later<Handover>,
+) -> Response {
+  current.write(request, office, (state, _, now) => {
+    _ = error.found(state.tankers.get(name))
+    (from, to) = (DayKey { date, tanker: name }, DayKey { date, tanker: body.read().to })
+    spare = error.check_field("to", state.tankers.get(to.tanker), "isn't a tanker's name")
+    if to == from { fail error.bad_request("a tanker can't hand over to itself") }
+    if date < now.date { fail error.conflict("that day has passed", code: "past") }
+    if state.day(from).jobs.is_empty() {
+      fail error.conflict("the day has no jobs left to visit", code: "no_jobs")
+    }
+
+    if not state.day(to).jobs.is_empty() or not spare.works_on(date) {
+      fail error.conflict("the spare has jobs that day, or doesn't work on it", code: "not_free")
+    }
+
+    http.json_of(200, hand_over(edit state, now, from, to))
+  })
+}
+
+fn hand_over(edit state: State, now: Now, from: DayKey, to: DayKey) -> Outcome {
+  var planner = Planner(state, now)
+  before = copy state
+  sheet = before.day(from)
+  clear_day(edit planner, edit state, from)
+  for id in sheet.jobs { state.set_status(id, :booked(to)) }
+  state.put_day(to, Day { ..planner.as_of_now(state, to), jobs: sheet.jobs, plan: none })
+
+  was_late = lateness.on_day(before, from)
+  var put_off = follow_sheet(edit planner, edit state, to, sheet.plan, was_late)
+  if to.date == now.date {
+    put_off.append(revisions.retry_stuck(edit planner, edit state))
+  }
+
+  late = state.days_on(to.date).flat_map(((key, _)) => {
+    if key == to {
+      lateness.beyond(was_late, state, key)
+    } else {
+      lateness.grown(before, state, key)
+    }
+  })
+
+  Outcome { put_off, late }
+}
+
+// Takes every job off the day, and leaves it the unloadings that its load needs.
+fn clear_day(edit planner: Planner, edit state: State, key: DayKey) {
+  day = state.day(key)
+  state.put_day(key, Day { ..day, jobs: [], plan: none })
+  for id in day.jobs { state.remember_day(id, planner.now.date) }
+  revisions.plan_the_rest(edit planner, edit state, key, day.plan)
+}
+
+// Gives the spare the stops of `sheet`, unless they can't be made or would make a visit later.
+// Returns the jobs that were put off.
+fn follow_sheet(
+  edit planner: Planner,
+  edit state: State,
+  key: DayKey,
+  sheet: Plan?,
+  was_late: Map<Text, Int>,
+) -> List<Text> {
+  var put_off = List<Text>()
+  if revisions.keep_tasks(edit planner, edit state, key, sheet) {
+    if lateness.beyond(was_late, state, key).is_empty() { return [] }
+
+    // Being less late takes no allowance that a whole load needs.
+    if key.date == planner.now.date { put_off = revisions.empty_stuck(edit planner, edit state) }
+  }
+
+  put_off + revisions.replan(edit planner, edit state, key, state.day(key))
+}

@@ -1,0 +1,237 @@
+// Handing the volvo's day over to the daf. Each job is 4,000 liters and 30 minutes at b, which is
+// 20 minutes from the plant and 30 from the yard.
+import tasks
+import server/scenarios { Reply, TestClient, move_clock }
+import ./scenes { and_field, collect, deliver, ennis, timetable, volvo, window_json, with_server }
+
+const yesterday = "2027-03-01"
+const today = "2027-03-02"
+const tomorrow = "2027-03-03"
+const day_after = "2027-03-04"
+const volvo_today = "2027-03-02/volvo"
+const daf_today = "2027-03-02/daf"
+const three_windows = ["08:00-08:30", "10:00-10:15", "10:30-11:00"]
+const three_visits = "A 08:30, ennis 09:20, B 10:00, C 10:30, ennis 11:20, home 11:50"
+
+// Returns the office's client, at 07:00 today.
+fn set_up(daf: Str = volvo) -> TestClient {
+  move_clock(22h)
+  office = scenes.set_up()
+  expect scenes.set_allowance(office, 12_000).status() == 200
+  expect office.put("/tankers/daf", daf).status() == 200
+  office
+}
+
+// Books a job on the volvo for each window, and returns their ids.
+fn promised(office: TestClient, date: Str, windows: [Str]) -> List<Text> {
+  windows.map(window => {
+    id = scenes.add_job(office, "b", 4000, 320)
+    expect scenes.promise(office, id, window, date, "volvo").status() == 200
+    id
+  })
+}
+
+fn expect_outcome(reply: Reply, put_off: [Text], late: [Text]) {
+  expect reply.status() == 200
+  expect reply.body == "\{\"put_off\":{json.encode(put_off)},\"late\":{json.encode(late)}}"
+}
+
+test "the spare gets the same stops, and can hand them back" with scenarios {
+  with_server(() => {
+    office = set_up()
+    ids = promised(office, tomorrow, three_windows)
+    first = office.get("/days/{tomorrow}/volvo")
+    expect_outcome(scenes.hand_over(office, tomorrow), put_off: [], late: [])
+    sheet = office.get("/days/{tomorrow}/daf")
+    expect timetable(sheet, ids) == three_visits
+    expect sheet.json_at("stops") == first.json_at("stops")
+    for id in ids {
+      expect office.get("/jobs/{id}").text_at("day.tanker") == "daf"
+    }
+
+    expect office.get("/days/{tomorrow}/volvo").text_at("status") == "free"
+    expect scenes.hand_over(office, tomorrow).text_at("error") == "no_jobs"
+
+    expect_outcome(scenes.hand_over(office, tomorrow, "daf", "volvo"), put_off: [], late: [])
+    expect office.get("/days/{tomorrow}/volvo").body == first.body
+    expect scenes.book(office, ids[0], tomorrow, "daf").status() == 200
+  })
+}
+
+test "the spare keeps the sheet's plant, though another would be quicker" with scenarios {
+  with_server(() => {
+    office = set_up()
+    ids = scenes.book_at(office, tomorrow, ["b"])
+    near = ennis.replace("ennis", "b").replace(":20,", ":10,")
+    expect office.put("/plants/near", near).status() == 200
+    expect_outcome(scenes.hand_over(office, tomorrow), put_off: [], late: [])
+    expect timetable(office.get("/days/{tomorrow}/daf"), ids) == "A 08:30, ennis 09:20, home 09:50"
+  })
+}
+
+test "the spare's day is planned again if a visit would be later" with scenarios {
+  with_server(() => {
+    office = set_up(daf: volvo.replace("08:00", "08:20"))
+    ids = promised(office, tomorrow, ["08:00-08:30", "10:00-10:15", "10:30-12:00"])
+    expect timetable(office.get("/days/{tomorrow}/volvo"), ids) == three_visits
+    expect_outcome(scenes.hand_over(office, tomorrow), put_off: [], late: ids[..1])
+    sheet = office.get("/days/{tomorrow}/daf")
+    expect timetable(sheet, ids)
+      == "A 08:50+20, B 10:00, ennis 10:50, C 11:30, ennis 12:20, home 12:50"
+    expect sheet.text_at("stops.1.arrive") == "09:20"
+  })
+}
+
+test "a visit that's no later than it was keeps the stops, and isn't in `late`" with scenarios {
+  with_server(() => {
+    later = volvo.replace("08:00", "08:20")
+    office = set_up(daf: later)
+    ids = promised(office, tomorrow, ["08:00-08:30"])
+    expect_outcome(office.put("/tankers/volvo", later), put_off: [], late: ids)
+    _ = office.put("/plants/near", ennis.replace("ennis", "b").replace(":20,", ":10,"))
+    expect_outcome(scenes.hand_over(office, tomorrow), put_off: [], late: [])
+    expect timetable(office.get("/days/{tomorrow}/daf"), ids)
+      == "A 08:50+20, ennis 09:40, home 10:10"
+  })
+}
+
+test "a job that the spare has no time for is put off from its day" with scenarios {
+  with_server(() => {
+    office = set_up(daf: volvo.replace("17:00", "10:00"))
+    ids = promised(office, tomorrow, ["08:00-08:30", "09:00-10:00"])
+    expect_outcome(scenes.hand_over(office, tomorrow), put_off: ids[1..], late: [])
+    sheet = office.get("/days/{tomorrow}/daf")
+    expect timetable(sheet, ids) == "A 08:30, ennis 09:20, home 09:50"
+    expect sheet.text_at("not_visited.0.job") == ids[1]
+    expect sheet.json_at("not_visited.0.window") == window_json("09:00-10:00")
+    first = office.get("/days/{tomorrow}/volvo")
+    expect first.text_at("status") == "free" and first.json_at("not_visited") == "[]"
+  })
+}
+
+test "a smaller or wider spare is never overfilled, or sent down a narrow lane" with scenarios {
+  (daf, visits, stops) = each(
+    (volvo.replace("9000", "7999"), 2, "b:4000 ennis:0 b:4000 ennis:0"),
+    (volvo.replace("9000", "3999"), 0, ""),
+    (volvo.replace(":300", ":321"), 0, ""),
+    (volvo.replace(`:"yard"`, `:"island"`), 0, ""),
+  )
+
+  with_server(() => {
+    office = set_up(daf)
+    ids = promised(office, tomorrow, ["08:00-12:00", "08:00-12:00"])
+    expect_outcome(scenes.hand_over(office, tomorrow), put_off: ids[visits..], late: [])
+    expect scenes.outline(office.get("/days/{tomorrow}/daf")) == stops
+  })
+}
+
+test "today is handed over from the present, and the first driver can still report" with scenarios {
+  with_server(() => {
+    office = set_up()
+    pat = scenes.add_driver(office, "pat", "volvo")
+    ids = promised(office, today, three_windows)
+    move_clock(2h)
+    _ = collect(pat, ids[0], 4000, volvo_today)
+    move_clock(40m)
+    _ = deliver(pat, 4000, volvo_today)
+    move_clock(10m)
+    ledgers = office.get("/ledgers").body
+    expect_outcome(scenes.hand_over(office, today), put_off: [], late: ids[1..2])
+    sheet = office.get("/days/{daf_today}")
+    expect sheet.text_at("start") == "09:50"
+    expect timetable(sheet, ids) == "B 10:20+5, C 10:50, ennis 11:40, home 12:10"
+    first = office.get("/days/{volvo_today}")
+    expect first.text_at("status") == "finished" and first.int_at("reports.size") == 2
+    done = office.get("/jobs/{ids[0]}")
+    expect done.text_at("status") == "done" and done.text_at("day.tanker") == "volvo"
+    expect office.get("/ledgers").body == ledgers
+
+    move_clock(40m)
+    expect collect(pat, ids[1], 4000, volvo_today).status() == 200
+    rest = office.get("/days/{daf_today}")
+    expect scenes.outline(rest) == "b:4000 ennis:0" and rest.text_at("stops.0.job") == ids[2]
+  })
+}
+
+test "the first driver can't report a job that went over before its day began" with scenarios {
+  with_server(() => {
+    office = set_up()
+    pat = scenes.add_driver(office, "pat", "volvo")
+    ids = scenes.book_at(office, tomorrow, ["b"])
+    expect_outcome(scenes.hand_over(office, tomorrow), put_off: [], late: [])
+    move_clock(26h)
+    expect collect(pat, ids[0], 4000, "{tomorrow}/volvo").text_at("error") == "not_on_day"
+  })
+}
+
+test "the first tanker keeps its load, its unloading and the job that it skipped" with scenarios {
+  with_server(() => {
+    office = set_up()
+    ids = scenes.book_at(office, today, ["b", "b", "b"])
+    move_clock(2h)
+    _ = scenes.skip(office, ids[0], volvo_today)
+    expect scenes.outline(collect(office, ids[1], 8000, volvo_today)) == "ennis:0 b:4000 ennis:0"
+    move_clock(5m)
+    expect_outcome(scenes.hand_over(office, today), put_off: [], late: [])
+    first = office.get("/days/{volvo_today}")
+    expect timetable(first, ids) == "ennis 09:20, home 09:50"
+    expect first.text_at("not_visited.0.job") == ids[0]
+    sheet = office.get("/days/{daf_today}")
+    expect timetable(sheet, ids) == "C 09:35, ennis 10:25, home 10:55"
+
+    // A withdrawal doesn't take back the job that went over.
+    expect scenes.outline(scenes.withdraw(office, 2, volvo_today)) == "b:4000 ennis:0"
+    expect office.get("/days/{daf_today}").body == sheet.body
+  })
+}
+
+fn refusal(reply: Reply) -> Text { "{reply.status()} {reply.text_at("error")}" }
+
+test "a handover gets the first refusal that applies, which changes nothing" with scenarios {
+  with_server(() => {
+    days_off = json.encode([yesterday, tomorrow, day_after])
+    office = set_up(daf: and_field(volvo, "\"days_off\":{days_off}"))
+    pat = scenes.add_driver(office, "pat", "volvo")
+    _ = scenes.book_at(office, tomorrow, ["b"])
+    before = office.get("/days/{tomorrow}/volvo").body
+    for date in [yesterday, tomorrow, day_after] {
+      for to in ["daf", "scania", "volvo", "Not a name"] {
+        for from in ["volvo", "scania"] {
+          expect scenes.hand_over(pat, date, from, to).status() == 403
+        }
+
+        expect scenes.hand_over(office, date, "scania", to).status() == 404
+        if to != "daf" {
+          expect scenes.hand_over(office, date, "volvo", to).status() == 400
+        }
+      }
+    }
+
+    expect refusal(scenes.hand_over(office, yesterday)) == "409 past"
+    expect refusal(scenes.hand_over(office, day_after)) == "409 no_jobs"
+    expect refusal(scenes.hand_over(office, tomorrow)) == "409 not_free"
+    _ = office.put("/tankers/daf", volvo)
+    expect scenes.book(office, scenes.add_job(office, "b", 4000), tomorrow, "daf").status() == 200
+    expect refusal(scenes.hand_over(office, tomorrow)) == "409 not_free"
+    expect office.get("/days/{tomorrow}/volvo").body == before
+  })
+}
+
+test "when two days are handed to one spare at once, only one goes over" with scenarios {
+  with_server(() => {
+    office = set_up()
+    _ = office.put("/tankers/wee", volvo)
+    tankers = ["volvo", "wee"]
+    ids = tankers.map(_ => scenes.add_job(office, "b", 4000))
+    for at, id in ids { _ = scenes.book(office, id, tomorrow, tankers[at]) }
+    statuses = simulate(only: [], () => {
+      tasks.map_index(2, at => scenes.hand_over(office, tomorrow, tankers[at]).status())
+    })
+
+    expect statuses.sorted() == [200, 409]
+    for at, id in ids {
+      expect office.get("/jobs/{id}").text_at("day.tanker")
+        == if statuses[at] == 200 { "daf" } else { tankers[at] }
+    }
+  })
+}
