@@ -9,8 +9,9 @@ import ./hours { Now }
 import ./lateness
 import ./plan { Plan }
 import ./revisions { Outcome }
+import ./rounds
 import ./schedule { Planner }
-import ./state { Day, DayKey, State }
+import ./state { Day, DayKey, State, max_jobs_in_a_day }
 import ./units { Name }
 
 pub fn add_routes(edit router: http.Router<Text>) {
@@ -49,11 +50,21 @@ fn hand_over(edit state: State, now: Now, from: DayKey, to: DayKey) -> Outcome {
   before = copy state
   sheet = before.day(from)
   clear_day(edit planner, edit state, from)
-  for id in sheet.jobs { state.set_status(id, :booked(to)) }
-  state.put_day(to, Day { ..planner.as_of_now(state, to), jobs: sheet.jobs, plan: none })
-
   was_late = lateness.on_day(before, from)
-  var put_off = follow_sheet(edit planner, edit state, to, sheet.plan, was_late)
+
+  // An earlier release could save a day that's over the quota.
+  room = if can_end_empty(edit planner, state, to) { max_jobs_in_a_day } else { 0 }
+  jobs = sheet.jobs.first_items(room)
+  var put_off = sheet.jobs.filter(id => not jobs.has(id))
+  for id in sheet.jobs {
+    state.set_status(id, if jobs.has(id) { :booked(to) } else { :put_off(to) })
+  }
+
+  if not jobs.is_empty() {
+    state.put_day(to, Day { ..planner.as_of_now(state, to), jobs, plan: none })
+    put_off.append(follow_sheet(edit planner, edit state, to, sheet.plan, was_late))
+  }
+
   if to.date == now.date {
     put_off.append(revisions.retry_stuck(edit planner, edit state))
   }
@@ -77,6 +88,13 @@ fn clear_day(edit planner: Planner, edit state: State, key: DayKey) {
   revisions.plan_the_rest(edit planner, edit state, key, day.plan)
 }
 
+// Whether the spare can get rid of its own load from the present. If not, it can take no job, and
+// its driver may well be on the way to a plant already, so it keeps its own stops.
+fn can_end_empty(edit planner: Planner, state: State, key: DayKey) -> Bool {
+  day = planner.as_of_now(state, key)
+  planner.best_plan(rounds.left_out(state, key.date), key, day, []) is not none
+}
+
 // Gives the spare the stops of `sheet`, unless they can't be made or would make a visit later.
 // Returns the jobs that were put off.
 fn follow_sheet(
@@ -86,13 +104,14 @@ fn follow_sheet(
   sheet: Plan?,
   was_late: Map<Text, Int>,
 ) -> List<Text> {
-  var put_off = List<Text>()
-  if revisions.keep_tasks(edit planner, edit state, key, sheet) {
-    if lateness.beyond(was_late, state, key).is_empty() { return [] }
-
-    // Being less late takes no allowance that a whole load needs.
-    if key.date == planner.now.date { put_off = revisions.empty_stuck(edit planner, edit state) }
+  if not revisions.keep_tasks(edit planner, edit state, key, sheet) {
+    return revisions.replan(edit planner, edit state, key, Day { ..state.day(key), plan: sheet })
   }
 
+  if lateness.beyond(was_late, state, key).is_empty() { return [] }
+
+  // Being less late takes no allowance that a whole load needs.
+  var put_off = List<Text>()
+  if key.date == planner.now.date { put_off = revisions.empty_stuck(edit planner, edit state) }
   put_off + revisions.replan(edit planner, edit state, key, state.day(key))
 }

@@ -2,7 +2,9 @@
 // 20 minutes from the plant and 30 from the yard.
 import tasks
 import server/scenarios { Reply, TestClient, move_clock }
+import ./hours { ClockTime, Hours }
 import ./scenes { and_field, collect, deliver, ennis, timetable, volvo, window_json, with_server }
+import ./state { Details, Job, Plant, Tanker }
 
 const yesterday = "2027-03-01"
 const today = "2027-03-02"
@@ -234,4 +236,87 @@ test "when two days are handed to one spare at once, only one goes over" with sc
         == if statuses[at] == 200 { "daf" } else { tankers[at] }
     }
   })
+}
+
+// Has the tanker collect a job that wasn't booked, and returns its sheet.
+fn load_up(office: TestClient, tanker: Str, liters: Int) -> Reply {
+  collect(office, scenes.add_job(office, "b", 4000), liters, "{today}/{tanker}")
+}
+
+test "a loaded spare starts where it is, and unloads first only if it has to" with scenarios {
+  (aboard, stops) = each(
+    (5000, "A 09:00, ennis 09:50, home 10:20"),
+    (5001, "ennis 09:20, A 10:00, ennis 10:50, home 11:20"),
+  )
+
+  with_server(() => {
+    office = set_up()
+    ids = scenes.book_at(office, today, ["b"])
+    move_clock(2h)
+    _ = load_up(office, "daf", aboard)
+    expect_outcome(scenes.hand_over(office, today), put_off: [], late: [])
+    expect timetable(office.get("/days/{daf_today}"), ids) == stops
+  })
+}
+
+test "a spare that can't get rid of its load from the present keeps its own stops" with scenarios {
+  (aboard, delay, status) = each((9000, 10m, "stuck"), (4000, 7h, "planned"))
+  with_server(() => {
+    office = set_up()
+    _ = scenes.set_allowance(office, 8000)
+    ids = promised(office, today, ["10:00-11:00"])
+    move_clock(2h)
+    before = load_up(office, "daf", aboard)
+    move_clock(delay)
+    expect_outcome(scenes.hand_over(office, today), put_off: ids, late: [])
+    sheet = office.get("/days/{daf_today}")
+    expect before.text_at("status") == status and sheet.text_at("status") == status
+    expect timetable(sheet, ids) == "ennis 09:20, home 09:50"
+    expect sheet.int_at("stops.0.liters") == min(aboard, 8000)
+    expect sheet.json_at("not_visited.0.window") == window_json("10:00-11:00")
+  })
+}
+
+test "the jobs that go over keep their allowance from a stuck tanker" with scenarios {
+  with_server(() => {
+    office = set_up()
+    _ = office.put("/tankers/wee", volvo)
+    _ = scenes.set_allowance(office, 8000)
+    _ = scenes.book_at(office, today, ["b"])
+    move_clock(2h)
+    stuck = load_up(office, "wee", 9000)
+    expect scenes.outline(stuck) == "ennis:5000"
+    expect_outcome(scenes.hand_over(office, today), put_off: [], late: [])
+    expect office.get("/days/{today}/wee").body == stuck.body
+  })
+}
+
+// An earlier release could save such a day.
+test "a day that's over its quota has its last jobs put off" {
+  date = Date { year: 2027, month: 3, day: 1 }
+  (from, to) = (DayKey { date, tanker: "volvo" }, DayKey { date, tanker: "daf" })
+  shift = Hours { days: [:mon], from: ClockTime { minute: 0 }, until: ClockTime { minute: 60 } }
+  var state = State {}
+  for key in [from, to] {
+    state.tankers.put(key.tanker, Tanker { capacity_liters: 99, min_lane_cm: 1, yard: "b", shift })
+  }
+
+  state.plants.put("b", Plant { place: "b", hours: [shift], daily_liters: 99, unload_minutes: 1 })
+  details = Details {
+    customer: "Mrs Daly",
+    address: "Inagh",
+    place: "b",
+    tank_liters: 1,
+    lane_cm: 1,
+    minutes_on_site: 1,
+    notes: "",
+  }
+
+  jobs: List<Text> = List.filled_by(31, number => "job-{number}")
+  for id in jobs { state.jobs.put(id, Job { details, status: :booked(from) }) }
+  state.put_day(from, Day { jobs })
+  now = Now { date, minute: 0 }
+  expect revisions.mend_upcoming(edit state, now).put_off.is_empty()
+  expect hand_over(edit state, now, from, to).put_off == jobs[30..]
+  expect state.day(to).plan?.jobs() == jobs[..30]
 }
