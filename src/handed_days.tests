@@ -1,0 +1,130 @@
+// Random days on which unlike tankers share tight allowances, and keep handing their days over.
+// Each handover is judged by the sheets before and after it.
+import json { Json }
+import random
+import server/scenarios { Reply, TestClient }
+import ./audit
+import ./hours { clock_text }
+import ./scenes { ennis, monday, tuesday, volvo, with_server }
+
+const tankers = ["daf", "man", "volvo", "wee"]
+const places = ["ennis", "b", "c"]
+
+data Window { from: Text, until: Text }
+data Stop { job: Text?, plant: Text?, window: Window?, late_minutes: Int = 0 }
+data Report { event: Text, liters: Int, at: Text }
+
+data Sheet {
+  tanker: Text,
+  aboard_liters: Int,
+  stops: List<Stop>,
+  reports: List<Report>,
+  not_visited: List<Stop>,
+}
+
+data Sheets is Json { days: List<Sheet> }
+data Outcome is Json { put_off: List<Text>, late: List<Text> }
+
+fn sheets(office: TestClient, date: Str) -> List<Sheet> {
+  json.decode<Sheets>(office.get("/days/{date}").body).days
+}
+
+fn ids(stops: [Stop]) -> List<Text> { stops.filter_map(stop => stop.job) }
+
+fn check_outcome(outcome: Outcome, before: [Sheet], after: [Sheet]) {
+  (earlier, stops) = (before.flat_map(sheet => sheet.stops), after.flat_map(sheet => sheet.stops))
+  expect (ids(stops) + outcome.put_off).sorted() == ids(earlier).sorted()
+  later = stops.filter(stop => {
+    earlier.any(was => was.job == stop.job and was.late_minutes < stop.late_minutes)
+  })
+
+  expect outcome.late == ids(later)
+}
+
+fn check_sheets(before: [Sheet], after: [Sheet], from: Size, to: Size) {
+  (given, spare) = (before[from].stops.filter(stop => stop.job is not none), after[to])
+  expect ids(after[from].stops).is_empty() and after[from].not_visited == before[from].not_visited
+  expect ids(spare.stops) == ids(given).filter(id => ids(spare.stops).has(id))
+  for was in given {
+    expect (spare.stops + spare.not_visited).any(
+      stop => stop.job == was.job and stop.window == was.window
+    )
+  }
+
+  for at, sheet in after {
+    expect sheet.reports == before[at].reports and sheet.aboard_liters == before[at].aboard_liters
+  }
+}
+
+// Returns false if it's refused.
+fn hand_over(office: TestClient, edit rng: random.Rng, date: Str) -> Bool {
+  from = rng.below(4)
+  to = (from + 1 + rng.below(3)) % 4
+  before = sheets(office, date)
+  reply = scenes.hand_over(office, date, tankers[from], tankers[to])
+  after = sheets(office, date)
+  has_jobs = before.map(sheet => not ids(sheet.stops).is_empty())
+  if not has_jobs[from] or has_jobs[to] {
+    expect reply.text_at("error") == if has_jobs[from] { "not_free" } else { "no_jobs" }
+    expect after == before
+    return false
+  }
+
+  outcome = json.decode<Outcome>(reply.body)
+  check_outcome(outcome, before, after)
+  check_sheets(before, after, from, to)
+  true
+}
+
+fn put_tanker(office: TestClient, edit rng: random.Rng, name: Str) -> Reply {
+  form = volvo
+    .replace("9000", "{7000 + rng.below(3) * 1000}")
+    .replace(":300", ":{300 + rng.below(2)}")
+    .replace("08:00", clock_text(8 * 60 + rng.below(120)))
+    .replace("17:00", clock_text(12 * 60 + rng.below(300)))
+  office.put("/tankers/{name}", form)
+}
+
+fn put_plant(office: TestClient, edit rng: random.Rng, place: Str) -> Reply {
+  form = ennis
+    .replace("ennis", place)
+    .replace("30000", "{2000 + rng.below(10) * 1000}")
+    .replace("16:00", clock_text(11 * 60 + rng.below(300)))
+  office.put("/plants/{place}", form)
+}
+
+fn act(office: TestClient, edit rng: random.Rng, date: Str, now: Int) -> Reply {
+  (tanker, place) = (tankers[rng.below(4)], places[rng.below(3)])
+  day = "{monday}/{tanker}"
+  job = scenes.add_job(office, place, 1000 + rng.below(4) * 1000, 300 + rng.below(6))
+  from = now + rng.below(120)
+  window = "{clock_text(from)}-{clock_text(from + 20)}"
+  match rng.below(10) {
+    0 => put_plant(office, edit rng, place)
+    1 => scenes.collect(office, job, rng.below(8) * 1000, day)
+    2 => scenes.deliver(office, 1000 + rng.below(4) * 1000, day)
+    3 => scenes.withdraw(office, office.get("/days/{day}").int_at("reports.size"), day)
+    4 | 5 => scenes.book(office, job, date)
+    else => scenes.promise(office, job, window, date, tankers[rng.below(2)])
+  }
+}
+
+test "a handover loses no job or window, and says just which were put off or made later"
+    with scenarios {
+  set_time_limit(120s)
+  var rng = random.new(u64(each(0..32))), handovers = 0
+  with_server(() => {
+    office = scenes.set_up()
+    for name in tankers { expect put_tanker(office, edit rng, name).status() == 200 }
+    for place in places { expect put_plant(office, edit rng, place).status() == 200 }
+    for step in 0..60 {
+      (date, now) = ([monday, tuesday][rng.below(4) / 3], 9 * 60 + step * 4)
+      expect act(office, edit rng, date, now).status() is 200 | 404 | 409
+      if hand_over(office, edit rng, date) { handovers += 1 }
+      _ = audit.check_date(office, date, if date == monday { now } else { 0 })
+      scenarios.move_clock(4m)
+    }
+  })
+
+  expect handovers > 0
+}
