@@ -96,6 +96,19 @@ def make_every_day_late():
     assert [job["id"] for job in late] == sorted(outcome["late"])[:200]
 
 
+def hand_over_and_back():
+    """The spare is smaller, so the full day has to be planned again."""
+    def visits(tanker):
+        return [stop["job"] for stop in call("GET", f"/days/{date(0)}/{tanker}")["stops"] if "job" in stop]
+
+    spare = f"t{TANKERS - 1}"
+    call("PUT", f"/tankers/{spare}", {"capacity_liters": 8000, "min_lane_cm": 300, "yard": "p0", "shift": ALL_HOURS})
+    for first, second in [("t0", spare), (spare, "t0")]:
+        jobs = visits(first)
+        outcome = call("POST", f"/days/{date(0)}/{first}/handover", {"to": second}, label="hand a day over")
+        assert not outcome["put_off"] and visits(second) == jobs and not visits(first)
+
+
 def try_costly_routes():
     job = add_job(7)
     offers = call("GET", f"/jobs/{job}/offers?from={date(0)}&to={date(30)}", label="offers")
@@ -106,6 +119,7 @@ def try_costly_routes():
     else:
         call("PUT", f"/jobs/{job}/booking", {"date": date(0), "tanker": "t0"}, label="book")
         call("PUT", f"/jobs/{add_job(7)}/booking", {"date": date(0), "tanker": "t0"}, 409)
+    hand_over_and_back()
     call("PATCH", "/travel/p1", {"travel_minutes": {"p0": 6}}, label="change a road")
     put_off = [job for number in range(PLANTS) for job in put_plant(number, 13000)["put_off"]]
     assert put_off
