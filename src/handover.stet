@@ -6,6 +6,7 @@ import server/http { Request, Response, Staff }
 import server/verbs { Verbs }
 import ./current
 import ./hours { Now }
+import ./invariants { bookings_agree, breaks_nothing, day_of, is_on_no_day, is_revision, is_valid }
 import ./lateness
 import ./plan { Plan }
 import ./revisions { Outcome }
@@ -46,22 +47,14 @@ fn post_handover(
 }
 
 fn hand_over(edit state: State, now: Now, from: DayKey, to: DayKey) -> Outcome {
+  claim if is_valid(old state, now.date) { is_valid(state, now.date) }
+
   var planner = Planner(state, now)
   before = copy state
-  sheet = before.day(from)
+  (sheet, was_late) = (before.day(from), lateness.on_day(before, from))
   clear_day(edit planner, edit state, from)
-  was_late = lateness.on_day(before, from)
-
-  // An earlier release could save a day that's over the quota.
-  room = if can_end_empty(edit planner, state, to) { max_jobs_in_a_day } else { 0 }
-  jobs = sheet.jobs.first_items(room)
-  var put_off = sheet.jobs.filter(id => not jobs.has(id))
-  for id in sheet.jobs {
-    state.set_status(id, if jobs.has(id) { :booked(to) } else { :put_off(to) })
-  }
-
-  if not jobs.is_empty() {
-    state.put_day(to, Day { ..planner.as_of_now(state, to), jobs, plan: none })
+  var put_off = take_jobs(edit planner, edit state, to, sheet.jobs)
+  if not state.day(to).jobs.is_empty() {
     put_off.append(follow_sheet(edit planner, edit state, to, sheet.plan, was_late))
   }
 
@@ -70,11 +63,8 @@ fn hand_over(edit state: State, now: Now, from: DayKey, to: DayKey) -> Outcome {
   }
 
   late = state.days_on(to.date).flat_map(((key, _)) => {
-    if key == to {
-      lateness.beyond(was_late, state, key)
-    } else {
-      lateness.grown(before, state, key)
-    }
+    if key == to { return lateness.beyond(was_late, state, key) }
+    lateness.grown(before, state, key)
   })
 
   Outcome { put_off, late }
@@ -82,10 +72,47 @@ fn hand_over(edit state: State, now: Now, from: DayKey, to: DayKey) -> Outcome {
 
 // Takes every job off the day, and leaves it the unloadings that its load needs.
 fn clear_day(edit planner: Planner, edit state: State, key: DayKey) {
+  claim is_revision(old state, state)
+  claim if bookings_agree(old state) {
+    every id in day_of(old state, key).jobs { is_on_no_day(state, id) }
+  }
+
   day = state.day(key)
   state.put_day(key, Day { ..day, jobs: [], plan: none })
-  for id in day.jobs { state.remember_day(id, planner.now.date) }
+  spec cleared = state
+  for id in day.jobs {
+    invariant is_revision(cleared, state)
+
+    state.remember_day(id, planner.now.date)
+  }
+
   revisions.plan_the_rest(edit planner, edit state, key, day.plan)
+}
+
+// Books the jobs on the spare's day, which then needs a plan. Returns those that it puts off
+// instead.
+fn take_jobs(edit planner: Planner, edit state: State, key: DayKey, offered: [Text]) -> List<Text> {
+  spec are_free = every id in offered { is_on_no_day(old state, id) }
+  claim if are_free { breaks_nothing(old state, state) }
+
+  // An earlier release could save a day that's over the quota.
+  room = if can_end_empty(edit planner, state, key) { max_jobs_in_a_day } else { 0 }
+  jobs = offered.first_items(room)
+  for done, id in offered {
+    invariant identical(state.days, old state.days)
+    invariant if are_free { breaks_nothing(old state, state) }
+    invariant every other in offered[..done] {
+      if jobs.has(other) { state.jobs.row(other)?.status == :booked(key) }
+    }
+
+    state.set_status(id, if jobs.has(id) { :booked(key) } else { :put_off(key) })
+  }
+
+  if not jobs.is_empty() {
+    state.put_day(key, Day { ..planner.as_of_now(state, key), jobs, plan: none })
+  }
+
+  offered.filter(id => not jobs.has(id))
 }
 
 // Whether the spare can get rid of its own load from the present. If not, it can take no job, and
@@ -104,6 +131,8 @@ fn follow_sheet(
   sheet: Plan?,
   was_late: Map<Text, Int>,
 ) -> List<Text> {
+  claim is_revision(old state, state)
+
   if not revisions.keep_tasks(edit planner, edit state, key, sheet) {
     return revisions.replan(edit planner, edit state, key, Day { ..state.day(key), plan: sheet })
   }
