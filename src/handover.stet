@@ -6,7 +6,10 @@ import server/http { Request, Response, Staff }
 import server/verbs { Verbs }
 import ./current
 import ./hours { Now }
-import ./invariants { bookings_agree, breaks_nothing, day_of, is_on_no_day, is_revision, is_valid }
+import ./invariants {
+  bookings_agree, breaks_nothing, date_and_window, day_of, is_on_no_day, is_revision, is_valid,
+  keeps_windows, only_puts_off,
+}
 import ./lateness
 import ./plan { Plan }
 import ./revisions { Outcome }
@@ -16,6 +19,8 @@ import ./state { Day, DayKey, State, max_jobs_in_a_day }
 import ./units { Name }
 
 pub fn add_routes(edit router: http.Router<Text>) {
+  claim before http.Router.adds(_, route, _) { route.entry is :staff }
+
   router.write("POST /days/:date/:name/handover", post_handover)
 }
 
@@ -47,7 +52,13 @@ fn post_handover(
 }
 
 fn hand_over(edit state: State, now: Now, from: DayKey, to: DayKey) -> Outcome {
+  proved require from.date == to.date
   claim if is_valid(old state, now.date) { is_valid(state, now.date) }
+  claim every id in day_of(old state, from).jobs {
+    day_of(state, to).jobs.has(id) or result.put_off.has(id)
+  }
+
+  claim keeps_windows(old state, state)
 
   var planner = Planner(state, now)
   before = copy state
@@ -77,11 +88,13 @@ fn clear_day(edit planner: Planner, edit state: State, key: DayKey) {
     every id in day_of(old state, key).jobs { is_on_no_day(state, id) }
   }
 
+  claim keeps_windows(old state, state)
+
   day = state.day(key)
   state.put_day(key, Day { ..day, jobs: [], plan: none })
   spec cleared = state
   for id in day.jobs {
-    invariant is_revision(cleared, state)
+    invariant is_revision(cleared, state) and keeps_windows(old state, state)
 
     state.remember_day(id, planner.now.date)
   }
@@ -93,7 +106,10 @@ fn clear_day(edit planner: Planner, edit state: State, key: DayKey) {
 // instead.
 fn take_jobs(edit planner: Planner, edit state: State, key: DayKey, offered: [Text]) -> List<Text> {
   spec are_free = every id in offered { is_on_no_day(old state, id) }
+  spec are_for_date = every id in offered { date_and_window(old state.jobs, id)?.0 == key.date }
   claim if are_free { breaks_nothing(old state, state) }
+  claim every id in offered { day_of(state, key).jobs.has(id) or result.has(id) }
+  claim if are_for_date { keeps_windows(old state, state) }
 
   // An earlier release could save a day that's over the quota.
   room = if can_end_empty(edit planner, state, key) { max_jobs_in_a_day } else { 0 }
@@ -101,6 +117,7 @@ fn take_jobs(edit planner: Planner, edit state: State, key: DayKey, offered: [Te
   for done, id in offered {
     invariant identical(state.days, old state.days)
     invariant if are_free { breaks_nothing(old state, state) }
+    invariant if are_for_date { keeps_windows(old state, state) }
     invariant every other in offered[..done] {
       if jobs.has(other) { state.jobs.row(other)?.status == :booked(key) }
     }
@@ -132,6 +149,7 @@ fn follow_sheet(
   was_late: Map<Text, Int>,
 ) -> List<Text> {
   claim is_revision(old state, state)
+  claim only_puts_off(old state, state, result)
 
   if not revisions.keep_tasks(edit planner, edit state, key, sheet) {
     return revisions.replan(edit planner, edit state, key, Day { ..state.day(key), plan: sheet })

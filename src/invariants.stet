@@ -4,7 +4,7 @@ part preserving
 
 import time { Date }
 import server/store
-import ./hours { Window }
+import ./hours { ClockWindow, Window }
 import ./plan { gain, Plan, Stop, unloaded_at }
 import ./state { Day, DayKey, Job, JobIndexes, Plant, State }
 import ./totals { Measure, planned_for }

@@ -60,6 +60,28 @@ pub spec fn is_revision(before: State, after: State) -> Bool {
     }
 }
 
+// Each job is still on its day or else in `put_off`, and has the window that it had.
+pub spec fn only_puts_off(before: State, after: State, put_off: [Text]) -> Bool {
+  keeps_windows(before, after) and every key: DayKey {
+    every id in day_of(before, key).jobs { day_of(after, key).jobs.has(id) or put_off.has(id) }
+  }
+}
+
+// A job that had a day still has that date, and the same window for it.
+pub spec fn keeps_windows(before: State, after: State) -> Bool {
+  if bookings_agree(before) {
+    every id: Text {
+      date_and_window(after.jobs, id) == date_and_window(before.jobs, id)
+    }
+  }
+}
+
+pub spec fn date_and_window(jobs: Jobs, id: Str) -> (Date, ClockWindow?)? {
+  job = try jobs.row(id)
+  date = try job.day()?.date
+  (date, if job.promise?.date == date { job.promise?.window } else { none })
+}
+
 pub proof fn after_changing_a_day(before: State, after: State, key: DayKey) {
   require identical(after.tankers, before.tankers), identical(after.plants, before.plants)
   require identical(after.jobs, before.jobs)

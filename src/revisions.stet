@@ -5,8 +5,8 @@ import time { Date }
 import server/http
 import ./hours { Now }
 import ./invariants {
-  bookings_agree, breaks_nothing, day_of, is_on_no_day, is_revision, is_safe, is_stored, may_adopt,
-  starts_from_ledger,
+  bookings_agree, breaks_nothing, date_and_window, day_of, is_on_no_day, is_revision, is_safe,
+  is_stored, keeps_windows, may_adopt, only_puts_off, starts_from_ledger,
 }
 import ./lateness
 import ./plan { Plan }
@@ -116,6 +116,7 @@ pub fn mend(edit planner: Planner, edit state: State, keys: [DayKey]) -> List<Te
 // this.
 pub fn retry_stuck(edit planner: Planner, edit state: State) -> List<Text> {
   claim is_revision(old state, state)
+  claim only_puts_off(old state, state, result)
 
   put_off = empty_stuck(edit planner, edit state)
   rounds.share_out(edit planner, edit state)
@@ -126,11 +127,12 @@ pub fn retry_stuck(edit planner: Planner, edit state: State) -> List<Text> {
 // other tankers give way to it.
 pub fn empty_stuck(edit planner: Planner, edit state: State) -> List<Text> {
   claim is_revision(old state, state)
+  claim only_puts_off(old state, state, result)
 
   today = planner.now.date
   var put_off = List<Text>()
   loop {
-    invariant is_revision(old state, state)
+    invariant is_revision(old state, state) and only_puts_off(old state, state, put_off)
 
     // A round that can now take the whole load keeps its times.
     planned = state.stuck_on(today).map(key => (key, state.day(key).plan))
@@ -164,6 +166,7 @@ fn keep_each(
   set_aside: [(DayKey, Plan?)],
 ) -> List<(DayKey, Plan?)> {
   claim is_revision(old state, state)
+  claim only_puts_off(old state, state, [])
 
   var failed = List<(DayKey, Plan?)>()
   for (key, earlier) in set_aside {
@@ -192,6 +195,7 @@ pub fn keep_tasks(edit planner: Planner, edit state: State, key: DayKey, earlier
 pub fn replan(edit planner: Planner, edit state: State, key: DayKey, day: Day) -> List<Text> {
   proved require is_stored(state, key, day)
   claim is_revision(old state, state)
+  claim only_puts_off(old state, state, result)
 
   if key.date < planner.now.date {
     state.set_plan(key, none)
@@ -230,6 +234,7 @@ fn make_room(edit planner: Planner, edit state: State, key: DayKey, day: Day) ->
   proved require is_stored(state, key, day)
   claim is_revision(old state, state)
   claim is_stored(state, key, day)
+  claim only_puts_off(old state, state, result)
 
   others =
     state.days_on(key.date).filter(((other, was)) => other != key and not was.jobs.is_empty())
@@ -239,6 +244,8 @@ fn make_room(edit planner: Planner, edit state: State, key: DayKey, day: Day) ->
   emptying = planner.best_plan(trial, key, day, []) else return []
   trial.set_plan(key, emptying)
   for (other, was) in others {
+    invariant is_revision(state, trial) and only_puts_off(state, trial, put_off)
+
     if keep_tasks(edit planner, edit trial, other, was.plan) { continue }
     (revised, found) = give_way(edit planner, trial, other, trial.day(other).jobs)
     put_off.append(settle(edit trial, other, revised, found))
@@ -252,6 +259,7 @@ fn make_room(edit planner: Planner, edit state: State, key: DayKey, day: Day) ->
 fn without_visits(edit planner: Planner, state: State, date: Date, except: DayKey?) -> State {
   claim is_revision(state, result)
   claim every key: DayKey { is_stored(result, key, day_of(state, key)) }
+  claim identical(result.jobs, state.jobs)
 
   var trial = copy state
   for (key, day) in state.days_on(date) {
@@ -283,6 +291,8 @@ fn settle(edit state: State, key: DayKey, day: Day, found: Plan?) -> List<Text> 
     other == key or is_stored(state, other, day_of(old state, other))
   }
 
+  claim only_puts_off(old state, state, result)
+
   jobs = jobs_of(found)
   put_off = day.jobs.filter(id => not jobs.has(id))
   state.put_day(key, Day { ..day, jobs, plan: found })
@@ -290,8 +300,12 @@ fn settle(edit state: State, key: DayKey, day: Day, found: Plan?) -> List<Text> 
   for id in put_off {
     invariant is_revision(old state, state) and identical(state.days, days)
     invariant if bookings_agree(old state) {
-      every job in put_off { is_on_no_day(state, job) }
+      every job in put_off {
+        is_on_no_day(state, job) and date_and_window(old state.jobs, job)?.0 == key.date
+      }
     }
+
+    invariant keeps_windows(old state, state)
 
     state.set_status(id, :put_off(key))
   }
@@ -346,6 +360,7 @@ pub fn take_off_day(edit planner: Planner, edit state: State, id: Str) {
 // For a day that has lost some of the jobs in its plan `earlier`.
 pub fn plan_the_rest(edit planner: Planner, edit state: State, key: DayKey, earlier: Plan?) {
   claim is_revision(old state, state)
+  claim keeps_windows(old state, state)
 
   // Today's driver may be well along the sheet, so it keeps its other stops until they next report.
   if key.date != planner.now.date or not keep_tasks(edit planner, edit state, key, earlier) {

@@ -1,7 +1,7 @@
 // A stuck tanker makes a round of the plants, and unloads what they can take. Its share of their
 // allowances is whatever the other plans and the deliveries leave.
 import time { Date }
-import ./invariants { day_of, is_revision, is_safe, is_stored }
+import ./invariants { day_of, is_revision, is_safe, is_stored, only_puts_off }
 import ./plan { Plan }
 import ./schedule { Planner }
 import ./search
@@ -11,6 +11,7 @@ import ./state { Day, DayKey, State }
 // share that another can use.
 pub fn share_out(edit planner: Planner, edit state: State) {
   claim is_revision(old state, state)
+  claim only_puts_off(old state, state, [])
 
   var may_be_more = true
   while may_be_more {
@@ -27,6 +28,7 @@ pub fn share_out(edit planner: Planner, edit state: State) {
 pub fn improve(edit planner: Planner, edit state: State, key: DayKey, day: Day) -> Bool {
   proved require is_stored(state, key, day)
   claim is_revision(old state, state)
+  claim only_puts_off(old state, state, [])
 
   fresh = search.best_round(planner.problem(state, key, day, []))
   if search.same_round(planner.problem(state, key, state.day(key), []), day.plan) is some(kept)
@@ -49,6 +51,7 @@ pub fn has_any(state: State, date: Date) -> Bool {
 pub fn left_out(state: State, date: Date) -> State {
   claim is_revision(state, result)
   claim every key: DayKey { is_stored(result, key, day_of(state, key)) }
+  claim identical(result.jobs, state.jobs)
 
   var trial = copy state
   for key in state.stuck_on(date) { trial.set_plan(key, none) }

@@ -6,8 +6,8 @@ import server/saved_state { Tx }
 import server/store
 import ./hours { ClockWindow, Hours, Minute, Now, Window }
 import ./invariants {
-  bookings_agree, day_of, has_own_jobs, is_on_no_day, is_open_for, is_revision, is_safe, is_stored,
-  is_valid, ledgers_agree, may_adopt, stays_safe, total_of,
+  bookings_agree, date_and_window, day_of, has_own_jobs, is_on_no_day, is_open_for, is_revision,
+  is_safe, is_stored, is_valid, ledgers_agree, may_adopt, stays_safe, total_of,
 }
 import ./ledger { Ledger }
 import ./plan { Plan }
@@ -299,6 +299,13 @@ pub fn State.set_status(edit self, id: Str, status: Status, by_report: Int? = no
     bookings_agree(self)
   }
 
+  claim if status is :booked(key) | :put_off(key)
+      and date_and_window(old @jobs, id)?.0 == key.date {
+    every other: Text {
+      date_and_window(@jobs, other) == date_and_window(old @jobs, other)
+    }
+  }
+
   job = @job(id)
   taken_by_report = match status {
     :waiting | :booked(_) => none
@@ -322,6 +329,7 @@ pub fn State.set_promise(edit self, id: Str, promise: Promise?) {
 // For a job that's about to be taken off its day. If that has begun, the tank may be empty already.
 pub fn State.remember_day(edit self, id: Str, today: Date) {
   claim is_revision(old self, self)
+  claim invariants.keeps_windows(old self, self)
 
   job = @job(id)
   if job.day() is some(key) and key.date <= today and not job.taken_off.has(key) {
