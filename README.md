@@ -49,6 +49,7 @@ Bodies are JSON, and a field in brackets is optional. An error is `{"error", "me
 | `GET /jobs?status=&late=&from=&limit=` | `waiting`, `booked`, `put_off`, `missed` or `done`. `late=true` lists only the late jobs. `from` is the last page's `next` |
 | `GET /jobs/:id/offers?from=&to=&window_from=&window_until=` | Each day's cheapest fit, cheapest first. It's two weeks unless you ask, and 31 days at most |
 | `PUT`, `DELETE /jobs/:id/booking` | `date`, [`tanker`], [`window`]. It moves a job that's already booked. `DELETE` also clears `put_off` |
+| `POST /days/:date/:tanker/handover` | `to`, the spare tanker that takes the rest of the day |
 | `GET /ledgers` | Each tanker's liters collected, delivered and aboard |
 | `POST`, `GET /members`, `DELETE /members/:id` | `name`, `password`, `role` (`driver` or `office`) |
 
@@ -68,6 +69,14 @@ Every job and every visit shows its `window`, which may be null, and `late_minut
 `until` it's planned to begin. When a day slips, a late job stays on it, and the unloadings are
 chosen for the fewest late minutes in all. A driver's report can make jobs late too, so look at
 `GET /jobs?late=true` to see whom to phone.
+
+A handover gives the spare the same stops in the same order, timed from its own place and shift, and
+for today from the present. Each job keeps its window. If the stops can't be made, or a visit's
+`late_minutes` would grow, the spare's day is planned again. The reply has `put_off` and `late`, as
+for a change to a tanker. The first tanker keeps its reports, its load and the jobs that were done or
+put off, and can still be booked. The refusals, in order, are 403 for a driver, 404 for an unknown
+tanker, 400 if `to` is unknown or the same tanker, and 409 `past`, `no_jobs` or `not_free` (the spare
+has jobs to visit that day, or doesn't work on it).
 
 | For the office, or the tanker's driver | |
 |-|-|
@@ -91,8 +100,8 @@ On tomorrow's sheet, `carried_liters` is what today's sheet will leave aboard, a
 it's 0. It only warns that the sheet will change: tomorrow's stops, offers and bookings are for an
 empty tanker until that day begins.
 
-A driver may also report the collection of a job that the office moved or unbooked from that
-tanker's day, if it did so on that date or later. The office may report the collection of any job
+A driver may also report the collection of a job that the office moved, handed over or unbooked from
+that tanker's day, if it did so on that date or later. The office may report the collection of any job
 that isn't done, on any tanker's day. The job is then done there, and is taken off any other day.
 Withdrawing the report leaves it `put_off` from the reported day. **A job that was removed can't be
 reported:** the office should enter it again, and report that one.
@@ -129,6 +138,10 @@ it's given:
 
 For a `stuck` day, it's given just the part of the load that's to be unloaded. That it's given the
 right travel times, start, shift and minutes at each job is only tested.
+
+**Proved of a handover** (src/handover.stet): its route only admits staff. Each job that was still to
+be visited is then on the spare's day or in `put_off`, and every job has the date and the window that
+it had. That staff means the office, and which of the jobs go over, are only tested.
 
 **Also proved:** a ledger accepts an entry just when that leaves the load between empty and the
 capacity that it's given. Carrying loads over to today leaves each tanker's day starting from its
@@ -177,6 +190,8 @@ isn't late, and no visit on its tanker's day has more late minutes than before t
 - Which jobs a revision puts off. On random tight days, none is lost to a report that keeps to the
   sheet, a cancellation, a bigger allowance or a stuck tanker's share. A withdrawal gives back just
   what its report took.
+- That a spare gets the same stops when it can make them, and a handover's refusals. Over random days
+  (src/handed_days.tests), the jobs keep their order, and `put_off` and `late` are exact.
 - That an offer is what booking gives, the load on a past day's sheet, `carried_liters`, and what
   survives a crash.
 
