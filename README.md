@@ -111,23 +111,24 @@ reported:** the office should enter it again, and report that one.
 **Proved of the saved data, for every route** (src/invariants.stet). These hold on a new server, and
 no request can make them false:
 
-- Each plan from today on never has more aboard than its tanker holds, uses no lane that's too
-  narrow, and begins no visit before the job's window for that date. That's by the tanker and the
-  jobs as they're stored now. It ends empty, or else it has no visits and its day's status is `stuck`.
-- It only unloads while the plant is open. Wherever a tanker is still sent to unload, the whole
-  fleet's plans and deliveries for that date are within the plant's allowance.
+- No plan for today or later overfills its tanker, uses a lane that's too narrow, or begins a visit
+  before the job's window.
+- Each such plan ends empty, or else it has no visits and its day's status is `stuck`.
+- Each such plan only unloads while the plant is open. Wherever a tanker is still sent to unload, the
+  whole fleet's plans and deliveries for that date are within the plant's allowance.
 - Each ledger has the totals of its tanker's reports, and liters collected equal liters delivered
   plus liters aboard.
 - A day only has jobs that are booked on it, so no job is on two days, and one that's done is among
   no day's stops.
 
-The first two cover a `stuck` day's unloadings like any others. They judge a plan by the load that
-it starts from, which for a later day is none, and by its own times, which may have passed. The
-proofs trust the store's library, and the code that finds today's date and a date's weekday. They
-suppose that the date never goes back. The rest of turning a saved plan into a sheet is only tested.
+The rules on plans cover a `stuck` day's unloadings too, and use the tankers, plants and jobs as
+they're stored now. A plan supposes that each tank yields its `tank_liters`, and that a tanker starts
+any day after today empty. Its times may already have passed. What a sheet shows of a saved plan,
+apart from `stuck`, is only tested. The proofs trust the store's library, and the code that finds
+today's date and a date's weekday. They suppose that the date never goes back.
 
-**Proved of the check that every plan comes from** (`drive` in src/plan.stet), for the facts that
-it's given:
+**Proved of the check that every plan comes from** (`drive` in src/plan.stet), which times a list
+of stops:
 
 - Each arrival is one trip after the last departure, each stop takes its time on site, and `finish`
   is one trip after the last stop. A visit begins on arrival, or when its window opens if that's
@@ -136,18 +137,28 @@ it's given:
   being as much as the plant will take. No other timing of those stops is home sooner. The end of a
   window isn't one of those limits.
 
-For a `stuck` day, it's given just the part of the load that's to be unloaded. That it's given the
-right travel times, start, shift and minutes at each job is only tested.
+That the check is given the right travel times, start, shift and minutes at each job is only tested.
+For a `stuck` day, it's given just the part of the load that's to be unloaded. **It isn't proved that
+a tanker waits for its shift to begin,** and one that has a report that day can be sent out
+sooner (REVIEWS.md).
 
-**Proved of a handover** (src/handover.stet): its route only admits staff. Each job that was still to
-be visited is then on the spare's day or in `put_off`, and every job has the date and the window that
-it had. That staff means the office, and which of the jobs go over, are only tested.
+**Proved of a handover** (src/handover.stet):
 
-**Also proved:** a ledger accepts an entry just when that leaves the load between empty and the
-capacity that it's given. Carrying loads over to today leaves each tanker's day starting from its
-ledger's load. A sheet, including the reply to a report, is only made for the office or the tanker's
-driver. A report is refused if its job is done. A driver's is also refused unless the job is booked
-on that day, put off from it, or noted as taken off it. Which days are noted is only tested.
+- Only staff can ask for one. That staff means the office and the owner, and no driver, is only tested.
+- Each job that was still to be visited is then on the spare's day or in the reply's `put_off`. Which
+  of the two, and that the first tanker is left with no visits, are only tested.
+- Every job keeps its date and its window.
+
+**Also proved:**
+
+- A ledger accepts liters just when that leaves the load between empty and full. That it's given the
+  tanker's own capacity is only tested.
+- Once overnight loads are carried over, each tanker's day starts from the load in its ledger. That
+  this is done before a sheet is shown is only tested.
+- A sheet, including the reply to a report, is only made for the office or the tanker's driver.
+- A report of a job that's done is refused.
+- A driver can only report a job that's booked on that day, was put off from it, or is recorded as
+  moved from it. Which moves are recorded is only tested.
 
 **Checked on every change, before it's saved** (src/rules.stet):
 
@@ -189,7 +200,7 @@ isn't late, and no visit on its tanker's day has more late minutes than before t
   tanker's customers. A driver's plan can show how much of a shared allowance is left.
 - Which jobs a revision puts off. On random tight days, none is lost to a report that keeps to the
   sheet, a cancellation, a bigger allowance or a stuck tanker's share. A withdrawal gives back just
-  what its report took.
+  what its report took. **A job can still be put off though it fits** (REVIEWS.md has three cases).
 - That a spare gets the same stops when it can make them, and a handover's refusals. Over random days
   (src/handed_days.tests), the jobs keep their order, and `put_off` and `late` are exact.
 - That an offer is what booking gives, the load on a past day's sheet, `carried_liters`, and what
@@ -197,6 +208,7 @@ isn't late, and no visit on its tanker's day has more late minutes than before t
 
 With every quota full and tight allowances, a booking took 0.1 s, revising every plan under 1 s, and
 a month of offers 3 to 10 s (slow/all_bookings.sh; the longer time is with its days cut to 13 jobs).
+With days of 8 jobs, a month of offers took 25 s (REVIEWS.md).
 With a window for every job, a change that made every day late took about 1 s.
 A report with 25 tankers stuck took under 0.1 s (test/many_stuck.py), and one with all 50 stuck
 and sharing 12 plants took 0.3 s.
