@@ -29,7 +29,12 @@ fn accepted(take reply: Reply) -> Reply {
   reply
 }
 
-pub fn put_tanker(office: TestClient, name: Str, from: Str = "08:00", until: Str = "22:00") -> Reply {
+pub fn put_tanker(
+  office: TestClient,
+  name: Str,
+  from: Str = "08:00",
+  until: Str = "22:00",
+) -> Reply {
   form = `{"capacity_liters":9000,"min_lane_cm":300,"yard":"yard"}`
   accepted(office.put("/tankers/{name}", scenes.and_field(form, "\"shift\":{daily(from, until)}")))
 }
@@ -84,7 +89,8 @@ pub fn times(office: TestClient, tanker: Str, ids: [Text] = []) -> Text {
 
 // In the order of their ids.
 pub fn put_off(office: TestClient) -> List<Text> {
-  json.parse(office.get("/jobs?status=put_off").body).at("jobs").items().map(job => {
-    Text(job.at("id").text())
-  })
+  json.parse(office.get("/jobs?status=put_off").body)
+    .at("jobs")
+    .items()
+    .map(job => { Text(job.at("id").text()) })
 }

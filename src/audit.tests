@@ -138,7 +138,10 @@ fn Facts.check_times(self, sheet: Sheet, origin: Str) {
   }
 
   expect minute(finish) == time + @trip(place, tanker.yard)
-  if sheet.has_visits() { expect minute(finish) <= minute(tanker.shift.until) }
+  if sheet.has_visits() {
+    expect minute(tanker.shift.from) <= minute(start)
+      and minute(finish) <= minute(tanker.shift.until)
+  }
 }
 
 // No round of the plants could take more with the allowance that's free. Nor could one take the

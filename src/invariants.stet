@@ -61,7 +61,8 @@ pub spec fn is_safe(state: State, key: DayKey) -> Bool {
 }
 
 // The tanker is never overfull, takes each whole tank by a lane that's wide enough and no sooner
-// than was promised, and ends empty if it visits any.
+// than was promised, and ends empty if it visits any. It doesn't set out for visits before its
+// shift.
 spec fn suits_tanker(state: State, key: DayKey, load: Int, plan: Plan) -> Bool {
   tanker = state.tankers.row(key.tanker) else return false
   loads_fit(load, plan.stops, tanker.capacity_liters) and every stop in plan.stops {
@@ -69,6 +70,7 @@ spec fn suits_tanker(state: State, key: DayKey, load: Int, plan: Plan) -> Bool {
       state.jobs.row(id) is some(job)
         and stop.liters == job.details.tank_liters
         and job.details.lane_cm >= tanker.min_lane_cm
+        and tanker.shift.from.minute <= plan.start
         and (if job.promise is some(promise) and promise.date == key.date {
           promise.window.from.minute <= stop.begin
         })
