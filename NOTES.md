@@ -25,6 +25,7 @@ None.
 11. Only the office hands a day over.
 12. After a handover, each job that was still to be visited is on the spare's day or in `put_off`,
     and has the window that it had.
+13. No sheet with visits starts before the tanker's shift.
 
 ## Other rules that a user would notice
 - A travel time is the same both ways, and is for roads that every tanker can use. A trip takes the
@@ -35,7 +36,7 @@ None.
 - The cheapest fit adds the fewest minutes to the tanker's day, waiting included, and then the
   fewest minutes of driving.
 - What a job adds is measured against the shortest day without it in which no visit's `late_minutes`
-  grows.
+  grows. Both set out at the same time, so the wait for a shift to begin doesn't count.
 - A new job may go anywhere in a day, and the others stay in their order. Only a window is a
   promise. Times move as jobs are added.
 - A window is for when the visit begins, both ends included. A tanker that's early waits at the job.
@@ -74,8 +75,9 @@ None.
   After a report, the day is planned from the report's time.
 - The clock alone never moves a plan, so a sheet can show a stop whose time has passed. Nor does a
   withdrawal, or a late report of an earlier day, bring today's start up to the present.
-- A loaded tanker that can end empty isn't sent to another plant to free an allowance, and no tanker
-  sets out before its shift.
+- A loaded tanker that can end empty isn't sent to another plant to free an allowance.
+- A tanker only sets out before its shift if it has a report that day, and has nothing to do but
+  unload or go home.
 - A load that's aboard takes a plant's allowance from other tankers' visits, if it has nowhere else
   to go. Those tankers are planned again from the present. If that's too late for one's own load, it
   keeps its earlier start and loses all of its visits.

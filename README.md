@@ -112,7 +112,7 @@ reported:** the office should enter it again, and report that one.
 no request can make them false:
 
 - No plan for today or later overfills its tanker, uses a lane that's too narrow, or begins a visit
-  before the job's window.
+  before the job's window. None that has visits starts before its tanker's shift.
 - Each such plan ends empty, or else it has no visits and its day's status is `stuck`.
 - Each such plan only unloads while the plant is open. Wherever a tanker is still sent to unload, the
   whole fleet's plans and deliveries for that date are within the plant's allowance.
@@ -137,10 +137,9 @@ of stops:
   being as much as the plant will take. No other timing of those stops is home sooner. The end of a
   window isn't one of those limits.
 
-That the check is given the right travel times, start, shift and minutes at each job is only tested.
-For a `stuck` day, it's given just the part of the load that's to be unloaded. **It isn't proved that
-a tanker waits for its shift to begin,** and one that has a report that day can be sent out
-sooner (REVIEWS.md).
+That the check is given the right travel times, start, end of shift and minutes at each job is only
+tested.
+For a `stuck` day, it's given just the part of the load that's to be unloaded.
 
 **Proved of a handover** (src/handover.stet):
 

@@ -8,7 +8,7 @@ import ./current
 import ./hours { clock_text, ClockTime, ClockWindow, Now }
 import ./invariants { day_of, is_valid, may_adopt }
 import ./lateness
-import ./plan { Plan, Stop }
+import ./plan { Plan, Problem, Stop }
 import ./revisions
 import ./rounds
 import ./schedule { Planner }
@@ -67,7 +67,10 @@ fn fit(edit planner: Planner, before: State, state: State, key: DayKey, id: Str)
   excused = excused_minutes(before, key, id)
   problem = planner.problem(state, key, day, day.jobs + [Text(id)], excused)
   with_job = try search.best_plan_with(problem, day.jobs, id)
-  without = try search.best_revision(problem, day.jobs, with_job)
+
+  // The wait for a shift to begin isn't part of the tanker's day.
+  without =
+    try search.best_revision(Problem { ..problem, start: with_job.start }, day.jobs, with_job)
   visit = visit_to(with_job, id)
   offer = Offer {
     date: key.date,

@@ -25,12 +25,17 @@ pub data Problem {
   origin: Size,
   yard: Size,
   start: Minute,
+  shift_start: Minute,
   shift_end: Minute?,          // none on a day off
   visits: Map<Text, Visit>,    // by the job's id
   outlets: Map<Text, Outlet>,  // by the plant's name
   travel: List<List<Minutes?>>,
   excused: Map<Text, Int> = Map(),  // the late minutes that don't count, by the job's id
 }
+
+// A tanker that has reported may set out at once to unload or go home, but visits wait for its
+// shift.
+pub fn Problem.start_for_visits(self) -> Minute { max(@start, @shift_start) }
 
 // The time after which the job's visit counts as late.
 pub fn Problem.due(self, job: Str) -> Int? {
@@ -131,8 +136,16 @@ pub fn Outlet.first_start(self, arrive: Int) -> Minute? {
   first
 }
 
+// Like `drive`, but it sets out later if the tasks have to wait for the shift.
+pub fn drive_when_ready(problem: Problem, tasks: [Task]) -> Plan? {
+  claim if result is some(plan) { keeps_limits(problem, plan) }
+
+  if not tasks.any(task => task is :collect(_)) { return drive(problem, tasks) }
+  drive(Problem { ..problem, start: problem.start_for_visits() }, tasks)
+}
+
 // Each unloading is of as much as the plant will take. A plan that only gets rid of the load may
-// run past the end of the shift, since the load has to go somewhere.
+// be outside the shift, since the load has to go somewhere.
 pub fn drive(problem: Problem, tasks: [Task]) -> Plan? {
   claim if result is some(plan) { plan.stops.map(stop => stop.task) == tasks }
   claim if result is some(plan) { keeps_limits(problem, plan) }
@@ -215,7 +228,10 @@ pub fn drive(problem: Problem, tasks: [Task]) -> Plan? {
   if aboard != 0 { return none }
   way_home = try problem.travel[site][problem.yard]
   finish = try Minute.of(now + way_home)
-  if tasks.any(task => task is :collect(_)) and finish > try problem.shift_end { return none }
+  if tasks.any(task => task is :collect(_)) {
+    if problem.start < problem.shift_start or finish > try problem.shift_end { return none }
+  }
+
   prove every stop in stops { suits_its_site(problem, stop) }
   Plan { start: problem.start, stops, finish, driving: driving + way_home }
 }
@@ -264,12 +280,14 @@ pub spec fn is_stricter(problem: Problem, than: Problem) -> Bool {
   }
 }
 
-// The tanker is never overfull, and no plant is sent more than it has room for.
+// The tanker is never overfull, doesn't set out for visits before its shift, and sends no plant
+// more than it has room for.
 pub spec fn breaks_no_limit(problem: Problem, plan: Plan) -> Bool {
   every done in 0..=plan.stops.size {
     0 <= load_after(problem, plan.stops[..done]) <= problem.capacity
   }
     and every stop in plan.stops { suits_its_site(problem, stop) }
+    and every stop in plan.stops { stop.task is :unload(_) or problem.shift_start <= plan.start }
     and every name, outlet in problem.outlets { unloaded_at(name, plan.stops) <= outlet.room }
 }
 
@@ -337,7 +355,7 @@ spec fn is_a_way(problem: Problem, tasks: [Task], plan: Plan) -> Bool {
     and spare_minutes(problem, plan.stops, problem.yard, plan.finish) is some(spare)
     and spare >= 0
     and if tasks.any(task => task is :collect(_)) {
-      problem.shift_end is some(end) and plan.finish <= end
+      problem.shift_start <= problem.start and problem.shift_end is some(end) and plan.finish <= end
     }
 }
 

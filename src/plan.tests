@@ -73,3 +73,9 @@ test "only a trip to get rid of the load may run past the shift" {
   expect drive(Problem { ..three_houses(), shift_end: none }, one_house) is none
   expect drive(Problem { ..three_houses(), shift_end: none, aboard: 1 }, one_house[1..]) is not none
 }
+
+test "only a trip to get rid of the load may set out before the shift" {
+  early = Problem { ..three_houses(), start: 479, aboard: 1 }
+  expect drive(early, one_house) is none and drive_when_ready(early, one_house)?.start == 480
+  expect drive_when_ready(early, one_house[1..])?.start == 479
+}

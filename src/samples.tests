@@ -31,6 +31,7 @@ pub fn three_houses() -> Problem {
     origin: 0,
     yard: 0,
     start: 8 * 60,
+    shift_start: 8 * 60,
     shift_end: 17 * 60,
     visits: Map.of_pairs([("a", house(2, 4000)), ("b", house(3, 4000)), ("c", house(4, 4000))]),
     outlets: Map.of_pairs([("near", plant(1, 30_000))]),

@@ -80,6 +80,7 @@ pub fn Planner.problem(
     } else {
       day.not_before
     },
+    shift_start: tanker.shift.from.minute,
     shift_end: if tanker.works_on(key.date) { tanker.shift.until.minute } else { none },
     visits,
     outlets,
@@ -163,6 +164,7 @@ pub spec fn describes(
   state.tankers.row(key.tanker) is some(tanker)
     and problem.capacity == tanker.capacity_liters
     and problem.min_lane_cm == tanker.min_lane_cm
+    and problem.shift_start == tanker.shift.from.minute
     and problem.aboard == load
     and every id, visit in problem.visits { jobs.has(id) and is_visit_to(state, key, id, visit) }
     and every name, outlet in problem.outlets { is_outlet_of(state, key, name, outlet) }

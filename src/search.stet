@@ -3,7 +3,9 @@
 // It goes through the jobs in order, and keeps each way of getting that far that no other way
 // beats.
 // It only proposes the tasks: `plan.drive` has the last word on them.
-import ./plan { breaks_no_limit, drive, keeps_limits, Outlet, Plan, Problem, Task, Visit }
+import ./plan {
+  breaks_no_limit, drive_when_ready, keeps_limits, Outlet, Plan, Problem, Task, Visit,
+}
 import ./units { max_plants }
 
 // How many ways are kept at each stage. Usually there are only a few, and the answer is exact.
@@ -25,7 +27,7 @@ pub fn best_plan(problem: Problem, jobs: [Text], width: Size? = none) -> Plan? {
   if late == 0 { return quickest }
 
   var search = Search(problem, ways_kept, max_late: late - 1)
-  var ways = search.set_out()
+  var ways = search.set_out(problem.start_for_visits())
   for job in quickest.jobs() { ways = search.collect(ways, job) }
   best = search.best_ending(ways, deadline: problem.shift_end) else return quickest
   plan_for(problem, search.tasks_for(best))
@@ -36,9 +38,13 @@ fn quickest_plan(problem: Problem, jobs: [Text], width: Size) -> Plan? {
   claim if result is some(found) { keeps_limits(problem, found) }
 
   var search = Search(problem, width)
-  var ways = search.set_out()
+  var ways = search.set_out(problem.start)
   var best = try search.best_ending(ways, deadline: none)
   if problem.shift_end is some(shift_end) {
+    if problem.start_for_visits() > problem.start {
+      ways = search.set_out(problem.start_for_visits())
+    }
+
     for job in jobs {
       further = search.collect(ways, job)
       best = search.best_ending(further, deadline: shift_end) else continue
@@ -98,7 +104,7 @@ pub fn remainder(problem: Problem, jobs: [Text], earlier: Plan?) -> Plan? {
     tasks.push(task)
   }
 
-  drive(problem, tasks)
+  drive_when_ready(problem, tasks)
 }
 
 // The best plan that does `new` at any point among `jobs`, which stay in their order. Returns none
@@ -108,7 +114,7 @@ pub fn best_plan_with(problem: Problem, jobs: [Text], new: Str) -> Plan? {
 
   shift_end = try problem.shift_end
   var search = Search(problem, usual_width(jobs.size + 1), max_late: 0)
-  var before = search.set_out(), endings = List<Ending>()
+  var before = search.set_out(problem.start_for_visits()), endings = List<Ending>()
   for position in 0..=jobs.size {
     var ways = search.collect(before, new)
     for job in jobs[position..] { ways = search.collect(ways, job) }
@@ -127,7 +133,7 @@ pub fn best_round(problem: Problem) -> Plan? {
   claim if result is some(found) { breaks_no_limit(problem, found) }
 
   var search = Search(problem, usual_width(0))
-  ways = search.set_out()
+  ways = search.set_out(problem.start)
   endings = ways.kept.filter_map(at => search.ending(at))
   best = try endings.min_by(each => (search.trail[each.way].aboard, each.finish, each.driving))
   part = try problem.unloading_only(problem.aboard - search.trail[best.way].aboard)
@@ -145,7 +151,7 @@ pub fn same_round(problem: Problem, earlier: Plan?) -> Plan? {
 }
 
 fn plan_for(problem: Problem, tasks: [Task]) -> Plan {
-  drive(problem, tasks) else panic("the search only proposes safe plans")
+  drive_when_ready(problem, tasks) else panic("the search only proposes safe plans")
 }
 
 // A position in `Problem.visits` or `Problem.outlets`.
@@ -201,7 +207,7 @@ fn Search.new(problem: Problem, width: Size, max_late: Int? = none) -> Search {
   }
 }
 
-fn Search.set_out(edit self) -> Ways {
+fn Search.set_out(edit self, start: Int) -> Ways {
   if @problem.aboard > @problem.capacity { return Ways { kept: [], uncollected: 0 } }
 
   var room: [i32; max_plants] = [0; max_plants]
@@ -209,7 +215,7 @@ fn Search.set_out(edit self) -> Ways {
   first = Way {
     site: @problem.origin,
     late: 0,
-    time: @problem.start,
+    time: start,
     driving: 0,
     aboard: @problem.aboard,
     room,

@@ -103,6 +103,7 @@ fn random_day(seed: u64) -> Problem {
     problem.outlets["plant{at}"] = outlet
   }
 
+  problem.shift_start += rng.below(3) * 40 - 40
   problem
 }
 
@@ -172,7 +173,9 @@ fn setting_out(problem: Problem) -> Position {
 }
 
 fn every_day(problem: Problem, jobs: [Text]) -> List<Outcome> {
-  every_ending(problem, jobs, setting_out(problem))
+  var first = setting_out(problem)
+  if not jobs.is_empty() and first.time < problem.shift_start { first.time = problem.shift_start }
+  every_ending(problem, jobs, first)
     .filter(ending => jobs.is_empty() or (problem.shift_end is some(end) and ending.finish <= end))
 }
 
@@ -222,7 +225,7 @@ test "a search that has to drop ways still gives a safe plan, and never beats th
 ) {
   problem = each(random_day(seed), promised_day(seed))
   narrow = best_plan(problem, problem.visits.keys(), width: 1) else return
-  expect drive(problem, narrow.tasks()) == narrow
+  expect drive_when_ready(problem, narrow.tasks()) == narrow
   expect model_best(problem, narrow.jobs()) is some(best) and best <= cost(problem, narrow)
 }
 
