@@ -41,8 +41,31 @@ data Facts is Json {
   days: List<Sheet>,
 }
 
+// It has to be shown today's sheets after each change, to know which tankers have gone home.
+pub type Auditor {
+  seen: Map<(Text, Text), Sheet> = Map(),         // by date and tanker
+  set_out_again: Set<(Text, Text, Int)> = Set(),  // from the yard, after that many reports
+}
+
+pub fn Auditor.new() -> Auditor { Auditor {} }
+
+// Once a finished sheet's time is up, any new one is from the yard, until the reports change.
+fn Auditor.is_from_yard(edit self, date: Str, sheet: Sheet, now: Int) -> Bool {
+  day: (Text, Text) = (date, sheet.tanker)
+  count = sheet.reports.size
+  _ = @set_out_again.swap_remove((date, sheet.tanker, count + 1))
+  if @seen.get(day) is some(was) and was.status == "finished" and was.reports == sheet.reports {
+    if was.finish is some(finish) and minute(finish) <= now and sheet != was {
+      @set_out_again.add((date, sheet.tanker, count))
+    }
+  }
+
+  @seen[day] = sheet
+  @set_out_again.has((date, sheet.tanker, count))
+}
+
 // Returns how many of the days are stuck. `now` is the time of day, in minutes.
-pub fn check_date(office: TestClient, date: Str, now: Int) -> Int {
+pub fn Auditor.check_date(edit self, office: TestClient, date: Str, now: Int) -> Int {
   bodies = ["/tankers", "/plants", "/travel", "/days/{date}"].map(path => office.get(path).body)
   facts = json.decode<Facts>("\{{bodies.map(body => Text(body[1..body.size - 1])).join(",")}}")
   for name, _ in facts.plants {
@@ -56,6 +79,7 @@ pub fn check_date(office: TestClient, date: Str, now: Int) -> Int {
       place = office.get("/jobs/{id}").text_at("details.place")
     }
 
+    if @is_from_yard(date, sheet, now) { place = facts.tankers[sheet.tanker].yard }
     facts.check_loads(sheet)
     facts.check_times(sheet, place)
     if sheet.status == "stuck" { facts.check_stuck(sheet, place, now) }

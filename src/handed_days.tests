@@ -112,7 +112,7 @@ fn act(office: TestClient, edit rng: random.Rng, date: Str, now: Int) -> Reply {
 test "a handover loses no job or window, and says just which were put off or made later"
     with scenarios {
   set_time_limit(120s)
-  var rng = random.new(u64(each(0..32))), handovers = 0
+  var rng = random.new(u64(each(0..32))), handovers = 0, auditor = audit.Auditor()
   with_server(() => {
     office = scenes.set_up()
     for name in tankers { expect put_tanker(office, edit rng, name).status() == 200 }
@@ -120,8 +120,9 @@ test "a handover loses no job or window, and says just which were put off or mad
     for step in 0..60 {
       (date, now) = ([monday, tuesday][rng.below(4) / 3], 9 * 60 + step * 4)
       expect act(office, edit rng, date, now).status() is 200 | 404 | 409
+      _ = auditor.check_date(office, monday, now)
       if hand_over(office, edit rng, date) { handovers += 1 }
-      _ = audit.check_date(office, date, if date == monday { now } else { 0 })
+      _ = auditor.check_date(office, date, if date == monday { now } else { 0 })
       scenarios.move_clock(4m)
     }
   })

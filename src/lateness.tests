@@ -114,7 +114,10 @@ test "all day, windows last as they should, late minutes are true, and no bookin
   with_server(() => {
     office = set_up()
     _ = office.put("/tankers/wee", volvo)
-    var ids = List<Text>(), promises = Map<Text, (Text, ShownWindow)>(), times_late = 0
+    var ids = List<Text>()
+    var promises = Map<Text, (Text, ShownWindow)>()
+    var times_late = 0
+    var auditor = audit.Auditor()
     for step in 0..70 {
       kind = if step < 12 { 0 } else { rng.below(10) }
       if kind < 2 { ids.push(scenes.add_job(office, places[rng.below(3)], 3000)) }
@@ -140,8 +143,8 @@ test "all day, windows last as they should, late minutes are true, and no bookin
       late = planned.filter(visit => visit.late > 0).map(visit => visit.job)
       expect jobs(office, "&late=true").map(job => job.id) == late.sorted()
       times_late += late.size
-      _ = audit.check_date(office, monday, 9 * 60 + step * 4)
-      _ = audit.check_date(office, tuesday, 0)
+      _ = auditor.check_date(office, monday, 9 * 60 + step * 4)
+      _ = auditor.check_date(office, tuesday, 0)
       scenarios.move_clock(4m)
     }
 

@@ -249,7 +249,7 @@ test "over three busy days, every sheet is safe and no liter is lost" with scena
   with_server(() => {
     office = set_up()
     _ = office.put("/tankers/wee", volvo)
-    var jobs = List<Text>(), tallies = [Tally {}, Tally {}]
+    var jobs = List<Text>(), tallies = [Tally {}, Tally {}], auditor = audit.Auditor()
     for number in 1..=3 {
       today = "2027-03-0{number}"
       for step in 0..48 {
@@ -262,8 +262,8 @@ test "over three busy days, every sheet is safe and no liter is lost" with scena
 
         expect reply.status() is 200 | 204 | 409
         for which, tanker in tankers { expect_safe(office, today, tanker, tallies[which]) }
-        _ = audit.check_date(office, today, 9 * 60 + step * 10)
-        if date != today { expect audit.check_date(office, date, 0) == 0 }
+        _ = auditor.check_date(office, today, 9 * 60 + step * 10)
+        if date != today { expect auditor.check_date(office, date, 0) == 0 }
         scenarios.move_clock(10m)
       }
 

@@ -86,7 +86,8 @@ test "a late report of a job that was moved to today frees its allowance for a s
     expect collect(office, id, 1000, at: "12:00").status() == 200
     expect outline(office.get("/days/{tuesday}/volvo")) == "ennis:0"
     expect outline(office.get("/days/{tuesday}/wee")) == "ennis:1300"
-    expect audit.check_date(office, tuesday, 9 * 60) == 1
+    var auditor = audit.Auditor()
+    expect auditor.check_date(office, tuesday, 9 * 60) == 1
   })
 }
 

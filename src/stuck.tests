@@ -221,7 +221,7 @@ fn act(office: TestClient, edit rng: random.Rng, date: Str) -> Reply {
 test "when three tankers share tight allowances, a day is only stuck if it has to be"
     with scenarios {
   set_time_limit(120s)
-  var rng = random.new(u64(each(0..32))), stuck_sheets = 0
+  var rng = random.new(u64(each(0..32))), stuck_sheets = 0, auditor = audit.Auditor()
   with_server(() => {
     office = set_up()
     for tanker in tankers { _ = office.put("/tankers/{tanker}", volvo) }
@@ -229,7 +229,7 @@ test "when three tankers share tight allowances, a day is only stuck if it has t
     for date in [monday, tuesday] {
       for step in 0..48 {
         expect act(office, edit rng, date).status() is 200 | 204 | 404 | 409
-        stuck_sheets += audit.check_date(office, date, 9 * 60 + step * 5)
+        stuck_sheets += auditor.check_date(office, date, 9 * 60 + step * 5)
         audit.check_carried(office, dates, date)
         scenarios.move_clock(5m)
       }
