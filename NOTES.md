@@ -71,8 +71,9 @@ None.
 - For its driver's report, a job also counts as moved from a day if it had been put off from there
   first, or if a report on another day took it away.
 - Reporting a job that's done gets `done`, or `not_on_day` if the caller couldn't report it anyway.
-- A booking for today is planned from the present time, and from where the tanker last reported.
-  After a report, the day is planned from the report's time.
+- After a report, the day is planned from the report's time.
+- A change to the roads doesn't move a `finished` sheet's `finish` once that has passed. Withdrawing
+  a report that was made after setting out again from the yard times the day from the yard again.
 - The clock alone never moves a plan, so a sheet can show a stop whose time has passed. Nor does a
   withdrawal, or a late report of an earlier day, bring today's start up to the present.
 - A loaded tanker that can end empty isn't sent to another plant to free an allowance.

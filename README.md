@@ -65,6 +65,12 @@ A booking for today is planned from the present, and from where the tanker last 
 alone would make a visit later for its window, **the booking gets `no_fit` on that tanker until the
 driver reports,** even if they're really on time.
 
+A tanker whose sheet for today is `finished` is taken to be at its yard from that sheet's `finish`
+on. Offers, bookings, handovers and later changes to that day time it from there, until its reports
+change. **The service can't know where it really is.** Before that `finish` it's timed from its last
+report, though it may be most of the way home, so a window can be promised that it can't keep. The
+same goes for a `stuck` tanker that has gone home.
+
 Every job and every visit shows its `window`, which may be null, and `late_minutes`: how long after
 `until` it's planned to begin. When a day slips, a late job stays on it, and the unloadings are
 chosen for the fewest late minutes in all. A driver's report can make jobs late too, so look at

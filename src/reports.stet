@@ -135,10 +135,11 @@ fn add_report(edit state: State, now: Now, key: DayKey, event: Event, place: Str
 
   var day = state.day(key)
   day.load = post(edit state, key, event.liters_collected(), event.liters_delivered())
-  day.reports.push(Report { event, place, at: left_at, jobs: day.jobs, not_before: day.not_before })
+  day.reports.push(Report { event, place, at: left_at, jobs: day.jobs, not_before: day.not_before, went_home: day.went_home })
   jobs_before = day.jobs
   day.jobs.retain(id => event.job() != id)
   day.not_before = left_at
+  day.went_home = false
   state.put_day(key, Day { ..day, plan: none })
   if event.job() is some(id) {
     prove if is_ready { bookings_agree(state) and invariants.is_on_no_day(state, id) }
@@ -203,7 +204,7 @@ fn withdraw(edit state: State, now: Now, key: DayKey, caller: Caller, number: In
   revise(edit state, now, key, day.plan)
 }
 
-// Gives the day back the jobs that the report took, and the starting time that it had before.
+// Gives the day back the jobs that the report took, and the start that it had before.
 fn restore_day(edit state: State, key: DayKey, mistake: Report, number: Int) {
   claim breaks_nothing(old state, state)
 
@@ -228,7 +229,7 @@ fn restore_day(edit state: State, key: DayKey, mistake: Report, number: Int) {
 
   day = state.day(key)
   jobs = put_back(day.jobs, restored, mistake.jobs)
-  state.put_day(key, Day { ..day, jobs, plan: none, not_before: mistake.not_before })
+  state.put_day(key, Day { ..day, jobs, plan: none, not_before: mistake.not_before, went_home: mistake.went_home })
 }
 
 // Adds each of `restored` to `jobs`, after the job that it followed in the order `earlier`.

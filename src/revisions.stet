@@ -85,6 +85,11 @@ pub fn mend(edit planner: Planner, edit state: State, keys: [DayKey]) -> List<Te
       state.set_plan(key, none)
       set_aside.push((key, day.plan))
     }
+
+    // New roads can't change when a tanker got home.
+    if state.day(key).plan != day.plan and planner.as_of_homecoming(state, key) is some(home) {
+      state.put_day(key, Day { ..home, plan: planner.best_plan(state, key, home, []) })
+    }
   }
 
   // A cut falls on the stuck tankers' shares first.

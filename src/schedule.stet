@@ -8,9 +8,22 @@ import ./state { Day, DayKey, Report, State }
 import ./totals { delivered_to, planned_for }
 
 // It lasts for one request, so that its road map is never out of date.
-pub type Planner { pub readonly now: Now, map: RoadMap }
+pub type Planner {
+  pub readonly now: Now,
+  map: RoadMap,
+  home_since: Map<DayKey, Minute>,
+}
 
-pub fn Planner.new(state: State, now: Now) -> Planner { Planner { now, map: state.road_map() } }
+// Who has gone home is read from the sheets as the request found them, since a day can look finished
+// part way through moving its only job.
+pub fn Planner.new(state: State, now: Now) -> Planner {
+  var home_since = Map<DayKey, Minute>()
+  for (key, day) in state.days_on(now.date) {
+    if day.finished_at() is some(finish) and finish <= now.minute { home_since[key] = finish }
+  }
+
+  Planner { now, map: state.road_map(), home_since }
+}
 
 pub fn Planner.has_route(edit self, from: Str, to: Str) -> Bool {
   @map.minutes(from, to) is not none
@@ -20,10 +33,16 @@ pub fn Planner.has_route(edit self, from: Str, to: Str) -> Bool {
 pub fn Planner.as_of_now(self, state: State, key: DayKey) -> Day {
   day = state.day(key)
   if key.date == @now.date {
-    Day { ..day, not_before: max(day.not_before, @now.minute) }
+    went_home = day.went_home or @home_since.has(key)
+    Day { ..day, not_before: max(day.not_before, @now.minute), went_home }
   } else {
     day
   }
+}
+
+// The day from the time that it got back to the yard, if its tanker has gone home.
+pub fn Planner.as_of_homecoming(self, state: State, key: DayKey) -> Day? {
+  Day { ..state.day(key), not_before: try @home_since.get(key), went_home: true }
 }
 
 // What's left of `day`, with a visit for each of `jobs`.
@@ -41,7 +60,7 @@ pub fn Planner.problem(
   var places = List<Text>(), visits = Map<Text, Visit>(), outlets = Map<Text, Outlet>()
   yard = site_for(edit places, tanker.yard)
   last_report = day.reports.last()
-  origin = site_for(edit places, last_report?.place else tanker.yard)
+  origin = if day.went_home { yard } else { site_for(edit places, last_report?.place else tanker.yard) }
   for id in jobs {
     invariant every known, visit in visits {
       jobs.has(known) and is_visit_to(state, key, known, visit)

@@ -23,6 +23,7 @@ test "a handover or a booking waits for the shift of a tanker that reported that
     }
 
     expect sheet(office, "daf").text_at("start") == "18:00"
+    expect times(office, "daf", [id]) == "A 18:30, ennis 19:20, home 19:50"
   })
 }
 

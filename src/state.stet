@@ -109,7 +109,14 @@ pub fn Event.liters_delivered(self) -> Liters {
 
 // The tanker left `place` at the time `at`. The other fields are the day's as they were just
 // before, for withdrawing the report.
-pub data Report { event: Event, place: Text, at: Minute, jobs: List<Text>, not_before: Minute }
+pub data Report {
+  event: Event,
+  place: Text,
+  at: Minute,
+  jobs: List<Text>,
+  not_before: Minute,
+  went_home: Bool = false,
+}
 
 // The customer was told that the visit would begin within `window` on that date.
 pub data Promise { date: Date, window: ClockWindow }
@@ -169,6 +176,13 @@ pub data Day {
   not_before: Minute = 0,  // how far the day had got when it was last planned
   load: Liters = 0,        // aboard at that point
   reports: List<Report> = [],
+  went_home: Bool = false,  // since its last report, so that it's planned from the yard
+}
+
+// When the tanker is back in the yard, if it has reported and has nothing left to do.
+pub fn Day.finished_at(self) -> Minute? {
+  plan = try @plan
+  if @reports.is_empty() or not plan.stops.is_empty() { none } else { plan.finish }
 }
 
 pub fn Day.final_load(self) -> Int { @load + (@plan?.change() else 0) }
