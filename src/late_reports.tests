@@ -1,0 +1,63 @@
+// Between two late reports for yesterday, today is planned from a load that was never there that
+// morning. Work that leaves today's sheets alone mustn't make that last.
+import server/scenarios { TestClient }
+import ./afternoon {
+  add_job, book, deliver, load, next_week, put_off, put_road, times, today, yesterday,
+}
+import ./scenes { with_server }
+
+// Books jobs of these sizes on the volvo, and then has it seem to have 4,000 liters from yesterday.
+fn book_and_load(office: TestClient, sizes: [Int]) -> List<Text> {
+  ids = sizes.map(liters => book(office, "volvo", liters))
+  _ = load(office, "volvo", 4000, date: yesterday, at: "15:00")
+  ids
+}
+
+fn report_delivery(office: TestClient) { _ = deliver(office, "volvo", 4000, "15:40", yesterday) }
+
+test "a job that's entered and booked for next week doesn't keep today's put off" with scenarios {
+  with_server(() => {
+    office = afternoon.set_up(["daf", "volvo"], 8000)
+    ids = book_and_load(office, [4000, 4000])
+    expect scenes.book(office, add_job(office), next_week, "daf").status() == 200
+    expect put_off(office) == ids[1..]
+    report_delivery(office)
+    expect put_off(office).is_empty()
+    expect times(office, "volvo", ids) == "A 14:00, B 14:30, ennis 15:20, home 15:50"
+  })
+}
+
+test "nor does booking one of the jobs that were put off for next week" with scenarios {
+  with_server(() => {
+    office = afternoon.set_up(["volvo"], 8000)
+    ids = book_and_load(office, [4000, 2000, 2000])
+    expect scenes.book(office, ids[1], next_week).status() == 200
+    report_delivery(office)
+    expect times(office, "volvo", ids) == "A 14:00, C 14:30, ennis 15:20, home 15:50"
+  })
+}
+
+test "a change to today's times is saved, along with what it showed as put off" with scenarios {
+  with_server(() => {
+    office = afternoon.set_up(["volvo"], 8000)
+    ids = book_and_load(office, [4000, 4000])
+    form = scenes.and_field(scenes.job_form("inagh", 1), `"travel_minutes":{"ennis":30}`)
+    expect office.post("/jobs", form).status() == 201
+    report_delivery(office)
+    expect put_off(office) == ids[1..]
+    expect times(office, "volvo", ids) == "A 14:10, ennis 15:10, home 15:40"
+  })
+}
+
+test "a job that was shown as put off doesn't come back by a road that has gone" with scenarios {
+  with_server(() => {
+    office = afternoon.set_up(["volvo"], 8000)
+    put_road(office, "kilkee", "ennis", 60)
+    id = add_job(office, 5000, "kilkee")
+    expect scenes.book(office, id, today).status() == 200
+    _ = book_and_load(office, [])
+    expect office.patch("/travel/kilkee", `{"travel_minutes":{"ennis":null}}`).status() == 200
+    report_delivery(office)
+    expect put_off(office) == [id]
+  })
+}
