@@ -1,8 +1,10 @@
 // Between two late reports for yesterday, today is planned from a load that was never there that
 // morning. Work that leaves today's sheets alone mustn't make that last.
+import random
 import server/scenarios { TestClient }
 import ./afternoon {
-  add_job, book, deliver, load, next_week, put_off, put_road, times, today, yesterday,
+  add_job, book, deliver, load, next_week, put_off, put_plant, put_road, put_tanker, times, today,
+  yesterday,
 }
 import ./scenes { with_server }
 
@@ -59,5 +61,55 @@ test "a job that was shown as put off doesn't come back by a road that has gone"
     expect office.patch("/travel/kilkee", `{"travel_minutes":{"ennis":null}}`).status() == 200
     report_delivery(office)
     expect put_off(office) == [id]
+  })
+}
+
+const tankers = ["daf", "man", "volvo"]
+
+// Makes any kind of write that has nothing to do with today. `later` is booked for next week.
+fn work_on_another_day(office: TestClient, edit rng: random.Rng, later: Str) {
+  (tanker, place) = (tankers[rng.below(3)], "house{rng.below(3)}")
+  with_roads = scenes.and_field(scenes.job_form(place, 1), `"travel_minutes":{"inagh":5}`)
+  match rng.below(10) {
+    0 => _ = add_job(office)
+    1 | 2 => expect office.post("/jobs", with_roads).status() == 201
+    3 => expect scenes.book(office, later, next_week, tanker).status() == 200
+    4 => expect office.put("/jobs/{later}", scenes.job_form("inagh", 500)).status() == 200
+    5 => expect office.delete("/jobs/{later}/booking").status() == 204
+    6 => expect office.delete("/jobs/{add_job(office)}").status() == 204
+    7 => expect scenes.hand_over(office, next_week, tanker, "spare").status() is 200 | 409
+    8 => _ = put_tanker(office, "spare", until: "21:00")
+    else => _ = put_plant(office, "no-road", 1000)
+  }
+}
+
+test "whatever is done on other days, late reports that cancel out leave today as it was"
+    with scenarios {
+  set_time_limit(120s)
+  var rng = random.new(u64(each(0..40)))
+  with_server(() => {
+    office = afternoon.set_up(tankers + ["spare"], 1000 * (4 + rng.below(8)))
+    later = add_job(office, 1000)
+    expect scenes.book(office, later, next_week, "daf").status() == 200
+    for _ in 0..6 {
+      id = add_job(office, 1000 * (1 + rng.below(4)))
+      expect scenes.book(office, id, today, tankers[rng.below(3)]).status() is 200 | 409
+    }
+
+    before = office.get("/days/{today}").body
+    loads =
+      tankers.map(tanker => (tanker, 1000 * rng.below(10))).filter(((_, liters)) => liters > 0)
+    for (tanker, liters) in loads {
+      _ = load(office, tanker, liters, date: yesterday, at: "15:00")
+    }
+
+    for (tanker, liters) in loads {
+      shown = office.get("/days/{today}").body
+      for _ in 0..3 { work_on_another_day(office, edit rng, later) }
+      expect office.get("/days/{today}").body == shown
+      _ = deliver(office, tanker, liters, "15:40", yesterday)
+    }
+
+    expect office.get("/days/{today}").body == before
   })
 }
