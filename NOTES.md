@@ -91,8 +91,9 @@ None.
   in the order of their names. A job that's moved within today gets its allowance before they do.
 - Later days are planned from an empty tanker. If one begins with a load, it's planned again that
   morning, which may put off jobs or make them late. Late reports can still correct that load and
-  keep the jobs, until something else is saved for today, or one of them takes a job off today while
-  a tanker is stuck.
+  keep the jobs, until a report for today or some other write changes today's stops, or one of the
+  late reports takes a job off today while a tanker is stuck. A change to a road, a plant, a tanker
+  or a job also ends that, if it alters the plan that today would have without the load.
 - A driver may report stops in any order, and a job that was put off from the day. A delivery is
   recorded even if it's outside the plant's hours or over its allowance.
 - A report is refused if it would leave less than nothing or more than the capacity aboard, or if

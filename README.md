@@ -171,8 +171,8 @@ For a `stuck` day, it's given just the part of the load that's to be unloaded.
   giving up their visits, and the stuck ones their shares. It has no visits.
 - A booked job is on its day and in its plan, and a job is done just if it has one report of its
   collection.
-- A day that's saved for today starts from its ledger's load. If a late report takes a job off it,
-  it may keep the load that it had, until the next request plans it again.
+- A day that's saved for today starts from its ledger's load. If one of its jobs has gone elsewhere,
+  it may keep the load that it had, and the next request plans it again.
 - No day grows past 30 jobs.
 - Only the office removes or alters a report of a day before yesterday.
 - A job only has a window for the date of its `day`.

@@ -16,9 +16,11 @@ test "a load left overnight is unloaded before it could overfill the tanker" wit
     morning = office.get("/days/{tuesday}/volvo")
     expect outline(morning) == "ennis:0 c:4000 ennis:0"
 
-    // A write saves the plan that the read showed.
+    // A write for today saves the plan that the read showed.
     wait(2h)
     _ = scenes.add_job(office, "a", 1)
+    expect office.get("/days/{tuesday}/volvo").body == morning.body
+    scenes.save_today(office, tuesday)
     expect office.get("/days/{tuesday}/volvo").body == morning.body
 
     expect outline(deliver(office, 8000, "{tuesday}/volvo")) == "c:4000 ennis:0"
@@ -55,7 +57,7 @@ test "a day that has passed shows the load that its tanker's reports left aboard
   with_server(() => {
     office = set_up()
     _ = leave_a_load(office)
-    _ = scenes.add_job(office, "a", 1)  // Tuesday is saved with the load, and Wednesday never is.
+    scenes.save_today(office, tuesday)  // Tuesday is saved with the load, and Wednesday never is.
     wait(day * 2)
     paths = ["/days/{tuesday}/volvo", "/days/2027-03-03/volvo"]
     expect paths.map(path => office.get(path).int_at("aboard_liters")) == [8000, 8000]

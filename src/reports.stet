@@ -135,7 +135,15 @@ fn add_report(edit state: State, now: Now, key: DayKey, event: Event, place: Str
 
   var day = state.day(key)
   day.load = post(edit state, key, event.liters_collected(), event.liters_delivered())
-  day.reports.push(Report { event, place, at: left_at, jobs: day.jobs, not_before: day.not_before, went_home: day.went_home })
+  day.reports.push(Report {
+    event,
+    place,
+    at: left_at,
+    jobs: day.jobs,
+    not_before: day.not_before,
+    went_home: day.went_home,
+  })
+
   jobs_before = day.jobs
   day.jobs.retain(id => event.job() != id)
   day.not_before = left_at
@@ -219,17 +227,16 @@ fn restore_day(edit state: State, key: DayKey, mistake: Report, number: Int) {
   })
 
   restored = taken.first_items(max(max_jobs_in_a_day - state.day(key).jobs.size, 0))
-  for done, id in restored {
-    invariant breaks_nothing(old state, state)
-    invariant every other in restored { state.jobs.row(other) is some(job) and job.is_open_on(key) }
-    invariant every other in restored[..done] { state.jobs.row(other)?.status == :booked(key) }
-
-    state.set_status(id, :booked(key))
-  }
-
+  state.book_again(key, restored)
   day = state.day(key)
   jobs = put_back(day.jobs, restored, mistake.jobs)
-  state.put_day(key, Day { ..day, jobs, plan: none, not_before: mistake.not_before, went_home: mistake.went_home })
+  state.put_day(key, Day {
+    ..day,
+    jobs,
+    plan: none,
+    not_before: mistake.not_before,
+    went_home: mistake.went_home,
+  })
 }
 
 // Adds each of `restored` to `jobs`, after the job that it followed in the order `earlier`.

@@ -31,16 +31,21 @@ pub fn mend_upcoming(edit state: State, now: Now) -> Outcome {
   Outcome { put_off, late: keys.flat_map(key => lateness.grown(before, state, key)) }
 }
 
+// Today's days that were planned from another load than their tankers really have aboard.
+pub fn stale_days(state: State, today: Date) -> List<DayKey> {
+  state.keys_on(today).filter(key => state.day(key).load != state.ledger(key.tanker).aboard)
+}
+
 // Plans today from what each tanker really has aboard, where it was planned from another load. This
-// doesn't look at the time of day, so a read shows just what the next write will save.
+// doesn't look at the time of day, so a read shows just what a write for today will save.
 pub fn carry_over(edit state: State, today: Date) {
   claim breaks_nothing(old state, state)
   claim every tanker: Text {
     state.tankers.row(tanker) is none or starts_from_ledger(state, DayKey { date: today, tanker })
   }
 
-  keys = state.tankers.all().keys().map(tanker => DayKey { date: today, tanker })
-  stale = keys.filter(key => state.day(key).load != state.ledger(key.tanker).aboard)
+  spec keys = state.keys_on(today)
+  stale = stale_days(state, today)
   if stale.is_empty() { return }
 
   // Each day holds just the allowance that its real load needs, before any is planned again.
@@ -191,6 +196,19 @@ pub fn keep_tasks(edit planner: Planner, edit state: State, key: DayKey, earlier
   day = state.day(key)
   problem = planner.problem(state, key, day, day.jobs)
   kept = search.remainder(problem, day.jobs, earlier) else return false
+  state.set_plan(key, kept)
+  true
+}
+
+// Like `keep_tasks`, but no plant gets more than `earlier` sent it.
+pub fn keep_liters(edit planner: Planner, edit state: State, key: DayKey, earlier: Plan?) -> Bool {
+  claim is_revision(old state, state)
+  claim every other: DayKey { is_stored(state, other, day_of(old state, other)) }
+
+  day = state.day(key)
+  plan = earlier else return false
+  problem = planner.problem(state, key, day, day.jobs)
+  kept = search.remainder(problem.within_shares_of(plan), day.jobs, plan) else return false
   state.set_plan(key, kept)
   true
 }

@@ -33,9 +33,7 @@ pub fn guard(before: State, after: State, now: Now, edit tx: Tx) {
     load = day?.load else 0
     key.date != today
       or load == after.ledger(key.tanker).aboard
-      or (was is some(earlier)
-        and earlier.load == load
-        and has_job_done_before(after, earlier, today))
+      or (was is some(earlier) and earlier.load == load and has_lost_a_job(after, key, earlier))
   })
 
   tx.guard_rule("today is planned from the load that's aboard", starts_true)
@@ -56,9 +54,9 @@ pub fn guard(before: State, after: State, now: Now, edit tx: Tx) {
   )
 }
 
-// Such a day loses its job to a late report. It keeps its load, since more of those may follow.
-fn has_job_done_before(state: State, day: Day, today: Date) -> Bool {
-  day.jobs.any(id => state.jobs.get(id)?.status is some(:done(key)) and key.date < today)
+// A day whose job has gone elsewhere may keep its load, since a late report may yet correct that.
+fn has_lost_a_job(state: State, key: DayKey, earlier: Day) -> Bool {
+  earlier.jobs.any(id => state.jobs.get(id)?.day() != key)
 }
 
 // The days that changed, and those whose jobs, tanker or plants did.

@@ -152,6 +152,12 @@ pub fn withdraw(by: TestClient, number: Int, day: Str = "2027-03-01/volvo") -> R
   by.delete("/days/{day}/reports/{number}")
 }
 
+// Makes a write for today that leaves the other tankers alone, so that their plans are saved.
+pub fn save_today(office: TestClient, date: Str) {
+  expect office.put("/tankers/spare", volvo).status() == 200
+  expect collect(office, add_job(office, "a", 1), 0, "{date}/spare").status() == 200
+}
+
 // The volvo's liters collected, delivered and aboard.
 pub fn ledger(office: TestClient) -> List<Int> {
   reply = office.get("/ledgers")

@@ -8,14 +8,10 @@ import ./state { Day, DayKey, Report, State }
 import ./totals { delivered_to, planned_for }
 
 // It lasts for one request, so that its road map is never out of date.
-pub type Planner {
-  pub readonly now: Now,
-  map: RoadMap,
-  home_since: Map<DayKey, Minute>,
-}
+pub type Planner { pub readonly now: Now, map: RoadMap, home_since: Map<DayKey, Minute> }
 
-// Who has gone home is read from the sheets as the request found them, since a day can look finished
-// part way through moving its only job.
+// Who has gone home is read from the sheets as the request found them, since a day can look
+// finished part way through moving its only job.
 pub fn Planner.new(state: State, now: Now) -> Planner {
   var home_since = Map<DayKey, Minute>()
   for (key, day) in state.days_on(now.date) {
@@ -60,7 +56,12 @@ pub fn Planner.problem(
   var places = List<Text>(), visits = Map<Text, Visit>(), outlets = Map<Text, Outlet>()
   yard = site_for(edit places, tanker.yard)
   last_report = day.reports.last()
-  origin = if day.went_home { yard } else { site_for(edit places, last_report?.place else tanker.yard) }
+  origin = if day.went_home {
+    yard
+  } else {
+    site_for(edit places, last_report?.place else tanker.yard)
+  }
+
   for id in jobs {
     invariant every known, visit in visits {
       jobs.has(known) and is_visit_to(state, key, known, visit)

@@ -261,6 +261,11 @@ pub fn State.days_from(self, date: Date) -> List<DayKey> {
   @days.all().keys().filter(key => key.date >= date)
 }
 
+// Each tanker's day, even if it has no row.
+pub fn State.keys_on(self, date: Date) -> List<DayKey> {
+  @tankers.all().keys().map(tanker => DayKey { date, tanker })
+}
+
 pub fn State.days_on(self, date: Date) -> List<(DayKey, Day)> {
   claim every row in result { identical(@days.row(row.0), some(row.1)) }
   claim every key: DayKey {
@@ -329,6 +334,22 @@ pub fn State.set_status(edit self, id: Str, status: Status, by_report: Int? = no
   var changed = Job { ..job, status, taken_by_report }
   if changed.day() is some(key) and job.promise?.date != key.date { changed.promise = none }
   @jobs.put(id, changed)
+}
+
+// For jobs that were put off from the day, and are about to go back on it.
+pub fn State.book_again(edit self, key: DayKey, ids: [Text]) {
+  proved require every id in ids { @jobs.row(id) is some(job) and job.is_open_on(key) }
+  claim invariants.breaks_nothing(old self, self)
+  claim every id in ids { @jobs.row(id)?.status == :booked(key) }
+  claim every id: Text { ids.has(id) or identical(@jobs.row(id), (old @jobs).row(id)) }
+
+  for done, id in ids {
+    invariant invariants.breaks_nothing(old self, self)
+    invariant every other in ids { @jobs.row(other) is some(job) and job.is_open_on(key) }
+    invariant every other in ids[..done] { @jobs.row(other)?.status == :booked(key) }
+
+    @set_status(id, :booked(key))
+  }
 }
 
 pub fn State.set_promise(edit self, id: Str, promise: Promise?) {

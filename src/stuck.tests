@@ -43,7 +43,7 @@ test "a late report of yesterday's delivery frees the allowance for a stuck load
     for tanker in ["volvo", "wee"] { load_up(office, tanker, "a", 4000) }
     _ = set_allowance(office, 5000)
     wait(scenarios.day)
-    _ = add_job(office, "a", 1)  // Any write saves Tuesday's plans.
+    scenes.save_today(office, tuesday)
     expect rest_of(office, "wee", tuesday) == "stuck"
     expect scenes.deliver(office, 4000, at: "15:00").status() == 200
     expect rest_of(office, "wee", tuesday) == "ennis:0"
@@ -168,7 +168,7 @@ test "a load that was delivered yesterday doesn't put off another tanker's job" 
     unreported = book_on(office, loaded, "a", 4000)
     _ = scenes.book(office, add_job(office, "b", 4000), tuesday, loaded)
     wait(scenarios.day)
-    _ = add_job(office, "a", 1)  // Any write saves Tuesday's plans.
+    scenes.save_today(office, tuesday)
     _ = scenes.deliver(office, 4000, "{monday}/{emptied}", "15:00")
     _ = collect(office, unreported, 4000, "{monday}/{loaded}", "15:00")
     expect rest_of(office, loaded, tuesday) == "b:8000 ennis:0"
