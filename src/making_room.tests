@@ -1,7 +1,8 @@
 // A load that's aboard takes allowance from other tankers' jobs, but no more than it has to.
-import json
-import server/scenarios { TestClient }
-import ./afternoon { book, load, put_off, put_plant, put_road, times }
+import json { Json }
+import random
+import server/scenarios { Reply, TestClient }
+import ./afternoon { book, load, put_off, put_plant, put_road, times, today }
 import ./scenes { with_server }
 
 test "a cut that two loads need room for only puts off the job that doesn't fit" with scenarios {
@@ -45,5 +46,76 @@ test "a job isn't put off for a load that then turns out to be stuck" with scena
     expect load(office, "man", 4000).text_at("status") == "stuck"
     _ = afternoon.deliver(office, "man", 1000, "13:30")
     expect put_off(office).is_empty()
+  })
+}
+
+data Stop { job: Text?, plant: Text?, liters: Int }
+data Sheet { status: Text, aboard_liters: Int, stops: List<Stop>, reports: List<Stop> }
+data Sheets is Json { days: List<Sheet> }
+
+fn sheets(office: TestClient) -> List<Sheet> {
+  json.decode<Sheets>(office.get("/days/{today}").body).days
+}
+
+fn liters_to(plants: [Text], stops: [Stop]) -> Int {
+  stops.sum(stop => if stop.plant is some(name) and plants.has(name) { stop.liters } else { 0 })
+}
+
+// The `plants` are open long enough for any of these days, and allow `allowance` between them. So a
+// job fits if its liters do, beside the deliveries and every other plan that ends empty.
+fn expect_none_lost_that_fit(before: [Sheet], after: [Sheet], plants: [Text], allowance: Int) {
+  taken =
+    after.map(sheet => if sheet.status == "stuck" { 0 } else { liters_to(plants, sheet.stops) })
+  free = allowance - taken.sum() - after.sum(sheet => liters_to(plants, sheet.reports))
+  for at, sheet in after {
+    var needed = sheet.aboard_liters
+    for visit in before[at].stops.filter(stop => stop.job is not none) {
+      if sheet.stops.has(visit) {
+        needed += visit.liters
+      } else {
+        expect needed + visit.liters > free + taken[at]
+      }
+    }
+  }
+}
+
+const tankers = ["daf", "man", "scania", "volvo"]
+
+fn load_some(office: TestClient, edit rng: random.Rng, tanker: Str) -> Reply {
+  id = afternoon.add_job(office, 1, ["inagh", "kilkee"][rng.below(2)])
+  scenes.collect(office, id, 1000 * (1 + rng.below(6)), "{today}/{tanker}")
+}
+
+test "no cut, load or delivery leaves a job put off that fits after the ones before it"
+    with scenarios {
+  set_time_limit(120s)
+  var rng = random.new(u64(each(0..60)))
+  with_server(() => {
+    var ennis = 30_000
+    office = afternoon.set_up(tankers, ennis)
+    (gort, is_open_late) = (1000 * rng.below(8), rng.below(2) == 0)
+    add_gort(office, gort)
+    if is_open_late { _ = put_plant(office, "gort", gort) }
+    plants: List<Text> = if is_open_late { ["ennis", "gort"] } else { ["ennis"] }
+    for _ in 0..16 {
+      for _ in 0..3 {
+        id = afternoon.add_job(office, 1000 * (1 + rng.below(6)))
+        expect scenes.book(office, id, today, tankers[rng.below(4)]).status() is 200 | 409
+      }
+
+      (before, tanker) = (sheets(office), tankers[rng.below(4)])
+      reply = match rng.below(6) {
+        0 | 1 => {
+          ennis = 1000 * (8 + rng.below(24))
+          put_plant(office, "ennis", ennis)
+        }
+        2 => scenes.deliver(office, 1000 * (1 + rng.below(4)), "{today}/{tanker}")
+        else => load_some(office, edit rng, tanker)
+      }
+
+      expect reply.status() is 200 | 409
+      allowance = ennis + if is_open_late { gort } else { 0 }
+      expect_none_lost_that_fit(before, sheets(office), plants, allowance)
+    }
   })
 }
