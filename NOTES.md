@@ -26,6 +26,7 @@ None.
 12. After a handover, each job that was still to be visited is on the spare's day or in `put_off`,
     and has the window that it had.
 13. No sheet with visits starts before the tanker's shift.
+14. Making room for a load never leaves a job put off that still fits after the ones before it.
 
 ## Other rules that a user would notice
 - A travel time is the same both ways, and is for roads that every tanker can use. A trip takes the
@@ -80,8 +81,9 @@ None.
 - A tanker only sets out before its shift if it has a report that day, and has nothing to do but
   unload or go home.
 - A load that's aboard takes a plant's allowance from other tankers' visits, if it has nowhere else
-  to go. Those tankers are planned again from the present. If that's too late for one's own load, it
-  keeps its earlier start and loses all of its visits.
+  to go. The plans that can stay whole do, and the other tankers are planned again from the present,
+  in the order of their names. If that's too late for one's own load, it keeps its earlier start and
+  loses all of its visits.
 - A stuck load is tried again whenever today's plans change, and comes before a new booking. A plant
   with no road back to the yard can't take it.
 - A stuck tanker's share gives way to a job that's already booked.

@@ -205,7 +205,9 @@ isn't late, and no visit on its tanker's day has more late minutes than before t
   tanker's customers. A driver's plan can show how much of a shared allowance is left.
 - Which jobs a revision puts off. On random tight days, none is lost to a report that keeps to the
   sheet, a cancellation, a bigger allowance or a stuck tanker's share. A withdrawal gives back just
-  what its report took. **A job can still be put off though it fits** (REVIEWS.md has three cases).
+  what its report took. No cut, load or delivery leaves a job put off that fits after the ones before
+  it (src/making_room.tests), and work on other days makes no difference to what late reports give
+  back (src/late_reports.tests).
 - That a spare gets the same stops when it can make them, and a handover's refusals. Over random days
   (src/handed_days.tests), the jobs keep their order, and `put_off` and `late` are exact.
 - That an offer is what booking gives, the load on a past day's sheet, `carried_liters`, and what

@@ -69,9 +69,13 @@ fn hand_over(edit state: State, now: Now, from: DayKey, to: DayKey) -> Outcome {
     put_off.append(follow_sheet(edit planner, edit state, to, sheet.plan, was_late))
   }
 
-  if to.date == now.date {
-    put_off.append(revisions.retry_stuck(edit planner, edit state))
-  }
+  put_off.append(
+    if to.date == now.date {
+      revisions.retry_stuck(edit planner, edit state)
+    } else {
+      revisions.settle(edit state, to)
+    }
+  )
 
   late = state.days_on(to.date).flat_map(((key, _)) => {
     if key == to { return lateness.beyond(was_late, state, key) }
@@ -140,7 +144,7 @@ fn can_end_empty(edit planner: Planner, state: State, key: DayKey) -> Bool {
 }
 
 // Gives the spare the stops of `sheet`, unless they can't be made or would make a visit later.
-// Returns the jobs that were put off.
+// Returns the jobs that were put off, but leaves the spare's day to be settled.
 fn follow_sheet(
   edit planner: Planner,
   edit state: State,
@@ -152,7 +156,8 @@ fn follow_sheet(
   claim only_puts_off(old state, state, result)
 
   if not revisions.keep_tasks(edit planner, edit state, key, sheet) {
-    return revisions.replan(edit planner, edit state, key, Day { ..state.day(key), plan: sheet })
+    revisions.replan(edit planner, edit state, key, Day { ..state.day(key), plan: sheet })
+    return []
   }
 
   if lateness.beyond(was_late, state, key).is_empty() { return [] }
@@ -160,5 +165,6 @@ fn follow_sheet(
   // Being less late takes no allowance that a whole load needs.
   var put_off = List<Text>()
   if key.date == planner.now.date { put_off = revisions.empty_stuck(edit planner, edit state) }
-  put_off + revisions.replan(edit planner, edit state, key, state.day(key))
+  revisions.replan(edit planner, edit state, key, state.day(key))
+  put_off
 }

@@ -49,6 +49,20 @@ test "a job isn't put off for a load that then turns out to be stuck" with scena
   })
 }
 
+test "of two overnight loads that need the same room, one gets it" with scenarios {
+  with_server(() => {
+    office = afternoon.set_up(["daf", "man", "volvo"], 9000)
+    _ = book(office, "daf", 5000)
+    for tanker in ["man", "volvo"] { _ = book(office, tanker, 1000) }
+
+    for tanker in ["man", "volvo"] {
+      _ = load(office, tanker, 7000, date: afternoon.yesterday, at: "15:00")
+    }
+
+    expect sheets(office).count(sheet => sheet.status == "stuck") == 1
+  })
+}
+
 data Stop { job: Text?, plant: Text?, liters: Int }
 data Sheet { status: Text, aboard_liters: Int, stops: List<Stop>, reports: List<Stop> }
 data Sheets is Json { days: List<Sheet> }

@@ -158,7 +158,9 @@ fn add_report(edit state: State, now: Now, key: DayKey, event: Event, place: Str
   // These steps keep the proof quick.
   prove is_safe(state, key) and only_upsets(key.date, old state, state)
   prove if is_ready { ledgers_agree(state) and bookings_agree(state) }
-  revise(edit state, now, key, day.plan)
+  var planner = Planner(state, now)
+  revisions.replan(edit planner, edit state, key, Day { ..state.day(key), plan: day.plan })
+  revise_the_rest(edit planner, edit state, key, day.plan)
   mark_taken_jobs(edit state, key, jobs_before, day.reports.size)
 }
 
@@ -209,7 +211,12 @@ fn withdraw(edit state: State, now: Now, key: DayKey, caller: Caller, number: In
   prove is_safe(state, key) and only_upsets(key.date, old state, state)
   prove if is_valid(old state, now.date) { ledgers_agree(state) and bookings_agree(state) }
   restore_day(edit state, key, mistake, number)
-  revise(edit state, now, key, day.plan)
+  var planner = Planner(state, now)
+  revisions.replan(edit planner, edit state, key, Day { ..state.day(key), plan: day.plan })
+
+  // This is settled at once, so that a job that doesn't fit now can't displace another later on.
+  if key.date == now.date { _ = revisions.settle(edit state, key) }
+  revise_the_rest(edit planner, edit state, key, day.plan)
 }
 
 // Gives the day back the jobs that the report took, and the start that it had before.
@@ -308,16 +315,17 @@ fn post(edit state: State, key: DayKey, collected: Int, delivered: Int) -> Liter
   account.aboard
 }
 
-// The other tankers' plans may have counted on an allowance that's now used.
-fn revise(edit state: State, now: Now, key: DayKey, earlier: Plan?) {
+// For after a day's reports have changed, and its plan `earlier` has been revised. The other
+// tankers' plans may have counted on an allowance that's now used.
+fn revise_the_rest(edit planner: Planner, edit state: State, key: DayKey, earlier: Plan?) {
   claim is_revision(old state, state)
   claim every other: DayKey {
-    if other.date == key.date and other != key and key.date >= now.date { is_safe(state, other) }
+    if other.date == key.date and other != key and key.date >= old planner.now.date {
+      is_safe(state, other)
+    }
   }
 
-  var planner = Planner(state, now)
-  _ = revisions.replan(edit planner, edit state, key, Day { ..state.day(key), plan: earlier })
-  if key.date < now.date { return }
+  if key.date < planner.now.date { return }
   if state.day(key).is_stuck() {
     _ = rounds.improve(edit planner, edit state, key, Day { ..state.day(key), plan: earlier })
   }

@@ -1,5 +1,8 @@
 // Mends the plans when the facts under them change. A job that no longer fits is put off, which
 // gives it back to the office. These functions return the ids of the jobs that they put off.
+//
+// A job that a new plan leaves out stays on its day until that's settled, since a later step may
+// free the allowance that it needs.
 import json { Json }
 import time { Date }
 import server/http
@@ -64,7 +67,7 @@ pub fn carry_over(edit state: State, today: Date) {
   for key in stale {
     invariant is_revision(loaded, state)
 
-    _ = replan(edit planner, edit state, key, state.day(key))
+    replan(edit planner, edit state, key, state.day(key))
   }
 
   rounds.give_back(edit planner, edit state, before, today)
@@ -103,7 +106,7 @@ pub fn mend(edit planner: Planner, edit state: State, keys: [DayKey]) -> List<Te
   rounds.give_back(edit planner, edit state, before, planner.now.date)
   for (key, earlier) in failed {
     day = Day { ..planner.as_of_now(state, key), plan: earlier }
-    put_off.append(replan(edit planner, edit state, key, day))
+    replan(edit planner, edit state, key, day)
   }
 
   slipped = keys.filter(key => {
@@ -116,10 +119,11 @@ pub fn mend(edit planner: Planner, edit state: State, keys: [DayKey]) -> List<Te
   for key in slipped {
     invariant every mended in keys { is_safe(state, mended) }
 
-    put_off.append(replan(edit planner, edit state, key, state.day(key)))
+    replan(edit planner, edit state, key, state.day(key))
   }
 
-  put_off + retry_stuck(edit planner, edit state)
+  put_off.append(retry_stuck(edit planner, edit state))
+  put_off + settle_each(edit state, failed.map(((key, _)) => key) + slipped)
 }
 
 // Any change to today's plans may free the allowance that a stuck load needs, so each ends with
@@ -133,40 +137,82 @@ pub fn retry_stuck(edit planner: Planner, edit state: State) -> List<Text> {
   put_off
 }
 
-// Plans each stuck load that can now be unloaded whole. Freeing one may free another, since the
-// other tankers give way to it.
+// Plans each stuck load that can now be unloaded whole, and settles today's jobs.
 pub fn empty_stuck(edit planner: Planner, edit state: State) -> List<Text> {
   claim is_revision(old state, state)
   claim only_puts_off(old state, state, result)
 
-  today = planner.now.date
-  var put_off = List<Text>()
   loop {
-    invariant is_revision(old state, state) and only_puts_off(old state, state, put_off)
+    invariant is_revision(old state, state) and only_puts_off(old state, state, [])
 
-    // A round that can now take the whole load keeps its times.
-    planned = state.stuck_on(today).map(key => (key, state.day(key).plan))
-    _ = keep_each(edit planner, edit state, planned)
-    stuck = state.stuck_on(today)
-    if stuck.is_empty() { return put_off }
+    // Freeing one load may free another, since the other tankers give way to it.
+    if plan_whole_loads(edit planner, edit state) { continue }
+    if not fit_left_out_jobs(edit planner, edit state) { break }
+  }
 
-    // Making room plans the whole fleet, so it's only tried for a load that it could help.
-    var unshared = rounds.left_out(state, today)
-    var bare = without_visits(edit planner, unshared, today, except: none)
-    for key in stuck {
-      day = planner.as_of_now(state, key)
-      if planner.best_plan(unshared, key, day, []) is none
-          and planner.best_plan(bare, key, day, []) is none {
-        continue
-      }
+  settle_each(edit state, state.keys_on(planner.now.date))
+}
 
-      put_off.append(replan(edit planner, edit state, key, day))
-      unshared = rounds.left_out(state, today)
-      bare = without_visits(edit planner, unshared, today, except: none)
+// Returns true if it had to plan a stuck day again.
+fn plan_whole_loads(edit planner: Planner, edit state: State) -> Bool {
+  claim is_revision(old state, state)
+  claim only_puts_off(old state, state, [])
+
+  // A round that can now take the whole load keeps its times.
+  today = planner.now.date
+  planned = state.stuck_on(today).map(key => (key, state.day(key).plan))
+  _ = keep_each(edit planner, edit state, planned)
+  stuck = state.stuck_on(today)
+  if stuck.is_empty() { return false }
+
+  // Making room plans the whole fleet, so it's only tried for a load that it could help.
+  var unshared = rounds.left_out(state, today)
+  var bare = without_visits(edit planner, unshared, today, except: none)
+  for key in stuck {
+    invariant is_revision(old state, state) and only_puts_off(old state, state, [])
+
+    day = planner.as_of_now(state, key)
+    if planner.best_plan(unshared, key, day, []) is none
+        and planner.best_plan(bare, key, day, []) is none {
+      continue
     }
 
-    if state.stuck_on(today).size >= stuck.size { return put_off }
+    replan(edit planner, edit state, key, day)
+    unshared = rounds.left_out(state, today)
+    bare = without_visits(edit planner, unshared, today, except: none)
   }
+
+  state.stuck_on(today).size < stuck.size
+}
+
+// Plans today's days again if they can now have a job that they left out, even in place of later
+// ones. Returns true if any can.
+fn fit_left_out_jobs(edit planner: Planner, edit state: State) -> Bool {
+  claim is_revision(old state, state)
+  claim only_puts_off(old state, state, [])
+
+  var has_gained = false
+  for key in state.keys_on(planner.now.date) {
+    invariant is_revision(old state, state) and only_puts_off(old state, state, [])
+
+    day = planner.as_of_now(state, key)
+    if day.is_stuck() or jobs_of(day.plan) == day.jobs { continue }
+    var unshared = rounds.left_out(state, key.date)
+    found = planner.best_plan(unshared, key, Day { ..day, plan: none }, day.jobs)
+    if kept_by(found, day.jobs) <= kept_by(day.plan, day.jobs) { continue }
+    adopt(edit unshared, key, day, found)
+    rounds.give_back(edit planner, edit unshared, state, key.date)
+    state = unshared
+    has_gained = true
+  }
+
+  has_gained
+}
+
+// Whether the plan visits each of `jobs`. Of two such lists, the greater keeps the earlier job.
+fn kept_by(found: Plan?, jobs: [Text]) -> List<Bool> {
+  visited = jobs_of(found)
+  jobs.map(id => visited.has(id))
 }
 
 // Gives back the plans that were set aside, and returns those whose tasks can't be done.
@@ -213,20 +259,16 @@ pub fn keep_liters(edit planner: Planner, edit state: State, key: DayKey, earlie
   true
 }
 
-// Stores `day` with a revision of its plan. A day that has passed needs none, and keeps the jobs
-// that it missed.
-pub fn replan(edit planner: Planner, edit state: State, key: DayKey, day: Day) -> List<Text> {
+// Stores `day` with a revision of its plan, and leaves the date's days to be settled. A day that
+// has passed needs no plan.
+pub fn replan(edit planner: Planner, edit state: State, key: DayKey, day: Day) {
   proved require is_stored(state, key, day)
   claim is_revision(old state, state)
-  claim only_puts_off(old state, state, result)
+  claim only_puts_off(old state, state, [])
 
-  if key.date < planner.now.date {
-    state.set_plan(key, none)
-    return []
-  }
-
-  var found = planner.best_plan(state, key, day, day.jobs), put_off = List<Text>()
-  if found?.jobs() == day.jobs { return settle(edit state, key, day, found) }
+  if key.date < planner.now.date { return state.set_plan(key, none) }
+  var found = planner.best_plan(state, key, day, day.jobs)
+  if found?.jobs() == day.jobs { return adopt(edit state, key, day, found) }
 
   // No load is stuck, and no job is put off, for the sake of a stuck tanker's share.
   before = copy state
@@ -240,42 +282,57 @@ pub fn replan(edit planner: Planner, edit state: State, key: DayKey, day: Day) -
   }
 
   if found is none and day.load > 0 {
-    put_off = make_room(edit planner, edit state, key, day)
+    make_room(edit planner, edit state, key, day)
     found = planner.best_plan(state, key, day, day.jobs)
   }
 
-  put_off.append(settle(edit state, key, day, found))
+  adopt(edit state, key, day, found)
   rounds.give_back(edit planner, edit state, before, key.date)
-  put_off
 }
 
 fn jobs_of(found: Plan?) -> List<Text> { found?.jobs() else [] }
 
 // A load that's already aboard has more right to an allowance than a tank that's still in the
 // ground. So the other tankers give way, if that lets this one get rid of its load.
-fn make_room(edit planner: Planner, edit state: State, key: DayKey, day: Day) -> List<Text> {
+fn make_room(edit planner: Planner, edit state: State, key: DayKey, day: Day) {
   proved require is_stored(state, key, day)
   claim is_revision(old state, state)
   claim is_stored(state, key, day)
-  claim only_puts_off(old state, state, result)
+  claim only_puts_off(old state, state, [])
 
-  others =
-    state.days_on(key.date).filter(((other, was)) => other != key and not was.jobs.is_empty())
-  var trial = copy state, put_off = List<Text>()
+  others = state.days_on(key.date).filter(((other, was)) => other != key and can_give_way(was))
+  var trial = copy state, displaced = List<(DayKey, Plan?)>()
   trial.set_plan(key, none)
   trial = without_visits(edit planner, trial, key.date, except: key)
-  emptying = planner.best_plan(trial, key, day, []) else return []
+  emptying = planner.best_plan(trial, key, day, []) else return
   trial.set_plan(key, emptying)
-  for (other, was) in others {
-    invariant is_revision(state, trial) and only_puts_off(state, trial, put_off)
 
-    if keep_tasks(edit planner, edit trial, other, was.plan) { continue }
-    (revised, found) = give_way(edit planner, trial, other, trial.day(other).jobs)
-    put_off.append(settle(edit trial, other, revised, found))
+  // The plans that aren't in the way go back first, and take no more than they had.
+  for (other, was) in others {
+    if not keep_liters(edit planner, edit trial, other, was.plan) {
+      displaced.push((other, was.plan))
+    }
   }
 
+  for (other, _) in keep_each(edit planner, edit trial, displaced) {
+    invariant is_revision(state, trial) and only_puts_off(state, trial, [])
+
+    (revised, found) = give_way(edit planner, trial, other, trial.day(other).jobs)
+    adopt(edit trial, other, revised, found)
+  }
+
+  // Each unloading is again of as much as its plant will take.
+  _ = keep_each(
+    edit planner,
+    edit trial,
+    others.map(((other, _)) => (other, trial.day(other).plan)),
+  )
   state = trial
-  put_off
+}
+
+// A day that's still waiting for a plan holds no allowance, and gets its own turn.
+fn can_give_way(day: Day) -> Bool {
+  not day.jobs.is_empty() and day.plan is not none and not day.is_stuck()
 }
 
 // The state as it would be if the date's tankers only got rid of what they have aboard.
@@ -286,7 +343,7 @@ fn without_visits(edit planner: Planner, state: State, date: Date, except: DayKe
 
   var trial = copy state
   for (key, day) in state.days_on(date) {
-    if key == except or day.jobs.is_empty() { continue }
+    if key == except or not can_give_way(day) { continue }
     (_, bare) = give_way(edit planner, trial, key, [])
     trial.set_plan(key, bare)
   }
@@ -306,19 +363,40 @@ fn give_way(edit planner: Planner, state: State, key: DayKey, jobs: [Text]) -> (
   (day, planner.best_plan(state, key, day, []))
 }
 
-fn settle(edit state: State, key: DayKey, day: Day, found: Plan?) -> List<Text> {
+fn adopt(edit state: State, key: DayKey, day: Day, found: Plan?) {
   proved require is_stored(state, key, day)
   proved require if found is some(plan) { may_adopt(state, key, day.load, day.jobs, plan) }
   claim is_revision(old state, state)
-  claim every other: DayKey {
-    other == key or is_stored(state, other, day_of(old state, other))
-  }
+  claim every other: DayKey { is_stored(state, other, day_of(old state, other)) }
 
+  state.put_day(key, Day { ..day, plan: found })
+}
+
+pub fn settle_each(edit state: State, keys: [DayKey]) -> List<Text> {
+  claim is_revision(old state, state)
   claim only_puts_off(old state, state, result)
 
-  jobs = jobs_of(found)
-  put_off = day.jobs.filter(id => not jobs.has(id))
-  state.put_day(key, Day { ..day, jobs, plan: found })
+  var put_off = List<Text>()
+  for key in keys {
+    invariant is_revision(old state, state) and only_puts_off(old state, state, put_off)
+
+    put_off.append(settle(edit state, key))
+  }
+
+  put_off
+}
+
+// Puts off the jobs that the day's plan leaves out. It's not for a day that has passed, which keeps
+// the jobs that it missed.
+pub fn settle(edit state: State, key: DayKey) -> List<Text> {
+  claim is_revision(old state, state)
+  claim only_puts_off(old state, state, result)
+
+  day = state.day(key)
+  visited = jobs_of(day.plan)
+  put_off = day.jobs.filter(id => not visited.has(id))
+  if put_off.is_empty() { return [] }
+  state.put_day(key, Day { ..day, jobs: day.jobs.filter(id => visited.has(id)) })
   spec days = state.days
   for id in put_off {
     invariant is_revision(old state, state) and identical(state.days, days)
@@ -386,10 +464,9 @@ pub fn plan_the_rest(edit planner: Planner, edit state: State, key: DayKey, earl
   claim keeps_windows(old state, state)
 
   // Today's driver may be well along the sheet, so it keeps its other stops until they next report.
-  if key.date != planner.now.date or not keep_tasks(edit planner, edit state, key, earlier) {
-    from_now = Day { ..planner.as_of_now(state, key), plan: earlier }
-    _ = replan(edit planner, edit state, key, from_now)
-  }
+  if key.date == planner.now.date and keep_tasks(edit planner, edit state, key, earlier) { return }
+  replan(edit planner, edit state, key, Day { ..planner.as_of_now(state, key), plan: earlier })
+  if key.date >= planner.now.date { _ = settle_each(edit state, state.keys_on(key.date)) }
 }
 
 pub fn mend_and_respond(edit state: State, now: Now) -> http.Response {
