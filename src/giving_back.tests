@@ -1,0 +1,77 @@
+// A mistaken report can free an allowance, which the other tankers then take up. They give it back
+// when the report is withdrawn, if they can do so at the stops that are on their sheets.
+import server/scenarios { TestClient }
+import ./afternoon { book, load, put_off, put_plant, put_road, sheet, times, today }
+import ./scenes { collect, outline, with_server, withdraw }
+
+const volvo_today = "2027-03-02/volvo"
+
+// The volvo has a job of 3,000 liters, and the daf's load of 5,000 needs gort as well as ennis.
+fn share_two_plants() -> (TestClient, Text) {
+  office = afternoon.set_up(["daf", "volvo"], 6000)
+  _ = put_plant(office, "gort", 2000, closes: "15:10")
+  put_road(office, "gort", "ennis", 15)
+  id = book(office, "volvo", 3000)
+  _ = load(office, "daf", 5000)
+  (office, id)
+}
+
+test "another tanker unloads more at its second plant, so that a job can come back" with scenarios {
+  with_server(() => {
+    (office, id) = share_two_plants()
+    before = office.get("/days/{today}").body
+    _ = collect(office, id, 1500, volvo_today)
+    expect outline(sheet(office, "daf")) == "ennis:500 gort:0"
+    _ = withdraw(office, 1, volvo_today)
+    expect office.get("/days/{today}").body == before
+    expect times(office, "volvo", [id]) == "A 14:00, ennis 14:50, home 15:20"
+    expect times(office, "daf") == "ennis 13:50, gort 14:25, home 15:10"
+    expect outline(sheet(office, "daf")) == "ennis:2000 gort:0"
+  })
+}
+
+test "a tanker isn't sent back to a plant that has come off its sheet" with scenarios {
+  with_server(() => {
+    (office, id) = share_two_plants()
+    _ = collect(office, id, 1000, volvo_today)
+    _ = withdraw(office, 1, volvo_today)
+    expect put_off(office) == [id] and outline(sheet(office, "daf")) == "ennis:0"
+  })
+}
+
+test "the room can be passed along from one tanker to the next" with scenarios {
+  with_server(() => {
+    (office, id) = share_two_plants()
+    _ = put_plant(office, "gort", 4000, closes: "15:10")
+    _ = put_plant(office, "tulla", 2000, closes: "15:10")
+    put_road(office, "tulla", "gort", 30)
+    _ = afternoon.put_tanker(office, "man")
+    expect outline(load(office, "man", 4000, "gort")) == "gort:2000 tulla:0"
+    before = office.get("/days/{today}").body
+    _ = collect(office, id, 1500, volvo_today)
+    expect outline(sheet(office, "man")) == "gort:500 tulla:0"
+    _ = withdraw(office, 1, volvo_today)
+    expect office.get("/days/{today}").body == before
+  })
+}
+
+test "a tanker can carry part of a load past a plant that it needs again later" with scenarios {
+  with_server(() => {
+    office = afternoon.set_up(["daf"])
+    _ = afternoon.put_tanker(office, "volvo", until: "15:30")
+    id = book(office, "volvo", 3000)
+    _ = scenes.skip(office, id, volvo_today)
+    _ = put_plant(office, "gort", 7000, closes: "16:00")
+    put_road(office, "gort", "ennis", 60)
+    _ = load(office, "daf", 6000, "ennis")
+    for (liters, place, window) in [(4000, "gort", "14:50-14:55"), (6000, "ennis", "16:40-16:45")] {
+      job = afternoon.add_job(office, liters, place)
+      expect scenes.promise(office, job, window, today, "daf").status() == 200
+    }
+
+    expect outline(sheet(office, "daf")) == "ennis:0 gort:4000 gort:0 ennis:6000 ennis:0"
+    expect outline(withdraw(office, 1, volvo_today)) == "inagh:3000 ennis:0"
+    _ = afternoon.put_tanker(office, "man")
+    expect outline(sheet(office, "daf")) == "ennis:3000 gort:7000 gort:0 ennis:6000 ennis:0"
+  })
+}
