@@ -1,5 +1,7 @@
 // A mistaken report can free an allowance, which the other tankers then take up. They give it back
 // when the report is withdrawn, if they can do so at the stops that are on their sheets.
+import json
+import random
 import server/scenarios { TestClient }
 import ./afternoon { book, load, put_off, put_plant, put_road, sheet, times, today }
 import ./scenes { collect, outline, with_server, withdraw }
@@ -73,5 +75,59 @@ test "a tanker can carry part of a load past a plant that it needs again later" 
     expect outline(withdraw(office, 1, volvo_today)) == "inagh:3000 ennis:0"
     _ = afternoon.put_tanker(office, "man")
     expect outline(sheet(office, "daf")) == "ennis:3000 gort:7000 gort:0 ennis:6000 ennis:0"
+  })
+}
+
+const others = ["daf", "man", "scania"]
+const plants = ["ennis", "gort", "tulla", "kilrush"]
+
+// Each stop's job or plant.
+fn stops_of(office: TestClient, tanker: Str) -> List<Text> {
+  json.parse(sheet(office, tanker).body)
+    .at("stops")
+    .items()
+    .map(stop => { Text(stop.at("job").opt_text() else stop.at("plant").text()) })
+}
+
+// The other tankers' statuses and stops, but not their liters.
+fn outlines(office: TestClient) -> List<(Text, List<Text>)> {
+  others.map(tanker => (sheet(office, tanker).text_at("status"), stops_of(office, tanker)))
+}
+
+// Small plants that close early, and tankers that are loaded or booked until those are nearly full.
+// Returns the volvo's jobs.
+fn fill_the_plants(office: TestClient, edit rng: random.Rng) -> List<Text> {
+  for plant in plants {
+    _ = put_plant(office, plant, 2000 + rng.below(9) * 500, "{15 + rng.below(3)}:30")
+    if plant != "ennis" { put_road(office, plant, "ennis", 5 + rng.below(30)) }
+  }
+
+  ids = List.filled_by(1 + rng.below(3), _ => afternoon.add_job(office, 1500 + rng.below(4) * 500))
+  for id in ids { _ = scenes.book(office, id, today, "volvo") }
+  for tanker in others {
+    _ = load(office, tanker, 2000 + rng.below(6) * 500, plants[rng.below(4)])
+    _ = scenes.book(office, afternoon.add_job(office, 500 + rng.below(3) * 500), today, tanker)
+  }
+
+  stops_of(office, "volvo").filter(stop => ids.has(stop))
+}
+
+// If the others still have the stops that they had, going back to those liters would make room.
+test "a withdrawal gives every job back, if the other tankers' stops are what they were"
+    with scenarios {
+  set_time_limit(120s)
+  var rng = random.new(u64(each(0..80)))
+  with_server(() => {
+    office = afternoon.set_up(others + ["volvo"])
+    ids = fill_the_plants(office, edit rng)
+    for id in ids {
+      before = outlines(office)
+      liters = office.get("/jobs/{id}").int_at("details.tank_liters") - 250 * (1 + rng.below(4))
+      expect collect(office, id, liters, volvo_today).status() == 200
+      during = outlines(office)
+      expect withdraw(office, 1, volvo_today).status() == 200
+      if during != before { return }
+      expect stops_of(office, "volvo").filter(stop => ids.has(stop)) == ids
+    }
   })
 }
