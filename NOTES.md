@@ -50,7 +50,8 @@ None.
   allowance that no other plan has, a stuck tanker's included.
 - `GET /jobs?late=false` lists every job, and `late=true` can be given with a `status`.
 - An unloading has to begin and end while the plant is open, and the tanker waits if it's early. It
-  unloads as much as the plant will take, so one load may go to two plants.
+  unloads as much as the plant will take, so one load may go to two plants. After making room for a
+  withdrawal, it may unload less, to save that plant's room for a later stop.
 - A day with visits has to be home by the end of the shift. A trip that only gets rid of a load may
   be in overtime, or on a day off.
 - A change to a tanker, a plant, a travel time or a job keeps each plan whose stops can still be
@@ -103,6 +104,8 @@ None.
 - Withdrawing a report gives the day back the jobs that it lost by it, in their old places, unless
   the office has dealt with them since. They stay put off if they'd displace another job or go over
   the day's quota, and so do those that other tankers lost.
+- To make room for those jobs, the other tankers unload less at one plant and more at another, but
+  only at the stops that are on their sheets. A stop that's left with nothing to unload is dropped.
 - A past day's sheet shows the load that the reports up to that date left aboard.
 - A job that's done can't be changed or removed. A tanker can't be removed: give it a shift with no
   days.

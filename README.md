@@ -140,7 +140,7 @@ of stops:
   is one trip after the last stop. A visit begins on arrival, or when its window opens if that's
   later. A plan with visits is home by the end of the shift.
 - It accepts a list of stops just when they can be made within every limit, with each unloading
-  being as much as the plant will take. No other timing of those stops is home sooner. The end of a
+  being as much as the plant will take, up to any cap that it's given for that stop. No other timing of those stops is home sooner. The end of a
   window isn't one of those limits.
 
 That the check is given the right travel times, start, end of shift and minutes at each job is only
@@ -208,6 +208,10 @@ isn't late, and no visit on its tanker's day has more late minutes than before t
   what its report took. No cut, load or delivery leaves a job put off that fits after the ones before
   it (src/making_room.tests), and work on other days makes no difference to what late reports give
   back (src/late_reports.tests).
+- That a withdrawal gets its jobs back whenever the other tankers can make room at their own stops.
+  Whether they can, for one choice of the day's plants, is exact (src/shares.tests). **If several
+  plants could each offer the same room, it tries at most 100 ways of splitting that,** and can miss
+  the one that fits.
 - That a spare gets the same stops when it can make them, and a handover's refusals. Over random days
   (src/handed_days.tests), the jobs keep their order, and `put_off` and `late` are exact.
 - That an offer is what booking gives, the load on a past day's sheet, `carried_liters`, and what

@@ -31,6 +31,18 @@ pub data Problem {
   outlets: Map<Text, Outlet>,  // by the plant's name
   travel: List<List<Minutes?>>,
   excused: Map<Text, Int> = Map(),  // the late minutes that don't count, by the job's id
+  caps: Map<Int, Int> = Map(),      // the most that's to be unloaded at a stop, by its position
+}
+
+pub fn Problem.rooms(self) -> Map<Text, Int> {
+  Map.of_pairs(@outlets.map((name, outlet) => (name, Int(outlet.room))))
+}
+
+// The problem as it would be if the plants had this much room. Any that isn't listed has none.
+pub fn Problem.with_rooms(self, rooms: Map<Text, Int>) -> Problem {
+  var changed = copy self
+  for name, _ in @outlets { changed.outlets[name].room = rooms.get(name) else 0 }
+  changed
 }
 
 // A tanker that has reported may set out at once to unload or go home, but visits wait for its
@@ -144,8 +156,8 @@ pub fn drive_when_ready(problem: Problem, tasks: [Task]) -> Plan? {
   drive(Problem { ..problem, start: problem.start_for_visits() }, tasks)
 }
 
-// Each unloading is of as much as the plant will take. A plan that only gets rid of the load may
-// be outside the shift, since the load has to go somewhere.
+// Each unloading is of as much as the plant will take, up to any cap. A plan that only gets rid of
+// the load may be outside the shift, since the load has to go somewhere.
 pub fn drive(problem: Problem, tasks: [Task]) -> Plan? {
   claim if result is some(plan) { plan.stops.map(stop => stop.task) == tasks }
   claim if result is some(plan) { keeps_limits(problem, plan) }
@@ -262,7 +274,7 @@ fn Problem.stop_for(self, task: Task, arrive: Minute, aboard: Int, earlier: [Sto
     :unload(plant) => {
       outlet = try @outlets.get(plant)
       room = outlet.room - earlier.sum(stop => stop.liters_for(plant))
-      liters = try SomeLiters.of(min(aboard, room))
+      liters = try SomeLiters.of(min(min(aboard, room), @caps.get(earlier.size) else aboard))
       begin = try outlet.first_start(arrive)
       Stop { task, liters, arrive, begin, leave: begin + outlet.minutes }
     }
@@ -367,13 +379,17 @@ spec fn can_follow(problem: Problem, earlier: [Stop], stop: Stop) -> Bool {
     and match stop.task {
       :collect(_) => aboard + stop.liters <= problem.capacity
       :unload(plant) => problem.outlets.get(plant) is some(outlet)
-        and stop.liters == min(aboard, outlet.room - unloaded_at(plant, earlier))
+        and stop.liters == min(
+          min(aboard, outlet.room - unloaded_at(plant, earlier)),
+          problem.caps.get(earlier.size) else aboard,
+        )
     }
 }
 
 // `stops` have done just what `others` have, and no later.
 spec fn keeps_up(problem: Problem, stops: [Stop], others: [Stop]) -> Bool {
-  place_after(problem, stops) == place_after(problem, others)
+  stops.size == others.size
+    and place_after(problem, stops) == place_after(problem, others)
     and time_after(problem, stops) <= time_after(problem, others)
     and load_after(problem, stops) == load_after(problem, others)
     and every plant: Text { unloaded_at(plant, stops) == unloaded_at(plant, others) }

@@ -7,6 +7,7 @@ import server/http { Request, Response, SignedIn, Staff }
 import server/verbs { Verbs }
 import ./access
 import ./accounts { Role }
+import ./giving_back
 import ./hours { ClockTime, Minute, Now }
 import ./invariants {
   bookings_agree, breaks_nothing, is_on_no_other_day, is_revision, is_safe, is_valid, ledgers_agree,
@@ -212,7 +213,12 @@ fn withdraw(edit state: State, now: Now, key: DayKey, caller: Caller, number: In
   prove if is_valid(old state, now.date) { ledgers_agree(state) and bookings_agree(state) }
   restore_day(edit state, key, mistake, number)
   var planner = Planner(state, now)
-  revisions.replan(edit planner, edit state, key, Day { ..state.day(key), plan: day.plan })
+  if key.date == now.date {
+    giving_back.shift_shares(edit planner, edit state, key, day.plan)
+  }
+
+  fallback = state.day(key).plan else day.plan
+  revisions.replan(edit planner, edit state, key, Day { ..state.day(key), plan: fallback })
 
   // This is settled at once, so that a job that doesn't fit now can't displace another later on.
   if key.date == now.date { _ = revisions.settle(edit state, key) }

@@ -246,7 +246,7 @@ pub fn keep_tasks(edit planner: Planner, edit state: State, key: DayKey, earlier
   true
 }
 
-// Like `keep_tasks`, but no plant gets more than `earlier` sent it.
+// Like `keep_tasks`, but no stop unloads more than it did.
 pub fn keep_liters(edit planner: Planner, edit state: State, key: DayKey, earlier: Plan?) -> Bool {
   claim is_revision(old state, state)
   claim every other: DayKey { is_stored(state, other, day_of(old state, other)) }
@@ -254,7 +254,7 @@ pub fn keep_liters(edit planner: Planner, edit state: State, key: DayKey, earlie
   day = state.day(key)
   plan = earlier else return false
   problem = planner.problem(state, key, day, day.jobs)
-  kept = search.remainder(problem.within_shares_of(plan), day.jobs, plan) else return false
+  kept = search.remainder_with_liters(problem, day.jobs, plan) else return false
   state.set_plan(key, kept)
   true
 }

@@ -85,26 +85,43 @@ fn has_jobs_of(found: Plan?, other: Plan) -> Bool {
 pub fn remainder(problem: Problem, jobs: [Text], earlier: Plan?) -> Plan? {
   claim if result is some(found) { keeps_limits(problem, found) }
 
+  // A plan that made room for a withdrawal may be saving a plant's room for a later stop there.
+  plan = try earlier
+  follow(problem, jobs, plan, is_capped: false) else remainder_with_liters(problem, jobs, plan)
+}
+
+// Like `remainder`, but no stop unloads more than it did.
+pub fn remainder_with_liters(problem: Problem, jobs: [Text], earlier: Plan) -> Plan? {
+  claim if result is some(found) { keeps_limits(problem, found) }
+
+  follow(problem, jobs, earlier, is_capped: true)
+}
+
+fn follow(problem: Problem, jobs: [Text], earlier: Plan, is_capped: Bool) -> Plan? {
+  claim if result is some(found) { keeps_limits(problem, found) }
+
   var tasks = List<Task>(), aboard: Int = problem.aboard, room = Map<Text, Int>()
-  for task in try earlier?.tasks() {
-    match task {
+  var caps = Map<Int, Int>()
+  for stop in earlier.stops {
+    match stop.task {
       :collect(job) => {
         if not jobs.has(job) { continue }
         aboard += problem.visits[job].liters
       }
       :unload(plant) => {
         edit left = room.get_or_insert(plant, try problem.outlets.get(plant)?.room)
-        liters = min(aboard, left)
+        liters = min(aboard, if is_capped { min(left, stop.liters) } else { left })
         if liters == 0 { continue }
+        caps[tasks.size] = liters
         aboard -= liters
         left -= liters
       }
     }
 
-    tasks.push(task)
+    tasks.push(stop.task)
   }
 
-  drive_when_ready(problem, tasks)
+  drive_when_ready(Problem { ..problem, caps }, tasks)
 }
 
 // The best plan that does `new` at any point among `jobs`, which stay in their order. Returns none
