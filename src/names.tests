@@ -1,0 +1,72 @@
+// Whether a load can be unloaded whole doesn't depend on what the tankers are called.
+import server/scenarios { TestClient }
+import ./afternoon { book, load, put_off, put_plant, put_road, sheet, times, tomorrow, yesterday }
+import ./scenes { outline, with_server }
+
+// A tanker at inagh can get to gort before it closes, and one at kilkee can't.
+fn set_up(tankers: [Str], ennis_liters: Int, gort_liters: Int) -> TestClient {
+  office = afternoon.set_up(tankers, ennis_liters)
+  _ = put_plant(office, "gort", gort_liters, closes: "15:10")
+  put_road(office, "gort", "inagh", 25)
+  put_road(office, "kilkee", "ennis", 60)
+  office
+}
+
+test "a load takes a visit's allowance, while a third tanker carries on to its own plant"
+    with scenarios {
+  first = each("daf", "volvo")
+  with_server(() => {
+    office = set_up([first, "man", "scania"], 8000, 6000)
+    a = book(office, first, 8000)
+    _ = load(office, "man", 4000)
+    b = book(office, "man", 1000)
+    expect load(office, "scania", 8000, "kilkee").text_at("status") == "planned"
+    expect put_off(office) == [a] and times(office, "scania") == "ennis 14:30, home 15:00"
+    expect times(office, "man", [a, b]) == "B 13:30, gort 14:25, home 15:40"
+    expect office.get("/days/{tomorrow}/scania").int_at("carried_liters") == 0
+  })
+}
+
+test "a cut moves the load that has another plant to go to" with scenarios {
+  (near, far) = each(("daf", "man"), ("man", "daf"))
+  with_server(() => {
+    office = set_up([near, far], 8000, 4000)
+    _ = load(office, near, 4000)
+    _ = load(office, far, 4000, "kilkee")
+    _ = put_plant(office, "ennis", 4000)
+    expect outline(sheet(office, near)) == "gort:0" and outline(sheet(office, far)) == "ennis:0"
+  })
+}
+
+test "overnight loads go where each can be taken whole" with scenarios {
+  (early, late) = each(("daf", "man"), ("man", "daf"))
+  with_server(() => {
+    office = set_up([early], 4000, 4000)
+    _ = afternoon.put_tanker(office, late, from: "15:00")
+    for tanker in [early, late] { _ = load(office, tanker, 4000, date: yesterday, at: "20:00") }
+    expect outline(sheet(office, early)) == "gort:0" and outline(sheet(office, late)) == "ennis:0"
+  })
+}
+
+test "a tanker unloads more at one of its plants, so that a load can go whole to the other"
+    with scenarios {
+  with_server(() => {
+    office = set_up(["daf", "man"], 5000, 4000)
+    put_road(office, "gort", "ennis", 15)
+    put_road(office, "kilkee", "ennis", 80)
+    expect outline(load(office, "daf", 6000, "ennis")) == "ennis:1000 gort:0"
+    expect outline(load(office, "man", 3000, "kilkee")) == "ennis:0"
+    expect outline(sheet(office, "daf")) == "ennis:4000 gort:0"
+  })
+}
+
+test "a tanker that gives up its visits still isn't sent out of its way" with scenarios {
+  with_server(() => {
+    office = set_up(["man", "scania"], 8000, 6000)
+    _ = load(office, "man", 4000)
+    _ = book(office, "man", 1000)
+    before = sheet(office, "man").body
+    expect load(office, "scania", 8000, "kilkee").text_at("status") == "stuck"
+    expect sheet(office, "man").body == before
+  })
+}
