@@ -174,14 +174,11 @@ fn Facts.check_stuck(self, sheet: Sheet, place: Str, now: Int) {
   expect not sheet.has_visits()
   free = @room_beside(sheet, (other, plant) => other.planned_for(plant))
   expect sheet.stops.sum(stop => stop.liters) >= @most_liters(place, now, free)
-  for gives_way in [false, true] {
-    room = @room_beside(sheet, (other, plant) => {
-      if other.status == "stuck" { return 0 }
-      if gives_way and other.has_visits() { other.aboard_liters } else { other.planned_for(plant) }
-    })
+  room = @room_beside(sheet, (other, plant) => {
+    if other.status == "stuck" { 0 } else { min(other.planned_for(plant), other.aboard_liters) }
+  })
 
-    expect @most_liters(place, now, room) < sheet.aboard_liters
-  }
+  expect @most_liters(place, now, room) < sheet.aboard_liters
 }
 
 // What each plant has left for the sheet's tanker, if each of the others takes its `share`.

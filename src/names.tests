@@ -1,6 +1,9 @@
 // Whether a load can be unloaded whole doesn't depend on what the tankers are called.
+import random
 import server/scenarios { TestClient }
-import ./afternoon { book, load, put_off, put_plant, put_road, sheet, times, tomorrow, yesterday }
+import ./afternoon {
+  book, load, put_off, put_plant, put_road, sheet, times, today, tomorrow, yesterday,
+}
 import ./scenes { outline, with_server }
 
 // A tanker at inagh can get to gort before it closes, and one at kilkee can't.
@@ -69,4 +72,46 @@ test "a tanker that gives up its visits still isn't sent out of its way" with sc
     expect load(office, "scania", 8000, "kilkee").text_at("status") == "stuck"
     expect sheet(office, "man").body == before
   })
+}
+
+// Draws a day on which the tankers are loaded and booked in turn, and then a cut or one more load
+// takes up the plants' room. Returns whether any is stuck, or none if they got in each other's way
+// before that, since their names may then decide whose jobs stay.
+fn ends_stuck(seed: u64, tankers: [Str]) -> Bool? {
+  var rng = random.new(seed), result: Bool? = none
+  with_server(() => {
+    ennis_liters = 1000 * (5 + rng.below(8))
+    office = set_up(tankers, ennis_liters, 1000 * (2 + rng.below(6)))
+    _ = put_plant(office, "tulla", 1000 * rng.below(6), closes: "15:10")
+    put_road(office, "tulla", ["inagh", "kilkee"][rng.below(2)], 25)
+    places = ["inagh", "kilkee", "gort"]
+    for tanker in tankers[..3] {
+      if rng.below(3) > 0 {
+        _ = load(office, tanker, 1000 * (1 + rng.below(4)), places[rng.below(3)])
+      }
+
+      _ = scenes.book(office, afternoon.add_job(office, 1000 * (1 + rng.below(5))), today, tanker)
+    }
+
+    if office.get("/days/{today}").body.contains("stuck") or not put_off(office).is_empty() {
+      return
+    }
+
+    _ = if rng.below(3) == 0 {
+      put_plant(office, "ennis", 1000 * rng.below(6))
+    } else {
+      load(office, tankers[3], 1000 * (4 + rng.below(6)), places[rng.below(2)])
+    }
+
+    result = office.get("/days/{today}").body.contains("stuck")
+  })
+
+  result
+}
+
+test "whether every load can go whole is the same under any names" with scenarios {
+  set_time_limit(120s)
+  seed = u64(each(0..60))
+  namings = [["a", "b", "c", "d"], ["d", "c", "b", "a"], ["b", "d", "a", "c"], ["c", "a", "d", "b"]]
+  expect Set.of(namings.filter_map(tankers => ends_stuck(seed, tankers))).size <= 1
 }

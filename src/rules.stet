@@ -197,21 +197,20 @@ fn stuck_days_are_so(state: State, now: Now) -> Bool {
 }
 
 // How much of a plant's allowance a stuck load can't count on. If the tankers that have visits gave
-// those up, each would need at most what it has aboard. Another stuck one would give up its share.
+// those up, each would need no more there than its sheet has, or than it has aboard. Another stuck
+// one would give up its share.
 fn liters_ahead_of_a_load(days: [(DayKey, Day)], plant: Str) -> Int {
-  var delivered = 0, as_planned = 0, without_visits = 0
+  var liters_ahead = 0
   for (_, day) in days {
     for report in day.reports {
-      if report.event is :delivered(name, liters) and name == plant { delivered += liters }
+      if report.event is :delivered(name, liters) and name == plant { liters_ahead += liters }
     }
 
     if ends_loaded(day) { continue }
-    planned = planned_stops(day).sum(stop => stop.liters_for(plant))
-    as_planned += planned
-    without_visits += if day.jobs.is_empty() { planned } else { day.load }
+    liters_ahead += min(planned_stops(day).sum(stop => stop.liters_for(plant)), day.load)
   }
 
-  delivered + min(as_planned, without_visits)
+  liters_ahead
 }
 
 fn old_reports_stand(before: State, after: State, today: Date) -> Bool {
