@@ -1,12 +1,14 @@
 # Notes
 
 ## Open questions
-None.
+- **Should a loaded tanker be sent out of its way, if that would let a stuck one unload whole?** An
+  earlier ticket settled that it isn't, and the last one didn't name that rule, so it stands. Rule 2
+  is read with it: room that another tanker's own load holds isn't room that the plants have.
 
 ## Rules that must always hold
 1. A tanker is never planned to carry more than it holds.
 2. Only a `stuck` day is planned to end with a load, and it has no visits. A day is only `stuck`
-   while the plants can't take its whole load.
+   while the plants can't take its whole load, whatever the tankers are called.
 3. A tanker is never sent down a lane that's too narrow for it.
 4. Liters collected always equal liters delivered plus liters still aboard.
 5. A tanker is only sent to unload while the plant is open, and the whole fleet's plans never take a
@@ -78,7 +80,11 @@ None.
   a report that was made after setting out again from the yard times the day from the yard again.
 - The clock alone never moves a plan, so a sheet can show a stop whose time has passed. Nor does a
   withdrawal, or a late report of an earlier day, bring today's start up to the present.
-- A loaded tanker that can end empty isn't sent to another plant to free an allowance.
+- A loaded tanker that can end empty isn't sent to another plant to free an allowance. For a load
+  that would be stuck, it may unload less at one of its stops and more at another. If it gives up its
+  visits, it may also go to a plant that's then quicker.
+- When a change upsets several loaded tankers' plans at once, as a cut or a new morning can, any of
+  them may go to another plant so that all can end empty. If they can't all, names decide who's stuck.
 - A tanker only sets out before its shift if it has a report that day, and has nothing to do but
   unload or go home.
 - A load that's aboard takes a plant's allowance from other tankers' visits, if it has nowhere else

@@ -168,7 +168,8 @@ For a `stuck` day, it's given just the part of the load that's to be unloaded.
 **Checked on every change, before it's saved** (src/rules.stet):
 
 - A day is only `stuck` if no one plant could still take its whole load, even with the other tankers
-  giving up their visits, and the stuck ones their shares. It has no visits.
+  giving up their visits but keeping their plants, and the stuck ones giving up their shares. It has
+  no visits.
 - A booked job is on its day and in its plan, and a job is done just if it has one report of its
   collection.
 - A day that's saved for today starts from its ledger's load. If one of its jobs has gone elsewhere,
@@ -201,6 +202,9 @@ isn't late, and no visit on its tanker's day has more late minutes than before t
 - That a `stuck` load couldn't be shared among several plants either, that no more of it could go,
   and that the sheets' times agree with the stored roads. src/audit.tests works those out afresh
   after each step of random busy days.
+- That from the same sheets, the tankers' names make no difference to whether every load can go whole
+  (src/names.tests). **When other loads have to move, it only tries so many ways,** from 256 with a
+  few tankers and plants down to 2 with 50 and 12, and names can then decide what it finds.
 - Who may call what, and that nothing a driver is sent depends on the names or addresses of another
   tanker's customers. A driver's plan can show how much of a shared allowance is left.
 - Which jobs a revision puts off. On random tight days, none is lost to a report that keeps to the

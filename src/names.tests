@@ -41,6 +41,22 @@ test "a cut moves the load that has another plant to go to" with scenarios {
   })
 }
 
+test "a load that's moved isn't shared among plants that it can't all get to" with scenarios {
+  (near, far) = each(("daf", "man"), ("man", "daf"))
+  with_server(() => {
+    office = set_up([near, far], 8000, 2000)
+    for (plant, liters) in [("tulla", 2000), ("kilrush", 4000)] {
+      _ = put_plant(office, plant, liters, closes: "15:10")
+      put_road(office, plant, "inagh", 60)
+    }
+
+    _ = load(office, near, 4000)
+    _ = load(office, far, 4000, "kilkee")
+    _ = put_plant(office, "ennis", 4000)
+    expect outline(sheet(office, near)) == "kilrush:0" and outline(sheet(office, far)) == "ennis:0"
+  })
+}
+
 test "overnight loads go where each can be taken whole" with scenarios {
   (early, late) = each(("daf", "man"), ("man", "daf"))
   with_server(() => {
@@ -75,10 +91,9 @@ test "a tanker that gives up its visits still isn't sent out of its way" with sc
 }
 
 // Draws a day on which the tankers are loaded and booked in turn, and then a cut or one more load
-// takes up the plants' room. Returns whether any is stuck, or none if they got in each other's way
-// before that, since their names may then decide whose jobs stay.
-fn ends_stuck(seed: u64, tankers: [Str]) -> Bool? {
-  var rng = random.new(seed), result: Bool? = none
+// takes up the plants' room. Returns their stops before that, and whether any is stuck after it.
+fn draw_day(seed: u64, tankers: [Str]) -> (List<Text>, Bool) {
+  var rng = random.new(seed), before = List<Text>(), is_stuck = false
   with_server(() => {
     ennis_liters = 1000 * (5 + rng.below(8))
     office = set_up(tankers, ennis_liters, 1000 * (2 + rng.below(6)))
@@ -93,25 +108,24 @@ fn ends_stuck(seed: u64, tankers: [Str]) -> Bool? {
       _ = scenes.book(office, afternoon.add_job(office, 1000 * (1 + rng.below(5))), today, tanker)
     }
 
-    if office.get("/days/{today}").body.contains("stuck") or not put_off(office).is_empty() {
-      return
-    }
-
+    before = tankers.map(tanker => outline(sheet(office, tanker)))
     _ = if rng.below(3) == 0 {
       put_plant(office, "ennis", 1000 * rng.below(6))
     } else {
       load(office, tankers[3], 1000 * (4 + rng.below(6)), places[rng.below(2)])
     }
 
-    result = office.get("/days/{today}").body.contains("stuck")
+    is_stuck = office.get("/days/{today}").body.contains("stuck")
   })
 
-  result
+  (before, is_stuck)
 }
 
+// Names may decide whose visits gave way earlier on, so only days that began alike are compared.
 test "whether every load can go whole is the same under any names" with scenarios {
   set_time_limit(120s)
   seed = u64(each(0..60))
   namings = [["a", "b", "c", "d"], ["d", "c", "b", "a"], ["b", "d", "a", "c"], ["c", "a", "d", "b"]]
-  expect Set.of(namings.filter_map(tankers => ends_stuck(seed, tankers))).size <= 1
+  days = namings.map(tankers => draw_day(seed, tankers))
+  expect days.all(one => days.all(other => one.0 != other.0 or one.1 == other.1))
 }

@@ -12,6 +12,7 @@ import ./invariants {
   is_stored, keeps_windows, may_adopt, only_puts_off, starts_from_ledger,
 }
 import ./lateness
+import ./loads
 import ./plan { Plan }
 import ./rounds
 import ./schedule { Planner }
@@ -63,6 +64,7 @@ pub fn carry_over(edit state: State, today: Date) {
 
   spec loaded = state
   var planner = Planner(state, Now { date: today, minute: 0 })
+  for key in stale { planner.mark_upset(key) }
   _ = keep_each(edit planner, edit state, set_aside)
   for key in stale {
     invariant is_revision(loaded, state)
@@ -100,6 +102,8 @@ pub fn mend(edit planner: Planner, edit state: State, keys: [DayKey]) -> List<Te
     }
   }
 
+  if not set_aside.is_empty() { mark_upset_days(edit planner, before) }
+
   // A cut falls on the stuck tankers' shares first.
   state = rounds.left_out(state, planner.now.date)
   failed = keep_each(edit planner, edit state, set_aside)
@@ -124,6 +128,16 @@ pub fn mend(edit planner: Planner, edit state: State, keys: [DayKey]) -> List<Te
 
   put_off.append(retry_stuck(edit planner, edit state))
   put_off + settle_each(edit state, failed.map(((key, _)) => key) + slipped)
+}
+
+// When several plans need more of an allowance than there is, they're all upset, whichever of them
+// happens to keep its stops.
+fn mark_upset_days(edit planner: Planner, state: State) {
+  for (key, day) in state.days_on(planner.now.date) {
+    if day.load == 0 or day.is_stuck() { continue }
+    problem = planner.problem(state, key, day, day.jobs)
+    if search.remainder(problem, day.jobs, day.plan) is none { planner.mark_upset(key) }
+  }
 }
 
 // Any change to today's plans may free the allowance that a stuck load needs, so each ends with
@@ -167,19 +181,16 @@ fn plan_whole_loads(edit planner: Planner, edit state: State) -> Bool {
 
   // Making room plans the whole fleet, so it's only tried for a load that it could help.
   var unshared = rounds.left_out(state, today)
-  var bare = without_visits(edit planner, unshared, today, except: none)
+  var bare = loads.without_visits(edit planner, unshared, today)
   for key in stuck {
     invariant is_revision(old state, state) and only_puts_off(old state, state, [])
 
     day = planner.as_of_now(state, key)
-    if planner.best_plan(unshared, key, day, []) is none
-        and planner.best_plan(bare, key, day, []) is none {
-      continue
-    }
-
+    if loads.with_room_for(edit planner, unshared, bare, key, day) is none { continue }
+    planner.mark_upset(key)
     replan(edit planner, edit state, key, day)
     unshared = rounds.left_out(state, today)
-    bare = without_visits(edit planner, unshared, today, except: none)
+    bare = loads.without_visits(edit planner, unshared, today)
   }
 
   state.stuck_on(today).size < stuck.size
@@ -253,8 +264,7 @@ pub fn keep_liters(edit planner: Planner, edit state: State, key: DayKey, earlie
 
   day = state.day(key)
   plan = earlier else return false
-  problem = planner.problem(state, key, day, day.jobs)
-  kept = search.remainder_with_liters(problem, day.jobs, plan) else return false
+  kept = planner.with_liters(state, key, day, day.jobs, plan) else return false
   state.set_plan(key, kept)
   true
 }
@@ -282,8 +292,13 @@ pub fn replan(edit planner: Planner, edit state: State, key: DayKey, day: Day) {
   }
 
   if found is none and day.load > 0 {
-    make_room(edit planner, edit state, key, day)
+    emptying = make_room(edit planner, edit state, key, day)
+
+    // The search could miss the way that the room was made for.
     found = planner.best_plan(state, key, day, day.jobs)
+    if found is none and emptying is not none {
+      found = planner.best_plan(state, key, Day { ..day, plan: emptying }, day.jobs)
+    }
   }
 
   adopt(edit state, key, day, found)
@@ -293,19 +308,20 @@ pub fn replan(edit planner: Planner, edit state: State, key: DayKey, day: Day) {
 fn jobs_of(found: Plan?) -> List<Text> { found?.jobs() else [] }
 
 // A load that's already aboard has more right to an allowance than a tank that's still in the
-// ground. So the other tankers give way, if that lets this one get rid of its load.
-fn make_room(edit planner: Planner, edit state: State, key: DayKey, day: Day) {
+// ground. So the other tankers give way, if that lets this one get rid of its load. Returns its
+// plan for that.
+fn make_room(edit planner: Planner, edit state: State, key: DayKey, day: Day) -> Plan? {
   proved require is_stored(state, key, day)
   claim is_revision(old state, state)
   claim is_stored(state, key, day)
   claim only_puts_off(old state, state, [])
 
-  others = state.days_on(key.date).filter(((other, was)) => other != key and can_give_way(was))
-  var trial = copy state, displaced = List<(DayKey, Plan?)>()
-  trial.set_plan(key, none)
-  trial = without_visits(edit planner, trial, key.date, except: key)
-  emptying = planner.best_plan(trial, key, day, []) else return
-  trial.set_plan(key, emptying)
+  var waiting = copy state, displaced = List<(DayKey, Plan?)>()
+  waiting.set_plan(key, none)
+  bare = loads.without_visits(edit planner, waiting, key.date)
+  var trial = try loads.with_room_for(edit planner, waiting, bare, key, day)
+  others = state.days_on(key.date)
+    .filter(((other, was)) => other != key and trial.day(other).plan != was.plan)
 
   // The plans that aren't in the way go back first, and take no more than they had.
   for (other, was) in others {
@@ -317,7 +333,7 @@ fn make_room(edit planner: Planner, edit state: State, key: DayKey, day: Day) {
   for (other, _) in keep_each(edit planner, edit trial, displaced) {
     invariant is_revision(state, trial) and only_puts_off(state, trial, [])
 
-    (revised, found) = give_way(edit planner, trial, other, trial.day(other).jobs)
+    (revised, found) = give_way(edit planner, trial, other)
     adopt(edit trial, other, revised, found)
   }
 
@@ -328,37 +344,20 @@ fn make_room(edit planner: Planner, edit state: State, key: DayKey, day: Day) {
     others.map(((other, _)) => (other, trial.day(other).plan)),
   )
   state = trial
-}
-
-// A day that's still waiting for a plan holds no allowance, and gets its own turn.
-fn can_give_way(day: Day) -> Bool {
-  not day.jobs.is_empty() and day.plan is not none and not day.is_stuck()
-}
-
-// The state as it would be if the date's tankers only got rid of what they have aboard.
-fn without_visits(edit planner: Planner, state: State, date: Date, except: DayKey?) -> State {
-  claim is_revision(state, result)
-  claim every key: DayKey { is_stored(result, key, day_of(state, key)) }
-  claim identical(result.jobs, state.jobs)
-
-  var trial = copy state
-  for (key, day) in state.days_on(date) {
-    if key == except or not can_give_way(day) { continue }
-    (_, bare) = give_way(edit planner, trial, key, [])
-    trial.set_plan(key, bare)
-  }
-
-  trial
+  state.day(key).plan
 }
 
 // Plans the day from the present. If that's too late for its own load, the driver may well be on
 // the way to a plant already, so it only loses its visits.
-fn give_way(edit planner: Planner, state: State, key: DayKey, jobs: [Text]) -> (Day, Plan?) {
+fn give_way(edit planner: Planner, state: State, key: DayKey) -> (Day, Plan?) {
   claim is_stored(state, key, result.0)
-  claim if result.1 is some(found) { may_adopt(state, key, result.0.load, jobs, found) }
+  claim if result.1 is some(found) { may_adopt(state, key, result.0.load, result.0.jobs, found) }
 
   from_now = planner.as_of_now(state, key)
-  if planner.best_plan(state, key, from_now, jobs) is some(found) { return (from_now, found) }
+  if planner.best_plan(state, key, from_now, from_now.jobs) is some(found) {
+    return (from_now, found)
+  }
+
   day = state.day(key)
   (day, planner.best_plan(state, key, day, []))
 }

@@ -8,7 +8,12 @@ import ./state { Day, DayKey, Report, State }
 import ./totals { delivered_to, planned_for }
 
 // It lasts for one request, so that its road map is never out of date.
-pub type Planner { pub readonly now: Now, map: RoadMap, home_since: Map<DayKey, Minute> }
+pub type Planner {
+  pub readonly now: Now,
+  map: RoadMap,
+  home_since: Map<DayKey, Minute>,
+  upset: Set<DayKey> = Set(),
+}
 
 // Who has gone home is read from the sheets as the request found them, since a day can look
 // finished part way through moving its only job.
@@ -20,6 +25,12 @@ pub fn Planner.new(state: State, now: Now) -> Planner {
 
   Planner { now, map: state.road_map(), home_since }
 }
+
+// For a day whose stops couldn't be made as this request found them. It has no way of its own that
+// it has to be left on, even once it has a plan again.
+pub fn Planner.mark_upset(edit self, key: DayKey) { @upset.add(key) }
+
+pub fn Planner.is_upset(self, key: DayKey) -> Bool { @upset.has(key) }
 
 pub fn Planner.has_route(edit self, from: Str, to: Str) -> Bool {
   @map.minutes(from, to) is not none
@@ -114,6 +125,20 @@ pub fn Planner.best_plan(edit self, state: State, key: DayKey, day: Day, jobs: [
   claim if result is some(found) { may_adopt(state, key, day.load, jobs, found) }
 
   search.best_revision(@problem(state, key, day, jobs), jobs, day.plan)
+}
+
+// The stops of `plan` that `jobs` still need, with none unloading more than it did.
+pub fn Planner.with_liters(
+  edit self,
+  state: State,
+  key: DayKey,
+  day: Day,
+  jobs: [Text],
+  plan: Plan,
+) -> Plan? {
+  claim if result is some(found) { may_adopt(state, key, day.load, jobs, found) }
+
+  search.remainder_with_liters(@problem(state, key, day, jobs), jobs, plan)
 }
 
 fn site_for(edit places: List<Text>, place: Str) -> Size {

@@ -43,6 +43,16 @@ pub fn Route.without_shares(self) -> Route {
 
 pub fn Route.unloaded(self) -> Int { @unloadings.sum(each => each.liters) }
 
+// The liters for each plant that gets any.
+pub fn Route.by_plant(self) -> Map<Text, Int> {
+  var liters = Map<Text, Int>()
+  for each in @unloadings {
+    if each.liters > 0 { liters.get_or_insert(each.plant, 0) += each.liters }
+  }
+
+  liters
+}
+
 pub fn Route.ends_empty(self) -> Bool { @unloaded() == @unloadings.sum(each => each.gained) }
 
 // The stops of the plan that this route was made from, with this route's liters. Their times are
