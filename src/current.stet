@@ -1,7 +1,6 @@
 // The state as it stands today. Routes that show or change a plan go through these, so a
 // load that was left aboard overnight is in today's plan before anyone looks at it.
 import error
-import time { Date }
 import server/http { Request, Response }
 import server/saved_state { Author, Tx }
 import ./hours { Now }
@@ -47,7 +46,7 @@ pub fn write(
 fn leave_today_unsaved(edit state: State, saved: State, shown: State, now: Now) {
   claim breaks_nothing(old state, state)
 
-  if revisions.stale_days(saved, now.date).is_empty() or not is_same_on(now.date, shown, state) {
+  if revisions.stale_days(saved, now.date).is_empty() or not state.has_same_plans(shown, now.date) {
     return
   }
 
@@ -59,11 +58,11 @@ fn leave_today_unsaved(edit state: State, saved: State, shown: State, now: Now) 
 
   // allow(lost-edit): the store would refuse a stuck day that the change has made a way out for.
   _ = revisions.empty_stuck(edit planner, edit next)
-  if not is_same_on(now.date, restored, next) { return }
+  if not next.has_same_plans(restored, now.date) { return }
 
   // allow(lost-edit): this is only to see what the next request would show.
   revisions.carry_over(edit next, now.date)
-  if is_same_on(now.date, state, next) { state = restored }
+  if next.has_same_plans(state, now.date) { state = restored }
 }
 
 // Gives the days their saved loads and plans, less any job that the office has taken away. Returns
@@ -97,11 +96,4 @@ fn put_back(edit planner: Planner, state: State, saved: State, keys: [DayKey]) -
   }
 
   restored
-}
-
-fn is_same_on(date: Date, one: State, other: State) -> Bool {
-  other.keys_on(date).all(key => {
-    (first, second) = (one.day(key), other.day(key))
-    first.load == second.load and first.jobs == second.jobs and first.plan == second.plan
-  })
 }

@@ -89,6 +89,11 @@ test "whatever is done on other days, late reports that cancel out leave today a
   var rng = random.new(u64(each(0..40)))
   with_server(() => {
     office = afternoon.set_up(tankers + ["spare"], 1000 * (4 + rng.below(8)))
+    for plant in ["gort", "tulla"].first_items(rng.below(3)) {
+      _ = put_plant(office, plant, 500 * (2 + rng.below(12)))
+      put_road(office, plant, "ennis", 5 + rng.below(20))
+    }
+
     later = add_job(office, 1000)
     expect scenes.book(office, later, next_week, "daf").status() == 200
     for _ in 0..6 {

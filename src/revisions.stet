@@ -73,7 +73,23 @@ pub fn carry_over(edit state: State, today: Date) {
   }
 
   rounds.give_back(edit planner, edit state, before, today)
-  _ = retry_stuck(edit planner, edit state)
+  take_up_room(edit planner, edit state)
+}
+
+// Goes on until each of today's unloadings is of as much as its plant will take. Otherwise the next
+// change to the facts would move liters, even if it had nothing to do with today.
+fn take_up_room(edit planner: Planner, edit state: State) {
+  claim is_revision(old state, state)
+
+  today = planner.now.date
+  loop {
+    invariant is_revision(old state, state)
+
+    _ = retry_stuck(edit planner, edit state)
+    before = copy state
+    _ = keep_each(edit planner, edit state, state.days_on(today).map(((key, day)) => (key, day.plan)))
+    if state.has_same_plans(before, today) { return }
+  }
 }
 
 // A plan whose tasks can still be done keeps them, since its driver may have seen it, unless that

@@ -275,6 +275,13 @@ pub fn State.days_on(self, date: Date) -> List<(DayKey, Day)> {
   @days.all_with_key(it => it.date, date).to_list()
 }
 
+pub fn State.has_same_plans(self, other: State, date: Date) -> Bool {
+  @keys_on(date).all(key => {
+    (own, its) = (@day(key), other.day(key))
+    own.load == its.load and own.jobs == its.jobs and own.plan == its.plan
+  })
+}
+
 pub fn State.stuck_on(self, date: Date) -> List<DayKey> {
   @days_on(date).filter(((_, day)) => day.is_stuck()).map(((key, _)) => key)
 }
