@@ -100,6 +100,12 @@ pub proof fn after_changing_a_day(before: State, after: State, key: DayKey) {
 
   claim only_upsets(key.date, before, after)
   claim if identical(day.reports, was.reports)
+      and identical(day.plan, was.plan)
+      and day.load == was.load {
+    stays_safe(before, after)
+  }
+
+  claim if identical(day.reports, was.reports)
       and (if day.plan is some(plan) { may_adopt(before, key, day.load, day.jobs, plan) }) {
     is_safe(after, key) and stays_safe(before, after)
   }

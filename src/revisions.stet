@@ -87,7 +87,8 @@ fn take_up_room(edit planner: Planner, edit state: State) {
 
     _ = retry_stuck(edit planner, edit state)
     before = copy state
-    _ = keep_each(edit planner, edit state, state.days_on(today).map(((key, day)) => (key, day.plan)))
+    plans = state.days_on(today).map(((key, day)) => (key, day.plan))
+    _ = keep_each(edit planner, edit state, plans)
     if state.has_same_plans(before, today) { return }
   }
 }
@@ -102,6 +103,7 @@ pub fn mend(edit planner: Planner, edit state: State, keys: [DayKey]) -> List<Te
   before = copy state
   var set_aside = List<(DayKey, Plan?)>(), put_off = List<Text>()
   for done, key in keys {
+    invariant is_revision(old state, state)
     invariant every mended in keys[..done] { is_safe(state, mended) }
 
     day = state.day(key)
@@ -112,10 +114,7 @@ pub fn mend(edit planner: Planner, edit state: State, keys: [DayKey]) -> List<Te
       set_aside.push((key, day.plan))
     }
 
-    // New roads can't change when a tanker got home.
-    if state.day(key).plan != day.plan and planner.as_of_homecoming(state, key) is some(home) {
-      state.put_day(key, Day { ..home, plan: planner.best_plan(state, key, home, []) })
-    }
+    if state.day(key).plan != day.plan { stay_home(edit planner, edit state, key) }
   }
 
   if not set_aside.is_empty() { mark_upset_days(edit planner, before) }
@@ -144,6 +143,14 @@ pub fn mend(edit planner: Planner, edit state: State, keys: [DayKey]) -> List<Te
 
   put_off.append(retry_stuck(edit planner, edit state))
   put_off + settle_each(edit state, failed.map(((key, _)) => key) + slipped)
+}
+
+// New roads can't change when a tanker got home, so one that has is planned from then on.
+fn stay_home(edit planner: Planner, edit state: State, key: DayKey) {
+  claim is_revision(old state, state)
+
+  home = planner.as_of_homecoming(state, key) else return
+  adopt(edit state, key, home, planner.best_plan(state, key, home, []))
 }
 
 // When several plans need more of an allowance than there is, they're all upset, whichever of them
@@ -183,7 +190,7 @@ pub fn empty_stuck(edit planner: Planner, edit state: State) -> List<Text> {
   settle_each(edit state, state.keys_on(planner.now.date))
 }
 
-// Returns true if it had to plan a stuck day again.
+// Returns true if a stuck day was planned again, and can now end empty.
 fn plan_whole_loads(edit planner: Planner, edit state: State) -> Bool {
   claim is_revision(old state, state)
   claim only_puts_off(old state, state, [])
@@ -200,6 +207,7 @@ fn plan_whole_loads(edit planner: Planner, edit state: State) -> Bool {
   var bare = loads.without_visits(edit planner, unshared, today)
   for key in stuck {
     invariant is_revision(old state, state) and only_puts_off(old state, state, [])
+    invariant every other: DayKey { is_stored(bare, other, day_of(state, other)) }
 
     day = planner.as_of_now(state, key)
     if loads.with_room_for(edit planner, unshared, bare, key, day) is none { continue }
@@ -250,6 +258,7 @@ fn keep_each(
 ) -> List<(DayKey, Plan?)> {
   claim is_revision(old state, state)
   claim only_puts_off(old state, state, [])
+  claim every key: DayKey { is_stored(state, key, day_of(old state, key)) }
 
   var failed = List<(DayKey, Plan?)>()
   for (key, earlier) in set_aside {
@@ -259,8 +268,8 @@ fn keep_each(
   failed
 }
 
-// Gives the day the tasks that it still needs from an earlier plan, which has to have all of its
-// jobs. Returns false if they can't be done.
+// Gives the day the tasks that it still needs from an earlier plan, which leaves out any job that
+// plan didn't have. Returns false if they can't be done.
 pub fn keep_tasks(edit planner: Planner, edit state: State, key: DayKey, earlier: Plan?) -> Bool {
   claim is_revision(old state, state)
   claim if result { is_safe(state, key) }
@@ -348,17 +357,15 @@ fn make_room(edit planner: Planner, edit state: State, key: DayKey, day: Day) ->
 
   for (other, _) in keep_each(edit planner, edit trial, displaced) {
     invariant is_revision(state, trial) and only_puts_off(state, trial, [])
+    invariant is_stored(trial, key, day)
 
     (revised, found) = give_way(edit planner, trial, other)
     adopt(edit trial, other, revised, found)
   }
 
   // Each unloading is again of as much as its plant will take.
-  _ = keep_each(
-    edit planner,
-    edit trial,
-    others.map(((other, _)) => (other, trial.day(other).plan)),
-  )
+  plans = others.map(((other, _)) => (other, trial.day(other).plan))
+  _ = keep_each(edit planner, edit trial, plans)
   state = trial
   state.day(key).plan
 }

@@ -229,6 +229,10 @@ pub fn State.put_day(edit self, key: DayKey, day: Day) {
     is_safe(self, key) and stays_safe(old self, self)
   }
 
+  claim if identical(day, Day { ..day_of(old self, key), jobs: day.jobs }) {
+    stays_safe(old self, self)
+  }
+
   claim every measure: Measure {
     total_of(self, measure) - total_of(old self, measure)
       == share(key, day_of(self, key), measure) - share(key, day_of(old self, key), measure)
