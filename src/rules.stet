@@ -90,7 +90,17 @@ fn is_same_fleet(before: State, after: State) -> Bool {
 fn is_same_today(before: State, after: State, today: Date) -> Bool {
   is_same_fleet(before, after)
     and after.roads.all_changes(before.roads, (_, _, _) => false)
-    and after.days.all_changes(before.days, (key, _, _) => key.date != today)
+    and after.days.all_changes(
+      before.days,
+      (key, was, day) => key.date != today or only_starts_later(was, day),
+    )
+}
+
+// Time passing makes no way out for a load. So work on other days isn't refused over a day that an
+// earlier release left stuck, when all it does to that day is bring it up to the present.
+fn only_starts_later(was: Day?, day: Day?) -> Bool {
+  (some(earlier), some(later)) = (was, day) else return false
+  later.not_before > earlier.not_before and later == Day { ..earlier, not_before: later.not_before }
 }
 
 fn planned_stops(day: Day) -> List<Stop> { day.plan?.stops else [] }

@@ -281,6 +281,14 @@ test "a day can't be stuck while a plant could take its load" {
   }
 }
 
+test "a day that an earlier release left stuck may be brought up to the present" {
+  var before = one_booking()
+  add_tanker(edit before, wee, Day { load: 4000 })
+  var after = copy before
+  after.days.put(wee, Day { load: 4000, not_before: 9 * 60 })
+  expect broken_rule(before, after, 9) == ""
+}
+
 test "a stuck day's round keeps to the plant's hours and allowance" {
   var state = one_booking()
   add_tanker(edit state, wee, Day { ..emptying(300), load: 90_000 })
