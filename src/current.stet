@@ -72,8 +72,6 @@ fn put_back(edit planner: Planner, state: State, saved: State, keys: [DayKey]) -
 
   var restored = copy state
   for key in keys {
-    invariant breaks_nothing(state, restored)
-
     Day { jobs, load, not_before, .. } = saved.day(key)
     open = jobs.filter(id => restored.jobs.get(id) is some(job) and job.is_open_on(key))
     restored.book_again(key, open)
@@ -81,8 +79,6 @@ fn put_back(edit planner: Planner, state: State, saved: State, keys: [DayKey]) -
   }
 
   for key in keys {
-    invariant breaks_nothing(state, restored)
-
     was = saved.day(key)
     if was.is_stuck() {
       rounds.keep_share(edit planner, edit restored, key, was.plan)

@@ -37,6 +37,11 @@ pub fn mend_upcoming(edit state: State, now: Now) -> Outcome {
 
 // Today's days that were planned from another load than their tankers really have aboard.
 pub fn stale_days(state: State, today: Date) -> List<DayKey> {
+  claim every tanker: Text {
+    key = DayKey { date: today, tanker }
+    state.tankers.row(tanker) is none or result.has(key) or starts_from_ledger(state, key)
+  }
+
   state.keys_on(today).filter(key => state.day(key).load != state.ledger(key.tanker).aboard)
 }
 
@@ -48,7 +53,6 @@ pub fn carry_over(edit state: State, today: Date) {
     state.tankers.row(tanker) is none or starts_from_ledger(state, DayKey { date: today, tanker })
   }
 
-  spec keys = state.keys_on(today)
   stale = stale_days(state, today)
   if stale.is_empty() { return }
 
@@ -57,7 +61,12 @@ pub fn carry_over(edit state: State, today: Date) {
   set_aside = stale.map(key => (key, state.day(key).plan))
   for done, key in stale {
     invariant breaks_nothing(old state, state)
-    invariant every other in keys { stale[done..].has(other) or starts_from_ledger(state, other) }
+    invariant every tanker: Text {
+      other = DayKey { date: today, tanker }
+      state.tankers.row(tanker) is none
+        or stale[done..].has(other)
+        or starts_from_ledger(state, other)
+    }
 
     state.put_day(key, Day { ..state.day(key), load: state.ledger(key.tanker).aboard, plan: none })
   }
@@ -83,8 +92,6 @@ fn take_up_room(edit planner: Planner, edit state: State) {
 
   today = planner.now.date
   loop {
-    invariant is_revision(old state, state)
-
     _ = retry_stuck(edit planner, edit state)
     before = copy state
     plans = state.days_on(today).map(((key, day)) => (key, day.plan))
@@ -103,7 +110,6 @@ pub fn mend(edit planner: Planner, edit state: State, keys: [DayKey]) -> List<Te
   before = copy state
   var set_aside = List<(DayKey, Plan?)>(), put_off = List<Text>()
   for done, key in keys {
-    invariant is_revision(old state, state)
     invariant every mended in keys[..done] { is_safe(state, mended) }
 
     day = state.day(key)
@@ -399,11 +405,7 @@ pub fn settle_each(edit state: State, keys: [DayKey]) -> List<Text> {
   claim only_puts_off(old state, state, result)
 
   var put_off = List<Text>()
-  for key in keys {
-    invariant is_revision(old state, state) and only_puts_off(old state, state, put_off)
-
-    put_off.append(settle(edit state, key))
-  }
+  for key in keys { put_off.append(settle(edit state, key)) }
 
   put_off
 }
