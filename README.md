@@ -101,6 +101,12 @@ as many liters as they can still take and goes home, by the way that's home soon
 least, and has no stops if they can take nothing. It uses only allowance that no other plan or
 delivery has. It keeps that against new bookings, but gives it up to a load that could then go
 whole, or to a job that would otherwise be put off. What's left aboard is planned next morning.
+Another tanker's own load isn't sent out of its way to make room.
+
+**A late report for yesterday can plan a stuck tanker from a time that has passed.** If it frees the
+allowance that the load needs, the tanker is timed from when its day was last planned, though it may
+now be too late for the plant. A job can then be put off for an unloading that can't be made, and
+tomorrow's `carried_liters` is 0 when it shouldn't be.
 
 On tomorrow's sheet, `carried_liters` is what today's sheet will leave aboard, and on every other
 it's 0. It only warns that the sheet will change: tomorrow's stops, offers and bookings are for an
@@ -140,12 +146,11 @@ of stops:
   is one trip after the last stop. A visit begins on arrival, or when its window opens if that's
   later. A plan with visits is home by the end of the shift.
 - It accepts a list of stops just when they can be made within every limit, with each unloading
-  being as much as the plant will take, up to any cap that it's given for that stop. No other timing of those stops is home sooner. The end of a
-  window isn't one of those limits.
+  being as much as the plant will take, up to any cap that it's given for that stop. No other timing
+  of those stops is home sooner. The end of a window isn't one of those limits.
 
-That the check is given the right travel times, start, end of shift and minutes at each job is only
-tested.
-For a `stuck` day, it's given just the part of the load that's to be unloaded.
+That the check is given the right travel times, starting place and time, end of shift and minutes at
+each job is only tested. For a `stuck` day, it's given just the part of the load that's to be unloaded.
 
 **Proved of a handover** (src/handover.stet):
 
@@ -200,8 +205,8 @@ isn't late, and no visit on its tanker's day has more late minutes than before t
   of up to five plants. **If more than five plants have room, the search can miss the most liters,**
   or the quickest order, since it keeps only the 256 earliest ways at each stop.
 - That a `stuck` load couldn't be shared among several plants either, that no more of it could go,
-  and that the sheets' times agree with the stored roads. src/audit.tests works those out afresh
-  after each step of random busy days.
+  and that the sheets' times agree with the stored roads, from the yard for a tanker that has gone
+  home. src/audit.tests works those out afresh after each step of random busy days.
 - That from the same sheets, the tankers' names make no difference to whether every load can go whole
   (src/names.tests). **When other loads have to move, it only tries so many ways,** from 256 with a
   few tankers and plants down to 2 with 50 and 12, and names can then decide what it finds.
@@ -227,3 +232,5 @@ With days of 8 jobs, a month of offers took 25 s (REVIEWS.md).
 With a window for every job, a change that made every day late took about 1 s.
 A report with 25 tankers stuck took under 0.1 s (test/many_stuck.py), and one with all 50 stuck
 and sharing 12 plants took 0.3 s.
+With 50 overnight loads and 12 tight plants, a read took 0.3 s, and a write for another day under
+0.8 s. That lasts until something is saved for today.

@@ -159,3 +159,9 @@ These are as README.md or NOTES.md describes, or they don't say, but each could 
    made then, though booking one is refused.
 7. **Should a misspelled query be refused, as a misspelled field in a body is?** Offers asked for with
    `window_form` and `window_till` are for no window at all, with no warning.
+
+## Since those reviews
+
+The ticket "Fix six faults in today's sheets" mended all of their bugs but the second review's third,
+which README.md gives as a limit. It changed the answer to that review's first question, and settled
+the other questions as built.
