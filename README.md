@@ -4,7 +4,7 @@ An HTTP service that books septic tank emptying for one contractor. It works out
 tanker's day has to break for a trip to a treatment plant, within the plant's hours and daily
 allowance, and offers the cheapest fit on each day. The office can promise a customer a time window.
 Drivers report what they really collected, and get the rest of their day revised. NOTES.md has the
-rules and the open questions.
+rules.
 
 ## Running it
 
@@ -48,7 +48,7 @@ Bodies are JSON, and a field in brackets is optional. An error is `{"error", "me
 | `POST /jobs`, `GET`, `PUT`, `DELETE /jobs/:id` | `customer`, `address`, `place`, `tank_liters`, `lane_cm`, [`minutes_on_site`, 30], [`notes`], [`travel_minutes`] |
 | `GET /jobs?status=&late=&from=&limit=` | `waiting`, `booked`, `put_off`, `missed` or `done`. `late=true` lists only the late jobs. `from` is the last page's `next` |
 | `GET /jobs/:id/offers?from=&to=&window_from=&window_until=` | Each day's cheapest fit, cheapest first. It's two weeks unless you ask, and 31 days at most |
-| `PUT`, `DELETE /jobs/:id/booking` | `date`, [`tanker`], [`window`]. It moves a job that's already booked. `DELETE` also clears `put_off` |
+| `PUT`, `DELETE /jobs/:id/booking` | `date`, [`tanker`], [`window`]. It moves a job that's already booked. `DELETE` also makes a job that was put off `waiting` |
 | `POST /days/:date/:tanker/handover` | `to`, the spare tanker that takes the rest of the day |
 | `GET /ledgers` | Each tanker's liters collected, delivered and aboard |
 | `POST`, `GET /members`, `DELETE /members/:id` | `name`, `password`, `role` (`driver` or `office`) |
@@ -117,6 +117,9 @@ that tanker's day, if it did so on that date or later. The office may report the
 that isn't done, on any tanker's day. The job is then done there, and is taken off any other day.
 Withdrawing the report leaves it `put_off` from the reported day. **A job that was removed can't be
 reported:** the office should enter it again, and report that one.
+
+The quotas are 50 tankers, 12 plants, 5,000 travel times, 2,000 booked or missed jobs, and for one
+tanker's day, 30 jobs to visit and 200 reports.
 
 ## What's proved, and what isn't
 
