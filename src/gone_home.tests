@@ -1,5 +1,5 @@
 // A tanker whose sheet is finished is at its yard from that sheet's finish on.
-import server/scenarios { TestClient }
+import server/scenarios { TestClient, kill, start }
 import ./afternoon { add_job, book, deliver, load, put_road, sheet, times, today }
 import ./scenes { with_server }
 
@@ -22,6 +22,17 @@ test "bookings are timed from the yard of a tanker that has gone home" with scen
     expect scenes.promise(office, first, "13:30-14:00", today, "volvo").text_at("error") == "no_fit"
     expect scenes.book(office, first, today, "volvo").status() == 200
     expect times(office, "volvo", [first]) == from_the_yard
+    second = book(office, "volvo")
+    expect times(office, "volvo", [first, second]) == "A 14:50, B 15:20, ennis 16:10, home 17:30"
+  })
+}
+
+test "a restart doesn't forget that a tanker has gone home" with scenarios {
+  with_server(() => {
+    office = set_up()
+    first = book(office, "volvo")
+    kill()
+    start([])
     second = book(office, "volvo")
     expect times(office, "volvo", [first, second]) == "A 14:50, B 15:20, ennis 16:10, home 17:30"
   })

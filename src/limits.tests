@@ -1,0 +1,108 @@
+// Answers that may surprise the office. README.md warns of most of them among its limits.
+import json
+import server/scenarios
+import ./afternoon { add_job, book, load, put_off, put_plant, put_road, times, today, tomorrow }
+import ./scenes { timetable, with_server }
+
+test "a broken tanker's day has to be handed over before it's given the day off" with scenarios {
+  with_server(() => {
+    office = afternoon.set_up(["daf", "volvo"])
+    ids = [add_job(office), add_job(office)]
+    for id in ids {
+      expect scenes.book(office, id, tomorrow, "volvo").status() == 200
+    }
+
+    volvo = office.get("/tankers").json_at("tankers.volvo")
+    resting = volvo.replace(`"days_off":[]`, "\"days_off\":[\"{tomorrow}\"]")
+    if each(true, false) {
+      expect scenes.hand_over(office, tomorrow).json_at("put_off") == "[]"
+      expect office.put("/tankers/volvo", resting).json_at("put_off") == "[]"
+      expect timetable(office.get("/days/{tomorrow}/daf"), ids)
+        == "A 08:30, B 09:00, ennis 09:50, home 10:20"
+    } else {
+      expect office.put("/tankers/volvo", resting).json_at("put_off") == json.encode(ids)
+      refusal = scenes.hand_over(office, tomorrow)
+      expect refusal.status() == 409 and refusal.text_at("error") == "no_jobs"
+    }
+  })
+}
+
+test "a booking doesn't move another tanker's unloading, so the order of bookings matters"
+    with scenarios {
+  with_server(() => {
+    office = afternoon.set_up(["daf", "volvo"], 4000)
+    _ = put_plant(office, "gort", 4000, closes: "12:00")
+    put_road(office, "gort", "ennis", 15)
+    (a, b) = (add_job(office), add_job(office))
+    if each(true, false) {
+      expect scenes.book(office, a, tomorrow, "volvo").status() == 200
+      expect scenes.outline(office.get("/days/{tomorrow}/volvo")) == "inagh:4000 ennis:0"
+      expect scenes.promise(office, b, "13:00-14:00", tomorrow, "daf").text_at("error") == "no_fit"
+    } else {
+      expect scenes.promise(office, b, "13:00-14:00", tomorrow, "daf").status() == 200
+      expect scenes.book(office, a, tomorrow, "volvo").status() == 200
+      expect timetable(office.get("/days/{tomorrow}/daf"), [a, b])
+        == "B 13:00, ennis 13:50, home 14:20"
+      expect timetable(office.get("/days/{tomorrow}/volvo"), [a, b])
+        == "A 08:30, gort 09:35, home 10:20"
+    }
+  })
+}
+
+test "a delivery to a plant that was removed is refused until it's entered again" with scenarios {
+  with_server(() => {
+    office = afternoon.set_up(["daf", "volvo"])
+    _ = put_plant(office, "gort", 12_000)
+    put_road(office, "gort", "inagh", 5)
+    _ = load(office, "volvo", 4000)
+    expect office.delete("/plants/gort").status() == 200
+    (path, delivery) = ("/days/{today}/volvo/deliveries", `{"plant":"gort","liters":4000}`)
+    expect office.post(path, delivery).status() == 400 and scenes.ledger(office) == [4000, 0, 4000]
+    _ = put_plant(office, "gort", 12_000)
+    finished = office.post(path, delivery)
+    expect finished.status() == 200
+    expect finished.text_at("status") == "finished" and finished.text_at("finish") == "14:05"
+  })
+}
+
+test "a report with an early time takes the day back to then, and can hide a late visit"
+    with scenarios {
+  with_server(() => {
+    office = afternoon.set_up(["daf", "volvo"])
+    id = add_job(office)
+    expect scenes.promise(office, id, "13:30-14:00", today, "volvo").status() == 200
+    put_road(office, "yard", "ennis", 40)
+    expect times(office, "volvo", [id]).starts_with("A 14:30+30,")
+    expect load(office, "volvo", 1000, at: "09:00").text_at("start") == "09:00"
+    expect times(office, "volvo", [id]) == "A 13:30, ennis 14:20, home 15:20"
+    expect office.get("/jobs?late=true").json_at("jobs") == "[]"
+  })
+}
+
+test "a job that a withdrawal gives back can displace others whose stops can't be made"
+    with scenarios {
+  with_server(() => {
+    office = afternoon.set_up(["daf", "volvo"])
+    _ = afternoon.put_tanker(office, "volvo", until: "16:00")
+    skipped = book(office, "volvo", 1000)
+    expect scenes.skip(office, skipped, "{today}/volvo").status() == 200
+    later = List.filled_by(3, _ => book(office, "volvo", 1000))
+    expect times(office, "volvo", later).starts_with("A 13:30, B 14:00, C 14:30,")
+    expect scenes.withdraw(office, 1, "{today}/volvo").status() == 200
+    expect times(office, "volvo", [skipped, later[0]])
+      == "A 14:00, B 14:30, ennis 15:20, home 15:50"
+    expect put_off(office) == later[1..]
+  })
+}
+
+test "a misspelled name in a query is ignored" with scenarios {
+  with_server(() => {
+    office = afternoon.set_up(["daf", "volvo"])
+    path = "/jobs/{add_job(office)}/offers?from={tomorrow}&to={tomorrow}"
+    expect office.get("{path}&window_from=10:00&window_until=11:00").text_at("offers.0.begin")
+      == "10:00"
+    misspelled = office.get("{path}&window_form=10:00&window_till=11:00")
+    expect misspelled.body == office.get(path).body
+    expect misspelled.text_at("offers.0.begin") == "08:30"
+  })
+}
