@@ -5,14 +5,15 @@ import time { Date }
 import server/http { Request, Response, Staff }
 import server/verbs { Verbs }
 import ./current
-import ./hours { clock_text, ClockTime, ClockWindow, Now }
+import ./hours { clock_text, ClockTime, ClockWindow }
 import ./invariants { day_of, is_valid, may_adopt }
 import ./lateness
+import ./moves
 import ./plan { Plan, Problem, Stop }
-import ./revisions
 import ./rounds
 import ./schedule { Planner }
 import ./search
+import ./settling
 import ./state { Day, DayKey, Details, Promise, State, Tanker, max_jobs_in_a_day }
 import ./units { Name }
 
@@ -161,7 +162,7 @@ fn list_offers(_: Staff<Text>, request: Request, id: Str, span: Span) -> OfferLi
     job = state.unfinished_job(id)
 
     // allow(lost-edit): a booked job is priced as a move would be, but stays where it is.
-    revisions.begin_move(edit planner, edit state, id)
+    moves.begin_move(edit planner, edit state, id)
 
     var suitable = List<Text>(), unsuitable = Map<Text, Obstacle>()
     for name, tanker in state.tankers.all().to_map() {
@@ -195,7 +196,7 @@ fn book(office: Staff<Text>, request: Request, id: Str, booking: Booking) -> Res
     var planner = Planner(state, now)
     _ = state.unfinished_job(id)
     before = copy state
-    revisions.begin_move(edit planner, edit state, id)
+    moves.begin_move(edit planner, edit state, id)
     if booking.date < planner.now.date { fail error.conflict("that day has passed", code: "past") }
     var tankers = state.tankers.all().keys()
     if booking.tanker is some(name) {
@@ -238,7 +239,7 @@ fn book_cheapest(
   accept(edit state, id, found)
 
   // A load that's aboard comes before this job too.
-  if date == planner.now.date and revisions.empty_stuck(edit planner, edit state).has(id) {
+  if date == planner.now.date and settling.empty_stuck(edit planner, edit state).has(id) {
     return none
   }
 
@@ -270,7 +271,7 @@ fn unbook(office: Staff<Text>, request: Request, id: Str) -> Response {
   current.write(request, office, (state, _, now) => {
     var planner = Planner(state, now)
     _ = state.unfinished_job(id)
-    revisions.unbook(edit planner, edit state, id)
+    moves.unbook(edit planner, edit state, id)
     http.empty(204)
   })
 }

@@ -5,9 +5,11 @@ import server/http { Request, Response }
 import server/saved_state { Author, Tx }
 import ./hours { Now }
 import ./invariants { breaks_nothing }
+import ./overnight
 import ./revisions
 import ./rounds
 import ./schedule { Planner }
+import ./settling
 import ./state { database, Day, DayKey, State }
 
 pub fn read<T: Copy + Owned>(
@@ -19,7 +21,7 @@ pub fn read<T: Copy + Owned>(
     var state = copy saved
 
     // allow(lost-edit): the next write for today works this out again, and saves it.
-    revisions.carry_over(edit state, now.date)
+    overnight.carry_over(edit state, now.date)
     show(state, now)
   })
 }
@@ -32,7 +34,7 @@ pub fn write(
   database.write(request, by, (state, tx) => {
     now = Now.at(tx.now)
     saved = copy state
-    revisions.carry_over(edit state, now.date)
+    overnight.carry_over(edit state, now.date)
     shown = copy state
     reply = change(edit state, edit tx, now)
     leave_today_unsaved(edit state, saved, shown, now)
@@ -46,7 +48,7 @@ pub fn write(
 fn leave_today_unsaved(edit state: State, saved: State, shown: State, now: Now) {
   claim breaks_nothing(old state, state)
 
-  if revisions.stale_days(saved, now.date).is_empty() or not state.has_same_plans(shown, now.date) {
+  if overnight.stale_days(saved, now.date).is_empty() or not state.has_same_plans(shown, now.date) {
     return
   }
 
@@ -57,11 +59,11 @@ fn leave_today_unsaved(edit state: State, saved: State, shown: State, now: Now) 
   var next = copy restored
 
   // allow(lost-edit): the store would refuse a stuck day that the change has made a way out for.
-  _ = revisions.empty_stuck(edit planner, edit next)
+  _ = settling.empty_stuck(edit planner, edit next)
   if not next.has_same_plans(restored, now.date) { return }
 
   // allow(lost-edit): this is only to see what the next request would show.
-  revisions.carry_over(edit next, now.date)
+  overnight.carry_over(edit next, now.date)
   if next.has_same_plans(state, now.date) { state = restored }
 }
 

@@ -4,7 +4,7 @@ import json { Json }
 import server/http { Request, Response, Staff }
 import server/verbs { Verbs }
 import ./current
-import ./revisions
+import ./mending
 import ./state { database, Plant, Tanker }
 import ./units { Name, max_plants }
 
@@ -37,7 +37,7 @@ fn put_tanker(office: Staff<Text>, request: Request, name: Name, tanker: Tanker)
     }
 
     state.tankers.put(name, tanker)
-    revisions.mend_and_respond(edit state, now)
+    http.json_of(200, mending.mend_upcoming(edit state, now))
   })
 }
 
@@ -53,7 +53,7 @@ fn put_plant(office: Staff<Text>, request: Request, name: Name, plant: Plant) ->
 
     // The store's rules would refuse this too, but only after a search that has no room for it.
     if state.plants.size() > max_plants { fail error.conflict("there are too many plants") }
-    revisions.mend_and_respond(edit state, now)
+    http.json_of(200, mending.mend_upcoming(edit state, now))
   })
 }
 
@@ -61,6 +61,6 @@ fn remove_plant(office: Staff<Text>, request: Request, name: Name) -> Response {
   current.write(request, office, (state, _, now) => {
     _ = error.found(state.plants.get(name))
     state.plants.remove(name)
-    revisions.mend_and_respond(edit state, now)
+    http.json_of(200, mending.mend_upcoming(edit state, now))
   })
 }

@@ -11,10 +11,13 @@ import ./invariants {
   keeps_windows, only_puts_off,
 }
 import ./lateness
+import ./mending { Outcome }
+import ./moves
 import ./plan { Plan }
-import ./revisions { Outcome }
+import ./revisions
 import ./rounds
 import ./schedule { Planner }
+import ./settling
 import ./state { Day, DayKey, State, max_jobs_in_a_day }
 import ./units { Name }
 
@@ -71,9 +74,9 @@ fn hand_over(edit state: State, now: Now, from: DayKey, to: DayKey) -> Outcome {
 
   put_off.append(
     if to.date == now.date {
-      revisions.retry_stuck(edit planner, edit state)
+      settling.retry_stuck(edit planner, edit state)
     } else {
-      revisions.settle(edit state, to)
+      settling.settle(edit state, to)
     }
   )
 
@@ -103,7 +106,7 @@ fn clear_day(edit planner: Planner, edit state: State, key: DayKey) {
     state.remember_day(id, planner.now.date)
   }
 
-  revisions.plan_the_rest(edit planner, edit state, key, day.plan)
+  moves.plan_the_rest(edit planner, edit state, key, day.plan)
 }
 
 // Books the jobs on the spare's day, which then needs a plan. Returns those that it puts off
@@ -164,7 +167,7 @@ fn follow_sheet(
 
   // Being less late takes no allowance that a whole load needs.
   var put_off = List<Text>()
-  if key.date == planner.now.date { put_off = revisions.empty_stuck(edit planner, edit state) }
+  if key.date == planner.now.date { put_off = settling.empty_stuck(edit planner, edit state) }
   revisions.replan(edit planner, edit state, key, state.day(key))
   put_off
 }

@@ -5,6 +5,7 @@ import server/scenarios { Reply, TestClient, move_clock }
 import ./hours { ClockTime, Hours }
 import ./scenes { and_field, collect, deliver, ennis, timetable, volvo, window_json, with_server }
 import ./state { Details, Job, Plant, Tanker }
+import ./mending
 
 const yesterday = "2027-03-01"
 const today = "2027-03-02"
@@ -316,7 +317,7 @@ test "a day that's over its quota has its last jobs put off" {
   for id in jobs { state.jobs.put(id, Job { details, status: :booked(from) }) }
   state.put_day(from, Day { jobs })
   now = Now { date, minute: 0 }
-  expect revisions.mend_upcoming(edit state, now).put_off.is_empty()
+  expect mending.mend_upcoming(edit state, now).put_off.is_empty()
   expect hand_over(edit state, now, from, to).put_off == jobs[30..]
   expect state.day(to).plan?.jobs() == jobs[..30]
 }

@@ -2,15 +2,16 @@
 import error
 import format
 import json { Json }
-import server/http { Created, Reply, Request, Response, Staff }
+import server/http { Created, Request, Response, Staff }
 import server/verbs { Verbs }
 import ./current
 import ./hours { ClockWindow, Now }
 import ./invariants { is_valid }
 import ./lateness
-import ./revisions { Outcome }
+import ./mending { Outcome }
+import ./moves
 import ./schedule { Planner }
-import ./state { DayKey, Details, Job, Line, Notes, Stage, State, Status }
+import ./state { DayKey, Details, Job, Line, Notes, Stage, State }
 import ./travel { TravelTimes }
 import ./units { Centimeters, Minutes, Name, SomeLiters }
 
@@ -71,7 +72,7 @@ fn save(edit state: State, now: Now, id: Str, form: JobForm) -> Saved {
   travel.set_times(edit state, form.place, form.travel_minutes)
   may_change_plans = job.status is :booked(_) or not form.travel_minutes.is_empty()
   outcome = if may_change_plans {
-    revisions.mend_upcoming(edit state, now)
+    mending.mend_upcoming(edit state, now)
   } else {
     Outcome { put_off: [], late: [] }
   }
@@ -131,7 +132,7 @@ fn cancel_job(office: Staff<Text>, request: Request, id: Str) -> Response {
   current.write(request, office, (state, _, now) => {
     var planner = Planner(state, now)
     _ = state.unfinished_job(id)
-    revisions.unbook(edit planner, edit state, id)
+    moves.unbook(edit planner, edit state, id)
     state.remove_job(id)
     http.empty(204)
   })

@@ -1,13 +1,67 @@
-// Finds room at the plants for a load that's aboard, supposing that the other tankers give up their
-// visits. Each of those still has its own load to get rid of, and whether they all can mustn't
-// depend on the order in which they're asked.
+// Makes room at the plants for a load that's aboard, by having the other tankers give up visits.
+// Each of those still has its own load to get rid of, and whether they all can mustn't depend on
+// the order in which they're asked.
 import time { Date }
-import ./invariants { day_of, is_revision, is_stored }
+import ./invariants { day_of, is_revision, is_stored, may_adopt, only_puts_off }
 import ./plan { Plan, Problem }
+import ./revisions
 import ./schedule { Planner }
 import ./search
 import ./shares { Route }
 import ./state { Day, DayKey, State }
+
+// A load that's already aboard has more right to an allowance than a tank that's still in the
+// ground. So the other tankers give way, if that lets this one get rid of its load. Returns its
+// plan for that.
+pub fn make_room(edit planner: Planner, edit state: State, key: DayKey, day: Day) -> Plan? {
+  proved require is_stored(state, key, day)
+  claim is_revision(old state, state)
+  claim is_stored(state, key, day)
+  claim only_puts_off(old state, state, [])
+
+  var waiting = copy state, displaced = List<(DayKey, Plan?)>()
+  waiting.set_plan(key, none)
+  bare = without_visits(edit planner, waiting, key.date)
+  var trial = try with_room_for(edit planner, waiting, bare, key, day)
+  others = state.days_on(key.date)
+    .filter(((other, was)) => other != key and trial.day(other).plan != was.plan)
+
+  // The plans that aren't in the way go back first, and take no more than they had.
+  for (other, was) in others {
+    if not revisions.keep_liters(edit planner, edit trial, other, was.plan) {
+      displaced.push((other, was.plan))
+    }
+  }
+
+  for (other, _) in revisions.keep_each(edit planner, edit trial, displaced) {
+    invariant is_revision(state, trial) and only_puts_off(state, trial, [])
+    invariant is_stored(trial, key, day)
+
+    (revised, found) = give_way(edit planner, trial, other)
+    revisions.adopt(edit trial, other, revised, found)
+  }
+
+  // Each unloading is again of as much as its plant will take.
+  plans = others.map(((other, _)) => (other, trial.day(other).plan))
+  _ = revisions.keep_each(edit planner, edit trial, plans)
+  state = trial
+  state.day(key).plan
+}
+
+// Plans the day from the present. If that's too late for its own load, the driver may well be on
+// the way to a plant already, so it only loses its visits.
+fn give_way(edit planner: Planner, state: State, key: DayKey) -> (Day, Plan?) {
+  claim is_stored(state, key, result.0)
+  claim if result.1 is some(found) { may_adopt(state, key, result.0.load, result.0.jobs, found) }
+
+  from_now = planner.as_of_now(state, key)
+  if planner.best_plan(state, key, from_now, from_now.jobs) is some(found) {
+    return (from_now, found)
+  }
+
+  day = state.day(key)
+  (day, planner.best_plan(state, key, day, []))
+}
 
 // A day that's still waiting for a plan holds no allowance, and gets its own turn.
 fn can_give_way(day: Day) -> Bool {

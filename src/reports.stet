@@ -13,12 +13,16 @@ import ./invariants {
   bookings_agree, breaks_nothing, is_on_no_other_day, is_revision, is_safe, is_valid, ledgers_agree,
   only_upsets,
 }
+import ./mending
+import ./moves
+import ./overnight
 import ./plan { Plan }
 import ./revisions
 import ./rounds
 import ./schedule { Planner }
+import ./settling
 import ./sheets
-import ./state { database, Day, DayKey, Event, Job, Report, State, Status, max_jobs_in_a_day }
+import ./state { database, Day, DayKey, Event, Job, Report, State, max_jobs_in_a_day }
 import ./units { Liters, Name, SomeLiters }
 
 const max_reports_in_a_day = 200
@@ -83,7 +87,7 @@ fn change_day(
   database.write(request, caller, (state, tx) => {
     access.permit(state, caller, key.tanker)
     now = Now.at(tx.now)
-    if key.date == now.date { revisions.carry_over(edit state, now.date) }
+    if key.date == now.date { overnight.carry_over(edit state, now.date) }
     change(edit state, now)
     http.json_of(200, sheets.sheet(state, now, key, caller))
   })
@@ -115,7 +119,7 @@ fn record(edit state: State, now: Now, key: DayKey, caller: Caller, event: Event
   if event.job() is some(id) and not state.job(id).is_open_on(key) {
     var planner = Planner(state, now)
     was_booked_today = state.job(id).status is :booked(other) and other.date == now.date
-    revisions.take_off_day(edit planner, edit state, id)
+    moves.take_off_day(edit planner, edit state, id)
   }
 
   add_report(edit state, now, key, event, place, left_at)
@@ -123,8 +127,8 @@ fn record(edit state: State, now: Now, key: DayKey, caller: Caller, event: Event
   // A late report leaves today's loads to the next request, unless a stuck one may gain by it.
   if key.date < now.date and was_booked_today and not state.stuck_on(now.date).is_empty() {
     var planner = Planner(state, now)
-    revisions.carry_over(edit state, now.date)
-    _ = revisions.retry_stuck(edit planner, edit state)
+    overnight.carry_over(edit state, now.date)
+    _ = settling.retry_stuck(edit planner, edit state)
   }
 }
 
@@ -221,7 +225,7 @@ fn withdraw(edit state: State, now: Now, key: DayKey, caller: Caller, number: In
   revisions.replan(edit planner, edit state, key, Day { ..state.day(key), plan: fallback })
 
   // This is settled at once, so that a job that doesn't fit now can't displace another later on.
-  if key.date == now.date { _ = revisions.settle(edit state, key) }
+  if key.date == now.date { _ = settling.settle(edit state, key) }
   revise_the_rest(edit planner, edit state, key, day.plan)
 }
 
@@ -337,7 +341,7 @@ fn revise_the_rest(edit planner: Planner, edit state: State, key: DayKey, earlie
   }
 
   others = state.days_on(key.date).map(((other, _)) => other).filter(other => other != key)
-  _ = revisions.mend(edit planner, edit state, others)
+  _ = mending.mend(edit planner, edit state, others)
 }
 
 data LedgerView { collected_liters: Int, delivered_liters: Int, aboard_liters: Int }

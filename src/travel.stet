@@ -4,7 +4,7 @@ import json { Json }
 import server/http { Request, Response, Staff }
 import server/verbs { Verbs }
 import ./current
-import ./revisions
+import ./mending
 import ./state { database, State }
 import ./units { Minutes, Name }
 
@@ -35,7 +35,7 @@ data TravelForm is Json { travel_minutes: TravelTimes }
 fn change_times(office: Staff<Text>, request: Request, name: Name, form: TravelForm) -> Response {
   current.write(request, office, (state, _, now) => {
     set_times(edit state, name, form.travel_minutes)
-    revisions.mend_and_respond(edit state, now)
+    http.json_of(200, mending.mend_upcoming(edit state, now))
   })
 }
 

@@ -1,0 +1,101 @@
+// Mends the plans when the facts under them change. A job that no longer fits is put off, which
+// gives it back to the office.
+import json { Json }
+import ./hours { Now }
+import ./invariants { is_revision, is_safe }
+import ./lateness
+import ./plan { Plan }
+import ./revisions
+import ./rounds
+import ./schedule { Planner }
+import ./search
+import ./settling
+import ./state { Day, DayKey, State }
+
+// The reply to a change of the facts. `late` has the jobs whose late minutes grew, by date, tanker
+// and order of visit.
+pub data Outcome is Json { put_off: List<Text>, late: List<Text> }
+
+// For after a change to a tanker, a plant or a travel time.
+pub fn mend_upcoming(edit state: State, now: Now) -> Outcome {
+  claim is_revision(old state, state)
+  claim every key: DayKey { key.date < now.date or is_safe(state, key) }
+
+  var planner = Planner(state, now)
+  before = copy state
+  keys = state.days_from(now.date)
+  put_off = mend(edit planner, edit state, keys)
+  Outcome { put_off, late: keys.flat_map(key => lateness.grown(before, state, key)) }
+}
+
+// A plan whose tasks can still be done keeps them, since its driver may have seen it, unless that
+// would make a visit later for its window.
+pub fn mend(edit planner: Planner, edit state: State, keys: [DayKey]) -> List<Text> {
+  claim is_revision(old state, state)
+  claim every key in keys { is_safe(state, key) }
+
+  // The plans that fail are all set aside first, so that none holds an allowance that it can't use.
+  before = copy state
+  var set_aside = List<(DayKey, Plan?)>(), put_off = List<Text>()
+  for done, key in keys {
+    invariant every mended in keys[..done] { is_safe(state, mended) }
+
+    day = state.day(key)
+    if day.is_stuck() {
+      rounds.keep_share(edit planner, edit state, key, day.plan)
+    } else if not revisions.keep_tasks(edit planner, edit state, key, day.plan) {
+      state.set_plan(key, none)
+      set_aside.push((key, day.plan))
+    }
+
+    if state.day(key).plan != day.plan { stay_home(edit planner, edit state, key) }
+  }
+
+  if not set_aside.is_empty() { mark_upset_days(edit planner, before) }
+
+  // A cut falls on the stuck tankers' shares first.
+  state = rounds.left_out(state, planner.now.date)
+  failed = revisions.keep_each(edit planner, edit state, set_aside)
+  rounds.give_back(edit planner, edit state, before, planner.now.date)
+  for (key, earlier) in failed {
+    day = Day { ..planner.as_of_now(state, key), plan: earlier }
+    revisions.replan(edit planner, edit state, key, day)
+  }
+
+  slipped = keys.filter(key => {
+    not failed.any(((other, _)) => other == key)
+      and not lateness.grown(before, state, key).is_empty()
+  })
+
+  // These go last, so that being less late takes no allowance that a job or a whole load needs.
+  if not slipped.is_empty() {
+    put_off.append(settling.empty_stuck(edit planner, edit state))
+  }
+
+  for key in slipped {
+    invariant every mended in keys { is_safe(state, mended) }
+
+    revisions.replan(edit planner, edit state, key, state.day(key))
+  }
+
+  put_off.append(settling.retry_stuck(edit planner, edit state))
+  put_off + settling.settle_each(edit state, failed.map(((key, _)) => key) + slipped)
+}
+
+// New roads can't change when a tanker got home, so one that has is planned from then on.
+fn stay_home(edit planner: Planner, edit state: State, key: DayKey) {
+  claim is_revision(old state, state)
+
+  home = planner.as_of_homecoming(state, key) else return
+  revisions.adopt(edit state, key, home, planner.best_plan(state, key, home, []))
+}
+
+// When several plans need more of an allowance than there is, they're all upset, whichever of them
+// happens to keep its stops.
+fn mark_upset_days(edit planner: Planner, state: State) {
+  for (key, day) in state.days_on(planner.now.date) {
+    if day.load == 0 or day.is_stuck() { continue }
+    problem = planner.problem(state, key, day, day.jobs)
+    if search.remainder(problem, day.jobs, day.plan) is none { planner.mark_upset(key) }
+  }
+}
