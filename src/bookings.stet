@@ -10,7 +10,6 @@ import ./invariants { day_of, is_valid, may_adopt }
 import ./lateness
 import ./moves
 import ./plan { Plan, Problem, Stop }
-import ./rounds
 import ./schedule { Planner }
 import ./search
 import ./settling
@@ -213,7 +212,7 @@ fn book(office: Staff<Text>, request: Request, id: Str, booking: Booking) -> Res
       id,
       booking.window,
     ) else fail error.conflict("the job doesn't fit on that day", code: "no_fit")
-    rounds.share_out(edit planner, edit state)
+    settling.finish_move(edit planner, edit state)
     http.json_of(200, offer)
   })
 }
@@ -239,7 +238,7 @@ fn book_cheapest(
   accept(edit state, id, found)
 
   // A load that's aboard comes before this job too.
-  if date == planner.now.date and settling.empty_stuck(edit planner, edit state).has(id) {
+  if date == planner.now.date and settling.settle(edit planner, edit state, date).has(id) {
     return none
   }
 

@@ -59,7 +59,7 @@ fn leave_today_unsaved(edit state: State, saved: State, shown: State, now: Now) 
   var next = copy restored
 
   // allow(lost-edit): the store would refuse a stuck day that the change has made a way out for.
-  _ = settling.empty_stuck(edit planner, edit next)
+  _ = settling.settle(edit planner, edit next, now.date)
   if not next.has_same_plans(restored, now.date) { return }
 
   // allow(lost-edit): this is only to see what the next request would show.

@@ -72,14 +72,7 @@ fn hand_over(edit state: State, now: Now, from: DayKey, to: DayKey) -> Outcome {
     put_off.append(follow_sheet(edit planner, edit state, to, sheet.plan, was_late))
   }
 
-  put_off.append(
-    if to.date == now.date {
-      settling.retry_stuck(edit planner, edit state)
-    } else {
-      settling.settle(edit state, to)
-    }
-  )
-
+  put_off.append(settling.finish(edit planner, edit state, to.date))
   late = state.days_on(to.date).flat_map(((key, _)) => {
     if key == to { return lateness.beyond(was_late, state, key) }
     lateness.grown(before, state, key)
@@ -147,7 +140,7 @@ fn can_end_empty(edit planner: Planner, state: State, key: DayKey) -> Bool {
 }
 
 // Gives the spare the stops of `sheet`, unless they can't be made or would make a visit later.
-// Returns the jobs that were put off, but leaves the spare's day to be settled.
+// Returns the jobs that were put off, but leaves the change to be finished.
 fn follow_sheet(
   edit planner: Planner,
   edit state: State,
@@ -166,8 +159,7 @@ fn follow_sheet(
   if lateness.beyond(was_late, state, key).is_empty() { return [] }
 
   // Being less late takes no allowance that a whole load needs.
-  var put_off = List<Text>()
-  if key.date == planner.now.date { put_off = settling.empty_stuck(edit planner, edit state) }
+  put_off = settling.settle(edit planner, edit state, key.date)
   revisions.replan(edit planner, edit state, key, state.day(key))
   put_off
 }

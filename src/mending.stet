@@ -29,13 +29,13 @@ pub fn mend_upcoming(edit state: State, now: Now) -> Outcome {
 }
 
 // A plan whose tasks can still be done keeps them, since its driver may have seen it, unless that
-// would make a visit later for its window.
+// would make a visit later for its window. This finishes the change, for today as well as `keys`.
 pub fn mend(edit planner: Planner, edit state: State, keys: [DayKey]) -> List<Text> {
   claim is_revision(old state, state)
   claim every key in keys { is_safe(state, key) }
 
   // The plans that fail are all set aside first, so that none holds an allowance that it can't use.
-  before = copy state
+  (before, today) = (copy state, planner.now.date)
   var set_aside = List<(DayKey, Plan?)>(), put_off = List<Text>()
   for done, key in keys {
     invariant every mended in keys[..done] { is_safe(state, mended) }
@@ -54,9 +54,9 @@ pub fn mend(edit planner: Planner, edit state: State, keys: [DayKey]) -> List<Te
   if not set_aside.is_empty() { mark_upset_days(edit planner, before) }
 
   // A cut falls on the stuck tankers' shares first.
-  state = rounds.left_out(state, planner.now.date)
+  state = rounds.left_out(state, today)
   failed = revisions.keep_each(edit planner, edit state, set_aside)
-  rounds.give_back(edit planner, edit state, before, planner.now.date)
+  rounds.give_back(edit planner, edit state, before, today)
   for (key, earlier) in failed {
     day = Day { ..planner.as_of_now(state, key), plan: earlier }
     revisions.replan(edit planner, edit state, key, day)
@@ -69,7 +69,7 @@ pub fn mend(edit planner: Planner, edit state: State, keys: [DayKey]) -> List<Te
 
   // These go last, so that being less late takes no allowance that a job or a whole load needs.
   if not slipped.is_empty() {
-    put_off.append(settling.empty_stuck(edit planner, edit state))
+    put_off.append(settling.settle(edit planner, edit state, today))
   }
 
   for key in slipped {
@@ -78,8 +78,15 @@ pub fn mend(edit planner: Planner, edit state: State, keys: [DayKey]) -> List<Te
     revisions.replan(edit planner, edit state, key, state.day(key))
   }
 
-  put_off.append(settling.retry_stuck(edit planner, edit state))
-  put_off + settling.settle_each(edit state, failed.map(((key, _)) => key) + slipped)
+  // A day that only slipped can keep its stops, so it has left no job out.
+  for date in Set.of([today] + failed.map(((key, _)) => key.date)) {
+    invariant is_revision(old state, state)
+    invariant every mended in keys { is_safe(state, mended) }
+
+    put_off.append(settling.finish(edit planner, edit state, date))
+  }
+
+  put_off
 }
 
 // New roads can't change when a tanker got home, so one that has is planned from then on.

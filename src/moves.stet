@@ -2,7 +2,6 @@
 import ./invariants { bookings_agree, is_on_no_day, is_revision, keeps_windows }
 import ./plan { Plan }
 import ./revisions
-import ./rounds
 import ./schedule { Planner }
 import ./settling
 import ./state { Day, DayKey, State }
@@ -13,18 +12,20 @@ pub fn unbook(edit planner: Planner, edit state: State, id: Str) {
 
   begin_move(edit planner, edit state, id)
   state.set_promise(id, none)
-  rounds.share_out(edit planner, edit state)
+  settling.finish_move(edit planner, edit state)
 }
 
 // Unbooks a job, but keeps its promise, and keeps its allowance from the stuck tankers' rounds,
-// since it may need them again.
+// since it may need them again. The move ends with `settling.finish_move`.
 pub fn begin_move(edit planner: Planner, edit state: State, id: Str) {
   claim is_revision(old state, state)
   claim if bookings_agree(old state) { is_on_no_day(state, id) }
 
   was_booked = state.job(id).status is :booked(_)
   take_off_day(edit planner, edit state, id)
-  if was_booked { _ = settling.empty_stuck(edit planner, edit state) }
+  if was_booked {
+    _ = settling.settle(edit planner, edit state, planner.now.date)
+  }
 }
 
 // Takes a job off the day that it's booked on or was put off from, if there is one. The allowance
@@ -66,7 +67,5 @@ pub fn plan_the_rest(edit planner: Planner, edit state: State, key: DayKey, earl
     plan: earlier,
   })
 
-  if key.date >= planner.now.date {
-    _ = settling.settle_each(edit state, state.keys_on(key.date))
-  }
+  _ = settling.put_off_at_once(planner, edit state, state.keys_on(key.date))
 }

@@ -66,7 +66,7 @@ fn take_up_room(edit planner: Planner, edit state: State) {
 
   today = planner.now.date
   loop {
-    _ = settling.retry_stuck(edit planner, edit state)
+    _ = settling.finish(edit planner, edit state, today)
     before = copy state
     plans = state.days_on(today).map(((key, day)) => (key, day.plan))
     _ = revisions.keep_each(edit planner, edit state, plans)

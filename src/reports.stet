@@ -128,7 +128,7 @@ fn record(edit state: State, now: Now, key: DayKey, caller: Caller, event: Event
   if key.date < now.date and was_booked_today and not state.stuck_on(now.date).is_empty() {
     var planner = Planner(state, now)
     overnight.carry_over(edit state, now.date)
-    _ = settling.retry_stuck(edit planner, edit state)
+    _ = settling.finish(edit planner, edit state, now.date)
   }
 }
 
@@ -224,8 +224,8 @@ fn withdraw(edit state: State, now: Now, key: DayKey, caller: Caller, number: In
   fallback = state.day(key).plan else day.plan
   revisions.replan(edit planner, edit state, key, Day { ..state.day(key), plan: fallback })
 
-  // This is settled at once, so that a job that doesn't fit now can't displace another later on.
-  if key.date == now.date { _ = settling.settle(edit state, key) }
+  // A job that doesn't fit now mustn't displace another later on.
+  _ = settling.put_off_at_once(planner, edit state, [key])
   revise_the_rest(edit planner, edit state, key, day.plan)
 }
 

@@ -1,7 +1,7 @@
 // Gives one day its plan, either by keeping the stops that it had or by planning it again.
 //
-// Nothing here puts a job off. One that a new plan leaves out stays on its day until that's
-// settled, since a later step may free the allowance that it needs.
+// Nothing here puts a job off. One that a new plan leaves out stays on its day until the
+// change ends, in settling.stet.
 import ./invariants { day_of, is_revision, is_safe, is_stored, may_adopt, only_puts_off }
 import ./loads
 import ./plan { Plan }

@@ -7,22 +7,6 @@ import ./schedule { Planner }
 import ./search
 import ./state { Day, DayKey, State }
 
-// Gives today's stuck tankers the allowance that's free. One that changes its round may leave a
-// share that another can use.
-pub fn share_out(edit planner: Planner, edit state: State) {
-  claim is_revision(old state, state)
-  claim only_puts_off(old state, state, [])
-
-  var may_be_more = true
-  while may_be_more {
-    may_be_more = false
-    for key in state.stuck_on(planner.now.date) {
-      day = planner.as_of_now(state, key)
-      if improve(edit planner, edit state, key, day) { may_be_more = true }
-    }
-  }
-}
-
 // The driver may be on the way to the plants of `day.plan`, so that round stands unless a new one,
 // from the time of `day`, is better. Returns true if one is.
 pub fn improve(edit planner: Planner, edit state: State, key: DayKey, day: Day) -> Bool {

@@ -1,5 +1,16 @@
-// Decides which jobs stay on a day that was planned again. These functions return the ids of the
-// jobs that they put off.
+// How a change to the plans ends. A route that has changed any of a date's plans calls `finish` for
+// that date, and needs nothing else from here. The store may refuse a change that doesn't.
+//
+// Until then, a job that a new plan leaves out stays on its day, since a later step may free the
+// allowance that it needs. Today's free allowance goes, in this order, to:
+//
+// 1. each stuck load that can now be unloaded whole
+// 2. the jobs that were left out, and those that still don't fit are put off
+// 3. the rounds of the tankers that are still stuck
+//
+// No tanker is stuck on a later date, so there the jobs that were left out are just put off. These
+// functions return the ids of the jobs that they put off.
+import time { Date }
 import ./invariants {
   bookings_agree, date_and_window, day_of, is_on_no_day, is_revision, is_stored, keeps_windows,
   only_puts_off,
@@ -11,31 +22,57 @@ import ./rounds
 import ./schedule { Planner }
 import ./state { Day, DayKey, State }
 
-// Any change to today's plans may free the allowance that a stuck load needs, so each ends with
-// this.
-pub fn retry_stuck(edit planner: Planner, edit state: State) -> List<Text> {
+pub fn finish(edit planner: Planner, edit state: State, date: Date) -> List<Text> {
   claim is_revision(old state, state)
   claim only_puts_off(old state, state, result)
 
-  put_off = empty_stuck(edit planner, edit state)
-  rounds.share_out(edit planner, edit state)
+  put_off = settle(edit planner, edit state, date)
+  if date == planner.now.date { share_out(edit planner, edit state) }
   put_off
 }
 
-// Plans each stuck load that can now be unloaded whole, and settles today's jobs.
-pub fn empty_stuck(edit planner: Planner, edit state: State) -> List<Text> {
+// `finish` without step 3, for a change that has to go on from the outcome.
+pub fn settle(edit planner: Planner, edit state: State, date: Date) -> List<Text> {
   claim is_revision(old state, state)
   claim only_puts_off(old state, state, result)
+
+  if date == planner.now.date { use_free_allowance(edit planner, edit state) }
+  put_off_at_once(planner, edit state, state.keys_on(date))
+}
+
+// Step 3 alone. It's for moving a job, which settles the days as it goes, but holds the rounds back
+// until the job has its new place.
+pub fn finish_move(edit planner: Planner, edit state: State) {
+  claim is_revision(old state, state)
+
+  share_out(edit planner, edit state)
+}
+
+// Puts off the jobs that these days' plans leave out, so that no later step gives them another try.
+// A day that has passed keeps the jobs that it missed.
+pub fn put_off_at_once(planner: Planner, edit state: State, keys: [DayKey]) -> List<Text> {
+  claim is_revision(old state, state)
+  claim only_puts_off(old state, state, result)
+
+  var put_off = List<Text>()
+  for key in keys {
+    if key.date >= planner.now.date { put_off.append(put_off_left_out(edit state, key)) }
+  }
+
+  put_off
+}
+
+fn use_free_allowance(edit planner: Planner, edit state: State) {
+  claim is_revision(old state, state)
+  claim only_puts_off(old state, state, [])
 
   loop {
     invariant is_revision(old state, state) and only_puts_off(old state, state, [])
 
     // Freeing one load may free another, since the other tankers give way to it.
     if plan_whole_loads(edit planner, edit state) { continue }
-    if not fit_left_out_jobs(edit planner, edit state) { break }
+    if not fit_left_out_jobs(edit planner, edit state) { return }
   }
-
-  settle_each(edit state, state.keys_on(planner.now.date))
 }
 
 // Returns true if a stuck day was planned again, and can now end empty.
@@ -98,19 +135,7 @@ fn kept_by(found: Plan?, jobs: [Text]) -> List<Bool> {
   jobs.map(id => visited.has(id))
 }
 
-pub fn settle_each(edit state: State, keys: [DayKey]) -> List<Text> {
-  claim is_revision(old state, state)
-  claim only_puts_off(old state, state, result)
-
-  var put_off = List<Text>()
-  for key in keys { put_off.append(settle(edit state, key)) }
-
-  put_off
-}
-
-// Puts off the jobs that the day's plan leaves out. It's not for a day that has passed, which keeps
-// the jobs that it missed.
-pub fn settle(edit state: State, key: DayKey) -> List<Text> {
+fn put_off_left_out(edit state: State, key: DayKey) -> List<Text> {
   claim is_revision(old state, state)
   claim only_puts_off(old state, state, result)
 
@@ -134,4 +159,20 @@ pub fn settle(edit state: State, key: DayKey) -> List<Text> {
   }
 
   put_off
+}
+
+// Gives today's stuck tankers the allowance that's free. One that changes its round may leave a
+// share that another can use.
+fn share_out(edit planner: Planner, edit state: State) {
+  claim is_revision(old state, state)
+  claim only_puts_off(old state, state, [])
+
+  var may_be_more = true
+  while may_be_more {
+    may_be_more = false
+    for key in state.stuck_on(planner.now.date) {
+      day = planner.as_of_now(state, key)
+      if rounds.improve(edit planner, edit state, key, day) { may_be_more = true }
+    }
+  }
 }
