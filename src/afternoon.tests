@@ -2,53 +2,31 @@
 // from 08:00 to 22:00. The plant ennis is 10 minutes from the yard, and 20 from the jobs at inagh.
 import json
 import server/scenarios { Reply, TestClient }
-import ./scenes
+import ./forms { every_day, PlantForm, TankerForm }
+import ./scenes { accepted, put_plant, put_road, put_tanker }
 
 pub const yesterday = "2027-03-01"
 pub const today = "2027-03-02"
 pub const tomorrow = "2027-03-03"
 pub const next_week = "2027-03-09"
 
-fn daily(from: Str, until: Str) -> Text {
-  "\{\"days\":[\"mon\",\"tue\",\"wed\",\"thu\",\"fri\",\"sat\",\"sun\"],\"from\":\"{from}\",\"until\":\"{until}\"}"
+pub fn daily_tanker(from: Str = "08:00", until: Str = "22:00") -> TankerForm {
+  TankerForm { days: every_day, from, until }
+}
+
+pub fn daily_plant(liters: Int, until: Str = "22:00") -> PlantForm {
+  PlantForm { daily_liters: liters, days: every_day, until }
 }
 
 // Returns the office's client. `minute` is the time of day.
 pub fn set_up(tankers: [Str], ennis_liters: Int = 12_000, minute: Int = 810) -> TestClient {
   scenarios.move_clock(15h + 1m * minute)
   office = scenes.log_in("owner")
-  for name in tankers { _ = put_tanker(office, name) }
-  _ = put_plant(office, "ennis", ennis_liters)
-  put_road(office, "yard", "ennis", 10)
-  put_road(office, "inagh", "ennis", 20)
+  for name in tankers { _ = put_tanker(office, name, daily_tanker()) }
+  _ = put_plant(office, "ennis", daily_plant(ennis_liters))
+  _ = put_road(office, "yard", "ennis", 10)
+  _ = put_road(office, "inagh", "ennis", 20)
   office
-}
-
-fn accepted(take reply: Reply) -> Reply {
-  expect reply.status() == 200
-  reply
-}
-
-pub fn put_tanker(
-  office: TestClient,
-  name: Str,
-  from: Str = "08:00",
-  until: Str = "22:00",
-) -> Reply {
-  form = `{"capacity_liters":9000,"min_lane_cm":300,"yard":"yard"}`
-  accepted(office.put("/tankers/{name}", scenes.and_field(form, "\"shift\":{daily(from, until)}")))
-}
-
-// The plant is at the place of its name.
-pub fn put_plant(office: TestClient, name: Str, liters: Int, closes: Str = "22:00") -> Reply {
-  form = json.object().put("place", name).put("daily_liters", liters).put("unload_minutes", 20)
-  hours = "\"hours\":[{daily("08:00", closes)}]"
-  accepted(office.put("/plants/{name}", scenes.and_field(form.finish(), hours)))
-}
-
-pub fn put_road(office: TestClient, from: Str, to: Str, minutes: Int) {
-  body = json.object().object("travel_minutes", json.object().put(to, minutes))
-  _ = accepted(office.patch("/travel/{from}", body.finish()))
 }
 
 // Returns the job's id.

@@ -1,6 +1,7 @@
 import tasks
 import server/scenarios
-import ./scenes { add_job, ennis, monday, set_up, tuesday, volvo, with_server }
+import ./forms { PlantForm, TankerForm }
+import ./scenes { add_job, monday, put_plant, put_tanker, set_up, tuesday, with_server }
 
 test "a booking says what it adds to the day" with scenarios {
   with_server(() => {
@@ -33,7 +34,7 @@ test "a narrow lane gets the small tanker" with scenarios {
     office = set_up()
     id = add_job(office, "a", 4000, lane_cm: 299)
     expect scenes.book(office, id, tuesday).text_at("error") == "no_fit"
-    expect office.put("/tankers/wee", volvo.replace(":300", ":299")).status() == 200
+    _ = put_tanker(office, "wee", TankerForm { min_lane_cm: 299 })
     expect scenes.book(office, id, tuesday, "volvo").text_at("error") == "no_fit"
     expect scenes.book(office, id, tuesday).text_at("tanker") == "wee"
   })
@@ -42,8 +43,8 @@ test "a narrow lane gets the small tanker" with scenarios {
 test "when two tankers want the last of an allowance at once, only one gets it" with scenarios {
   with_server(() => {
     office = set_up()
-    expect office.put("/tankers/wee", volvo).status() == 200
-    expect office.put("/plants/ennis", ennis.replace("30000", "7999")).status() == 200
+    _ = put_tanker(office, "wee")
+    _ = put_plant(office, "ennis", PlantForm { daily_liters: 7999 })
     ids = [add_job(office, "a", 4000), add_job(office, "b", 4000)]
     tankers = ["volvo", "wee"]
     statuses = simulate(only: [], () => {

@@ -1,5 +1,8 @@
 import server/scenarios { TestClient, day, wait }
-import ./scenes { book_at, collect, deliver, monday, outline, set_up, tuesday, with_server }
+import ./forms { PlantForm }
+import ./scenes {
+  book_at, collect, deliver, monday, outline, put_plant, set_up, tuesday, with_server,
+}
 
 // Monday ends with 8,000 liters aboard, and Tuesday has one job.
 fn leave_a_load(office: TestClient) -> Text {
@@ -33,7 +36,7 @@ test "a delivery that's reported the next morning takes the load out of that day
     office = set_up()
 
     // With the load aboard, the plant couldn't take Tuesday's job as well.
-    _ = office.put("/plants/ennis", scenes.ennis.replace("30000", "8000"))
+    _ = put_plant(office, "ennis", PlantForm { daily_liters: 8000 })
     _ = leave_a_load(office)
     expect outline(office.get("/days/{tuesday}/volvo")) == "ennis:0"
     expect deliver(office, 8000).text_at("field") == "at"

@@ -1,22 +1,23 @@
 import server/scenarios { anonymous }
-import ./scenes { and_field, ennis, log_in, volvo, with_server }
+import ./forms { PlantForm, TankerForm }
+import ./scenes { log_in, with_server }
 
 test "the office enters a tanker, and a stranger can't" with scenarios {
   with_server(() => {
     office = log_in("owner")
-    expect office.put("/tankers/volvo", volvo).status() == 200
+    _ = scenes.put_tanker(office, "volvo")
     expect office.get("/tankers").int_at("tankers.volvo.capacity_liters") == 9000
-    expect office.put("/tankers/volvo", volvo.replace("9000", "0")).status() == 400
-    expect office.put("/tankers/volvo", volvo.replace("17:00", "07:00")).status() == 400
-    expect office.put("/tankers/volvo", and_field(volvo, `"driver":"nobody"`)).status() == 400
-    expect anonymous().put("/tankers/volvo", volvo).status() == 401
+    expect office.put("/tankers/volvo", TankerForm { capacity_liters: 0 }.body()).status() == 400
+    expect office.put("/tankers/volvo", TankerForm { until: "07:00" }.body()).status() == 400
+    expect office.put("/tankers/volvo", TankerForm { driver: "nobody" }.body()).status() == 400
+    expect anonymous().put("/tankers/volvo", TankerForm {}.body()).status() == 401
   })
 }
 
 test "the office enters and removes a plant" with scenarios {
   with_server(() => {
     office = log_in("owner")
-    expect office.put("/plants/ennis", ennis).status() == 200
+    _ = scenes.put_plant(office, "ennis")
     expect office.get("/plants").text_at("plants.ennis.hours.0.until") == "16:00"
     expect office.delete("/plants/ennis").status() == 200
     expect office.delete("/plants/ennis").status() == 404
@@ -26,10 +27,11 @@ test "the office enters and removes a plant" with scenarios {
 test "tankers and plants have quotas" with scenarios {
   with_server(() => {
     office = log_in("owner")
-    for i in 0..50 { expect office.put("/tankers/t{i}", volvo).status() == 200 }
-    expect office.put("/tankers/one-more", volvo).status() == 409
-    for i in 0..12 { expect office.put("/plants/p{i}", ennis).status() == 200 }
-    expect office.put("/plants/one-more", ennis).status() == 409
+    for i in 0..50 { _ = scenes.put_tanker(office, "t{i}") }
+    expect office.put("/tankers/one-more", TankerForm {}.body()).status() == 409
+    form = PlantForm { place: "ennis" }
+    for i in 0..12 { _ = scenes.put_plant(office, "p{i}", form) }
+    expect office.put("/plants/one-more", form.body("one-more")).status() == 409
   })
 }
 
@@ -37,9 +39,9 @@ test "one plant too many is refused before any day is planned with it" with scen
   with_server(() => {
     office = scenes.set_up()
     _ = scenes.collect(office, scenes.book_at(office, scenes.monday, ["a"])[0], 4000)
-    closed = and_field(ennis, `"closed_on":["2027-03-01"]`)
-    expect office.put("/plants/ennis", closed).status() == 200
-    for i in 0..11 { expect office.put("/plants/p{i}", closed).status() == 200 }
-    expect office.put("/plants/one-more", closed).status() == 409
+    closed = PlantForm { place: "ennis", closed_on: [scenes.monday] }
+    _ = scenes.put_plant(office, "ennis", closed)
+    for i in 0..11 { _ = scenes.put_plant(office, "p{i}", closed) }
+    expect office.put("/plants/one-more", closed.body("one-more")).status() == 409
   })
 }

@@ -3,16 +3,16 @@
 import json
 import random
 import server/scenarios { TestClient }
-import ./afternoon { book, load, put_off, put_plant, put_road, sheet, times, today }
-import ./scenes { collect, outline, with_server, withdraw }
+import ./afternoon { book, daily_plant, daily_tanker, load, put_off, sheet, times, today }
+import ./scenes { collect, outline, put_plant, put_road, put_tanker, with_server, withdraw }
 
 const volvo_today = "2027-03-02/volvo"
 
 // The volvo has a job of 3,000 liters, and the daf's load of 5,000 needs gort as well as ennis.
 fn share_two_plants() -> (TestClient, Text) {
   office = afternoon.set_up(["daf", "volvo"], 6000)
-  _ = put_plant(office, "gort", 2000, closes: "15:10")
-  put_road(office, "gort", "ennis", 15)
+  _ = put_plant(office, "gort", daily_plant(2000, until: "15:10"))
+  _ = put_road(office, "gort", "ennis", 15)
   id = book(office, "volvo", 3000)
   _ = load(office, "daf", 5000)
   (office, id)
@@ -44,10 +44,10 @@ test "a tanker isn't sent back to a plant that has come off its sheet" with scen
 test "the room can be passed along from one tanker to the next" with scenarios {
   with_server(() => {
     (office, id) = share_two_plants()
-    _ = put_plant(office, "gort", 4000, closes: "15:10")
-    _ = put_plant(office, "tulla", 2000, closes: "15:10")
-    put_road(office, "tulla", "gort", 30)
-    _ = afternoon.put_tanker(office, "man")
+    _ = put_plant(office, "gort", daily_plant(4000, until: "15:10"))
+    _ = put_plant(office, "tulla", daily_plant(2000, until: "15:10"))
+    _ = put_road(office, "tulla", "gort", 30)
+    _ = put_tanker(office, "man", daily_tanker())
     expect outline(load(office, "man", 4000, "gort")) == "gort:2000 tulla:0"
     before = office.get("/days/{today}").body
     _ = collect(office, id, 1500, volvo_today)
@@ -60,11 +60,11 @@ test "the room can be passed along from one tanker to the next" with scenarios {
 test "a tanker can carry part of a load past a plant that it needs again later" with scenarios {
   with_server(() => {
     office = afternoon.set_up(["daf"])
-    _ = afternoon.put_tanker(office, "volvo", until: "15:30")
+    _ = put_tanker(office, "volvo", daily_tanker(until: "15:30"))
     id = book(office, "volvo", 3000)
     _ = scenes.skip(office, id, volvo_today)
-    _ = put_plant(office, "gort", 7000, closes: "16:00")
-    put_road(office, "gort", "ennis", 60)
+    _ = put_plant(office, "gort", daily_plant(7000, until: "16:00"))
+    _ = put_road(office, "gort", "ennis", 60)
     _ = load(office, "daf", 6000, "ennis")
     for (liters, place, window) in [(4000, "gort", "14:50-14:55"), (6000, "ennis", "16:40-16:45")] {
       job = afternoon.add_job(office, liters, place)
@@ -73,7 +73,7 @@ test "a tanker can carry part of a load past a plant that it needs again later" 
 
     expect outline(sheet(office, "daf")) == "ennis:0 gort:4000 gort:0 ennis:6000 ennis:0"
     expect outline(withdraw(office, 1, volvo_today)) == "inagh:3000 ennis:0"
-    _ = afternoon.put_tanker(office, "man")
+    _ = put_tanker(office, "man", daily_tanker())
     expect outline(sheet(office, "daf")) == "ennis:3000 gort:7000 gort:0 ennis:6000 ennis:0"
   })
 }
@@ -98,8 +98,8 @@ fn outlines(office: TestClient) -> List<(Text, List<Text>)> {
 // Returns the volvo's jobs.
 fn fill_the_plants(office: TestClient, edit rng: random.Rng) -> List<Text> {
   for plant in plants {
-    _ = put_plant(office, plant, 2000 + rng.below(9) * 500, "{15 + rng.below(3)}:30")
-    if plant != "ennis" { put_road(office, plant, "ennis", 5 + rng.below(30)) }
+    _ = put_plant(office, plant, daily_plant(2000 + rng.below(9) * 500, "{15 + rng.below(3)}:30"))
+    if plant != "ennis" { _ = put_road(office, plant, "ennis", 5 + rng.below(30)) }
   }
 
   ids = List.filled_by(1 + rng.below(3), _ => afternoon.add_job(office, 1500 + rng.below(4) * 500))

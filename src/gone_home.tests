@@ -1,12 +1,13 @@
 // A tanker whose sheet is finished is at its yard from that sheet's finish on.
 import server/scenarios { TestClient, kill, start }
-import ./afternoon { add_job, book, deliver, load, put_road, sheet, times, today }
-import ./scenes { with_server }
+import ./afternoon { add_job, book, deliver, load, sheet, times, today }
+import ./forms { TankerForm }
+import ./scenes { put_road, put_tanker, with_server }
 
 // The yard is an hour from ennis, which the volvo left at 09:40.
 fn set_up(minute: Int = 13 * 60 + 30) -> TestClient {
   office = afternoon.set_up(["daf", "volvo"], minute: minute)
-  put_road(office, "yard", "ennis", 60)
+  _ = put_road(office, "yard", "ennis", 60)
   _ = load(office, "volvo", 4000, at: "09:00")
   finished = deliver(office, "volvo", 4000, "09:40")
   expect finished.text_at("status") == "finished" and finished.text_at("finish") == "10:40"
@@ -42,7 +43,7 @@ test "it's home from the very minute of its finish" with scenarios {
   (minute, begin) = each((639, "10:59"), (640, "12:00"))
   with_server(() => {
     office = set_up(minute)
-    _ = office.put("/tankers/daf", scenes.volvo.replace(":300", ":321"))
+    _ = put_tanker(office, "daf", TankerForm { min_lane_cm: 321 })
     id = add_job(office)
     expect office.get("/jobs/{id}/offers?to={today}").text_at("offers.0.begin") == begin
     expect scenes.book(office, id, today, "volvo").text_at("begin") == begin
@@ -64,7 +65,7 @@ test "later changes are timed from the yard too, until the driver reports" with 
     ids = [book(office, "volvo"), book(office, "volvo")]
     _ = office.delete("/jobs/{ids[1]}")
     expect times(office, "volvo", ids) == from_the_yard
-    put_road(office, "yard", "ennis", 70)
+    _ = put_road(office, "yard", "ennis", 70)
     before = sheet(office, "volvo")
     expect scenes.timetable(before, ids) == "A 15:00, ennis 15:50, home 17:20"
     _ = load(office, "volvo", 1000)
@@ -77,10 +78,10 @@ test "a slower road doesn't put a tanker that's home back on the road" with scen
   with_server(() => {
     office = set_up()
     finished = sheet(office, "volvo").body
-    put_road(office, "kilkee", "ennis", 60)
+    _ = put_road(office, "kilkee", "ennis", 60)
     expect sheet(office, "volvo").body == finished
-    put_road(office, "yard", "inagh", 300)
-    put_road(office, "yard", "ennis", 300)
+    _ = put_road(office, "yard", "inagh", 300)
+    _ = put_road(office, "yard", "ennis", 300)
     expect sheet(office, "volvo").text_at("finish") == "10:40"
     expect scenes.book(office, add_job(office), today, "volvo").text_at("error") == "no_fit"
   })

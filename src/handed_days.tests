@@ -4,8 +4,9 @@ import json { Json }
 import random
 import server/scenarios { Reply, TestClient }
 import ./audit
+import ./forms { PlantForm, TankerForm }
 import ./hours { clock_text }
-import ./scenes { ennis, monday, tuesday, volvo, with_server }
+import ./scenes { monday, put_plant, put_tanker, tuesday, with_server }
 
 const tankers = ["daf", "man", "volvo", "wee"]
 const places = ["ennis", "b", "c"]
@@ -76,21 +77,20 @@ fn hand_over(office: TestClient, edit rng: random.Rng, date: Str) -> Bool {
   true
 }
 
-fn put_tanker(office: TestClient, edit rng: random.Rng, name: Str) -> Reply {
-  form = volvo
-    .replace("9000", "{7000 + rng.below(3) * 1000}")
-    .replace(":300", ":{300 + rng.below(2)}")
-    .replace("08:00", clock_text(8 * 60 + rng.below(120)))
-    .replace("17:00", clock_text(12 * 60 + rng.below(300)))
-  office.put("/tankers/{name}", form)
+fn any_tanker(edit rng: random.Rng) -> TankerForm {
+  TankerForm {
+    capacity_liters: 7000 + rng.below(3) * 1000,
+    min_lane_cm: 300 + rng.below(2),
+    from: clock_text(8 * 60 + rng.below(120)),
+    until: clock_text(12 * 60 + rng.below(300)),
+  }
 }
 
-fn put_plant(office: TestClient, edit rng: random.Rng, place: Str) -> Reply {
-  form = ennis
-    .replace("ennis", place)
-    .replace("30000", "{2000 + rng.below(10) * 1000}")
-    .replace("16:00", clock_text(11 * 60 + rng.below(300)))
-  office.put("/plants/{place}", form)
+fn any_plant(edit rng: random.Rng) -> PlantForm {
+  PlantForm {
+    daily_liters: 2000 + rng.below(10) * 1000,
+    until: clock_text(11 * 60 + rng.below(300)),
+  }
 }
 
 fn act(office: TestClient, edit rng: random.Rng, date: Str, now: Int) -> Reply {
@@ -100,7 +100,7 @@ fn act(office: TestClient, edit rng: random.Rng, date: Str, now: Int) -> Reply {
   from = now + rng.below(120)
   window = "{clock_text(from)}-{clock_text(from + 20)}"
   match rng.below(10) {
-    0 => put_plant(office, edit rng, place)
+    0 => put_plant(office, place, any_plant(edit rng))
     1 => scenes.collect(office, job, rng.below(8) * 1000, day)
     2 => scenes.deliver(office, 1000 + rng.below(4) * 1000, day)
     3 => scenes.withdraw(office, office.get("/days/{day}").int_at("reports.size"), day)
@@ -115,8 +115,8 @@ test "a handover loses no job or window, and says just which were put off or mad
   var rng = random.new(u64(each(0..32))), handovers = 0, auditor = audit.Auditor()
   with_server(() => {
     office = scenes.set_up()
-    for name in tankers { expect put_tanker(office, edit rng, name).status() == 200 }
-    for place in places { expect put_plant(office, edit rng, place).status() == 200 }
+    for name in tankers { _ = put_tanker(office, name, any_tanker(edit rng)) }
+    for place in places { _ = put_plant(office, place, any_plant(edit rng)) }
     for step in 0..60 {
       (date, now) = ([monday, tuesday][rng.below(4) / 3], 9 * 60 + step * 4)
       expect act(office, edit rng, date, now).status() is 200 | 404 | 409

@@ -2,10 +2,11 @@
 // 20 minutes from the plant and 30 from the yard.
 import tasks
 import server/scenarios { Reply, TestClient, move_clock }
+import ./forms { PlantForm, TankerForm }
 import ./hours { ClockTime, Hours }
-import ./scenes { and_field, collect, deliver, ennis, timetable, volvo, window_json, with_server }
-import ./state { Details, Job, Plant, Tanker }
 import ./mending
+import ./scenes { collect, deliver, put_plant, put_tanker, timetable, window_json, with_server }
+import ./state { Details, Job, Plant, Tanker }
 
 const yesterday = "2027-03-01"
 const today = "2027-03-02"
@@ -17,11 +18,11 @@ const three_windows = ["08:00-08:30", "10:00-10:15", "10:30-11:00"]
 const three_visits = "A 08:30, ennis 09:20, B 10:00, C 10:30, ennis 11:20, home 11:50"
 
 // Returns the office's client, at 07:00 today.
-fn set_up(daf: Str = volvo) -> TestClient {
+fn set_up(daf: TankerForm = TankerForm {}) -> TestClient {
   move_clock(22h)
   office = scenes.set_up()
   expect scenes.set_allowance(office, 12_000).status() == 200
-  expect office.put("/tankers/daf", daf).status() == 200
+  _ = put_tanker(office, "daf", daf)
   office
 }
 
@@ -65,8 +66,8 @@ test "the spare keeps the sheet's plant, though another would be quicker" with s
   with_server(() => {
     office = set_up()
     ids = scenes.book_at(office, tomorrow, ["b"])
-    near = ennis.replace("ennis", "b").replace(":20,", ":10,")
-    expect office.put("/plants/near", near).status() == 200
+    near = PlantForm { place: "b", unload_minutes: 10 }
+    _ = put_plant(office, "near", near)
     expect_outcome(scenes.hand_over(office, tomorrow), put_off: [], late: [])
     expect timetable(office.get("/days/{tomorrow}/daf"), ids) == "A 08:30, ennis 09:20, home 09:50"
   })
@@ -74,7 +75,7 @@ test "the spare keeps the sheet's plant, though another would be quicker" with s
 
 test "the spare's day is planned again if a visit would be later" with scenarios {
   with_server(() => {
-    office = set_up(daf: volvo.replace("08:00", "08:20"))
+    office = set_up(daf: TankerForm { from: "08:20" })
     ids = promised(office, tomorrow, ["08:00-08:30", "10:00-10:15", "10:30-12:00"])
     expect timetable(office.get("/days/{tomorrow}/volvo"), ids) == three_visits
     expect_outcome(scenes.hand_over(office, tomorrow), put_off: [], late: ids[..1])
@@ -87,11 +88,11 @@ test "the spare's day is planned again if a visit would be later" with scenarios
 
 test "a visit that's no later than it was keeps the stops, and isn't in `late`" with scenarios {
   with_server(() => {
-    later = volvo.replace("08:00", "08:20")
+    later = TankerForm { from: "08:20" }
     office = set_up(daf: later)
     ids = promised(office, tomorrow, ["08:00-08:30"])
-    expect_outcome(office.put("/tankers/volvo", later), put_off: [], late: ids)
-    _ = office.put("/plants/near", ennis.replace("ennis", "b").replace(":20,", ":10,"))
+    expect_outcome(put_tanker(office, "volvo", later), put_off: [], late: ids)
+    _ = put_plant(office, "near", PlantForm { place: "b", unload_minutes: 10 })
     expect_outcome(scenes.hand_over(office, tomorrow), put_off: [], late: [])
     expect timetable(office.get("/days/{tomorrow}/daf"), ids)
       == "A 08:50+20, ennis 09:40, home 10:10"
@@ -100,7 +101,7 @@ test "a visit that's no later than it was keeps the stops, and isn't in `late`" 
 
 test "a job that the spare has no time for is put off from its day" with scenarios {
   with_server(() => {
-    office = set_up(daf: volvo.replace("17:00", "10:00"))
+    office = set_up(daf: TankerForm { until: "10:00" })
     ids = promised(office, tomorrow, ["08:00-08:30", "09:00-10:00"])
     expect_outcome(scenes.hand_over(office, tomorrow), put_off: ids[1..], late: [])
     sheet = office.get("/days/{tomorrow}/daf")
@@ -114,10 +115,10 @@ test "a job that the spare has no time for is put off from its day" with scenari
 
 test "a smaller or wider spare is never overfilled, or sent down a narrow lane" with scenarios {
   (daf, visits, stops) = each(
-    (volvo.replace("9000", "7999"), 2, "b:4000 ennis:0 b:4000 ennis:0"),
-    (volvo.replace("9000", "3999"), 0, ""),
-    (volvo.replace(":300", ":321"), 0, ""),
-    (volvo.replace(`:"yard"`, `:"island"`), 0, ""),
+    (TankerForm { capacity_liters: 7999 }, 2, "b:4000 ennis:0 b:4000 ennis:0"),
+    (TankerForm { capacity_liters: 3999 }, 0, ""),
+    (TankerForm { min_lane_cm: 321 }, 0, ""),
+    (TankerForm { yard: "island" }, 0, ""),
   )
 
   with_server(() => {
@@ -192,8 +193,7 @@ fn refusal(reply: Reply) -> Text { "{reply.status()} {reply.text_at("error")}" }
 
 test "a handover gets the first refusal that applies, which changes nothing" with scenarios {
   with_server(() => {
-    days_off = json.encode([yesterday, tomorrow, day_after])
-    office = set_up(daf: and_field(volvo, "\"days_off\":{days_off}"))
+    office = set_up(daf: TankerForm { days_off: [yesterday, tomorrow, day_after] })
     pat = scenes.add_driver(office, "pat", "volvo")
     _ = scenes.book_at(office, tomorrow, ["b"])
     before = office.get("/days/{tomorrow}/volvo").body
@@ -213,7 +213,7 @@ test "a handover gets the first refusal that applies, which changes nothing" wit
     expect refusal(scenes.hand_over(office, yesterday)) == "409 past"
     expect refusal(scenes.hand_over(office, day_after)) == "409 no_jobs"
     expect refusal(scenes.hand_over(office, tomorrow)) == "409 not_free"
-    _ = office.put("/tankers/daf", volvo)
+    _ = put_tanker(office, "daf")
     expect scenes.book(office, scenes.add_job(office, "b", 4000), tomorrow, "daf").status() == 200
     expect refusal(scenes.hand_over(office, tomorrow)) == "409 not_free"
     expect office.get("/days/{tomorrow}/volvo").body == before
@@ -223,7 +223,7 @@ test "a handover gets the first refusal that applies, which changes nothing" wit
 test "when two days are handed to one spare at once, only one goes over" with scenarios {
   with_server(() => {
     office = set_up()
-    _ = office.put("/tankers/wee", volvo)
+    _ = put_tanker(office, "wee")
     tankers = ["volvo", "wee"]
     ids = tankers.map(_ => scenes.add_job(office, "b", 4000))
     for at, id in ids { _ = scenes.book(office, id, tomorrow, tankers[at]) }
@@ -281,7 +281,7 @@ test "a spare that can't get rid of its load from the present keeps its own stop
 test "the jobs that go over keep their allowance from a stuck tanker" with scenarios {
   with_server(() => {
     office = set_up()
-    _ = office.put("/tankers/wee", volvo)
+    _ = put_tanker(office, "wee")
     _ = scenes.set_allowance(office, 8000)
     _ = scenes.book_at(office, today, ["b"])
     move_clock(2h)

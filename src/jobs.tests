@@ -1,16 +1,17 @@
 import server/scenarios
-import ./scenes { and_field, job_form, log_in, with_server }
+import ./forms { job_at }
+import ./scenes { log_in, with_server }
 
 test "the office enters a job with its travel times, corrects it and cancels it" with scenarios {
   with_server(() => {
     office = log_in("owner")
-    form = and_field(job_form("inagh", 4000), `"travel_minutes":{"yard":20}`)
-    id = office.post("/jobs", form).text_at("id")
+    form = job_at("inagh", 4000).with_road("yard", 20)
+    id = office.post("/jobs", form.body()).text_at("id")
     expect office.get("/travel").int_at("roads.0.minutes") == 20
 
-    expect office.put("/jobs/{id}", job_form("inagh", 4500)).status() == 200
+    expect office.put("/jobs/{id}", job_at("inagh", 4500).body()).status() == 200
     expect office.get("/jobs/{id}").int_at("details.tank_liters") == 4500
-    expect office.put("/jobs/{id}", job_form("inagh", 0)).status() == 400
+    expect office.put("/jobs/{id}", job_at("inagh", 0).body()).status() == 400
 
     expect office.delete("/jobs/{id}").status() == 204
     expect office.get("/jobs/{id}").status() == 404
@@ -34,7 +35,7 @@ test "every job can be found by its status, even one that nobody reported" with 
       + scenes.book_at(office, scenes.tuesday, ["a"])
     waiting = scenes.add_job(office, "a", 4000)
     _ = scenes.collect(office, ids[0], 0)
-    _ = office.put("/jobs/{ids[1]}", job_form("b", 4000, lane_cm: 200))
+    _ = office.put("/jobs/{ids[1]}", job_at("b", 4000, lane_cm: 200).body())
     scenarios.wait(scenarios.day)
 
     statuses = ["done", "put_off", "missed", "booked", "waiting"]

@@ -3,10 +3,11 @@
 import random
 import server/scenarios { TestClient }
 import ./afternoon {
-  add_job, book, deliver, load, next_week, put_off, put_plant, put_road, put_tanker, times, today,
+  add_job, book, daily_plant, daily_tanker, deliver, load, next_week, put_off, times, today,
   yesterday,
 }
-import ./scenes { with_server }
+import ./forms { job_at }
+import ./scenes { put_plant, put_road, put_tanker, with_server }
 
 // Books jobs of these sizes on the volvo, and then has it seem to have 4,000 liters from yesterday.
 fn book_and_load(office: TestClient, sizes: [Int]) -> List<Text> {
@@ -43,8 +44,8 @@ test "a change to today's times is saved, along with what it showed as put off" 
   with_server(() => {
     office = afternoon.set_up(["volvo"], 8000)
     ids = book_and_load(office, [4000, 4000])
-    form = scenes.and_field(scenes.job_form("inagh", 1), `"travel_minutes":{"ennis":30}`)
-    expect office.post("/jobs", form).status() == 201
+    form = job_at("inagh", 1).with_road("ennis", 30)
+    expect office.post("/jobs", form.body()).status() == 201
     report_delivery(office)
     expect put_off(office) == ids[1..]
     expect times(office, "volvo", ids) == "A 14:10, ennis 15:10, home 15:40"
@@ -54,11 +55,11 @@ test "a change to today's times is saved, along with what it showed as put off" 
 test "a job that was shown as put off doesn't come back by a road that has gone" with scenarios {
   with_server(() => {
     office = afternoon.set_up(["volvo"], 8000)
-    put_road(office, "kilkee", "ennis", 60)
+    _ = put_road(office, "kilkee", "ennis", 60)
     id = add_job(office, 5000, "kilkee")
     expect scenes.book(office, id, today).status() == 200
     _ = book_and_load(office, [])
-    expect office.patch("/travel/kilkee", `{"travel_minutes":{"ennis":null}}`).status() == 200
+    _ = put_road(office, "kilkee", "ennis", none)
     report_delivery(office)
     expect put_off(office) == [id]
   })
@@ -69,17 +70,17 @@ const tankers = ["daf", "man", "volvo"]
 // Makes any kind of write that has nothing to do with today. `later` is booked for next week.
 fn work_on_another_day(office: TestClient, edit rng: random.Rng, later: Str) {
   (tanker, place) = (tankers[rng.below(3)], "house{rng.below(3)}")
-  with_roads = scenes.and_field(scenes.job_form(place, 1), `"travel_minutes":{"inagh":5}`)
+  with_roads = job_at(place, 1).with_road("inagh", 5)
   match rng.below(10) {
     0 => _ = add_job(office)
-    1 | 2 => expect office.post("/jobs", with_roads).status() == 201
+    1 | 2 => expect office.post("/jobs", with_roads.body()).status() == 201
     3 => expect scenes.book(office, later, next_week, tanker).status() == 200
-    4 => expect office.put("/jobs/{later}", scenes.job_form("inagh", 500)).status() == 200
+    4 => expect office.put("/jobs/{later}", job_at("inagh", 500).body()).status() == 200
     5 => expect office.delete("/jobs/{later}/booking").status() == 204
     6 => expect office.delete("/jobs/{add_job(office)}").status() == 204
     7 => expect scenes.hand_over(office, next_week, tanker, "spare").status() is 200 | 409
-    8 => _ = put_tanker(office, "spare", until: "21:00")
-    else => _ = put_plant(office, "no-road", 1000)
+    8 => _ = put_tanker(office, "spare", daily_tanker(until: "21:00"))
+    else => _ = put_plant(office, "no-road", daily_plant(1000))
   }
 }
 
@@ -90,8 +91,8 @@ test "whatever is done on other days, late reports that cancel out leave today a
   with_server(() => {
     office = afternoon.set_up(tankers + ["spare"], 1000 * (4 + rng.below(8)))
     for plant in ["gort", "tulla"].first_items(rng.below(3)) {
-      _ = put_plant(office, plant, 500 * (2 + rng.below(12)))
-      put_road(office, plant, "ennis", 5 + rng.below(20))
+      _ = put_plant(office, plant, daily_plant(500 * (2 + rng.below(12))))
+      _ = put_road(office, plant, "ennis", 5 + rng.below(20))
     }
 
     later = add_job(office, 1000)

@@ -2,10 +2,11 @@
 import json { Json }
 import random
 import tasks
-import server/scenarios { Reply, TestClient }
+import server/scenarios { TestClient }
 import ./audit
+import ./forms { job_at, PlantForm, TankerForm }
 import ./hours { clock_text }
-import ./scenes { ennis, monday, set_up, tuesday, volvo, with_server }
+import ./scenes { monday, put_plant, put_road, put_tanker, set_up, tuesday, with_server }
 
 const dates = [monday, tuesday]
 const tankers = ["volvo", "wee"]
@@ -77,11 +78,11 @@ fn book_somewhere(office: TestClient, edit rng: random.Rng, id: Str) -> ShownWin
 fn change_a_fact(office: TestClient, edit rng: random.Rng, id: Str) {
   (before, liters) = (visits(office), 1000 + rng.below(6) * 1000)
   reply = match rng.below(5) {
-    0 => office.put("/jobs/{id}", scenes.job_form(places[rng.below(3)], liters))
-    1 => office.put("/plants/ennis", ennis.replace(":20,", ":{rng.below(50)},"))
-    2 => office.put("/plants/far", ennis.replace("30000", "{liters}").replace("ennis", "c"))
-    3 => office.put("/tankers/volvo", volvo.replace("9000", "{liters + 4000}"))
-    else => office.patch("/travel/b", "\{\"travel_minutes\":\{\"a\":{rng.below(45)}}}")
+    0 => office.put("/jobs/{id}", job_at(places[rng.below(3)], liters).body())
+    1 => put_plant(office, "ennis", PlantForm { unload_minutes: rng.below(50) })
+    2 => put_plant(office, "far", PlantForm { daily_liters: liters, place: "c" })
+    3 => office.put("/tankers/volvo", TankerForm { capacity_liters: liters + 4000 }.body())
+    else => put_road(office, "b", "a", rng.below(45))
   }
 
   if reply.status() == 409 {
@@ -113,7 +114,7 @@ test "all day, windows last as they should, late minutes are true, and no bookin
   var rng = random.new(u64(each(0..8)))
   with_server(() => {
     office = set_up()
-    _ = office.put("/tankers/wee", volvo)
+    _ = put_tanker(office, "wee")
     var ids = List<Text>()
     var promises = Map<Text, (Text, ShownWindow)>()
     var times_late = 0

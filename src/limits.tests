@@ -1,8 +1,11 @@
 // Answers that may surprise the office. README.md warns of most of them among its limits.
 import json
 import server/scenarios
-import ./afternoon { add_job, book, load, put_off, put_plant, put_road, times, today, tomorrow }
-import ./scenes { timetable, with_server }
+import ./afternoon {
+  add_job, book, daily_plant, daily_tanker, load, put_off, times, today, tomorrow,
+}
+import ./forms { TankerForm }
+import ./scenes { put_plant, put_road, put_tanker, timetable, with_server }
 
 test "a broken tanker's day has to be handed over before it's given the day off" with scenarios {
   with_server(() => {
@@ -12,15 +15,14 @@ test "a broken tanker's day has to be handed over before it's given the day off"
       expect scenes.book(office, id, tomorrow, "volvo").status() == 200
     }
 
-    volvo = office.get("/tankers").json_at("tankers.volvo")
-    resting = volvo.replace(`"days_off":[]`, "\"days_off\":[\"{tomorrow}\"]")
+    resting = TankerForm { ..daily_tanker(), days_off: [tomorrow] }
     if each(true, false) {
       expect scenes.hand_over(office, tomorrow).json_at("put_off") == "[]"
-      expect office.put("/tankers/volvo", resting).json_at("put_off") == "[]"
+      expect put_tanker(office, "volvo", resting).json_at("put_off") == "[]"
       expect timetable(office.get("/days/{tomorrow}/daf"), ids)
         == "A 08:30, B 09:00, ennis 09:50, home 10:20"
     } else {
-      expect office.put("/tankers/volvo", resting).json_at("put_off") == json.encode(ids)
+      expect put_tanker(office, "volvo", resting).json_at("put_off") == json.encode(ids)
       refusal = scenes.hand_over(office, tomorrow)
       expect refusal.status() == 409 and refusal.text_at("error") == "no_jobs"
     }
@@ -31,8 +33,8 @@ test "a booking doesn't move another tanker's unloading, so the order of booking
     with scenarios {
   with_server(() => {
     office = afternoon.set_up(["daf", "volvo"], 4000)
-    _ = put_plant(office, "gort", 4000, closes: "12:00")
-    put_road(office, "gort", "ennis", 15)
+    _ = put_plant(office, "gort", daily_plant(4000, until: "12:00"))
+    _ = put_road(office, "gort", "ennis", 15)
     (a, b) = (add_job(office), add_job(office))
     if each(true, false) {
       expect scenes.book(office, a, tomorrow, "volvo").status() == 200
@@ -52,13 +54,13 @@ test "a booking doesn't move another tanker's unloading, so the order of booking
 test "a delivery to a plant that was removed is refused until it's entered again" with scenarios {
   with_server(() => {
     office = afternoon.set_up(["daf", "volvo"])
-    _ = put_plant(office, "gort", 12_000)
-    put_road(office, "gort", "inagh", 5)
+    _ = put_plant(office, "gort", daily_plant(12_000))
+    _ = put_road(office, "gort", "inagh", 5)
     _ = load(office, "volvo", 4000)
     expect office.delete("/plants/gort").status() == 200
     (path, delivery) = ("/days/{today}/volvo/deliveries", `{"plant":"gort","liters":4000}`)
     expect office.post(path, delivery).status() == 400 and scenes.ledger(office) == [4000, 0, 4000]
-    _ = put_plant(office, "gort", 12_000)
+    _ = put_plant(office, "gort", daily_plant(12_000))
     finished = office.post(path, delivery)
     expect finished.status() == 200
     expect finished.text_at("status") == "finished" and finished.text_at("finish") == "14:05"
@@ -71,7 +73,7 @@ test "a report with an early time takes the day back to then, and can hide a lat
     office = afternoon.set_up(["daf", "volvo"])
     id = add_job(office)
     expect scenes.promise(office, id, "13:30-14:00", today, "volvo").status() == 200
-    put_road(office, "yard", "ennis", 40)
+    _ = put_road(office, "yard", "ennis", 40)
     expect times(office, "volvo", [id]).starts_with("A 14:30+30,")
     expect load(office, "volvo", 1000, at: "09:00").text_at("start") == "09:00"
     expect times(office, "volvo", [id]) == "A 13:30, ennis 14:20, home 15:20"
@@ -83,7 +85,7 @@ test "a job that a withdrawal gives back can displace others whose stops can't b
     with scenarios {
   with_server(() => {
     office = afternoon.set_up(["daf", "volvo"])
-    _ = afternoon.put_tanker(office, "volvo", until: "16:00")
+    _ = put_tanker(office, "volvo", daily_tanker(until: "16:00"))
     skipped = book(office, "volvo", 1000)
     expect scenes.skip(office, skipped, "{today}/volvo").status() == 200
     later = List.filled_by(3, _ => book(office, "volvo", 1000))

@@ -4,11 +4,13 @@ import random
 import tasks
 import server/access_test { Customer }
 import server/request_search
-import server/scenarios { Reply, TestClient, kill, start, wait }
+import server/scenarios { Reply, TestClient, kill, start }
 import server/two_worlds
 import ./audit
+import ./forms { job_at, JobForm, PlantForm, TankerForm }
 import ./scenes {
-  add_driver, book_at, collect, deliver, ennis, monday, set_up, tuesday, volvo, with_server,
+  add_driver, book_at, collect, deliver, monday, put_plant, put_road, put_tanker, set_up,
+  with_server,
 }
 
 test "a day's plan and its ledger survive a crash" with scenarios {
@@ -62,7 +64,8 @@ fn set_up_driver(name: Str) -> Customer {
   driver = first_login.with_login(first_login.put("/password", password.finish()))
   day = "{monday}/{name}"
   ids = List.filled_by(4, _ => {
-    office.post("/jobs", scenes.job_form("a", 3000).replace("Daly", name)).text_at("id")
+    office.post("/jobs", JobForm { ..job_at("a", 3000), customer: "Mrs {name}" }.body())
+      .text_at("id")
   })
 
   for id in ids { _ = scenes.book(office, id, monday, name) }
@@ -110,8 +113,14 @@ test "nothing that a driver is sent depends on another tanker's customers" with 
     _ = worlds.secretly_either(
       owner: office,
       outsiders: [sean],
-      () => office.put("/jobs/{hidden}", scenes.job_form("b", 4000).replace("Daly", "Hehir")),
-      () => office.put("/jobs/{hidden}", scenes.job_form("c", 4000).replace("Daly", "Considine")),
+      () => office.put(
+        "/jobs/{hidden}",
+        JobForm { ..job_at("b", 4000), customer: "Mrs Hehir" }.body(),
+      ),
+      () => office.put(
+        "/jobs/{hidden}",
+        JobForm { ..job_at("c", 4000), customer: "Mrs Considine" }.body(),
+      ),
     )
 
     if is_about_own_job {
@@ -135,7 +144,10 @@ test "the reply to a withdrawal doesn't depend on another tanker's customer" wit
     _ = scenes.book(office, own, monday, "wee")
     hidden = book_at(office, monday, ["a"])[0]
     replies = [("b", "Hehir"), ("c", "Considine")].map(((place, name)) => {
-      _ = office.put("/jobs/{hidden}", scenes.job_form(place, 4000).replace("Daly", name))
+      _ = office.put(
+        "/jobs/{hidden}",
+        JobForm { ..job_at(place, 4000), customer: "Mrs {name}" }.body(),
+      )
       _ = collect(sean, own, 4000, "{monday}/wee")
       sean.delete("/days/{monday}/wee/reports/1")
     })
@@ -149,7 +161,7 @@ test "a driver who's taken off a tanker loses its days at once" with scenarios {
     office = set_up()
     pat = add_driver(office, "pat", "volvo")
     expect collect(pat, book_at(office, monday, ["a"])[0], 4000).status() == 200
-    expect office.put("/tankers/volvo", volvo).status() == 200
+    _ = put_tanker(office, "volvo")
     expect pat.get("/days/{monday}").int_at("days.size") == 0
     expect pat.get("/days/{monday}/volvo").status() == 404
     expect deliver(pat, 1).status() == 404
@@ -177,15 +189,15 @@ fn act_as_office(
 
   job = jobs[rng.below(jobs.size)]
   match rng.below(7) {
-    0 => office.put("/jobs/{job}", scenes.job_form(place, liters, lane_cm))
+    0 => office.put("/jobs/{job}", job_at(place, liters, lane_cm).body())
     1 => office.delete("/jobs/{job}/booking")
-    2 => office.put("/plants/ennis", ennis.replace("30000", "{liters * 4}"))
-    3 => office.put("/plants/far", ennis.replace("30000", "{liters}").replace("ennis", "c"))
+    2 => put_plant(office, "ennis", PlantForm { daily_liters: liters * 4 })
+    3 => put_plant(office, "far", PlantForm { daily_liters: liters, place: "c" })
     4 => office.put(
       "/tankers/wee",
-      volvo.replace("9000", "{liters + 2000}").replace(":300", ":{lane_cm}"),
+      TankerForm { capacity_liters: liters + 2000, min_lane_cm: lane_cm }.body(),
     )
-    5 => office.patch("/travel/b", "\{\"travel_minutes\":\{\"a\":{rng.below(90)}}}")
+    5 => put_road(office, "b", "a", rng.below(90))
     else => scenes.book(office, job, date, tankers[rng.below(2)])
   }
 }
@@ -248,7 +260,7 @@ test "over three busy days, every sheet is safe and no liter is lost" with scena
   var rng = random.new(u64(each(0..6)))
   with_server(() => {
     office = set_up()
-    _ = office.put("/tankers/wee", volvo)
+    _ = put_tanker(office, "wee")
     var jobs = List<Text>(), tallies = [Tally {}, Tally {}], auditor = audit.Auditor()
     for number in 1..=3 {
       today = "2027-03-0{number}"

@@ -2,15 +2,16 @@
 import json { Json }
 import random
 import server/scenarios { Reply, TestClient }
-import ./afternoon { book, load, put_off, put_plant, put_road, times, today }
-import ./scenes { with_server }
+import ./afternoon { book, daily_plant, load, put_off, times, today }
+import ./scenes { put_plant, put_road, with_server }
 
 test "a cut that two loads need room for only puts off the job that doesn't fit" with scenarios {
   with_server(() => {
     office = afternoon.set_up(["daf", "man", "volvo"], 30_000)
     for tanker in ["daf", "man"] { _ = load(office, tanker, 5000) }
     ids = [book(office, "volvo", 6000), book(office, "volvo", 5000)]
-    expect put_plant(office, "ennis", 15_000).json_at("put_off") == json.encode(ids[..1])
+    expect put_plant(office, "ennis", daily_plant(15_000)).json_at("put_off")
+      == json.encode(ids[..1])
     expect times(office, "volvo", ids) == "B 14:00, ennis 14:50, home 15:20"
     for tanker in ["daf", "man"] { expect times(office, tanker) == "ennis 13:50, home 14:20" }
   })
@@ -18,9 +19,9 @@ test "a cut that two loads need room for only puts off the job that doesn't fit"
 
 // A tanker at inagh can get to gort before it closes, and one at kilkee can't.
 fn add_gort(office: TestClient, liters: Int) {
-  _ = put_plant(office, "gort", liters, closes: "15:10")
-  put_road(office, "gort", "inagh", 25)
-  put_road(office, "kilkee", "ennis", 60)
+  _ = put_plant(office, "gort", daily_plant(liters, until: "15:10"))
+  _ = put_road(office, "gort", "inagh", 25)
+  _ = put_road(office, "kilkee", "ennis", 60)
 }
 
 test "a job isn't put off for a load that's going to another plant" with scenarios {
@@ -40,8 +41,8 @@ test "a job isn't put off for a load that then turns out to be stuck" with scena
   with_server(() => {
     office = afternoon.set_up(["daf", "man", "volvo"], 4000)
     _ = load(office, "daf", 4000)
-    _ = put_plant(office, "gort", 3000)
-    put_road(office, "gort", "ennis", 15)
+    _ = put_plant(office, "gort", daily_plant(3000))
+    _ = put_road(office, "gort", "ennis", 15)
     _ = book(office, "volvo", 3000)
     expect load(office, "man", 4000).text_at("status") == "stuck"
     _ = afternoon.deliver(office, "man", 1000, "13:30")
@@ -109,7 +110,7 @@ test "no cut, load or delivery leaves a job put off that fits after the ones bef
     office = afternoon.set_up(tankers, ennis)
     (gort, is_open_late) = (1000 * rng.below(8), rng.below(2) == 0)
     add_gort(office, gort)
-    if is_open_late { _ = put_plant(office, "gort", gort) }
+    if is_open_late { _ = put_plant(office, "gort", daily_plant(gort)) }
     plants: List<Text> = if is_open_late { ["ennis", "gort"] } else { ["ennis"] }
     for _ in 0..16 {
       for _ in 0..3 {
@@ -121,7 +122,7 @@ test "no cut, load or delivery leaves a job put off that fits after the ones bef
       reply = match rng.below(6) {
         0 | 1 => {
           ennis = 1000 * (8 + rng.below(24))
-          put_plant(office, "ennis", ennis)
+          put_plant(office, "ennis", daily_plant(ennis))
         }
         2 => scenes.deliver(office, 1000 * (1 + rng.below(4)), "{today}/{tanker}")
         else => load_some(office, edit rng, tanker)

@@ -4,8 +4,8 @@ import tasks
 import server/scenarios { TestClient }
 import ./audit
 import ./scenes {
-  add_driver, add_job, book, book_at, collect, ledger, monday, outline, set_allowance, set_up, skip,
-  tuesday, wednesday, with_server, withdraw,
+  add_driver, add_job, book, book_at, collect, ledger, monday, outline, put_tanker, set_allowance,
+  set_up, skip, tuesday, wednesday, with_server, withdraw,
 }
 
 fn status_of(office: TestClient, job: Str) -> Text { office.get("/jobs/{job}").text_at("status") }
@@ -76,7 +76,7 @@ test "a late report of a job that was moved to today frees its allowance for a s
     with scenarios {
   with_server(() => {
     office = set_up()
-    _ = office.put("/tankers/wee", scenes.volvo)
+    _ = put_tanker(office, "wee")
     _ = set_allowance(office, 8000)
     id = book_at(office, monday, ["a"])[0]
     scenarios.move_clock(24h)

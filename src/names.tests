@@ -2,16 +2,16 @@
 import random
 import server/scenarios { TestClient }
 import ./afternoon {
-  book, load, put_off, put_plant, put_road, sheet, times, today, tomorrow, yesterday,
+  book, daily_plant, daily_tanker, load, put_off, sheet, times, today, tomorrow, yesterday,
 }
-import ./scenes { outline, with_server }
+import ./scenes { outline, put_plant, put_road, put_tanker, with_server }
 
 // A tanker at inagh can get to gort before it closes, and one at kilkee can't.
 fn set_up(tankers: [Str], ennis_liters: Int, gort_liters: Int) -> TestClient {
   office = afternoon.set_up(tankers, ennis_liters)
-  _ = put_plant(office, "gort", gort_liters, closes: "15:10")
-  put_road(office, "gort", "inagh", 25)
-  put_road(office, "kilkee", "ennis", 60)
+  _ = put_plant(office, "gort", daily_plant(gort_liters, until: "15:10"))
+  _ = put_road(office, "gort", "inagh", 25)
+  _ = put_road(office, "kilkee", "ennis", 60)
   office
 }
 
@@ -36,7 +36,7 @@ test "a cut moves the load that has another plant to go to" with scenarios {
     office = set_up([near, far], 8000, 4000)
     _ = load(office, near, 4000)
     _ = load(office, far, 4000, "kilkee")
-    _ = put_plant(office, "ennis", 4000)
+    _ = put_plant(office, "ennis", daily_plant(4000))
     expect outline(sheet(office, near)) == "gort:0" and outline(sheet(office, far)) == "ennis:0"
   })
 }
@@ -46,13 +46,13 @@ test "a load that's moved isn't shared among plants that it can't all get to" wi
   with_server(() => {
     office = set_up([near, far], 8000, 2000)
     for (plant, liters) in [("tulla", 2000), ("kilrush", 4000)] {
-      _ = put_plant(office, plant, liters, closes: "15:10")
-      put_road(office, plant, "inagh", 60)
+      _ = put_plant(office, plant, daily_plant(liters, until: "15:10"))
+      _ = put_road(office, plant, "inagh", 60)
     }
 
     _ = load(office, near, 4000)
     _ = load(office, far, 4000, "kilkee")
-    _ = put_plant(office, "ennis", 4000)
+    _ = put_plant(office, "ennis", daily_plant(4000))
     expect outline(sheet(office, near)) == "kilrush:0" and outline(sheet(office, far)) == "ennis:0"
   })
 }
@@ -61,7 +61,7 @@ test "overnight loads go where each can be taken whole" with scenarios {
   (early, late) = each(("daf", "man"), ("man", "daf"))
   with_server(() => {
     office = set_up([early], 4000, 4000)
-    _ = afternoon.put_tanker(office, late, from: "15:00")
+    _ = put_tanker(office, late, daily_tanker(from: "15:00"))
     for tanker in [early, late] { _ = load(office, tanker, 4000, date: yesterday, at: "20:00") }
     expect outline(sheet(office, early)) == "gort:0" and outline(sheet(office, late)) == "ennis:0"
   })
@@ -71,8 +71,8 @@ test "a tanker unloads more at one of its plants, so that a load can go whole to
     with scenarios {
   with_server(() => {
     office = set_up(["daf", "man"], 5000, 4000)
-    put_road(office, "gort", "ennis", 15)
-    put_road(office, "kilkee", "ennis", 80)
+    _ = put_road(office, "gort", "ennis", 15)
+    _ = put_road(office, "kilkee", "ennis", 80)
     expect outline(load(office, "daf", 6000, "ennis")) == "ennis:1000 gort:0"
     expect outline(load(office, "man", 3000, "kilkee")) == "ennis:0"
     expect outline(sheet(office, "daf")) == "ennis:4000 gort:0"
@@ -97,8 +97,8 @@ fn draw_day(seed: u64, tankers: [Str]) -> (List<Text>, Bool) {
   with_server(() => {
     ennis_liters = 1000 * (5 + rng.below(8))
     office = set_up(tankers, ennis_liters, 1000 * (2 + rng.below(6)))
-    _ = put_plant(office, "tulla", 1000 * rng.below(6), closes: "15:10")
-    put_road(office, "tulla", ["inagh", "kilkee"][rng.below(2)], 25)
+    _ = put_plant(office, "tulla", daily_plant(1000 * rng.below(6), until: "15:10"))
+    _ = put_road(office, "tulla", ["inagh", "kilkee"][rng.below(2)], 25)
     places = ["inagh", "kilkee", "gort"]
     for tanker in tankers[..3] {
       if rng.below(3) > 0 {
@@ -110,7 +110,7 @@ fn draw_day(seed: u64, tankers: [Str]) -> (List<Text>, Bool) {
 
     before = tankers.map(tanker => outline(sheet(office, tanker)))
     _ = if rng.below(3) == 0 {
-      put_plant(office, "ennis", 1000 * rng.below(6))
+      put_plant(office, "ennis", daily_plant(1000 * rng.below(6)))
     } else {
       load(office, tankers[3], 1000 * (4 + rng.below(6)), places[rng.below(2)])
     }

@@ -1,6 +1,7 @@
 import server/scenarios { TestClient, wait }
+import ./forms { PlantForm, TankerForm }
 import ./scenes {
-  add_driver, book_at, collect, deliver, ennis, monday, outline, set_up, tuesday, volvo,
+  add_driver, book_at, collect, deliver, monday, outline, put_plant, put_tanker, set_up, tuesday,
   with_server,
 }
 
@@ -52,7 +53,7 @@ test "a load is unloaded in overtime if a plant is open, and is otherwise stuck"
     wait(8h)
     stuck = collect(office, ids[0], 4000)
     expect stuck.text_at("status") == "stuck" and outline(stuck) == ""
-    _ = office.put("/plants/ennis", ennis.replace("16:00", "18:00"))
+    _ = put_plant(office, "ennis", PlantForm { until: "18:00" })
     late = office.get("/days/{monday}/volvo")
     expect late.text_at("status") == "overtime" and outline(late) == "ennis:0"
   })
@@ -61,8 +62,8 @@ test "a load is unloaded in overtime if a plant is open, and is otherwise stuck"
 // The volvo and the wee tanker each have 4,000 liters to collect on Monday, which is all that the
 // plant will take. Returns their jobs.
 fn share_an_allowance(office: TestClient) -> List<Text> {
-  _ = office.put("/plants/ennis", ennis.replace("30000", "8000"))
-  _ = office.put("/tankers/wee", volvo)
+  _ = put_plant(office, "ennis", PlantForm { daily_liters: 8000 })
+  _ = put_tanker(office, "wee")
   ids = book_at(office, monday, ["a"]) + [scenes.add_job(office, "b", 4000)]
   expect scenes.book(office, ids[1], monday, "wee").status() == 200
   ids
@@ -111,7 +112,7 @@ test "a report that can't be true is refused, and changes nothing" with scenario
     expect collect(office, ids[0], 4000).text_at("error") == "done"
     expect collect(office, ids[1], 5001).text_at("error") == "impossible_load"
     expect deliver(office, 4001).text_at("error") == "impossible_load"
-    expect office.put("/tankers/volvo", volvo.replace("9000", "3999")).status() == 409
+    expect office.put("/tankers/volvo", TankerForm { capacity_liters: 3999 }.body()).status() == 409
     expect collect(pat, ids[2], 1).text_at("error") == "not_on_day"
     expect scenes.skip(office, ids[2]).text_at("error") == "not_on_day"
     expect collect(office, ids[2], 1, "{tuesday}/volvo").text_at("error") == "future"
@@ -127,7 +128,7 @@ test "a report that can't be true is refused, and changes nothing" with scenario
 test "withdrawing a mistaken report puts back the day, the jobs and the ledger" with scenarios {
   with_server(() => {
     office = set_up()
-    _ = office.put("/plants/ennis", ennis.replace("30000", "8000"))
+    _ = put_plant(office, "ennis", PlantForm { daily_liters: 8000 })
     ids = book_at(office, monday, ["a", "b"])
     (day, ledgers) = (office.get("/days/{monday}/volvo"), office.get("/ledgers"))
     expect outline(collect(office, ids[0], 8000)) == "ennis:0"

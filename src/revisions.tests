@@ -1,5 +1,6 @@
 import server/scenarios { TestClient, wait }
-import ./scenes { and_field, book_at, ennis, job_form, monday, set_up, tuesday, volvo, with_server }
+import ./forms { job_at, JobForm, PlantForm, TankerForm }
+import ./scenes { book_at, monday, put_plant, put_road, put_tanker, set_up, tuesday, with_server }
 
 fn tuesday_outline(office: TestClient) -> Text {
   scenes.outline(office.get("/days/{tuesday}/volvo"))
@@ -32,9 +33,9 @@ test "a lane that turns out narrower, or a tank bigger, changes the day" with sc
   with_server(() => {
     office = set_up()
     ids = book_at(office, tuesday, ["a", "b"])
-    expect office.put("/jobs/{ids[1]}", job_form("b", 6000)).int_at("put_off.size") == 0
+    expect office.put("/jobs/{ids[1]}", job_at("b", 6000).body()).int_at("put_off.size") == 0
     expect tuesday_outline(office) == "a:4000 ennis:0 b:6000 ennis:0"
-    narrow = office.put("/jobs/{ids[0]}", job_form("a", 4000, lane_cm: 250))
+    narrow = office.put("/jobs/{ids[0]}", job_at("a", 4000, lane_cm: 250).body())
     expect narrow.text_at("status") == "put_off" and narrow.text_at("put_off.0") == ids[0]
     expect tuesday_outline(office) == "b:6000 ennis:0"
   })
@@ -45,14 +46,14 @@ test "a change to the tanker, the plant or the roads puts off what no longer fit
     office = set_up()
     _ = book_at(office, tuesday, ["a", "b"])
     reply = match each(0..8) {
-      0 => office.put("/tankers/volvo", volvo.replace("9000", "3999"))
-      1 => office.put("/tankers/volvo", volvo.replace(":300", ":301"))
-      2 => office.put("/tankers/volvo", and_field(volvo, `"days_off":["2027-03-02"]`))
-      3 => office.put("/plants/ennis", and_field(ennis, `"closed_on":["2027-03-02"]`))
-      4 => office.put("/plants/ennis", ennis.replace("30000", "3999"))
+      0 => put_tanker(office, "volvo", TankerForm { capacity_liters: 3999 })
+      1 => put_tanker(office, "volvo", TankerForm { min_lane_cm: 301 })
+      2 => put_tanker(office, "volvo", TankerForm { days_off: [tuesday] })
+      3 => put_plant(office, "ennis", PlantForm { closed_on: [tuesday] })
+      4 => put_plant(office, "ennis", PlantForm { daily_liters: 3999 })
       5 => office.delete("/plants/ennis")
-      6 => office.patch("/travel/a", `{"travel_minutes":{"ennis":null}}`)
-      else => office.post("/jobs", and_field(job_form("a", 1), `"travel_minutes":{"ennis":300}`))
+      6 => put_road(office, "a", "ennis", none)
+      else => office.post("/jobs", job_at("a", 1).with_road("ennis", 300).body())
     }
 
     expect reply.int_at("put_off.size") == 2 and tuesday_outline(office) == ""
@@ -63,9 +64,9 @@ test "a slower road moves the times, and a smaller tanker adds a trip" with scen
   with_server(() => {
     office = set_up()
     _ = book_at(office, tuesday, ["a", "b"])
-    _ = office.patch("/travel/yard", `{"travel_minutes":{"ennis":25}}`)
+    _ = put_road(office, "yard", "ennis", 25)
     expect office.get("/days/{tuesday}/volvo").text_at("stops.0.arrive") == "08:35"
-    _ = office.put("/tankers/volvo", volvo.replace("9000", "7999"))
+    _ = put_tanker(office, "volvo", TankerForm { capacity_liters: 7999 })
     expect tuesday_outline(office) == "a:4000 ennis:0 b:4000 ennis:0"
   })
 }
@@ -73,12 +74,13 @@ test "a slower road moves the times, and a smaller tanker adds a trip" with scen
 test "a bigger allowance doesn't put off the job that the driver is at" with scenarios {
   with_server(() => {
     office = set_up()
-    _ = office.put("/plants/ennis", ennis.replace("30000", "3000"))
-    _ = office.put("/plants/town", ennis.replace("30000", "1000").replace("ennis", "yard"))
-    id = office.post("/jobs", and_field(job_form("a", 4000), `"minutes_on_site":300`)).text_at("id")
+    _ = put_plant(office, "ennis", PlantForm { daily_liters: 3000 })
+    _ = put_plant(office, "town", PlantForm { daily_liters: 1000, place: "yard" })
+    id = office.post("/jobs", JobForm { ..job_at("a", 4000), minutes_on_site: 300 }.body())
+      .text_at("id")
     expect scenes.book(office, id, monday).int_at("unloadings") == 2
     wait(3h)
-    expect office.put("/plants/ennis", ennis).int_at("put_off.size") == 0
+    expect put_plant(office, "ennis").int_at("put_off.size") == 0
     expect scenes.outline(office.get("/days/{monday}/volvo")) == "a:4000 ennis:0"
   })
 }
@@ -86,10 +88,11 @@ test "a bigger allowance doesn't put off the job that the driver is at" with sce
 test "canceling a job doesn't send a load to a plant that has closed since" with scenarios {
   with_server(() => {
     office = set_up()
-    _ = office.put("/plants/ennis", ennis.replace("08:00", "13:00"))
-    _ = office.put("/plants/town", ennis.replace("16:00", "12:00").replace("ennis", "yard"))
+    _ = put_plant(office, "ennis", PlantForm { from: "13:00" })
+    _ = put_plant(office, "town", PlantForm { until: "12:00", place: "yard" })
     _ = scenes.collect(office, book_at(office, monday, ["c"])[0], 4000)
-    id = office.post("/jobs", and_field(job_form("b", 4000), `"minutes_on_site":240`)).text_at("id")
+    id = office.post("/jobs", JobForm { ..job_at("b", 4000), minutes_on_site: 240 }.body())
+      .text_at("id")
     _ = scenes.book(office, id, monday)
     expect scenes.outline(office.get("/days/{monday}/volvo")) == "b:8000 ennis:0"
     wait(3h + 30m)

@@ -2,9 +2,10 @@
 import json
 import random
 import server/scenarios { Reply, TestClient }
+import ./forms { PlantForm }
 import ./scenes {
-  add_job, book, book_at, collect, deliver, ennis, monday, outline, overload, set_allowance, set_up,
-  tuesday, volvo, with_server,
+  add_job, book, book_at, collect, deliver, monday, outline, overload, put_plant, put_tanker,
+  set_allowance, set_up, tuesday, with_server,
 }
 
 // As in "stuck: ennis 8000 09:50-10:10, home 10:20".
@@ -19,12 +20,12 @@ fn timetable(sheet: Reply) -> Text {
 
 fn add_gort(office: TestClient, liters: Int) {
   _ = office.patch("/travel/gort", `{"travel_minutes":{"ennis":15,"yard":15}}`)
-  _ = office.put("/plants/gort", ennis.replace("ennis", "gort").replace("30000", "{liters}"))
+  _ = put_plant(office, "gort", PlantForm { daily_liters: liters })
 }
 
 // Enters the tanker, and books it a job at b.
 fn book_on(office: TestClient, tanker: Str, liters: Int) -> Text {
-  _ = office.put("/tankers/{tanker}", volvo)
+  _ = put_tanker(office, tanker)
   id = add_job(office, "b", liters)
   expect book(office, id, monday, tanker).status() == 200
   id
@@ -78,7 +79,7 @@ fn rest_of(office: TestClient, tanker: Str) -> Text {
 }
 
 fn load_up(office: TestClient, tanker: Str, liters: Int) -> Reply {
-  _ = office.put("/tankers/{tanker}", volvo)
+  _ = put_tanker(office, tanker)
   collect(office, add_job(office, "b", liters), liters, "{monday}/{tanker}", "09:00")
 }
 
@@ -91,7 +92,7 @@ test "a round starts from its report's time, and other changes don't move it" wi
     expect timetable(sheet) == "stuck: ennis 8000 09:20-09:40, home 09:50"
     scenarios.move_clock(each(10m, 8h))
     _ = book_at(office, tuesday, ["a"])
-    _ = office.put("/tankers/daf", volvo)
+    _ = put_tanker(office, "daf")
     expect office.get("/days/{monday}/volvo").body == sheet.body
     for (liters, status) in [(7000, "stuck"), (8299, "stuck"), (8300, "planned")] {
       _ = set_allowance(office, liters)
@@ -126,7 +127,7 @@ test "a round keeps its share from a new booking, but not from a job that only c
     expect book(office, new, monday).text_at("error") == "no_fit"
     expect office.get("/jobs/{new}/offers?to={monday}").int_at("offers.size") == 0
 
-    _ = office.put("/tankers/wee", volvo)
+    _ = put_tanker(office, "wee")
     expect office.get("/jobs/{id}/offers?to={monday}").int_at("offers.size") == 1
     expect book(office, id, monday, "wee").status() == 200
     expect rest_of(office, "daf") == "ennis:4500"
@@ -151,7 +152,7 @@ test "a round doesn't lose its share to another stuck tanker" with scenarios {
 test "a round doesn't give way to a load that has another plant to go to" with scenarios {
   with_server(() => {
     office = set_up()
-    _ = office.put("/plants/far", ennis.replace("ennis", "c").replace("16:00", "09:30"))
+    _ = put_plant(office, "far", PlantForm { place: "c", until: "09:30" })
     expect outline(overload(office)) == "ennis:300"
     expect outline(load_up(office, "daf", 1000)) == "far:0"
     expect rest_of(office, "volvo") == "ennis:300"

@@ -2,6 +2,7 @@
 // those starts on Monday 2027-03-01, just after 09:00.
 import json
 import server/scenarios { Reply, TestClient, anonymous, as_user }
+import ./forms { job_at, PlantForm, TankerForm }
 import ./main
 
 pub fn with_server(scene: fn()) {
@@ -18,47 +19,44 @@ pub fn add_member(by: TestClient, name: Str, role: Str) -> Reply {
   by.post("/members", body.finish())
 }
 
-pub const volvo = """
-  \{"capacity_liters":9000,"min_lane_cm":300,"yard":"yard",
-  "shift":\{"days":["mon","tue","wed","thu","fri"],"from":"08:00","until":"17:00"}}
-  """
+pub fn accepted(take reply: Reply) -> Reply {
+  expect reply.status() == 200
+  reply
+}
 
-pub const ennis = """
-  \{"place":"ennis","daily_liters":30000,"unload_minutes":20,
-  "hours":[\{"days":["mon","tue","wed","thu","fri"],"from":"08:00","until":"16:00"}]}
-  """
+// These three expect their change to be accepted.
+pub fn put_tanker(office: TestClient, name: Str, form: TankerForm = TankerForm {}) -> Reply {
+  accepted(office.put("/tankers/{name}", form.body()))
+}
 
-// Adds a field to a JSON object.
-pub fn and_field(object: Str, field: Str) -> Text { "\{{field},{object[1..]}" }
+pub fn put_plant(office: TestClient, name: Str, form: PlantForm = PlantForm {}) -> Reply {
+  accepted(office.put("/plants/{name}", form.body(name)))
+}
 
-pub fn job_form(place: Str, liters: Int, lane_cm: Int = 300) -> Text {
-  json.object()
-    .put("customer", "Mrs Daly")
-    .put("address", "The house at {place}")
-    .put("place", place)
-    .put("tank_liters", liters)
-    .put("lane_cm", lane_cm)
-    .finish()
+// With no minutes, it removes the road.
+pub fn put_road(office: TestClient, from: Str, to: Str, minutes: Int?) -> Reply {
+  body = json.object().put("travel_minutes", Map.of_pairs([(Text(to), minutes)]))
+  accepted(office.patch("/travel/{from}", body.finish()))
 }
 
 // Returns the job's id.
 pub fn add_job(office: TestClient, place: Str, liters: Int, lane_cm: Int = 300) -> Text {
-  office.post("/jobs", job_form(place, liters, lane_cm)).text_at("id")
+  office.post("/jobs", job_at(place, liters, lane_cm).body()).text_at("id")
 }
 
 // Enters the tanker `volvo` and the plant `ennis`, and returns the office's client. The places lie
 // along one road, 10 minutes apart: yard, ennis, a, b and c.
 pub fn set_up() -> TestClient {
   office = log_in("owner")
-  expect office.put("/tankers/volvo", volvo).status() == 200
-  expect office.put("/plants/ennis", ennis).status() == 200
+  _ = put_tanker(office, "volvo")
+  _ = put_plant(office, "ennis")
   expect office.patch("/travel/ennis", `{"travel_minutes":{"yard":10,"a":10}}`).status() == 200
   expect office.patch("/travel/b", `{"travel_minutes":{"a":10,"c":10}}`).status() == 200
   office
 }
 
 pub fn set_allowance(office: TestClient, liters: Int) -> Reply {
-  office.put("/plants/ennis", ennis.replace("30000", "{liters}"))
+  put_plant(office, "ennis", PlantForm { daily_liters: liters })
 }
 
 pub const monday = "2027-03-01"
@@ -70,19 +68,22 @@ pub fn book(office: TestClient, id: Str, date: Str, tanker: Str? = none) -> Repl
 }
 
 // `window` is like "10:00-12:00".
-pub fn window_json(window: Str) -> Text {
-  json.object().put("from", window[..5]).put("until", window[6..]).finish()
+fn window_fields(window: Str) -> json.Writer {
+  json.object().put("from", window[..5]).put("until", window[6..])
 }
+
+pub fn window_json(window: Str) -> Text { window_fields(window).finish() }
 
 pub fn promise(office: TestClient, id: Str, window: Str, date: Str, tanker: Str? = none) -> Reply {
-  body = json.object().put("date", date).put("tanker", tanker).finish()
-  office.put("/jobs/{id}/booking", and_field(body, "\"window\":{window_json(window)}"))
+  body =
+    json.object().put("date", date).put("tanker", tanker).object("window", window_fields(window))
+  office.put("/jobs/{id}/booking", body.finish())
 }
 
-// Adds a driver, and enters a tanker like `volvo` for them.
+// Adds a driver, and enters a tanker like the volvo for them.
 pub fn add_driver(office: TestClient, name: Str, tanker: Str) -> TestClient {
   id = add_member(office, name, "driver").text_at("id")
-  expect office.put("/tankers/{tanker}", and_field(volvo, "\"driver\":\"{id}\"")).status() == 200
+  _ = put_tanker(office, tanker, TankerForm { driver: id })
   log_in(name)
 }
 
@@ -154,7 +155,7 @@ pub fn withdraw(by: TestClient, number: Int, day: Str = "2027-03-01/volvo") -> R
 
 // Makes a write for today that leaves the other tankers alone, so that their plans are saved.
 pub fn save_today(office: TestClient, date: Str) {
-  expect office.put("/tankers/spare", volvo).status() == 200
+  _ = put_tanker(office, "spare")
   expect collect(office, add_job(office, "a", 1), 0, "{date}/spare").status() == 200
 }
 

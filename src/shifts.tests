@@ -1,12 +1,12 @@
 // A tanker that has reported before its shift still waits for the shift to make any visit.
 import server/scenarios { TestClient }
-import ./afternoon { book, deliver, load, put_tanker, sheet, times, today, yesterday }
-import ./scenes { with_server }
+import ./afternoon { book, daily_tanker, deliver, load, sheet, times, today, yesterday }
+import ./scenes { put_tanker, with_server }
 
 // The daf works from 18:00, and has 1,000 liters aboard from yesterday.
 fn set_up() -> TestClient {
   office = afternoon.set_up(["volvo"])
-  _ = put_tanker(office, "daf", "18:00", "23:00")
+  _ = put_tanker(office, "daf", daily_tanker("18:00", "23:00"))
   _ = load(office, "daf", 1000, date: yesterday, at: "20:00")
   office
 }

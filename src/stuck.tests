@@ -3,13 +3,15 @@ import json
 import random
 import server/scenarios { Reply, TestClient, wait }
 import ./audit
+import ./forms { PlantForm }
 import ./scenes {
-  add_job, collect, ennis, monday, outline, set_allowance, set_up, tuesday, volvo, with_server,
+  add_job, collect, monday, outline, put_plant, put_road, put_tanker, set_allowance, set_up,
+  tuesday, with_server,
 }
 
 // Enters a tanker if it's new, and books it a job for Monday.
 fn book_on(office: TestClient, tanker: Str, place: Str, liters: Int) -> Text {
-  expect office.put("/tankers/{tanker}", volvo).status() == 200
+  _ = put_tanker(office, tanker)
   id = add_job(office, place, liters)
   expect scenes.book(office, id, monday, tanker).status() == 200
   id
@@ -59,8 +61,8 @@ test "a tanker that moves to another plant frees the allowance for a stuck load"
     expect collect(office, late, 5000, "{monday}/wee").text_at("status") == "stuck"
 
     // Only the volvo is near enough to get to the new plant before it closes.
-    far = ennis.replace("ennis", "c").replace("16:00", "09:45").replace(":20,", ":10,")
-    expect office.put("/plants/far", far).status() == 200
+    far = PlantForm { place: "c", until: "09:45", unload_minutes: 10 }
+    _ = put_plant(office, "far", far)
     expect rest_of(office, "wee") == "stuck"
     _ = book_on(office, "volvo", "c", 1)
     expect rest_of(office, "volvo") == "c:4001 far:0" and rest_of(office, "wee") == "ennis:0"
@@ -74,8 +76,8 @@ fn leave_wee_stuck(office: TestClient, far_liters: Int) {
   late = book_on(office, "wee", "yard", 1)
   _ = set_allowance(office, 6000)
   expect collect(office, late, 5000, "{monday}/wee").text_at("status") == "stuck"
-  far = ennis.replace("ennis", "c").replace("16:00", "09:15").replace(":20,", ":10,")
-  _ = office.put("/plants/far", far.replace("30000", "{far_liters}"))
+  far = PlantForm { place: "c", until: "09:15", unload_minutes: 10, daily_liters: far_liters }
+  _ = put_plant(office, "far", far)
 }
 
 test "a day isn't offered or booked if a stuck load would then take the job's allowance"
@@ -95,8 +97,8 @@ test "a job isn't offered or booked if giving way to a stuck load would make it 
   with_server(() => {
     office = set_up()
     leave_wee_stuck(office, 4000)
-    small = ennis.replace("ennis", "c").replace("16:00", "09:40").replace(":20,", ":5,")
-    _ = office.put("/plants/small", small.replace("30000", "1000"))
+    small = PlantForm { place: "c", until: "09:40", unload_minutes: 5, daily_liters: 1000 }
+    _ = put_plant(office, "small", small)
 
     // The visit could be at 09:00, but to free ennis the volvo has to go to the far plant first.
     id = add_job(office, "c", 1000)
@@ -179,7 +181,7 @@ test "a delivery is recorded even at a plant that has no road home" with scenari
   with_server(() => {
     office = set_up()
     load_up(office, "volvo", "a", 4000)
-    _ = office.put("/plants/ennis", ennis.replace("ennis", "inis-oirr"))
+    _ = put_plant(office, "ennis", PlantForm { place: "inis-oirr" })
     expect scenes.deliver(office, 1000).text_at("status") == "stuck"
     expect scenes.deliver(office, 3000).text_at("status") == "finished"
   })
@@ -190,12 +192,13 @@ const tankers = ["scania", "volvo", "wee"]
 const plants = ["b", "c", "ennis"]  // Each is at the place of that name.
 
 fn change_plant(office: TestClient, edit rng: random.Rng, name: Str) -> Reply {
-  form = ennis
-    .replace("ennis", name)
-    .replace("16:00", "{11 + rng.below(6)}:00")
-    .replace("08:00", ["08:00", "10:30"][rng.below(2)])
-    .replace("30000", "{rng.below(9) * 1000}")
-  office.put("/plants/{name}", form)
+  form = PlantForm {
+    until: "{11 + rng.below(6)}:00",
+    from: ["08:00", "10:30"][rng.below(2)],
+    daily_liters: rng.below(9) * 1000,
+  }
+
+  put_plant(office, name, form)
 }
 
 // Tanks often hold far more than was expected, and drivers deliver wherever they like.
@@ -211,7 +214,7 @@ fn act(office: TestClient, edit rng: random.Rng, date: Str) -> Reply {
     (3, _) =>
       office.post("/days/{monday}/{tanker}/deliveries", delivery.put("at", "18:00").finish())
     (4, _) => office.delete("{path}/reports/{sheet.int_at("reports.size")}")
-    (5, _) => office.patch("/travel/b", "\{\"travel_minutes\":\{\"a\":{rng.below(120)}}}")
+    (5, _) => put_road(office, "b", "a", rng.below(120))
     (6, some(job)) => office.delete("/jobs/{job}/booking")
     (7..=10, some(job)) => collect(office, job, rng.below(8) * 1000, "{date}/{tanker}")
     else => scenes.book(office, add_job(office, plant, 1000 + rng.below(2) * 1000), date, tanker)
@@ -224,7 +227,7 @@ test "when three tankers share tight allowances, a day is only stuck if it has t
   var rng = random.new(u64(each(0..32))), stuck_sheets = 0, auditor = audit.Auditor()
   with_server(() => {
     office = set_up()
-    for tanker in tankers { _ = office.put("/tankers/{tanker}", volvo) }
+    for tanker in tankers { _ = put_tanker(office, tanker) }
     for plant in plants { _ = change_plant(office, edit rng, plant) }
     for date in [monday, tuesday] {
       for step in 0..48 {
@@ -247,7 +250,7 @@ test "when three tankers share tight allowances, a day is only stuck if it has t
 // Books each tanker some jobs of 1,000 liters for Tuesday.
 fn fill_tuesday(office: TestClient, edit rng: random.Rng) {
   for tanker in tankers {
-    _ = office.put("/tankers/{tanker}", volvo)
+    _ = put_tanker(office, tanker)
     for _ in 0..=rng.below(8) {
       _ = scenes.book(office, add_job(office, "a", 1000), tuesday, tanker)
     }

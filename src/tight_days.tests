@@ -3,21 +3,17 @@
 import json
 import random
 import server/scenarios { Reply, TestClient }
+import ./forms { job_at, JobForm, PlantForm, TankerForm }
 import ./hours { clock_text, ClockTime, Minute }
-import ./scenes { ennis, monday, tuesday, volvo, with_server }
+import ./scenes { monday, put_plant, put_tanker, tuesday, with_server }
 
 // A place on a grid of streets that are a minute apart.
 type Corner = (Int, Int)
 
 data Plant { corner: Corner, daily_liters: Int, closes: Minute }
 
-fn put_plant(office: TestClient, number: Int, plant: Plant) -> Reply {
-  form = ennis
-    .replace("ennis", "plant{number}")
-    .replace("30000", "{plant.daily_liters}")
-    .replace(":20,", ":10,")
-    .replace("16:00", clock_text(plant.closes))
-  office.put("/plants/plant{number}", form)
+fn Plant.form(self) -> PlantForm {
+  PlantForm { daily_liters: @daily_liters, unload_minutes: 10, until: clock_text(@closes) }
 }
 
 // Books each tank that fits on the volvo's day, which starts at 09:00. Returns those jobs.
@@ -38,13 +34,13 @@ fn book_day(office: TestClient, date: Str, plants: [Plant], tanks: [(Corner, Int
     expect office.patch("/travel/{place}", body).status() == 200
   }
 
-  expect office.put("/tankers/volvo", volvo.replace("08:00", "09:00")).status() == 200
-  for number, plant in plants { expect put_plant(office, number, plant).status() == 200 }
+  _ = put_tanker(office, "volvo", TankerForm { from: "09:00" })
+  for number, plant in plants { _ = put_plant(office, "plant{number}", plant.form()) }
 
   var booked = List<Text>()
   for number, (_, liters) in tanks {
-    form = scenes.and_field(scenes.job_form("house{number}", liters), `"minutes_on_site":10`)
-    id = office.post("/jobs", form).text_at("id")
+    form = JobForm { ..job_at("house{number}", liters), minutes_on_site: 10 }
+    id = office.post("/jobs", form.body()).text_at("id")
     if scenes.book(office, id, date).status() == 200 { booked.push(id) }
   }
 
@@ -131,7 +127,7 @@ fn ease_the_day(office: TestClient, edit rng: random.Rng, edit plants: List<Plan
     else => plants[number].closes += rng.below(30)
   }
 
-  expect put_plant(office, number, plants[number]).status() == 200
+  _ = put_plant(office, "plant{number}", plants[number].form())
 }
 
 test "a driver who keeps to the sheet does every job that isn't canceled, and ends empty"

@@ -2,8 +2,9 @@
 // 20 minutes from the plant and 30 from the yard.
 import json
 import server/scenarios { Reply, TestClient, move_clock }
+import ./forms { job_at, JobForm, PlantForm, TankerForm }
 import ./scenes {
-  and_field, collect, ennis, job_form, promise, timetable, volvo, window_json, with_server,
+  collect, promise, put_plant, put_road, put_tanker, timetable, window_json, with_server,
 }
 
 const today = "2027-03-02"
@@ -33,7 +34,7 @@ fn late_minutes(office: TestClient, id: Str) -> Int {
 }
 
 fn set_yard_road(office: TestClient, minutes: Int) -> Reply {
-  office.patch("/travel/yard", "\{\"travel_minutes\":\{\"ennis\":{minutes}}}")
+  put_road(office, "yard", "ennis", minutes)
 }
 
 fn listed(page: Reply) -> List<Text> {
@@ -102,9 +103,9 @@ test "half a window is refused, and so is one that doesn't end after it starts" 
 test "a window lasts until its job is unbooked or goes to another date" with scenarios {
   with_server(() => {
     office = set_up()
-    _ = office.put("/tankers/daf", volvo)
+    _ = put_tanker(office, "daf")
     a = promised(office, "10:00-12:00", tomorrow, on: "volvo")
-    corrected = office.put("/jobs/{a}", and_field(job_form("b", 4000), `"notes":"A dog"`))
+    corrected = office.put("/jobs/{a}", JobForm { ..job_at("b", 4000), notes: "A dog" }.body())
     expect corrected.json_at("window") == window_json("10:00-12:00")
     expect scenes.book(office, a, tomorrow, "daf").text_at("begin") == "10:00"
     expect window_of(office, a) == window_json("10:00-12:00")
@@ -129,7 +130,7 @@ test "a window lasts until its job is unbooked or goes to another date" with sce
 test "a job keeps its window if it's skipped, missed or done on that date" with scenarios {
   with_server(() => {
     office = set_up()
-    _ = office.put("/tankers/daf", volvo)
+    _ = put_tanker(office, "daf")
     ids = List.filled_by(4, _ => promised(office, "08:00-16:00", on: "volvo"))
     expect scenes.skip(office, ids[0], volvo_today).status() == 200
     expect collect(office, ids[1], 0, volvo_today).status() == 200
@@ -283,15 +284,15 @@ test "a change says which jobs it made later" with scenarios {
 test "each kind of change lists the jobs that it made later" with scenarios {
   with_server(() => {
     office = set_up()
-    _ = office.put("/tankers/volvo", volvo.replace("9000", "4000"))
+    _ = put_tanker(office, "volvo", TankerForm { capacity_liters: 4000 })
     (a, b) = (promised(office, "08:00-09:00"), promised(office, "08:00-10:00"))
     reply = match each(0..5) {
-      0 => office.put("/tankers/volvo", volvo.replace("9000", "4000").replace("08:00", "08:01"))
-      1 => office.put("/plants/ennis", ennis.replace(":20,", ":21,"))
-      2 => office.put("/jobs/{a}", and_field(job_form("b", 4000), `"minutes_on_site":31`))
-      3 => office.post("/jobs", and_field(job_form("a", 1), `"travel_minutes":{"ennis":11}`))
+      0 => put_tanker(office, "volvo", TankerForm { capacity_liters: 4000, from: "08:01" })
+      1 => put_plant(office, "ennis", PlantForm { unload_minutes: 21 })
+      2 => office.put("/jobs/{a}", JobForm { ..job_at("b", 4000), minutes_on_site: 31 }.body())
+      3 => office.post("/jobs", job_at("a", 1).with_road("ennis", 11).body())
       else => {
-        _ = office.put("/plants/town", ennis.replace("ennis", "yard"))
+        _ = put_plant(office, "town", PlantForm { place: "yard" })
         office.delete("/plants/ennis")
       }
     }
@@ -303,7 +304,7 @@ test "each kind of change lists the jobs that it made later" with scenarios {
 test "the jobs that a change made later are by date, tanker and order of visit" with scenarios {
   with_server(() => {
     office = set_up()
-    for name in ["wee", "daf"] { _ = office.put("/tankers/{name}", volvo) }
+    for name in ["wee", "daf"] { _ = put_tanker(office, name) }
     var ids = List<Text>()
     for date in ["2027-04-01", tomorrow] {
       for tanker in ["wee", "volvo", "daf"] {
@@ -338,14 +339,14 @@ test "keeping a promise takes no allowance that another tanker's job needs" with
   with_server(() => {
     office = set_up()
     (promising, other) = each(("volvo", "wee"), ("wee", "volvo"))
-    _ = office.put("/tankers/{promising}", volvo.replace("9000", "4000"))
-    _ = office.put("/tankers/{other}", volvo)
+    _ = put_tanker(office, promising, TankerForm { capacity_liters: 4000 })
+    _ = put_tanker(office, other)
     ids = ["08:00-09:00", "08:00-10:00"].map(window => promised(office, window, on: promising))
     _ = promised(office, "14:50-15:00", on: other)
 
     // A slower unloading at ennis makes B late, and the other tanker's load too late for it.
-    _ = office.put("/plants/near", ennis.replace("ennis", "b").replace("30000", "4000"))
-    reply = office.put("/plants/ennis", ennis.replace(":20,", ":21,"))
+    _ = put_plant(office, "near", PlantForm { place: "b", daily_liters: 4000 })
+    reply = put_plant(office, "ennis", PlantForm { unload_minutes: 21 })
     expect reply.json_at("put_off") == "[]" and reply.json_at("late") == json.encode([ids[1]])
   })
 }
@@ -354,12 +355,12 @@ test "keeping a promise takes no allowance that a stuck load would take back" wi
   with_server(() => {
     office = set_up()
     for name in ["volvo", "wee"] {
-      _ = office.put("/tankers/{name}", volvo.replace("9000", "4000"))
+      _ = put_tanker(office, name, TankerForm { capacity_liters: 4000 })
     }
 
     ids = ["08:00-09:00", "08:00-10:00"].map(window => promised(office, window, on: "volvo"))
-    quarry = ennis.replace("ennis", "quarry").replace("30000", "4000").replace("16:00", "18:00")
-    _ = office.put("/plants/quarry", quarry)
+    quarry = PlantForm { daily_liters: 4000, until: "18:00" }
+    _ = put_plant(office, "quarry", quarry)
     move_clock(9h)
     expect collect(office, new_job(office), 4000, "{today}/wee").text_at("status") == "stuck"
 

@@ -2,8 +2,9 @@
 import json
 import random
 import server/scenarios { TestClient }
+import ./forms { job_at, JobForm, PlantForm }
 import ./scenes {
-  book_at, collect, deliver, ennis, monday, outline, set_up, skip, with_server, withdraw,
+  book_at, collect, monday, outline, put_plant, put_road, set_up, skip, with_server, withdraw,
 }
 
 test "a withdrawal doesn't book a job that the office's change put off" with scenarios {
@@ -12,9 +13,9 @@ test "a withdrawal doesn't book a job that the office's change put off" with sce
     pat = scenes.add_driver(office, "pat", "volvo")
     ids = book_at(office, monday, ["a", "b"])
     _ = collect(pat, ids[0], 4000)
-    expect office.put("/plants/ennis", ennis.replace("30000", "4000")).text_at("put_off.0")
+    expect put_plant(office, "ennis", PlantForm { daily_liters: 4000 }).text_at("put_off.0")
       == ids[1]
-    _ = office.put("/plants/ennis", ennis)
+    _ = put_plant(office, "ennis")
     expect outline(withdraw(pat, 1)) == "a:4000 ennis:0"
   })
 }
@@ -34,7 +35,7 @@ test "a withdrawal doesn't book a job that the office has taken off the day" wit
 test "a withdrawal leaves a newer booking in its place in the day" with scenarios {
   with_server(() => {
     office = set_up()
-    _ = office.patch("/travel/c", `{"travel_minutes":{"ennis":10}}`)
+    _ = put_road(office, "c", "ennis", 10)
     _ = collect(office, book_at(office, monday, ["a", "c"])[0], 4000)
     _ = scenes.book(office, scenes.add_job(office, "b", 200), monday)
     expect outline(office.get("/days/{monday}/volvo")) == "b:4200 c:8200 ennis:0"
@@ -45,8 +46,8 @@ test "a withdrawal leaves a newer booking in its place in the day" with scenario
 test "a withdrawal doesn't take a day past 30 jobs" with scenarios {
   with_server(() => {
     office = set_up()
-    form = scenes.and_field(scenes.job_form("a", 100), `"minutes_on_site":1`)
-    ids = List.filled_by(31, _ => office.post("/jobs", form).text_at("id"))
+    form = JobForm { ..job_at("a", 100), minutes_on_site: 1 }
+    ids = List.filled_by(31, _ => office.post("/jobs", form.body()).text_at("id"))
     for id in ids[..30] { expect scenes.book(office, id, monday).status() == 200 }
     _ = collect(office, ids[0], 10)
     expect scenes.book(office, ids[30], monday).status() == 200
@@ -101,8 +102,8 @@ fn act_as_office(office: TestClient, edit rng: random.Rng, ids: [Text]) -> Text?
     0 => if office.delete("/jobs/{id}/booking").status() == 204 { id } else { none }
     1 => {
       place = office.get("/jobs/{id}").text_at("details.place")
-      narrowed = office.put("/jobs/{id}", scenes.job_form(place, 500, lane_cm: 200))
-      _ = office.put("/jobs/{id}", scenes.job_form(place, 500))
+      narrowed = office.put("/jobs/{id}", job_at(place, 500, lane_cm: 200).body())
+      _ = office.put("/jobs/{id}", job_at(place, 500).body())
       if narrowed.status() == 200 and narrowed.int_at("put_off.size") == 1 { id } else { none }
     }
     else => if scenes.book(office, id, monday).status() == 200 { id } else { none }
@@ -115,8 +116,8 @@ test "a withdrawal gives back just the jobs that its report took, and keeps the 
   var rng = random.new(u64(each(0..12)))
   with_server(() => {
     office = set_up()
-    _ = office.put("/plants/ennis", ennis.replace("30000", "9000"))
-    _ = office.patch("/travel/c", `{"travel_minutes":{"ennis":10}}`)
+    _ = put_plant(office, "ennis", PlantForm { daily_liters: 9000 })
+    _ = put_road(office, "c", "ennis", 10)
     ids = List.filled_by(6, at => scenes.add_job(office, ["a", "b", "c"][at % 3], 500))
     var taken_by_report = List<List<Text>>()
     for _ in 0..60 {
