@@ -1,7 +1,8 @@
 import server/scenarios { TestClient, day, wait }
-import ./forms { PlantForm }
+import ./forms { job_at, PlantForm }
 import ./scenes {
-  book_at, collect, deliver, monday, outline, put_plant, set_up, tuesday, with_server,
+  add_job, book_at, collect, deliver, monday, outline, put_plant, save_today, set_up, tuesday,
+  with_server,
 }
 
 // Monday ends with 8,000 liters aboard, and Tuesday has one job.
@@ -21,9 +22,9 @@ test "a load left overnight is unloaded before it could overfill the tanker" wit
 
     // A write for today saves the plan that the read showed.
     wait(2h)
-    _ = scenes.add_job(office, "a", 1)
+    _ = add_job(office, job_at("a", 1))
     expect office.get("/days/{tuesday}/volvo").body == morning.body
-    scenes.save_today(office, tuesday)
+    save_today(office, tuesday)
     expect office.get("/days/{tuesday}/volvo").body == morning.body
 
     expect outline(deliver(office, 8000, "{tuesday}/volvo")) == "c:4000 ennis:0"
@@ -60,7 +61,7 @@ test "a day that has passed shows the load that its tanker's reports left aboard
   with_server(() => {
     office = set_up()
     _ = leave_a_load(office)
-    scenes.save_today(office, tuesday)  // Tuesday is saved with the load, and Wednesday never is.
+    save_today(office, tuesday)  // Tuesday is saved with the load, and Wednesday never is.
     wait(day * 2)
     paths = ["/days/{tuesday}/volvo", "/days/2027-03-03/volvo"]
     expect paths.map(path => office.get(path).int_at("aboard_liters")) == [8000, 8000]

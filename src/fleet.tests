@@ -1,6 +1,6 @@
 import server/scenarios { anonymous }
 import ./forms { PlantForm, TankerForm }
-import ./scenes { log_in, with_server }
+import ./scenes { book_at, collect, log_in, monday, set_up, with_server }
 
 test "the office enters a tanker, and a stranger can't" with scenarios {
   with_server(() => {
@@ -37,9 +37,9 @@ test "tankers and plants have quotas" with scenarios {
 
 test "one plant too many is refused before any day is planned with it" with scenarios {
   with_server(() => {
-    office = scenes.set_up()
-    _ = scenes.collect(office, scenes.book_at(office, scenes.monday, ["a"])[0], 4000)
-    closed = PlantForm { place: "ennis", closed_on: [scenes.monday] }
+    office = set_up()
+    _ = collect(office, book_at(office, monday, ["a"])[0], 4000)
+    closed = PlantForm { place: "ennis", closed_on: [monday] }
     _ = scenes.put_plant(office, "ennis", closed)
     for i in 0..11 { _ = scenes.put_plant(office, "p{i}", closed) }
     expect office.put("/plants/one-more", closed.body("one-more")).status() == 409

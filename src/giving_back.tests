@@ -1,20 +1,23 @@
 // A mistaken report can free an allowance, which the other tankers then take up. They give it back
 // when the report is withdrawn, if they can do so at the stops that are on their sheets.
-import json
 import random
 import server/scenarios { TestClient }
-import ./afternoon { book, daily_plant, daily_tanker, load, put_off, sheet, times, today }
-import ./scenes { collect, outline, put_plant, put_road, put_tanker, with_server, withdraw }
+import ./afternoon { at_inagh, daily_plant, daily_tanker, set_up_afternoon, sheet, times, today }
+import ./forms { job_at }
+import ./scenes {
+  add_job, book, book_new, collect, load, outline, promise, put_off, put_plant, put_road,
+  put_tanker, skip, stops_of, with_server, withdraw,
+}
 
 const volvo_today = "2027-03-02/volvo"
 
 // The volvo has a job of 3,000 liters, and the daf's load of 5,000 needs gort as well as ennis.
 fn share_two_plants() -> (TestClient, Text) {
-  office = afternoon.set_up(["daf", "volvo"], 6000)
+  office = set_up_afternoon(["daf", "volvo"], 6000)
   _ = put_plant(office, "gort", daily_plant(2000, until: "15:10"))
   _ = put_road(office, "gort", "ennis", 15)
-  id = book(office, "volvo", 3000)
-  _ = load(office, "daf", 5000)
+  id = book_new(office, at_inagh(3000), today, "volvo")
+  _ = load(office, at_inagh(5000), "{today}/daf")
   (office, id)
 }
 
@@ -48,7 +51,7 @@ test "the room can be passed along from one tanker to the next" with scenarios {
     _ = put_plant(office, "tulla", daily_plant(2000, until: "15:10"))
     _ = put_road(office, "tulla", "gort", 30)
     _ = put_tanker(office, "man", daily_tanker())
-    expect outline(load(office, "man", 4000, "gort")) == "gort:2000 tulla:0"
+    expect outline(load(office, job_at("gort", 4000), "{today}/man")) == "gort:2000 tulla:0"
     before = office.get("/days/{today}").body
     _ = collect(office, id, 1500, volvo_today)
     expect outline(sheet(office, "man")) == "gort:500 tulla:0"
@@ -59,16 +62,16 @@ test "the room can be passed along from one tanker to the next" with scenarios {
 
 test "a tanker can carry part of a load past a plant that it needs again later" with scenarios {
   with_server(() => {
-    office = afternoon.set_up(["daf"])
+    office = set_up_afternoon(["daf"])
     _ = put_tanker(office, "volvo", daily_tanker(until: "15:30"))
-    id = book(office, "volvo", 3000)
-    _ = scenes.skip(office, id, volvo_today)
+    id = book_new(office, at_inagh(3000), today, "volvo")
+    _ = skip(office, id, volvo_today)
     _ = put_plant(office, "gort", daily_plant(7000, until: "16:00"))
     _ = put_road(office, "gort", "ennis", 60)
-    _ = load(office, "daf", 6000, "ennis")
+    _ = load(office, job_at("ennis", 6000), "{today}/daf")
     for (liters, place, window) in [(4000, "gort", "14:50-14:55"), (6000, "ennis", "16:40-16:45")] {
-      job = afternoon.add_job(office, liters, place)
-      expect scenes.promise(office, job, window, today, "daf").status() == 200
+      job = add_job(office, job_at(place, liters))
+      expect promise(office, job, window, today, "daf").status() == 200
     }
 
     expect outline(sheet(office, "daf")) == "ennis:0 gort:4000 gort:0 ennis:6000 ennis:0"
@@ -81,17 +84,9 @@ test "a tanker can carry part of a load past a plant that it needs again later" 
 const others = ["daf", "man", "scania"]
 const plants = ["ennis", "gort", "tulla", "kilrush"]
 
-// Each stop's job or plant.
-fn stops_of(office: TestClient, tanker: Str) -> List<Text> {
-  json.parse(sheet(office, tanker).body)
-    .at("stops")
-    .items()
-    .map(stop => { Text(stop.at("job").opt_text() else stop.at("plant").text()) })
-}
-
 // The other tankers' statuses and stops, but not their liters.
 fn outlines(office: TestClient) -> List<(Text, List<Text>)> {
-  others.map(tanker => (sheet(office, tanker).text_at("status"), stops_of(office, tanker)))
+  others.map(tanker => (sheet(office, tanker).text_at("status"), stops_of(sheet(office, tanker))))
 }
 
 // Small plants that close early, and tankers that are loaded or booked until those are nearly full.
@@ -102,14 +97,15 @@ fn fill_the_plants(office: TestClient, edit rng: random.Rng) -> List<Text> {
     if plant != "ennis" { _ = put_road(office, plant, "ennis", 5 + rng.below(30)) }
   }
 
-  ids = List.filled_by(1 + rng.below(3), _ => afternoon.add_job(office, 1500 + rng.below(4) * 500))
-  for id in ids { _ = scenes.book(office, id, today, "volvo") }
+  ids = List.filled_by(1 + rng.below(3), _ => add_job(office, at_inagh(1500 + rng.below(4) * 500)))
+  for id in ids { _ = book(office, id, today, "volvo") }
   for tanker in others {
-    _ = load(office, tanker, 2000 + rng.below(6) * 500, plants[rng.below(4)])
-    _ = scenes.book(office, afternoon.add_job(office, 500 + rng.below(3) * 500), today, tanker)
+    liters = 2000 + rng.below(6) * 500
+    _ = load(office, job_at(plants[rng.below(4)], liters), "{today}/{tanker}")
+    _ = book(office, add_job(office, at_inagh(500 + rng.below(3) * 500)), today, tanker)
   }
 
-  stops_of(office, "volvo").filter(stop => ids.has(stop))
+  stops_of(sheet(office, "volvo")).filter(stop => ids.has(stop))
 }
 
 // If the others still have the stops that they had, going back to those liters would make room.
@@ -118,7 +114,7 @@ test "a withdrawal gives every job back, if the other tankers' stops are what th
   set_time_limit(120s)
   var rng = random.new(u64(each(0..80)))
   with_server(() => {
-    office = afternoon.set_up(others + ["volvo"])
+    office = set_up_afternoon(others + ["volvo"])
     ids = fill_the_plants(office, edit rng)
     for id in ids {
       before = outlines(office)
@@ -127,7 +123,7 @@ test "a withdrawal gives every job back, if the other tankers' stops are what th
       during = outlines(office)
       expect withdraw(office, 1, volvo_today).status() == 200
       if during != before { return }
-      expect stops_of(office, "volvo").filter(stop => ids.has(stop)) == ids
+      expect stops_of(sheet(office, "volvo")).filter(stop => ids.has(stop)) == ids
     }
   })
 }

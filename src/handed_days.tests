@@ -4,9 +4,12 @@ import json { Json }
 import random
 import server/scenarios { Reply, TestClient }
 import ./audit
-import ./forms { PlantForm, TankerForm }
+import ./forms { job_at, PlantForm, TankerForm }
 import ./hours { clock_text }
-import ./scenes { monday, put_plant, put_tanker, tuesday, with_server }
+import ./scenes {
+  add_job, book, collect, deliver, hand_over, monday, promise, put_plant, put_tanker, set_up,
+  tuesday, with_server, withdraw,
+}
 
 const tankers = ["daf", "man", "volvo", "wee"]
 const places = ["ennis", "b", "c"]
@@ -58,11 +61,11 @@ fn check_sheets(before: [Sheet], after: [Sheet], from: Size, to: Size) {
 }
 
 // Returns false if it's refused.
-fn hand_over(office: TestClient, edit rng: random.Rng, date: Str) -> Bool {
+fn try_a_handover(office: TestClient, edit rng: random.Rng, date: Str) -> Bool {
   from = rng.below(4)
   to = (from + 1 + rng.below(3)) % 4
   before = sheets(office, date)
-  reply = scenes.hand_over(office, date, tankers[from], tankers[to])
+  reply = hand_over(office, date, tankers[from], tankers[to])
   after = sheets(office, date)
   has_jobs = before.map(sheet => not ids(sheet.stops).is_empty())
   if not has_jobs[from] or has_jobs[to] {
@@ -93,19 +96,19 @@ fn any_plant(edit rng: random.Rng) -> PlantForm {
   }
 }
 
-fn act(office: TestClient, edit rng: random.Rng, date: Str, now: Int) -> Reply {
+fn act_between_handovers(office: TestClient, edit rng: random.Rng, date: Str, now: Int) -> Reply {
   (tanker, place) = (tankers[rng.below(4)], places[rng.below(3)])
   day = "{monday}/{tanker}"
-  job = scenes.add_job(office, place, 1000 + rng.below(4) * 1000, 300 + rng.below(6))
+  job = add_job(office, job_at(place, 1000 + rng.below(4) * 1000, 300 + rng.below(6)))
   from = now + rng.below(120)
   window = "{clock_text(from)}-{clock_text(from + 20)}"
   match rng.below(10) {
     0 => put_plant(office, place, any_plant(edit rng))
-    1 => scenes.collect(office, job, rng.below(8) * 1000, day)
-    2 => scenes.deliver(office, 1000 + rng.below(4) * 1000, day)
-    3 => scenes.withdraw(office, office.get("/days/{day}").int_at("reports.size"), day)
-    4 | 5 => scenes.book(office, job, date)
-    else => scenes.promise(office, job, window, date, tankers[rng.below(2)])
+    1 => collect(office, job, rng.below(8) * 1000, day)
+    2 => deliver(office, 1000 + rng.below(4) * 1000, day)
+    3 => withdraw(office, office.get("/days/{day}").int_at("reports.size"), day)
+    4 | 5 => book(office, job, date)
+    else => promise(office, job, window, date, tankers[rng.below(2)])
   }
 }
 
@@ -114,14 +117,14 @@ test "a handover loses no job or window, and says just which were put off or mad
   set_time_limit(120s)
   var rng = random.new(u64(each(0..32))), handovers = 0, auditor = audit.Auditor()
   with_server(() => {
-    office = scenes.set_up()
+    office = set_up()
     for name in tankers { _ = put_tanker(office, name, any_tanker(edit rng)) }
     for place in places { _ = put_plant(office, place, any_plant(edit rng)) }
     for step in 0..60 {
       (date, now) = ([monday, tuesday][rng.below(4) / 3], 9 * 60 + step * 4)
-      expect act(office, edit rng, date, now).status() is 200 | 404 | 409
+      expect act_between_handovers(office, edit rng, date, now).status() is 200 | 404 | 409
       _ = auditor.check_date(office, monday, now)
-      if hand_over(office, edit rng, date) { handovers += 1 }
+      if try_a_handover(office, edit rng, date) { handovers += 1 }
       _ = auditor.check_date(office, date, if date == monday { now } else { 0 })
       scenarios.move_clock(4m)
     }

@@ -2,10 +2,13 @@
 // 20 minutes from the plant and 30 from the yard.
 import tasks
 import server/scenarios { Reply, TestClient, move_clock }
-import ./forms { PlantForm, TankerForm }
+import ./forms { job_at, PlantForm, TankerForm }
 import ./hours { ClockTime, Hours }
 import ./mending
-import ./scenes { collect, deliver, put_plant, put_tanker, timetable, window_json, with_server }
+import ./scenes {
+  add_driver, add_job, book, book_at, book_new, collect, deliver, load, outline, put_plant,
+  put_tanker, set_allowance, set_up_at_seven, skip, timetable, window_json, with_server, withdraw,
+}
 import ./state { Details, Job, Plant, Tanker }
 
 const yesterday = "2027-03-01"
@@ -18,21 +21,16 @@ const three_windows = ["08:00-08:30", "10:00-10:15", "10:30-11:00"]
 const three_visits = "A 08:30, ennis 09:20, B 10:00, C 10:30, ennis 11:20, home 11:50"
 
 // Returns the office's client, at 07:00 today.
-fn set_up(daf: TankerForm = TankerForm {}) -> TestClient {
-  move_clock(22h)
-  office = scenes.set_up()
-  expect scenes.set_allowance(office, 12_000).status() == 200
+fn set_up_with_spare(daf: TankerForm = TankerForm {}) -> TestClient {
+  office = set_up_at_seven()
+  expect set_allowance(office, 12_000).status() == 200
   _ = put_tanker(office, "daf", daf)
   office
 }
 
 // Books a job on the volvo for each window, and returns their ids.
-fn promised(office: TestClient, date: Str, windows: [Str]) -> List<Text> {
-  windows.map(window => {
-    id = scenes.add_job(office, "b", 4000, 320)
-    expect scenes.promise(office, id, window, date, "volvo").status() == 200
-    id
-  })
+fn promise_each(office: TestClient, date: Str, windows: [Str]) -> List<Text> {
+  windows.map(window => book_new(office, job_at("b", 4000, lane_cm: 320), date, "volvo", window))
 }
 
 fn expect_outcome(reply: Reply, put_off: [Text], late: [Text]) {
@@ -42,8 +40,8 @@ fn expect_outcome(reply: Reply, put_off: [Text], late: [Text]) {
 
 test "the spare gets the same stops, and can hand them back" with scenarios {
   with_server(() => {
-    office = set_up()
-    ids = promised(office, tomorrow, three_windows)
+    office = set_up_with_spare()
+    ids = promise_each(office, tomorrow, three_windows)
     first = office.get("/days/{tomorrow}/volvo")
     expect_outcome(scenes.hand_over(office, tomorrow), put_off: [], late: [])
     sheet = office.get("/days/{tomorrow}/daf")
@@ -58,14 +56,14 @@ test "the spare gets the same stops, and can hand them back" with scenarios {
 
     expect_outcome(scenes.hand_over(office, tomorrow, "daf", "volvo"), put_off: [], late: [])
     expect office.get("/days/{tomorrow}/volvo").body == first.body
-    expect scenes.book(office, ids[0], tomorrow, "daf").status() == 200
+    expect book(office, ids[0], tomorrow, "daf").status() == 200
   })
 }
 
 test "the spare keeps the sheet's plant, though another would be quicker" with scenarios {
   with_server(() => {
-    office = set_up()
-    ids = scenes.book_at(office, tomorrow, ["b"])
+    office = set_up_with_spare()
+    ids = book_at(office, tomorrow, ["b"])
     near = PlantForm { place: "b", unload_minutes: 10 }
     _ = put_plant(office, "near", near)
     expect_outcome(scenes.hand_over(office, tomorrow), put_off: [], late: [])
@@ -75,8 +73,8 @@ test "the spare keeps the sheet's plant, though another would be quicker" with s
 
 test "the spare's day is planned again if a visit would be later" with scenarios {
   with_server(() => {
-    office = set_up(daf: TankerForm { from: "08:20" })
-    ids = promised(office, tomorrow, ["08:00-08:30", "10:00-10:15", "10:30-12:00"])
+    office = set_up_with_spare(daf: TankerForm { from: "08:20" })
+    ids = promise_each(office, tomorrow, ["08:00-08:30", "10:00-10:15", "10:30-12:00"])
     expect timetable(office.get("/days/{tomorrow}/volvo"), ids) == three_visits
     expect_outcome(scenes.hand_over(office, tomorrow), put_off: [], late: ids[..1])
     sheet = office.get("/days/{tomorrow}/daf")
@@ -89,8 +87,8 @@ test "the spare's day is planned again if a visit would be later" with scenarios
 test "a visit that's no later than it was keeps the stops, and isn't in `late`" with scenarios {
   with_server(() => {
     later = TankerForm { from: "08:20" }
-    office = set_up(daf: later)
-    ids = promised(office, tomorrow, ["08:00-08:30"])
+    office = set_up_with_spare(daf: later)
+    ids = promise_each(office, tomorrow, ["08:00-08:30"])
     expect_outcome(put_tanker(office, "volvo", later), put_off: [], late: ids)
     _ = put_plant(office, "near", PlantForm { place: "b", unload_minutes: 10 })
     expect_outcome(scenes.hand_over(office, tomorrow), put_off: [], late: [])
@@ -101,8 +99,8 @@ test "a visit that's no later than it was keeps the stops, and isn't in `late`" 
 
 test "a job that the spare has no time for is put off from its day" with scenarios {
   with_server(() => {
-    office = set_up(daf: TankerForm { until: "10:00" })
-    ids = promised(office, tomorrow, ["08:00-08:30", "09:00-10:00"])
+    office = set_up_with_spare(daf: TankerForm { until: "10:00" })
+    ids = promise_each(office, tomorrow, ["08:00-08:30", "09:00-10:00"])
     expect_outcome(scenes.hand_over(office, tomorrow), put_off: ids[1..], late: [])
     sheet = office.get("/days/{tomorrow}/daf")
     expect timetable(sheet, ids) == "A 08:30, ennis 09:20, home 09:50"
@@ -122,18 +120,18 @@ test "a smaller or wider spare is never overfilled, or sent down a narrow lane" 
   )
 
   with_server(() => {
-    office = set_up(daf)
-    ids = promised(office, tomorrow, ["08:00-12:00", "08:00-12:00"])
+    office = set_up_with_spare(daf)
+    ids = promise_each(office, tomorrow, ["08:00-12:00", "08:00-12:00"])
     expect_outcome(scenes.hand_over(office, tomorrow), put_off: ids[visits..], late: [])
-    expect scenes.outline(office.get("/days/{tomorrow}/daf")) == stops
+    expect outline(office.get("/days/{tomorrow}/daf")) == stops
   })
 }
 
 test "today is handed over from the present, and the first driver can still report" with scenarios {
   with_server(() => {
-    office = set_up()
-    pat = scenes.add_driver(office, "pat", "volvo")
-    ids = promised(office, today, three_windows)
+    office = set_up_with_spare()
+    pat = add_driver(office, "pat", "volvo")
+    ids = promise_each(office, today, three_windows)
     move_clock(2h)
     _ = collect(pat, ids[0], 4000, volvo_today)
     move_clock(40m)
@@ -153,15 +151,15 @@ test "today is handed over from the present, and the first driver can still repo
     move_clock(40m)
     expect collect(pat, ids[1], 4000, volvo_today).status() == 200
     rest = office.get("/days/{daf_today}")
-    expect scenes.outline(rest) == "b:4000 ennis:0" and rest.text_at("stops.0.job") == ids[2]
+    expect outline(rest) == "b:4000 ennis:0" and rest.text_at("stops.0.job") == ids[2]
   })
 }
 
 test "the first driver can't report a job that went over before its day began" with scenarios {
   with_server(() => {
-    office = set_up()
-    pat = scenes.add_driver(office, "pat", "volvo")
-    ids = scenes.book_at(office, tomorrow, ["b"])
+    office = set_up_with_spare()
+    pat = add_driver(office, "pat", "volvo")
+    ids = book_at(office, tomorrow, ["b"])
     expect_outcome(scenes.hand_over(office, tomorrow), put_off: [], late: [])
     move_clock(26h)
     expect collect(pat, ids[0], 4000, "{tomorrow}/volvo").text_at("error") == "not_on_day"
@@ -170,11 +168,11 @@ test "the first driver can't report a job that went over before its day began" w
 
 test "the first tanker keeps its load, its unloading and the job that it skipped" with scenarios {
   with_server(() => {
-    office = set_up()
-    ids = scenes.book_at(office, today, ["b", "b", "b"])
+    office = set_up_with_spare()
+    ids = book_at(office, today, ["b", "b", "b"])
     move_clock(2h)
-    _ = scenes.skip(office, ids[0], volvo_today)
-    expect scenes.outline(collect(office, ids[1], 8000, volvo_today)) == "ennis:0 b:4000 ennis:0"
+    _ = skip(office, ids[0], volvo_today)
+    expect outline(collect(office, ids[1], 8000, volvo_today)) == "ennis:0 b:4000 ennis:0"
     move_clock(5m)
     expect_outcome(scenes.hand_over(office, today), put_off: [], late: [])
     first = office.get("/days/{volvo_today}")
@@ -184,7 +182,7 @@ test "the first tanker keeps its load, its unloading and the job that it skipped
     expect timetable(sheet, ids) == "C 09:35, ennis 10:25, home 10:55"
 
     // A withdrawal doesn't take back the job that went over.
-    expect scenes.outline(scenes.withdraw(office, 2, volvo_today)) == "b:4000 ennis:0"
+    expect outline(withdraw(office, 2, volvo_today)) == "b:4000 ennis:0"
     expect office.get("/days/{daf_today}").body == sheet.body
   })
 }
@@ -193,9 +191,9 @@ fn refusal(reply: Reply) -> Text { "{reply.status()} {reply.text_at("error")}" }
 
 test "a handover gets the first refusal that applies, which changes nothing" with scenarios {
   with_server(() => {
-    office = set_up(daf: TankerForm { days_off: [yesterday, tomorrow, day_after] })
-    pat = scenes.add_driver(office, "pat", "volvo")
-    _ = scenes.book_at(office, tomorrow, ["b"])
+    office = set_up_with_spare(daf: TankerForm { days_off: [yesterday, tomorrow, day_after] })
+    pat = add_driver(office, "pat", "volvo")
+    _ = book_at(office, tomorrow, ["b"])
     before = office.get("/days/{tomorrow}/volvo").body
     for date in [yesterday, tomorrow, day_after] {
       for to in ["daf", "scania", "volvo", "Not a name"] {
@@ -214,7 +212,7 @@ test "a handover gets the first refusal that applies, which changes nothing" wit
     expect refusal(scenes.hand_over(office, day_after)) == "409 no_jobs"
     expect refusal(scenes.hand_over(office, tomorrow)) == "409 not_free"
     _ = put_tanker(office, "daf")
-    expect scenes.book(office, scenes.add_job(office, "b", 4000), tomorrow, "daf").status() == 200
+    expect book(office, add_job(office, job_at("b", 4000)), tomorrow, "daf").status() == 200
     expect refusal(scenes.hand_over(office, tomorrow)) == "409 not_free"
     expect office.get("/days/{tomorrow}/volvo").body == before
   })
@@ -222,11 +220,11 @@ test "a handover gets the first refusal that applies, which changes nothing" wit
 
 test "when two days are handed to one spare at once, only one goes over" with scenarios {
   with_server(() => {
-    office = set_up()
+    office = set_up_with_spare()
     _ = put_tanker(office, "wee")
     tankers = ["volvo", "wee"]
-    ids = tankers.map(_ => scenes.add_job(office, "b", 4000))
-    for at, id in ids { _ = scenes.book(office, id, tomorrow, tankers[at]) }
+    ids = tankers.map(_ => add_job(office, job_at("b", 4000)))
+    for at, id in ids { _ = book(office, id, tomorrow, tankers[at]) }
     statuses = simulate(only: [], () => {
       tasks.map_index(2, at => scenes.hand_over(office, tomorrow, tankers[at]).status())
     })
@@ -239,11 +237,6 @@ test "when two days are handed to one spare at once, only one goes over" with sc
   })
 }
 
-// Has the tanker collect a job that wasn't booked, and returns its sheet.
-fn load_up(office: TestClient, tanker: Str, liters: Int) -> Reply {
-  collect(office, scenes.add_job(office, "b", 4000), liters, "{today}/{tanker}")
-}
-
 test "a loaded spare starts where it is, and unloads first only if it has to" with scenarios {
   (aboard, stops) = each(
     (5000, "A 09:00, ennis 09:50, home 10:20"),
@@ -251,10 +244,10 @@ test "a loaded spare starts where it is, and unloads first only if it has to" wi
   )
 
   with_server(() => {
-    office = set_up()
-    ids = scenes.book_at(office, today, ["b"])
+    office = set_up_with_spare()
+    ids = book_at(office, today, ["b"])
     move_clock(2h)
-    _ = load_up(office, "daf", aboard)
+    _ = load(office, job_at("b", aboard), "{today}/daf")
     expect_outcome(scenes.hand_over(office, today), put_off: [], late: [])
     expect timetable(office.get("/days/{daf_today}"), ids) == stops
   })
@@ -263,11 +256,11 @@ test "a loaded spare starts where it is, and unloads first only if it has to" wi
 test "a spare that can't get rid of its load from the present keeps its own stops" with scenarios {
   (aboard, delay, status) = each((9000, 10m, "stuck"), (4000, 7h, "planned"))
   with_server(() => {
-    office = set_up()
-    _ = scenes.set_allowance(office, 8000)
-    ids = promised(office, today, ["10:00-11:00"])
+    office = set_up_with_spare()
+    _ = set_allowance(office, 8000)
+    ids = promise_each(office, today, ["10:00-11:00"])
     move_clock(2h)
-    before = load_up(office, "daf", aboard)
+    before = load(office, job_at("b", aboard), "{today}/daf")
     move_clock(delay)
     expect_outcome(scenes.hand_over(office, today), put_off: ids, late: [])
     sheet = office.get("/days/{daf_today}")
@@ -280,13 +273,13 @@ test "a spare that can't get rid of its load from the present keeps its own stop
 
 test "the jobs that go over keep their allowance from a stuck tanker" with scenarios {
   with_server(() => {
-    office = set_up()
+    office = set_up_with_spare()
     _ = put_tanker(office, "wee")
-    _ = scenes.set_allowance(office, 8000)
-    _ = scenes.book_at(office, today, ["b"])
+    _ = set_allowance(office, 8000)
+    _ = book_at(office, today, ["b"])
     move_clock(2h)
-    stuck = load_up(office, "wee", 9000)
-    expect scenes.outline(stuck) == "ennis:5000"
+    stuck = load(office, job_at("b", 9000), "{today}/wee")
+    expect outline(stuck) == "ennis:5000"
     expect_outcome(scenes.hand_over(office, today), put_off: [], late: [])
     expect office.get("/days/{today}/wee").body == stuck.body
   })

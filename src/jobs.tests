@@ -1,6 +1,6 @@
 import server/scenarios
 import ./forms { job_at }
-import ./scenes { log_in, with_server }
+import ./scenes { book, book_at, collect, log_in, monday, set_up, tuesday, with_server }
 
 test "the office enters a job with its travel times, corrects it and cancels it" with scenarios {
   with_server(() => {
@@ -21,7 +21,7 @@ test "the office enters a job with its travel times, corrects it and cancels it"
 test "jobs are listed in pages, oldest first" with scenarios {
   with_server(() => {
     office = log_in("owner")
-    ids = List.filled_by(3, _ => scenes.add_job(office, "inagh", 4000))
+    ids = List.filled_by(3, _ => scenes.add_job(office, job_at("inagh", 4000)))
     first = office.get("/jobs?limit=2")
     expect first.int_at("jobs.size") == 2 and first.text_at("jobs.0.id") == ids[0]
     expect office.get("/jobs?from={first.text_at("next")}").text_at("jobs.0.id") == ids[2]
@@ -30,11 +30,10 @@ test "jobs are listed in pages, oldest first" with scenarios {
 
 test "every job can be found by its status, even one that nobody reported" with scenarios {
   with_server(() => {
-    office = scenes.set_up()
-    ids = scenes.book_at(office, scenes.monday, ["a", "b", "c"])
-      + scenes.book_at(office, scenes.tuesday, ["a"])
-    waiting = scenes.add_job(office, "a", 4000)
-    _ = scenes.collect(office, ids[0], 0)
+    office = set_up()
+    ids = book_at(office, monday, ["a", "b", "c"]) + book_at(office, tuesday, ["a"])
+    waiting = scenes.add_job(office, job_at("a", 4000))
+    _ = collect(office, ids[0], 0)
     _ = office.put("/jobs/{ids[1]}", job_at("b", 4000, lane_cm: 200).body())
     scenarios.wait(scenarios.day)
 
@@ -44,10 +43,10 @@ test "every job can be found by its status, even one that nobody reported" with 
       expect found.int_at("jobs.size") == 1 and found.text_at("jobs.0.id") == id
     }
 
-    path = "/days/{scenes.monday}/volvo"
+    path = "/days/{monday}/volvo"
     expect office.get(path).text_at("not_visited.0.status") == "put_off"
     expect office.get(path).text_at("not_visited.1.status") == "missed"
-    expect scenes.book(office, ids[2], scenes.tuesday).status() == 200
+    expect book(office, ids[2], tuesday).status() == 200
     expect office.get(path).int_at("not_visited.size") == 1
   })
 }

@@ -6,7 +6,10 @@ import server/scenarios { TestClient }
 import ./audit
 import ./forms { job_at, PlantForm, TankerForm }
 import ./hours { clock_text }
-import ./scenes { monday, put_plant, put_road, put_tanker, set_up, tuesday, with_server }
+import ./scenes {
+  add_job, book, collect, deliver, monday, promise, put_plant, put_road, put_tanker, set_up, skip,
+  tuesday, with_server, withdraw,
+}
 
 const dates = [monday, tuesday]
 const tankers = ["volvo", "wee"]
@@ -56,9 +59,9 @@ fn book_somewhere(office: TestClient, edit rng: random.Rng, id: Str) -> ShownWin
   before = visits(office)
   offered = office.get("/jobs/{id}/offers?from={date}&to={date}{query}")
   booked = if has_window {
-    scenes.promise(office, id, "{window.from}-{window.until}", date)
+    promise(office, id, "{window.from}-{window.until}", date)
   } else {
-    scenes.book(office, id, date)
+    book(office, id, date)
   }
 
   if booked.status() == 409 {
@@ -98,10 +101,10 @@ fn report_something(office: TestClient, edit rng: random.Rng, id: Str) {
   sheet = office.get("/days/{day}")
   (aboard, count) = (sheet.int_at("aboard_liters"), sheet.int_at("reports.size"))
   reply = match rng.below(4) {
-    0 if count > 0 => scenes.withdraw(office, count, day)
-    1 if aboard > 0 => scenes.deliver(office, aboard, day)
-    2 => scenes.skip(office, id, day)
-    else => scenes.collect(office, id, rng.below(6) * 1000, day)
+    0 if count > 0 => withdraw(office, count, day)
+    1 if aboard > 0 => deliver(office, aboard, day)
+    2 => skip(office, id, day)
+    else => collect(office, id, rng.below(6) * 1000, day)
   }
 
   expect reply.status() == 200
@@ -121,7 +124,10 @@ test "all day, windows last as they should, late minutes are true, and no bookin
     var auditor = audit.Auditor()
     for step in 0..70 {
       kind = if step < 12 { 0 } else { rng.below(10) }
-      if kind < 2 { ids.push(scenes.add_job(office, places[rng.below(3)], 3000)) }
+      if kind < 2 {
+        ids.push(add_job(office, job_at(places[rng.below(3)], 3000)))
+      }
+
       id = ids[if kind < 2 { ids.size - 1 } else { rng.below(ids.size) }]
       match kind {
         0..=3 => if book_somewhere(office, edit rng, id) is some(window) {
@@ -156,9 +162,9 @@ test "all day, windows last as they should, late minutes are true, and no bookin
 test "when two customers are promised the same minutes at once, only one gets them" with scenarios {
   with_server(() => {
     office = set_up()
-    ids = List.filled_by(2, _ => scenes.add_job(office, "a", 4000))
+    ids = List.filled_by(2, _ => add_job(office, job_at("a", 4000)))
     statuses = simulate(only: [], () => {
-      tasks.map_index(2, i => scenes.promise(office, ids[i], "10:00-10:29", tuesday).status())
+      tasks.map_index(2, i => promise(office, ids[i], "10:00-10:29", tuesday).status())
     })
 
     expect statuses.sorted() == [200, 409]

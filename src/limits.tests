@@ -1,29 +1,28 @@
 // Answers that may surprise the office. README.md warns of most of them among its limits.
 import json
 import server/scenarios
-import ./afternoon {
-  add_job, book, daily_plant, daily_tanker, load, put_off, times, today, tomorrow,
-}
+import ./afternoon { at_inagh, daily_plant, daily_tanker, set_up_afternoon, times, today, tomorrow }
 import ./forms { TankerForm }
-import ./scenes { put_plant, put_road, put_tanker, timetable, with_server }
+import ./scenes {
+  add_job, book, book_new, hand_over, ledger, load, outline, promise, put_off, put_plant, put_road,
+  put_tanker, skip, timetable, with_server, withdraw,
+}
 
 test "a broken tanker's day has to be handed over before it's given the day off" with scenarios {
   with_server(() => {
-    office = afternoon.set_up(["daf", "volvo"])
-    ids = [add_job(office), add_job(office)]
-    for id in ids {
-      expect scenes.book(office, id, tomorrow, "volvo").status() == 200
-    }
+    office = set_up_afternoon(["daf", "volvo"])
+    ids = [add_job(office, at_inagh()), add_job(office, at_inagh())]
+    for id in ids { expect book(office, id, tomorrow, "volvo").status() == 200 }
 
     resting = TankerForm { ..daily_tanker(), days_off: [tomorrow] }
     if each(true, false) {
-      expect scenes.hand_over(office, tomorrow).json_at("put_off") == "[]"
+      expect hand_over(office, tomorrow).json_at("put_off") == "[]"
       expect put_tanker(office, "volvo", resting).json_at("put_off") == "[]"
       expect timetable(office.get("/days/{tomorrow}/daf"), ids)
         == "A 08:30, B 09:00, ennis 09:50, home 10:20"
     } else {
       expect put_tanker(office, "volvo", resting).json_at("put_off") == json.encode(ids)
-      refusal = scenes.hand_over(office, tomorrow)
+      refusal = hand_over(office, tomorrow)
       expect refusal.status() == 409 and refusal.text_at("error") == "no_jobs"
     }
   })
@@ -32,17 +31,17 @@ test "a broken tanker's day has to be handed over before it's given the day off"
 test "a booking doesn't move another tanker's unloading, so the order of bookings matters"
     with scenarios {
   with_server(() => {
-    office = afternoon.set_up(["daf", "volvo"], 4000)
+    office = set_up_afternoon(["daf", "volvo"], 4000)
     _ = put_plant(office, "gort", daily_plant(4000, until: "12:00"))
     _ = put_road(office, "gort", "ennis", 15)
-    (a, b) = (add_job(office), add_job(office))
+    (a, b) = (add_job(office, at_inagh()), add_job(office, at_inagh()))
     if each(true, false) {
-      expect scenes.book(office, a, tomorrow, "volvo").status() == 200
-      expect scenes.outline(office.get("/days/{tomorrow}/volvo")) == "inagh:4000 ennis:0"
-      expect scenes.promise(office, b, "13:00-14:00", tomorrow, "daf").text_at("error") == "no_fit"
+      expect book(office, a, tomorrow, "volvo").status() == 200
+      expect outline(office.get("/days/{tomorrow}/volvo")) == "inagh:4000 ennis:0"
+      expect promise(office, b, "13:00-14:00", tomorrow, "daf").text_at("error") == "no_fit"
     } else {
-      expect scenes.promise(office, b, "13:00-14:00", tomorrow, "daf").status() == 200
-      expect scenes.book(office, a, tomorrow, "volvo").status() == 200
+      expect promise(office, b, "13:00-14:00", tomorrow, "daf").status() == 200
+      expect book(office, a, tomorrow, "volvo").status() == 200
       expect timetable(office.get("/days/{tomorrow}/daf"), [a, b])
         == "B 13:00, ennis 13:50, home 14:20"
       expect timetable(office.get("/days/{tomorrow}/volvo"), [a, b])
@@ -53,13 +52,13 @@ test "a booking doesn't move another tanker's unloading, so the order of booking
 
 test "a delivery to a plant that was removed is refused until it's entered again" with scenarios {
   with_server(() => {
-    office = afternoon.set_up(["daf", "volvo"])
+    office = set_up_afternoon(["daf", "volvo"])
     _ = put_plant(office, "gort", daily_plant(12_000))
     _ = put_road(office, "gort", "inagh", 5)
-    _ = load(office, "volvo", 4000)
+    _ = load(office, at_inagh(), "{today}/volvo")
     expect office.delete("/plants/gort").status() == 200
     (path, delivery) = ("/days/{today}/volvo/deliveries", `{"plant":"gort","liters":4000}`)
-    expect office.post(path, delivery).status() == 400 and scenes.ledger(office) == [4000, 0, 4000]
+    expect office.post(path, delivery).status() == 400 and ledger(office) == [4000, 0, 4000]
     _ = put_plant(office, "gort", daily_plant(12_000))
     finished = office.post(path, delivery)
     expect finished.status() == 200
@@ -70,12 +69,12 @@ test "a delivery to a plant that was removed is refused until it's entered again
 test "a report with an early time takes the day back to then, and can hide a late visit"
     with scenarios {
   with_server(() => {
-    office = afternoon.set_up(["daf", "volvo"])
-    id = add_job(office)
-    expect scenes.promise(office, id, "13:30-14:00", today, "volvo").status() == 200
+    office = set_up_afternoon(["daf", "volvo"])
+    id = add_job(office, at_inagh())
+    expect promise(office, id, "13:30-14:00", today, "volvo").status() == 200
     _ = put_road(office, "yard", "ennis", 40)
     expect times(office, "volvo", [id]).starts_with("A 14:30+30,")
-    expect load(office, "volvo", 1000, at: "09:00").text_at("start") == "09:00"
+    expect load(office, at_inagh(1000), "{today}/volvo", at: "09:00").text_at("start") == "09:00"
     expect times(office, "volvo", [id]) == "A 13:30, ennis 14:20, home 15:20"
     expect office.get("/jobs?late=true").json_at("jobs") == "[]"
   })
@@ -84,13 +83,13 @@ test "a report with an early time takes the day back to then, and can hide a lat
 test "a job that a withdrawal gives back can displace others whose stops can't be made"
     with scenarios {
   with_server(() => {
-    office = afternoon.set_up(["daf", "volvo"])
+    office = set_up_afternoon(["daf", "volvo"])
     _ = put_tanker(office, "volvo", daily_tanker(until: "16:00"))
-    skipped = book(office, "volvo", 1000)
-    expect scenes.skip(office, skipped, "{today}/volvo").status() == 200
-    later = List.filled_by(3, _ => book(office, "volvo", 1000))
+    skipped = book_new(office, at_inagh(1000), today, "volvo")
+    expect skip(office, skipped, "{today}/volvo").status() == 200
+    later = List.filled_by(3, _ => book_new(office, at_inagh(1000), today, "volvo"))
     expect times(office, "volvo", later).starts_with("A 13:30, B 14:00, C 14:30,")
-    expect scenes.withdraw(office, 1, "{today}/volvo").status() == 200
+    expect withdraw(office, 1, "{today}/volvo").status() == 200
     expect times(office, "volvo", [skipped, later[0]])
       == "A 14:00, B 14:30, ennis 15:20, home 15:50"
     expect put_off(office) == later[1..]
@@ -99,8 +98,8 @@ test "a job that a withdrawal gives back can displace others whose stops can't b
 
 test "a misspelled name in a query is ignored" with scenarios {
   with_server(() => {
-    office = afternoon.set_up(["daf", "volvo"])
-    path = "/jobs/{add_job(office)}/offers?from={tomorrow}&to={tomorrow}"
+    office = set_up_afternoon(["daf", "volvo"])
+    path = "/jobs/{add_job(office, at_inagh())}/offers?from={tomorrow}&to={tomorrow}"
     expect office.get("{path}&window_from=10:00&window_until=11:00").text_at("offers.0.begin")
       == "10:00"
     misspelled = office.get("{path}&window_form=10:00&window_till=11:00")

@@ -9,8 +9,8 @@ import server/two_worlds
 import ./audit
 import ./forms { job_at, JobForm, PlantForm, TankerForm }
 import ./scenes {
-  add_driver, book_at, collect, deliver, monday, put_plant, put_road, put_tanker, set_up,
-  with_server,
+  add_driver, add_job, book, book_at, collect, deliver, hand_over, monday, promise, put_plant,
+  put_road, put_tanker, set_up, with_server,
 }
 
 test "a day's plan and its ledger survive a crash" with scenarios {
@@ -64,16 +64,15 @@ fn set_up_driver(name: Str) -> Customer {
   driver = first_login.with_login(first_login.put("/password", password.finish()))
   day = "{monday}/{name}"
   ids = List.filled_by(4, _ => {
-    office.post("/jobs", JobForm { ..job_at("a", 3000), customer: "Mrs {name}" }.body())
-      .text_at("id")
+    add_job(office, JobForm { ..job_at("a", 3000), customer: "Mrs {name}" })
   })
 
-  for id in ids { _ = scenes.book(office, id, monday, name) }
-  _ = scenes.promise(office, ids[2], "10:00-11:00", monday, name)
+  for id in ids { _ = book(office, id, monday, name) }
+  _ = promise(office, ids[2], "10:00-11:00", monday, name)
   _ = office.get("/jobs/{ids[3]}/offers?window_from=10:00&window_until=12:00")
   _ = office.get("/jobs/{ids[3]}/offers")
-  _ = scenes.hand_over(office, monday, name, "volvo")
-  _ = scenes.hand_over(office, monday, "volvo", name)
+  _ = hand_over(office, monday, name, "volvo")
+  _ = hand_over(office, monday, "volvo", name)
   _ = collect(driver, ids[0], 3500, day)
   _ = deliver(driver, 1000, day)
   _ = driver.delete("/days/{day}/reports/2")
@@ -107,8 +106,8 @@ test "nothing that a driver is sent depends on another tanker's customers" with 
   two_worlds.run(with_server, worlds => {
     office = set_up()
     sean = add_driver(office, "sean", "wee")
-    own = scenes.add_job(office, "a", 4000)
-    _ = scenes.book(office, own, monday, "wee")
+    own = add_job(office, job_at("a", 4000))
+    _ = book(office, own, monday, "wee")
     hidden = book_at(office, monday, ["a"])[0]
     _ = worlds.secretly_either(
       owner: office,
@@ -140,8 +139,8 @@ test "the reply to a withdrawal doesn't depend on another tanker's customer" wit
   with_server(() => {
     office = set_up()
     sean = add_driver(office, "sean", "wee")
-    own = scenes.add_job(office, "a", 4000)
-    _ = scenes.book(office, own, monday, "wee")
+    own = add_job(office, job_at("a", 4000))
+    _ = book(office, own, monday, "wee")
     hidden = book_at(office, monday, ["a"])[0]
     replies = [("b", "Hehir"), ("c", "Considine")].map(((place, name)) => {
       _ = office.put(
@@ -183,8 +182,8 @@ fn act_as_office(
 ) -> Reply {
   (place, liters, lane_cm) = (places[rng.below(3)], 1000 + rng.below(5) * 1000, 299 + rng.below(6))
   if jobs.is_empty() or rng.below(2) == 0 {
-    jobs.push(scenes.add_job(office, place, liters, lane_cm))
-    return scenes.book(office, jobs[jobs.size - 1], date)
+    jobs.push(add_job(office, job_at(place, liters, lane_cm)))
+    return book(office, jobs[jobs.size - 1], date)
   }
 
   job = jobs[rng.below(jobs.size)]
@@ -198,7 +197,7 @@ fn act_as_office(
       TankerForm { capacity_liters: liters + 2000, min_lane_cm: lane_cm }.body(),
     )
     5 => put_road(office, "b", "a", rng.below(90))
-    else => scenes.book(office, job, date, tankers[rng.below(2)])
+    else => book(office, job, date, tankers[rng.below(2)])
   }
 }
 

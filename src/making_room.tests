@@ -2,14 +2,23 @@
 import json { Json }
 import random
 import server/scenarios { Reply, TestClient }
-import ./afternoon { book, daily_plant, load, put_off, times, today }
-import ./scenes { put_plant, put_road, with_server }
+import ./afternoon {
+  add_gort_and_kilkee, at_inagh, daily_plant, set_up_afternoon, times, today, yesterday,
+}
+import ./forms { job_at }
+import ./scenes {
+  accepted, add_job, book, book_new, collect, deliver, load, put_off, put_plant, put_road,
+  with_server,
+}
 
 test "a cut that two loads need room for only puts off the job that doesn't fit" with scenarios {
   with_server(() => {
-    office = afternoon.set_up(["daf", "man", "volvo"], 30_000)
-    for tanker in ["daf", "man"] { _ = load(office, tanker, 5000) }
-    ids = [book(office, "volvo", 6000), book(office, "volvo", 5000)]
+    office = set_up_afternoon(["daf", "man", "volvo"], 30_000)
+    for tanker in ["daf", "man"] { _ = load(office, at_inagh(5000), "{today}/{tanker}") }
+    ids = [
+      book_new(office, at_inagh(6000), today, "volvo"),
+      book_new(office, at_inagh(5000), today, "volvo"),
+    ]
     expect put_plant(office, "ennis", daily_plant(15_000)).json_at("put_off")
       == json.encode(ids[..1])
     expect times(office, "volvo", ids) == "B 14:00, ennis 14:50, home 15:20"
@@ -17,47 +26,43 @@ test "a cut that two loads need room for only puts off the job that doesn't fit"
   })
 }
 
-// A tanker at inagh can get to gort before it closes, and one at kilkee can't.
-fn add_gort(office: TestClient, liters: Int) {
-  _ = put_plant(office, "gort", daily_plant(liters, until: "15:10"))
-  _ = put_road(office, "gort", "inagh", 25)
-  _ = put_road(office, "kilkee", "ennis", 60)
-}
-
 test "a job isn't put off for a load that's going to another plant" with scenarios {
   first = each("daf", "volvo")
   with_server(() => {
-    office = afternoon.set_up([first, "man", "scania"])
-    add_gort(office, 5000)
-    ids = [book(office, first, 6000), book(office, first, 6000)]
-    _ = load(office, "man", 4000)
-    _ = book(office, "man", 1000)
-    _ = load(office, "scania", 6000, "kilkee")
+    office = set_up_afternoon([first, "man", "scania"])
+    add_gort_and_kilkee(office, 5000)
+    ids = [
+      book_new(office, at_inagh(6000), today, first),
+      book_new(office, at_inagh(6000), today, first),
+    ]
+    _ = load(office, at_inagh(), "{today}/man")
+    _ = book_new(office, at_inagh(1000), today, "man")
+    _ = load(office, job_at("kilkee", 6000), "{today}/scania")
     expect put_off(office) == ids[1..]
   })
 }
 
 test "a job isn't put off for a load that then turns out to be stuck" with scenarios {
   with_server(() => {
-    office = afternoon.set_up(["daf", "man", "volvo"], 4000)
-    _ = load(office, "daf", 4000)
+    office = set_up_afternoon(["daf", "man", "volvo"], 4000)
+    _ = load(office, at_inagh(), "{today}/daf")
     _ = put_plant(office, "gort", daily_plant(3000))
     _ = put_road(office, "gort", "ennis", 15)
-    _ = book(office, "volvo", 3000)
-    expect load(office, "man", 4000).text_at("status") == "stuck"
-    _ = afternoon.deliver(office, "man", 1000, "13:30")
+    _ = book_new(office, at_inagh(3000), today, "volvo")
+    expect load(office, at_inagh(), "{today}/man").text_at("status") == "stuck"
+    _ = accepted(deliver(office, 1000, "{today}/man", at: "13:30"))
     expect put_off(office).is_empty()
   })
 }
 
 test "of two overnight loads that need the same room, one gets it" with scenarios {
   with_server(() => {
-    office = afternoon.set_up(["daf", "man", "volvo"], 9000)
-    _ = book(office, "daf", 5000)
-    for tanker in ["man", "volvo"] { _ = book(office, tanker, 1000) }
+    office = set_up_afternoon(["daf", "man", "volvo"], 9000)
+    _ = book_new(office, at_inagh(5000), today, "daf")
+    for tanker in ["man", "volvo"] { _ = book_new(office, at_inagh(1000), today, tanker) }
 
     for tanker in ["man", "volvo"] {
-      _ = load(office, tanker, 7000, date: afternoon.yesterday, at: "15:00")
+      _ = load(office, at_inagh(7000), "{yesterday}/{tanker}", at: "15:00")
     }
 
     expect sheets(office).count(sheet => sheet.status == "stuck") == 1
@@ -97,8 +102,8 @@ fn expect_none_lost_that_fit(before: [Sheet], after: [Sheet], plants: [Text], al
 const tankers = ["daf", "man", "scania", "volvo"]
 
 fn load_some(office: TestClient, edit rng: random.Rng, tanker: Str) -> Reply {
-  id = afternoon.add_job(office, 1, ["inagh", "kilkee"][rng.below(2)])
-  scenes.collect(office, id, 1000 * (1 + rng.below(6)), "{today}/{tanker}")
+  id = add_job(office, job_at(["inagh", "kilkee"][rng.below(2)], 1))
+  collect(office, id, 1000 * (1 + rng.below(6)), "{today}/{tanker}")
 }
 
 test "no cut, load or delivery leaves a job put off that fits after the ones before it"
@@ -107,15 +112,15 @@ test "no cut, load or delivery leaves a job put off that fits after the ones bef
   var rng = random.new(u64(each(0..60)))
   with_server(() => {
     var ennis = 30_000
-    office = afternoon.set_up(tankers, ennis)
+    office = set_up_afternoon(tankers, ennis)
     (gort, is_open_late) = (1000 * rng.below(8), rng.below(2) == 0)
-    add_gort(office, gort)
+    add_gort_and_kilkee(office, gort)
     if is_open_late { _ = put_plant(office, "gort", daily_plant(gort)) }
     plants: List<Text> = if is_open_late { ["ennis", "gort"] } else { ["ennis"] }
     for _ in 0..16 {
       for _ in 0..3 {
-        id = afternoon.add_job(office, 1000 * (1 + rng.below(6)))
-        expect scenes.book(office, id, today, tankers[rng.below(4)]).status() is 200 | 409
+        id = add_job(office, at_inagh(1000 * (1 + rng.below(6))))
+        expect book(office, id, today, tankers[rng.below(4)]).status() is 200 | 409
       }
 
       (before, tanker) = (sheets(office), tankers[rng.below(4)])
@@ -124,7 +129,7 @@ test "no cut, load or delivery leaves a job put off that fits after the ones bef
           ennis = 1000 * (8 + rng.below(24))
           put_plant(office, "ennis", daily_plant(ennis))
         }
-        2 => scenes.deliver(office, 1000 * (1 + rng.below(4)), "{today}/{tanker}")
+        2 => deliver(office, 1000 * (1 + rng.below(4)), "{today}/{tanker}")
         else => load_some(office, edit rng, tanker)
       }
 

@@ -3,9 +3,10 @@ import random
 import tasks
 import server/scenarios { TestClient }
 import ./audit
+import ./forms { job_at }
 import ./scenes {
-  add_driver, add_job, book, book_at, collect, ledger, monday, outline, put_tanker, set_allowance,
-  set_up, skip, tuesday, wednesday, with_server, withdraw,
+  add_driver, add_job, book, book_at, collect, deliver, ledger, monday, outline, put_tanker,
+  set_allowance, set_up, skip, tuesday, wednesday, with_server, withdraw,
 }
 
 fn status_of(office: TestClient, job: Str) -> Text { office.get("/jobs/{job}").text_at("status") }
@@ -41,7 +42,8 @@ test "the office may report any job, and a driver only one that was theirs on th
     office = set_up()
     _ = set_allowance(office, 8000)
     (pat, day) = (add_driver(office, "pat", "volvo"), "{tuesday}/volvo")
-    (unbooked, never_booked) = (book_at(office, tuesday, ["b"])[0], add_job(office, "b", 4000))
+    (unbooked, never_booked) =
+      (book_at(office, tuesday, ["b"])[0], add_job(office, job_at("b", 4000)))
     _ = office.delete("/jobs/{unbooked}/booking")
     ids = book_at(office, tuesday, ["b", "b"])
     scenarios.move_clock(24h)
@@ -67,7 +69,7 @@ test "late reports of a job that was moved to today don't put off today's other 
     scenarios.move_clock(24h)
     expect book(office, ids[1], tuesday).status() == 200
     for id in ids[..2] { expect collect(pat, id, 4000, at: "12:00").status() == 200 }
-    expect scenes.deliver(pat, 8000, at: "15:00").status() == 200
+    expect deliver(pat, 8000, at: "15:00").status() == 200
     expect outline(office.get("/days/{tuesday}/volvo")) == "c:4000 ennis:0"
   })
 }
@@ -81,7 +83,7 @@ test "a late report of a job that was moved to today frees its allowance for a s
     id = book_at(office, monday, ["a"])[0]
     scenarios.move_clock(24h)
     _ = book(office, id, tuesday, "volvo")
-    expect collect(office, add_job(office, "a", 1), 8300, "{tuesday}/wee").text_at("status")
+    expect collect(office, add_job(office, job_at("a", 1)), 8300, "{tuesday}/wee").text_at("status")
       == "stuck"
     expect collect(office, id, 1000, at: "12:00").status() == 200
     expect outline(office.get("/days/{tuesday}/volvo")) == "ennis:0"
@@ -111,7 +113,7 @@ test "a job that was removed can't be reported, but one that's entered again can
     id = book_at(office, monday, ["a"])[0]
     _ = office.delete("/jobs/{id}")
     expect collect(office, id, 4000).text_at("error") == "not_on_day"
-    expect outline(collect(office, add_job(office, "a", 4000), 4000)) == "ennis:0"
+    expect outline(collect(office, add_job(office, job_at("a", 4000)), 4000)) == "ennis:0"
   })
 }
 
@@ -140,7 +142,7 @@ test "a collection is recorded once, for the office or a driver who had the job 
   with_server(() => {
     office = set_up()
     drivers = [add_driver(office, "pat", "volvo"), add_driver(office, "sean", "wee")]
-    ids = List.filled_by(6, _ => add_job(office, "a", 500))
+    ids = List.filled_by(6, _ => add_job(office, job_at("a", 500)))
 
     // Each job, with each day that still had it once that day had begun.
     var had = Set<(Text, Text)>()

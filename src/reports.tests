@@ -1,8 +1,8 @@
 import server/scenarios { TestClient, wait }
-import ./forms { PlantForm, TankerForm }
+import ./forms { job_at, PlantForm, TankerForm }
 import ./scenes {
-  add_driver, book_at, collect, deliver, monday, outline, put_plant, put_tanker, set_up, tuesday,
-  with_server,
+  add_driver, add_job, book, book_at, collect, deliver, monday, outline, put_plant, put_tanker,
+  set_up, skip, tuesday, with_server,
 }
 
 test "a fuller tank than expected brings an unloading forward" with scenarios {
@@ -64,8 +64,8 @@ test "a load is unloaded in overtime if a plant is open, and is otherwise stuck"
 fn share_an_allowance(office: TestClient) -> List<Text> {
   _ = put_plant(office, "ennis", PlantForm { daily_liters: 8000 })
   _ = put_tanker(office, "wee")
-  ids = book_at(office, monday, ["a"]) + [scenes.add_job(office, "b", 4000)]
-  expect scenes.book(office, ids[1], monday, "wee").status() == 200
+  ids = book_at(office, monday, ["a"]) + [add_job(office, job_at("b", 4000))]
+  expect book(office, ids[1], monday, "wee").status() == 200
   ids
 }
 
@@ -114,7 +114,7 @@ test "a report that can't be true is refused, and changes nothing" with scenario
     expect deliver(office, 4001).text_at("error") == "impossible_load"
     expect office.put("/tankers/volvo", TankerForm { capacity_liters: 3999 }.body()).status() == 409
     expect collect(pat, ids[2], 1).text_at("error") == "not_on_day"
-    expect scenes.skip(office, ids[2]).text_at("error") == "not_on_day"
+    expect skip(office, ids[2]).text_at("error") == "not_on_day"
     expect collect(office, ids[2], 1, "{tuesday}/volvo").text_at("error") == "future"
     expect deliver(office, 1, at: "09:30").text_at("error") == "future"
     expect deliver(office, 1, at: "08:49").text_at("error") == "out_of_order"
@@ -151,7 +151,7 @@ test "withdrawing a report doesn't take back a job that has moved since" with sc
     office = set_up()
     ids = book_at(office, monday, ["a", "b", "c"])
     _ = collect(office, ids[0], 400)
-    _ = scenes.book(office, ids[1], tuesday)
+    _ = book(office, ids[1], tuesday)
     _ = office.delete("/jobs/{ids[2]}")
     expect outline(office.delete("/days/{monday}/volvo/reports/1")) == "a:4000 ennis:0"
     expect outline(office.get("/days/{tuesday}/volvo")) == "b:4000 ennis:0"

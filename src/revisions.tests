@@ -1,10 +1,11 @@
 import server/scenarios { TestClient, wait }
 import ./forms { job_at, JobForm, PlantForm, TankerForm }
-import ./scenes { book_at, monday, put_plant, put_road, put_tanker, set_up, tuesday, with_server }
-
-fn tuesday_outline(office: TestClient) -> Text {
-  scenes.outline(office.get("/days/{tuesday}/volvo"))
+import ./scenes {
+  add_job, book, book_at, collect, monday, outline, put_plant, put_road, put_tanker, set_up,
+  tuesday, with_server,
 }
+
+fn tuesday_outline(office: TestClient) -> Text { outline(office.get("/days/{tuesday}/volvo")) }
 
 test "canceling or unbooking a job plans its day again" with scenarios {
   with_server(() => {
@@ -22,9 +23,9 @@ test "a job moves to another day, or else stays where it was" with scenarios {
   with_server(() => {
     office = set_up()
     ids = book_at(office, tuesday, ["a"])
-    expect scenes.book(office, ids[0], "2027-03-06").status() == 409
+    expect book(office, ids[0], "2027-03-06").status() == 409
     expect tuesday_outline(office) == "a:4000 ennis:0"
-    expect scenes.book(office, ids[0], "2027-03-03").status() == 200
+    expect book(office, ids[0], "2027-03-03").status() == 200
     expect tuesday_outline(office) == ""
   })
 }
@@ -76,12 +77,11 @@ test "a bigger allowance doesn't put off the job that the driver is at" with sce
     office = set_up()
     _ = put_plant(office, "ennis", PlantForm { daily_liters: 3000 })
     _ = put_plant(office, "town", PlantForm { daily_liters: 1000, place: "yard" })
-    id = office.post("/jobs", JobForm { ..job_at("a", 4000), minutes_on_site: 300 }.body())
-      .text_at("id")
-    expect scenes.book(office, id, monday).int_at("unloadings") == 2
+    id = add_job(office, JobForm { ..job_at("a", 4000), minutes_on_site: 300 })
+    expect book(office, id, monday).int_at("unloadings") == 2
     wait(3h)
     expect put_plant(office, "ennis").int_at("put_off.size") == 0
-    expect scenes.outline(office.get("/days/{monday}/volvo")) == "a:4000 ennis:0"
+    expect outline(office.get("/days/{monday}/volvo")) == "a:4000 ennis:0"
   })
 }
 
@@ -90,13 +90,12 @@ test "canceling a job doesn't send a load to a plant that has closed since" with
     office = set_up()
     _ = put_plant(office, "ennis", PlantForm { from: "13:00" })
     _ = put_plant(office, "town", PlantForm { until: "12:00", place: "yard" })
-    _ = scenes.collect(office, book_at(office, monday, ["c"])[0], 4000)
-    id = office.post("/jobs", JobForm { ..job_at("b", 4000), minutes_on_site: 240 }.body())
-      .text_at("id")
-    _ = scenes.book(office, id, monday)
-    expect scenes.outline(office.get("/days/{monday}/volvo")) == "b:8000 ennis:0"
+    _ = collect(office, book_at(office, monday, ["c"])[0], 4000)
+    id = add_job(office, JobForm { ..job_at("b", 4000), minutes_on_site: 240 })
+    _ = book(office, id, monday)
+    expect outline(office.get("/days/{monday}/volvo")) == "b:8000 ennis:0"
     wait(3h + 30m)
     expect office.delete("/jobs/{id}").status() == 204
-    expect scenes.outline(office.get("/days/{monday}/volvo")) == "ennis:0"
+    expect outline(office.get("/days/{monday}/volvo")) == "ennis:0"
   })
 }

@@ -2,14 +2,14 @@
 import json
 import random
 import server/scenarios { Reply, TestClient }
-import ./forms { PlantForm }
+import ./forms { job_at, PlantForm }
 import ./scenes {
-  add_job, book, book_at, collect, deliver, monday, outline, overload, put_plant, put_tanker,
-  set_allowance, set_up, tuesday, with_server,
+  add_job, book, book_at, book_on, collect, deliver, load, log_in, monday, outline, overload,
+  put_plant, put_tanker, rest_of, set_allowance, set_up, tuesday, with_server,
 }
 
 // As in "stuck: ennis 8000 09:50-10:10, home 10:20".
-fn timetable(sheet: Reply) -> Text {
+fn unloadings(sheet: Reply) -> Text {
   stops = json.parse(sheet.body).at("stops").items().map(stop => {
     times = "{stop.at("begin").text()}-{stop.at("leave").text()}"
     "{stop.at("plant").opt_text() else "visit"} {stop.at("liters").int()} {times}"
@@ -23,28 +23,20 @@ fn add_gort(office: TestClient, liters: Int) {
   _ = put_plant(office, "gort", PlantForm { daily_liters: liters })
 }
 
-// Enters the tanker, and books it a job at b.
-fn book_on(office: TestClient, tanker: Str, liters: Int) -> Text {
-  _ = put_tanker(office, tanker)
-  id = add_job(office, "b", liters)
-  expect book(office, id, monday, tanker).status() == 200
-  id
-}
-
 test "a load that's slightly too big is mostly unloaded, and the rest goes next morning"
     with scenarios {
   with_server(() => {
     office = set_up()
     sheet = overload(office)
     expect outline(sheet) == "ennis:300"
-    expect timetable(sheet) == "stuck: ennis 8000 09:50-10:10, home 10:20"
+    expect unloadings(sheet) == "stuck: ennis 8000 09:50-10:10, home 10:20"
     scenarios.move_clock(40m)
-    delivered = deliver(scenes.log_in("pat"), 8000)
+    delivered = deliver(log_in("pat"), 8000)
     expect delivered.text_at("status") == "stuck" and outline(delivered) == ""
     expect delivered.int_at("aboard_liters") == 300
     scenarios.move_clock(20h + 50m)
     morning = office.get("/days/{tuesday}/volvo")
-    expect timetable(morning) == "planned: ennis 300 08:10-08:30, home 08:40"
+    expect unloadings(morning) == "planned: ennis 300 08:10-08:30, home 08:40"
   })
 }
 
@@ -54,7 +46,7 @@ test "a stuck load goes to each plant that can take some of it" with scenarios {
     add_gort(office, 200)
     sheet = overload(office)
     expect outline(sheet) == "ennis:300 gort:100"
-    expect timetable(sheet) == "stuck: ennis 8000 09:50-10:10, gort 200 10:25-10:45, home 11:00"
+    expect unloadings(sheet) == "stuck: ennis 8000 09:50-10:10, gort 200 10:25-10:45, home 11:00"
   })
 }
 
@@ -63,24 +55,21 @@ test "a stuck load leaves another tanker's share, and gives way to a load that c
   with_server(() => {
     office = set_up()
     _ = set_allowance(office, 8000)
-    (first, second) = (book_on(office, "volvo", 4000), book_on(office, "daf", 4000))
+    (first, second) =
+      (book_on(office, "volvo", job_at("b", 4000)), book_on(office, "daf", job_at("b", 4000)))
     sheet = collect(office, first, 8500)
     expect outline(sheet) == "ennis:4500"
-    expect timetable(sheet) == "stuck: ennis 4000 09:20-09:40, home 09:50"
+    expect unloadings(sheet) == "stuck: ennis 4000 09:20-09:40, home 09:50"
     expect outline(office.get("/days/{monday}/daf")) == "b:4000 ennis:0"
-    expect timetable(collect(office, second, 4200, "{monday}/daf"))
+    expect unloadings(collect(office, second, 4200, "{monday}/daf"))
       == "planned: ennis 4200 09:20-09:40, home 09:50"
     expect outline(office.get("/days/{monday}/volvo")) == "ennis:4700"
   })
 }
 
-fn rest_of(office: TestClient, tanker: Str) -> Text {
-  outline(office.get("/days/{monday}/{tanker}"))
-}
-
-fn load_up(office: TestClient, tanker: Str, liters: Int) -> Reply {
+fn add_loaded_tanker(office: TestClient, tanker: Str, liters: Int) -> Reply {
   _ = put_tanker(office, tanker)
-  collect(office, add_job(office, "b", liters), liters, "{monday}/{tanker}", "09:00")
+  load(office, job_at("b", liters), "{monday}/{tanker}", at: "09:00")
 }
 
 test "a round starts from its report's time, and other changes don't move it" with scenarios {
@@ -88,15 +77,15 @@ test "a round starts from its report's time, and other changes don't move it" wi
     office = set_up()
     _ = set_allowance(office, 8000)
     scenarios.move_clock(15m)
-    sheet = load_up(office, "volvo", 8300)
-    expect timetable(sheet) == "stuck: ennis 8000 09:20-09:40, home 09:50"
+    sheet = add_loaded_tanker(office, "volvo", 8300)
+    expect unloadings(sheet) == "stuck: ennis 8000 09:20-09:40, home 09:50"
     scenarios.move_clock(each(10m, 8h))
     _ = book_at(office, tuesday, ["a"])
     _ = put_tanker(office, "daf")
     expect office.get("/days/{monday}/volvo").body == sheet.body
     for (liters, status) in [(7000, "stuck"), (8299, "stuck"), (8300, "planned")] {
       _ = set_allowance(office, liters)
-      expect timetable(office.get("/days/{monday}/volvo"))
+      expect unloadings(office.get("/days/{monday}/volvo"))
         == "{status}: ennis {liters} 09:20-09:40, home 09:50"
     }
   })
@@ -109,10 +98,10 @@ test "a round is planned again from the present if its plant goes, or another ca
     _ = overload(office)
     scenarios.move_clock(10m)
     add_gort(office, 200)
-    expect timetable(office.get("/days/{monday}/volvo"))
+    expect unloadings(office.get("/days/{monday}/volvo"))
       == "stuck: ennis 8000 10:00-10:20, gort 200 10:35-10:55, home 11:10"
     _ = office.delete("/plants/ennis")
-    expect rest_of(office, "volvo") == "gort:8100"
+    expect rest_of(office, "volvo") == "stuck: gort:8100"
   })
 }
 
@@ -121,18 +110,18 @@ test "a round keeps its share from a new booking, but not from a job that only c
   with_server(() => {
     office = set_up()
     _ = set_allowance(office, 8000)
-    id = book_on(office, "volvo", 4000)
-    expect outline(load_up(office, "daf", 8500)) == "ennis:4500"
-    new = add_job(office, "b", 1)
+    id = book_on(office, "volvo", job_at("b", 4000))
+    expect outline(add_loaded_tanker(office, "daf", 8500)) == "ennis:4500"
+    new = add_job(office, job_at("b", 1))
     expect book(office, new, monday).text_at("error") == "no_fit"
     expect office.get("/jobs/{new}/offers?to={monday}").int_at("offers.size") == 0
 
     _ = put_tanker(office, "wee")
     expect office.get("/jobs/{id}/offers?to={monday}").int_at("offers.size") == 1
     expect book(office, id, monday, "wee").status() == 200
-    expect rest_of(office, "daf") == "ennis:4500"
+    expect rest_of(office, "daf") == "stuck: ennis:4500"
     _ = if each(true, false) { book(office, id, tuesday) } else { office.delete("/jobs/{id}") }
-    expect rest_of(office, "daf") == "ennis:500"
+    expect rest_of(office, "daf") == "stuck: ennis:500"
   })
 }
 
@@ -141,11 +130,12 @@ test "a round doesn't lose its share to another stuck tanker" with scenarios {
     office = set_up()
     (first, second) = each(("daf", "wee"), ("wee", "daf"))
     _ = set_allowance(office, 8000)
-    for tanker in [first, second] { _ = load_up(office, tanker, 9000) }
-    expect outline(load_up(office, "volvo", 1000)) == "ennis:0"
-    expect rest_of(office, first) == "ennis:2000" and rest_of(office, second) == ""
+    for tanker in [first, second] { _ = add_loaded_tanker(office, tanker, 9000) }
+    expect outline(add_loaded_tanker(office, "volvo", 1000)) == "ennis:0"
+    expect rest_of(office, first) == "stuck: ennis:2000"
+      and rest_of(office, second) == "stuck: no stops"
     _ = set_allowance(office, 10_000)
-    expect rest_of(office, first) == "ennis:0" and rest_of(office, second) == ""
+    expect rest_of(office, first) == "ennis:0" and rest_of(office, second) == "stuck: no stops"
   })
 }
 
@@ -154,8 +144,8 @@ test "a round doesn't give way to a load that has another plant to go to" with s
     office = set_up()
     _ = put_plant(office, "far", PlantForm { place: "c", until: "09:30" })
     expect outline(overload(office)) == "ennis:300"
-    expect outline(load_up(office, "daf", 1000)) == "far:0"
-    expect rest_of(office, "volvo") == "ennis:300"
+    expect outline(add_loaded_tanker(office, "daf", 1000)) == "far:0"
+    expect rest_of(office, "volvo") == "stuck: ennis:300"
   })
 }
 
@@ -166,9 +156,9 @@ test "after cuts and fuller tanks, no job is put off that would fit in a stuck t
     office = set_up()
     var allowance = 8000, collected = 0, ahead = 4
     _ = set_allowance(office, allowance)
-    for _ in 0..ahead { _ = book_on(office, "volvo", 1000) }
+    for _ in 0..ahead { _ = book_on(office, "volvo", job_at("b", 1000)) }
     stuck = ["daf", "wee"][rng.below(2)]
-    _ = load_up(office, stuck, 9000)
+    _ = add_loaded_tanker(office, stuck, 9000)
     while ahead > 0 {
       if rng.below(2) == 0 {
         allowance = max(collected, 3000 + rng.below(11) * 500)
@@ -184,7 +174,8 @@ test "after cuts and fuller tanks, no job is put off that would fit in a stuck t
       ahead = min(ahead, (allowance - collected) / 1000)
       expect office.get("/jobs?status=booked").int_at("jobs.size") == ahead
       share = allowance - collected - ahead * 1000
-      expect rest_of(office, stuck) == if share == 0 { "" } else { "ennis:{9000 - share}" }
+      expect rest_of(office, stuck)
+        == if share == 0 { "stuck: no stops" } else { "stuck: ennis:{9000 - share}" }
     }
   })
 }

@@ -2,7 +2,7 @@
 // those starts on Monday 2027-03-01, just after 09:00.
 import json
 import server/scenarios { Reply, TestClient, anonymous, as_user }
-import ./forms { job_at, PlantForm, TankerForm }
+import ./forms { job_at, JobForm, PlantForm, TankerForm }
 import ./main
 
 pub fn with_server(scene: fn()) {
@@ -40,8 +40,8 @@ pub fn put_road(office: TestClient, from: Str, to: Str, minutes: Int?) -> Reply 
 }
 
 // Returns the job's id.
-pub fn add_job(office: TestClient, place: Str, liters: Int, lane_cm: Int = 300) -> Text {
-  office.post("/jobs", job_at(place, liters, lane_cm).body()).text_at("id")
+pub fn add_job(office: TestClient, job: JobForm) -> Text {
+  office.post("/jobs", job.body()).text_at("id")
 }
 
 // Enters the tanker `volvo` and the plant `ennis`, and returns the office's client. The places lie
@@ -53,6 +53,12 @@ pub fn set_up() -> TestClient {
   expect office.patch("/travel/ennis", `{"travel_minutes":{"yard":10,"a":10}}`).status() == 200
   expect office.patch("/travel/b", `{"travel_minutes":{"a":10,"c":10}}`).status() == 200
   office
+}
+
+// The same, at 07:00 on Tuesday.
+pub fn set_up_at_seven() -> TestClient {
+  scenarios.move_clock(22h)
+  set_up()
 }
 
 pub fn set_allowance(office: TestClient, liters: Int) -> Reply {
@@ -87,13 +93,32 @@ pub fn add_driver(office: TestClient, name: Str, tanker: Str) -> TestClient {
   log_in(name)
 }
 
+// Enters a job, expects it to be booked, and returns its id.
+pub fn book_new(
+  office: TestClient,
+  job: JobForm,
+  date: Str,
+  tanker: Str? = none,
+  window: Str? = none,
+) -> Text {
+  id = add_job(office, job)
+  _ = accepted(match window {
+    some(times) => promise(office, id, times, date, tanker)
+    none => book(office, id, date, tanker)
+  })
+
+  id
+}
+
 // Books a job of 4,000 liters on the volvo at each place, and returns their ids.
 pub fn book_at(office: TestClient, date: Str, places: [Str]) -> List<Text> {
-  places.map(place => {
-    id = add_job(office, place, 4000)
-    expect book(office, id, date, "volvo").status() == 200
-    id
-  })
+  places.map(place => book_new(office, job_at(place, 4000), date, "volvo"))
+}
+
+// Enters a tanker like the volvo, books it a job for Monday, and returns the job's id.
+pub fn book_on(office: TestClient, tanker: Str, job: JobForm) -> Text {
+  _ = put_tanker(office, tanker)
+  book_new(office, job, monday, tanker)
 }
 
 // A sheet's stops, each as its place or plant and the liters aboard afterward: "a:4000 ennis:0".
@@ -105,6 +130,30 @@ pub fn outline(sheet: Reply) -> Text {
 
   words.join(" ")
 }
+
+// The day's outline, which begins with "stuck: " if it is.
+pub fn rest_of(office: TestClient, tanker: Str, date: Str = monday) -> Text {
+  sheet = office.get("/days/{date}/{tanker}")
+  stops = outline(sheet)
+  if sheet.text_at("status") != "stuck" { return stops }
+  "stuck: {if stops.is_empty() { "no stops" } else { stops }}"
+}
+
+// Each stop's job or plant.
+pub fn stops_of(sheet: Reply) -> List<Text> {
+  json.parse(sheet.body)
+    .at("stops")
+    .items()
+    .map(stop => { Text(stop.at("job").opt_text() else stop.at("plant").text()) })
+}
+
+// The ids on a page of jobs.
+pub fn listed(page: Reply) -> List<Text> {
+  json.parse(page.body).at("jobs").items().map(job => Text(job.at("id").text()))
+}
+
+// In the order of their ids.
+pub fn put_off(office: TestClient) -> List<Text> { listed(office.get("/jobs?status=put_off")) }
 
 // When each stop begins, and any late minutes, as in "A 08:30+5, ennis 09:20, home 09:50". `ids`
 // are those of A, B and C.
@@ -153,10 +202,15 @@ pub fn withdraw(by: TestClient, number: Int, day: Str = "2027-03-01/volvo") -> R
   by.delete("/days/{day}/reports/{number}")
 }
 
+// Enters a job, and expects a report of collecting all of it to be accepted. Returns the sheet.
+pub fn load(office: TestClient, job: JobForm, day: Str, at: Str? = none) -> Reply {
+  accepted(collect(office, add_job(office, job), job.tank_liters, day, at))
+}
+
 // Makes a write for today that leaves the other tankers alone, so that their plans are saved.
 pub fn save_today(office: TestClient, date: Str) {
   _ = put_tanker(office, "spare")
-  expect collect(office, add_job(office, "a", 1), 0, "{date}/spare").status() == 200
+  expect collect(office, add_job(office, job_at("a", 1)), 0, "{date}/spare").status() == 200
 }
 
 // The volvo's liters collected, delivered and aboard.

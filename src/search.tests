@@ -5,7 +5,7 @@ import ./samples { along_a_road, house, plant, three_houses }
 const abc: List<Text> = ["a", "b", "c"]
 
 // As in "a near:4000 b".
-fn outline(found: Plan?) -> Text {
+fn summary(found: Plan?) -> Text {
   planned = found else return "impossible"
   words: List<Text> = planned.stops.map(stop => match stop.task {
     :collect(job) => job
@@ -16,7 +16,7 @@ fn outline(found: Plan?) -> Text {
 }
 
 test "it unloads early when that's quicker than filling up first" {
-  expect outline(best_plan(three_houses(), abc)) == "a near:4000 b c near:8000"
+  expect summary(best_plan(three_houses(), abc)) == "a near:4000 b c near:8000"
 }
 
 test "it goes to a further plant when the near one is closed or has had its allowance" {
@@ -24,17 +24,17 @@ test "it goes to a further plant when the near one is closed or has had its allo
   problem.travel = along_a_road([0, 10, 20, 30, 40, 90])
   problem.outlets["far"] = plant(5, 30_000)
   problem.outlets["near"] = plant(1, 4000)
-  expect outline(best_plan(problem, abc)) == "a b far:8000 c near:4000"
+  expect summary(best_plan(problem, abc)) == "a b far:8000 c near:4000"
   problem.outlets["near"] = plant(1, 30_000, until_hour: 9)
-  expect outline(best_plan(problem, ["a"])) == "a far:4000"
+  expect summary(best_plan(problem, ["a"])) == "a far:4000"
 }
 
 test "a load that no one plant can take is shared between two" {
   var problem = Problem { ..three_houses(), aboard: 5000, origin: 4 }
   problem.outlets = Map.of_pairs([("near", plant(1, 3000)), ("other", plant(2, 2000))])
-  expect outline(best_plan(problem, [])) == "other:2000 near:3000"
+  expect summary(best_plan(problem, [])) == "other:2000 near:3000"
   problem.aboard = 5001
-  expect outline(best_plan(problem, [])) == "impossible"
+  expect summary(best_plan(problem, [])) == "impossible"
 }
 
 test "a tanker that starts overfull has no plan" {
@@ -45,10 +45,10 @@ test "a tanker that starts overfull has no plan" {
 test "a job that doesn't fit is left out, and those after it are kept" {
   var problem = three_houses()
   problem.visits["b"].lane_cm = 299
-  expect outline(best_plan(problem, abc)) == "a c near:8000"
+  expect summary(best_plan(problem, abc)) == "a c near:8000"
   problem.visits["b"] = house(3, 9001)
-  expect outline(best_plan(problem, abc)) == "a c near:8000"
-  expect outline(best_plan(Problem { ..three_houses(), shift_end: 600 }, abc)) == "a near:4000"
+  expect summary(best_plan(problem, abc)) == "a c near:8000"
+  expect summary(best_plan(Problem { ..three_houses(), shift_end: 600 }, abc)) == "a near:4000"
 }
 
 // The quickest plan gets to b at 09:40 and c at 10:20. The other gets there at 09:00 and 10:40.
@@ -60,8 +60,8 @@ fn due_at(b: Int, c: Int) -> Problem {
 }
 
 test "a longer day is chosen just if it has fewer late minutes in all" {
-  expect outline(best_plan(due_at(b: 570, c: 631), abc)) == "a b near:8000 c near:4000"
-  expect outline(best_plan(due_at(b: 570, c: 630), abc)) == "a near:4000 b c near:8000"
+  expect summary(best_plan(due_at(b: 570, c: 631), abc)) == "a b near:8000 c near:4000"
+  expect summary(best_plan(due_at(b: 570, c: 630), abc)) == "a near:4000 b c near:8000"
 }
 
 test "a revision is the least late, even if a job that would displace another is left out" {
@@ -69,7 +69,7 @@ test "a revision is the least late, even if a job that would displace another is
   problem.visits["long"] = Visit { ..house(2, 4000), minutes: 400 }
   jobs = each(abc, [Text("long")] + abc)
   earlier = each(best_plan(three_houses(), abc), best_plan(problem, abc))
-  expect outline(best_revision(problem, jobs, earlier)) == "a b near:8000 c near:4000"
+  expect summary(best_revision(problem, jobs, earlier)) == "a b near:8000 c near:4000"
 }
 
 // A small day in which every limit may bind. Volumes are in thousands of liters, and sites are on a
@@ -282,9 +282,9 @@ test "a round takes what its plants now have room for, unless it's held to its e
   problem.outlets = Map.of_pairs([("near", plant(1, 3000)), ("other", plant(2, 2000))])
   earlier = best_round(problem) else panic("the plants have room")
   problem.outlets["near"].room = 3500
-  expect outline(same_round(problem, earlier)) == "other:2000 near:3500"
+  expect summary(same_round(problem, earlier)) == "other:2000 near:3500"
   problem.outlets["other"].room = 0
-  expect outline(same_round(problem.within_shares_of(earlier), earlier)) == "near:3000"
+  expect summary(same_round(problem.within_shares_of(earlier), earlier)) == "near:3000"
   problem.travel[1][problem.yard] = none
   expect best_round(problem) is none
 }

@@ -1,11 +1,14 @@
 import server/scenarios
-import ./scenes { monday, outline, set_allowance, set_up, tuesday, wednesday, with_server }
+import ./scenes {
+  add_driver, book_at, monday, outline, overload, set_allowance, set_up, tuesday, wednesday,
+  with_server,
+}
 
 test "a sheet has the stops in order, with their times and loads" with scenarios {
   with_server(() => {
     office = set_up()
     expect office.get("/days/{tuesday}/volvo").text_at("status") == "free"
-    _ = scenes.book_at(office, tuesday, ["a", "b", "c"])
+    _ = book_at(office, tuesday, ["a", "b", "c"])
     day = office.get("/days/{tuesday}/volvo")
     expect outline(day) == "a:4000 ennis:0 b:4000 c:8000 ennis:0"
     expect day.text_at("stops.1.arrive") == "09:00" and day.text_at("finish") == "11:50"
@@ -15,9 +18,8 @@ test "a sheet has the stops in order, with their times and loads" with scenarios
 test "a driver sees only their own tanker" with scenarios {
   with_server(() => {
     office = set_up()
-    (pat, sean) =
-      (scenes.add_driver(office, "pat", "volvo"), scenes.add_driver(office, "sean", "wee"))
-    _ = scenes.book_at(office, tuesday, ["a"])
+    (pat, sean) = (add_driver(office, "pat", "volvo"), add_driver(office, "sean", "wee"))
+    _ = book_at(office, tuesday, ["a"])
     expect pat.get("/days/{tuesday}").contains("Mrs Daly")
     expect not sean.get("/days/{tuesday}").contains("Mrs Daly")
     expect sean.get("/days/{tuesday}/volvo").status() == 404
@@ -28,9 +30,9 @@ test "a driver sees only their own tanker" with scenarios {
 test "tomorrow's sheet warns of today's stuck load, and keeps its stops" with scenarios {
   with_server(() => {
     office = set_up()
-    _ = scenes.book_at(office, tuesday, ["b", "b"])
+    _ = book_at(office, tuesday, ["b", "b"])
     before = office.get("/days/{tuesday}/volvo")
-    _ = scenes.overload(office)
+    _ = overload(office)
     after = office.get("/days/{tuesday}/volvo")
     expect after.json_at("stops") == before.json_at("stops") and after.int_at("aboard_liters") == 0
     expect after.int_at("carried_liters") == 300

@@ -3,51 +3,41 @@ import json
 import random
 import server/scenarios { Reply, TestClient, wait }
 import ./audit
-import ./forms { PlantForm }
+import ./forms { job_at, PlantForm }
 import ./scenes {
-  add_job, collect, monday, outline, put_plant, put_road, put_tanker, set_allowance, set_up,
-  tuesday, with_server,
+  add_job, book, book_on, collect, deliver, monday, outline, promise, put_plant, put_road,
+  put_tanker, rest_of, save_today, set_allowance, set_up, tuesday, with_server,
 }
 
-// Enters a tanker if it's new, and books it a job for Monday.
-fn book_on(office: TestClient, tanker: Str, place: Str, liters: Int) -> Text {
-  _ = put_tanker(office, tanker)
-  id = add_job(office, place, liters)
-  expect scenes.book(office, id, monday, tanker).status() == 200
-  id
-}
-
-fn load_up(office: TestClient, tanker: Str, place: Str, liters: Int) {
-  id = book_on(office, tanker, place, liters)
+fn book_and_collect(office: TestClient, tanker: Str, place: Str, liters: Int) {
+  id = book_on(office, tanker, job_at(place, liters))
   expect collect(office, id, liters, "{monday}/{tanker}").status() == 200
 }
 
-// The tanker's stops, or "stuck".
-fn rest_of(office: TestClient, tanker: Str, date: Str = "2027-03-01") -> Text {
-  sheet = office.get("/days/{date}/{tanker}")
-  if sheet.text_at("status") == "stuck" { "stuck" } else { outline(sheet) }
+fn is_stuck(office: TestClient, tanker: Str, date: Str = monday) -> Bool {
+  rest_of(office, tanker, date).starts_with("stuck")
 }
 
 test "a plan that has to be dropped doesn't keep another load from the plant" with scenarios {
   with_server(() => {
     office = set_up()
     (light, heavy) = each(("volvo", "wee"), ("wee", "volvo"))
-    load_up(office, light, "a", 2000)
-    load_up(office, heavy, "a", 6000)
+    book_and_collect(office, light, "a", 2000)
+    book_and_collect(office, heavy, "a", 6000)
     expect set_allowance(office, 5000).status() == 200
-    expect rest_of(office, light) == "ennis:0" and rest_of(office, heavy) == "stuck"
+    expect rest_of(office, light) == "ennis:0" and is_stuck(office, heavy)
   })
 }
 
 test "a late report of yesterday's delivery frees the allowance for a stuck load" with scenarios {
   with_server(() => {
     office = set_up()
-    for tanker in ["volvo", "wee"] { load_up(office, tanker, "a", 4000) }
+    for tanker in ["volvo", "wee"] { book_and_collect(office, tanker, "a", 4000) }
     _ = set_allowance(office, 5000)
     wait(scenarios.day)
-    scenes.save_today(office, tuesday)
-    expect rest_of(office, "wee", tuesday) == "stuck"
-    expect scenes.deliver(office, 4000, at: "15:00").status() == 200
+    save_today(office, tuesday)
+    expect is_stuck(office, "wee", tuesday)
+    expect deliver(office, 4000, at: "15:00").status() == 200
     expect rest_of(office, "wee", tuesday) == "ennis:0"
   })
 }
@@ -55,16 +45,16 @@ test "a late report of yesterday's delivery frees the allowance for a stuck load
 test "a tanker that moves to another plant frees the allowance for a stuck load" with scenarios {
   with_server(() => {
     office = set_up()
-    load_up(office, "volvo", "c", 4000)
-    late = book_on(office, "wee", "yard", 1)
+    book_and_collect(office, "volvo", "c", 4000)
+    late = book_on(office, "wee", job_at("yard", 1))
     _ = set_allowance(office, 5000)
     expect collect(office, late, 5000, "{monday}/wee").text_at("status") == "stuck"
 
     // Only the volvo is near enough to get to the new plant before it closes.
     far = PlantForm { place: "c", until: "09:45", unload_minutes: 10 }
     _ = put_plant(office, "far", far)
-    expect rest_of(office, "wee") == "stuck"
-    _ = book_on(office, "volvo", "c", 1)
+    expect is_stuck(office, "wee")
+    _ = book_on(office, "volvo", job_at("c", 1))
     expect rest_of(office, "volvo") == "c:4001 far:0" and rest_of(office, "wee") == "ennis:0"
   })
 }
@@ -72,8 +62,8 @@ test "a tanker that moves to another plant frees the allowance for a stuck load"
 // The volvo's load holds the allowance that the wee tanker needs. Only the volvo could get to the
 // far plant before it closes.
 fn leave_wee_stuck(office: TestClient, far_liters: Int) {
-  load_up(office, "volvo", "c", 4000)
-  late = book_on(office, "wee", "yard", 1)
+  book_and_collect(office, "volvo", "c", 4000)
+  late = book_on(office, "wee", job_at("yard", 1))
   _ = set_allowance(office, 6000)
   expect collect(office, late, 5000, "{monday}/wee").text_at("status") == "stuck"
   far = PlantForm { place: "c", until: "09:15", unload_minutes: 10, daily_liters: far_liters }
@@ -85,8 +75,8 @@ test "a day isn't offered or booked if a stuck load would then take the job's al
   with_server(() => {
     office = set_up()
     leave_wee_stuck(office, 4000)
-    id = add_job(office, "a", 6000)
-    expect scenes.book(office, id, monday).text_at("error") == "no_fit"
+    id = add_job(office, job_at("a", 6000))
+    expect book(office, id, monday).text_at("error") == "no_fit"
     expect office.get("/jobs/{id}").text_at("status") == "waiting"
     expect office.get("/jobs/{id}/offers?to={monday}").int_at("offers.size") == 0
   })
@@ -101,11 +91,11 @@ test "a job isn't offered or booked if giving way to a stuck load would make it 
     _ = put_plant(office, "small", small)
 
     // The visit could be at 09:00, but to free ennis the volvo has to go to the far plant first.
-    id = add_job(office, "c", 1000)
+    id = add_job(office, job_at("c", 1000))
     query = "to={monday}&window_from=09:00&window_until=09:09"
     expect office.get("/jobs/{id}/offers?{query}").int_at("offers.size") == 0
-    expect scenes.promise(office, id, "09:00-09:09", monday).text_at("error") == "no_fit"
-    expect scenes.promise(office, id, "09:00-09:10", monday).text_at("begin") == "09:10"
+    expect promise(office, id, "09:00-09:09", monday).text_at("error") == "no_fit"
+    expect promise(office, id, "09:00-09:10", monday).text_at("begin") == "09:10"
     expect rest_of(office, "volvo") == "far:0 c:1000 ennis:0"
       and rest_of(office, "wee") == "ennis:0"
   })
@@ -115,9 +105,9 @@ test "beside a stuck load, a job is offered just what booking it gives" with sce
   with_server(() => {
     office = set_up()
     leave_wee_stuck(office, each(2000, 4000, 9000))
-    id = add_job(office, each("a", "c"), each(1000, 2000, 4000, 6000))
+    id = add_job(office, job_at(each("a", "c"), each(1000, 2000, 4000, 6000)))
     offered = office.get("/jobs/{id}/offers?to={monday}").json_at("offers")
-    booked = scenes.book(office, id, monday)
+    booked = book(office, id, monday)
     expect offered == if booked.status() == 200 { "[{booked.body}]" } else { "[]" }
   })
 }
@@ -127,9 +117,9 @@ test "a load takes the allowance from the visits of a driver who hasn't reported
   with_server(() => {
     office = set_up()
     _ = set_allowance(office, 6000)
-    load_up(office, "volvo", "c", 1000)
-    visit = book_on(office, "volvo", "b", 4000)
-    late = book_on(office, "wee", "ennis", 1000)
+    book_and_collect(office, "volvo", "c", 1000)
+    visit = book_on(office, "volvo", job_at("b", 4000))
+    late = book_on(office, "wee", job_at("ennis", 1000))
     wait(6h + 30m)
     expect outline(collect(office, late, 5000, "{monday}/wee")) == "ennis:0"
     expect rest_of(office, "volvo") == "ennis:0"
@@ -141,8 +131,8 @@ test "a plan that has to be dropped doesn't put off another tanker's job" with s
   with_server(() => {
     office = set_up()
     (light, heavy) = each(("volvo", "wee"), ("wee", "volvo"))
-    _ = book_on(office, light, "a", 2000)
-    too_big = book_on(office, heavy, "a", 6000)
+    _ = book_on(office, light, job_at("a", 2000))
+    too_big = book_on(office, heavy, job_at("a", 6000))
     expect set_allowance(office, 5000).json_at("put_off") == "[\"{too_big}\"]"
     expect rest_of(office, light) == "a:2000 ennis:0"
   })
@@ -153,9 +143,9 @@ test "a day that's planned again doesn't take the allowance of a plan that could
   with_server(() => {
     office = set_up()
     (busy, light) = each(("scania", "volvo"), ("volvo", "scania"))
-    for _ in 0..2 { _ = book_on(office, busy, "a", 3000) }
-    _ = book_on(office, light, "a", 4000)
-    _ = book_on(office, "wee", "a", 6000)
+    for _ in 0..2 { _ = book_on(office, busy, job_at("a", 3000)) }
+    _ = book_on(office, light, job_at("a", 4000))
+    _ = book_on(office, "wee", job_at("a", 6000))
     _ = set_allowance(office, 5000)
     expect rest_of(office, light) == "a:4000 ennis:0"
   })
@@ -166,12 +156,12 @@ test "a load that was delivered yesterday doesn't put off another tanker's job" 
     office = set_up()
     (emptied, loaded) = each(("volvo", "wee"), ("wee", "volvo"))
     _ = set_allowance(office, 8000)
-    load_up(office, emptied, "a", 4000)
-    unreported = book_on(office, loaded, "a", 4000)
-    _ = scenes.book(office, add_job(office, "b", 4000), tuesday, loaded)
+    book_and_collect(office, emptied, "a", 4000)
+    unreported = book_on(office, loaded, job_at("a", 4000))
+    _ = book(office, add_job(office, job_at("b", 4000)), tuesday, loaded)
     wait(scenarios.day)
-    scenes.save_today(office, tuesday)
-    _ = scenes.deliver(office, 4000, "{monday}/{emptied}", "15:00")
+    save_today(office, tuesday)
+    _ = deliver(office, 4000, "{monday}/{emptied}", "15:00")
     _ = collect(office, unreported, 4000, "{monday}/{loaded}", "15:00")
     expect rest_of(office, loaded, tuesday) == "b:8000 ennis:0"
   })
@@ -180,10 +170,10 @@ test "a load that was delivered yesterday doesn't put off another tanker's job" 
 test "a delivery is recorded even at a plant that has no road home" with scenarios {
   with_server(() => {
     office = set_up()
-    load_up(office, "volvo", "a", 4000)
+    book_and_collect(office, "volvo", "a", 4000)
     _ = put_plant(office, "ennis", PlantForm { place: "inis-oirr" })
-    expect scenes.deliver(office, 1000).text_at("status") == "stuck"
-    expect scenes.deliver(office, 3000).text_at("status") == "finished"
+    expect deliver(office, 1000).text_at("status") == "stuck"
+    expect deliver(office, 3000).text_at("status") == "finished"
   })
 }
 
@@ -202,7 +192,7 @@ fn change_plant(office: TestClient, edit rng: random.Rng, name: Str) -> Reply {
 }
 
 // Tanks often hold far more than was expected, and drivers deliver wherever they like.
-fn act(office: TestClient, edit rng: random.Rng, date: Str) -> Reply {
+fn change_or_report(office: TestClient, edit rng: random.Rng, date: Str) -> Reply {
   (tanker, plant) = (tankers[rng.below(3)], plants[rng.below(3)])
   path = "/days/{date}/{tanker}"
   sheet = office.get(path)
@@ -217,7 +207,7 @@ fn act(office: TestClient, edit rng: random.Rng, date: Str) -> Reply {
     (5, _) => put_road(office, "b", "a", rng.below(120))
     (6, some(job)) => office.delete("/jobs/{job}/booking")
     (7..=10, some(job)) => collect(office, job, rng.below(8) * 1000, "{date}/{tanker}")
-    else => scenes.book(office, add_job(office, plant, 1000 + rng.below(2) * 1000), date, tanker)
+    else => book(office, add_job(office, job_at(plant, 1000 + rng.below(2) * 1000)), date, tanker)
   }
 }
 
@@ -231,7 +221,7 @@ test "when three tankers share tight allowances, a day is only stuck if it has t
     for plant in plants { _ = change_plant(office, edit rng, plant) }
     for date in [monday, tuesday] {
       for step in 0..48 {
-        expect act(office, edit rng, date).status() is 200 | 204 | 404 | 409
+        expect change_or_report(office, edit rng, date).status() is 200 | 204 | 404 | 409
         stuck_sheets += auditor.check_date(office, date, 9 * 60 + step * 5)
         audit.check_carried(office, dates, date)
         scenarios.move_clock(5m)
@@ -252,7 +242,7 @@ fn fill_tuesday(office: TestClient, edit rng: random.Rng) {
   for tanker in tankers {
     _ = put_tanker(office, tanker)
     for _ in 0..=rng.below(8) {
-      _ = scenes.book(office, add_job(office, "a", 1000), tuesday, tanker)
+      _ = book(office, add_job(office, job_at("a", 1000)), tuesday, tanker)
     }
   }
 }
@@ -291,13 +281,13 @@ test "late reports only cost a tanker jobs if it's stuck or the allowance is all
   with_server(() => {
     office = set_up()
     _ = set_allowance(office, 15_000)
-    unreported = tankers.map(tanker => book_on(office, tanker, "a", 1))
-    for tanker in tankers { load_up(office, tanker, "a", 2000) }
+    unreported = tankers.map(tanker => book_on(office, tanker, job_at("a", 1)))
+    for tanker in tankers { book_and_collect(office, tanker, "a", 2000) }
     scenarios.move_clock(24h)
     fill_tuesday(office, edit rng)
     for at, tanker in tankers {
       reply = match rng.below(2) {
-        0 => scenes.deliver(office, 2000, "{monday}/{tanker}", "15:00")
+        0 => deliver(office, 2000, "{monday}/{tanker}", "15:00")
         else => collect(office, unreported[at], rng.below(8) * 1000, "{monday}/{tanker}", "15:00")
       }
 
@@ -306,7 +296,7 @@ test "late reports only cost a tanker jobs if it's stuck or the allowance is all
 
     shares = tuesday_shares(office)
     for at, tanker in tankers {
-      if shares[at].lost > 0 and rest_of(office, tanker, tuesday) != "stuck" {
+      if shares[at].lost > 0 and not is_stuck(office, tanker, tuesday) {
         expect shares.sum(share => share.planned) == 15_000
       }
     }

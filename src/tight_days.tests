@@ -5,7 +5,9 @@ import random
 import server/scenarios { Reply, TestClient }
 import ./forms { job_at, JobForm, PlantForm, TankerForm }
 import ./hours { clock_text, ClockTime, Minute }
-import ./scenes { monday, put_plant, put_tanker, tuesday, with_server }
+import ./scenes {
+  add_job, book, log_in, monday, put_off, put_plant, put_tanker, stops_of, tuesday, with_server,
+}
 
 // A place on a grid of streets that are a minute apart.
 type Corner = (Int, Int)
@@ -40,15 +42,11 @@ fn book_day(office: TestClient, date: Str, plants: [Plant], tanks: [(Corner, Int
   var booked = List<Text>()
   for number, (_, liters) in tanks {
     form = JobForm { ..job_at("house{number}", liters), minutes_on_site: 10 }
-    id = office.post("/jobs", form.body()).text_at("id")
-    if scenes.book(office, id, date).status() == 200 { booked.push(id) }
+    id = add_job(office, form)
+    if book(office, id, date).status() == 200 { booked.push(id) }
   }
 
   booked
-}
-
-fn count_put_off(office: TestClient) -> Int {
-  office.get("/jobs?status=put_off").int_at("jobs.size")
 }
 
 test "canceling a job on a tight day doesn't put off another" with scenarios {
@@ -77,10 +75,10 @@ test "canceling a job on a tight day doesn't put off another" with scenarios {
     ((4, 6), 4000),
   ]
   with_server(() => {
-    office = scenes.log_in("owner")
+    office = log_in("owner")
     ids = book_day(office, date, plants, tanks)
     expect office.delete("/jobs/{ids[1]}").status() == 204
-    expect count_put_off(office) == 0
+    expect put_off(office).is_empty()
   })
 }
 
@@ -106,14 +104,6 @@ fn report_next_stop(office: TestClient, sheet: Reply) -> Reply {
   office.post("/days/{monday}/volvo/{route}", body.finish())
 }
 
-// Each stop's job or plant.
-fn stops_of(sheet: Reply) -> List<Text> {
-  json.parse(sheet.body)
-    .at("stops")
-    .items()
-    .map(stop => { Text(stop.at("job").opt_text() else stop.at("plant").text()) })
-}
-
 // Makes a change that can only help.
 fn ease_the_day(office: TestClient, edit rng: random.Rng, edit plants: List<Plant>, jobs: [Text]) {
   if rng.below(3) == 0 and not jobs.is_empty() {
@@ -135,7 +125,7 @@ test "a driver who keeps to the sheet does every job that isn't canceled, and en
   set_time_limit(120s)
   var rng = random.new(u64(each(0..24)))
   with_server(() => {
-    office = scenes.log_in("owner")
+    office = log_in("owner")
     var plants = any_plants(edit rng)
     tanks = List.filled_by(14, _ => (any_corner(edit rng), 2000 + rng.below(30) * 100))
     ids = book_day(office, monday, plants, tanks)
@@ -148,7 +138,7 @@ test "a driver who keeps to the sheet does every job that isn't canceled, and en
         stops = stops_of(sheet)
         ease_the_day(office, edit rng, edit plants, stops[1..].filter(stop => ids.has(stop)))
         eased = office.get("/days/{monday}/volvo")
-        expect count_put_off(office) == 0 and eased.text_at("finish") <= sheet.text_at("finish")
+        expect put_off(office).is_empty() and eased.text_at("finish") <= sheet.text_at("finish")
 
         // The driver can't go back, and have made a different stop.
         expect stops_of(eased)[0] == stops[0] or eased.text_at("start") >= clock_text(now)
@@ -157,7 +147,7 @@ test "a driver who keeps to the sheet does every job that isn't canceled, and en
 
       expect report_next_stop(office, sheet).status() == 200
       if rng.below(8) == 0 { _ = office.delete("/jobs/{ids[rng.below(ids.size)]}") }
-      expect count_put_off(office) == 0
+      expect put_off(office).is_empty()
       sheet = office.get("/days/{monday}/volvo")
     }
 

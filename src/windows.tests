@@ -4,7 +4,8 @@ import json
 import server/scenarios { Reply, TestClient, move_clock }
 import ./forms { job_at, JobForm, PlantForm, TankerForm }
 import ./scenes {
-  collect, promise, put_plant, put_road, put_tanker, timetable, window_json, with_server,
+  add_job, book, book_new, collect, listed, outline, promise, put_plant, put_road, put_tanker,
+  set_up_at_seven, skip, timetable, window_json, with_server, withdraw,
 }
 
 const today = "2027-03-02"
@@ -12,19 +13,11 @@ const tomorrow = "2027-03-03"
 const day_after = "2027-03-04"
 const volvo_today = "2027-03-02/volvo"
 
-// Returns the office's client, at 07:00 today.
-fn set_up() -> TestClient {
-  move_clock(22h)
-  scenes.set_up()
-}
-
-fn new_job(office: TestClient) -> Text { scenes.add_job(office, "b", 4000) }
+fn new_job(office: TestClient) -> Text { add_job(office, job_at("b", 4000)) }
 
 // Books a new job, and returns its id.
 fn promised(office: TestClient, window: Str, date: Str = today, on: Str? = none) -> Text {
-  id = new_job(office)
-  expect promise(office, id, window, date, on).status() == 200
-  id
+  book_new(office, job_at("b", 4000), date, on, window)
 }
 
 fn window_of(office: TestClient, id: Str) -> Text { office.get("/jobs/{id}").json_at("window") }
@@ -37,13 +30,9 @@ fn set_yard_road(office: TestClient, minutes: Int) -> Reply {
   put_road(office, "yard", "ennis", minutes)
 }
 
-fn listed(page: Reply) -> List<Text> {
-  json.parse(page.body).at("jobs").items().map(job => Text(job.at("id").text()))
-}
-
 test "a tanker waits for a window, and another visit can fill the gap" with scenarios {
   with_server(() => {
-    office = set_up()
+    office = set_up_at_seven()
     (a, b) = (new_job(office), new_job(office))
     offers = office.get("/jobs/{a}/offers?to={today}&window_from=10:00&window_until=12:00")
     booked = promise(office, a, "10:00-12:00", today)
@@ -52,7 +41,7 @@ test "a tanker waits for a window, and another visit can fill the gap" with scen
     expect booked.int_at("added_minutes") == 200 and booked.int_at("added_driving_minutes") == 60
     expect office.get("/days/{volvo_today}").text_at("finish") == "11:20"
 
-    second = scenes.book(office, b, today)
+    second = book(office, b, today)
     expect second.text_at("begin") == "08:30" and second.int_at("added_minutes") == 0
     sheet = office.get("/days/{volvo_today}")
     expect timetable(sheet, [a, b]) == "B 08:30, A 10:00, ennis 10:50, home 11:20"
@@ -65,7 +54,7 @@ test "a tanker waits for a window, and another visit can fill the gap" with scen
 
 test "a visit may begin at the very end of its window, and no later" with scenarios {
   with_server(() => {
-    office = set_up()
+    office = set_up_at_seven()
     (a, b) = (new_job(office), new_job(office))
     offers = office.get("/jobs/{a}/offers?window_from=08:00&window_until=08:29")
     expect offers.int_at("offers.size") == 0
@@ -84,7 +73,7 @@ test "a visit may begin at the very end of its window, and no later" with scenar
 
 test "half a window is refused, and so is one that doesn't end after it starts" with scenarios {
   with_server(() => {
-    office = set_up()
+    office = set_up_at_seven()
     a = new_job(office)
     for window in ["10:00-10:00", "10:01-10:00", "10:00-24:01"] {
       expect promise(office, a, window, today).status() == 400
@@ -102,12 +91,12 @@ test "half a window is refused, and so is one that doesn't end after it starts" 
 
 test "a window lasts until its job is unbooked or goes to another date" with scenarios {
   with_server(() => {
-    office = set_up()
+    office = set_up_at_seven()
     _ = put_tanker(office, "daf")
     a = promised(office, "10:00-12:00", tomorrow, on: "volvo")
     corrected = office.put("/jobs/{a}", JobForm { ..job_at("b", 4000), notes: "A dog" }.body())
     expect corrected.json_at("window") == window_json("10:00-12:00")
-    expect scenes.book(office, a, tomorrow, "daf").text_at("begin") == "10:00"
+    expect book(office, a, tomorrow, "daf").text_at("begin") == "10:00"
     expect window_of(office, a) == window_json("10:00-12:00")
 
     offers = office.get("/jobs/{a}/offers?from={tomorrow}&to={day_after}")
@@ -117,7 +106,7 @@ test "a window lasts until its job is unbooked or goes to another date" with sce
     }
 
     for date in [day_after, tomorrow] {
-      expect scenes.book(office, a, date).text_at("begin") == "08:30"
+      expect book(office, a, date).text_at("begin") == "08:30"
       expect window_of(office, a) == "null"
     }
 
@@ -129,10 +118,10 @@ test "a window lasts until its job is unbooked or goes to another date" with sce
 
 test "a job keeps its window if it's skipped, missed or done on that date" with scenarios {
   with_server(() => {
-    office = set_up()
+    office = set_up_at_seven()
     _ = put_tanker(office, "daf")
     ids = List.filled_by(4, _ => promised(office, "08:00-16:00", on: "volvo"))
-    expect scenes.skip(office, ids[0], volvo_today).status() == 200
+    expect skip(office, ids[0], volvo_today).status() == 200
     expect collect(office, ids[1], 0, volvo_today).status() == 200
     expect collect(office, ids[2], 0, "{today}/daf").status() == 200
     move_clock(24h)
@@ -145,12 +134,12 @@ test "a job keeps its window if it's skipped, missed or done on that date" with 
 
 test "a job that's reported on another date loses its window for good" with scenarios {
   with_server(() => {
-    office = set_up()
+    office = set_up_at_seven()
     a = promised(office, "10:00-12:00", tomorrow)
     expect collect(office, a, 4000, volvo_today).status() == 200
     expect window_of(office, a) == "null"
-    expect scenes.withdraw(office, 1, volvo_today).json_at("not_visited.0.window") == "null"
-    expect scenes.book(office, a, tomorrow).text_at("begin") == "08:30"
+    expect withdraw(office, 1, volvo_today).json_at("not_visited.0.window") == "null"
+    expect book(office, a, tomorrow).text_at("begin") == "08:30"
   })
 }
 
@@ -161,7 +150,7 @@ test "after a slow visit, the day has the fewest late minutes, even if it's long
   )
 
   with_server(() => {
-    office = set_up()
+    office = set_up_at_seven()
     ids = [promised(office, "08:00-08:30"), promised(office, "10:00-10:15"), new_job(office)]
     third = promise(office, ids[2], window, today)
     expect third.int_at("added_minutes") == 30 and third.int_at("added_driving_minutes") == 40
@@ -187,16 +176,16 @@ fn run_late(office: TestClient) -> List<Text> {
 
 test "a day that's running late can take a job, and a late job a new window" with scenarios {
   with_server(() => {
-    office = set_up()
+    office = set_up_at_seven()
     ids = run_late(office)
     (b, c) = (ids[1], ids[2])
     expect listed(office.get("/jobs?late=true")) == [b]
     expect promise(office, c, "10:00-10:15", today).text_at("error") == "no_fit"
-    booked = scenes.book(office, c, today)
+    booked = book(office, c, today)
     expect booked.text_at("begin") == "10:30" and booked.int_at("added_minutes") == 30
     expect late_minutes(office, b) == 30
 
-    expect scenes.book(office, b, today).text_at("error") == "no_fit"
+    expect book(office, b, today).text_at("error") == "no_fit"
     expect promise(office, b, "10:30-12:00", today).status() == 200
     expect timetable(office.get("/days/{volvo_today}"), ids)
       == "ennis 09:20, C 10:00, B 10:30, ennis 11:20, home 11:50"
@@ -206,11 +195,11 @@ test "a day that's running late can take a job, and a late job a new window" wit
 
 test "the clock makes nobody later, and nor may a booking that's planned from it" with scenarios {
   with_server(() => {
-    office = set_up()
+    office = set_up_at_seven()
     ids = run_late(office)
     move_clock(1m)
     expect office.get("/jobs/{ids[2]}/offers?to={today}").int_at("offers.size") == 0
-    expect scenes.book(office, ids[2], today).text_at("error") == "no_fit"
+    expect book(office, ids[2], today).text_at("error") == "no_fit"
     move_clock(14h)
     expect late_minutes(office, ids[1]) == 30
 
@@ -222,7 +211,7 @@ test "the clock makes nobody later, and nor may a booking that's planned from it
 
 test "a job can be booked again in its old place, though that keeps another late" with scenarios {
   with_server(() => {
-    office = set_up()
+    office = set_up_at_seven()
     date = each(today, tomorrow)
     (a, b) = (promised(office, "08:00-08:30", date), promised(office, "09:00-09:10", date))
     _ = set_yard_road(office, 25)
@@ -233,13 +222,13 @@ test "a job can be booked again in its old place, though that keeps another late
 
 test "a late job stays on its day, until its load would miss the plant" with scenarios {
   with_server(() => {
-    office = set_up()
+    office = set_up_at_seven()
     (a, b) = (promised(office, "08:00-08:30"), promised(office, "09:00-09:30"))
     move_clock(7h + 51m)
     expect collect(office, a, 4000, volvo_today).text_at("not_visited.0.status") == "put_off"
     expect window_of(office, b) == window_json("09:00-09:30") and late_minutes(office, b) == 0
 
-    restored = scenes.withdraw(office, 1, volvo_today)
+    restored = withdraw(office, 1, volvo_today)
     expect timetable(restored, [a, b]) == "A 08:30, B 09:00, ennis 09:50, home 10:20"
     expect restored.json_at("stops.0.window") == window_json("08:00-08:30")
     expect restored.json_at("stops.1.window") == window_json("09:00-09:30")
@@ -250,7 +239,7 @@ test "a late job stays on its day, until its load would miss the plant" with sce
 
 test "late jobs are listed in pages" with scenarios {
   with_server(() => {
-    office = set_up()
+    office = set_up_at_seven()
     ids = List.filled_by(4, _ => new_job(office))
     for at, date in [today, tomorrow, day_after] {
       expect promise(office, ids[at], if at == 1 { "08:00-08:45" } else { "08:00-08:30" }, date)
@@ -270,7 +259,7 @@ test "late jobs are listed in pages" with scenarios {
 
 test "a change says which jobs it made later" with scenarios {
   with_server(() => {
-    office = set_up()
+    office = set_up_at_seven()
     a = promised(office, "08:00-08:30", tomorrow)
     expect set_yard_road(office, 25).body == "\{\"put_off\":[],\"late\":[\"{a}\"]}"
     expect timetable(office.get("/days/{tomorrow}/volvo"), [a]).starts_with("A 08:45+15,")
@@ -283,7 +272,7 @@ test "a change says which jobs it made later" with scenarios {
 
 test "each kind of change lists the jobs that it made later" with scenarios {
   with_server(() => {
-    office = set_up()
+    office = set_up_at_seven()
     _ = put_tanker(office, "volvo", TankerForm { capacity_liters: 4000 })
     (a, b) = (promised(office, "08:00-09:00"), promised(office, "08:00-10:00"))
     reply = match each(0..5) {
@@ -303,7 +292,7 @@ test "each kind of change lists the jobs that it made later" with scenarios {
 
 test "the jobs that a change made later are by date, tanker and order of visit" with scenarios {
   with_server(() => {
-    office = set_up()
+    office = set_up_at_seven()
     for name in ["wee", "daf"] { _ = put_tanker(office, name) }
     var ids = List<Text>()
     for date in ["2027-04-01", tomorrow] {
@@ -321,7 +310,7 @@ test "the jobs that a change made later are by date, tanker and order of visit" 
 test "a change chooses the unloadings afresh just if a visit would be later, and keeps the start"
     with scenarios {
   with_server(() => {
-    office = set_up()
+    office = set_up_at_seven()
     ids = ["08:00-09:00", "10:00-10:15", "10:30-12:00"].map(window => promised(office, window))
     move_clock(9h)
     for (minutes, revised) in [
@@ -337,7 +326,7 @@ test "a change chooses the unloadings afresh just if a visit would be later, and
 
 test "keeping a promise takes no allowance that another tanker's job needs" with scenarios {
   with_server(() => {
-    office = set_up()
+    office = set_up_at_seven()
     (promising, other) = each(("volvo", "wee"), ("wee", "volvo"))
     _ = put_tanker(office, promising, TankerForm { capacity_liters: 4000 })
     _ = put_tanker(office, other)
@@ -353,7 +342,7 @@ test "keeping a promise takes no allowance that another tanker's job needs" with
 
 test "keeping a promise takes no allowance that a stuck load would take back" with scenarios {
   with_server(() => {
-    office = set_up()
+    office = set_up_at_seven()
     for name in ["volvo", "wee"] {
       _ = put_tanker(office, name, TankerForm { capacity_liters: 4000 })
     }
@@ -367,6 +356,6 @@ test "keeping a promise takes no allowance that a stuck load would take back" wi
     // This makes B late, and opens a road to the only plant that isn't closed by now.
     reply = office.patch("/travel/b", `{"travel_minutes":{"a":11,"quarry":1}}`)
     expect reply.json_at("put_off") == "[]" and reply.json_at("late") == json.encode([ids[1]])
-    expect scenes.outline(office.get("/days/{today}/wee")) == "quarry:0"
+    expect outline(office.get("/days/{today}/wee")) == "quarry:0"
   })
 }

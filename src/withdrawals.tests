@@ -4,13 +4,14 @@ import random
 import server/scenarios { TestClient }
 import ./forms { job_at, JobForm, PlantForm }
 import ./scenes {
-  book_at, collect, monday, outline, put_plant, put_road, set_up, skip, with_server, withdraw,
+  add_driver, add_job, add_member, book, book_at, collect, ledger, log_in, monday, outline,
+  put_plant, put_road, set_up, skip, tuesday, with_server, withdraw,
 }
 
 test "a withdrawal doesn't book a job that the office's change put off" with scenarios {
   with_server(() => {
     office = set_up()
-    pat = scenes.add_driver(office, "pat", "volvo")
+    pat = add_driver(office, "pat", "volvo")
     ids = book_at(office, monday, ["a", "b"])
     _ = collect(pat, ids[0], 4000)
     expect put_plant(office, "ennis", PlantForm { daily_liters: 4000 }).text_at("put_off.0")
@@ -23,7 +24,7 @@ test "a withdrawal doesn't book a job that the office's change put off" with sce
 test "a withdrawal doesn't book a job that the office has taken off the day" with scenarios {
   with_server(() => {
     office = set_up()
-    pat = scenes.add_driver(office, "pat", "volvo")
+    pat = add_driver(office, "pat", "volvo")
     id = book_at(office, monday, ["a"])[0]
     _ = skip(pat, id)
     expect office.delete("/jobs/{id}/booking").status() == 204
@@ -37,7 +38,7 @@ test "a withdrawal leaves a newer booking in its place in the day" with scenario
     office = set_up()
     _ = put_road(office, "c", "ennis", 10)
     _ = collect(office, book_at(office, monday, ["a", "c"])[0], 4000)
-    _ = scenes.book(office, scenes.add_job(office, "b", 200), monday)
+    _ = book(office, add_job(office, job_at("b", 200)), monday)
     expect outline(office.get("/days/{monday}/volvo")) == "b:4200 c:8200 ennis:0"
     expect outline(withdraw(office, 1)) == "a:4000 b:4200 c:8200 ennis:0"
   })
@@ -47,10 +48,10 @@ test "a withdrawal doesn't take a day past 30 jobs" with scenarios {
   with_server(() => {
     office = set_up()
     form = JobForm { ..job_at("a", 100), minutes_on_site: 1 }
-    ids = List.filled_by(31, _ => office.post("/jobs", form.body()).text_at("id"))
-    for id in ids[..30] { expect scenes.book(office, id, monday).status() == 200 }
+    ids = List.filled_by(31, _ => add_job(office, form))
+    for id in ids[..30] { expect book(office, id, monday).status() == 200 }
     _ = collect(office, ids[0], 10)
-    expect scenes.book(office, ids[30], monday).status() == 200
+    expect book(office, ids[30], monday).status() == 200
     expect withdraw(office, 1).status() == 200
     expect jobs_ahead(office) == ids[1..]
     expect collect(office, ids[0], 100).status() == 200
@@ -61,31 +62,30 @@ test "a driver can withdraw yesterday's report, but only the office can go furth
     with scenarios {
   with_server(() => {
     office = set_up()
-    pat = scenes.add_driver(office, "pat", "volvo")
-    for date in [monday, scenes.tuesday] {
+    pat = add_driver(office, "pat", "volvo")
+    for date in [monday, tuesday] {
       expect collect(pat, book_at(office, date, ["b"])[0], 1000, "{date}/volvo").status() == 200
       scenarios.move_clock(24h)
     }
 
-    expect withdraw(pat, 1, "{scenes.tuesday}/volvo").status() == 200
-    expect withdraw(pat, 1).status() == 403 and scenes.ledger(office) == [1000, 0, 1000]
-    expect withdraw(office, 1).status() == 200 and scenes.ledger(office) == [0, 0, 0]
+    expect withdraw(pat, 1, "{tuesday}/volvo").status() == 200
+    expect withdraw(pat, 1).status() == 403 and ledger(office) == [1000, 0, 1000]
+    expect withdraw(office, 1).status() == 200 and ledger(office) == [0, 0, 0]
   })
 }
 
 test "a driver's time to withdraw ends at midnight, and a stranger still gets 404" with scenarios {
   with_server(() => {
     office = set_up()
-    (pat, sean) =
-      (scenes.add_driver(office, "pat", "volvo"), scenes.add_driver(office, "sean", "wee"))
-    _ = scenes.add_member(office, "una", "office")
+    (pat, sean) = (add_driver(office, "pat", "volvo"), add_driver(office, "sean", "wee"))
+    _ = add_member(office, "una", "office")
     for id in book_at(office, monday, ["a", "b", "c"]) { _ = collect(pat, id, 1000) }
     scenarios.move_clock(38h + 59m)
     expect withdraw(pat, 3).status() == 200
     scenarios.move_clock(1m)
     for number in 1..=3 { expect withdraw(pat, number).status() == 403 }
     expect withdraw(sean, 2).status() == 404
-    expect withdraw(scenes.log_in("una"), 2).status() == 200
+    expect withdraw(log_in("una"), 2).status() == 200
   })
 }
 
@@ -96,7 +96,7 @@ fn jobs_ahead(office: TestClient) -> List<Text> {
 
 // Books a job, takes any of `ids` off the day, or has the lane of one put it off for a moment.
 // Returns the job that it dealt with.
-fn act_as_office(office: TestClient, edit rng: random.Rng, ids: [Text]) -> Text? {
+fn deal_with_a_job(office: TestClient, edit rng: random.Rng, ids: [Text]) -> Text? {
   id = ids[rng.below(ids.size)]
   match rng.below(4) {
     0 => if office.delete("/jobs/{id}/booking").status() == 204 { id } else { none }
@@ -106,7 +106,7 @@ fn act_as_office(office: TestClient, edit rng: random.Rng, ids: [Text]) -> Text?
       _ = office.put("/jobs/{id}", job_at(place, 500).body())
       if narrowed.status() == 200 and narrowed.int_at("put_off.size") == 1 { id } else { none }
     }
-    else => if scenes.book(office, id, monday).status() == 200 { id } else { none }
+    else => if book(office, id, monday).status() == 200 { id } else { none }
   }
 }
 
@@ -118,7 +118,7 @@ test "a withdrawal gives back just the jobs that its report took, and keeps the 
     office = set_up()
     _ = put_plant(office, "ennis", PlantForm { daily_liters: 9000 })
     _ = put_road(office, "c", "ennis", 10)
-    ids = List.filled_by(6, at => scenes.add_job(office, ["a", "b", "c"][at % 3], 500))
+    ids = List.filled_by(6, at => add_job(office, job_at(["a", "b", "c"][at % 3], 500)))
     var taken_by_report = List<List<Text>>()
     for _ in 0..60 {
       (before, id) = (jobs_ahead(office), ids[rng.below(ids.size)])
@@ -143,7 +143,7 @@ test "a withdrawal gives back just the jobs that its report took, and keeps the 
           expect after.filter(job => taken.has(job)).sorted() == taken.sorted()
         }
         else => {
-          handled = act_as_office(office, edit rng, ids)
+          handled = deal_with_a_job(office, edit rng, ids)
           for edit taken in taken_by_report { taken.retain(job => handled != job) }
         }
       }
