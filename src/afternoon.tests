@@ -1,13 +1,10 @@
 // Helpers for scenes that begin at 13:30, with tankers that work and plants that open every day
 // from 08:00 to 22:00. The plant ennis is 10 minutes from the yard, and 20 from the jobs at inagh.
 import server/scenarios { Reply, TestClient }
+import ./calendar { today }
 import ./forms { every_day, job_at, JobForm, PlantForm, TankerForm }
-import ./scenes { log_in, put_plant, put_road, put_tanker, timetable }
-
-pub const yesterday = "2027-03-01"
-pub const today = "2027-03-02"
-pub const tomorrow = "2027-03-03"
-pub const next_week = "2027-03-09"
+import ./replies { timetable }
+import ./scenes { log_in, put_plant, put_road, put_tanker }
 
 pub fn daily_tanker(from: Str = "08:00", until: Str = "22:00") -> TankerForm {
   TankerForm { days: every_day, from, until }

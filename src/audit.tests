@@ -2,37 +2,11 @@
 // tankers and the plants have to be working on that date.
 import json { Json }
 import server/scenarios { TestClient }
+import ./replies { Sheet, sheets_on, Window }
 
-data Hours { from: Text, until: Text }
-data Tanker { capacity_liters: Int, min_lane_cm: Int, yard: Text, shift: Hours }
-data Plant { place: Text, hours: List<Hours>, daily_liters: Int, unload_minutes: Int }
+data Tanker { capacity_liters: Int, min_lane_cm: Int, yard: Text, shift: Window }
+data Plant { place: Text, hours: List<Window>, daily_liters: Int, unload_minutes: Int }
 data Road { from: Text, to: Text, minutes: Int }
-data Details { place: Text, tank_liters: Int, lane_cm: Int, minutes_on_site: Int }
-
-data Stop {
-  plant: Text?,
-  details: Details?,
-  window: Hours?,
-  late_minutes: Int?,
-  arrive: Text,
-  begin: Text,
-  leave: Text,
-  liters: Int,
-  aboard_after: Int,
-}
-
-data Report { job: Text?, plant: Text?, liters: Int, at: Text }
-
-data Sheet {
-  tanker: Text,
-  status: Text,
-  aboard_liters: Int,
-  carried_liters: Int,
-  start: Text?,
-  finish: Text?,
-  stops: List<Stop>,
-  reports: List<Report>,
-}
 
 data Facts is Json {
   tankers: Map<Text, Tanker>,
@@ -55,7 +29,8 @@ fn Auditor.is_from_yard(edit self, date: Str, sheet: Sheet, now: Int) -> Bool {
   count = sheet.reports.size
   _ = @set_out_again.swap_remove((date, sheet.tanker, count + 1))
   if @seen.get(day) is some(was) and was.status == "finished" and was.reports == sheet.reports {
-    if was.finish is some(finish) and minute(finish) <= now and sheet != was {
+    has_new_plan = Sheet { ..sheet, not_visited: was.not_visited } != was
+    if was.finish is some(finish) and minute(finish) <= now and has_new_plan {
       @set_out_again.add((date, sheet.tanker, count))
     }
   }
@@ -88,14 +63,12 @@ pub fn Auditor.check_date(edit self, office: TestClient, date: Str, now: Int) ->
   facts.days.count(sheet => sheet.status == "stuck")
 }
 
-data Sheets is Json { days: List<Sheet> }
-
 // On every sheet, the liters collected so far equal those delivered plus those aboard. `dates` are
 // in order, from the first that has a report.
 pub fn check_history(office: TestClient, dates: [Str]) {
   var aboard = Map<Text, Int>()
   for date in dates {
-    for sheet in json.decode<Sheets>(office.get("/days/{date}").body).days {
+    for sheet in sheets_on(office, date) {
       aboard.get_or_insert(sheet.tanker, 0) += sheet.reports.sum(report => if report.plant is none {
         report.liters
       } else {
@@ -111,7 +84,7 @@ pub fn check_history(office: TestClient, dates: [Str]) {
 pub fn check_carried(office: TestClient, dates: [Str], today: Str) {
   var left = Map<Text, Int>()
   for date in dates {
-    for sheet in json.decode<Sheets>(office.get("/days/{date}").body).days {
+    for sheet in sheets_on(office, date) {
       expect sheet.carried_liters == (left.get(sheet.tanker) else 0)
       final_load = sheet.stops.last()?.aboard_after else sheet.aboard_liters
       left[sheet.tanker] = if date == today { final_load } else { 0 }
@@ -162,7 +135,7 @@ fn Facts.check_times(self, sheet: Sheet, origin: Str) {
   }
 
   expect minute(finish) == time + @trip(place, tanker.yard)
-  if sheet.has_visits() {
+  if not sheet.visits().is_empty() {
     expect minute(tanker.shift.from) <= minute(start)
       and minute(finish) <= minute(tanker.shift.until)
   }
@@ -171,7 +144,7 @@ fn Facts.check_times(self, sheet: Sheet, origin: Str) {
 // No round of the plants could take more with the allowance that's free. Nor could one take the
 // whole load, even if the other stuck tankers gave up their shares, and the rest their visits.
 fn Facts.check_stuck(self, sheet: Sheet, place: Str, now: Int) {
-  expect not sheet.has_visits()
+  expect sheet.visits().is_empty()
   free = @room_beside(sheet, (other, plant) => other.planned_for(plant))
   expect sheet.stops.sum(stop => stop.liters) >= @most_liters(place, now, free)
   room = @room_beside(sheet, (other, plant) => {
@@ -230,12 +203,6 @@ fn Plant.first_slot(self, arrive: Int) -> Int? {
   slots = @hours.map(hours => (max(arrive, minute(hours.from)), minute(hours.until)))
   slots.filter(((begin, close)) => begin + @unload_minutes <= close).map(slot => slot.0).min()
 }
-
-fn Sheet.planned_for(self, plant: Str) -> Int {
-  @stops.filter(stop => stop.plant == plant).sum(stop => stop.liters)
-}
-
-fn Sheet.has_visits(self) -> Bool { @stops.any(stop => stop.plant is none) }
 
 fn minute(clock: Str) -> Int {
   digits = clock.replace(":", "").to_int() else panic("a time is like 08:30")

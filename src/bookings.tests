@@ -1,7 +1,8 @@
 import tasks
 import server/scenarios
+import ./calendar { monday, saturday, thursday, tuesday }
 import ./forms { job_at, PlantForm, TankerForm }
-import ./scenes { add_job, book_at, monday, put_plant, put_tanker, set_up, tuesday, with_server }
+import ./scenes { add_job, book_at, put_plant, put_tanker, set_up, with_server }
 
 test "a booking says what it adds to the day" with scenarios {
   with_server(() => {
@@ -23,7 +24,7 @@ test "nothing is booked in the past, or on a day off" with scenarios {
     office = set_up()
     id = add_job(office, job_at("a", 4000))
     expect scenes.book(office, id, "2027-02-26").text_at("error") == "past"
-    expect scenes.book(office, id, "2027-03-06").text_at("error") == "no_fit"
+    expect scenes.book(office, id, saturday).text_at("error") == "no_fit"
     expect scenes.book(office, id, monday, "unknown").status() == 400
     expect scenes.book(office, id, monday).text_at("arrive") == "09:20"
   })
@@ -59,15 +60,15 @@ test "each possible day is offered, cheapest first, at the cost that booking it 
     with scenarios {
   with_server(() => {
     office = set_up()
-    _ = book_at(office, "2027-03-04", ["c"])
+    _ = book_at(office, thursday, ["c"])
     id = add_job(office, job_at("b", 4000))
     found = office.get("/jobs/{id}/offers")
     expect found.int_at("offers.size") == 10  // two weeks, less the weekends
-    expect found.text_at("offers.0.date") == "2027-03-04"
+    expect found.text_at("offers.0.date") == thursday
     expect found.int_at("offers.0.added_minutes") == 30
     expect found.text_at("offers.1.date") == monday
       and found.int_at("offers.1.added_minutes") == 110
-    expect scenes.book(office, id, "2027-03-04").body == found.json_at("offers.0")
+    expect scenes.book(office, id, thursday).body == found.json_at("offers.0")
 
     // Being booked doesn't change what the job is offered, and looking doesn't unbook it.
     expect office.get("/jobs/{id}/offers").body == found.body

@@ -1,9 +1,8 @@
 import server/scenarios { TestClient, day, wait }
+import ./calendar { monday, saturday, tuesday, wednesday }
 import ./forms { job_at, PlantForm }
-import ./scenes {
-  add_job, book_at, collect, deliver, monday, outline, put_plant, save_today, set_up, tuesday,
-  with_server,
-}
+import ./replies { outline }
+import ./scenes { add_job, book_at, collect, deliver, put_plant, save_today, set_up, with_server }
 
 // Monday ends with 8,000 liters aboard, and Tuesday has one job.
 fn leave_a_load(office: TestClient) -> Text {
@@ -51,7 +50,7 @@ test "a load waits out a weekend when the plants are shut" with scenarios {
     office = set_up()
     _ = leave_a_load(office)
     wait(day * 4)
-    expect office.get("/days/2027-03-06/volvo").text_at("status") == "stuck"
+    expect office.get("/days/{saturday}/volvo").text_at("status") == "stuck"
     wait(day * 2)
     expect outline(office.get("/days/2027-03-08/volvo")) == "ennis:0"
   })
@@ -63,7 +62,7 @@ test "a day that has passed shows the load that its tanker's reports left aboard
     _ = leave_a_load(office)
     save_today(office, tuesday)  // Tuesday is saved with the load, and Wednesday never is.
     wait(day * 2)
-    paths = ["/days/{tuesday}/volvo", "/days/2027-03-03/volvo"]
+    paths = ["/days/{tuesday}/volvo", "/days/{wednesday}/volvo"]
     expect paths.map(path => office.get(path).int_at("aboard_liters")) == [8000, 8000]
     expect deliver(office, 5000, at: "15:00").status() == 200
     expect paths.map(path => office.get(path).int_at("aboard_liters")) == [3000, 3000]

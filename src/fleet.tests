@@ -1,6 +1,7 @@
 import server/scenarios { anonymous }
+import ./calendar { monday }
 import ./forms { PlantForm, TankerForm }
-import ./scenes { book_at, collect, log_in, monday, set_up, with_server }
+import ./scenes { book_at, collect, log_in, set_up, with_server }
 
 test "the office enters a tanker, and a stranger can't" with scenarios {
   with_server(() => {

@@ -2,14 +2,14 @@
 // when the report is withdrawn, if they can do so at the stops that are on their sheets.
 import random
 import server/scenarios { TestClient }
-import ./afternoon { at_inagh, daily_plant, daily_tanker, set_up_afternoon, sheet, times, today }
+import ./afternoon { at_inagh, daily_plant, daily_tanker, set_up_afternoon, sheet, times }
+import ./calendar { today, volvo_today }
 import ./forms { job_at }
+import ./replies { outline, put_off, stops_of }
 import ./scenes {
-  add_job, book, book_new, collect, load, outline, promise, put_off, put_plant, put_road,
-  put_tanker, skip, stops_of, with_server, withdraw,
+  add_job, book, book_new, collect, load, promise, put_plant, put_road, put_tanker, skip,
+  with_server, withdraw,
 }
-
-const volvo_today = "2027-03-02/volvo"
 
 // The volvo has a job of 3,000 liters, and the daf's load of 5,000 needs gort as well as ennis.
 fn share_two_plants() -> (TestClient, Text) {

@@ -1,18 +1,20 @@
 // A tanker whose sheet is finished is at its yard from that sheet's finish on.
 import server/scenarios { TestClient, kill, start }
-import ./afternoon { at_inagh, set_up_afternoon, sheet, times, today }
+import ./afternoon { at_inagh, set_up_afternoon, sheet, times }
+import ./calendar { today, volvo_today }
 import ./forms { TankerForm }
+import ./replies { timetable }
 import ./scenes {
   accepted, add_job, book, book_new, deliver, hand_over, load, promise, put_road, put_tanker,
-  timetable, with_server, withdraw,
+  with_server, withdraw,
 }
 
 // The yard is an hour from ennis, which the volvo left at 09:40.
 fn send_volvo_home(minute: Int = 13 * 60 + 30) -> TestClient {
   office = set_up_afternoon(["daf", "volvo"], minute: minute)
   _ = put_road(office, "yard", "ennis", 60)
-  _ = load(office, at_inagh(), "{today}/volvo", at: "09:00")
-  finished = accepted(deliver(office, 4000, "{today}/volvo", at: "09:40"))
+  _ = load(office, at_inagh(), volvo_today, at: "09:00")
+  finished = accepted(deliver(office, 4000, volvo_today, at: "09:40"))
   expect finished.text_at("status") == "finished" and finished.text_at("finish") == "10:40"
   office
 }
@@ -74,9 +76,9 @@ test "later changes are timed from the yard too, until the driver reports" with 
     _ = put_road(office, "yard", "ennis", 70)
     before = sheet(office, "volvo")
     expect timetable(before, ids) == "A 15:00, ennis 15:50, home 17:20"
-    _ = load(office, at_inagh(1000), "{today}/volvo")
+    _ = load(office, at_inagh(1000), volvo_today)
     expect times(office, "volvo", ids) == "A 13:30, ennis 14:20, home 15:50"
-    expect withdraw(office, 3, "{today}/volvo").json_at("stops") == before.json_at("stops")
+    expect withdraw(office, 3, volvo_today).json_at("stops") == before.json_at("stops")
   })
 }
 

@@ -4,34 +4,19 @@ import json { Json }
 import random
 import server/scenarios { Reply, TestClient }
 import ./audit
+import ./calendar { monday, tuesday }
 import ./forms { job_at, PlantForm, TankerForm }
 import ./hours { clock_text }
+import ./replies { Sheet, sheets_on, Stop }
 import ./scenes {
-  add_job, book, collect, deliver, hand_over, monday, promise, put_plant, put_tanker, set_up,
-  tuesday, with_server, withdraw,
+  add_job, book, collect, deliver, hand_over, promise, put_plant, put_tanker, set_up, with_server,
+  withdraw,
 }
 
 const tankers = ["daf", "man", "volvo", "wee"]
 const places = ["ennis", "b", "c"]
 
-data Window { from: Text, until: Text }
-data Stop { job: Text?, plant: Text?, window: Window?, late_minutes: Int = 0 }
-data Report { event: Text, liters: Int, at: Text }
-
-data Sheet {
-  tanker: Text,
-  aboard_liters: Int,
-  stops: List<Stop>,
-  reports: List<Report>,
-  not_visited: List<Stop>,
-}
-
-data Sheets is Json { days: List<Sheet> }
 data Outcome is Json { put_off: List<Text>, late: List<Text> }
-
-fn sheets(office: TestClient, date: Str) -> List<Sheet> {
-  json.decode<Sheets>(office.get("/days/{date}").body).days
-}
 
 fn ids(stops: [Stop]) -> List<Text> { stops.filter_map(stop => stop.job) }
 
@@ -39,20 +24,21 @@ fn check_outcome(outcome: Outcome, before: [Sheet], after: [Sheet]) {
   (earlier, stops) = (before.flat_map(sheet => sheet.stops), after.flat_map(sheet => sheet.stops))
   expect (ids(stops) + outcome.put_off).sorted() == ids(earlier).sorted()
   later = stops.filter(stop => {
-    earlier.any(was => was.job == stop.job and was.late_minutes < stop.late_minutes)
+    earlier.any(
+      was => was.job == stop.job and (was.late_minutes else 0) < (stop.late_minutes else 0)
+    )
   })
 
   expect outcome.late == ids(later)
 }
 
 fn check_sheets(before: [Sheet], after: [Sheet], from: Size, to: Size) {
-  (given, spare) = (before[from].stops.filter(stop => stop.job is not none), after[to])
+  (given, spare) = (before[from].visits(), after[to])
   expect ids(after[from].stops).is_empty() and after[from].not_visited == before[from].not_visited
   expect ids(spare.stops) == ids(given).filter(id => ids(spare.stops).has(id))
   for was in given {
-    expect (spare.stops + spare.not_visited).any(
-      stop => stop.job == was.job and stop.window == was.window
-    )
+    expect spare.stops.any(stop => stop.job == was.job and stop.window == was.window)
+      or spare.not_visited.any(left => left.job == was.job and left.window == was.window)
   }
 
   for at, sheet in after {
@@ -64,9 +50,9 @@ fn check_sheets(before: [Sheet], after: [Sheet], from: Size, to: Size) {
 fn try_a_handover(office: TestClient, edit rng: random.Rng, date: Str) -> Bool {
   from = rng.below(4)
   to = (from + 1 + rng.below(3)) % 4
-  before = sheets(office, date)
+  before = sheets_on(office, date)
   reply = hand_over(office, date, tankers[from], tankers[to])
-  after = sheets(office, date)
+  after = sheets_on(office, date)
   has_jobs = before.map(sheet => not ids(sheet.stops).is_empty())
   if not has_jobs[from] or has_jobs[to] {
     expect reply.text_at("error") == if has_jobs[from] { "not_free" } else { "no_jobs" }

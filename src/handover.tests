@@ -2,21 +2,17 @@
 // 20 minutes from the plant and 30 from the yard.
 import tasks
 import server/scenarios { Reply, TestClient, move_clock }
+import ./calendar { as_date, day_after, monday, today, tomorrow, volvo_today, yesterday }
 import ./forms { job_at, PlantForm, TankerForm }
 import ./hours { ClockTime, Hours }
 import ./mending
+import ./replies { outline, timetable }
 import ./scenes {
-  add_driver, add_job, book, book_at, book_new, collect, deliver, load, outline, put_plant,
-  put_tanker, set_allowance, set_up_at_seven, skip, timetable, window_json, with_server, withdraw,
+  add_driver, add_job, book, book_at, book_new, collect, deliver, load, put_plant, put_tanker,
+  set_allowance, set_up_at_seven, skip, window_json, with_server, withdraw,
 }
 import ./state { Details, Job, Plant, Tanker }
 
-const yesterday = "2027-03-01"
-const today = "2027-03-02"
-const tomorrow = "2027-03-03"
-const day_after = "2027-03-04"
-const volvo_today = "2027-03-02/volvo"
-const daf_today = "2027-03-02/daf"
 const three_windows = ["08:00-08:30", "10:00-10:15", "10:30-11:00"]
 const three_visits = "A 08:30, ennis 09:20, B 10:00, C 10:30, ennis 11:20, home 11:50"
 
@@ -139,7 +135,7 @@ test "today is handed over from the present, and the first driver can still repo
     move_clock(10m)
     ledgers = office.get("/ledgers").body
     expect_outcome(scenes.hand_over(office, today), put_off: [], late: ids[1..2])
-    sheet = office.get("/days/{daf_today}")
+    sheet = office.get("/days/{today}/daf")
     expect sheet.text_at("start") == "09:50"
     expect timetable(sheet, ids) == "B 10:20+5, C 10:50, ennis 11:40, home 12:10"
     first = office.get("/days/{volvo_today}")
@@ -150,7 +146,7 @@ test "today is handed over from the present, and the first driver can still repo
 
     move_clock(40m)
     expect collect(pat, ids[1], 4000, volvo_today).status() == 200
-    rest = office.get("/days/{daf_today}")
+    rest = office.get("/days/{today}/daf")
     expect outline(rest) == "b:4000 ennis:0" and rest.text_at("stops.0.job") == ids[2]
   })
 }
@@ -178,12 +174,12 @@ test "the first tanker keeps its load, its unloading and the job that it skipped
     first = office.get("/days/{volvo_today}")
     expect timetable(first, ids) == "ennis 09:20, home 09:50"
     expect first.text_at("not_visited.0.job") == ids[0]
-    sheet = office.get("/days/{daf_today}")
+    sheet = office.get("/days/{today}/daf")
     expect timetable(sheet, ids) == "C 09:35, ennis 10:25, home 10:55"
 
     // A withdrawal doesn't take back the job that went over.
     expect outline(withdraw(office, 2, volvo_today)) == "b:4000 ennis:0"
-    expect office.get("/days/{daf_today}").body == sheet.body
+    expect office.get("/days/{today}/daf").body == sheet.body
   })
 }
 
@@ -249,7 +245,7 @@ test "a loaded spare starts where it is, and unloads first only if it has to" wi
     move_clock(2h)
     _ = load(office, job_at("b", aboard), "{today}/daf")
     expect_outcome(scenes.hand_over(office, today), put_off: [], late: [])
-    expect timetable(office.get("/days/{daf_today}"), ids) == stops
+    expect timetable(office.get("/days/{today}/daf"), ids) == stops
   })
 }
 
@@ -263,7 +259,7 @@ test "a spare that can't get rid of its load from the present keeps its own stop
     before = load(office, job_at("b", aboard), "{today}/daf")
     move_clock(delay)
     expect_outcome(scenes.hand_over(office, today), put_off: ids, late: [])
-    sheet = office.get("/days/{daf_today}")
+    sheet = office.get("/days/{today}/daf")
     expect before.text_at("status") == status and sheet.text_at("status") == status
     expect timetable(sheet, ids) == "ennis 09:20, home 09:50"
     expect sheet.int_at("stops.0.liters") == min(aboard, 8000)
@@ -287,7 +283,7 @@ test "the jobs that go over keep their allowance from a stuck tanker" with scena
 
 // An earlier release could save such a day.
 test "a day that's over its quota has its last jobs put off" {
-  date = Date { year: 2027, month: 3, day: 1 }
+  date = as_date(monday)
   (from, to) = (DayKey { date, tanker: "volvo" }, DayKey { date, tanker: "daf" })
   shift = Hours { days: [:mon], from: ClockTime { minute: 0 }, until: ClockTime { minute: 60 } }
   var state = State {}

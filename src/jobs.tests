@@ -1,6 +1,7 @@
 import server/scenarios
+import ./calendar { monday, tuesday }
 import ./forms { job_at }
-import ./scenes { book, book_at, collect, log_in, monday, set_up, tuesday, with_server }
+import ./scenes { book, book_at, collect, log_in, set_up, with_server }
 
 test "the office enters a job with its travel times, corrects it and cancels it" with scenarios {
   with_server(() => {

@@ -2,13 +2,13 @@
 // morning. Work that leaves today's sheets alone mustn't make that last.
 import random
 import server/scenarios { TestClient }
-import ./afternoon {
-  at_inagh, daily_plant, daily_tanker, next_week, set_up_afternoon, times, today, yesterday,
-}
+import ./afternoon { at_inagh, daily_plant, daily_tanker, set_up_afternoon, times }
+import ./calendar { next_week, today, yesterday }
 import ./forms { job_at }
+import ./replies { put_off }
 import ./scenes {
-  accepted, add_job, book, book_new, deliver, hand_over, load, put_off, put_plant, put_road,
-  put_tanker, with_server,
+  accepted, add_job, book, book_new, deliver, hand_over, load, put_plant, put_road, put_tanker,
+  with_server,
 }
 
 // Books jobs of these sizes on the volvo, and then has it seem to have 4,000 liters from yesterday.

@@ -4,11 +4,13 @@ import random
 import tasks
 import server/scenarios { TestClient }
 import ./audit
+import ./calendar { monday, tuesday }
 import ./forms { job_at, PlantForm, TankerForm }
 import ./hours { clock_text }
+import ./replies { Window }
 import ./scenes {
-  add_job, book, collect, deliver, monday, promise, put_plant, put_road, put_tanker, set_up, skip,
-  tuesday, with_server, withdraw,
+  add_job, book, collect, deliver, promise, put_plant, put_road, put_tanker, set_up, skip,
+  with_server, withdraw,
 }
 
 const dates = [monday, tuesday]
@@ -16,8 +18,7 @@ const tankers = ["volvo", "wee"]
 const places = ["a", "b", "c"]
 
 data ShownDay { date: Text }
-data ShownWindow is Json { from: Text, until: Text }
-data ShownJob { id: Text, day: ShownDay?, window: ShownWindow?, late_minutes: Int }
+data ShownJob { id: Text, day: ShownDay?, window: Window?, late_minutes: Int }
 data ShownJobs is Json { jobs: List<ShownJob> }
 data Visit { job: Text, date: Text, tanker: Text, begin: Text, late: Int }
 
@@ -51,9 +52,9 @@ fn later_than(before: [Visit], office: TestClient) -> List<Visit> {
 }
 
 // Returns the window, if it gave one and the job was booked.
-fn book_somewhere(office: TestClient, edit rng: random.Rng, id: Str) -> ShownWindow? {
+fn book_somewhere(office: TestClient, edit rng: random.Rng, id: Str) -> Window? {
   (date, from) = (dates[rng.below(3) / 2], 8 * 60 + rng.below(7 * 60))
-  window = ShownWindow { from: clock_text(from), until: clock_text(from + 1 + rng.below(40)) }
+  window = Window { from: clock_text(from), until: clock_text(from + 1 + rng.below(40)) }
   has_window = rng.below(4) > 0
   query = if has_window { "&window_from={window.from}&window_until={window.until}" } else { "" }
   before = visits(office)
@@ -119,7 +120,7 @@ test "all day, windows last as they should, late minutes are true, and no bookin
     office = set_up()
     _ = put_tanker(office, "wee")
     var ids = List<Text>()
-    var promises = Map<Text, (Text, ShownWindow)>()
+    var promises = Map<Text, (Text, Window)>()
     var times_late = 0
     var auditor = audit.Auditor()
     for step in 0..70 {

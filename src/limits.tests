@@ -1,11 +1,13 @@
 // Answers that may surprise the office. README.md warns of most of them among its limits.
 import json
 import server/scenarios
-import ./afternoon { at_inagh, daily_plant, daily_tanker, set_up_afternoon, times, today, tomorrow }
+import ./afternoon { at_inagh, daily_plant, daily_tanker, set_up_afternoon, times }
+import ./calendar { today, tomorrow, volvo_today }
 import ./forms { TankerForm }
+import ./replies { ledger, outline, put_off, timetable }
 import ./scenes {
-  add_job, book, book_new, hand_over, ledger, load, outline, promise, put_off, put_plant, put_road,
-  put_tanker, skip, timetable, with_server, withdraw,
+  add_job, book, book_new, hand_over, load, promise, put_plant, put_road, put_tanker, skip,
+  with_server, withdraw,
 }
 
 test "a broken tanker's day has to be handed over before it's given the day off" with scenarios {
@@ -55,7 +57,7 @@ test "a delivery to a plant that was removed is refused until it's entered again
     office = set_up_afternoon(["daf", "volvo"])
     _ = put_plant(office, "gort", daily_plant(12_000))
     _ = put_road(office, "gort", "inagh", 5)
-    _ = load(office, at_inagh(), "{today}/volvo")
+    _ = load(office, at_inagh(), volvo_today)
     expect office.delete("/plants/gort").status() == 200
     (path, delivery) = ("/days/{today}/volvo/deliveries", `{"plant":"gort","liters":4000}`)
     expect office.post(path, delivery).status() == 400 and ledger(office) == [4000, 0, 4000]
@@ -74,7 +76,7 @@ test "a report with an early time takes the day back to then, and can hide a lat
     expect promise(office, id, "13:30-14:00", today, "volvo").status() == 200
     _ = put_road(office, "yard", "ennis", 40)
     expect times(office, "volvo", [id]).starts_with("A 14:30+30,")
-    expect load(office, at_inagh(1000), "{today}/volvo", at: "09:00").text_at("start") == "09:00"
+    expect load(office, at_inagh(1000), volvo_today, at: "09:00").text_at("start") == "09:00"
     expect times(office, "volvo", [id]) == "A 13:30, ennis 14:20, home 15:20"
     expect office.get("/jobs?late=true").json_at("jobs") == "[]"
   })
@@ -86,10 +88,10 @@ test "a job that a withdrawal gives back can displace others whose stops can't b
     office = set_up_afternoon(["daf", "volvo"])
     _ = put_tanker(office, "volvo", daily_tanker(until: "16:00"))
     skipped = book_new(office, at_inagh(1000), today, "volvo")
-    expect skip(office, skipped, "{today}/volvo").status() == 200
+    expect skip(office, skipped, volvo_today).status() == 200
     later = List.filled_by(3, _ => book_new(office, at_inagh(1000), today, "volvo"))
     expect times(office, "volvo", later).starts_with("A 13:30, B 14:00, C 14:30,")
-    expect withdraw(office, 1, "{today}/volvo").status() == 200
+    expect withdraw(office, 1, volvo_today).status() == 200
     expect times(office, "volvo", [skipped, later[0]])
       == "A 14:00, B 14:30, ennis 15:20, home 15:50"
     expect put_off(office) == later[1..]

@@ -7,10 +7,11 @@ import server/request_search
 import server/scenarios { Reply, TestClient, kill, start }
 import server/two_worlds
 import ./audit
+import ./calendar { monday }
 import ./forms { job_at, JobForm, PlantForm, TankerForm }
 import ./scenes {
-  add_driver, add_job, book, book_at, collect, deliver, hand_over, monday, promise, put_plant,
-  put_road, put_tanker, set_up, with_server,
+  add_driver, add_job, book, book_at, collect, deliver, hand_over, promise, put_plant, put_road,
+  put_tanker, set_up, with_server,
 }
 
 test "a day's plan and its ledger survive a crash" with scenarios {

@@ -1,14 +1,13 @@
 // A load that's aboard takes allowance from other tankers' jobs, but no more than it has to.
-import json { Json }
+import json
 import random
 import server/scenarios { Reply, TestClient }
-import ./afternoon {
-  add_gort_and_kilkee, at_inagh, daily_plant, set_up_afternoon, times, today, yesterday,
-}
+import ./afternoon { add_gort_and_kilkee, at_inagh, daily_plant, set_up_afternoon, times }
+import ./calendar { today, yesterday }
 import ./forms { job_at }
+import ./replies { put_off, Sheet, sheets_on }
 import ./scenes {
-  accepted, add_job, book, book_new, collect, deliver, load, put_off, put_plant, put_road,
-  with_server,
+  accepted, add_job, book, book_new, collect, deliver, load, put_plant, put_road, with_server,
 }
 
 test "a cut that two loads need room for only puts off the job that doesn't fit" with scenarios {
@@ -65,32 +64,26 @@ test "of two overnight loads that need the same room, one gets it" with scenario
       _ = load(office, at_inagh(7000), "{yesterday}/{tanker}", at: "15:00")
     }
 
-    expect sheets(office).count(sheet => sheet.status == "stuck") == 1
+    expect sheets_on(office, today).count(sheet => sheet.status == "stuck") == 1
   })
-}
-
-data Stop { job: Text?, plant: Text?, liters: Int }
-data Sheet { status: Text, aboard_liters: Int, stops: List<Stop>, reports: List<Stop> }
-data Sheets is Json { days: List<Sheet> }
-
-fn sheets(office: TestClient) -> List<Sheet> {
-  json.decode<Sheets>(office.get("/days/{today}").body).days
-}
-
-fn liters_to(plants: [Text], stops: [Stop]) -> Int {
-  stops.sum(stop => if stop.plant is some(name) and plants.has(name) { stop.liters } else { 0 })
 }
 
 // The `plants` are open long enough for any of these days, and allow `allowance` between them. So a
 // job fits if its liters do, beside the deliveries and every other plan that ends empty.
 fn expect_none_lost_that_fit(before: [Sheet], after: [Sheet], plants: [Text], allowance: Int) {
-  taken =
-    after.map(sheet => if sheet.status == "stuck" { 0 } else { liters_to(plants, sheet.stops) })
-  free = allowance - taken.sum() - after.sum(sheet => liters_to(plants, sheet.reports))
+  taken = after.map(sheet => {
+    if sheet.status == "stuck" { 0 } else { plants.sum(plant => sheet.planned_for(plant)) }
+  })
+
+  deliveries = after
+    .flat_map(sheet => sheet.reports)
+    .filter(report => { report.plant is some(plant) and plants.has(plant) })
+
+  free = allowance - taken.sum() - deliveries.sum(report => report.liters)
   for at, sheet in after {
     var needed = sheet.aboard_liters
-    for visit in before[at].stops.filter(stop => stop.job is not none) {
-      if sheet.stops.has(visit) {
+    for visit in before[at].visits() {
+      if sheet.stops.any(stop => stop.job == visit.job and stop.liters == visit.liters) {
         needed += visit.liters
       } else {
         expect needed + visit.liters > free + taken[at]
@@ -123,7 +116,7 @@ test "no cut, load or delivery leaves a job put off that fits after the ones bef
         expect book(office, id, today, tankers[rng.below(4)]).status() is 200 | 409
       }
 
-      (before, tanker) = (sheets(office), tankers[rng.below(4)])
+      (before, tanker) = (sheets_on(office, today), tankers[rng.below(4)])
       reply = match rng.below(6) {
         0 | 1 => {
           ennis = 1000 * (8 + rng.below(24))
@@ -135,7 +128,7 @@ test "no cut, load or delivery leaves a job put off that fits after the ones bef
 
       expect reply.status() is 200 | 409
       allowance = ennis + if is_open_late { gort } else { 0 }
-      expect_none_lost_that_fit(before, sheets(office), plants, allowance)
+      expect_none_lost_that_fit(before, sheets_on(office, today), plants, allowance)
     }
   })
 }

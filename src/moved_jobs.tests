@@ -3,10 +3,12 @@ import random
 import tasks
 import server/scenarios { TestClient }
 import ./audit
+import ./calendar { monday, tuesday, wednesday }
 import ./forms { job_at }
+import ./replies { ledger, outline }
 import ./scenes {
-  add_driver, add_job, book, book_at, collect, deliver, ledger, monday, outline, put_tanker,
-  set_allowance, set_up, skip, tuesday, wednesday, with_server, withdraw,
+  add_driver, add_job, book, book_at, collect, deliver, put_tanker, set_allowance, set_up, skip,
+  with_server, withdraw,
 }
 
 fn status_of(office: TestClient, job: Str) -> Text { office.get("/jobs/{job}").text_at("status") }
@@ -117,7 +119,7 @@ test "a job that was removed can't be reported, but one that's entered again can
   })
 }
 
-// As in "2027-03-01/volvo".
+// As in volvo_monday.
 fn day_of(office: TestClient, job: Str) -> Text? {
   reply = office.get("/jobs/{job}")
   if reply.text_at("status") == "waiting" { return none }

@@ -2,13 +2,12 @@
 import random
 import server/scenarios
 import ./afternoon {
-  add_gort_and_kilkee, at_inagh, daily_plant, daily_tanker, set_up_afternoon, sheet, times, today,
-  tomorrow, yesterday,
+  add_gort_and_kilkee, at_inagh, daily_plant, daily_tanker, set_up_afternoon, sheet, times,
 }
+import ./calendar { today, tomorrow, yesterday }
 import ./forms { job_at }
-import ./scenes {
-  add_job, book, book_new, load, outline, put_off, put_plant, put_road, put_tanker, with_server,
-}
+import ./replies { outline, put_off }
+import ./scenes { add_job, book, book_new, load, put_plant, put_road, put_tanker, with_server }
 
 test "a load takes a visit's allowance, while a third tanker carries on to its own plant"
     with scenarios {

@@ -1,8 +1,10 @@
 import server/scenarios { TestClient, wait }
+import ./calendar { monday, tuesday }
 import ./forms { job_at, PlantForm, TankerForm }
+import ./replies { outline }
 import ./scenes {
-  add_driver, add_job, book, book_at, collect, deliver, monday, outline, put_plant, put_tanker,
-  set_up, skip, tuesday, with_server,
+  add_driver, add_job, book, book_at, collect, deliver, put_plant, put_tanker, set_up, skip,
+  with_server,
 }
 
 test "a fuller tank than expected brings an unloading forward" with scenarios {

@@ -1,8 +1,9 @@
 import server/scenarios { TestClient, wait }
+import ./calendar { monday, saturday, tuesday, wednesday }
 import ./forms { job_at, JobForm, PlantForm, TankerForm }
+import ./replies { outline }
 import ./scenes {
-  add_job, book, book_at, collect, monday, outline, put_plant, put_road, put_tanker, set_up,
-  tuesday, with_server,
+  add_job, book, book_at, collect, put_plant, put_road, put_tanker, set_up, with_server,
 }
 
 fn tuesday_outline(office: TestClient) -> Text { outline(office.get("/days/{tuesday}/volvo")) }
@@ -23,9 +24,9 @@ test "a job moves to another day, or else stays where it was" with scenarios {
   with_server(() => {
     office = set_up()
     ids = book_at(office, tuesday, ["a"])
-    expect book(office, ids[0], "2027-03-06").status() == 409
+    expect book(office, ids[0], saturday).status() == 409
     expect tuesday_outline(office) == "a:4000 ennis:0"
-    expect book(office, ids[0], "2027-03-03").status() == 200
+    expect book(office, ids[0], wednesday).status() == 200
     expect tuesday_outline(office) == ""
   })
 }

@@ -2,10 +2,12 @@
 import json
 import random
 import server/scenarios { Reply, TestClient }
+import ./calendar { monday, tuesday }
 import ./forms { job_at, PlantForm }
+import ./replies { outline, rest_of }
 import ./scenes {
-  add_job, book, book_at, book_on, collect, deliver, load, log_in, monday, outline, overload,
-  put_plant, put_tanker, rest_of, set_allowance, set_up, tuesday, with_server,
+  add_job, book, book_at, book_on, collect, deliver, load, log_in, overload, put_plant, put_tanker,
+  set_allowance, set_up, with_server,
 }
 
 // As in "stuck: ennis 8000 09:50-10:10, home 10:20".

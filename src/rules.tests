@@ -1,11 +1,12 @@
 // These break each rule on purpose. The routes never do, so nothing else would notice if one were
 // weakened.
+import ./calendar { as_date, monday }
 import ./hours { ClockTime, ClockWindow, Hours, Minute }
 import ./plan { Plan }
 import ./state { Details, Job, Promise, Report, Status, Tanker }
 import ./units { Allowance, Liters, SomeLiters }
 
-const monday = DayKey { date: Date { year: 2027, month: 3, day: 1 }, tanker: "volvo" }
+const volvo = DayKey { date: as_date(monday), tanker: "volvo" }
 
 const eight_to_five = Hours {
   days: [:mon],
@@ -40,12 +41,12 @@ fn one_booking() -> State {
     notes: "",
   }
 
-  state.jobs.put("job", Job { details, status: :booked(monday) })
+  state.jobs.put("job", Job { details, status: :booked(volvo) })
   stops = [
     Stop { task: :collect("job"), liters: 4000, arrive: 970, begin: 970, leave: 1000 },
     Stop { task: :unload("ennis"), liters: 4000, arrive: 1000, begin: 1000, leave: 1020 },
   ]
-  state.days.put(monday, Day {
+  state.days.put(volvo, Day {
     jobs: ["job"],
     plan: Plan { start: 970, stops, finish: 1020, driving: 0 },
   })
@@ -54,7 +55,7 @@ fn one_booking() -> State {
 }
 
 fn broken_rule(before: State, after: State, hour: Int = 0) -> Text {
-  var tx = saved_state.fake_tx("owner", monday.date.start_of_day() + 1h * hour)
+  var tx = saved_state.fake_tx("owner", volvo.date.start_of_day() + 1h * hour)
   saved_state.run_rules(before, after, edit tx)
   tx.broken_rule.map(rule => "{rule}") else ""
 }
@@ -73,7 +74,7 @@ test "the facts can't change under a plan" {
   expect breaks("ends empty", state => state.jobs.update("job", it => it.details.tank_liters -= 1))
   expect breaks("lane", state => state.tankers.update("volvo", it => it.min_lane_cm += 1))
   expect breaks("lane", state => state.jobs.update("job", it => it.details.lane_cm -= 1))
-  expect breaks("open", state => state.plants.update("ennis", it => it.closed_on = [monday.date]))
+  expect breaks("open", state => state.plants.update("ennis", it => it.closed_on = [volvo.date]))
   expect breaks("open", state => state.plants.update("ennis", it => {
     it.hours = [Hours { ..eight_to_five, until: ClockTime { minute: 1019 } }]
   }))
@@ -83,7 +84,7 @@ test "the facts can't change under a plan" {
 
 fn promise_from(minute: Minute) -> Promise {
   window = ClockWindow { from: ClockTime { minute }, until: ClockTime { minute: minute + 1 } }
-  Promise { date: monday.date, window }
+  Promise { date: volvo.date, window }
 }
 
 test "a visit may begin after its window, but not before" {
@@ -94,8 +95,8 @@ test "a visit may begin after its window, but not before" {
 }
 
 test "a promise can't be for another date, or outlast its booking" {
-  (day, status) = (each(1, 2), each(Status.booked(monday), Status.waiting))
-  promise = Promise { ..promise_from(0), date: Date { ..monday.date, day } }
+  (day, status) = (each(1, 2), each(Status.booked(volvo), Status.waiting))
+  promise = Promise { ..promise_from(0), date: Date { ..volvo.date, day } }
   expect breaks("promise", state => state.jobs.update("job", it => it = Job {
     ..it,
     status,
@@ -105,10 +106,10 @@ test "a promise can't be for another date, or outlast its booking" {
 
 test "a day and its jobs can't disagree" {
   expect breaks("booked on it", state => state.jobs.update("job", it => it.status = :waiting))
-  expect breaks("booked on it", state => state.days.update(monday, it => it = Day {}))
+  expect breaks("booked on it", state => state.days.update(volvo, it => it = Day {}))
 
   // A job can't be lost on a day that doesn't list it, or be done without a report.
-  for status in [Status.booked(monday), :done(monday)] {
+  for status in [Status.booked(volvo), :done(volvo)] {
     expect breaks("booked on it", state => {
       state.jobs.put("another", Job { ..state.job("job"), status })
       true
@@ -117,20 +118,20 @@ test "a day and its jobs can't disagree" {
 
   // Nor can a day list a job that its plan doesn't visit.
   for plan in [none, some(Plan { start: 970, stops: [], finish: 970, driving: 0 })] {
-    expect breaks("ends empty", state => state.days.update(monday, it => it.plan = plan))
+    expect breaks("ends empty", state => state.days.update(volvo, it => it.plan = plan))
   }
 }
 
 test "a day can't be given more than its quota of jobs" {
   count = each(30, 31)
   jobs = List.filled(count, Text("job"))
-  expect breaks("quota", state => state.days.update(monday, it => it.jobs = jobs)) == (count == 31)
+  expect breaks("quota", state => state.days.update(volvo, it => it.jobs = jobs)) == (count == 31)
 }
 
 test "liters can't appear or vanish" {
-  expect breaks("aboard", state => state.days.update(monday, it => it = Day { load: 1 }))
+  expect breaks("aboard", state => state.days.update(volvo, it => it = Day { load: 1 }))
   report = Report { event: :collected("job", 1), place: "yard", at: 0, jobs: [], not_before: 0 }
-  expect breaks("ledger", state => state.days.update(monday, it => it.reports.push(report)))
+  expect breaks("ledger", state => state.days.update(volvo, it => it.reports.push(report)))
   expect breaks("ledger", state => {
     var account = state.ledger("volvo")
     is_recorded = account.record(5, 5, 4000)
@@ -140,15 +141,14 @@ test "liters can't appear or vanish" {
 }
 
 test "a late report may take its job off today, but can't make up today's load" {
-  (sunday, load) =
-    (DayKey { ..monday, date: Date { year: 2027, month: 2, day: 28 } }, each(0, 1, 2))
+  (sunday, load) = (DayKey { ..volvo, date: Date { year: 2027, month: 2, day: 28 } }, each(0, 1, 2))
   report = Report { event: :collected("job", 2), place: "yard", at: 0, jobs: [], not_before: 0 }
   is_refused = breaks("aboard", state => {
     var account = state.ledger("volvo")
     is_recorded = account.record(2, 0, 4000)
     state.ledgers.put("volvo", account)
     state.days.put(sunday, Day { load: 2, reports: [report] })
-    state.days.put(monday, Day { load })
+    state.days.put(volvo, Day { load })
     state.set_status("job", :done(sunday))
     is_recorded
   })
@@ -156,7 +156,7 @@ test "a late report may take its job off today, but can't make up today's load" 
   expect is_refused == (load == 1)
 }
 
-const wee = DayKey { ..monday, tanker: "wee" }
+const wee = DayKey { ..volvo, tanker: "wee" }
 
 // A day that only takes the load that's aboard to the plant.
 fn emptying(liters: SomeLiters, begin: Minute = 1000, leave: Minute = 1020) -> Day {
@@ -170,7 +170,7 @@ fn delivery(plant: Str, liters: SomeLiters) -> Report {
 
 // Adds a tanker like the volvo, with this day and a ledger that agrees with it.
 fn add_tanker(edit state: State, key: DayKey, day: Day) {
-  state.tankers.put(key.tanker, state.tanker(monday))
+  state.tankers.put(key.tanker, state.tanker(volvo))
   var account = state.ledger(key.tanker)
   delivered = day.reports.sum(report => report.event.liters_delivered())
   expect account.record(day.load + delivered, delivered, day.load)
@@ -217,8 +217,8 @@ test "a delivery may go over an allowance, but only if nobody still plans to unl
   after.days.put(wee, Day { reports: [delivery("ennis", 4001)] })
   expect broken_rule(before, after).contains("allowance")
 
-  after.set_status("job", :put_off(monday))
-  after.days.remove(monday)
+  after.set_status("job", :put_off(volvo))
+  after.days.remove(volvo)
   expect broken_rule(before, after) == ""
 }
 
@@ -301,7 +301,7 @@ test "a stuck day's round keeps to the plant's hours and allowance" {
 
 test "a round can't stand in the way of a whole load, even its own" {
   expect not may_be_stuck(4000, 9, state => {
-    state.days.remove(monday)
+    state.days.remove(volvo)
     state.set_status("job", :waiting)
     add_tanker(edit state, DayKey { ..wee, tanker: "third" }, Day { ..emptying(4000), load: 5000 })
   })
@@ -323,7 +323,7 @@ test "a driver may add to a day before yesterday, but can't remove or alter its 
   var after = copy before
   after.put_day(wee, Day { reports })
   (role, age) = (each(Role.all), each(1, 2))
-  var tx = saved_state.fake_tx("someone", monday.date.start_of_day() + 24h * age, Int(role))
+  var tx = saved_state.fake_tx("someone", volvo.date.start_of_day() + 24h * age, Int(role))
   saved_state.run_rules(before, after, edit tx)
   expect (tx.broken_rule is none) == (is_added_to or age == 1 or role != :driver)
 }

@@ -1,7 +1,9 @@
-// Helpers for the tests that run the real server on a simulated network, disk and clock. Each of
-// those starts on Monday 2027-03-01, just after 09:00.
+// Helpers for the tests that run the real server on a simulated network, disk and clock. These send
+// requests. forms.tests has their bodies, calendar.tests their dates, and replies.tests reads what
+// comes back.
 import json
 import server/scenarios { Reply, TestClient, anonymous, as_user }
+import ./calendar { monday, volvo_monday }
 import ./forms { job_at, JobForm, PlantForm, TankerForm }
 import ./main
 
@@ -65,10 +67,6 @@ pub fn set_allowance(office: TestClient, liters: Int) -> Reply {
   put_plant(office, "ennis", PlantForm { daily_liters: liters })
 }
 
-pub const monday = "2027-03-01"
-pub const tuesday = "2027-03-02"
-pub const wednesday = "2027-03-03"
-
 pub fn book(office: TestClient, id: Str, date: Str, tanker: Str? = none) -> Reply {
   office.put("/jobs/{id}/booking", json.object().put("date", date).put("tanker", tanker).finish())
 }
@@ -121,53 +119,6 @@ pub fn book_on(office: TestClient, tanker: Str, job: JobForm) -> Text {
   book_new(office, job, monday, tanker)
 }
 
-// A sheet's stops, each as its place or plant and the liters aboard afterward: "a:4000 ennis:0".
-pub fn outline(sheet: Reply) -> Text {
-  words = List.filled_by(sheet.int_at("stops.size"), at => {
-    field = if sheet.text_at("stops.{at}.action") == "collect" { "details.place" } else { "plant" }
-    "{sheet.text_at("stops.{at}.{field}")}:{sheet.int_at("stops.{at}.aboard_after")}"
-  })
-
-  words.join(" ")
-}
-
-// The day's outline, which begins with "stuck: " if it is.
-pub fn rest_of(office: TestClient, tanker: Str, date: Str = monday) -> Text {
-  sheet = office.get("/days/{date}/{tanker}")
-  stops = outline(sheet)
-  if sheet.text_at("status") != "stuck" { return stops }
-  "stuck: {if stops.is_empty() { "no stops" } else { stops }}"
-}
-
-// Each stop's job or plant.
-pub fn stops_of(sheet: Reply) -> List<Text> {
-  json.parse(sheet.body)
-    .at("stops")
-    .items()
-    .map(stop => { Text(stop.at("job").opt_text() else stop.at("plant").text()) })
-}
-
-// The ids on a page of jobs.
-pub fn listed(page: Reply) -> List<Text> {
-  json.parse(page.body).at("jobs").items().map(job => Text(job.at("id").text()))
-}
-
-// In the order of their ids.
-pub fn put_off(office: TestClient) -> List<Text> { listed(office.get("/jobs?status=put_off")) }
-
-// When each stop begins, and any late minutes, as in "A 08:30+5, ennis 09:20, home 09:50". `ids`
-// are those of A, B and C.
-pub fn timetable(sheet: Reply, ids: [Text]) -> Text {
-  stops = json.parse(sheet.body).at("stops").items().map(stop => {
-    letter = ids.find_where(id => stop.at("job").as_text() == id).map(at => ["A", "B", "C"][at])
-    words = "{letter else stop.at("plant").text()} {stop.at("begin").text()}"
-    late = if letter is none { 0 } else { stop.at("late_minutes").int() }
-    if late == 0 { words } else { "{words}+{late}" }
-  })
-
-  "{stops.join(", ")}, home {sheet.text_at("finish")}"
-}
-
 pub fn hand_over(by: TestClient, date: Str, from: Str = "volvo", to: Str = "daf") -> Reply {
   by.post("/days/{date}/{from}/handover", json.object().put("to", to).finish())
 }
@@ -177,28 +128,23 @@ pub fn collect(
   by: TestClient,
   job: Str,
   liters: Int,
-  day: Str = "2027-03-01/volvo",
+  day: Str = volvo_monday,
   at: Str? = none,
 ) -> Reply {
   body = json.object().put("job", job).put("liters", liters).put("at", at)
   by.post("/days/{day}/collections", body.finish())
 }
 
-pub fn deliver(
-  by: TestClient,
-  liters: Int,
-  day: Str = "2027-03-01/volvo",
-  at: Str? = none,
-) -> Reply {
+pub fn deliver(by: TestClient, liters: Int, day: Str = volvo_monday, at: Str? = none) -> Reply {
   body = json.object().put("plant", "ennis").put("liters", liters).put("at", at)
   by.post("/days/{day}/deliveries", body.finish())
 }
 
-pub fn skip(by: TestClient, job: Str, day: Str = "2027-03-01/volvo", at: Str? = none) -> Reply {
+pub fn skip(by: TestClient, job: Str, day: Str = volvo_monday, at: Str? = none) -> Reply {
   by.post("/days/{day}/skips", json.object().put("job", job).put("at", at).finish())
 }
 
-pub fn withdraw(by: TestClient, number: Int, day: Str = "2027-03-01/volvo") -> Reply {
+pub fn withdraw(by: TestClient, number: Int, day: Str = volvo_monday) -> Reply {
   by.delete("/days/{day}/reports/{number}")
 }
 
@@ -211,12 +157,6 @@ pub fn load(office: TestClient, job: JobForm, day: Str, at: Str? = none) -> Repl
 pub fn save_today(office: TestClient, date: Str) {
   _ = put_tanker(office, "spare")
   expect collect(office, add_job(office, job_at("a", 1)), 0, "{date}/spare").status() == 200
-}
-
-// The volvo's liters collected, delivered and aboard.
-pub fn ledger(office: TestClient) -> List<Int> {
-  reply = office.get("/ledgers")
-  ["collected", "delivered", "aboard"].map(total => reply.int_at("ledgers.volvo.{total}_liters"))
 }
 
 // Leaves the volvo at b at 09:30 with 8,300 liters, when ennis allows 8,000. Returns its sheet.

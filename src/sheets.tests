@@ -1,8 +1,7 @@
 import server/scenarios
-import ./scenes {
-  add_driver, book_at, monday, outline, overload, set_allowance, set_up, tuesday, wednesday,
-  with_server,
-}
+import ./calendar { monday, tuesday, wednesday }
+import ./replies { outline }
+import ./scenes { add_driver, book_at, overload, set_allowance, set_up, with_server }
 
 test "a sheet has the stops in order, with their times and loads" with scenarios {
   with_server(() => {

@@ -1,6 +1,7 @@
 // A tanker that has reported before its shift still waits for the shift to make any visit.
 import server/scenarios { TestClient }
-import ./afternoon { at_inagh, daily_tanker, set_up_afternoon, sheet, times, today, yesterday }
+import ./afternoon { at_inagh, daily_tanker, set_up_afternoon, sheet, times }
+import ./calendar { today, yesterday }
 import ./scenes {
   accepted, add_job, book, book_new, deliver, hand_over, load, put_tanker, with_server,
 }

@@ -1,7 +1,5 @@
+import ./calendar { as_date, monday, tuesday }
 import ./hours { ClockTime, Weekday }
-
-const monday = Date { year: 2027, month: 3, day: 1 }
-const tuesday = Date { year: 2027, month: 3, day: 2 }
 
 fn weekly(day: Weekday, from_hour: Int, until_hour: Int) -> Hours {
   Hours {
@@ -19,9 +17,9 @@ test "a plant's hours are sorted and joined, and a closed date has none" {
     unload_minutes: 1,
   }
 
-  expect plant.windows_on(monday)
+  expect plant.windows_on(as_date(monday))
     == [Window { from: 8 * 60, until: 13 * 60 }, Window { from: 14 * 60, until: 16 * 60 }]
-  expect plant.windows_on(tuesday).is_empty()
-  plant.closed_on = [monday]
-  expect plant.windows_on(monday).is_empty()
+  expect plant.windows_on(as_date(tuesday)).is_empty()
+  plant.closed_on = [as_date(monday)]
+  expect plant.windows_on(as_date(monday)).is_empty()
 }

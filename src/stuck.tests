@@ -3,10 +3,12 @@ import json
 import random
 import server/scenarios { Reply, TestClient, wait }
 import ./audit
+import ./calendar { monday, thursday, tuesday, wednesday }
 import ./forms { job_at, PlantForm }
+import ./replies { outline, rest_of }
 import ./scenes {
-  add_job, book, book_on, collect, deliver, monday, outline, promise, put_plant, put_road,
-  put_tanker, rest_of, save_today, set_allowance, set_up, tuesday, with_server,
+  add_job, book, book_on, collect, deliver, promise, put_plant, put_road, put_tanker, save_today,
+  set_allowance, set_up, with_server,
 }
 
 fn book_and_collect(office: TestClient, tanker: Str, place: Str, liters: Int) {
@@ -177,7 +179,7 @@ test "a delivery is recorded even at a plant that has no road home" with scenari
   })
 }
 
-const dates = [monday, tuesday, "2027-03-03", "2027-03-04"]
+const dates = [monday, tuesday, wednesday, thursday]
 const tankers = ["scania", "volvo", "wee"]
 const plants = ["b", "c", "ennis"]  // Each is at the place of that name.
 

@@ -3,11 +3,11 @@
 import json
 import random
 import server/scenarios { Reply, TestClient }
+import ./calendar { monday, tuesday }
 import ./forms { job_at, JobForm, PlantForm, TankerForm }
 import ./hours { clock_text, ClockTime, Minute }
-import ./scenes {
-  add_job, book, log_in, monday, put_off, put_plant, put_tanker, stops_of, tuesday, with_server,
-}
+import ./replies { put_off, stops_of }
+import ./scenes { add_job, book, log_in, put_plant, put_tanker, with_server }
 
 // A place on a grid of streets that are a minute apart.
 type Corner = (Int, Int)

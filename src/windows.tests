@@ -2,16 +2,13 @@
 // 20 minutes from the plant and 30 from the yard.
 import json
 import server/scenarios { Reply, TestClient, move_clock }
+import ./calendar { day_after, today, tomorrow, volvo_today }
 import ./forms { job_at, JobForm, PlantForm, TankerForm }
+import ./replies { listed, outline, timetable }
 import ./scenes {
-  add_job, book, book_new, collect, listed, outline, promise, put_plant, put_road, put_tanker,
-  set_up_at_seven, skip, timetable, window_json, with_server, withdraw,
+  add_job, book, book_new, collect, promise, put_plant, put_road, put_tanker, set_up_at_seven, skip,
+  window_json, with_server, withdraw,
 }
-
-const today = "2027-03-02"
-const tomorrow = "2027-03-03"
-const day_after = "2027-03-04"
-const volvo_today = "2027-03-02/volvo"
 
 fn new_job(office: TestClient) -> Text { add_job(office, job_at("b", 4000)) }
 

@@ -2,10 +2,12 @@
 import json
 import random
 import server/scenarios { TestClient }
+import ./calendar { monday, tuesday }
 import ./forms { job_at, JobForm, PlantForm }
+import ./replies { ledger, outline }
 import ./scenes {
-  add_driver, add_job, add_member, book, book_at, collect, ledger, log_in, monday, outline,
-  put_plant, put_road, set_up, skip, tuesday, with_server, withdraw,
+  add_driver, add_job, add_member, book, book_at, collect, log_in, put_plant, put_road, set_up,
+  skip, with_server, withdraw,
 }
 
 test "a withdrawal doesn't book a job that the office's change put off" with scenarios {
