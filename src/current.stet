@@ -83,9 +83,15 @@ fn put_back(edit planner: Planner, state: State, saved: State, keys: [DayKey]) -
   for key in keys {
     was = saved.day(key)
     if was.is_stuck() {
-      rounds.keep_share(edit planner, edit restored, key, was.plan)
+      rounds.keep_round(edit planner, edit restored, key, was.plan)
     } else if was.plan is not none
-        and not revisions.keep_liters(edit planner, edit restored, key, was.plan) {
+        and not revisions.keep_stops(
+          edit planner,
+          edit restored,
+          key,
+          was.plan,
+          :no_more_than_before,
+        ) {
       return none
     }
 

@@ -46,7 +46,9 @@ pub fn shift_shares(edit planner: Planner, edit state: State, key: DayKey, earli
     invariant is_revision(state, trial)
     invariant every each: DayKey { is_stored(trial, each, day_of(state, each)) }
 
-    if not revisions.keep_liters(edit planner, edit trial, other, plan) { return }
+    if not revisions.keep_stops(edit planner, edit trial, other, plan, :no_more_than_before) {
+      return
+    }
   }
 
   rounds.give_back(edit planner, edit trial, state, key.date)

@@ -151,7 +151,7 @@ fn follow_sheet(
   claim is_revision(old state, state)
   claim only_puts_off(old state, state, result)
 
-  if not revisions.keep_tasks(edit planner, edit state, key, sheet) {
+  if not revisions.keep_stops(edit planner, edit state, key, sheet) {
     revisions.replan(edit planner, edit state, key, Day { ..state.day(key), plan: sheet })
     return []
   }

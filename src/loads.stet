@@ -4,6 +4,7 @@
 import time { Date }
 import ./invariants { day_of, is_revision, is_stored, may_adopt, only_puts_off }
 import ./plan { Plan, Problem }
+import ./retracing
 import ./revisions
 import ./schedule { Planner }
 import ./search
@@ -28,7 +29,7 @@ pub fn make_room(edit planner: Planner, edit state: State, key: DayKey, day: Day
 
   // The plans that aren't in the way go back first, and take no more than they had.
   for (other, was) in others {
-    if not revisions.keep_liters(edit planner, edit trial, other, was.plan) {
+    if not revisions.keep_stops(edit planner, edit trial, other, was.plan, :no_more_than_before) {
       displaced.push((other, was.plan))
     }
   }
@@ -94,8 +95,8 @@ fn unload_as_in(edit planner: Planner, edit state: State, plans: [(DayKey, Plan)
   var are_made = true
   for (key, _) in plans { state.set_plan(key, none) }
   for (key, plan) in plans {
-    found =
-      planner.with_liters(state, key, Day { ..state.day(key), not_before: plan.start }, [], plan)
+    problem = planner.problem(state, key, Day { ..state.day(key), not_before: plan.start }, [])
+    found = retracing.same_stops(problem, [], plan, :no_more_than_before)
     if found is none { are_made = false }
     state.set_plan(key, found)
   }
@@ -172,7 +173,8 @@ fn load_of(edit planner: Planner, bare: State, key: DayKey, day: Day) -> Load {
   if day.jobs.is_empty() and not planner.is_upset(key) { return load }
   from_now = planner.problem(bare, key, planner.as_of_now(bare, key), [])
   if not planner.is_upset(key) and load.held is some(held) {
-    load.to_beat = search.remainder_with_liters(from_now, [], held).map(plan => cost(plan))
+    load.to_beat =
+      retracing.same_stops(from_now, [], held, :no_more_than_before).map(plan => cost(plan))
   }
 
   load.from_now = from_now
@@ -182,7 +184,7 @@ fn load_of(edit planner: Planner, bare: State, key: DayKey, day: Day) -> Load {
 // A way to get rid of the load, if the plants had just this much room.
 fn Load.plan_within(self, rooms: Map<Text, Int>) -> Plan? {
   if @sheet is some((problem, plan))
-      and search.remainder(problem.with_rooms(rooms), [], plan) is some(kept) {
+      and retracing.same_stops(problem.with_rooms(rooms), [], plan) is some(kept) {
     return kept
   }
 

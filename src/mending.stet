@@ -5,10 +5,10 @@ import ./hours { Now }
 import ./invariants { is_revision, is_safe }
 import ./lateness
 import ./plan { Plan }
+import ./retracing
 import ./revisions
 import ./rounds
 import ./schedule { Planner }
-import ./search
 import ./settling
 import ./state { Day, DayKey, State }
 
@@ -28,7 +28,7 @@ pub fn mend_upcoming(edit state: State, now: Now) -> Outcome {
   Outcome { put_off, late: keys.flat_map(key => lateness.grown(before, state, key)) }
 }
 
-// A plan whose tasks can still be done keeps them, since its driver may have seen it, unless that
+// A plan whose stops can still be made keeps them, since its driver may have seen it, unless that
 // would make a visit later for its window. This finishes the change, for today as well as `keys`.
 pub fn mend(edit planner: Planner, edit state: State, keys: [DayKey]) -> List<Text> {
   claim is_revision(old state, state)
@@ -42,8 +42,8 @@ pub fn mend(edit planner: Planner, edit state: State, keys: [DayKey]) -> List<Te
 
     day = state.day(key)
     if day.is_stuck() {
-      rounds.keep_share(edit planner, edit state, key, day.plan)
-    } else if not revisions.keep_tasks(edit planner, edit state, key, day.plan) {
+      rounds.keep_round(edit planner, edit state, key, day.plan)
+    } else if not revisions.keep_stops(edit planner, edit state, key, day.plan) {
       state.set_plan(key, none)
       set_aside.push((key, day.plan))
     }
@@ -103,6 +103,6 @@ fn mark_upset_days(edit planner: Planner, state: State) {
   for (key, day) in state.days_on(planner.now.date) {
     if day.load == 0 or day.is_stuck() { continue }
     problem = planner.problem(state, key, day, day.jobs)
-    if search.remainder(problem, day.jobs, day.plan) is none { planner.mark_upset(key) }
+    if retracing.same_stops(problem, day.jobs, day.plan) is none { planner.mark_upset(key) }
   }
 }

@@ -58,7 +58,7 @@ pub fn plan_the_rest(edit planner: Planner, edit state: State, key: DayKey, earl
   claim keeps_windows(old state, state)
 
   // Today's driver may be well along the sheet, so it keeps its other stops until they next report.
-  if key.date == planner.now.date and revisions.keep_tasks(edit planner, edit state, key, earlier) {
+  if key.date == planner.now.date and revisions.keep_stops(edit planner, edit state, key, earlier) {
     return
   }
 

@@ -5,38 +5,33 @@
 import ./invariants { day_of, is_revision, is_safe, is_stored, may_adopt, only_puts_off }
 import ./loads
 import ./plan { Plan }
+import ./retracing { Amounts }
 import ./rounds
 import ./schedule { Planner }
-import ./search
 import ./state { Day, DayKey, State }
 
-// Gives the day the tasks that it still needs from an earlier plan, which leaves out any job that
-// plan didn't have. Returns false if they can't be done.
-pub fn keep_tasks(edit planner: Planner, edit state: State, key: DayKey, earlier: Plan?) -> Bool {
+// Gives the day the stops of `earlier` that it still needs, which leaves out any job that plan
+// didn't have. Returns false if they can't be made.
+pub fn keep_stops(
+  edit planner: Planner,
+  edit state: State,
+  key: DayKey,
+  earlier: Plan?,
+  amounts: Amounts = :most_that_fits,
+) -> Bool {
   claim is_revision(old state, state)
   claim if result { is_safe(state, key) }
   claim every other: DayKey { is_stored(state, other, day_of(old state, other)) }
 
+  if earlier is none { return false }
   day = state.day(key)
   problem = planner.problem(state, key, day, day.jobs)
-  kept = search.remainder(problem, day.jobs, earlier) else return false
+  kept = retracing.same_stops(problem, day.jobs, earlier, amounts) else return false
   state.set_plan(key, kept)
   true
 }
 
-// Like `keep_tasks`, but no stop unloads more than it did.
-pub fn keep_liters(edit planner: Planner, edit state: State, key: DayKey, earlier: Plan?) -> Bool {
-  claim is_revision(old state, state)
-  claim every other: DayKey { is_stored(state, other, day_of(old state, other)) }
-
-  day = state.day(key)
-  plan = earlier else return false
-  kept = planner.with_liters(state, key, day, day.jobs, plan) else return false
-  state.set_plan(key, kept)
-  true
-}
-
-// Gives back the plans that were set aside, and returns those whose tasks can't be done.
+// `keep_stops` for each day in turn. Returns those whose stops can't be made.
 pub fn keep_each(
   edit planner: Planner,
   edit state: State,
@@ -48,7 +43,7 @@ pub fn keep_each(
 
   var failed = List<(DayKey, Plan?)>()
   for (key, earlier) in set_aside {
-    if not keep_tasks(edit planner, edit state, key, earlier) { failed.push((key, earlier)) }
+    if not keep_stops(edit planner, edit state, key, earlier) { failed.push((key, earlier)) }
   }
 
   failed

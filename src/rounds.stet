@@ -3,6 +3,7 @@
 import time { Date }
 import ./invariants { day_of, is_revision, is_safe, is_stored, only_puts_off }
 import ./plan { Plan }
+import ./retracing
 import ./schedule { Planner }
 import ./search
 import ./state { Day, DayKey, State }
@@ -15,7 +16,7 @@ pub fn improve(edit planner: Planner, edit state: State, key: DayKey, day: Day) 
   claim only_puts_off(old state, state, [])
 
   fresh = search.best_round(planner.problem(state, key, day, []))
-  if search.same_round(planner.problem(state, key, state.day(key), []), day.plan) is some(kept)
+  if retracing.same_round(planner.problem(state, key, state.day(key), []), day.plan) is some(kept)
       and not (fresh is some(round) and cost(round) < cost(kept)) {
     state.set_plan(key, kept)
     return false
@@ -49,17 +50,17 @@ pub fn give_back(edit planner: Planner, edit state: State, earlier: State, date:
 
   for key in earlier.stuck_on(date) {
     if state.day(key).is_stuck() {
-      keep_share(edit planner, edit state, key, earlier.day(key).plan)
+      keep_round(edit planner, edit state, key, earlier.day(key).plan)
     }
   }
 }
 
 // Gives the day as much of the round `earlier` as the plants still have room for.
-pub fn keep_share(edit planner: Planner, edit state: State, key: DayKey, earlier: Plan?) {
+pub fn keep_round(edit planner: Planner, edit state: State, key: DayKey, earlier: Plan?) {
   claim is_revision(old state, state) and is_safe(state, key)
   claim every other: DayKey { is_stored(state, other, day_of(old state, other)) }
 
   round = earlier else return state.set_plan(key, none)
   problem = planner.problem(state, key, state.day(key), [])
-  state.set_plan(key, search.same_round(problem.within_shares_of(round), round))
+  state.set_plan(key, retracing.same_round(problem, round, :no_more_than_before))
 }

@@ -1,7 +1,7 @@
 // Turns the stored facts into planning problems, and stores the plans that come back.
 import ./hours { Minute, Now }
 import ./invariants { day_of, is_open_for, may_adopt, room_for, total_of }
-import ./plan { breaks_no_limit, Stop, keeps_limits, Outlet, Plan, Problem, unloaded_at, Visit }
+import ./plan { breaks_no_limit, keeps_limits, Outlet, Plan, Problem, Stop, unloaded_at, Visit }
 import ./roads { RoadMap }
 import ./search
 import ./state { Day, DayKey, Report, State }
@@ -125,20 +125,6 @@ pub fn Planner.best_plan(edit self, state: State, key: DayKey, day: Day, jobs: [
   claim if result is some(found) { may_adopt(state, key, day.load, jobs, found) }
 
   search.best_revision(@problem(state, key, day, jobs), jobs, day.plan)
-}
-
-// The stops of `plan` that `jobs` still need, with none unloading more than it did.
-pub fn Planner.with_liters(
-  edit self,
-  state: State,
-  key: DayKey,
-  day: Day,
-  jobs: [Text],
-  plan: Plan,
-) -> Plan? {
-  claim if result is some(found) { may_adopt(state, key, day.load, jobs, found) }
-
-  search.remainder_with_liters(@problem(state, key, day, jobs), jobs, plan)
 }
 
 fn site_for(edit places: List<Text>, place: Str) -> Size {

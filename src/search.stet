@@ -6,6 +6,7 @@
 import ./plan {
   breaks_no_limit, drive_when_ready, keeps_limits, Outlet, Plan, Problem, Task, Visit,
 }
+import ./retracing
 import ./units { max_plants }
 
 // How many ways are kept at each stage. Usually there are only a few, and the answer is exact.
@@ -61,7 +62,7 @@ pub fn best_revision(problem: Problem, jobs: [Text], earlier: Plan?) -> Plan? {
   claim if result is some(found) { keeps_limits(problem, found) }
 
   var searched = best_plan(problem, jobs)
-  kept = remainder(problem, jobs, earlier) else return searched
+  kept = retracing.same_stops(problem, jobs, earlier) else return searched
 
   // If a job that `earlier` didn't have would displace one that it had, just its jobs stay. Their
   // windows may still call for other unloadings.
@@ -78,50 +79,6 @@ pub fn best_revision(problem: Problem, jobs: [Text], earlier: Plan?) -> Plan? {
 
 fn has_jobs_of(found: Plan?, other: Plan) -> Bool {
   found is some(plan) and Set.of(plan.jobs()).has_all(Set.of(other.jobs()))
-}
-
-// The stops of `earlier` that are still needed for `jobs`, with their times and liters brought up
-// to date. Returns none if they can't be made.
-pub fn remainder(problem: Problem, jobs: [Text], earlier: Plan?) -> Plan? {
-  claim if result is some(found) { keeps_limits(problem, found) }
-
-  // A plan that made room for a withdrawal may be saving a plant's room for a later stop there.
-  plan = try earlier
-  follow(problem, jobs, plan, is_capped: false) else remainder_with_liters(problem, jobs, plan)
-}
-
-// Like `remainder`, but no stop unloads more than it did.
-pub fn remainder_with_liters(problem: Problem, jobs: [Text], earlier: Plan) -> Plan? {
-  claim if result is some(found) { keeps_limits(problem, found) }
-
-  follow(problem, jobs, earlier, is_capped: true)
-}
-
-fn follow(problem: Problem, jobs: [Text], earlier: Plan, is_capped: Bool) -> Plan? {
-  claim if result is some(found) { keeps_limits(problem, found) }
-
-  var tasks = List<Task>(), aboard: Int = problem.aboard, room = Map<Text, Int>()
-  var caps = Map<Int, Int>()
-  for stop in earlier.stops {
-    match stop.task {
-      :collect(job) => {
-        if not jobs.has(job) { continue }
-        aboard += problem.visits[job].liters
-      }
-      :unload(plant) => {
-        edit left = room.get_or_insert(plant, try problem.outlets.get(plant)?.room)
-        liters = min(aboard, if is_capped { min(left, stop.liters) } else { left })
-        if liters == 0 { continue }
-        caps[tasks.size] = liters
-        aboard -= liters
-        left -= liters
-      }
-    }
-
-    tasks.push(stop.task)
-  }
-
-  drive_when_ready(Problem { ..problem, caps }, tasks)
 }
 
 // The best plan that does `new` at any point among `jobs`, which stay in their order. Returns none
@@ -155,16 +112,6 @@ pub fn best_round(problem: Problem) -> Plan? {
   best = try endings.min_by(each => (search.trail[each.way].aboard, each.finish, each.driving))
   part = try problem.unloading_only(problem.aboard - search.trail[best.way].aboard)
   plan_for(part, search.tasks_for(best))
-}
-
-// A round of the plants that `earlier` went to, which unloads as much as they'll now take.
-pub fn same_round(problem: Problem, earlier: Plan?) -> Plan? {
-  claim if result is some(found) { breaks_no_limit(problem, found) }
-
-  tasks = try earlier?.tasks()
-  room =
-    problem.outlets.map((name, outlet) => if tasks.has(:unload(name)) { outlet.room } else { 0 })
-  remainder(try problem.unloading_only(min(problem.aboard, room.sum())), [], earlier)
 }
 
 fn plan_for(problem: Problem, tasks: [Task]) -> Plan {

@@ -1,5 +1,6 @@
 import random
 import ./hours { Window }
+import ./retracing { same_round }
 import ./samples { along_a_road, house, plant, three_houses }
 
 const abc: List<Text> = ["a", "b", "c"]
@@ -284,7 +285,7 @@ test "a round takes what its plants now have room for, unless it's held to its e
   problem.outlets["near"].room = 3500
   expect summary(same_round(problem, earlier)) == "other:2000 near:3500"
   problem.outlets["other"].room = 0
-  expect summary(same_round(problem.within_shares_of(earlier), earlier)) == "near:3000"
+  expect summary(same_round(problem, earlier, :no_more_than_before)) == "near:3000"
   problem.travel[1][problem.yard] = none
   expect best_round(problem) is none
 }
