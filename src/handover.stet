@@ -136,7 +136,7 @@ fn take_jobs(edit planner: Planner, edit state: State, key: DayKey, offered: [Te
 // its driver may well be on the way to a plant already, so it keeps its own stops.
 fn can_end_empty(edit planner: Planner, state: State, key: DayKey) -> Bool {
   day = planner.as_of_now(state, key)
-  planner.best_plan(rounds.left_out(state, key.date), key, day, []) is not none
+  planner.best_plan(rounds.left_out(state, key.date), key, day, [], day.plan) is not none
 }
 
 // Gives the spare the stops of `sheet`, unless they can't be made or would make a visit later.
@@ -152,7 +152,7 @@ fn follow_sheet(
   claim only_puts_off(old state, state, result)
 
   if not revisions.keep_stops(edit planner, edit state, key, sheet) {
-    revisions.replan(edit planner, edit state, key, Day { ..state.day(key), plan: sheet })
+    revisions.replan(edit planner, edit state, key, state.day(key), sheet)
     return []
   }
 
@@ -160,6 +160,6 @@ fn follow_sheet(
 
   // Being less late takes no allowance that a whole load needs.
   put_off = settling.settle(edit planner, edit state, key.date)
-  revisions.replan(edit planner, edit state, key, state.day(key))
+  revisions.replan(edit planner, edit state, key, state.day(key), state.day(key).plan)
   put_off
 }

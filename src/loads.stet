@@ -14,7 +14,13 @@ import ./state { Day, DayKey, State }
 // A load that's already aboard has more right to an allowance than a tank that's still in the
 // ground. So the other tankers give way, if that lets this one get rid of its load. Returns its
 // plan for that.
-pub fn make_room(edit planner: Planner, edit state: State, key: DayKey, day: Day) -> Plan? {
+pub fn make_room(
+  edit planner: Planner,
+  edit state: State,
+  key: DayKey,
+  day: Day,
+  earlier: Plan?,
+) -> Plan? {
   proved require is_stored(state, key, day)
   claim is_revision(old state, state)
   claim is_stored(state, key, day)
@@ -23,7 +29,7 @@ pub fn make_room(edit planner: Planner, edit state: State, key: DayKey, day: Day
   var waiting = copy state, displaced = List<(DayKey, Plan?)>()
   waiting.set_plan(key, none)
   bare = without_visits(edit planner, waiting, key.date)
-  var trial = try with_room_for(edit planner, waiting, bare, key, day)
+  var trial = try with_room_for(edit planner, waiting, bare, key, day, earlier)
   others = state.days_on(key.date)
     .filter(((other, was)) => other != key and trial.day(other).plan != was.plan)
 
@@ -56,12 +62,12 @@ fn give_way(edit planner: Planner, state: State, key: DayKey) -> (Day, Plan?) {
   claim if result.1 is some(found) { may_adopt(state, key, result.0.load, result.0.jobs, found) }
 
   from_now = planner.as_of_now(state, key)
-  if planner.best_plan(state, key, from_now, from_now.jobs) is some(found) {
+  if planner.best_plan(state, key, from_now, from_now.jobs, from_now.plan) is some(found) {
     return (from_now, found)
   }
 
   day = state.day(key)
-  (day, planner.best_plan(state, key, day, []))
+  (day, planner.best_plan(state, key, day, [], day.plan))
 }
 
 // A day that's still waiting for a plan holds no allowance, and gets its own turn.
@@ -112,6 +118,7 @@ pub fn with_room_for(
   bare: State,
   key: DayKey,
   day: Day,
+  earlier: Plan?,
 ) -> State? {
   proved require is_stored(bare, key, day)
   claim if result is some(trial) {
@@ -121,7 +128,7 @@ pub fn with_room_for(
   }
 
   var trial = copy bare
-  if planner.best_plan(bare, key, day, []) is some(emptying) {
+  if planner.best_plan(bare, key, day, [], earlier) is some(emptying) {
     trial.set_plan(key, emptying)
     return trial
   }

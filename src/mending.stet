@@ -58,8 +58,7 @@ pub fn mend(edit planner: Planner, edit state: State, keys: [DayKey]) -> List<Te
   failed = revisions.keep_each(edit planner, edit state, set_aside)
   rounds.give_back(edit planner, edit state, before, today)
   for (key, earlier) in failed {
-    day = Day { ..planner.as_of_now(state, key), plan: earlier }
-    revisions.replan(edit planner, edit state, key, day)
+    revisions.replan(edit planner, edit state, key, planner.as_of_now(state, key), earlier)
   }
 
   slipped = keys.filter(key => {
@@ -75,7 +74,8 @@ pub fn mend(edit planner: Planner, edit state: State, keys: [DayKey]) -> List<Te
   for key in slipped {
     invariant every mended in keys { is_safe(state, mended) }
 
-    revisions.replan(edit planner, edit state, key, state.day(key))
+    day = state.day(key)
+    revisions.replan(edit planner, edit state, key, day, day.plan)
   }
 
   // A day that only slipped can keep its stops, so it has left no job out.
@@ -94,7 +94,7 @@ fn stay_home(edit planner: Planner, edit state: State, key: DayKey) {
   claim is_revision(old state, state)
 
   home = planner.as_of_homecoming(state, key) else return
-  revisions.adopt(edit state, key, home, planner.best_plan(state, key, home, []))
+  revisions.adopt(edit state, key, home, planner.best_plan(state, key, home, [], home.plan))
 }
 
 // When several plans need more of an allowance than there is, they're all upset, whichever of them

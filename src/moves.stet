@@ -62,10 +62,6 @@ pub fn plan_the_rest(edit planner: Planner, edit state: State, key: DayKey, earl
     return
   }
 
-  revisions.replan(edit planner, edit state, key, Day {
-    ..planner.as_of_now(state, key),
-    plan: earlier,
-  })
-
+  revisions.replan(edit planner, edit state, key, planner.as_of_now(state, key), earlier)
   _ = settling.put_off_at_once(planner, edit state, state.keys_on(key.date))
 }

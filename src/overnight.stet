@@ -52,7 +52,8 @@ pub fn carry_over(edit state: State, today: Date) {
   for key in stale {
     invariant is_revision(loaded, state)
 
-    revisions.replan(edit planner, edit state, key, state.day(key))
+    day = state.day(key)
+    revisions.replan(edit planner, edit state, key, day, day.plan)
   }
 
   rounds.give_back(edit planner, edit state, before, today)

@@ -164,7 +164,7 @@ fn add_report(edit state: State, now: Now, key: DayKey, event: Event, place: Str
   prove is_safe(state, key) and only_upsets(key.date, old state, state)
   prove if is_ready { ledgers_agree(state) and bookings_agree(state) }
   var planner = Planner(state, now)
-  revisions.replan(edit planner, edit state, key, Day { ..state.day(key), plan: day.plan })
+  revisions.replan(edit planner, edit state, key, state.day(key), day.plan)
   revise_the_rest(edit planner, edit state, key, day.plan)
   mark_taken_jobs(edit state, key, jobs_before, day.reports.size)
 }
@@ -222,7 +222,7 @@ fn withdraw(edit state: State, now: Now, key: DayKey, caller: Caller, number: In
   }
 
   fallback = state.day(key).plan else day.plan
-  revisions.replan(edit planner, edit state, key, Day { ..state.day(key), plan: fallback })
+  revisions.replan(edit planner, edit state, key, state.day(key), fallback)
 
   // A job that doesn't fit now mustn't displace another later on.
   _ = settling.put_off_at_once(planner, edit state, [key])
@@ -337,7 +337,7 @@ fn revise_the_rest(edit planner: Planner, edit state: State, key: DayKey, earlie
 
   if key.date < planner.now.date { return }
   if state.day(key).is_stuck() {
-    _ = rounds.improve(edit planner, edit state, key, Day { ..state.day(key), plan: earlier })
+    _ = rounds.improve(edit planner, edit state, key, state.day(key), earlier)
   }
 
   others = state.days_on(key.date).map(((other, _)) => other).filter(other => other != key)

@@ -49,22 +49,22 @@ pub fn keep_each(
   failed
 }
 
-// Stores `day` with a revision of its plan, and leaves the date's days to be settled. A day that
-// has passed needs no plan.
-pub fn replan(edit planner: Planner, edit state: State, key: DayKey, day: Day) {
+// Stores `day` with a new plan, or with the stops of `earlier` if the search can't do as well. A
+// day that has passed needs no plan.
+pub fn replan(edit planner: Planner, edit state: State, key: DayKey, day: Day, earlier: Plan?) {
   proved require is_stored(state, key, day)
   claim is_revision(old state, state)
   claim only_puts_off(old state, state, [])
 
   if key.date < planner.now.date { return state.set_plan(key, none) }
-  var found = planner.best_plan(state, key, day, day.jobs)
+  var found = planner.best_plan(state, key, day, day.jobs, earlier)
   if found?.jobs() == day.jobs { return adopt(edit state, key, day, found) }
 
   // No load is stuck, and no job is put off, for the sake of a stuck tanker's share.
   before = copy state
   if rounds.has_any(state, key.date) {
     unshared = rounds.left_out(state, key.date)
-    roomier = planner.best_plan(unshared, key, day, day.jobs)
+    roomier = planner.best_plan(unshared, key, day, day.jobs, earlier)
     if found is none or not Set.of(jobs_of(found)).has_all(Set.of(jobs_of(roomier))) {
       state = unshared
       found = roomier
@@ -72,12 +72,12 @@ pub fn replan(edit planner: Planner, edit state: State, key: DayKey, day: Day) {
   }
 
   if found is none and day.load > 0 {
-    emptying = loads.make_room(edit planner, edit state, key, day)
+    emptying = loads.make_room(edit planner, edit state, key, day, earlier)
 
     // The search could miss the way that the room was made for.
-    found = planner.best_plan(state, key, day, day.jobs)
+    found = planner.best_plan(state, key, day, day.jobs, earlier)
     if found is none and emptying is not none {
-      found = planner.best_plan(state, key, Day { ..day, plan: emptying }, day.jobs)
+      found = planner.best_plan(state, key, day, day.jobs, earlier: emptying)
     }
   }
 

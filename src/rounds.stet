@@ -8,15 +8,21 @@ import ./schedule { Planner }
 import ./search
 import ./state { Day, DayKey, State }
 
-// The driver may be on the way to the plants of `day.plan`, so that round stands unless a new one,
+// The driver may be on the way to the plants of `earlier`, so that round stands unless a new one,
 // from the time of `day`, is better. Returns true if one is.
-pub fn improve(edit planner: Planner, edit state: State, key: DayKey, day: Day) -> Bool {
+pub fn improve(
+  edit planner: Planner,
+  edit state: State,
+  key: DayKey,
+  day: Day,
+  earlier: Plan?,
+) -> Bool {
   proved require is_stored(state, key, day)
   claim is_revision(old state, state)
   claim only_puts_off(old state, state, [])
 
   fresh = search.best_round(planner.problem(state, key, day, []))
-  if retracing.same_round(planner.problem(state, key, state.day(key), []), day.plan) is some(kept)
+  if retracing.same_round(planner.problem(state, key, state.day(key), []), earlier) is some(kept)
       and not (fresh is some(round) and cost(round) < cost(kept)) {
     state.set_plan(key, kept)
     return false

@@ -120,11 +120,18 @@ pub fn Planner.problem(
   }
 }
 
-// It falls back on `day.plan`, which may be out of date.
-pub fn Planner.best_plan(edit self, state: State, key: DayKey, day: Day, jobs: [Text]) -> Plan? {
+// The search can miss a fit, so it falls back on the stops of `earlier`, which may be out of date.
+pub fn Planner.best_plan(
+  edit self,
+  state: State,
+  key: DayKey,
+  day: Day,
+  jobs: [Text],
+  earlier: Plan?,
+) -> Plan? {
   claim if result is some(found) { may_adopt(state, key, day.load, jobs, found) }
 
-  search.best_revision(@problem(state, key, day, jobs), jobs, day.plan)
+  search.best_revision(@problem(state, key, day, jobs), jobs, earlier)
 }
 
 fn site_for(edit places: List<Text>, place: Str) -> Size {

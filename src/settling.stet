@@ -95,9 +95,9 @@ fn plan_whole_loads(edit planner: Planner, edit state: State) -> Bool {
     invariant every other: DayKey { is_stored(bare, other, day_of(state, other)) }
 
     day = planner.as_of_now(state, key)
-    if loads.with_room_for(edit planner, unshared, bare, key, day) is none { continue }
+    if loads.with_room_for(edit planner, unshared, bare, key, day, day.plan) is none { continue }
     planner.mark_upset(key)
-    revisions.replan(edit planner, edit state, key, day)
+    revisions.replan(edit planner, edit state, key, day, day.plan)
     unshared = rounds.left_out(state, today)
     bare = loads.without_visits(edit planner, unshared, today)
   }
@@ -118,7 +118,7 @@ fn fit_left_out_jobs(edit planner: Planner, edit state: State) -> Bool {
     day = planner.as_of_now(state, key)
     if day.is_stuck() or revisions.jobs_of(day.plan) == day.jobs { continue }
     var unshared = rounds.left_out(state, key.date)
-    found = planner.best_plan(unshared, key, Day { ..day, plan: none }, day.jobs)
+    found = planner.best_plan(unshared, key, day, day.jobs, earlier: none)
     if kept_by(found, day.jobs) <= kept_by(day.plan, day.jobs) { continue }
     revisions.adopt(edit unshared, key, day, found)
     rounds.give_back(edit planner, edit unshared, state, key.date)
@@ -172,7 +172,7 @@ fn share_out(edit planner: Planner, edit state: State) {
     may_be_more = false
     for key in state.stuck_on(planner.now.date) {
       day = planner.as_of_now(state, key)
-      if rounds.improve(edit planner, edit state, key, day) { may_be_more = true }
+      if rounds.improve(edit planner, edit state, key, day, day.plan) { may_be_more = true }
     }
   }
 }
