@@ -13,6 +13,7 @@ import ./plan { Plan, Problem, Stop }
 import ./schedule { Planner }
 import ./search
 import ./settling
+import ./starts
 import ./state { Day, DayKey, Details, Promise, State, Tanker, max_jobs_in_a_day }
 import ./units { Name }
 
@@ -62,15 +63,15 @@ fn excused_minutes(before: State, key: DayKey, id: Str) -> Map<Text, Int> {
 fn fit(edit planner: Planner, before: State, state: State, key: DayKey, id: Str) -> Fit? {
   claim if result is some(found) { found.suits(state, id) }
 
-  day = planner.as_of_now(state, key)
+  day = planner.whereabouts.day_from(state, key, :present)
   if day.jobs.size >= max_jobs_in_a_day or not state.tanker(key).works_on(key.date) { return none }
   excused = excused_minutes(before, key, id)
-  problem = planner.problem(state, key, day, day.jobs + [Text(id)], excused)
+  problem = planner.problem(state, key, :present, day.jobs + [Text(id)], excused)
   with_job = try search.best_plan_with(problem, day.jobs, id)
 
-  // The wait for a shift to begin isn't part of the tanker's day.
-  without =
-    try search.best_revision(Problem { ..problem, start: with_job.start }, day.jobs, with_job)
+  // The two days that are compared set out together, so that only the job makes the difference.
+  start = starts.setting_out(problem, has_visits: true)
+  without = try search.best_revision(Problem { ..problem, start }, day.jobs, with_job)
   visit = visit_to(with_job, id)
   offer = Offer {
     date: key.date,

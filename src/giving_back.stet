@@ -20,7 +20,7 @@ pub fn shift_shares(edit planner: Planner, edit state: State, key: DayKey, earli
 
   var trial = rounds.left_out(state, key.date)
   day = trial.day(key)
-  problem = planner.problem(trial, key, day, day.jobs)
+  problem = planner.problem(trial, key, :unchanged, day.jobs)
   fitting = search.best_revision(problem, day.jobs, earlier)?.jobs() else []
   if fitting == day.jobs { return }
 

@@ -126,7 +126,8 @@ fn take_jobs(edit planner: Planner, edit state: State, key: DayKey, offered: [Te
   }
 
   if not jobs.is_empty() {
-    state.put_day(key, Day { ..planner.as_of_now(state, key), jobs, plan: none })
+    day = planner.whereabouts.day_from(state, key, :present)
+    state.put_day(key, Day { ..day, jobs, plan: none })
   }
 
   offered.filter(id => not jobs.has(id))
@@ -135,8 +136,8 @@ fn take_jobs(edit planner: Planner, edit state: State, key: DayKey, offered: [Te
 // Whether the spare can get rid of its own load from the present. If not, it can take no job, and
 // its driver may well be on the way to a plant already, so it keeps its own stops.
 fn can_end_empty(edit planner: Planner, state: State, key: DayKey) -> Bool {
-  day = planner.as_of_now(state, key)
-  planner.best_plan(rounds.left_out(state, key.date), key, day, [], day.plan) is not none
+  unshared = rounds.left_out(state, key.date)
+  planner.best_plan(unshared, key, :present, [], state.day(key).plan) is not none
 }
 
 // Gives the spare the stops of `sheet`, unless they can't be made or would make a visit later.
@@ -152,7 +153,7 @@ fn follow_sheet(
   claim only_puts_off(old state, state, result)
 
   if not revisions.keep_stops(edit planner, edit state, key, sheet) {
-    revisions.replan(edit planner, edit state, key, state.day(key), sheet)
+    revisions.replan(edit planner, edit state, key, :unchanged, sheet)
     return []
   }
 
@@ -160,6 +161,6 @@ fn follow_sheet(
 
   // Being less late takes no allowance that a whole load needs.
   put_off = settling.settle(edit planner, edit state, key.date)
-  revisions.replan(edit planner, edit state, key, state.day(key), state.day(key).plan)
+  revisions.replan(edit planner, edit state, key, :unchanged, state.day(key).plan)
   put_off
 }

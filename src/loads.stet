@@ -9,6 +9,7 @@ import ./revisions
 import ./schedule { Planner }
 import ./search
 import ./shares { Route }
+import ./starts { Start }
 import ./state { Day, DayKey, State }
 
 // A load that's already aboard has more right to an allowance than a tank that's still in the
@@ -18,18 +19,17 @@ pub fn make_room(
   edit planner: Planner,
   edit state: State,
   key: DayKey,
-  day: Day,
+  start: Start,
   earlier: Plan?,
 ) -> Plan? {
-  proved require is_stored(state, key, day)
   claim is_revision(old state, state)
-  claim is_stored(state, key, day)
+  claim is_stored(state, key, day_of(old state, key))
   claim only_puts_off(old state, state, [])
 
   var waiting = copy state, displaced = List<(DayKey, Plan?)>()
   waiting.set_plan(key, none)
   bare = without_visits(edit planner, waiting, key.date)
-  var trial = try with_room_for(edit planner, waiting, bare, key, day, earlier)
+  var trial = try with_room_for(edit planner, waiting, bare, key, start, earlier)
   others = state.days_on(key.date)
     .filter(((other, was)) => other != key and trial.day(other).plan != was.plan)
 
@@ -42,10 +42,10 @@ pub fn make_room(
 
   for (other, _) in revisions.keep_each(edit planner, edit trial, displaced) {
     invariant is_revision(state, trial) and only_puts_off(state, trial, [])
-    invariant is_stored(trial, key, day)
+    invariant is_stored(trial, key, day_of(state, key))
 
-    (revised, found) = give_way(edit planner, trial, other)
-    revisions.adopt(edit trial, other, revised, found)
+    (from, found) = give_way(edit planner, trial, other)
+    revisions.adopt(planner, edit trial, other, from, found)
   }
 
   // Each unloading is again of as much as its plant will take.
@@ -57,17 +57,16 @@ pub fn make_room(
 
 // Plans the day from the present. If that's too late for its own load, the driver may well be on
 // the way to a plant already, so it only loses its visits.
-fn give_way(edit planner: Planner, state: State, key: DayKey) -> (Day, Plan?) {
-  claim is_stored(state, key, result.0)
-  claim if result.1 is some(found) { may_adopt(state, key, result.0.load, result.0.jobs, found) }
-
-  from_now = planner.as_of_now(state, key)
-  if planner.best_plan(state, key, from_now, from_now.jobs, from_now.plan) is some(found) {
-    return (from_now, found)
-  }
+fn give_way(edit planner: Planner, state: State, key: DayKey) -> (Start, Plan?) {
+  spec stored = day_of(state, key)
+  claim if result.1 is some(found) { may_adopt(state, key, stored.load, stored.jobs, found) }
 
   day = state.day(key)
-  (day, planner.best_plan(state, key, day, [], day.plan))
+  if planner.best_plan(state, key, :present, day.jobs, day.plan) is some(found) {
+    return (:present, found)
+  }
+
+  (:unchanged, planner.best_plan(state, key, :unchanged, [], day.plan))
 }
 
 // A day that's still waiting for a plan holds no allowance, and gets its own turn.
@@ -101,7 +100,7 @@ fn unload_as_in(edit planner: Planner, edit state: State, plans: [(DayKey, Plan)
   var are_made = true
   for (key, _) in plans { state.set_plan(key, none) }
   for (key, plan) in plans {
-    problem = planner.problem(state, key, Day { ..state.day(key), not_before: plan.start }, [])
+    problem = planner.problem(state, key, :at(plan.start), [])
     found = retracing.same_stops(problem, [], plan, :no_more_than_before)
     if found is none { are_made = false }
     state.set_plan(key, found)
@@ -110,17 +109,16 @@ fn unload_as_in(edit planner: Planner, edit state: State, plans: [(DayKey, Plan)
   are_made
 }
 
-// Gives `day` a plan that gets rid of its load in `bare`, which is `state` without its visits.
+// Gives the day a plan that gets rid of its load in `bare`, which is `state` without its visits.
 // Returns none if the plants have no room for that.
 pub fn with_room_for(
   edit planner: Planner,
   state: State,
   bare: State,
   key: DayKey,
-  day: Day,
+  start: Start,
   earlier: Plan?,
 ) -> State? {
-  proved require is_stored(bare, key, day)
   claim if result is some(trial) {
     is_revision(bare, trial)
       and identical(trial.jobs, bare.jobs)
@@ -128,16 +126,16 @@ pub fn with_room_for(
   }
 
   var trial = copy bare
-  if planner.best_plan(bare, key, day, [], earlier) is some(emptying) {
+  if planner.best_plan(bare, key, start, [], earlier) is some(emptying) {
     trial.set_plan(key, emptying)
     return trial
   }
 
   // Moving the other loads about makes no more room in all.
-  problem = planner.problem(bare, key, day, [])
+  problem = planner.problem(bare, key, start, [])
   free = problem.rooms()
-  if free.values().sum() < day.load { return none }
-  var loads: List<Load> = [Load { key, liters: day.load, from_now: problem }]
+  if free.values().sum() < problem.aboard { return none }
+  var loads: List<Load> = [Load { key, liters: problem.aboard, from_now: problem }]
   days = state.days_on(key.date)
   for (other, was) in days {
     if other == key or was.load == 0 or bare.day(other).is_stuck() { continue }
@@ -169,7 +167,7 @@ fn cost(plan: Plan) -> (Int, Int) { (plan.finish, plan.driving) }
 // find that another plant is quicker, and one whose stops this request has upset has no way of its
 // own.
 fn load_of(edit planner: Planner, bare: State, key: DayKey, day: Day) -> Load {
-  problem = planner.problem(bare, key, day, [])
+  problem = planner.problem(bare, key, :unchanged, [])
   var load = Load {
     key,
     liters: day.load,
@@ -178,7 +176,7 @@ fn load_of(edit planner: Planner, bare: State, key: DayKey, day: Day) -> Load {
   }
 
   if day.jobs.is_empty() and not planner.is_upset(key) { return load }
-  from_now = planner.problem(bare, key, planner.as_of_now(bare, key), [])
+  from_now = planner.problem(bare, key, :present, [])
   if not planner.is_upset(key) and load.held is some(held) {
     load.to_beat =
       retracing.same_stops(from_now, [], held, :no_more_than_before).map(plan => cost(plan))

@@ -10,7 +10,7 @@ import ./revisions
 import ./rounds
 import ./schedule { Planner }
 import ./settling
-import ./state { Day, DayKey, State }
+import ./state { DayKey, State }
 
 // The reply to a change of the facts. `late` has the jobs whose late minutes grew, by date, tanker
 // and order of visit.
@@ -48,7 +48,7 @@ pub fn mend(edit planner: Planner, edit state: State, keys: [DayKey]) -> List<Te
       set_aside.push((key, day.plan))
     }
 
-    if state.day(key).plan != day.plan { stay_home(edit planner, edit state, key) }
+    if state.day(key).plan != day.plan { keep_homecoming(edit planner, edit state, key) }
   }
 
   if not set_aside.is_empty() { mark_upset_days(edit planner, before) }
@@ -58,7 +58,7 @@ pub fn mend(edit planner: Planner, edit state: State, keys: [DayKey]) -> List<Te
   failed = revisions.keep_each(edit planner, edit state, set_aside)
   rounds.give_back(edit planner, edit state, before, today)
   for (key, earlier) in failed {
-    revisions.replan(edit planner, edit state, key, planner.as_of_now(state, key), earlier)
+    revisions.replan(edit planner, edit state, key, :present, earlier)
   }
 
   slipped = keys.filter(key => {
@@ -74,8 +74,7 @@ pub fn mend(edit planner: Planner, edit state: State, keys: [DayKey]) -> List<Te
   for key in slipped {
     invariant every mended in keys { is_safe(state, mended) }
 
-    day = state.day(key)
-    revisions.replan(edit planner, edit state, key, day, day.plan)
+    revisions.replan(edit planner, edit state, key, :unchanged, state.day(key).plan)
   }
 
   // A day that only slipped can keep its stops, so it has left no job out.
@@ -89,12 +88,13 @@ pub fn mend(edit planner: Planner, edit state: State, keys: [DayKey]) -> List<Te
   put_off
 }
 
-// New roads can't change when a tanker got home, so one that has is planned from then on.
-fn stay_home(edit planner: Planner, edit state: State, key: DayKey) {
+// For a day whose times have just changed. If its tanker had gone home, its finish stands.
+fn keep_homecoming(edit planner: Planner, edit state: State, key: DayKey) {
   claim is_revision(old state, state)
 
-  home = planner.as_of_homecoming(state, key) else return
-  revisions.adopt(edit state, key, home, planner.best_plan(state, key, home, [], home.plan))
+  home = planner.whereabouts.homecoming(key) else return
+  found = planner.best_plan(state, key, home, [], state.day(key).plan)
+  revisions.adopt(planner, edit state, key, home, found)
 }
 
 // When several plans need more of an allowance than there is, they're all upset, whichever of them
@@ -102,7 +102,7 @@ fn stay_home(edit planner: Planner, edit state: State, key: DayKey) {
 fn mark_upset_days(edit planner: Planner, state: State) {
   for (key, day) in state.days_on(planner.now.date) {
     if day.load == 0 or day.is_stuck() { continue }
-    problem = planner.problem(state, key, day, day.jobs)
+    problem = planner.problem(state, key, :unchanged, day.jobs)
     if retracing.same_stops(problem, day.jobs, day.plan) is none { planner.mark_upset(key) }
   }
 }

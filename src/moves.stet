@@ -62,6 +62,6 @@ pub fn plan_the_rest(edit planner: Planner, edit state: State, key: DayKey, earl
     return
   }
 
-  revisions.replan(edit planner, edit state, key, planner.as_of_now(state, key), earlier)
+  revisions.replan(edit planner, edit state, key, :present, earlier)
   _ = settling.put_off_at_once(planner, edit state, state.keys_on(key.date))
 }

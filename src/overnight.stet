@@ -52,8 +52,7 @@ pub fn carry_over(edit state: State, today: Date) {
   for key in stale {
     invariant is_revision(loaded, state)
 
-    day = state.day(key)
-    revisions.replan(edit planner, edit state, key, day, day.plan)
+    revisions.replan(edit planner, edit state, key, :unchanged, state.day(key).plan)
   }
 
   rounds.give_back(edit planner, edit state, before, today)

@@ -45,10 +45,6 @@ pub fn Problem.with_rooms(self, rooms: Map<Text, Int>) -> Problem {
   changed
 }
 
-// A tanker that has reported may set out at once to unload or go home, but visits wait for its
-// shift.
-pub fn Problem.start_for_visits(self) -> Minute { max(@start, @shift_start) }
-
 // The time after which the job's visit counts as late.
 pub fn Problem.due(self, job: Str) -> Int? {
   window = try @visits[job].window
@@ -146,14 +142,6 @@ pub fn Outlet.first_start(self, arrive: Int) -> Minute? {
   }
 
   first
-}
-
-// Like `drive`, but it sets out later if the tasks have to wait for the shift.
-pub fn drive_when_ready(problem: Problem, tasks: [Task]) -> Plan? {
-  claim if result is some(plan) { keeps_limits(problem, plan) }
-
-  if not tasks.any(task => task is :collect(_)) { return drive(problem, tasks) }
-  drive(Problem { ..problem, start: problem.start_for_visits() }, tasks)
 }
 
 // Each unloading is of as much as the plant will take, up to any cap. A plan that only gets rid of

@@ -1,4 +1,5 @@
 import ./samples { plant, three_houses }
+import ./starts { drive_when_ready }
 
 const one_house: List<Task> = [:collect("a"), :unload("near")]
 

@@ -22,6 +22,7 @@ import ./rounds
 import ./schedule { Planner }
 import ./settling
 import ./sheets
+import ./starts
 import ./state { database, Day, DayKey, Event, Job, Report, State, max_jobs_in_a_day }
 import ./units { Liters, Name, SomeLiters }
 
@@ -151,8 +152,7 @@ fn add_report(edit state: State, now: Now, key: DayKey, event: Event, place: Str
 
   jobs_before = day.jobs
   day.jobs.retain(id => event.job() != id)
-  day.not_before = left_at
-  day.went_home = false
+  starts.follow_report(edit day, left_at)
   state.put_day(key, Day { ..day, plan: none })
   if event.job() is some(id) {
     prove if is_ready { bookings_agree(state) and invariants.is_on_no_day(state, id) }
@@ -164,7 +164,7 @@ fn add_report(edit state: State, now: Now, key: DayKey, event: Event, place: Str
   prove is_safe(state, key) and only_upsets(key.date, old state, state)
   prove if is_ready { ledgers_agree(state) and bookings_agree(state) }
   var planner = Planner(state, now)
-  revisions.replan(edit planner, edit state, key, state.day(key), day.plan)
+  revisions.replan(edit planner, edit state, key, :unchanged, day.plan)
   revise_the_rest(edit planner, edit state, key, day.plan)
   mark_taken_jobs(edit state, key, jobs_before, day.reports.size)
 }
@@ -221,8 +221,8 @@ fn withdraw(edit state: State, now: Now, key: DayKey, caller: Caller, number: In
     giving_back.shift_shares(edit planner, edit state, key, day.plan)
   }
 
-  fallback = state.day(key).plan else day.plan
-  revisions.replan(edit planner, edit state, key, state.day(key), fallback)
+  fallback = state.day(key).plan else copy day.plan
+  revisions.replan(edit planner, edit state, key, :unchanged, fallback)
 
   // A job that doesn't fit now mustn't displace another later on.
   _ = settling.put_off_at_once(planner, edit state, [key])
@@ -245,15 +245,10 @@ fn restore_day(edit state: State, key: DayKey, mistake: Report, number: Int) {
 
   restored = taken.first_items(max(max_jobs_in_a_day - state.day(key).jobs.size, 0))
   state.book_again(key, restored)
-  day = state.day(key)
-  jobs = put_back(day.jobs, restored, mistake.jobs)
-  state.put_day(key, Day {
-    ..day,
-    jobs,
-    plan: none,
-    not_before: mistake.not_before,
-    went_home: mistake.went_home,
-  })
+  var day = state.day(key)
+  day.jobs = put_back(day.jobs, restored, mistake.jobs)
+  starts.undo_report(edit day, mistake)
+  state.put_day(key, Day { ..day, plan: none })
 }
 
 // Adds each of `restored` to `jobs`, after the job that it followed in the order `earlier`.
@@ -337,7 +332,7 @@ fn revise_the_rest(edit planner: Planner, edit state: State, key: DayKey, earlie
 
   if key.date < planner.now.date { return }
   if state.day(key).is_stuck() {
-    _ = rounds.improve(edit planner, edit state, key, state.day(key), earlier)
+    _ = rounds.improve(edit planner, edit state, key, :unchanged, earlier)
   }
 
   others = state.days_on(key.date).map(((other, _)) => other).filter(other => other != key)

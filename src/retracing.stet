@@ -6,7 +6,8 @@
 // - `Amounts` says how much each stop unloads.
 //
 // These only work the plan out. `revisions.keep_stops` and `rounds.keep_round` also store it.
-import ./plan { breaks_no_limit, drive_when_ready, keeps_limits, Plan, Problem, Task }
+import ./plan { breaks_no_limit, keeps_limits, Plan, Problem, Task }
+import ./starts
 
 // The second leaves alone any room that has come free, for another tanker to use.
 pub type Amounts = most_that_fits | no_more_than_before
@@ -79,5 +80,5 @@ fn retrace(problem: Problem, jobs: [Text], earlier: Plan, amounts: Amounts) -> P
     tasks.push(stop.task)
   }
 
-  drive_when_ready(Problem { ..problem, caps }, tasks)
+  starts.drive_when_ready(Problem { ..problem, caps }, tasks)
 }

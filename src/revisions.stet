@@ -8,6 +8,7 @@ import ./plan { Plan }
 import ./retracing { Amounts }
 import ./rounds
 import ./schedule { Planner }
+import ./starts { Start }
 import ./state { Day, DayKey, State }
 
 // Gives the day the stops of `earlier` that it still needs, which leaves out any job that plan
@@ -24,9 +25,9 @@ pub fn keep_stops(
   claim every other: DayKey { is_stored(state, other, day_of(old state, other)) }
 
   if earlier is none { return false }
-  day = state.day(key)
-  problem = planner.problem(state, key, day, day.jobs)
-  kept = retracing.same_stops(problem, day.jobs, earlier, amounts) else return false
+  jobs = state.day(key).jobs
+  problem = planner.problem(state, key, :unchanged, jobs)
+  kept = retracing.same_stops(problem, jobs, earlier, amounts) else return false
   state.set_plan(key, kept)
   true
 }
@@ -49,22 +50,22 @@ pub fn keep_each(
   failed
 }
 
-// Stores `day` with a new plan, or with the stops of `earlier` if the search can't do as well. A
-// day that has passed needs no plan.
-pub fn replan(edit planner: Planner, edit state: State, key: DayKey, day: Day, earlier: Plan?) {
-  proved require is_stored(state, key, day)
+// Gives the day a new plan from `start`, or the stops of `earlier` if the search can't do as well.
+// A day that has passed needs no plan.
+pub fn replan(edit planner: Planner, edit state: State, key: DayKey, start: Start, earlier: Plan?) {
   claim is_revision(old state, state)
   claim only_puts_off(old state, state, [])
 
   if key.date < planner.now.date { return state.set_plan(key, none) }
-  var found = planner.best_plan(state, key, day, day.jobs, earlier)
-  if found?.jobs() == day.jobs { return adopt(edit state, key, day, found) }
+  day = state.day(key)
+  var found = planner.best_plan(state, key, start, day.jobs, earlier)
+  if found?.jobs() == day.jobs { return adopt(planner, edit state, key, start, found) }
 
   // No load is stuck, and no job is put off, for the sake of a stuck tanker's share.
   before = copy state
   if rounds.has_any(state, key.date) {
     unshared = rounds.left_out(state, key.date)
-    roomier = planner.best_plan(unshared, key, day, day.jobs, earlier)
+    roomier = planner.best_plan(unshared, key, start, day.jobs, earlier)
     if found is none or not Set.of(jobs_of(found)).has_all(Set.of(jobs_of(roomier))) {
       state = unshared
       found = roomier
@@ -72,26 +73,29 @@ pub fn replan(edit planner: Planner, edit state: State, key: DayKey, day: Day, e
   }
 
   if found is none and day.load > 0 {
-    emptying = loads.make_room(edit planner, edit state, key, day, earlier)
+    emptying = loads.make_room(edit planner, edit state, key, start, earlier)
 
     // The search could miss the way that the room was made for.
-    found = planner.best_plan(state, key, day, day.jobs, earlier)
+    found = planner.best_plan(state, key, start, day.jobs, earlier)
     if found is none and emptying is not none {
-      found = planner.best_plan(state, key, day, day.jobs, earlier: emptying)
+      found = planner.best_plan(state, key, start, day.jobs, earlier: emptying)
     }
   }
 
-  adopt(edit state, key, day, found)
+  adopt(planner, edit state, key, start, found)
   rounds.give_back(edit planner, edit state, before, key.date)
 }
 
 pub fn jobs_of(found: Plan?) -> List<Text> { found?.jobs() else [] }
 
-pub fn adopt(edit state: State, key: DayKey, day: Day, found: Plan?) {
-  proved require is_stored(state, key, day)
-  proved require if found is some(plan) { may_adopt(state, key, day.load, day.jobs, plan) }
+// Stores a plan that was made from `start`.
+pub fn adopt(planner: Planner, edit state: State, key: DayKey, start: Start, found: Plan?) {
+  proved require if found is some(plan) {
+    may_adopt(state, key, day_of(state, key).load, day_of(state, key).jobs, plan)
+  }
+
   claim is_revision(old state, state)
   claim every other: DayKey { is_stored(state, other, day_of(old state, other)) }
 
-  state.put_day(key, Day { ..day, plan: found })
+  state.put_day(key, Day { ..planner.whereabouts.day_from(state, key, start), plan: found })
 }

@@ -4,31 +4,32 @@ import time { Date }
 import ./invariants { day_of, is_revision, is_safe, is_stored, only_puts_off }
 import ./plan { Plan }
 import ./retracing
+import ./revisions
 import ./schedule { Planner }
 import ./search
-import ./state { Day, DayKey, State }
+import ./starts { Start }
+import ./state { DayKey, State }
 
 // The driver may be on the way to the plants of `earlier`, so that round stands unless a new one,
-// from the time of `day`, is better. Returns true if one is.
+// from `start`, is better. Returns true if one is.
 pub fn improve(
   edit planner: Planner,
   edit state: State,
   key: DayKey,
-  day: Day,
+  start: Start,
   earlier: Plan?,
 ) -> Bool {
-  proved require is_stored(state, key, day)
   claim is_revision(old state, state)
   claim only_puts_off(old state, state, [])
 
-  fresh = search.best_round(planner.problem(state, key, day, []))
-  if retracing.same_round(planner.problem(state, key, state.day(key), []), earlier) is some(kept)
+  fresh = search.best_round(planner.problem(state, key, start, []))
+  if retracing.same_round(planner.problem(state, key, :unchanged, []), earlier) is some(kept)
       and not (fresh is some(round) and cost(round) < cost(kept)) {
     state.set_plan(key, kept)
     return false
   }
 
-  state.put_day(key, Day { ..day, plan: fresh })
+  revisions.adopt(planner, edit state, key, start, fresh)
   fresh is not none
 }
 
@@ -67,6 +68,6 @@ pub fn keep_round(edit planner: Planner, edit state: State, key: DayKey, earlier
   claim every other: DayKey { is_stored(state, other, day_of(old state, other)) }
 
   round = earlier else return state.set_plan(key, none)
-  problem = planner.problem(state, key, state.day(key), [])
+  problem = planner.problem(state, key, :unchanged, [])
   state.set_plan(key, retracing.same_round(problem, round, :no_more_than_before))
 }

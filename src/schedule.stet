@@ -1,29 +1,23 @@
 // Turns the stored facts into planning problems, and stores the plans that come back.
-import ./hours { Minute, Now }
+import ./hours { Now }
 import ./invariants { day_of, is_open_for, may_adopt, room_for, total_of }
 import ./plan { breaks_no_limit, keeps_limits, Outlet, Plan, Problem, Stop, unloaded_at, Visit }
 import ./roads { RoadMap }
 import ./search
-import ./state { Day, DayKey, Report, State }
+import ./starts { Start, Whereabouts }
+import ./state { DayKey, Report, State }
 import ./totals { delivered_to, planned_for }
 
 // It lasts for one request, so that its road map is never out of date.
 pub type Planner {
   pub readonly now: Now,
+  pub readonly whereabouts: Whereabouts,
   map: RoadMap,
-  home_since: Map<DayKey, Minute>,
   upset: Set<DayKey> = Set(),
 }
 
-// Who has gone home is read from the sheets as the request found them, since a day can look
-// finished part way through moving its only job.
 pub fn Planner.new(state: State, now: Now) -> Planner {
-  var home_since = Map<DayKey, Minute>()
-  for (key, day) in state.days_on(now.date) {
-    if day.finished_at() is some(finish) and finish <= now.minute { home_since[key] = finish }
-  }
-
-  Planner { now, map: state.road_map(), home_since }
+  Planner { now, whereabouts: Whereabouts(state, now), map: state.road_map() }
 }
 
 // For a day whose stops couldn't be made as this request found them. It has no way of its own that
@@ -36,43 +30,22 @@ pub fn Planner.has_route(edit self, from: Str, to: Str) -> Bool {
   @map.minutes(from, to) is not none
 }
 
-// The day with its start moved up to the present, so that nothing new is planned in the past.
-pub fn Planner.as_of_now(self, state: State, key: DayKey) -> Day {
-  day = state.day(key)
-  if key.date == @now.date {
-    went_home = day.went_home or @home_since.has(key)
-    Day { ..day, not_before: max(day.not_before, @now.minute), went_home }
-  } else {
-    day
-  }
-}
-
-// The day from the time that it got back to the yard, if its tanker has gone home.
-pub fn Planner.as_of_homecoming(self, state: State, key: DayKey) -> Day? {
-  Day { ..state.day(key), not_before: try @home_since.get(key), went_home: true }
-}
-
-// What's left of `day`, with a visit for each of `jobs`.
+// What's left of the day from `start`, with a visit for each of `jobs`.
 pub fn Planner.problem(
   edit self,
   state: State,
   key: DayKey,
-  day: Day,
+  start: Start,
   jobs: [Text],
   excused: Map<Text, Int> = Map(),
 ) -> Problem {
-  claim describes(result, state, key, day.load, jobs)
+  claim describes(result, state, key, day_of(state, key).load, jobs)
 
+  day = @whereabouts.day_from(state, key, start)
   tanker = state.tanker(key)
   var places = List<Text>(), visits = Map<Text, Visit>(), outlets = Map<Text, Outlet>()
   yard = site_for(edit places, tanker.yard)
-  last_report = day.reports.last()
-  origin = if day.went_home {
-    yard
-  } else {
-    site_for(edit places, last_report?.place else tanker.yard)
-  }
-
+  origin = site_for(edit places, starts.place(day, tanker))
   for id in jobs {
     invariant every known, visit in visits {
       jobs.has(known) and is_visit_to(state, key, known, visit)
@@ -106,11 +79,7 @@ pub fn Planner.problem(
     aboard: day.load,
     origin,
     yard,
-    start: if last_report is none {
-      max(tanker.shift.from.minute, day.not_before)
-    } else {
-      day.not_before
-    },
+    start: starts.earliest(day, tanker),
     shift_start: tanker.shift.from.minute,
     shift_end: if tanker.works_on(key.date) { tanker.shift.until.minute } else { none },
     visits,
@@ -125,13 +94,13 @@ pub fn Planner.best_plan(
   edit self,
   state: State,
   key: DayKey,
-  day: Day,
+  start: Start,
   jobs: [Text],
   earlier: Plan?,
 ) -> Plan? {
-  claim if result is some(found) { may_adopt(state, key, day.load, jobs, found) }
+  claim if result is some(found) { may_adopt(state, key, day_of(state, key).load, jobs, found) }
 
-  search.best_revision(@problem(state, key, day, jobs), jobs, earlier)
+  search.best_revision(@problem(state, key, start, jobs), jobs, earlier)
 }
 
 fn site_for(edit places: List<Text>, place: Str) -> Size {

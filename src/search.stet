@@ -3,10 +3,9 @@
 // It goes through the jobs in order, and keeps each way of getting that far that no other way
 // beats.
 // It only proposes the tasks: `plan.drive` has the last word on them.
-import ./plan {
-  breaks_no_limit, drive_when_ready, keeps_limits, Outlet, Plan, Problem, Task, Visit,
-}
+import ./plan { breaks_no_limit, keeps_limits, Outlet, Plan, Problem, Task, Visit }
 import ./retracing
+import ./starts
 import ./units { max_plants }
 
 // How many ways are kept at each stage. Usually there are only a few, and the answer is exact.
@@ -28,7 +27,7 @@ pub fn best_plan(problem: Problem, jobs: [Text], width: Size? = none) -> Plan? {
   if late == 0 { return quickest }
 
   var search = Search(problem, ways_kept, max_late: late - 1)
-  var ways = search.set_out(problem.start_for_visits())
+  var ways = search.set_out(has_visits: true)
   for job in quickest.jobs() { ways = search.collect(ways, job) }
   best = search.best_ending(ways, deadline: problem.shift_end) else return quickest
   plan_for(problem, search.tasks_for(best))
@@ -39,13 +38,10 @@ fn quickest_plan(problem: Problem, jobs: [Text], width: Size) -> Plan? {
   claim if result is some(found) { keeps_limits(problem, found) }
 
   var search = Search(problem, width)
-  var ways = search.set_out(problem.start)
-  var best = try search.best_ending(ways, deadline: none)
+  unloading = search.set_out(has_visits: false)
+  var best = try search.best_ending(unloading, deadline: none)
   if problem.shift_end is some(shift_end) {
-    if problem.start_for_visits() > problem.start {
-      ways = search.set_out(problem.start_for_visits())
-    }
-
+    var ways = search.set_out(has_visits: true)
     for job in jobs {
       further = search.collect(ways, job)
       best = search.best_ending(further, deadline: shift_end) else continue
@@ -88,7 +84,7 @@ pub fn best_plan_with(problem: Problem, jobs: [Text], new: Str) -> Plan? {
 
   shift_end = try problem.shift_end
   var search = Search(problem, usual_width(jobs.size + 1), max_late: 0)
-  var before = search.set_out(problem.start_for_visits()), endings = List<Ending>()
+  var before = search.set_out(has_visits: true), endings = List<Ending>()
   for position in 0..=jobs.size {
     var ways = search.collect(before, new)
     for job in jobs[position..] { ways = search.collect(ways, job) }
@@ -107,7 +103,7 @@ pub fn best_round(problem: Problem) -> Plan? {
   claim if result is some(found) { breaks_no_limit(problem, found) }
 
   var search = Search(problem, usual_width(0))
-  ways = search.set_out(problem.start)
+  ways = search.set_out(has_visits: false)
   endings = ways.kept.filter_map(at => search.ending(at))
   best = try endings.min_by(each => (search.trail[each.way].aboard, each.finish, each.driving))
   part = try problem.unloading_only(problem.aboard - search.trail[best.way].aboard)
@@ -115,7 +111,7 @@ pub fn best_round(problem: Problem) -> Plan? {
 }
 
 fn plan_for(problem: Problem, tasks: [Task]) -> Plan {
-  drive_when_ready(problem, tasks) else panic("the search only proposes safe plans")
+  starts.drive_when_ready(problem, tasks) else panic("the search only proposes safe plans")
 }
 
 // A position in `Problem.visits` or `Problem.outlets`.
@@ -157,6 +153,7 @@ type Search {
   jobs: List<Text>,
   outlets: List<Outlet>,
   trail: List<Way> = [],
+  first_ways: (Int, Ways)? = none,  // the last that `set_out` found, and for what time
 }
 
 fn Search.new(problem: Problem, width: Size, max_late: Int? = none) -> Search {
@@ -171,8 +168,10 @@ fn Search.new(problem: Problem, width: Size, max_late: Int? = none) -> Search {
   }
 }
 
-fn Search.set_out(edit self, start: Int) -> Ways {
+fn Search.set_out(edit self, has_visits: Bool) -> Ways {
   if @problem.aboard > @problem.capacity { return Ways { kept: [], uncollected: 0 } }
+  start = starts.setting_out(@problem, has_visits)
+  if @first_ways is some((time, ways)) and time == start { return ways }
 
   var room: [i32; max_plants] = [0; max_plants]
   for at, outlet in @outlets { room[at] = i32(outlet.room) }
@@ -186,7 +185,9 @@ fn Search.set_out(edit self, start: Int) -> Ways {
     last: none,
   }
 
-  @with_unloadings([first], @problem.visits.values().sum(visit => visit.liters))
+  ways = @with_unloadings([first], @problem.visits.values().sum(visit => visit.liters))
+  @first_ways = (start, ways)
+  ways
 }
 
 fn Search.collect(edit self, ways: Ways, job: Str) -> Ways {

@@ -2,6 +2,7 @@ import random
 import ./hours { Window }
 import ./retracing { same_round }
 import ./samples { along_a_road, house, plant, three_houses }
+import ./starts { drive_when_ready }
 
 const abc: List<Text> = ["a", "b", "c"]
 

@@ -94,10 +94,10 @@ fn plan_whole_loads(edit planner: Planner, edit state: State) -> Bool {
     invariant is_revision(old state, state) and only_puts_off(old state, state, [])
     invariant every other: DayKey { is_stored(bare, other, day_of(state, other)) }
 
-    day = planner.as_of_now(state, key)
-    if loads.with_room_for(edit planner, unshared, bare, key, day, day.plan) is none { continue }
+    round = state.day(key).plan
+    if loads.with_room_for(edit planner, unshared, bare, key, :present, round) is none { continue }
     planner.mark_upset(key)
-    revisions.replan(edit planner, edit state, key, day, day.plan)
+    revisions.replan(edit planner, edit state, key, :present, round)
     unshared = rounds.left_out(state, today)
     bare = loads.without_visits(edit planner, unshared, today)
   }
@@ -115,12 +115,12 @@ fn fit_left_out_jobs(edit planner: Planner, edit state: State) -> Bool {
   for key in state.keys_on(planner.now.date) {
     invariant is_revision(old state, state) and only_puts_off(old state, state, [])
 
-    day = planner.as_of_now(state, key)
+    day = state.day(key)
     if day.is_stuck() or revisions.jobs_of(day.plan) == day.jobs { continue }
     var unshared = rounds.left_out(state, key.date)
-    found = planner.best_plan(unshared, key, day, day.jobs, earlier: none)
+    found = planner.best_plan(unshared, key, :present, day.jobs, earlier: none)
     if kept_by(found, day.jobs) <= kept_by(day.plan, day.jobs) { continue }
-    revisions.adopt(edit unshared, key, day, found)
+    revisions.adopt(planner, edit unshared, key, :present, found)
     rounds.give_back(edit planner, edit unshared, state, key.date)
     state = unshared
     has_gained = true
@@ -171,8 +171,8 @@ fn share_out(edit planner: Planner, edit state: State) {
   while may_be_more {
     may_be_more = false
     for key in state.stuck_on(planner.now.date) {
-      day = planner.as_of_now(state, key)
-      if rounds.improve(edit planner, edit state, key, day, day.plan) { may_be_more = true }
+      round = state.day(key).plan
+      if rounds.improve(edit planner, edit state, key, :present, round) { may_be_more = true }
     }
   }
 }

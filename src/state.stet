@@ -170,6 +170,7 @@ pub JobIndexes is store.Indexes<Text, Job> {
   }
 }
 
+// starts.stet says how `not_before` and `went_home` decide when and where it starts.
 pub data Day {
   jobs: List<Text> = [],   // those still to be visited, in order
   plan: Plan? = none,      // for the rest of the day
@@ -177,12 +178,6 @@ pub data Day {
   load: Liters = 0,        // aboard at that point
   reports: List<Report> = [],
   went_home: Bool = false,  // since its last report, so that it's planned from the yard
-}
-
-// When the tanker is back in the yard, if it has reported and has nothing left to do.
-pub fn Day.finished_at(self) -> Minute? {
-  plan = try @plan
-  if @reports.is_empty() or not plan.stops.is_empty() { none } else { plan.finish }
 }
 
 pub fn Day.final_load(self) -> Int { @load + (@plan?.change() else 0) }
