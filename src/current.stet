@@ -1,16 +1,24 @@
-// The state as it stands today. Routes that show or change a plan go through these, so a
-// load that was left aboard overnight is in today's plan before anyone looks at it.
+// Every route that shows or changes a plan goes through here, so a load that was left aboard
+// overnight is in today's plan before anyone looks at it.
+//
+// This is also the one place that decides when that plan is saved. A late report may yet correct
+// the load, and saving would keep the jobs that it put off, so it's saved as late as it can be:
+//
+// - A `read` never saves it.
+// - A `write` saves it if the change has a bearing on today's plans.
+// - A `write_report` for today saves it. One for an earlier day leaves it to the next request,
+//   unless it takes a job off today while a tanker is stuck.
 import error
-import server/http { Request, Response }
+import time { Date }
+import server/http { Request, Response, SignedIn }
 import server/saved_state { Author, Tx }
+import ./access
 import ./hours { Now }
 import ./invariants { breaks_nothing }
 import ./overnight
-import ./revisions
-import ./rounds
 import ./schedule { Planner }
 import ./settling
-import ./state { database, Day, DayKey, State }
+import ./state { database, DayKey, State }
 
 pub fn read<T: Copy + Owned>(
   request: Request,
@@ -42,9 +50,43 @@ pub fn write(
   })
 }
 
-// A late report may yet correct an overnight load, and saving today would keep the jobs that it put
-// off. So after a change that left today as it was `shown`, today goes back to how it was `saved`,
-// provided that the next request will show the same again.
+// Adds or withdraws a report of the day `key`, if the caller may use it. `job` is the one that a
+// new report is about.
+pub fn write_report(
+  request: Request,
+  caller: SignedIn<Text>,
+  key: DayKey,
+  job: Text?,
+  change: pure fn(edit State, Now) fails error.Error,
+  reply: pure fn(State, Now) -> Response,
+) -> Response {
+  database.write(request, caller, (state, tx) => {
+    access.permit(state, caller, key.tanker)
+    now = Now.at(tx.now)
+    if key.date == now.date { overnight.carry_over(edit state, now.date) }
+    takes_job_off_today = key.date < now.date and is_booked_on(state, job, now.date)
+    change(edit state, now)
+    if takes_job_off_today { save_today_if_stuck(edit state, now) }
+    reply(state, now)
+  })
+}
+
+fn is_booked_on(state: State, job: Text?, date: Date) -> Bool {
+  job is some(id) and state.jobs.get(id)?.status is some(:booked(key)) and key.date == date
+}
+
+// A stuck load can't wait for the allowance that a job has freed.
+fn save_today_if_stuck(edit state: State, now: Now) {
+  claim breaks_nothing(old state, state)
+
+  if state.stuck_on(now.date).is_empty() { return }
+  var planner = Planner(state, now)
+  overnight.carry_over(edit state, now.date)
+  _ = settling.finish(edit planner, edit state, now.date)
+}
+
+// After a change that left today as it was `shown`, today goes back to how it was `saved`, provided
+// that the next request will show the same again.
 fn leave_today_unsaved(edit state: State, saved: State, shown: State, now: Now) {
   claim breaks_nothing(old state, state)
 
@@ -54,7 +96,7 @@ fn leave_today_unsaved(edit state: State, saved: State, shown: State, now: Now) 
 
   var planner = Planner(state, now)
   carried = state.keys_on(now.date).filter(key => saved.day(key) != shown.day(key))
-  restored = put_back(edit planner, state, saved, carried) else return
+  restored = overnight.undo_carry_over(edit planner, state, saved, carried) else return
 
   var next = copy restored
 
@@ -65,39 +107,4 @@ fn leave_today_unsaved(edit state: State, saved: State, shown: State, now: Now) 
   // allow(lost-edit): this is only to see what the next request would show.
   overnight.carry_over(edit next, now.date)
   if next.has_same_plans(state, now.date) { state = restored }
-}
-
-// Gives the days their saved loads and plans, less any job that the office has taken away. Returns
-// none if the facts have changed under one of the plans.
-fn put_back(edit planner: Planner, state: State, saved: State, keys: [DayKey]) -> State? {
-  claim if result is some(restored) { breaks_nothing(state, restored) }
-
-  var restored = copy state
-  for key in keys {
-    Day { jobs, load, not_before, .. } = saved.day(key)
-    open = jobs.filter(id => restored.jobs.get(id) is some(job) and job.is_open_on(key))
-    restored.book_again(key, open)
-    restored.put_day(key, Day { ..restored.day(key), jobs: open, plan: none, load, not_before })
-  }
-
-  for key in keys {
-    was = saved.day(key)
-    if was.is_stuck() {
-      rounds.keep_round(edit planner, edit restored, key, was.plan)
-    } else if was.plan is not none
-        and not revisions.keep_stops(
-          edit planner,
-          edit restored,
-          key,
-          was.plan,
-          :no_more_than_before,
-        ) {
-      return none
-    }
-
-    day = restored.day(key)
-    if day.jobs == was.jobs and day != was { return none }
-  }
-
-  restored
 }

@@ -1,5 +1,5 @@
 // A later day is planned from an empty tanker, so one that begins with a load has to be planned
-// again when it comes.
+// again when it comes. current.stet decides when that is done, and when it's saved.
 import time { Date }
 import ./hours { Now }
 import ./invariants { breaks_nothing, is_revision, starts_from_ledger }
@@ -72,4 +72,38 @@ fn take_up_room(edit planner: Planner, edit state: State) {
     _ = revisions.keep_each(edit planner, edit state, plans)
     if state.has_same_plans(before, today) { return }
   }
+}
+
+// Gives the days their saved loads and plans, less any job that the office has taken away. Returns
+// none if the facts have changed under one of the plans.
+pub fn undo_carry_over(
+  edit planner: Planner,
+  state: State,
+  saved: State,
+  keys: [DayKey],
+) -> State? {
+  claim if result is some(restored) { breaks_nothing(state, restored) }
+
+  var restored = copy state
+  for key in keys {
+    Day { jobs, load, not_before, .. } = saved.day(key)
+    open = jobs.filter(id => restored.jobs.get(id) is some(job) and job.is_open_on(key))
+    restored.book_again(key, open)
+    restored.put_day(key, Day { ..restored.day(key), jobs: open, plan: none, load, not_before })
+  }
+
+  for key in keys {
+    was = saved.day(key)
+    if was.is_stuck() {
+      rounds.keep_round(edit planner, edit restored, key, was.plan)
+    } else if was.plan is some(plan) {
+      is_kept = revisions.keep_stops(edit planner, edit restored, key, plan, :no_more_than_before)
+      if not is_kept { return none }
+    }
+
+    day = restored.day(key)
+    if day.jobs == was.jobs and day != was { return none }
+  }
+
+  restored
 }

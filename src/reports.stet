@@ -7,6 +7,7 @@ import server/http { Request, Response, SignedIn, Staff }
 import server/verbs { Verbs }
 import ./access
 import ./accounts { Role }
+import ./current
 import ./giving_back
 import ./hours { ClockTime, Minute, Now }
 import ./invariants {
@@ -15,7 +16,6 @@ import ./invariants {
 }
 import ./mending
 import ./moves
-import ./overnight
 import ./plan { Plan }
 import ./revisions
 import ./rounds
@@ -74,22 +74,20 @@ fn report_skip(caller: Caller, request: Request, date: Date, name: Name, sent: S
 }
 
 fn report(caller: Caller, request: Request, key: DayKey, event: Event, at: ClockTime?) -> Response {
-  change_day(caller, request, key, (state, now) => record(edit state, now, key, caller, event, at))
+  change_day(caller, request, key, event.job(), (state, now) => {
+    record(edit state, now, key, caller, event, at)
+  })
 }
 
-// A late report is about to correct the load that was left overnight. So today isn't planned from
-// that load first, as `current.write` would do, which could put off its jobs for nothing.
+// Replies with the day's revised sheet.
 fn change_day(
   caller: Caller,
   request: Request,
   key: DayKey,
+  job: Text?,
   change: pure fn(edit State, Now) fails error.Error,
 ) -> Response {
-  database.write(request, caller, (state, tx) => {
-    access.permit(state, caller, key.tanker)
-    now = Now.at(tx.now)
-    if key.date == now.date { overnight.carry_over(edit state, now.date) }
-    change(edit state, now)
+  current.write_report(request, caller, key, job, change, (state, now) => {
     http.json_of(200, sheets.sheet(state, now, key, caller))
   })
 }
@@ -116,21 +114,12 @@ fn record(edit state: State, now: Now, key: DayKey, caller: Caller, event: Event
       error.check_field("plant", state.plants.get(plant), "isn't a plant").place
   }
 
-  var was_booked_today = false
   if event.job() is some(id) and not state.job(id).is_open_on(key) {
     var planner = Planner(state, now)
-    was_booked_today = state.job(id).status is :booked(other) and other.date == now.date
     moves.take_off_day(edit planner, edit state, id)
   }
 
   add_report(edit state, now, key, event, place, left_at)
-
-  // A late report leaves today's loads to the next request, unless a stuck one may gain by it.
-  if key.date < now.date and was_booked_today and not state.stuck_on(now.date).is_empty() {
-    var planner = Planner(state, now)
-    overnight.carry_over(edit state, now.date)
-    _ = settling.finish(edit planner, edit state, now.date)
-  }
 }
 
 fn add_report(edit state: State, now: Now, key: DayKey, event: Event, place: Str, left_at: Minute) {
@@ -188,7 +177,9 @@ fn withdraw_report(
   number: Int,
 ) -> Response {
   key = DayKey { date, tanker: name }
-  change_day(caller, request, key, (state, now) => withdraw(edit state, now, key, caller, number))
+  change_day(caller, request, key, none, (state, now) => {
+    withdraw(edit state, now, key, caller, number)
+  })
 }
 
 // Takes back a mistaken report, along with what it did to the day's jobs.
