@@ -18,7 +18,7 @@ pub fn shift_shares(edit planner: Planner, edit state: State, key: DayKey, earli
   claim is_revision(old state, state)
   claim every other: DayKey { is_stored(state, other, day_of(old state, other)) }
 
-  var trial = rounds.left_out(state, key.date)
+  var trial = rounds.without_rounds(state, key.date)
   day = trial.day(key)
   problem = planner.problem(trial, key, :unchanged, day.jobs)
   fitting = search.best_revision(problem, day.jobs, earlier)?.jobs() else []
@@ -51,7 +51,7 @@ pub fn shift_shares(edit planner: Planner, edit state: State, key: DayKey, earli
     }
   }
 
-  rounds.give_back(edit planner, edit trial, state, key.date)
+  rounds.keep_rounds(edit planner, edit trial, state, key.date)
   state = trial
 }
 

@@ -136,7 +136,7 @@ fn take_jobs(edit planner: Planner, edit state: State, key: DayKey, offered: [Te
 // Whether the spare can get rid of its own load from the present. If not, it can take no job, and
 // its driver may well be on the way to a plant already, so it keeps its own stops.
 fn can_end_empty(edit planner: Planner, state: State, key: DayKey) -> Bool {
-  unshared = rounds.left_out(state, key.date)
+  unshared = rounds.without_rounds(state, key.date)
   planner.best_plan(unshared, key, :present, [], state.day(key).plan) is not none
 }
 

@@ -164,8 +164,8 @@ data Load {
 fn cost(plan: Plan) -> (Int, Int) { (plan.finish, plan.driving) }
 
 // A tanker isn't sent out of its way to free an allowance. But one that gives up its visits may
-// find that another plant is quicker, and one whose stops this request has upset has no way of its
-// own.
+// find that another plant is quicker, and one whose stops couldn't be made as this request found
+// them has no way of its own.
 fn load_of(edit planner: Planner, bare: State, key: DayKey, day: Day) -> Load {
   problem = planner.problem(bare, key, :unchanged, [])
   var load = Load {
@@ -175,9 +175,9 @@ fn load_of(edit planner: Planner, bare: State, key: DayKey, day: Day) -> Load {
     sheet: day.plan.map(plan => (problem, plan)),
   }
 
-  if day.jobs.is_empty() and not planner.is_upset(key) { return load }
+  if day.jobs.is_empty() and not planner.may_reroute(key) { return load }
   from_now = planner.problem(bare, key, :present, [])
-  if not planner.is_upset(key) and load.held is some(held) {
+  if not planner.may_reroute(key) and load.held is some(held) {
     load.to_beat =
       retracing.same_stops(from_now, [], held, :no_more_than_before).map(plan => cost(plan))
   }

@@ -51,12 +51,12 @@ pub fn mend(edit planner: Planner, edit state: State, keys: [DayKey]) -> List<Te
     if state.day(key).plan != day.plan { keep_homecoming(edit planner, edit state, key) }
   }
 
-  if not set_aside.is_empty() { mark_upset_days(edit planner, before) }
+  if not set_aside.is_empty() { allow_rerouting_where_stops_fail(edit planner, before) }
 
   // A cut falls on the stuck tankers' shares first.
-  state = rounds.left_out(state, today)
+  state = rounds.without_rounds(state, today)
   failed = revisions.keep_each(edit planner, edit state, set_aside)
-  rounds.give_back(edit planner, edit state, before, today)
+  rounds.keep_rounds(edit planner, edit state, before, today)
   for (key, earlier) in failed {
     revisions.replan(edit planner, edit state, key, :present, earlier)
   }
@@ -97,12 +97,12 @@ fn keep_homecoming(edit planner: Planner, edit state: State, key: DayKey) {
   revisions.adopt(planner, edit state, key, home, found)
 }
 
-// When several plans need more of an allowance than there is, they're all upset, whichever of them
-// happens to keep its stops.
-fn mark_upset_days(edit planner: Planner, state: State) {
+// When several plans need more of an allowance than there is, any of them may be rerouted,
+// whichever happens to keep its stops.
+fn allow_rerouting_where_stops_fail(edit planner: Planner, state: State) {
   for (key, day) in state.days_on(planner.now.date) {
     if day.load == 0 or day.is_stuck() { continue }
     problem = planner.problem(state, key, :unchanged, day.jobs)
-    if retracing.same_stops(problem, day.jobs, day.plan) is none { planner.mark_upset(key) }
+    if retracing.same_stops(problem, day.jobs, day.plan) is none { planner.allow_rerouting(key) }
   }
 }

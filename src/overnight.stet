@@ -47,7 +47,7 @@ pub fn carry_over(edit state: State, today: Date) {
 
   spec loaded = state
   var planner = Planner(state, Now { date: today, minute: 0 })
-  for key in stale { planner.mark_upset(key) }
+  for key in stale { planner.allow_rerouting(key) }
   _ = revisions.keep_each(edit planner, edit state, set_aside)
   for key in stale {
     invariant is_revision(loaded, state)
@@ -55,7 +55,7 @@ pub fn carry_over(edit state: State, today: Date) {
     revisions.replan(edit planner, edit state, key, :unchanged, state.day(key).plan)
   }
 
-  rounds.give_back(edit planner, edit state, before, today)
+  rounds.keep_rounds(edit planner, edit state, before, today)
   take_up_room(edit planner, edit state)
 }
 

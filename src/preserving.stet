@@ -37,7 +37,7 @@ pub spec fn is_stored(state: State, key: DayKey, day: Day) -> Bool {
 }
 
 // A delivery may use up what the other plans of its date counted on.
-pub spec fn only_upsets(date: Date, before: State, after: State) -> Bool {
+pub spec fn other_dates_stay_safe(date: Date, before: State, after: State) -> Bool {
   every key: DayKey {
     if is_safe(before, key) and key.date != date { is_safe(after, key) }
   }
@@ -98,7 +98,7 @@ pub proof fn after_changing_a_day(before: State, after: State, key: DayKey) {
     totals.after_edit(before.days.contents(), after.days.contents(), key, measure)
   }
 
-  claim only_upsets(key.date, before, after)
+  claim other_dates_stay_safe(key.date, before, after)
   claim if identical(day.reports, was.reports)
       and identical(day.plan, was.plan)
       and day.load == was.load {

@@ -12,7 +12,7 @@ import ./giving_back
 import ./hours { ClockTime, Minute, Now }
 import ./invariants {
   bookings_agree, breaks_nothing, is_on_no_other_day, is_revision, is_safe, is_valid, ledgers_agree,
-  only_upsets,
+  other_dates_stay_safe,
 }
 import ./mending
 import ./moves
@@ -150,7 +150,7 @@ fn add_report(edit state: State, now: Now, key: DayKey, event: Event, place: Str
   }
 
   // These steps keep the proof quick.
-  prove is_safe(state, key) and only_upsets(key.date, old state, state)
+  prove is_safe(state, key) and other_dates_stay_safe(key.date, old state, state)
   prove if is_ready { ledgers_agree(state) and bookings_agree(state) }
   var planner = Planner(state, now)
   revisions.replan(edit planner, edit state, key, :unchanged, day.plan)
@@ -204,7 +204,7 @@ fn withdraw(edit state: State, now: Now, key: DayKey, caller: Caller, number: In
   state.put_day(key, Day { ..day, plan: none })
 
   // These steps keep the proof quick.
-  prove is_safe(state, key) and only_upsets(key.date, old state, state)
+  prove is_safe(state, key) and other_dates_stay_safe(key.date, old state, state)
   prove if is_valid(old state, now.date) { ledgers_agree(state) and bookings_agree(state) }
   restore_day(edit state, key, mistake, number)
   var planner = Planner(state, now)
@@ -237,13 +237,13 @@ fn restore_day(edit state: State, key: DayKey, mistake: Report, number: Int) {
   restored = taken.first_items(max(max_jobs_in_a_day - state.day(key).jobs.size, 0))
   state.book_again(key, restored)
   var day = state.day(key)
-  day.jobs = put_back(day.jobs, restored, mistake.jobs)
+  day.jobs = in_old_places(day.jobs, restored, mistake.jobs)
   starts.undo_report(edit day, mistake)
   state.put_day(key, Day { ..day, plan: none })
 }
 
 // Adds each of `restored` to `jobs`, after the job that it followed in the order `earlier`.
-fn put_back(jobs: [Text], restored: [Text], earlier: [Text]) -> List<Text> {
+fn in_old_places(jobs: [Text], restored: [Text], earlier: [Text]) -> List<Text> {
   claim every id in result { jobs.has(id) or restored.has(id) }
 
   var merged = copy jobs, next = 0

@@ -64,7 +64,7 @@ pub fn replan(edit planner: Planner, edit state: State, key: DayKey, start: Star
   // No load is stuck, and no job is put off, for the sake of a stuck tanker's share.
   before = copy state
   if rounds.has_any(state, key.date) {
-    unshared = rounds.left_out(state, key.date)
+    unshared = rounds.without_rounds(state, key.date)
     roomier = planner.best_plan(unshared, key, start, day.jobs, earlier)
     if found is none or not Set.of(jobs_of(found)).has_all(Set.of(jobs_of(roomier))) {
       state = unshared
@@ -83,7 +83,7 @@ pub fn replan(edit planner: Planner, edit state: State, key: DayKey, start: Star
   }
 
   adopt(planner, edit state, key, start, found)
-  rounds.give_back(edit planner, edit state, before, key.date)
+  rounds.keep_rounds(edit planner, edit state, before, key.date)
 }
 
 pub fn jobs_of(found: Plan?) -> List<Text> { found?.jobs() else [] }

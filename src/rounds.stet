@@ -40,7 +40,7 @@ pub fn has_any(state: State, date: Date) -> Bool {
 }
 
 // The state as it would be if the date's stuck tankers unloaded nothing.
-pub fn left_out(state: State, date: Date) -> State {
+pub fn without_rounds(state: State, date: Date) -> State {
   claim is_revision(state, result)
   claim every key: DayKey { is_stored(result, key, day_of(state, key)) }
   claim identical(result.jobs, state.jobs)
@@ -51,7 +51,7 @@ pub fn left_out(state: State, date: Date) -> State {
 }
 
 // Gives each tanker that's still stuck what's left of the share that it had in `earlier`.
-pub fn give_back(edit planner: Planner, edit state: State, earlier: State, date: Date) {
+pub fn keep_rounds(edit planner: Planner, edit state: State, earlier: State, date: Date) {
   claim is_revision(old state, state)
   claim every key: DayKey { is_stored(state, key, day_of(old state, key)) }
 

@@ -39,7 +39,7 @@ pub fn guard(before: State, after: State, now: Now, edit tx: Tx) {
   tx.guard_rule("today is planned from the load that's aboard", starts_true)
   tx.guard_rule(
     "a day is only stuck if no plant can take its load",
-    is_same_today(before, after, today) or stuck_days_are_so(after, now),
+    opens_no_way_out(before, after, today) or stuck_days_are_so(after, now),
   )
 
   tx.guard_rule("each ledger follows its tanker's reports", ledgers_follow_reports(before, after))
@@ -87,7 +87,8 @@ fn is_same_fleet(before: State, after: State) -> Bool {
     and after.plants.all_changes(before.plants, (_, _, _) => false)
 }
 
-fn is_same_today(before: State, after: State, today: Date) -> Bool {
+// Whether the change can't have given any of today's stuck loads somewhere to go.
+fn opens_no_way_out(before: State, after: State, today: Date) -> Bool {
   is_same_fleet(before, after)
     and after.roads.all_changes(before.roads, (_, _, _) => false)
     and after.days.all_changes(

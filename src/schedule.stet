@@ -1,4 +1,4 @@
-// Turns the stored facts into planning problems, and stores the plans that come back.
+// Turns the stored facts into planning problems. It stores nothing.
 import ./hours { Now }
 import ./invariants { day_of, is_open_for, may_adopt, room_for, total_of }
 import ./plan { breaks_no_limit, keeps_limits, Outlet, Plan, Problem, Stop, unloaded_at, Visit }
@@ -13,18 +13,18 @@ pub type Planner {
   pub readonly now: Now,
   pub readonly whereabouts: Whereabouts,
   map: RoadMap,
-  upset: Set<DayKey> = Set(),
+  reroutable: Set<DayKey> = Set(),
 }
 
 pub fn Planner.new(state: State, now: Now) -> Planner {
   Planner { now, whereabouts: Whereabouts(state, now), map: state.road_map() }
 }
 
-// For a day whose stops couldn't be made as this request found them. It has no way of its own that
-// it has to be left on, even once it has a plan again.
-pub fn Planner.mark_upset(edit self, key: DayKey) { @upset.add(key) }
+// For a day whose stops couldn't be made as this request found them. Its tanker may be sent to
+// another plant to make room for a load, even once it has a plan again.
+pub fn Planner.allow_rerouting(edit self, key: DayKey) { @reroutable.add(key) }
 
-pub fn Planner.is_upset(self, key: DayKey) -> Bool { @upset.has(key) }
+pub fn Planner.may_reroute(self, key: DayKey) -> Bool { @reroutable.has(key) }
 
 pub fn Planner.has_route(edit self, from: Str, to: Str) -> Bool {
   @map.minutes(from, to) is not none

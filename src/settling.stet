@@ -88,7 +88,7 @@ fn plan_whole_loads(edit planner: Planner, edit state: State) -> Bool {
   if stuck.is_empty() { return false }
 
   // Making room plans the whole fleet, so it's only tried for a load that it could help.
-  var unshared = rounds.left_out(state, today)
+  var unshared = rounds.without_rounds(state, today)
   var bare = loads.without_visits(edit planner, unshared, today)
   for key in stuck {
     invariant is_revision(old state, state) and only_puts_off(old state, state, [])
@@ -96,9 +96,9 @@ fn plan_whole_loads(edit planner: Planner, edit state: State) -> Bool {
 
     round = state.day(key).plan
     if loads.with_room_for(edit planner, unshared, bare, key, :present, round) is none { continue }
-    planner.mark_upset(key)
+    planner.allow_rerouting(key)
     revisions.replan(edit planner, edit state, key, :present, round)
-    unshared = rounds.left_out(state, today)
+    unshared = rounds.without_rounds(state, today)
     bare = loads.without_visits(edit planner, unshared, today)
   }
 
@@ -117,11 +117,11 @@ fn fit_left_out_jobs(edit planner: Planner, edit state: State) -> Bool {
 
     day = state.day(key)
     if day.is_stuck() or revisions.jobs_of(day.plan) == day.jobs { continue }
-    var unshared = rounds.left_out(state, key.date)
+    var unshared = rounds.without_rounds(state, key.date)
     found = planner.best_plan(unshared, key, :present, day.jobs, earlier: none)
     if kept_by(found, day.jobs) <= kept_by(day.plan, day.jobs) { continue }
     revisions.adopt(planner, edit unshared, key, :present, found)
-    rounds.give_back(edit planner, edit unshared, state, key.date)
+    rounds.keep_rounds(edit planner, edit unshared, state, key.date)
     state = unshared
     has_gained = true
   }

@@ -67,7 +67,7 @@ fn outlook(day: Day, tanker: Tanker, date: Date, now: Now) -> Outlook {
 }
 
 // A job that was on this day, and was put off or missed.
-data LeftOut {
+data NotVisited {
   job: Text,
   status: Stage,
   window: ClockWindow??,
@@ -75,9 +75,9 @@ data LeftOut {
   details: Details,
 }
 
-fn left_out(state: State, now: Now, key: DayKey) -> List<LeftOut> {
+fn not_visited(state: State, now: Now, key: DayKey) -> List<NotVisited> {
   rows = state.jobs.all_with_key(it => it.day, key).to_list()
-  views = rows.map(((id, job)) => LeftOut {
+  views = rows.map(((id, job)) => NotVisited {
     job: id,
     status: job.stage(now.date),
     window: some(job.promise?.window),
@@ -99,7 +99,7 @@ pub data Sheet is Json {
   finish: Text?,
   stops: List<StopView>,
   reports: List<ReportView>,
-  not_visited: List<LeftOut>,
+  not_visited: List<NotVisited>,
 }
 
 pub fn sheet(state: State, now: Now, key: DayKey, reader: SignedIn<Text>) -> Sheet {
@@ -117,7 +117,7 @@ pub fn sheet(state: State, now: Now, key: DayKey, reader: SignedIn<Text>) -> She
     finish: remainder.map(plan => clock_text(plan.finish)),
     stops: remainder.map(plan => stop_views(state, day.load, plan.stops)) else [],
     reports: List.filled_by(day.reports.size, at => report_view(at + 1, day.reports[at])),
-    not_visited: left_out(state, now, key),
+    not_visited: not_visited(state, now, key),
   }
 }
 

@@ -218,7 +218,7 @@ pub fn State.put_day(edit self, key: DayKey, day: Day) {
 
   claim is_stored(self, key, day)
   claim if bookings_agree(old self) and has_own_jobs(@jobs, key, day) { bookings_agree(self) }
-  claim invariants.only_upsets(key.date, old self, self)
+  claim invariants.other_dates_stay_safe(key.date, old self, self)
   claim if identical(day.reports, day_of(old self, key).reports)
       and (if day.plan is some(plan) { may_adopt(old self, key, day.load, day.jobs, plan) }) {
     is_safe(self, key) and stays_safe(old self, self)
