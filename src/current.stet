@@ -18,6 +18,7 @@ import ./invariants { breaks_nothing }
 import ./overnight
 import ./schedule { Planner }
 import ./settling
+import ./sheets
 import ./state { database, DayKey, State }
 
 pub fn read<T: Copy + Owned>(
@@ -50,15 +51,14 @@ pub fn write(
   })
 }
 
-// Adds or withdraws a report of the day `key`, if the caller may use it. `job` is the one that a
-// new report is about.
+// Adds or withdraws a report of the day `key`, if the caller may use it, and replies with its
+// revised sheet. `job` is the one that a new report is about.
 pub fn write_report(
   request: Request,
   caller: SignedIn<Text>,
   key: DayKey,
   job: Text?,
   change: pure fn(edit State, Now) fails error.Error,
-  reply: pure fn(State, Now) -> Response,
 ) -> Response {
   database.write(request, caller, (state, tx) => {
     access.permit(state, caller, key.tanker)
@@ -67,7 +67,7 @@ pub fn write_report(
     takes_job_off_today = key.date < now.date and is_booked_on(state, job, now.date)
     change(edit state, now)
     if takes_job_off_today { save_today_if_stuck(edit state, now) }
-    reply(state, now)
+    http.json_of(200, sheets.sheet(state, now, key, caller))
   })
 }
 

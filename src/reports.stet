@@ -21,7 +21,6 @@ import ./revisions
 import ./rounds
 import ./schedule { Planner }
 import ./settling
-import ./sheets
 import ./starts
 import ./state { database, Day, DayKey, Event, Job, Report, State, max_jobs_in_a_day }
 import ./units { Liters, Name, SomeLiters }
@@ -74,21 +73,8 @@ fn report_skip(caller: Caller, request: Request, date: Date, name: Name, sent: S
 }
 
 fn report(caller: Caller, request: Request, key: DayKey, event: Event, at: ClockTime?) -> Response {
-  change_day(caller, request, key, event.job(), (state, now) => {
+  current.write_report(request, caller, key, event.job(), (state, now) => {
     record(edit state, now, key, caller, event, at)
-  })
-}
-
-// Replies with the day's revised sheet.
-fn change_day(
-  caller: Caller,
-  request: Request,
-  key: DayKey,
-  job: Text?,
-  change: pure fn(edit State, Now) fails error.Error,
-) -> Response {
-  current.write_report(request, caller, key, job, change, (state, now) => {
-    http.json_of(200, sheets.sheet(state, now, key, caller))
   })
 }
 
@@ -177,7 +163,7 @@ fn withdraw_report(
   number: Int,
 ) -> Response {
   key = DayKey { date, tanker: name }
-  change_day(caller, request, key, none, (state, now) => {
+  current.write_report(request, caller, key, none, (state, now) => {
     withdraw(edit state, now, key, caller, number)
   })
 }
