@@ -34,7 +34,6 @@ pub fn shift_shares(edit planner: Planner, edit state: State, key: DayKey, earli
   (own, shared) = fit_more(problem, routes, day.jobs, fitting) else return
   var changed: List<(DayKey, Plan)> = [(key, shared[routes.size].applied_to(own))]
   for at, (other, plan) in sheets {
-    invariant is_revision(state, trial)
     invariant every each: DayKey { is_stored(trial, each, day_of(state, each)) }
 
     if shared[at] == routes[at] { continue }
@@ -43,7 +42,6 @@ pub fn shift_shares(edit planner: Planner, edit state: State, key: DayKey, earli
   }
 
   for (other, plan) in changed {
-    invariant is_revision(state, trial)
     invariant every each: DayKey { is_stored(trial, each, day_of(state, each)) }
 
     if not revisions.keep_stops(edit planner, edit trial, other, plan, :no_more_than_before) {

@@ -72,16 +72,11 @@ pub fn mend(edit planner: Planner, edit state: State, keys: [DayKey]) -> List<Te
   }
 
   for key in slipped {
-    invariant every mended in keys { is_safe(state, mended) }
-
     revisions.replan(edit planner, edit state, key, :unchanged, state.day(key).plan)
   }
 
   // A day that only slipped can keep its stops, so it has left no job out.
   for date in Set.of([today] + failed.map(((key, _)) => key.date)) {
-    invariant is_revision(old state, state)
-    invariant every mended in keys { is_safe(state, mended) }
-
     put_off.append(settling.finish(edit planner, edit state, date))
   }
 

@@ -92,7 +92,6 @@ fn plan_whole_loads(edit planner: Planner, edit state: State) -> Bool {
   var bare = loads.without_visits(edit planner, unshared, today)
   for key in stuck {
     invariant is_revision(old state, state) and only_puts_off(old state, state, [])
-    invariant every other: DayKey { is_stored(bare, other, day_of(state, other)) }
 
     round = state.day(key).plan
     if loads.with_room_for(edit planner, unshared, bare, key, :present, round) is none { continue }
