@@ -114,7 +114,7 @@ There are no open questions about the spec.
   if the caller couldn't report it anyway.
 - Withdrawing a report gives the day back the jobs that it lost by it, in their old places, unless
   the office has dealt with them since. They stay put off if they'd go over the day's quota, or if
-  they'd displace another job whose stops can still be made. So do those that other tankers lost.
+  they'd displace a job from stops that can still be made. Jobs that other tankers lost stay put off.
 - To make room for those jobs, the other tankers unload less at one plant and more at another, but
   only at the stops that are on their sheets. A stop that's left with nothing to unload is dropped.
 - A past day's sheet shows the load that the reports up to that date left aboard.
