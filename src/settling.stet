@@ -12,8 +12,7 @@
 // functions return the ids of the jobs that they put off.
 import time { Date }
 import ./invariants {
-  bookings_agree, date_and_window, day_of, is_on_no_day, is_revision, is_stored, keeps_windows,
-  only_puts_off,
+  bookings_agree, date_and_window, is_on_no_day, is_revision, keeps_windows, only_puts_off,
 }
 import ./loads
 import ./plan { Plan }
